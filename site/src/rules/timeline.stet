@@ -1,0 +1,109 @@
+// One person's time, as a line of duties and stretches that nobody knows about. Whatever lies
+// between those is rest. This file adds up the work in any window of that line.
+import ./clock { Minute, Minutes, minutes_a_day }
+
+part proofs/timeline
+
+// The two kinds of hours that a limit can count.
+pub type Work = duty | flying
+
+// A duty, or else a stretch that's unknown, which may have been spent entirely in the air.
+// It has the minutes from `start` up to, but not including, `end`.
+pub data Span { start: Minute, end: Minute, flying: Minutes, is_known: Bool }
+  where start < end and flying <= end - start
+
+pub fn Span.unknown(start: Minute, end: Minute) -> Span {
+  require start < end
+
+  Span { start, end, flying: end - start, is_known: false }
+}
+
+pub fn Span.amount(self, work: Work) -> Minutes {
+  if work is :duty { @end - @start } else { @flying }
+}
+
+// The minutes of this span's work that count toward a window. A roster doesn't say when in a duty
+// the flying is done, so the window gets as much of it as could fit.
+pub fn Span.inside(self, work: Work, from: Minute, to: Minute) -> Minutes {
+  min(@amount(work), max(0, min(@end, to) - max(@start, from)))
+}
+
+// Of the windows that end during this span, the one that ends here holds the most.
+pub fn Span.peak(self, work: Work) -> Minute { @start + @amount(work) }
+
+// Where a window of this length starts. The clock begins long before any roster does.
+pub fn window_start(end: Minute, length: Minutes) -> Minute { max(0, end - length) }
+
+pub spec fn is_in_order(spans: [Span]) -> Bool {
+  every later in 0..spans.size {
+    every earlier in 0..later { spans[earlier].end <= spans[later].start }
+  }
+}
+
+pub spec fn is_busy(spans: [Span], minute: Int) -> Bool {
+  any span in spans { span.start <= minute < span.end }
+}
+
+pub spec fn work_in(spans: [Span], work: Work, from: Minute, to: Minute) -> Int {
+  spans.sum(span => span.inside(work, from, to))
+}
+
+// Nobody is in two places at once, so no minute is counted twice.
+pub type Timeline { pub readonly spans: List<Span> = [] }
+  claim is_in_order(@spans)
+
+pub fn Timeline.new() -> Timeline { Timeline {} }
+
+pub fn Timeline.end(self) -> Minute { @spans.last()?.end else 0 }
+
+pub fn Timeline.add(edit self, span: Span) {
+  require @end() <= span.start
+  claim @spans == old @spans + [span]
+
+  @spans.push(span)
+}
+
+// The same time, on the hope that every unknown stretch was rest.
+pub fn Timeline.known(self) -> Timeline {
+  claim result.spans == @spans.filter(span => span.is_known)
+
+  Timeline { spans: @spans.filter(span => span.is_known) }
+}
+
+// Counts every unknown minute as work. For the least that it could be, ask `known()`.
+pub fn Timeline.total(self, work: Work, from: Minute, to: Minute) -> Minutes {
+  claim result == work_in(@spans, work, from, to)
+
+  proof fits_in_window(@spans, work, from, to)
+  @spans.sum(span => span.inside(work, from, to))
+}
+
+// A total of duty is just what someone would get by going through the window minute by minute.
+pub proof fn totals_are_exact(line: Timeline, from: Minute, to: Minute) {
+  claim line.total(:duty, from, to)
+    == range_list(from, to).count(minute => is_busy(line.spans, minute))
+
+  counts_each_minute(line.spans, from, to)
+}
+
+// Sliding a window to any minute from a span's start up to the next span's finds no more than its
+// peak has. So checking one window for each span checks them all.
+pub proof fn peak_is_highest(line: Timeline, at: Size, work: Work, length: Minutes, end: Minute) {
+  require at < line.spans.size and line.spans[at].amount(work) <= length
+  require line.spans[at].start <= end
+  require at + 1 == line.spans.size or end <= line.spans[at + 1].start
+
+  spec peak = line.spans[at].peak(work)
+  claim work_in(line.spans, work, window_start(end, length), end)
+    <= work_in(line.spans, work, window_start(peak, length), peak)
+
+  if end <= peak {
+    rises_to_peak(line.spans, at, work, length, end)
+  } else {
+    sum_le(
+      line.spans,
+      span => span.inside(work, window_start(end, length), end),
+      span => span.inside(work, window_start(peak, length), peak),
+    )
+  }
+}
