@@ -1,11 +1,13 @@
 // One person's time, as a line of duties and stretches that nobody knows about. Whatever lies
 // between those is rest. This file adds up the work in any window of that line.
+import json { Json }
 import ./clock { Minute, Minutes, minutes_a_day }
 
 part proofs/timeline
 
 // The two kinds of hours that a limit can count.
 pub type Work = duty | flying
+pub Work is Json
 
 // A duty, or else a stretch that's unknown, which may have been spent entirely in the air.
 // It has the minutes from `start` up to, but not including, `end`.

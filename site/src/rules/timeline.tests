@@ -1,8 +1,4 @@
-fn line_of(spans: [Span]) -> Timeline {
-  var line = Timeline()
-  for span in spans { line.add(span) }
-  line
-}
+import ./helpers { line_of }
 
 // From 22:00 to 06:00, with five hours in the air.
 const night = Span { start: 1320, end: 1800, flying: 300, is_known: true }

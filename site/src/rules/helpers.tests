@@ -1,0 +1,19 @@
+// Short ways to write timelines in tests. Hours count from midnight on a day 0 that's in 2027.
+import ./clock { Minute }
+import ./timeline { Span, Timeline }
+
+pub const day_zero = 20_878
+
+pub fn hour(hours: Int) -> Minute { day_zero * 1440 + hours * 60 }
+
+pub fn duty(from: Int, to: Int, flying: Int = 0) -> Span {
+  Span { start: hour(from), end: hour(to), flying: flying * 60, is_known: true }
+}
+
+pub fn unknown(from: Int, to: Int) -> Span { Span.unknown(hour(from), hour(to)) }
+
+pub fn line_of(spans: [Span]) -> Timeline {
+  var line = Timeline()
+  for span in spans { line.add(span) }
+  line
+}
