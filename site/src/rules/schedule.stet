@@ -1,0 +1,114 @@
+// What the planner has entered for one person. A day with no entry is unknown.
+import json { Json }
+import ./clock { Day, Minute, Minutes, end_of_time, first_day, last_day, midnight, minutes_a_day }
+import ./timeline { Span, Timeline, is_busy }
+
+pub data Duty { report: Minute, release: Minute, flying: Minutes, flight: Text = "" }
+  where first_day <= report / minutes_a_day <= last_day
+    and report < release < report + minutes_a_day
+    and flying <= release - report
+
+pub Duty is Json
+
+// A duty belongs to the day on which it reports.
+pub fn Duty.day(self) -> Day { @report / minutes_a_day }
+
+pub fn Duty.span(self) -> Span {
+  Span { start: @report, end: @release, flying: @flying, is_known: true }
+}
+
+// Both a day off and leave are rest, but someone on leave can't be asked to cover.
+pub type Entry = duty(Duty) | off(Day) | leave(Day)
+pub Entry is Json
+
+pub fn Entry.day(self) -> Day {
+  match self {
+    :duty(duty) => duty.day()
+    :off(day) | :leave(day) => day
+  }
+}
+
+pub fn Entry.as_duty(self) -> Duty? {
+  if self is :duty(duty) { duty } else { none }
+}
+
+// The first minute that an entry vouches for. After a blank day, the hours before a report may
+// hold the end of a night duty that nobody has entered.
+fn Entry.start(self) -> Minute {
+  if self is :duty(duty) { duty.report } else { midnight(@day()) }
+}
+
+// Duties can share a day, but not a minute. Any other entry has its day to itself.
+fn Entry.comes_before(self, later: Entry) -> Bool {
+  if self is :duty(first) and later is :duty(second) { return first.release <= second.report }
+  @day() < later.day()
+}
+
+pub type Schedule { pub readonly entries: List<Entry> = [] }
+  claim every at in 1..@entries.size { @entries[at - 1].comes_before(@entries[at]) }
+
+pub Schedule is Json
+
+// An entry on this day can't be squared with an earlier one.
+pub data Clash { day: Day }
+
+pub fn Schedule.new() -> Schedule { Schedule {} }
+
+pub fn Schedule.of(take entries: List<Entry>) -> Schedule {
+  claim if succeeds { is_permutation(result.entries, old entries) }
+
+  entries.sort_by(entry => entry.start())
+  for at in 1..entries.size {
+    if not entries[at - 1].comes_before(entries[at]) { fail Clash { day: entries[at].day() } }
+  }
+
+  Schedule { entries }
+}
+
+pub fn Schedule.on(self, day: Int) -> List<Entry> { @entries.filter(entry => entry.day() == day) }
+
+pub fn Schedule.duties(self) -> List<Duty> { @entries.filter_map(entry => entry.as_duty()) }
+
+// Replaces whatever is on these days with `entries`.
+pub fn Schedule.with_days(self, days: [Day], entries: [Entry]) -> Schedule {
+  Schedule.of(@entries.filter(entry => not days.has(entry.day())) + entries)
+}
+
+pub spec fn is_blank(entries: [Entry], minute: Minute) -> Bool {
+  every entry in entries { entry.day() != minute / minutes_a_day }
+}
+
+pub fn Schedule.timeline(self) -> Timeline {
+  // Every duty is on the line, and it has no others.
+  claim every entry in @entries {
+    if entry is :duty(duty) { result.spans.has(duty.span()) }
+  }
+
+  claim every span in result.spans {
+    if span.is_known {
+      any entry in @entries { entry is :duty(duty) and duty.span() == span }
+    }
+  }
+
+  // No minute of a blank day is ever rest, however long ago it was.
+  claim every minute: Minute {
+    if minute < end_of_time and is_blank(@entries, minute) { is_busy(result.spans, minute) }
+  }
+
+  var line = Timeline()
+  var blank_from: Minute = 0
+  for entry in @entries {
+    if blank_from < midnight(entry.day()) { add_unknown(edit line, blank_from, entry.start()) }
+    if entry is :duty(duty) { line.add(duty.span()) }
+    blank_from = midnight(entry.day()) + minutes_a_day
+  }
+
+  add_unknown(edit line, blank_from, end_of_time)
+  line
+}
+
+// A night duty may already cover the beginning of the stretch.
+fn add_unknown(edit line: Timeline, from: Minute, to: Minute) {
+  start = max(from, line.end())
+  if start < to { line.add(Span.unknown(start, to)) }
+}
