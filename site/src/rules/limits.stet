@@ -95,7 +95,7 @@ pub fn Reading.verdict(self) -> Verdict {
   if @worst.spare >= 0 { :within } else if @best.spare >= 0 { :unknown } else { :breach }
 }
 
-pub spec fn is_duty(line: Timeline, at: Size) -> Bool {
+pub fn is_duty(line: Timeline, at: Size) -> Bool {
   at < line.spans.size and line.spans[at].is_known and line.spans[at].amount(:duty) < minutes_a_day
 }
 

@@ -65,6 +65,27 @@ pub fn Timeline.add(edit self, span: Span) {
   @spans.push(span)
 }
 
+// Changes a span's end, and keeps it clear of the next one.
+pub fn Timeline.with_span(self, at: Size, span: Span) -> Timeline {
+  require at < @spans.size and span.start == @spans[at].start
+  require at + 1 == @spans.size or span.end <= @spans[at + 1].start
+  claim result.spans == @spans.with_item_at(at, span)
+
+  var spans = @spans
+  spans[at] = span
+  Timeline { spans }
+}
+
+// Leaves out the unknown time after the last duty. Those days aren't missing history, but just
+// haven't been planned yet.
+pub fn Timeline.planned(self) -> Timeline {
+  claim result.spans == @spans[..result.spans.size]
+  claim every span in @spans[result.spans.size..] { not span.is_known }
+
+  last_duty = @spans.find_last_where(span => span.is_known) else return Timeline()
+  Timeline { spans: @spans[..last_duty + 1] }
+}
+
 // The same time, on the hope that every unknown stretch was rest.
 pub fn Timeline.known(self) -> Timeline {
   claim result.spans == @spans.filter(span => span.is_known)
@@ -76,8 +97,16 @@ pub fn Timeline.known(self) -> Timeline {
 pub fn Timeline.total(self, work: Work, from: Minute, to: Minute) -> Minutes {
   claim result == work_in(@spans, work, from, to)
 
+  var sum = 0
+  for at, span in @spans {
+    invariant sum == work_in(@spans[..at], work, from, to)
+
+    proof fits_in_window(@spans[..at + 1], work, from, to)
+    sum += span.inside(work, from, to)
+  }
+
   proof fits_in_window(@spans, work, from, to)
-  @spans.sum(span => span.inside(work, from, to))
+  sum
 }
 
 // A total of duty is just what someone would get by going through the window minute by minute.

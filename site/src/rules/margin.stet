@@ -1,0 +1,153 @@
+// How much delay a duty can absorb, and which limit it would reach first.
+import ./clock { Minutes, end_of_time, minutes_a_day }
+import ./limits { Limit, days_up_to, is_duty }
+import ./rest { is_rest, longest_rest }
+import ./timeline { Span, Timeline, peak_is_highest }
+
+part proofs/margin
+
+// Any delay makes the release later. One in the air, such as holding, adds to the flying too.
+pub type DelayKind = ground | air
+
+pub fn DelayKind.flying(self, delay: Minutes) -> Minutes {
+  if self is :air { delay } else { 0 }
+}
+
+// The most that a duty can grow before it meets the next span, or lasts a whole day.
+pub fn room(line: Timeline, at: Size) -> Minutes {
+  require at < line.spans.size
+
+  duty = line.spans[at]
+  next_start = line.spans.get(at + 1)?.start else end_of_time
+  max(0, min(next_start, duty.start + minutes_a_day - 1) - duty.end)
+}
+
+pub fn delayed(line: Timeline, at: Size, delay: Minutes, kind: DelayKind) -> Timeline {
+  require at < line.spans.size and delay <= room(line, at)
+
+  duty = line.spans[at]
+  line.with_span(at, Span {
+    ..duty,
+    end: duty.end + delay,
+    flying: duty.flying + kind.flying(delay),
+  })
+}
+
+// One limit, as it applies to the duty at one position on the line.
+pub data Check { at: Size, limit: Limit }
+
+// A check is harmed if it fails afterward, and by more than it may have failed by before. So a
+// breach that has nothing to do with a delay doesn't count against it.
+pub fn is_harmed(spare_before: Int, spare_after: Int) -> Bool { spare_after < min(0, spare_before) }
+
+pub fn absorbs(line: Timeline, at: Size, delay: Minutes, kind: DelayKind, check: Check) -> Bool {
+  require at <= check.at < line.spans.size and delay <= room(line, at)
+
+  after = check.limit.gauge(delayed(line, at, delay, kind), check.at)
+  after.spare >= 0 or not is_harmed(check.limit.gauge(line, check.at).spare, after.spare)
+}
+
+// `first` is the check that one more minute would harm. It's none if the duty runs out of room
+// before any is.
+pub data Margin { minutes: Minutes, first: Check? }
+
+pub spec fn all_absorb(
+  line: Timeline,
+  at: Size,
+  delay: Minutes,
+  kind: DelayKind,
+  limits: [Limit],
+  until: Int,
+) -> Bool {
+  require at <= until <= line.spans.size and at < line.spans.size
+
+  delay <= room(line, at) and every later in at..until {
+    every limit in limits {
+      every less in 0..=delay {
+        if is_duty(line, later) { absorbs(line, at, less, kind, Check { at: later, limit }) }
+      }
+    }
+  }
+}
+
+pub spec fn is_tight(
+  line: Timeline,
+  at: Size,
+  kind: DelayKind,
+  limits: [Limit],
+  margin: Margin,
+) -> Bool {
+  require at < line.spans.size
+
+  check = margin.first else return margin.minutes == room(line, at)
+  at <= check.at
+    and is_duty(line, check.at)
+    and limits.has(check.limit)
+    and margin.minutes < room(line, at)
+    and not absorbs(line, at, margin.minutes + 1, kind, check)
+}
+
+pub fn margin(line: Timeline, at: Size, kind: DelayKind, limits: [Limit]) -> Margin {
+  require is_duty(line, at)
+
+  // No delay up to the margin harms this duty or any later one, and one more minute does.
+  claim all_absorb(line, at, result.minutes, kind, limits, line.spans.size)
+  claim is_tight(line, at, kind, limits, result)
+
+  var found = Margin { minutes: room(line, at), first: none }
+  for later in at..line.spans.size {
+    invariant all_absorb(line, at, found.minutes, kind, limits, later)
+    invariant is_tight(line, at, kind, limits, found)
+
+    if not is_duty(line, later) { continue }
+    for done, limit in limits {
+      invariant all_absorb(line, at, found.minutes, kind, limits, later)
+      invariant is_tight(line, at, kind, limits, found)
+      invariant every earlier in limits[..done] {
+        every less in 0..=found.minutes {
+          absorbs(line, at, less, kind, Check { at: later, limit: earlier })
+        }
+      }
+
+      check = Check { at: later, limit }
+      minutes = most_absorbed(line, at, kind, check, found.minutes)
+      if minutes < found.minutes { found = Margin { minutes, first: check } }
+    }
+  }
+
+  found
+}
+
+// The longest delay, up to `ceiling`, that one check absorbs. Most checks absorb all of it, and the
+// rest are searched by halves.
+fn most_absorbed(
+  line: Timeline,
+  at: Size,
+  kind: DelayKind,
+  check: Check,
+  ceiling: Minutes,
+) -> Minutes {
+  proved require is_duty(line, at) and at <= check.at and is_duty(line, check.at)
+  proved require ceiling <= room(line, at)
+  claim result <= ceiling
+  claim every less in 0..=result { absorbs(line, at, less, kind, check) }
+  claim result == ceiling or not absorbs(line, at, result + 1, kind, check)
+
+  proof no_delay_is_absorbed(line, at, kind, check)
+  var fits: Minutes = if absorbs(line, at, ceiling, kind, check) { ceiling } else { 0 }
+  var too_much = ceiling
+  while fits + 1 < too_much {
+    invariant fits < too_much <= ceiling or fits == too_much == ceiling
+    invariant absorbs(line, at, fits, kind, check)
+    invariant fits == ceiling or not absorbs(line, at, too_much, kind, check)
+
+    middle = (fits + too_much) / 2
+    if absorbs(line, at, middle, kind, check) { fits = middle } else { too_much = middle }
+  }
+
+  prove every less in 0..=fits { absorbs(line, at, less, kind, check) } by {
+    more_delay_never_helps(line, at, less, fits, kind, check)
+  }
+
+  fits
+}
