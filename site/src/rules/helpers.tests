@@ -1,5 +1,6 @@
 // Short ways to write timelines in tests. Hours count from midnight on a day 0 that's in 2027.
 import ./clock { Minute }
+import ./schedule { Duty, Entry }
 import ./timeline { Span, Timeline }
 
 pub const day_zero = 20_878
@@ -17,3 +18,11 @@ pub fn line_of(spans: [Span]) -> Timeline {
   for span in spans { line.add(span) }
   line
 }
+
+pub fn duty_between(from: Int, to: Int) -> Duty {
+  Duty { report: hour(from), release: hour(to), flying: 0 }
+}
+
+pub fn works(from: Int, to: Int) -> Entry { :duty(duty_between(from, to)) }
+
+pub fn off(day: Int) -> Entry { :off(day_zero + day) }

@@ -1,10 +1,4 @@
-import ./helpers { day_zero, duty, hour, unknown }
-
-fn works(from: Int, to: Int) -> Entry {
-  :duty(Duty { report: hour(from), release: hour(to), flying: 0 })
-}
-
-fn off(day: Int) -> Entry { :off(day_zero + day) }
+import ./helpers { day_zero, duty, hour, off, unknown, works }
 
 // Leaves out the unknown stretches before the first entry and after the last.
 fn middle_of(entries: List<Entry>) -> List<Span> {

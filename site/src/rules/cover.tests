@@ -1,0 +1,55 @@
+import ./helpers { day_zero, duty_between, hour, off, works }
+
+const rules = [Limit.rest_between(12 * 60, false), Limit.total(:duty, 3, 24 * 60)]
+
+// Tries to give the duty from 06:00 to 16:00 on day 0 to someone who had the three days before off.
+fn offer(entries: List<Entry>, duty: Duty = duty_between(6, 16)) -> Schedule {
+  with_cover(Schedule.of(entries + [off(-3), off(-2), off(-1)]), duty, rules)
+}
+
+test "a duty takes the place of a day off" {
+  expect offer([off(0), works(30, 37)]).entries[3..] == [works(6, 16), works(30, 37)]
+}
+
+test "someone can take a second duty in a day, if they can rest between" {
+  expect offer([works(0, 4)], duty: duty_between(16, 20)).duties().size == 2
+  expect offer([works(0, 5)], duty: duty_between(16, 20)) fails Obstacle.limit(_, _)
+}
+
+test "a later duty that would break a limit rules someone out" {
+  expect offer([off(0), works(30, 37), works(54, 61)]).duties().size == 3
+  expect offer([off(0), works(30, 37), works(54, 62)]) fails Obstacle.limit(
+    Span { start: 30_067_560, .. },
+    _,
+  )
+}
+
+test "so does missing history" {
+  expect with_cover(
+    Schedule.of([off(-1), off(0)]),
+    duty_between(6, 16),
+    rules,
+  ) fails Obstacle.limit(_, _)
+}
+
+test "nobody is offered who is working, on leave or not known to be free" {
+  night = duty_between(22, 30)
+  expect offer([works(15, 20)]) fails Obstacle.on_duty
+  expect offer([:leave(day_zero)]) fails Obstacle.on_leave
+  expect offer([off(0), :leave(day_zero + 1)], duty: night) fails Obstacle.on_leave
+  expect offer([]) fails Obstacle.blank(20_878)
+  expect offer([off(0)], duty: night) fails Obstacle.blank(20_879)
+}
+
+test "a blank day matters before a later duty, but not before later leave" {
+  expect offer([off(0), off(2), off(3), off(4), works(126, 130)]) fails Obstacle.blank(20_879)
+  expect offer([off(0), :leave(day_zero + 40)]).duties().size == 1
+}
+
+test "giving a duty away leaves a day off, but never turns unknown hours into rest" {
+  given = duty_between(6, 16)
+  expect without(Schedule.of([off(-1), works(6, 16)]), given).entries == [off(-1), off(0)]
+  expect without(Schedule.of([works(6, 16), off(1)]), given).entries == [off(1)]
+  expect without(Schedule.of([off(-1), works(6, 16), works(20, 22)]), given).entries
+    == [off(-1), works(20, 22)]
+}
