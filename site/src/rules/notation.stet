@@ -1,0 +1,86 @@
+// What the planner types in a cell: "0600-1430 6:15 RC204" for a duty, "off" or "leave". Two duties
+// on one day have a semicolon between them.
+import unicode
+import ./clock {
+  Day, Minutes, hours_text, midnight, minutes_a_day, parse_hours, parse_time, time_text,
+}
+import ./schedule { Duty, Entry }
+
+// Something that the planner typed can't be used. The message is a sentence for her to read.
+pub data Mistake { message: Text }
+
+pub fn write_cell(entries: [Entry]) -> Text { entries.map(write_entry).join("; ") }
+
+fn write_entry(entry: Entry) -> Text {
+  match entry {
+    :off(_) => "off"
+    :leave(_) => "leave"
+    :duty(duty) => {
+      times = "{time_text(duty.report)}-{time_text(duty.release)}"
+      "{times} {hours_text(duty.flying)} {duty.flight}".trim()
+    }
+  }
+}
+
+pub fn read_cell(day: Day, text: Str) -> List<Entry> fails Mistake {
+  typed = unicode.trim(text).replace("–", "-")
+  match typed.lower_ascii() {
+    "" | "?" => []
+    "off" | "o" => [:off(day)]
+    "leave" | "l" => [:leave(day)]
+    else => typed.split(';')
+      .list()
+      .filter(part => not part.is_blank())
+      .map(part => :duty(read_duty(day, part)))
+  }
+}
+
+fn read_duty(day: Day, text: Str) -> Duty fails Mistake {
+  [from, to, ..] = words_of(text) else fail Mistake {
+    message: "Type the report, the release and the flying, as in 0600-1430 6:15, or off, or leave.",
+  }
+
+  report = read_time(from)
+
+  // A release that's earlier on the clock than the report is on the next day.
+  length = (read_time(to) - report).floor_mod(minutes_a_day)
+  if length == 0 {
+    fail Mistake { message: "The release can't be the same time as the report." }
+  }
+
+  rest = words_of(text)[2..]
+  flying = read_flying(rest.first() else "", length)
+  start = midnight(day) + report
+  Duty { report: start, release: start + length, flying, flight: rest[1..].join(" ") }
+}
+
+// The dash between the two times counts as a space, but a flight's name keeps any that it has.
+fn words_of(text: Str) -> List<Text> {
+  (before, after) = text.cut('-')
+  spaced = if after is some(rest) and before.words().list().size == 1 {
+    "{before} {rest}"
+  } else {
+    text
+  }
+
+  spaced.words().list().map(word => Text(word))
+}
+
+fn read_time(word: Str) -> Minutes fails Mistake {
+  parse_time(word) else fail Mistake { message: "“{word}” isn't a time from 0000 to 2359." }
+}
+
+// Flying is never taken to be 0 just because it was left out.
+fn read_flying(word: Str, length: Minutes) -> Minutes fails Mistake {
+  flying = parse_hours(word) else fail Mistake {
+    message: "Add the flying hours after the times, as in 6:15, or 0 for a ground duty.",
+  }
+
+  if flying > length {
+    fail Mistake {
+      message: "{hours_text(flying)} of flying won't fit in a duty of {hours_text(length)}.",
+    }
+  }
+
+  flying
+}
