@@ -1,0 +1,70 @@
+// Everything that's saved: the people, their days and the limits.
+import json { Json }
+import ./clock { Day, day_text }
+import ./limits { Limit }
+import ./notation { Mistake, read_cell }
+import ./schedule { Clash, Entry, Schedule }
+
+// Only people with the same role can cover for each other.
+pub data Person { key id: Int, name: Text, role: Text, schedule: Schedule = Schedule() }
+pub Person is Json
+
+pub data Roster { people: List<Person> = [], limits: List<Limit> = [] }
+pub Roster is Json
+
+// One cell of the grid.
+pub data Place { person_id: Int, day: Day }
+
+pub data Typed { place: Place, text: Text }
+
+pub fn Roster.person(self, id: Int) -> read Person? {
+  @people.first_where(person => person.id == id)
+}
+
+pub fn Roster.entries_at(self, place: Place) -> List<Entry> {
+  @person(place.person_id)?.schedule.on(place.day) else []
+}
+
+// Returns the new person's id.
+pub fn Roster.add_person(edit self, name: Str, role: Str) -> Int {
+  id = (@people.map(person => person.id).max() else 0) + 1
+  @people.push(Person { id, name, role })
+  id
+}
+
+pub fn Roster.set_schedule(edit self, id: Int, schedule: Schedule) {
+  for edit person in @people {
+    if person.id == id { person.schedule = schedule }
+  }
+}
+
+// Fills in several cells at once, so that a paste is judged by how it leaves each row.
+pub fn Roster.with_cells(self, cells: [Typed]) -> Roster fails Mistake {
+  var changed = self
+  for edit person in changed.people {
+    own = cells.filter(cell => cell.place.person_id == person.id)
+    if not own.is_empty() {
+      person.schedule = schedule_with(person, own, says_where: cells.size > 1)
+    }
+  }
+
+  changed
+}
+
+fn schedule_with(person: Person, cells: [Typed], says_where: Bool = false) -> Schedule
+    fails Mistake {
+  var entries = List<Entry>()
+  for cell in cells {
+    day = cell.place.day
+    entries.append(read_cell(day, cell.text) catch mistake {
+      if not says_where { fail mistake }
+      fail Mistake { message: "{person.name}, {day_text(day)}: {mistake.message}" }
+    })
+  }
+
+  person.schedule.with_days(cells.map(cell => cell.place.day), entries) catch Clash(clash) {
+    fail Mistake {
+      message: "{person.name} would be on two duties at once on {day_text(clash.day)}.",
+    }
+  }
+}
