@@ -1,0 +1,56 @@
+// Which colleagues could take a duty, and handing it over to one.
+import unicode
+import ./cover { Obstacle, is_workable, with_cover, without }
+import ./margin { DelayKind }
+import ./outlook { Slack, outlook }
+import ./roster { Person, Roster }
+import ./schedule { Duty, Entry }
+
+// `person` already has the duty in their schedule, and `slack` is what it would have there.
+pub data Offer { person: Person, slack: Slack }
+pub data Refusal { person: Person, obstacle: Obstacle }
+pub data Colleagues { offers: List<Offer> = [], refusals: List<Refusal> = [] }
+
+fn is_colleague(person: Person, owner: Person) -> Bool {
+  person.id != owner.id and unicode.name_key(person.role) == unicode.name_key(owner.role)
+}
+
+spec fn is_sound(offer: Offer, roster: Roster, duty: Duty) -> Bool {
+  offer.person.schedule.entries.has(:duty(duty))
+    and is_workable(offer.person.schedule.timeline(), duty.report, roster.limits)
+}
+
+// Whoever would have the most slack comes first.
+pub fn colleagues_for(roster: Roster, owner: Person, duty: Duty, kind: DelayKind) -> Colleagues {
+  claim every offer in result.offers { is_sound(offer, roster, duty) }
+
+  var found = Colleagues {}
+  for person in roster.people {
+    if not is_colleague(person, owner) { continue }
+    schedule = with_cover(person.schedule, duty, roster.limits) catch obstacle {
+      found.refusals.push(Refusal { person, obstacle })
+      continue
+    }
+
+    :within(slack) = outlook(schedule.timeline(), duty, kind, roster.limits)
+      else panic("a duty that can be covered is within limits")
+    found.offers.push(Offer { person: Person { ..person, schedule }, slack })
+  }
+
+  found.offers.sort_by(offer => -offer.slack.minutes)
+  found
+}
+
+// The colleague is checked afresh, so this is none if an offer has gone stale.
+pub fn handed_over(roster: Roster, duty: Duty, from: Int, to: Int) -> Roster? {
+  (owner, taker) = (try roster.person(from), try roster.person(to))
+  if not is_colleague(taker, owner) or not owner.schedule.entries.has(Entry.duty(duty)) {
+    return none
+  }
+
+  covered = with_cover(taker.schedule, duty, roster.limits) catch _ { return none }
+  var changed = roster
+  changed.set_schedule(to, covered)
+  changed.set_schedule(from, without(owner.schedule, duty))
+  changed
+}

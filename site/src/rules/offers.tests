@@ -1,0 +1,37 @@
+import ./helpers { duty_between, off, works }
+import ./schedule { Schedule }
+
+const wanted = duty_between(6, 16)
+
+fn member(id: Int, role: Str, entries: List<Entry>) -> Person {
+  Person { id, name: "Number {id}", role, schedule: Schedule.of(entries + [off(-1)]) }
+}
+
+fn crew() -> Roster {
+  people = [
+    member(1, "Captain", [works(6, 16)]),
+    member(2, "Captain", [off(0), works(29, 35)]),
+    member(3, "captain ", [off(0), works(32, 35)]),
+    member(4, "Captain", [off(0), works(27, 35)]),
+    member(5, "First officer", [off(0)]),
+  ]
+  Roster { people, limits: [:rest_between(12 * 60, false)] }
+}
+
+test "colleagues in the same role are offered, with the most slack first" {
+  found = colleagues_for(crew(), crew().people[0], wanted, :ground)
+  expect found.offers.map(offer => (offer.person.id, offer.slack.minutes)) == [(3, 240), (2, 60)]
+  expect found.refusals.map(refusal => refusal.person.id) == [4]
+}
+
+test "handing over moves the duty, and changes nobody else" {
+  after = handed_over(crew(), wanted, 1, 2) else panic("2 is offered")
+  expect after.people[0].schedule.entries == [off(-1), off(0)]
+  expect after.people[1].schedule.entries == [off(-1), works(6, 16), works(29, 35)]
+  expect after.people[2..] == crew().people[2..]
+  expect handed_over(after, wanted, 1, 3) is none
+}
+
+test "a duty can't be handed to anyone who isn't offered" {
+  for id in [1, 4, 5, 6] { expect handed_over(crew(), wanted, 1, id) is none }
+}
