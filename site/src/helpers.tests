@@ -1,0 +1,14 @@
+// Helpers for the page's tests, in which today is always Monday 1 March 2027.
+import test_tabs { BrowserTab, css }
+
+const today = 20_878
+
+// A cell, by its person's id and its days after today.
+pub fn cell(person: Int, day: Int, part: Str = "") -> Text {
+  css("#cell-{person}-{today + day} {part}")
+}
+
+// What a cell says about its duty, such as "+0:45 14d duty".
+pub fn verdict(tab: BrowserTab, person: Int, day: Int) -> Text {
+  tab.texts(cell(person, day, part: ":is(.figure, .tag)")).join(" ")
+}

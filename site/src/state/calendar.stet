@@ -1,0 +1,14 @@
+// Which days the grid shows.
+import ../rules/clock { Day, first_day, last_day }
+import ./store
+
+pub const days_shown = 14
+
+// A little of the past is shown before a day that's jumped to.
+const days_before = 2
+
+pub var first_shown: Day = start_near(store.today - days_before)
+pub live last_shown: Day = @first_shown + days_shown - 1
+pub live days = List.filled_by(days_shown, offset => Day(@first_shown + offset))
+
+fn start_near(day: Int) -> Day { day.clamp(first_day, last_day - days_shown + 1) }

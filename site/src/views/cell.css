@@ -1,0 +1,40 @@
+.strip { position: relative; height: 4px; margin-right: -1px }
+.strip i { position: absolute; top: 0; bottom: 0; background: var(--primary) }
+.strip i.unknown { background: var(--unknown); opacity: 0.25 }
+
+.blank, .off, .leave {
+  display: grid;
+  place-items: center;
+  height: 65px;
+  font-size: 11.5px;
+  color: var(--muted-foreground);
+}
+
+.blank { background: var(--hatching); color: var(--unknown); font-size: 13px }
+.leave { background: var(--muted) }
+
+.duty {
+  display: grid;
+  grid-template-columns: minmax(0, 1fr);
+  align-content: center;
+  height: 65px;
+  padding: 0 3px;
+  background: var(--wash);
+  font-size: 10.5px;
+  line-height: 1.25;
+  text-align: center;
+  white-space: nowrap;
+  transition: background-color 150ms;
+}
+
+.times { font-weight: 600; letter-spacing: -0.03em }
+
+.flight { display: flex; justify-content: center; gap: 3px; font-size: 9.5px; color: var(--muted-foreground) }
+.flight > :first-child, .tag { overflow: hidden; text-overflow: ellipsis }
+
+.figure { margin-top: 2px; font-size: 14px; line-height: 1.1; color: var(--ink) }
+.tag { color: var(--ink) }
+
+.duty.is-unknown { background: var(--hatching), var(--wash) }
+.duty.is-breach { --ink: white; background: var(--breach-fill); color: white }
+.duty.is-breach .flight { color: inherit }

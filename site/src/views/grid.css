@@ -1,0 +1,41 @@
+.roster {
+  width: 100%;
+  table-layout: fixed;
+  border-collapse: separate;
+  border-spacing: 0;
+}
+
+th, td {
+  padding: 0;
+  border: 0;
+  border-bottom: 1px solid var(--border);
+  background: var(--background);
+}
+
+td { position: relative; height: 70px; vertical-align: top; border-right: 1px solid var(--border) }
+
+thead th { position: sticky; top: 0; z-index: 3; height: 42px; vertical-align: middle }
+
+.day { text-align: center; line-height: 1.2; color: var(--foreground) }
+.day small { display: block; font-size: 11px; color: var(--muted-foreground) }
+.day b { font-size: 12.5px; font-weight: 600 }
+.day.weekend { background: var(--muted) }
+.day[aria-current] { background: var(--primary) }
+.day[aria-current] :is(b, small) { color: var(--primary-foreground) }
+
+.name {
+  position: sticky;
+  left: 0;
+  z-index: 2;
+  width: var(--name-width);
+  padding: 0 0.75rem;
+  border-right: 1px solid var(--border);
+  text-align: start;
+  vertical-align: middle;
+}
+
+thead .name { z-index: 4 }
+
+.name b, .name small { display: block; overflow: hidden; text-overflow: ellipsis; white-space: nowrap }
+.name b { font-size: 13px; font-weight: 600; color: var(--foreground) }
+.name small { font-size: 11.5px; font-weight: 400; color: var(--muted-foreground) }

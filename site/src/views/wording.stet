@@ -1,0 +1,105 @@
+// The words that the page uses for limits and for how a duty stands against them.
+import ../rules/clock { day_text, hours_text, minutes_a_day, time_text }
+import ../rules/limits { Limit, Reading }
+import ../rules/outlook { Outlook, Slack, Stop }
+import ../rules/schedule { Duty }
+
+pub fn limit_name(limit: Limit) -> Text {
+  match limit {
+    :longest_duty(_) => "Length of duty"
+    :rest_between(_, _) => "Rest before duty"
+    :total(:duty, days, _) => "Duty in {days.with_noun("day", "days")}"
+    :total(:flying, days, _) => "Flying in {days.with_noun("day", "days")}"
+    :long_rest(days, _) => "Long rest in {days.with_noun("day", "days")}"
+  }
+}
+
+// A name that's short enough for a cell.
+pub fn limit_tag(limit: Limit) -> Text {
+  match limit {
+    :longest_duty(_) => "length"
+    :rest_between(_, _) => "rest"
+    :total(work, days, _) => "{days}d {work.name}"
+    :long_rest(days, _) => "{days}d rest"
+  }
+}
+
+pub fn times_text(duty: Duty) -> Text { "{time_text(duty.report)}–{time_text(duty.release)}" }
+
+pub fn slack_figure(slack: Slack) -> Text {
+  "{if slack.is_certain { "+" } else { "≥" }}{hours_text(slack.minutes)}"
+}
+
+pub fn outlook_figure(outlook: Outlook) -> Text {
+  match outlook {
+    :breach(reading) => "−{hours_text(-reading.best.spare)}"
+    :unknown(_, hope) => "≤{hours_text(hope.minutes)}"
+    :within(slack) => slack_figure(slack)
+  }
+}
+
+pub fn stop_tag(stop: Stop) -> Text {
+  match stop {
+    :limit(limit, _) => limit_tag(limit)
+    :next_duty => "next duty"
+    :blank_day => "blank day"
+    :whole_day => "no limit"
+  }
+}
+
+pub fn outlook_tag(outlook: Outlook) -> Text {
+  match outlook {
+    :breach(reading) => limit_tag(reading.limit)
+    :unknown(_, _) => "unknown"
+    :within(slack) => stop_tag(slack.stop)
+  }
+}
+
+// Says what's wrong with a reading that isn't within its limit.
+pub fn trouble_text(reading: Reading) -> Text {
+  name = limit_name(reading.limit)
+  if reading.verdict() is :unknown { return "{name}: unknown" }
+  side = if reading.limit is :longest_duty(_) | :total(_, _, _) { "over" } else { "short" }
+  "{name}: {hours_text(-reading.best.spare)} {side}"
+}
+
+fn stop_sentence(stop: Stop) -> Text {
+  match stop {
+    :limit(limit, duty) => "The first limit reached is {limit_name(limit).lower_ascii()}, on {day_text(duty.start / minutes_a_day)}."
+    :next_duty => "Then it runs into the next duty."
+    :blank_day => "Then it runs into a blank day."
+    :whole_day => "No limit is reached before it would last a whole day."
+  }
+}
+
+pub fn outlook_headline(outlook: Outlook) -> Text {
+  match outlook {
+    :breach(_) => "Breaks a limit"
+    :unknown(_, _) => "Can't be confirmed"
+    :within(slack) if not slack.is_certain => "Can absorb at least {hours_text(slack.minutes)}"
+    :within(slack) if slack.minutes == 0 => "Can't absorb any delay"
+    :within(slack) => "Can absorb {hours_text(slack.minutes)} of delay"
+  }
+}
+
+pub fn outlook_detail(outlook: Outlook) -> Text {
+  match outlook {
+    :breach(reading) => "{trouble_text(reading)}."
+    :unknown(reading, hope) => "{limit_name(reading.limit)} depends on days that are blank. If they were all rest, it could absorb {hours_text(hope.minutes)}. {stop_sentence(hope.stop)}"
+    :within(slack) if slack.is_certain => stop_sentence(slack.stop)
+    :within(slack) => "{stop_sentence(slack.stop)} Filling in the blank days may show more."
+  }
+}
+
+// A duty with less slack than this is marked as tight.
+const tight_minutes = 60
+
+pub type Tone = easy | tight | unknown | breach
+
+pub fn tone_of(outlook: Outlook) -> Tone {
+  match outlook {
+    :breach(_) => :breach
+    :unknown(_, _) => :unknown
+    :within(slack) => if slack.minutes < tight_minutes { :tight } else { :easy }
+  }
+}
