@@ -1,14 +1,12 @@
-import icons { Icon }
 import site
 import ./views/grid { Grid }
+import ./views/top_bar { TopBar }
 
 const config = site.Config { base: "./" }
 
 view Page() {
   <div class="app">
-    <header class="top-bar">
-      <h1><Icon name={icons.plane_takeoff}/>"Rolling Crew Hours"</h1>
-    </header>
+    <TopBar/>
     <main class="board"><div class="sheet"><Grid/></div></main>
   </div>
 }

@@ -12,3 +12,7 @@ pub fn cell(person: Int, day: Int, part: Str = "") -> Text {
 pub fn verdict(tab: BrowserTab, person: Int, day: Int) -> Text {
   tab.texts(cell(person, day, part: ":is(.figure, .tag)")).join(" ")
 }
+
+pub fn is_current(tab: BrowserTab, person: Int, day: Int) -> Bool {
+  tab.attribute(css("#grid"), "aria-activedescendant") == "cell-{person}-{today + day}"
+}

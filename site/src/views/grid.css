@@ -39,3 +39,21 @@ thead .name { z-index: 4 }
 .name b, .name small { display: block; overflow: hidden; text-overflow: ellipsis; white-space: nowrap }
 .name b { font-size: 13px; font-weight: 600; color: var(--foreground) }
 .name small { font-size: 11.5px; font-weight: 400; color: var(--muted-foreground) }
+
+.roster { outline: none; user-select: none }
+tr.current .name { box-shadow: inset 3px 0 var(--primary) }
+
+/* These keep a cell clear of the headings that stay put, when it's scrolled into view. */
+td { cursor: cell; scroll-margin: 44px 0 0 var(--name-width) }
+
+td[aria-selected=true]::after {
+  content: "";
+  position: absolute;
+  inset: 0 -1px -1px 0;
+  z-index: 1;
+  background: color-mix(in srgb, var(--primary) 14%, transparent);
+  pointer-events: none;
+}
+
+td.current::after { background: none; border: 2px solid var(--muted-foreground); border-radius: 3px }
+.roster:focus-within td.current::after { border-color: var(--foreground) }

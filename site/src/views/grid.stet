@@ -1,12 +1,36 @@
 // The grid of people against days.
+import extra/data_table/cells { Cell, move_for }
 import ../rules/clock { Day, format_day, date_of }
-import ../rules/roster { Person }
+import ../rules/roster { Person, Place }
 import ../state/calendar
+import ../state/cursor
 import ../state/store
 import ./cell { DayContents }
 
+// Whether the press that's being held began in the grid, and so is selecting a block.
+var is_dragging = false
+
+task end_drags {
+  loop {
+    await Window.wait_for(["pointerup", "blur"])
+    @is_dragging = false
+  }
+}
+
 pub view Grid() {
-  <table class="roster" role="grid" aria-label="Duties">
+  <table
+    id="grid"
+    class="roster"
+    role="grid"
+    aria-label="Duties"
+    aria-multiselectable="true"
+    tabindex="0"
+    autofocus
+    aria-activedescendant={
+      if cursor.place is some(place) { "cell-{place.person_id}-{place.day}" } else { none }
+    }
+    on.keydown={if event.target_is_self { press(event) }}
+  >
     <thead>
       <tr>
         <th scope="col" class="name">"Crew"</th>
@@ -14,9 +38,15 @@ pub view Grid() {
       </tr>
     </thead>
     <tbody>
-      for person in store.roster.people { <Row person={person}/> }
+      for row, person in store.roster.people { <Row row={row} person={person}/> }
     </tbody>
   </table>
+}
+
+fn press(key: KeyEvent) {
+  move = move_for(key.key, key.ctrl or key.meta, false) else return
+  cursor.step(move, extend: key.shift)
+  key.prevent_default()
 }
 
 view DayHeading(day: Day) {
@@ -32,18 +62,34 @@ view DayHeading(day: Day) {
   </th>
 }
 
-view Row(person: Person) {
+view Row(row: Size, person: Person) {
   live line = person.schedule.timeline()
 
-  <tr>
+  <tr class.current={cursor.place?.person_id == person.id}>
     <th scope="row" class="name">
       <b>{person.name}</b>
       <small>{person.role}</small>
     </th>
     for day in calendar.days {
-      <td id="cell-{person.id}-{day}">
+      <DayCell row={row} place={Place { person_id: person.id, day }}>
         <DayContents day={day} entries={person.schedule.on(day)} line={@line}/>
-      </td>
+      </DayCell>
     }
   </tr>
+}
+
+view DayCell(row: Size, place: Place, children: view()) {
+  <td
+    id="cell-{place.person_id}-{place.day}"
+    class.current={cursor.place == place}
+    aria-selected={cursor.block?.has(Cell { line: row, column: place.day }) else false}
+    on.mousedown={
+      if event.button != 0 { return }
+      @is_dragging = true
+      cursor.go_to(place, extend: event.shift)
+    }
+    on.pointerenter={if @is_dragging and not event.touch { cursor.go_to(place, extend: true) }}
+  >
+    children()
+  </td>
 }

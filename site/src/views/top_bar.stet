@@ -1,0 +1,37 @@
+// The bar along the top of the page.
+import icons { Icon }
+import ../rules/clock { Day, date_of }
+import ../state/calendar
+import ../state/cursor
+import ../state/store
+
+pub view TopBar() {
+  <header class="top-bar">
+    <h1><Icon name={icons.plane_takeoff}/>"Rolling Crew Hours"</h1>
+    <Dates/>
+  </header>
+}
+
+view Dates() {
+  live shown = date_of(calendar.first_shown)
+
+  <div class="tools" role="group" aria-label="Dates">
+    <button class="ghost icon" aria-label="Earlier week" on.click={cursor.turn_page(-7)}>
+      <Icon name={icons.chevron_left}/>
+    </button>
+    <input
+      type="date"
+      aria-label="First day shown"
+      min="2000-01-01"
+      max="2099-12-31"
+      value={@shown}
+      on.change={
+        if Day.of(value.day_number()) is some(day) { cursor.turn_page(day - calendar.first_shown) }
+      }
+    />
+    <button class="ghost icon" aria-label="Later week" on.click={cursor.turn_page(7)}>
+      <Icon name={icons.chevron_right}/>
+    </button>
+    <button class="ghost" on.click={cursor.jump_to(store.today)}>"Today"</button>
+  </div>
+}
