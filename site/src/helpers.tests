@@ -16,3 +16,14 @@ pub fn verdict(tab: BrowserTab, person: Int, day: Int) -> Text {
 pub fn is_current(tab: BrowserTab, person: Int, day: Int) -> Bool {
   tab.attribute(css("#grid"), "aria-activedescendant") == "cell-{person}-{today + day}"
 }
+
+pub fn enter(tab: BrowserTab, person: Int, day: Int, text: Str) {
+  tab.double_click(cell(person, day))
+  tab.type("Cell", text)
+  tab.press("enter")
+}
+
+// A cell's times, or else "off", "leave" or "unknown".
+pub fn contents(tab: BrowserTab, person: Int, day: Int) -> Text {
+  tab.texts(cell(person, day, part: ":is(.times, .off, .leave, .blank .sr-only)")).join(" ")
+}

@@ -1,13 +1,43 @@
-// The roster, which is saved in the browser.
+// The roster, which is saved in the browser, and its earlier versions for Undo.
 import storage
 import time
+import extra/undo
 import ../rules/clock { Day, nearest_day }
+import ../rules/roster { Roster }
 import ../rules/sample { sample_roster }
 
 pub var today: Day = current_day()
+var first_visit = sample_roster(current_day())
+var history = undo.History<Roster>.new(max_steps: 100)
 
-live slot = storage.slot("roster", sample_roster(@today))
+// Undo would erase what another tab has saved, so its steps are forgotten then.
+live slot = storage.slot("roster", @first_visit, on.outside_change: @history.clear())
 
 pub live roster = @slot.value
+pub live can_undo = @history.can_undo()
+pub live can_redo = @history.can_redo()
 
 fn current_day() -> Day { nearest_day(time.date(Clock.now()).day_number()) }
+
+task follow_the_date {
+  loop {
+    await sleep(1m)
+    @today = current_day()
+  }
+}
+
+pub fn save(changed: Roster) {
+  if changed == @roster { return }
+  @history.record(@roster)
+  @slot.set(changed)
+}
+
+pub fn step_back() {
+  var version = copy @roster
+  if @history.undo(edit version) { @slot.set(version) }
+}
+
+pub fn step_forward() {
+  var version = copy @roster
+  if @history.redo(edit version) { @slot.set(version) }
+}

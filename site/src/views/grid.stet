@@ -4,8 +4,10 @@ import ../rules/clock { Day, format_day, date_of }
 import ../rules/roster { Person, Place }
 import ../state/calendar
 import ../state/cursor
+import ../state/editor
 import ../state/store
 import ./cell { DayContents }
+import ./cell_editor { CellEditor }
 
 // Whether the press that's being held began in the grid, and so is selecting a block.
 var is_dragging = false
@@ -43,9 +45,24 @@ pub view Grid() {
   </table>
 }
 
+// The keys are a spreadsheet's, except that O and L fill a block with days off or leave.
 fn press(key: KeyEvent) {
-  move = move_for(key.key, key.ctrl or key.meta, false) else return
-  cursor.step(move, extend: key.shift)
+  is_command = key.ctrl or key.meta
+  if key.alt { return }
+  if move_for(key.key, is_command, false) is some(move) {
+    cursor.step(move, extend: key.shift)
+  } else {
+    match (is_command, key.key.lower_ascii()) {
+      (true, "c") => editor.copy_block()
+      (false, "enter" | "f2") => editor.begin()
+      (false, "delete" | "backspace") => editor.fill(cursor.places, "")
+      (false, "o" | "l") if cursor.places.size > 1 => editor.fill(cursor.places, key.key)
+      (false, typed) if typed.char_count() == 1 and typed is not "?" | " " =>
+        editor.begin(typed: key.key)
+      else => return
+    }
+  }
+
   key.prevent_default()
 }
 
@@ -88,8 +105,10 @@ view DayCell(row: Size, place: Place, children: view()) {
       @is_dragging = true
       cursor.go_to(place, extend: event.shift)
     }
+    on.dblclick={editor.begin()}
     on.pointerenter={if @is_dragging and not event.touch { cursor.go_to(place, extend: true) }}
   >
     children()
+    if editor.draft is some(draft) and draft.place == place { <CellEditor draft={draft}/> }
   </td>
 }

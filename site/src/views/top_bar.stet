@@ -9,6 +9,26 @@ pub view TopBar() {
   <header class="top-bar">
     <h1><Icon name={icons.plane_takeoff}/>"Rolling Crew Hours"</h1>
     <Dates/>
+    <div class="tools end">
+      <button
+        class="ghost icon"
+        aria-label="Undo"
+        data-tip="Undo"
+        disabled={not store.can_undo}
+        on.click={store.step_back()}
+      >
+        <Icon name={icons.undo_2}/>
+      </button>
+      <button
+        class="ghost icon"
+        aria-label="Redo"
+        data-tip="Redo"
+        disabled={not store.can_redo}
+        on.click={store.step_forward()}
+      >
+        <Icon name={icons.redo_2}/>
+      </button>
+    </div>
   </header>
 }
 

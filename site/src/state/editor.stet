@@ -1,0 +1,109 @@
+// Changing cells: by typing in one, or by filling or pasting over a block.
+import extra/data_table/cells { Cell }
+import extra/data_table/clipboard_text
+import widgets/toasts
+import ../rules/clock { last_day }
+import ../rules/notation { write_cell }
+import ../rules/roster { Place, Typed }
+import ./cursor
+import ./store
+
+// A draft knows its own cell, so it's saved there wherever the cursor has gone.
+pub var draft: Typed? = none
+
+// Why the draft couldn't be kept, until it's typed in again.
+pub var refusal: Text? = none
+
+fn text_at(place: Place) -> Text { write_cell(store.roster.entries_at(place)) }
+
+// With no `typed`, the draft begins as what the cell already has.
+pub fn begin(typed: Str? = none) {
+  place = cursor.place else return
+  text: Text = typed else text_at(place)
+  @draft = Typed { place, text }
+  @refusal = none
+  Window.focus("cell-editor")
+  Window.place_caret("cell-editor", text)
+}
+
+pub fn set_text(text: Str) {
+  if edit @draft is some(draft) { draft.text = text }
+  @refusal = none
+}
+
+// Returns false, and leaves the draft open, if it has a mistake.
+pub fn keep() -> Bool {
+  cell = @draft else return true
+  changed = store.roster.with_cells([cell]) catch mistake {
+    @refusal = mistake.message
+    return false
+  }
+
+  store.save(changed)
+  cancel()
+  true
+}
+
+pub fn cancel() { @draft = none }
+
+// The focus has gone elsewhere, so a draft that can't be kept is dropped, and the planner is told.
+pub fn leave() {
+  if keep() { return }
+  toasts.show(
+    "“{@draft?.text else ""}” wasn't saved. {@refusal else ""}",
+    kind: :warning,
+    duration: 10s,
+  )
+  cancel()
+}
+
+pub fn fill(places: [Place], text: Str) { save_all(places.map(place => Typed { place, text })) }
+
+fn save_all(typed: [Typed]) {
+  changed = store.roster.with_cells(typed) catch mistake {
+    toasts.show("Nothing was changed. {mistake.message}", kind: :warning, duration: 10s)
+    return
+  }
+
+  store.save(changed)
+}
+
+pub fn paste(text: Str) {
+  block = cursor.block else return
+  rows = List.filled_by(store.roster.people.size - block.top, offset => Size(block.top + offset))
+  (height, width) = (block.bottom - block.top + 1, block.right - block.left + 1)
+  pasted = cells.paste(
+    clipboard_text.read(text),
+    rows,
+    last_day - block.left + 1,
+    height,
+    width,
+  ) else {
+    toasts.show("Nothing was changed, since that wouldn't fit in the grid here.", kind: :warning)
+    return
+  }
+
+  var typed = List<Typed>()
+  for row in pasted {
+    for offset, cell_text in row.texts {
+      place = cursor.place_of(Cell { line: row.row, column: block.left + offset })
+      typed.push(Typed { place, text: cell_text })
+    }
+  }
+
+  save_all(typed)
+}
+
+pub action copy_block() {
+  restart if running
+
+  block = cursor.block else return
+  var rows = List<List<Text>>()
+  for row in cursor.places.chunks(block.right - block.left + 1) {
+    rows.push(row.map(place => text_at(place)))
+  }
+
+  if not await Clipboard.write(clipboard_text.write(rows)) {
+    toasts.show("This browser wouldn't copy it.", kind: :warning)
+  }
+}
