@@ -1,8 +1,10 @@
 import site
+import extra/panes { Pane, Panes }
 import widgets/toasts
 import widgets/tooltips
 import ./state/editor
 import ./views/grid { Grid }
+import ./views/inspector { Inspector }
 import ./views/top_bar { TopBar }
 
 const config = site.Config { base: "./" }
@@ -10,8 +12,47 @@ const config = site.Config { base: "./" }
 view Page() {
   <div class="app" on.paste={if not event.in_text_field { editor.paste(event.text) }}>
     <TopBar/>
-    <main class="board"><div class="sheet"><Grid/></div></main>
+    <Workspace/>
     <toasts.ToastList/>
     <tooltips.Tooltips/>
   </div>
+}
+
+const side_by_side = [
+  Pane { label: "Grid", least: 320 },
+  Pane { label: "Details", size: 350, least: 300 },
+]
+
+const stacked = [
+  Pane { label: "Grid", least: 140 },
+  Pane { label: "Details", size: 330, least: 70 },
+]
+
+fn is_window_narrow() -> Bool { Window.size().0 <= 760 }
+
+view Workspace() {
+  var is_narrow = is_window_narrow()
+
+  task follow_the_window {
+    loop {
+      await Window.wait_for(["resize"])
+      @is_narrow = is_window_narrow()
+    }
+  }
+
+  <main class="workspace">
+    <Panes
+      key={@is_narrow}
+      panes={if @is_narrow { stacked } else { side_by_side }}
+      is_stacked={@is_narrow}
+    >
+      view pane(index) {
+        if index == 0 { <Board/> } else { <Inspector/> }
+      }
+    </Panes>
+  </main>
+}
+
+view Board() {
+  <div class="board"><div class="sheet"><Grid/></div></div>
 }

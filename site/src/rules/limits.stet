@@ -16,6 +16,9 @@ pub type Limit =
 
 pub Limit is Json
 
+// A ceiling limits work. The others ask for rest.
+pub fn Limit.is_ceiling(self) -> Bool { self is :longest_duty(_) | :total(_, _, _) }
+
 // What a limit measured, and the figure that it's held to. `spare` is negative if that's broken.
 pub data Gauge { value: Minutes, bound: Minutes, spare: Int }
 

@@ -3,6 +3,7 @@ import ../rules/clock { Day, hours_text, midnight, minutes_a_day }
 import ../rules/outlook { outlook }
 import ../rules/schedule { Duty, Entry }
 import ../rules/timeline { Timeline }
+import ../state/selection
 import ../state/store
 import ./wording
 
@@ -43,7 +44,7 @@ fn share_of_day(minutes: Int) -> F64 { F64(minutes) * 100.0 / F64(minutes_a_day)
 view DutyTile(duty: Duty, line: Timeline) {
   live found = outlook(line, duty, :ground, store.roster.limits)
 
-  <div class="duty is-{wording.tone_of(@found).name}">
+  <div class="duty is-{wording.tone_of(@found).name}" on.mousedown={selection.pick(duty)}>
     <span class="times">{wording.times_text(duty)}</span>
     <span class="flight">
       <span>{duty.flight}</span>

@@ -26,6 +26,8 @@ pub fn limit_tag(limit: Limit) -> Text {
 
 pub fn times_text(duty: Duty) -> Text { "{time_text(duty.report)}–{time_text(duty.release)}" }
 
+pub fn duty_name(duty: Duty) -> Text { "{duty.flight} {times_text(duty)}".trim() }
+
 pub fn slack_figure(slack: Slack) -> Text {
   "{if slack.is_certain { "+" } else { "≥" }}{hours_text(slack.minutes)}"
 }
@@ -55,12 +57,16 @@ pub fn outlook_tag(outlook: Outlook) -> Text {
   }
 }
 
-// Says what's wrong with a reading that isn't within its limit.
-pub fn trouble_text(reading: Reading) -> Text {
-  name = limit_name(reading.limit)
-  if reading.verdict() is :unknown { return "{name}: unknown" }
-  side = if reading.limit is :longest_duty(_) | :total(_, _, _) { "over" } else { "short" }
-  "{name}: {hours_text(-reading.best.spare)} {side}"
+pub fn spare_text(reading: Reading) -> Text {
+  match reading.verdict() {
+    :within => "{hours_text(reading.worst.spare)} spare"
+    :unknown => "unknown"
+    :breach => "{hours_text(-reading.best.spare)} {if reading.limit.is_ceiling() { "over" } else { "short" }}"
+  }
+}
+
+pub fn reading_text(reading: Reading) -> Text {
+  "{limit_name(reading.limit)}: {spare_text(reading)}"
 }
 
 fn stop_sentence(stop: Stop) -> Text {
@@ -84,7 +90,7 @@ pub fn outlook_headline(outlook: Outlook) -> Text {
 
 pub fn outlook_detail(outlook: Outlook) -> Text {
   match outlook {
-    :breach(reading) => "{trouble_text(reading)}."
+    :breach(reading) => "{reading_text(reading)}."
     :unknown(reading, hope) => "{limit_name(reading.limit)} depends on days that are blank. If they were all rest, it could absorb {hours_text(hope.minutes)}. {stop_sentence(hope.stop)}"
     :within(slack) if slack.is_certain => stop_sentence(slack.stop)
     :within(slack) => "{stop_sentence(slack.stop)} Filling in the blank days may show more."
@@ -101,5 +107,13 @@ pub fn tone_of(outlook: Outlook) -> Tone {
     :breach(_) => :breach
     :unknown(_, _) => :unknown
     :within(slack) => if slack.minutes < tight_minutes { :tight } else { :easy }
+  }
+}
+
+pub fn reading_tone(reading: Reading) -> Tone {
+  match reading.verdict() {
+    :breach => :breach
+    :unknown => :unknown
+    :within => if reading.worst.spare < tight_minutes { :tight } else { :easy }
   }
 }

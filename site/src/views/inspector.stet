@@ -1,0 +1,112 @@
+// The panel that explains the current cell.
+import avatar { Avatar }
+import icons { Icon }
+import ../rules/clock { Day, day_text, hours_text }
+import ../rules/outlook { outlook }
+import ../rules/roster { Person, Place }
+import ../rules/schedule { Duty, Entry }
+import ../state/cursor
+import ../state/editor
+import ../state/selection
+import ../state/store
+import ./readings { Readings }
+import ./wording
+
+pub view Inspector() {
+  <aside class="inspector" aria-label="Current cell">
+    person = selection.person else return
+    place = cursor.place else return
+    <Heading person={person} day={place.day}/>
+    if cursor.places.size > 1 {
+      <BlockTools/>
+    } else if selection.duty is some(duty) {
+      <DutySummary duty={duty}/>
+      <Readings duty={duty}/>
+    } else {
+      <FreeDay place={place} entry={selection.entries.first()}/>
+    }
+  </aside>
+}
+
+view Heading(person: Person, day: Day) {
+  <header>
+    <Avatar name={person.name}/>
+    <hgroup>
+      <h2>{person.name}</h2>
+      <p>{day_text(day)}</p>
+    </hgroup>
+    <button class="small" on.click={editor.begin()}><Icon name={icons.pencil}/>"Edit cell"</button>
+  </header>
+}
+
+view DutySummary(duty: Duty) {
+  live found = outlook(selection.line, duty, :ground, store.roster.limits)
+
+  <section aria-label="Duty">
+    if selection.duties.size > 1 {
+      <div class="segmented" role="group" aria-label="Duties on this day">
+        for other in selection.duties key other.report {
+          <button aria-pressed={other == duty} on.click={selection.pick(other)}>
+            {wording.times_text(other)}
+          </button>
+        }
+      </div>
+    }
+    <p class="facts">
+      <b>{wording.duty_name(duty)}</b>
+      " · {hours_text(duty.release - duty.report)} duty · {hours_text(duty.flying)} flying"
+    </p>
+    <div class="outlook is-{wording.tone_of(@found).name}">
+      <strong>{wording.outlook_headline(@found)}</strong>
+      <p>{wording.outlook_detail(@found)}</p>
+    </div>
+  </section>
+}
+
+view FreeDay(place: Place, entry: Entry?) {
+  <section aria-label="Day">
+    match entry {
+      some(:leave(_)) => <div class="outlook">
+        <strong>"On leave"</strong>
+        <p>"This counts as rest, and they won't be offered anyone's duty."</p>
+      </div>
+      some(_) => <div class="outlook">
+        <strong>"Day off"</strong>
+        <p>"This counts as rest, and they may be offered a colleague's duty."</p>
+      </div>
+      none => <div class="outlook is-unknown">
+        <strong>"Unknown"</strong>
+        <p>
+          "Nothing is entered for this day, so it's never counted as rest. Type a duty, such as 0600-1430 6:15, or mark the day."
+        </p>
+      </div>
+    }
+    <div class="row">
+      <button class="small" on.click={editor.fill([place], "off")}>"Mark as off"</button>
+      <button class="small" on.click={editor.fill([place], "leave")}>"Mark as leave"</button>
+      <button class="small" disabled={entry is none} on.click={editor.fill([place], "")}>
+        "Clear"
+      </button>
+    </div>
+  </section>
+}
+
+view BlockTools() {
+  live blanks = cursor.places.filter(place => store.roster.entries_at(place).is_empty())
+
+  <section aria-label="Selection">
+    <div class="outlook">
+      <strong>"{cursor.places.size} cells selected"</strong>
+      <p>"They include {@blanks.size.with_noun("blank day", "blank days")}."</p>
+    </div>
+    <div class="row">
+      <button class="small" disabled={@blanks.is_empty()} on.click={editor.fill(@blanks, "off")}>
+        "Mark the blanks as off"
+      </button>
+      <button class="small" on.click={editor.fill(cursor.places, "leave")}>
+        "Mark all as leave"
+      </button>
+      <button class="small" on.click={editor.fill(cursor.places, "")}>"Clear all"</button>
+    </div>
+  </section>
+}

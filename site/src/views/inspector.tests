@@ -1,0 +1,56 @@
+import test_tabs { css, open_tab }
+import ../helpers { cell, contents, enter }
+
+with test_tabs
+
+test "a duty's slack is explained, with the day on which the limit is reached" {
+  tab = open_tab("/")
+  expect tab.texts(css(".facts")) == ["RC204 0815–1805 · 9:50 duty · 5:55 flying"]
+  expect tab.is_visible("Can absorb 0:45 of delay")
+  expect tab.is_visible("The first limit reached is duty in 14 days, on Wed 10 Mar.")
+}
+
+test "each limit has its figures" {
+  tab = open_tab("/")
+  tab.click(cell(1, 9))
+
+  // The 28 days have Amara's last 14, and two more duties of 9:50 with 5:55 of flying. Her longest
+  // rest is from 1835 on day 2 to 0530 on day 5.
+  expect tab.texts(css(".measured")) == [
+    "11:55 of 13:00", "12:35, needs 12:00", "53:50 of 60:00", "109:15 of 110:00",
+    "128:55 of 190:00", "77:40 of 100:00", "58:55, needs 36:00",
+  ]
+  expect tab.texts(css(".spare"))[..4] == ["1:05 spare", "0:35 spare", "6:10 spare", "0:45 spare"]
+}
+
+test "missing history is shown as unknown" {
+  tab = open_tab("/")
+  tab.click(cell(5, 0))
+  expect tab.is_visible("Can't be confirmed")
+
+  // Mei's only rest that's known runs from the midnight before yesterday's day off until 0920, and
+  // the week up to 1520 has 168:00 − 39:20 before that.
+  measured = tab.texts(css(".measured"))
+  expect measured[1] == "33:20 known, may need 24:00"
+  expect measured[2] == "6:00 of 60:00, and 128:40 unknown"
+  expect measured[6] == "33:20 known, needs 36:00"
+  expect tab.texts(css(".spare"))[..3] == ["7:00 spare", "9:20 spare", "unknown"]
+}
+
+test "either of a day's two duties can be looked at" {
+  tab = open_tab("/")
+  enter(tab, 9, 3, "0100-0400 2 A; 1500-2000 3 B")
+  expect tab.is_visible("Can't absorb any delay")
+  tab.click(css(".segmented button", text: "1500–2000"))
+  expect tab.is_visible("Rest before duty: 1:00 short.")
+}
+
+test "marking a block's blanks as off leaves its other cells alone" {
+  tab = open_tab("/")
+  tab.click(cell(5, 0))
+  for _ in 0..3 { tab.press("shift+left") }
+  expect tab.is_visible("They include 2 blank days.")
+  tab.click("Mark the blanks as off")
+  expect [contents(tab, 5, -3), contents(tab, 5, -2), contents(tab, 5, 0)]
+    == ["off", "off", "0920–1520"]
+}
