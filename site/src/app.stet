@@ -5,6 +5,7 @@ import widgets/tooltips
 import ./state/editor
 import ./views/grid { Grid }
 import ./views/inspector { Inspector }
+import ./views/status_bar { StatusBar }
 import ./views/top_bar { TopBar }
 
 const config = site.Config { base: "./" }
@@ -12,6 +13,7 @@ const config = site.Config { base: "./" }
 view Page() {
   <div class="app" on.paste={if not event.in_text_field { editor.paste(event.text) }}>
     <TopBar/>
+    <StatusBar/>
     <Workspace/>
     <toasts.ToastList/>
     <tooltips.Tooltips/>

@@ -1,15 +1,15 @@
-// The person and the duty that the cursor is on.
+// The person and the duty that the cursor is on, with any delay that's being tried.
 import ../rules/roster { Person, Place }
 import ../rules/schedule { Duty, Entry }
 import ../rules/timeline { Timeline }
 import ./cursor
-import ./store
+import ./trial
 
 // Which of a day's duties was last picked, by its time of report.
 var picked_report: Int? = none
 
 pub live person: Person? = if cursor.place is some(place) {
-  store.roster.person(place.person_id)
+  trial.roster.person(place.person_id)
 } else {
   none
 }
@@ -17,7 +17,7 @@ pub live person: Person? = if cursor.place is some(place) {
 pub live line: Timeline = @person?.schedule.timeline() else Timeline()
 
 pub live entries: List<Entry> = if cursor.place is some(place) {
-  store.roster.entries_at(place)
+  trial.roster.entries_at(place)
 } else {
   []
 }

@@ -14,6 +14,7 @@ var history = undo.History<Roster>.new(max_steps: 100)
 live slot = storage.slot("roster", @first_visit, on.outside_change: @history.clear())
 
 pub live roster = @slot.value
+pub live limits = @roster.limits
 pub live can_undo = @history.can_undo()
 pub live can_redo = @history.can_redo()
 

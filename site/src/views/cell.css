@@ -38,3 +38,10 @@
 .duty.is-unknown { background: var(--hatching), var(--wash) }
 .duty.is-breach { --ink: white; background: var(--breach-fill); color: white }
 .duty.is-breach .flight { color: inherit }
+
+/* A delay that's being tried marks its own duty, and rings each one that it harms. */
+.duty.late .times { margin: 0 -2px; border-radius: 3px; background: var(--primary); color: var(--primary-foreground) }
+.duty.harmed { position: relative; z-index: 1; border-radius: 3px; box-shadow: 0 0 0 2px var(--background), 0 0 0 4px var(--breach); animation: strike 400ms ease-out }
+
+@keyframes strike { from { transform: scale(1.18) } }
+@media (prefers-reduced-motion) { .duty.harmed { animation: none } }

@@ -5,9 +5,10 @@ import ../rules/schedule { Duty, Entry }
 import ../rules/timeline { Timeline }
 import ../state/selection
 import ../state/store
+import ../state/trial
 import ./wording
 
-pub view DayContents(day: Day, entries: List<Entry>, line: Timeline) {
+pub view DayContents(person_id: Int, day: Day, entries: List<Entry>, line: Timeline) {
   <DayStrip day={day} line={line}/>
   if entries.is_empty() {
     <div class="blank">
@@ -18,7 +19,7 @@ pub view DayContents(day: Day, entries: List<Entry>, line: Timeline) {
     match entry {
       :off(_) => <div class="off">"off"</div>
       :leave(_) => <div class="leave">"leave"</div>
-      :duty(duty) => <DutyTile duty={duty} line={line}/>
+      :duty(duty) => <DutyTile person_id={person_id} duty={duty} line={line}/>
     }
   }
 }
@@ -41,10 +42,17 @@ view DayStrip(day: Day, line: Timeline) {
 
 fn share_of_day(minutes: Int) -> F64 { F64(minutes) * 100.0 / F64(minutes_a_day) }
 
-view DutyTile(duty: Duty, line: Timeline) {
-  live found = outlook(line, duty, :ground, store.roster.limits)
+view DutyTile(person_id: Int, duty: Duty, line: Timeline) {
+  live found = outlook(line, duty, trial.kind, store.limits)
+  live is_harmed =
+    trial.current?.person.id == person_id and trial.harmed.any(harm => harm.duty == duty)
 
-  <div class="duty is-{wording.tone_of(@found).name}" on.mousedown={selection.pick(duty)}>
+  <div
+    class="duty is-{wording.tone_of(@found).name}"
+    class.late={trial.of(person_id, duty) is not none}
+    class.harmed={@is_harmed}
+    on.mousedown={selection.pick(duty)}
+  >
     <span class="times">{wording.times_text(duty)}</span>
     <span class="flight">
       <span>{duty.flight}</span>

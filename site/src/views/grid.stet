@@ -6,6 +6,7 @@ import ../state/calendar
 import ../state/cursor
 import ../state/editor
 import ../state/store
+import ../state/trial
 import ./cell { DayContents }
 import ./cell_editor { CellEditor }
 
@@ -40,7 +41,7 @@ pub view Grid() {
       </tr>
     </thead>
     <tbody>
-      for row, person in store.roster.people { <Row row={row} person={person}/> }
+      for row, person in trial.roster.people { <Row row={row} person={person}/> }
     </tbody>
   </table>
 }
@@ -89,7 +90,12 @@ view Row(row: Size, person: Person) {
     </th>
     for day in calendar.days {
       <DayCell row={row} place={Place { person_id: person.id, day }}>
-        <DayContents day={day} entries={person.schedule.on(day)} line={@line}/>
+        <DayContents
+          person_id={person.id}
+          day={day}
+          entries={person.schedule.on(day)}
+          line={@line}
+        />
       </DayCell>
     }
   </tr>

@@ -2,13 +2,15 @@
 import avatar { Avatar }
 import icons { Icon }
 import ../rules/clock { Day, day_text, hours_text }
-import ../rules/outlook { outlook }
+import ../rules/outlook { Outlook, outlook }
 import ../rules/roster { Person, Place }
 import ../rules/schedule { Duty, Entry }
 import ../state/cursor
 import ../state/editor
 import ../state/selection
 import ../state/store
+import ../state/trial
+import ./delay_panel { DelayPanel }
 import ./readings { Readings }
 import ./wording
 
@@ -20,8 +22,7 @@ pub view Inspector() {
     if cursor.places.size > 1 {
       <BlockTools/>
     } else if selection.duty is some(duty) {
-      <DutySummary duty={duty}/>
-      <Readings duty={duty}/>
+      <DutyDetails person={person} duty={duty}/>
     } else {
       <FreeDay place={place} entry={selection.entries.first()}/>
     }
@@ -39,14 +40,30 @@ view Heading(person: Person, day: Day) {
   </header>
 }
 
-view DutySummary(duty: Duty) {
-  live found = outlook(selection.line, duty, :ground, store.roster.limits)
+// The summary is of the duty as planned, so that it holds still above the slider.
+view DutyDetails(person: Person, duty: Duty) {
+  live tried = trial.of(person.id, duty)
+  live owner = @tried?.person else person
+  live planned = @tried?.duty else duty
+  live found = outlook(@owner.schedule.timeline(), @planned, trial.kind, store.limits)
 
+  <DutySummary duty={@planned} found={@found}/>
+  <DelayPanel
+    key="{person.id} {duty.report}"
+    owner={@owner}
+    planned={@planned}
+    shown={duty}
+    found={@found}
+  />
+  <Readings duty={duty}/>
+}
+
+view DutySummary(duty: Duty, found: Outlook) {
   <section aria-label="Duty">
     if selection.duties.size > 1 {
       <div class="segmented" role="group" aria-label="Duties on this day">
         for other in selection.duties key other.report {
-          <button aria-pressed={other == duty} on.click={selection.pick(other)}>
+          <button aria-pressed={other.report == duty.report} on.click={selection.pick(other)}>
             {wording.times_text(other)}
           </button>
         }
@@ -56,9 +73,9 @@ view DutySummary(duty: Duty) {
       <b>{wording.duty_name(duty)}</b>
       " · {hours_text(duty.release - duty.report)} duty · {hours_text(duty.flying)} flying"
     </p>
-    <div class="outlook is-{wording.tone_of(@found).name}">
-      <strong>{wording.outlook_headline(@found)}</strong>
-      <p>{wording.outlook_detail(@found)}</p>
+    <div class="outlook is-{wording.tone_of(found).name}">
+      <strong>{wording.outlook_headline(found)}</strong>
+      <p>{wording.outlook_detail(found)}</p>
     </div>
   </section>
 }

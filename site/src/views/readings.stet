@@ -8,7 +8,7 @@ import ../state/store
 import ./wording
 
 pub view Readings(duty: Duty) {
-  live all = readings(selection.line, duty, store.roster.limits)
+  live all = readings(selection.line, duty, store.limits)
 
   <section aria-labelledby="readings-title">
     <h3 id="readings-title">"Limits at this duty"</h3>

@@ -4,11 +4,13 @@ import ../rules/clock { Day, date_of }
 import ../state/calendar
 import ../state/cursor
 import ../state/store
+import ../state/trial
 
 pub view TopBar() {
   <header class="top-bar">
     <h1><Icon name={icons.plane_takeoff}/>"Rolling Crew Hours"</h1>
     <Dates/>
+    <KindOfDelay/>
     <div class="tools end">
       <button
         class="ghost icon"
@@ -53,5 +55,24 @@ view Dates() {
       <Icon name={icons.chevron_right}/>
     </button>
     <button class="ghost" on.click={cursor.jump_to(store.today)}>"Today"</button>
+  </div>
+}
+
+view KindOfDelay() {
+  <div class="segmented" role="group" aria-label="Kind of delay">
+    <button
+      aria-pressed={trial.kind is :ground}
+      data-tip="A delay adds to the duty, but not to the flying"
+      on.click={trial.set_kind(:ground)}
+    >
+      "Ground delay"
+    </button>
+    <button
+      aria-pressed={trial.kind is :air}
+      data-tip="A delay adds to the flying too, as holding does"
+      on.click={trial.set_kind(:air)}
+    >
+      "Air delay"
+    </button>
   </div>
 }

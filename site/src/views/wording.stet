@@ -1,5 +1,6 @@
 // The words that the page uses for limits and for how a duty stands against them.
 import ../rules/clock { day_text, hours_text, minutes_a_day, time_text }
+import ../rules/delay { Harm }
 import ../rules/limits { Limit, Reading }
 import ../rules/outlook { Outlook, Slack, Stop }
 import ../rules/schedule { Duty }
@@ -115,5 +116,18 @@ pub fn reading_tone(reading: Reading) -> Tone {
     :breach => :breach
     :unknown => :unknown
     :within => if reading.worst.spare < tight_minutes { :tight } else { :easy }
+  }
+}
+
+pub fn harms_text(harms: [Harm]) -> Text {
+  broken = harms.count(harm => harm.is_certain())
+  doubtful = harms.size - broken
+  breaks = "{broken.with_noun("duty breaks", "duties break")} a limit"
+  doubts = "{doubtful.with_noun("duty", "duties")} can't be confirmed"
+  match (broken, doubtful) {
+    (0, 0) => "No duty is put over a limit."
+    (_, 0) => "{breaks}."
+    (0, _) => "{doubts}."
+    else => "{breaks}, and {doubts}."
   }
 }

@@ -1,0 +1,26 @@
+.title { display: flex; align-items: center; justify-content: space-between }
+.title label { width: 6.75rem; padding-inline-end: 0.5rem }
+
+/* The track is green for as long as the duty can absorb the delay. */
+.slider { width: 100%; height: 30px; margin: 0; padding: 0; appearance: none; background: none; cursor: grab }
+.slider { --track: linear-gradient(to right, var(--easy) calc(10px + (100% - 20px) * var(--absorbed)), color-mix(in srgb, var(--breach) 35%, transparent) 0) }
+.slider::-webkit-slider-runnable-track { height: 8px; border-radius: 4px; background: var(--track) }
+.slider::-moz-range-track { height: 8px; border-radius: 4px; background: var(--track) }
+
+.slider::-webkit-slider-thumb {
+  appearance: none;
+  width: 20px;
+  height: 20px;
+  margin-top: -6px;
+  border: 2px solid var(--foreground);
+  border-radius: 50%;
+  background: var(--card);
+  box-shadow: 0 1px 4px #0004;
+}
+
+.harms { display: grid; gap: 0.5rem; margin: 0; padding: 0; list-style: none }
+.harms:empty { display: none }
+
+.harm { padding: 0.55rem 0.75rem; border-radius: var(--radius); background: var(--wash); font-size: 13px }
+.harm > button { font-weight: 600; color: var(--foreground) }
+.broken { margin: 0; font-weight: 600; color: var(--ink) }

@@ -1,0 +1,22 @@
+.status-bar {
+  display: flex;
+  flex: none;
+  align-items: center;
+  gap: 0.5rem;
+  min-height: 42px;
+  padding: 0.25rem 0.9rem;
+  border-bottom: 1px solid var(--border);
+  font-size: 13px;
+}
+
+.status-bar > button { flex: none }
+.end { margin-inline-start: auto }
+p { margin: 0; line-height: 1.3 }
+p button { font-weight: 600; text-align: start }
+
+.trying { background: color-mix(in srgb, var(--primary) 13%, var(--background)) }
+
+.key { display: flex; gap: 1.1rem; min-width: 0; margin: 0; padding: 0; overflow-x: auto; scrollbar-width: none; list-style: none }
+.key li { white-space: nowrap; font-size: 12px; color: var(--muted-foreground) }
+.key b { margin-inline-end: 0.4rem; padding: 2px 5px; border-radius: 4px; background: var(--wash); color: var(--ink) }
+.key b.is-breach { background: var(--breach-fill); color: white }
