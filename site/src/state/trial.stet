@@ -3,6 +3,7 @@
 import ../rules/clock { Minutes }
 import ../rules/delay { Harm, harms, late_by, longest_delay, with_delay }
 import ../rules/margin { DelayKind }
+import ../rules/offers { handed_over }
 import ../rules/roster { Person, Roster }
 import ../rules/schedule { Duty, Schedule }
 import ./store
@@ -78,3 +79,13 @@ pub fn keep() {
 }
 
 pub fn discard() { @wish = none }
+
+// Returns false if the colleague can't take the duty. A trial goes on if a duty that it harms is
+// handed over, and is kept if its own duty is.
+pub fn hand_over(shown: Duty, from: Int, to: Int) -> Bool {
+  is_tried = of(from, shown) is not none
+  changed =
+    handed_over(if is_tried { @roster } else { store.roster }, shown, from, to) else return false
+  store.save(changed)
+  true
+}

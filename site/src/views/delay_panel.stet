@@ -6,6 +6,7 @@ import ../rules/roster { Person }
 import ../rules/schedule { Duty }
 import ../state/selection
 import ../state/trial
+import ./cover_list { CoverList }
 import ./wording
 
 // The slider covers the usual delays, and a longer one can be typed.
@@ -71,5 +72,6 @@ view HarmCard(owner: Person, harm: Harm) {
     for number, reading in harm.readings key number {
       <p class="broken">{wording.reading_text(reading)}</p>
     }
+    <CoverList owner={owner} duty={harm.duty}/>
   </li>
 }

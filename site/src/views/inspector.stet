@@ -10,6 +10,7 @@ import ../state/editor
 import ../state/selection
 import ../state/store
 import ../state/trial
+import ./cover_list { CoverList }
 import ./delay_panel { DelayPanel }
 import ./readings { Readings }
 import ./wording
@@ -55,6 +56,10 @@ view DutyDetails(person: Person, duty: Duty) {
     shown={duty}
     found={@found}
   />
+  <section aria-labelledby="cover-title">
+    <h3 id="cover-title">"Who could take this duty"</h3>
+    <CoverList owner={person} duty={duty}/>
+  </section>
   <Readings duty={duty}/>
 }
 
