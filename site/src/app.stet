@@ -3,6 +3,7 @@ import extra/panes { Pane, Panes }
 import widgets/toasts
 import widgets/tooltips
 import ./state/editor
+import ./views/chart { Chart }
 import ./views/grid { Grid }
 import ./views/inspector { Inspector }
 import ./views/status_bar { StatusBar }
@@ -56,5 +57,5 @@ view Workspace() {
 }
 
 view Board() {
-  <div class="board"><div class="sheet"><Grid/></div></div>
+  <div class="board"><div class="sheet"><Grid/><Chart/></div></div>
 }

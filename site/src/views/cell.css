@@ -5,7 +5,7 @@
 .blank, .off, .leave {
   display: grid;
   place-items: center;
-  height: 65px;
+  height: 62px;
   font-size: 11.5px;
   color: var(--muted-foreground);
 }
@@ -17,7 +17,7 @@
   display: grid;
   grid-template-columns: minmax(0, 1fr);
   align-content: center;
-  height: 65px;
+  height: 62px;
   padding: 0 3px;
   background: var(--wash);
   font-size: 10.5px;

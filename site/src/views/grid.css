@@ -12,7 +12,7 @@ th, td {
   background: var(--background);
 }
 
-td { position: relative; height: 70px; vertical-align: top; border-right: 1px solid var(--border) }
+td { position: relative; height: 67px; vertical-align: top; border-right: 1px solid var(--border) }
 
 thead th { position: sticky; top: 0; z-index: 3; height: 42px; vertical-align: middle }
 
@@ -44,7 +44,7 @@ thead .name { z-index: 4 }
 tr.current .name { box-shadow: inset 3px 0 var(--primary) }
 
 /* These keep a cell clear of the headings that stay put, when it's scrolled into view. */
-td { cursor: cell; scroll-margin: 44px 0 0 var(--name-width) }
+td { cursor: cell; scroll-margin: 44px 0 144px var(--name-width) }
 
 td[aria-selected=true]::after {
   content: "";

@@ -5,10 +5,13 @@ import ../rules/roster { Person, Place }
 import ../state/calendar
 import ../state/cursor
 import ../state/editor
+import ../state/sliding
 import ../state/store
 import ../state/trial
 import ./cell { DayContents }
 import ./cell_editor { CellEditor }
+import ./chart { RowTotal }
+import ./wording
 
 // Whether the press that's being held began in the grid, and so is selecting a block.
 var is_dragging = false
@@ -36,7 +39,10 @@ pub view Grid() {
   >
     <thead>
       <tr>
-        <th scope="col" class="name">"Crew"</th>
+        <th scope="col" class="name">
+          <b>"Crew"</b>
+          if sliding.limit is some(rolling) { <small>{wording.rolling_name(rolling)}</small> }
+        </th>
         for day in calendar.days { <DayHeading day={day}/> }
       </tr>
     </thead>
@@ -87,6 +93,7 @@ view Row(row: Size, person: Person) {
     <th scope="row" class="name">
       <b>{person.name}</b>
       <small>{person.role}</small>
+      <RowTotal line={@line}/>
     </th>
     for day in calendar.days {
       <DayCell row={row} place={Place { person_id: person.id, day }}>

@@ -1,5 +1,6 @@
 // The words that the page uses for limits and for how a duty stands against them.
 import ../rules/clock { day_text, hours_text, minutes_a_day, time_text }
+import ../rules/curve { Point, Rolling }
 import ../rules/delay { Harm }
 import ../rules/limits { Limit, Reading }
 import ../rules/outlook { Outlook, Slack, Stop }
@@ -130,4 +131,14 @@ pub fn harms_text(harms: [Harm]) -> Text {
     (0, _) => "{doubts}."
     else => "{breaks}, and {doubts}."
   }
+}
+
+pub fn rolling_name(rolling: Rolling) -> Text {
+  limit_name(:total(rolling.work, rolling.days, rolling.most))
+}
+
+pub fn point_tone(point: Point, rolling: Rolling) -> Tone {
+  if point.known > rolling.most { return :breach }
+  if point.possible > rolling.most { return :unknown }
+  if rolling.most - point.possible < tight_minutes { :tight } else { :easy }
 }

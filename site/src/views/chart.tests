@@ -1,0 +1,41 @@
+import test_tabs { css, open_tab }
+import ../helpers { cell }
+
+with test_tabs
+
+test "the window ends at the current duty, and every row has its total there" {
+  tab = open_tab("/")
+
+  // Amara has 2 × 9:50 + 2 × 11:55 before today's 9:50. Mei has only today's six hours.
+  expect tab.texts(css(".readout p")) == ["53:20 of 110:00", "Duty in 14 days to Mon 1 Mar 1805"]
+  expect tab.texts(css(".row-total"))[4] == "≥6:00"
+
+  // Tomás is 4:50 into today's duty, after 2 × 9:50 + 9:20 since Friday.
+  tab.type("Window to slide", "Duty in 7 days")
+  expect tab.texts(css(".row-total"))[3] == "33:50"
+}
+
+test "the line meets the limit where the total does" {
+  tab = open_tab("/")
+  tab.type("Delay", "45")
+  expect tab.count(css(".peak")) == 8 and tab.count(css(".peak.is-breach")) == 0
+
+  // The release at 1835 on the twelfth day shown is 84.10% of the way across. The plot runs from
+  // 30:12 to 123:18, so 110:00 is 14.29% of the way down.
+  expect (tab.attribute(css(".known"), "points") else "").contains("84.10,14.29")
+  expect (tab.attribute(css(".ceiling"), "style") else "").contains("14.28")
+  tab.type("Delay", "65")
+  expect tab.texts(css(".peak.is-breach")) == ["0:20 over"]
+}
+
+test "pointing at the chart slides the window, and leaving lets it go" {
+  tab = open_tab("/")
+  tab.resize(1440, 900)
+  width = tab.bounding_box(css(".plot")).width
+  tab.point_at(css(".plot"), width / 2.0, 40.0)
+
+  // By midnight on Friday she has added 9:50 + 11:55.
+  expect tab.texts(css(".total")) == ["75:05 of 110:00"]
+  tab.hover(cell(1, 0))
+  expect tab.texts(css(".total")) == ["53:20 of 110:00"]
+}
