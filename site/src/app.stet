@@ -2,20 +2,26 @@ import site
 import extra/panes { Pane, Panes }
 import widgets/toasts
 import widgets/tooltips
+import ./state/dialogs
 import ./state/editor
 import ./views/chart { Chart }
 import ./views/grid { Grid }
 import ./views/inspector { Inspector }
+import ./views/limits_dialog { LimitsDialog }
 import ./views/status_bar { StatusBar }
 import ./views/top_bar { TopBar }
 
 const config = site.Config { base: "./" }
 
 view Page() {
-  <div class="app" on.paste={if not event.in_text_field { editor.paste(event.text) }}>
+  <div
+    class="app"
+    on.paste={if not event.in_text_field and dialogs.current is none { editor.paste(event.text) }}
+  >
     <TopBar/>
     <StatusBar/>
     <Workspace/>
+    <Dialogs/>
     <toasts.ToastList/>
     <tooltips.Tooltips/>
   </div>
@@ -58,4 +64,11 @@ view Workspace() {
 
 view Board() {
   <div class="board"><div class="sheet"><Grid/><Chart/></div></div>
+}
+
+view Dialogs() {
+  match dialogs.current {
+    some(:limits) => <LimitsDialog on.close={dialogs.close()}/>
+    none => {}
+  }
 }

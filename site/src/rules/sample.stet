@@ -33,7 +33,7 @@ const lines = [
     name: "Amara Okafor",
     role: "Captain",
     history: "EEM..LLL..MMM..EE.---------MM..XX..",
-    planned: "MMX..EXXMX...EEM..LL.",
+    planned: "MMX..EXXMX...EEM.----",
   },
   Line {
     name: "Jonas Lindqvist",

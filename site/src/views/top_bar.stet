@@ -3,6 +3,7 @@ import icons { Icon }
 import ../rules/clock { Day, date_of }
 import ../state/calendar
 import ../state/cursor
+import ../state/dialogs
 import ../state/store
 import ../state/trial
 
@@ -29,6 +30,9 @@ pub view TopBar() {
         on.click={store.step_forward()}
       >
         <Icon name={icons.redo_2}/>
+      </button>
+      <button on.click={dialogs.open(:limits)}>
+        <Icon name={icons.sliders_horizontal}/>"Limits"
       </button>
     </div>
   </header>

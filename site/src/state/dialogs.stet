@@ -1,0 +1,9 @@
+// Which dialog is open, if any.
+
+pub type Dialog = limits
+
+pub var current: Dialog? = none
+
+pub fn open(dialog: Dialog) { @current = dialog }
+
+pub fn close() { @current = none }
