@@ -33,16 +33,6 @@
   font-variant-numeric: tabular-nums;
 }
 
-.board { height: 100%; overflow: auto }
-
-.sheet {
-  position: relative;
-  display: flex;
-  flex-direction: column;
-  min-width: calc(var(--name-width) + 14 * 66px);
-  min-height: 100%;
-}
-
 .workspace { flex: 1; min-height: 0 }
 
 /* Each part of the inspector has its own file, and they share this frame. */
@@ -50,3 +40,5 @@
 .inspector section + section { border-top: 1px solid var(--border) }
 .inspector h3 { margin: 0; font-size: 13.5px }
 .inspector section > p { margin: 0; font-size: 13px; line-height: 1.4 }
+
+.trouble { flex: none; margin: 0; border-radius: 0 }

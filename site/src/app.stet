@@ -4,10 +4,12 @@ import widgets/toasts
 import widgets/tooltips
 import ./state/dialogs
 import ./state/editor
-import ./views/chart { Chart }
-import ./views/grid { Grid }
+import ./state/store
+import ./views/board { Board }
 import ./views/inspector { Inspector }
 import ./views/limits_dialog { LimitsDialog }
+import ./views/person_dialog { PersonDialog }
+import ./views/roster_dialog { RosterDialog }
 import ./views/status_bar { StatusBar }
 import ./views/top_bar { TopBar }
 
@@ -19,6 +21,7 @@ view Page() {
     on.paste={if not event.in_text_field and dialogs.current is none { editor.paste(event.text) }}
   >
     <TopBar/>
+    <StorageTrouble/>
     <StatusBar/>
     <Workspace/>
     <Dialogs/>
@@ -62,13 +65,24 @@ view Workspace() {
   </main>
 }
 
-view Board() {
-  <div class="board"><div class="sheet"><Grid/><Chart/></div></div>
-}
-
 view Dialogs() {
   match dialogs.current {
     some(:limits) => <LimitsDialog on.close={dialogs.close()}/>
+    some(:new_person) => <PersonDialog id={none} on.close={dialogs.close()}/>
+    some(:person(id)) => <PersonDialog id={id} on.close={dialogs.close()}/>
+    some(:roster) => <RosterDialog on.close={dialogs.close()}/>
     none => {}
+  }
+}
+
+view StorageTrouble() {
+  if store.has_save_failed {
+    <p class="alert danger trouble" role="alert">
+      "Your last change couldn't be saved in this browser. To keep it, download the roster."
+    </p>
+  } else if store.is_unreadable {
+    <p class="alert warning trouble" role="alert">
+      "The roster that's saved in this browser couldn't be read, so this is the sample."
+    </p>
   }
 }

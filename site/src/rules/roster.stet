@@ -39,20 +39,18 @@ pub fn Roster.set_schedule(edit self, id: Int, schedule: Schedule) {
 }
 
 // Fills in several cells at once, so that a paste is judged by how it leaves each row.
-pub fn Roster.with_cells(self, cells: [Typed]) -> Roster fails Mistake {
+// With `says_where`, a mistake names its cell.
+pub fn Roster.with_cells(self, cells: [Typed], says_where: Bool = true) -> Roster fails Mistake {
   var changed = self
   for edit person in changed.people {
     own = cells.filter(cell => cell.place.person_id == person.id)
-    if not own.is_empty() {
-      person.schedule = schedule_with(person, own, says_where: cells.size > 1)
-    }
+    if not own.is_empty() { person.schedule = schedule_with(person, own, says_where) }
   }
 
   changed
 }
 
-fn schedule_with(person: Person, cells: [Typed], says_where: Bool = false) -> Schedule
-    fails Mistake {
+fn schedule_with(person: Person, cells: [Typed], says_where: Bool) -> Schedule fails Mistake {
   var entries = List<Entry>()
   for cell in cells {
     day = cell.place.day
@@ -66,5 +64,21 @@ fn schedule_with(person: Person, cells: [Typed], says_where: Bool = false) -> Sc
     fail Mistake {
       message: "{person.name} would be on two duties at once on {day_text(clash.day)}.",
     }
+  }
+}
+
+// Each role once, in the order that they first appear.
+pub fn Roster.roles(self) -> List<Text> {
+  var roles = List<Text>()
+  for person in @people {
+    if not person.role.is_empty() and not roles.has(person.role) { roles.push(person.role) }
+  }
+
+  roles
+}
+
+pub fn Roster.rename(edit self, id: Int, name: Str, role: Str) {
+  for edit person in @people {
+    if person.id == id { (person.name, person.role) = (name, role) }
   }
 }

@@ -34,7 +34,7 @@ pub fn set_text(text: Str) {
 // Returns false, and leaves the draft open, if it has a mistake.
 pub fn keep() -> Bool {
   cell = @draft else return true
-  changed = store.roster.with_cells([cell]) catch mistake {
+  changed = store.roster.with_cells([cell], says_where: false) catch mistake {
     @refusal = mistake.message
     return false
   }

@@ -11,10 +11,13 @@ var first_visit = sample_roster(current_day())
 var history = undo.History<Roster>.new(max_steps: 100)
 
 // Undo would erase what another tab has saved, so its steps are forgotten then.
-live slot = storage.slot("roster", @first_visit, on.outside_change: @history.clear())
+live slot =
+  storage.slot("roster", @first_visit, shows_notice: false, on.outside_change: @history.clear())
 
 pub live roster = @slot.value
 pub live limits = @roster.limits
+pub live has_save_failed = @slot.has_failed
+pub live is_unreadable = @slot.is_unreadable
 pub live can_undo = @history.can_undo()
 pub live can_redo = @history.can_redo()
 
@@ -27,7 +30,7 @@ task follow_the_date {
   }
 }
 
-pub fn save(changed: Roster) {
+pub fn save(take changed: Roster) {
   if changed == @roster { return }
   @history.record(@roster)
   @slot.set(changed)

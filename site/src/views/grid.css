@@ -57,3 +57,6 @@ td[aria-selected=true]::after {
 
 td.current::after { background: none; border: 2px solid var(--muted-foreground); border-radius: 3px }
 .roster:focus-within td.current::after { border-color: var(--foreground) }
+
+.name button { display: block; max-width: 100%; min-height: 0; padding: 0; text-align: start }
+.name button:hover b { text-decoration: underline }

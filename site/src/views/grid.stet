@@ -4,6 +4,7 @@ import ../rules/clock { Day, format_day, date_of }
 import ../rules/roster { Person, Place }
 import ../state/calendar
 import ../state/cursor
+import ../state/dialogs
 import ../state/editor
 import ../state/sliding
 import ../state/store
@@ -91,7 +92,14 @@ view Row(row: Size, person: Person) {
 
   <tr class.current={cursor.place?.person_id == person.id}>
     <th scope="row" class="name">
-      <b>{person.name}</b>
+      <button
+        class="plain"
+        aria-label="Edit {person.name}"
+        tabindex={if cursor.place?.person_id == person.id { 0 } else { -1 }}
+        on.click={dialogs.open(:person(person.id))}
+      >
+        <b>{person.name}</b>
+      </button>
       <small>{person.role}</small>
       <RowTotal line={@line}/>
     </th>

@@ -31,6 +31,12 @@ pub view TopBar() {
       >
         <Icon name={icons.redo_2}/>
       </button>
+      <button class="ghost" aria-label="Add person" on.click={dialogs.open(:new_person)}>
+        <Icon name={icons.user_plus}/><span class="wide-only">"Add person"</span>
+      </button>
+      <button class="ghost" aria-label="Roster" on.click={dialogs.open(:roster)}>
+        <Icon name={icons.folder_open}/><span class="wide-only">"Roster"</span>
+      </button>
       <button on.click={dialogs.open(:limits)}>
         <Icon name={icons.sliders_horizontal}/>"Limits"
       </button>

@@ -1,0 +1,33 @@
+import ./helpers { day_zero }
+import ./sample { sample_roster }
+
+fn mistake_in(text: Str) -> Text {
+  _ = read_sheet(text) catch e { return e.message }
+  "none"
+}
+
+test "a roster reads back as it was written" {
+  var people = sample_roster(day_zero).people
+  people[0].name = "=Okafor, \"Amara\""
+  expect read_sheet(write_sheet(people, [day_zero + 90])) == people
+}
+
+test "semicolons, short rows and empty rows are all right" {
+  people = read_sheet("name;role;2027-03-02;2027-03-01\nAda;Captain;off;0600-1400 5\n;;;\nBo\n")
+  expect write_sheet(people, [])
+    == "\u{feff}Name,Role,2027-03-01,2027-03-02\r\nAda,Captain,0600-1400 5:00,off\r\nBo,,,\r\n"
+}
+
+test "a file that can't be used is explained" {
+  expect mistake_in("").starts_with("Its first row")
+  expect mistake_in("Name,Role,1/3/27") == "“1/3/27” isn't a date from 2000-01-01 to 2099-12-31."
+  expect mistake_in("Name,Role,2027-03-01,2027-03-01") == "2027-03-01 has two columns."
+  expect mistake_in("Name,Role,2027-03-01\n,Captain,off") == "Row 2 has no name."
+  expect mistake_in("Name,Role\nAda,Captain,off") == "Ada has a cell with no date above it."
+  expect mistake_in("Name,Role,2027-03-01\nAda,Captain,sick").starts_with("Ada, Mon 1 Mar: Type")
+}
+
+test "no text makes it panic" (text: Text) {
+  _ = mistake_in(text)
+  _ = mistake_in("Name,Role,2027-03-01\n{text}")
+}

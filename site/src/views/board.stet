@@ -1,0 +1,27 @@
+// The grid with its chart, or else what to do when there's nobody in it.
+import icons { Icon }
+import ../state/dialogs
+import ../state/store
+import ./chart { Chart }
+import ./grid { Grid }
+
+pub view Board() {
+  <div class="board">
+    if store.roster.people.is_empty() {
+      <Welcome/>
+    } else {
+      <div class="sheet"><Grid/><Chart/></div>
+    }
+  </div>
+}
+
+view Welcome() {
+  <div class="empty welcome">
+    <Icon name={icons.users}/>
+    <h2>"Nobody is on this roster yet"</h2>
+    <p>
+      "Add your crew, and then type or paste their duties. Go back as far as your longest limit does, since a blank day is never counted as rest."
+    </p>
+    <button class="primary" on.click={dialogs.open(:new_person)}>"Add the first person"</button>
+  </div>
+}

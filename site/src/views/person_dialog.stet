@@ -1,0 +1,92 @@
+// The dialog that adds, renames or removes a person.
+import unicode
+import widgets/dialog
+import widgets/toasts
+import ../rules/roster { Place }
+import ../state/cursor
+import ../state/store
+
+// With no `id`, it adds someone.
+pub view PersonDialog(id: Int?, on.close) {
+  var name = if id is some(known) { store.roster.person(known)?.name else "" } else { "" }
+  var role = if id is some(known) {
+    store.roster.person(known)?.role else ""
+  } else {
+    store.roster.people.last()?.role else ""
+  }
+
+  fn save() {
+    (typed_name, typed_role) = (unicode.trim(@name), unicode.trim(@role))
+    if typed_name.is_empty() { return }
+    if id is some(known) {
+      rename(known, typed_name, typed_role)
+    } else {
+      add(typed_name, typed_role)
+    }
+
+    on.close()
+    Window.focus("grid")
+  }
+
+  <dialog.Dialog aria-labelledby="person-title" on.close={on.close()}>
+    <form on.submit={save()}>
+      <h2 id="person-title">
+        if id is none { "Add a person" } else { "Edit person" }
+      </h2>
+      <label>"Name" <input autofocus autocomplete="off" value={edit @name}/></label>
+      <label>
+        "Role"
+        <input
+          id="role"
+          aria-label="Role"
+          list="roles"
+          autocomplete="off"
+          placeholder="Captain A320"
+          value={edit @role}
+        />
+        <small>"Only people with the same role are offered each other's duties."</small>
+      </label>
+      <datalist id="roles">
+        for known in store.roster.roles() { <option value={known}></option> }
+      </datalist>
+      <footer>
+        if id is some(known) {
+          <button
+            type="button"
+            class="danger"
+            style.margin-inline-end="auto"
+            on.click={
+              remove(known)
+              on.close()
+            }
+          >
+            "Remove"
+          </button>
+        }
+        <button type="button" on.click={on.close()}>"Cancel"</button>
+        <button class="primary" disabled={unicode.trim(@name).is_empty()}>"Save person"</button>
+      </footer>
+    </form>
+  </dialog.Dialog>
+}
+
+fn add(name: Str, role: Str) {
+  var roster = store.roster
+  person_id = roster.add_person(name, role)
+  store.save(roster)
+  cursor.go_to(Place { person_id, day: cursor.place?.day else store.today })
+}
+
+fn rename(id: Int, name: Str, role: Str) {
+  var roster = store.roster
+  roster.rename(id, name, role)
+  store.save(roster)
+}
+
+fn remove(id: Int) {
+  name = Text(store.roster.person(id)?.name else return)
+  var roster = store.roster
+  roster.people.retain(person => person.id != id)
+  store.save(roster)
+  toasts.show("{name} was removed. Undo brings them back.")
+}

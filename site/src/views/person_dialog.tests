@@ -1,0 +1,51 @@
+import test_tabs { css, open_tab }
+import ../helpers { cell, contents, enter, is_current, verdict }
+
+with test_tabs
+
+test "someone new has no history, so their first duty is unknown" {
+  tab = open_tab("/")
+  tab.click("Add person")
+  tab.type("Name", " ")
+  expect tab.is_disabled("Save person")
+  tab.type("Name", "Ines Duarte")
+  tab.click("Save person")
+  expect is_current(tab, 10, 0)
+    and tab.is_focused(css("#grid"))
+    and contents(tab, 10, 0) == "unknown"
+  enter(tab, 10, 0, "0600-1000 2")
+  expect verdict(tab, 10, 0) == "≤9:00 unknown"
+}
+
+test "a change of role changes who is offered" {
+  tab = open_tab("/")
+  for (role, offered) in [("Purser", 0), ("captain", 1)] {
+    tab.click("Edit Jonas Lindqvist")
+    tab.type("Role", role)
+    tab.click("Save person")
+    expect tab.count(css(".offer")) == offered
+  }
+}
+
+test "removing someone ends their trial, and can be undone" {
+  tab = open_tab("/")
+  tab.type("Delay", "60")
+  tab.click("Edit Amara Okafor")
+  tab.click("Remove")
+  expect is_current(tab, 2, 0) and not tab.is_visible("Keep delay")
+  tab.click("Undo")
+  expect contents(tab, 1, 0) == "0815–1805"
+}
+
+test "with everyone removed, the page says how to begin" {
+  tab = open_tab("/")
+  for _ in 0..9 {
+    tab.click(css("tr.current .name button"))
+    tab.click("Remove")
+  }
+
+  tab.click("Add the first person")
+  tab.type("Name", "Ines Duarte")
+  tab.press("enter")
+  expect tab.count(css("tbody tr")) == 1 and tab.is_visible(cell(1, 0))
+}

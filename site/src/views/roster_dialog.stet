@@ -1,0 +1,77 @@
+// The dialog that downloads the roster, or replaces its people.
+import browser
+import icons { Icon }
+import uploads
+import widgets/dialog
+import widgets/toasts
+import ../rules/clock { date_of }
+import ../rules/roster { Person, Roster }
+import ../rules/sample { sample_roster }
+import ../rules/sheet { read_sheet, write_sheet }
+import ../state/calendar
+import ../state/cursor
+import ../state/store
+import ../state/trial
+
+pub view RosterDialog(on.close) {
+  var problem: Text? = none
+
+  fn replace_people(people: List<Person>, news: Str) {
+    trial.discard()
+    store.save(Roster { people, limits: store.limits })
+    cursor.jump_to(store.today)
+    toasts.show("{news} Undo brings the last one back.")
+    on.close()
+  }
+
+  action open_file(file: File) {
+    restart if running
+
+    text = await Files.read_text(file) else {
+      @problem = "That file isn't UTF-8 text. In a spreadsheet, save it as CSV UTF-8."
+      return
+    }
+
+    people = read_sheet(text) catch mistake {
+      @problem = "That file wasn't opened. {mistake.message}"
+      return
+    }
+
+    replace_people(people, "Opened a roster of {people.size.with_noun("person", "people")}.")
+  }
+
+  <dialog.Dialog aria-labelledby="roster-title" on.close={on.close()}>
+    <div class="stack">
+      <h2 id="roster-title">"Roster"</h2>
+      <p>
+        "It's kept only in this browser. A CSV file has each person's name, role and days, as they're typed in the grid. It doesn't have the limits."
+      </p>
+      <div class="row">
+        <button on.click={download()}><Icon name={icons.download}/>"Download CSV"</button>
+        <uploads.FileButton
+          accept=".csv,text/csv"
+          multiple={false}
+          on.files={for file in value { open_file(file) }}
+        >
+          <Icon name={icons.folder_open}/>"Open CSV"
+        </uploads.FileButton>
+      </div>
+      if @problem is some(problem) { <p class="alert danger" role="alert">{problem}</p> }
+      <p>"Opening a file or starting again replaces everyone, and keeps your limits."</p>
+      <div class="row">
+        <button on.click={replace_people([], "Started an empty roster.")}>"Start empty"</button>
+        <button
+          on.click={replace_people(sample_roster(store.today).people, "Loaded the sample roster.")}
+        >
+          "Load the sample"
+        </button>
+        <button class="ghost end" on.click={on.close()}>"Close"</button>
+      </div>
+    </div>
+  </dialog.Dialog>
+}
+
+fn download() {
+  text = write_sheet(store.roster.people, calendar.days)
+  Files.download(File([text], "crew-roster-{date_of(store.today)}.csv"))
+}

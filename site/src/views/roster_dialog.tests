@@ -1,0 +1,43 @@
+import test_tabs { css, open_tab, role }
+import ../helpers { contents, enter, verdict }
+
+with test_tabs
+
+test "a download can be opened again, and has no delay that's only being tried" {
+  tab = open_tab("/")
+  tab.type("Delay", "60")
+  tab.click("Roster")
+  tab.click("Download CSV")
+  tab.click("Start empty")
+  expect tab.is_visible("Nobody is on this roster yet")
+  file = tab.downloads()[0]
+  expect file.name == "crew-roster-2027-03-01.csv"
+  tab.add_file(file.name, "text/csv", file.body)
+  tab.click("Roster")
+  tab.type(css("input[type=file]"), file.name)
+  expect tab.count(css("tbody tr")) == 9 and verdict(tab, 1, 0) == "+0:45 14d duty"
+}
+
+test "a file with a mistake changes nothing" {
+  tab = open_tab("/")
+  tab.add_file("bad.csv", "text/csv", "Name,Role,2027-03-01\nAda,Captain,0600-2500 4".bytes)
+  tab.click("Roster")
+  tab.type(css("input[type=file]"), "bad.csv")
+  expect tab.has_text(css("dialog .alert"), "Ada, Mon 1 Mar: “2500” isn't a time")
+  tab.click("Close")
+  expect tab.is_disabled("Undo")
+}
+
+test "the sample doesn't pass for a saved roster that can't be read" {
+  tab = open_tab("/")
+  tab.store(:local, "roster", "\{\"people\": 7}")
+  expect tab.has_text(css(".trouble"), "couldn't be read")
+}
+
+test "a change that can't be saved is reported" {
+  tab = open_tab("/")
+  tab.set_storage_full(true)
+  enter(tab, 2, 0, "leave")
+  expect tab.has_text(css(".trouble"), "couldn't be saved")
+  expect contents(tab, 2, 0) == "leave"
+}
