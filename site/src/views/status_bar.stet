@@ -1,15 +1,17 @@
-// The line above the grid, which has the delay that's being tried, or else a key to the cells.
+// The line above the grid, which has the delay that's being tried, or else a key to the cells and
+// the list of breaches.
 import icons { Icon }
 import ../rules/clock { day_text, hours_text }
 import ../state/selection
 import ../state/trial { Trial }
+import ./breach_menu { BreachMenu }
 import ./wording
 
 pub view StatusBar() {
   if trial.current is some(tried) {
     <TrialBar tried={tried}/>
   } else {
-    <div class="status-bar"><Key/></div>
+    <div class="status-bar"><Key/><BreachMenu/></div>
   }
 }
 

@@ -1,0 +1,41 @@
+// Says how the roster stands from today on, and leads to each breach, even one that's out of sight.
+import icons { Icon }
+import widgets/menus
+import ../rules/breaches { Breach, survey }
+import ../rules/clock { day_text }
+import ../state/selection
+import ../state/store
+import ./wording
+
+pub view BreachMenu() {
+  live found = survey(store.roster, store.today)
+
+  <div class="survey">
+    if @found.unknown > 0 {
+      <span class="doubts wide-only">"{@found.unknown.with_noun("duty", "duties")} unknown"</span>
+    }
+    if @found.breaches.is_empty() {
+      <span class="clear">"No known breach from today on"</span>
+    } else {
+      <menus.Menu class="small breaches" popup_label="Breaches">
+        view label() {
+          <Icon name={icons.triangle_alert}/>
+          "{@found.breaches.size.with_noun("breach", "breaches")} from today on"
+        }
+        for number, breach in @found.breaches key number {
+          <menus.MenuItem on.click={show(breach)}>
+            <span>
+              <b>"{breach.name}, {day_text(breach.duty.day())}"</b>" "
+              <small>{wording.reading_text(breach.reading)}</small>
+            </span>
+          </menus.MenuItem>
+        }
+      </menus.Menu>
+    }
+  </div>
+}
+
+fn show(breach: Breach) {
+  selection.go_to_duty(breach.person_id, breach.duty)
+  Window.focus("grid")
+}

@@ -1,0 +1,26 @@
+import test_tabs { css, open_tab, role }
+import ../helpers { enter, is_current }
+
+with test_tabs
+
+test "breaches are listed soonest first, and lead to their cells" {
+  tab = open_tab("/")
+  tab.click("Later week")
+  enter(tab, 2, 13, "1305-0235 5")
+  tab.click("Today")
+  tab.click("2 breaches from today on")
+  expect tab.texts(role(:menuitem)) == [
+    "Idris Haddad, Thu 4 Mar Rest before duty: 4:50 short",
+    "Jonas Lindqvist, Sun 14 Mar Length of duty: 0:30 over",
+  ]
+  tab.click(css("[role=menuitem]", showing: "Jonas"))
+  expect is_current(tab, 2, 13) and tab.is_visible("Breaks a limit")
+}
+
+test "with no breach left, the duties that are unknown are still counted" {
+  tab = open_tab("/")
+  enter(tab, 8, 3, "off")
+
+  // Those are all of Mei's.
+  expect tab.texts(css(".survey > span")) == ["11 duties unknown", "No known breach from today on"]
+}
