@@ -1,11 +1,14 @@
 import site
 import extra/panes { Pane, Panes }
+import widgets/shortcuts
 import widgets/toasts
 import widgets/tooltips
+import ./state/commands
 import ./state/dialogs
 import ./state/editor
 import ./state/store
 import ./views/board { Board }
+import ./views/help_dialog { HelpDialog }
 import ./views/inspector { Inspector }
 import ./views/limits_dialog { LimitsDialog }
 import ./views/person_dialog { PersonDialog }
@@ -16,8 +19,11 @@ import ./views/top_bar { TopBar }
 const config = site.Config { base: "./" }
 
 view Page() {
+  var listener = shortcuts.Listener()
+
   <div
     class="app"
+    on.keydown={if @listener.press(event, commands.all) is some(chosen) { commands.run(chosen) }}
     on.paste={if not event.in_text_field and dialogs.current is none { editor.paste(event.text) }}
   >
     <TopBar/>
@@ -67,6 +73,7 @@ view Workspace() {
 
 view Dialogs() {
   match dialogs.current {
+    some(:help) => <HelpDialog on.close={dialogs.close()}/>
     some(:limits) => <LimitsDialog on.close={dialogs.close()}/>
     some(:new_person) => <PersonDialog id={none} on.close={dialogs.close()}/>
     some(:person(id)) => <PersonDialog id={id} on.close={dialogs.close()}/>

@@ -1,6 +1,6 @@
 // Which dialog is open, if any.
 
-pub type Dialog = limits | roster | new_person | person(id: Int)
+pub type Dialog = help | limits | roster | new_person | person(id: Int)
 
 pub var current: Dialog? = none
 

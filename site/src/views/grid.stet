@@ -65,14 +65,16 @@ fn press(key: KeyEvent) {
       (false, "enter" | "f2") => editor.begin()
       (false, "delete" | "backspace") => editor.fill(cursor.places, "")
       (false, "o" | "l") if cursor.places.size > 1 => editor.fill(cursor.places, key.key)
-      (false, typed) if typed.char_count() == 1 and typed is not "?" | " " =>
-        editor.begin(typed: key.key)
+      (false, typed) if begins_entry(typed) => editor.begin(typed: key.key)
       else => return
     }
   }
 
   key.prevent_default()
 }
+
+// Every entry begins with a digit or a letter, which leaves the other keys for shortcuts.
+fn begins_entry(key: Str) -> Bool { key.size == 1 and key[0] is '0'..='9' | 'a'..='z' }
 
 view DayHeading(day: Day) {
   <th

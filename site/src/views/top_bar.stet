@@ -40,6 +40,9 @@ pub view TopBar() {
       <button on.click={dialogs.open(:limits)}>
         <Icon name={icons.sliders_horizontal}/>"Limits"
       </button>
+      <button class="ghost icon" aria-label="Help" data-tip="Help" on.click={dialogs.open(:help)}>
+        <Icon name={icons.circle_question_mark}/>
+      </button>
     </div>
   </header>
 }

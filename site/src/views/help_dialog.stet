@@ -1,0 +1,58 @@
+// How to type in the grid, how to read it, and its keys.
+import widgets/dialog
+import widgets/shortcuts
+import ../state/commands
+
+pub view HelpDialog(on.close) {
+  <dialog.Dialog class="help" aria-labelledby="help-title" on.close={on.close()}>
+    <header>
+      <h2 id="help-title">"How it works"</h2>
+      <button class="ghost" on.click={on.close()}>"Close"</button>
+    </header>
+    <div class="columns">
+      <section><TypingHelp/><ReadingHelp/></section>
+      <section>
+        <h3>"Keys"</h3>
+        <shortcuts.Sheet commands={commands.listed}/>
+        <p>
+          "The arrows, Enter, Tab, Delete, copy and paste work as in a spreadsheet. Hold Shift or drag to select a block, and then O or L marks all of it as off or as leave."
+        </p>
+        <p>
+          "All times are on one clock, UTC. The page checks only the limits that you give it, and isn't an approved rostering system."
+        </p>
+      </section>
+    </div>
+  </dialog.Dialog>
+}
+
+view TypingHelp() {
+  <h3>"Typing in a cell"</h3>
+  <dl class="terms">
+    <dt><code>"0600-1430 6:15 RC204"</code></dt>
+    <dd>
+      "Report, release, flying hours, and a flight if you like. A release that's earlier than the report is on the next day. Put a semicolon between two duties."
+    </dd>
+    <dt><code>"off"</code>" or "<code>"leave"</code></dt>
+    <dd>"Both are rest. Someone on leave is never offered a duty."</dd>
+    <dt>"Nothing"</dt>
+    <dd>"A blank day is unknown, and is never counted as rest."</dd>
+  </dl>
+}
+
+view ReadingHelp() {
+  <h3>"Reading a cell"</h3>
+  <dl class="terms">
+    <dt>"+0:45 14d duty"</dt>
+    <dd>
+      "It can be released 45 minutes late. One more would break the limit on duty in 14 days, here or at a later duty."
+    </dd>
+    <dt>"−0:20 rest"</dt>
+    <dd>"It breaks that limit by 20 minutes."</dd>
+    <dt>"≥0:45"</dt>
+    <dd>"It can absorb at least this much. A blank day hides whether there's more."</dd>
+    <dt>"≤2:30 unknown"</dt>
+    <dd>
+      "Blank days could put it over a limit already. This is what it could absorb if they were all rest."
+    </dd>
+  </dl>
+}
