@@ -19,6 +19,7 @@
   --hatching: repeating-linear-gradient(135deg, transparent 0 5px, light-dark(#5f4b9b1f, #c0b0f51f) 5px 7px);
 
   --name-width: 9.5rem;
+  --chart-height: clamp(150px, 100dvh - 738px, 300px);
 }
 
 .is-easy { --ink: var(--easy); --wash: var(--easy-wash) }
@@ -42,3 +43,5 @@
 .inspector section > p { margin: 0; font-size: 13px; line-height: 1.4 }
 
 .trouble { flex: none; margin: 0; border-radius: 0 }
+
+@media (max-width: 760px) { :root { --name-width: 7.25rem } }

@@ -7,7 +7,7 @@ import ./state/commands
 import ./state/dialogs
 import ./state/editor
 import ./state/store
-import ./views/board { Board }
+import ./views/board { Board, Welcome }
 import ./views/help_dialog { HelpDialog }
 import ./views/inspector { Inspector }
 import ./views/limits_dialog { LimitsDialog }
@@ -29,7 +29,7 @@ view Page() {
     <TopBar/>
     <StorageTrouble/>
     <StatusBar/>
-    <Workspace/>
+    if store.roster.people.is_empty() { <main><Welcome/></main> } else { <Workspace/> }
     <Dialogs/>
     <toasts.ToastList/>
     <tooltips.Tooltips/>
@@ -43,7 +43,7 @@ const side_by_side = [
 
 const stacked = [
   Pane { label: "Grid", least: 140 },
-  Pane { label: "Details", size: 330, least: 70 },
+  Pane { label: "Details", size: 310, least: 70 },
 ]
 
 fn is_window_narrow() -> Bool { Window.size().0 <= 760 }

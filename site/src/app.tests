@@ -1,5 +1,5 @@
-import test_tabs { css, open_tab }
-import ./helpers { cell, verdict }
+import test_tabs { css, open_blank_tab, open_tab }
+import ./helpers { cell, contents, enter, verdict }
 
 with test_tabs
 
@@ -26,4 +26,30 @@ test "each cell has its slack and the limit that comes first" {
   // Mei's history only goes back a day. She's released at 1520, and reports at 0550.
   expect verdict(tab, 5, 0) == "≤2:30 unknown"
   expect tab.texts(cell(5, -2, part: ".sr-only")) == ["unknown"]
+}
+
+test "the page says that it's a sample until something is saved" {
+  tab = open_tab("/")
+  tab.resize(1440, 900)
+  expect tab.is_visible("Start your own")
+  enter(tab, 2, 0, "leave")
+  expect not tab.is_visible("Start your own")
+}
+
+test "it fits a phone, where a cell can be tapped and edited" {
+  tab = open_blank_tab()
+  tab.add_touch_screen()
+  tab.resize(390, 800)
+  tab.visit("/")
+  expect not tab.overflows_horizontally(css("html"))
+  tab.tap(cell(2, 0))
+  tab.tap("Edit cell")
+  tab.type("Cell", "leave")
+  tab.press("enter")
+  expect contents(tab, 2, 0) == "leave"
+}
+
+test "random use never makes it panic" {
+  set_time_limit(2m)
+  open_tab("/").run_random_steps(150)
 }

@@ -39,11 +39,16 @@ fn places_in(block: Block) -> List<Place> {
   found
 }
 
-// With `extend`, the block stretches to the cell from where it began.
-pub fn go_to(target: Place, extend: Bool = false) {
+// With `extend`, the block stretches to the cell from where it began. This doesn't scroll, since
+// that would slide another cell under a pointer that's being pressed.
+pub fn point_at(target: Place, extend: Bool = false) {
   line = store.roster.people.find_where(person => person.id == target.person_id) else return
   @anchor = if extend { @anchor else @current } else { none }
   @wanted = Cell { line, column: target.day }
+}
+
+pub fn go_to(target: Place, extend: Bool = false) {
+  point_at(target, extend: extend)
   calendar.reveal_day(target.day)
   Window.scroll_into_view("cell-{target.person_id}-{target.day}")
 }

@@ -16,6 +16,7 @@ live slot =
 
 pub live roster = @slot.value
 pub live limits = @roster.limits
+pub live is_sample = @slot.found is none
 pub live has_save_failed = @slot.has_failed
 pub live is_unreadable = @slot.is_unreadable
 pub live can_undo = @history.can_undo()

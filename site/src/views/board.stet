@@ -1,21 +1,14 @@
-// The grid with its chart, or else what to do when there's nobody in it.
+// The grid with its chart, and what's shown in its place when there's nobody on the roster.
 import icons { Icon }
 import ../state/dialogs
-import ../state/store
 import ./chart { Chart }
 import ./grid { Grid }
 
 pub view Board() {
-  <div class="board">
-    if store.roster.people.is_empty() {
-      <Welcome/>
-    } else {
-      <div class="sheet"><Grid/><Chart/></div>
-    }
-  </div>
+  <div class="board"><div class="sheet"><Grid/><Chart/></div></div>
 }
 
-view Welcome() {
+pub view Welcome() {
   <div class="empty welcome">
     <Icon name={icons.users}/>
     <h2>"Nobody is on this roster yet"</h2>

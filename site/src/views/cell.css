@@ -5,7 +5,8 @@
 .blank, .off, .leave {
   display: grid;
   place-items: center;
-  height: 62px;
+  position: absolute;
+  inset: 4px 0 0;
   font-size: 11.5px;
   color: var(--muted-foreground);
 }

@@ -3,9 +3,8 @@
   bottom: 0;
   z-index: 3;
   display: flex;
-  flex: 1 0 142px;
-  max-height: 280px;
-  border-top: 1px solid var(--border);
+  height: var(--chart-height);
+  border-block: 1px solid var(--border);
   background: var(--card);
 }
 
@@ -15,14 +14,14 @@
   z-index: 1;
   flex: none;
   width: var(--name-width);
-  padding: 0.55rem 0.6rem;
+  padding: 0.45rem 0.6rem 0.2rem;
   border-right: 1px solid var(--border);
   background: var(--card);
 }
 
 .readout select { width: 100%; min-height: 28px; height: 28px; padding-block: 0; font-size: 12.5px }
-.readout p { margin: 0.15rem 0.15rem 0; font-size: 12px; line-height: 1.3; color: var(--muted-foreground) }
-.readout .total { margin-top: 0.4rem }
+.readout p { margin: 0 0.15rem; font-size: 12px; line-height: 1.25; color: var(--muted-foreground) }
+.whose { display: block; margin: 0.35rem 0.15rem 0; overflow: hidden; font-size: 12.5px; font-weight: 600; line-height: 1.2; text-overflow: ellipsis; white-space: nowrap }
 .total strong { font-size: 1.2rem; color: var(--ink) }
 .readout .doubt { color: var(--unknown) }
 
@@ -73,3 +72,6 @@ polyline { fill: none; stroke-linejoin: round; vector-effect: non-scaling-stroke
 .row-total b { min-width: 3.1em; font-size: 11.5px; font-weight: 600; text-align: end; color: var(--ink) }
 .gauge { flex: 1; height: 4px; border-radius: 2px; background: var(--border) }
 .gauge i { display: block; height: 100%; border-radius: 2px; background: var(--ink) }
+
+/* On a small screen the rows need the room, so the chart comes after them. */
+@media (max-width: 760px), (max-height: 600px) { .chart { position: static } }

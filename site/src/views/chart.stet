@@ -16,7 +16,7 @@ pub view Chart() {
 
   <WindowBand rolling={rolling}/>
   <section class="chart" aria-label="Rolling total">
-    <Readout rolling={rolling}/>
+    <Readout rolling={rolling} name={person.name}/>
     <Plot rolling={rolling} person={person}/>
   </section>
 }
@@ -34,7 +34,7 @@ view WindowBand(rolling: Rolling) {
   </div>
 }
 
-view Readout(rolling: Rolling) {
+view Readout(rolling: Rolling, name: Str) {
   live point = rolling.point(selection.line, sliding.end)
   live position = if sliding.choice is some(choice) {
     sliding.choices.find(choice) else -1
@@ -53,6 +53,7 @@ view Readout(rolling: Rolling) {
         <option value={number}>{wording.rolling_name(choice)}</option>
       }
     </select>
+    <b class="whose">{name}</b>
     <p class="total is-{wording.point_tone(@point, rolling).name}">
       <strong>{hours_text(@point.known)}</strong>" of {hours_text(rolling.most)}"
     </p>
@@ -105,7 +106,7 @@ view Plot(rolling: Rolling, person: Person) {
       <polyline class="known" points={@known}/>
     </svg>
     <div class="ceiling" style.top="{percent(@scale.share_down(rolling.most))}%">
-      <span>"{person.name} · limit {hours_text(rolling.most)}"</span>
+      <span>"Limit {hours_text(rolling.most)}"</span>
     </div>
     <small class="floor">{hours_text(@scale.low)}</small>
     <Peaks rolling={rolling} line={selection.line} scale={@scale}/>

@@ -35,6 +35,7 @@ pub view DelayPanel(owner: Person, planned: Duty, shown: Duty, found: Outlook) {
     <input
       type="range"
       class="slider"
+      class.hopeful={found is :unknown(_, _)}
       aria-label="Delay"
       aria-valuetext={hours_text(@minutes)}
       min="0"
@@ -58,9 +59,9 @@ pub view DelayPanel(owner: Person, planned: Duty, shown: Duty, found: Outlook) {
   </section>
 }
 
-// How much of the slider's track is known to be safe.
+// How much of the slider's track comes before the first limit.
 fn absorbed_share(found: Outlook, reach: Minutes) -> F64 {
-  :within(slack) = found else return 0.0
+  (:within(slack) | :unknown(_, slack)) = found else return 0.0
   if slack.minutes >= reach { 1.0 } else { F64(slack.minutes) / F64(reach) }
 }
 

@@ -1,5 +1,6 @@
 .roster {
   width: 100%;
+  margin: 0;
   table-layout: fixed;
   border-collapse: separate;
   border-spacing: 0;
@@ -44,7 +45,7 @@ thead .name { z-index: 4 }
 tr.current .name { box-shadow: inset 3px 0 var(--primary) }
 
 /* These keep a cell clear of the headings that stay put, when it's scrolled into view. */
-td { cursor: cell; scroll-margin: 44px 0 144px var(--name-width) }
+td { cursor: cell; scroll-margin: 44px 0 var(--chart-height) var(--name-width) }
 
 td[aria-selected=true]::after {
   content: "";
@@ -60,3 +61,6 @@ td.current::after { background: none; border: 2px solid var(--muted-foreground);
 
 .name button { display: block; max-width: 100%; min-height: 0; padding: 0; text-align: start }
 .name button:hover b { text-decoration: underline }
+
+@media (max-width: 760px), (max-height: 600px) { td { scroll-margin-bottom: 0 } }
+@media (max-width: 760px) { .name { padding: 0 0.5rem } }

@@ -126,10 +126,10 @@ view DayCell(row: Size, place: Place, children: view()) {
     on.mousedown={
       if event.button != 0 { return }
       @is_dragging = true
-      cursor.go_to(place, extend: event.shift)
+      cursor.point_at(place, extend: event.shift)
     }
     on.dblclick={editor.begin()}
-    on.pointerenter={if @is_dragging and not event.touch { cursor.go_to(place, extend: true) }}
+    on.pointerenter={if @is_dragging and not event.touch { cursor.point_at(place, extend: true) }}
   >
     children()
     if editor.draft is some(draft) and draft.place == place { <CellEditor draft={draft}/> }

@@ -20,3 +20,5 @@ p button { font-weight: 600; text-align: start }
 .key li { white-space: nowrap; font-size: 12px; color: var(--muted-foreground) }
 .key b { margin-inline-end: 0.4rem; padding: 2px 5px; border-radius: 4px; background: var(--wash); color: var(--ink) }
 .key b.is-breach { background: var(--breach-fill); color: white }
+
+@media (max-width: 760px) { .key { display: none } .trying :global(svg) { display: none } }

@@ -19,11 +19,10 @@ view TrialBar(tried: Trial) {
   <div class="status-bar trying">
     <Icon name={icons.timer}/>
     <p role="status">
-      "Trying "
       <button class="link" on.click={selection.go_to_duty(tried.person.id, tried.late_duty)}>
-        "+{hours_text(tried.minutes)} for {tried.person.name} on {day_text(tried.duty.day())}"
+        "Trying +{hours_text(tried.minutes)} for {tried.person.name} on {day_text(tried.duty.day())}."
       </button>
-      ". {wording.harms_text(trial.harmed)}"
+      " {wording.harms_text(trial.harmed)}"
     </p>
     <button class="small end" on.click={finish(is_kept: false)}>"Discard"</button>
     <button class="small primary" on.click={finish(is_kept: true)}>"Keep delay"</button>
@@ -42,5 +41,6 @@ view Key() {
     <li><b class="is-tight">"+0:45"</b>"under an hour"</li>
     <li><b class="is-breach">"−0:20"</b>"breaks a limit"</li>
     <li><b class="is-unknown">"≤2:30"</b>"history missing"</li>
+    <li>"Times are UTC"</li>
   </ul>
 }

@@ -12,6 +12,12 @@ pub view TopBar() {
     <h1><Icon name={icons.plane_takeoff}/>"Rolling Crew Hours"</h1>
     <Dates/>
     <KindOfDelay/>
+    if store.is_sample {
+      <p class="sample">
+        "Sample roster. "
+        <button class="link" on.click={dialogs.open(:roster)}>"Start your own"</button>
+      </p>
+    }
     <div class="tools end">
       <button
         class="ghost icon"
@@ -37,8 +43,8 @@ pub view TopBar() {
       <button class="ghost" aria-label="Roster" on.click={dialogs.open(:roster)}>
         <Icon name={icons.folder_open}/><span class="wide-only">"Roster"</span>
       </button>
-      <button on.click={dialogs.open(:limits)}>
-        <Icon name={icons.sliders_horizontal}/>"Limits"
+      <button aria-label="Limits" on.click={dialogs.open(:limits)}>
+        <Icon name={icons.sliders_horizontal}/><span class="wide-only">"Limits"</span>
       </button>
       <button class="ghost icon" aria-label="Help" data-tip="Help" on.click={dialogs.open(:help)}>
         <Icon name={icons.circle_question_mark}/>
@@ -74,18 +80,20 @@ view Dates() {
 view KindOfDelay() {
   <div class="segmented" role="group" aria-label="Kind of delay">
     <button
+      aria-label="Ground delay"
       aria-pressed={trial.kind is :ground}
       data-tip="A delay adds to the duty, but not to the flying"
       on.click={trial.set_kind(:ground)}
     >
-      "Ground delay"
+      <span>"Ground"<span class="wide-only">" delay"</span></span>
     </button>
     <button
+      aria-label="Air delay"
       aria-pressed={trial.kind is :air}
       data-tip="A delay adds to the flying too, as holding does"
       on.click={trial.set_kind(:air)}
     >
-      "Air delay"
+      <span>"Air"<span class="wide-only">" delay"</span></span>
     </button>
   </div>
 }
