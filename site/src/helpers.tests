@@ -1,7 +1,7 @@
 // Helpers for the page's tests, in which today is always Monday 1 March 2027.
 import test_tabs { BrowserTab, css }
 
-const today = 20_878
+pub const today = 20_878
 
 // A cell, by its person's id and its days after today.
 pub fn cell(person: Int, day: Int, part: Str = "") -> Text {

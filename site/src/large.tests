@@ -1,0 +1,34 @@
+// A roster of the size that a real base has: 60 people, with a year behind them and two months
+// ahead.
+import test_tabs { css, open_tab }
+import ./helpers { cell, enter, today, verdict }
+import ./rules/clock { date_of }
+
+// Everyone works four days and has three off, each a day after the row above.
+fn large_sheet() -> Text {
+  var text = "Name,Role"
+  for day in -365..60 { text.add(",{date_of(today + day)}") }
+  for row in 0..60 {
+    text.add("\nPerson {row + 1},{if row < 30 { "Captain" } else { "First officer" }}")
+    for day in -365..60 {
+      text.add(if (day - row).floor_mod(7) < 4 { ",0800-1700 5" } else { ",off" })
+    }
+  }
+
+  text
+}
+
+test "a large roster can be opened, edited and delayed" with test_tabs {
+  set_time_limit(3m)
+  tab = open_tab("/")
+  tab.add_file("base.csv", "text/csv", large_sheet().bytes)
+  tab.click("Roster")
+  tab.type(css("input[type=file]"), "base.csv")
+  expect verdict(tab, 1, 0) == "+3:00 rest"
+  tab.click(cell(2, 1))
+  tab.click("Later week")
+  enter(tab, 2, 8, "0800-1800 5")
+  tab.type("Delay", "100")
+  tab.type("Delay", "121")
+  expect tab.texts(css(".broken")) == ["Rest before duty: 0:02 short"]
+}
