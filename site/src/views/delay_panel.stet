@@ -45,7 +45,10 @@ pub view DelayPanel(owner: Person, planned: Duty, shown: Duty, found: Outlook) {
       on.input={trial.set_delay(owner, planned, value)}
     />
     if @minutes == 0 {
-      <p class="muted">"Drag to make the release later, and see what it breaks."</p>
+      <p class="muted">
+        "Drag to make the release later, and see what it breaks."
+        if trial.current is not none { " That replaces the delay that's being tried." }
+      </p>
     } else {
       <p class="release">
         "Released {hours_text(@minutes)} late, at {time_text(shown.release)}. "

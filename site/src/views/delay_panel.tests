@@ -61,6 +61,7 @@ test "a delay on another duty replaces the first" {
   tab = open_tab("/")
   tab.type("Delay", "60")
   tab.click(cell(1, 1))
+  expect tab.has_text(css(".inspector"), "That replaces the delay that's being tried.")
   tab.type("Delay", "10")
   expect [contents(tab, 1, 0), contents(tab, 1, 1)] == ["0815–1805", "0815–1815"]
 }

@@ -37,3 +37,14 @@ test "Shift or a drag selects a block, and the drag ends when it's let go" {
   tab.hover(cell(6, 6))
   expect tab.count(css("td[aria-selected=true]")) == 4 and is_current(tab, 4, 2)
 }
+
+test "a year can be typed a digit at a time" {
+  tab = open_tab("/")
+
+  // Only a real date field has parts to type in, and measuring moves the test to Chromium.
+  _ = tab.bounding_box("First day shown")
+  tab.focus("First day shown")
+  for key in ["right", "right", "2", "0", "2", "8"] { tab.press(key) }
+  expect tab.value("First day shown") == "2028-02-27"
+    and tab.texts(css("th.day"))[0] == "Sun 27 Feb"
+}

@@ -15,7 +15,7 @@ pub view HelpDialog(on.close) {
         <h3>"Keys"</h3>
         <shortcuts.Sheet commands={commands.listed}/>
         <p>
-          "The arrows, Enter, Tab, Delete, copy and paste work as in a spreadsheet. Hold Shift or drag to select a block, and then O or L marks all of it as off or as leave."
+          "The arrows, Delete, copy and paste work as in a spreadsheet. Type or press Enter to edit, and Tab goes on to the next day. Hold Shift or drag to select a block, and then O or L marks all of it as off or as leave."
         </p>
         <p>
           "All times are on one clock, UTC. The page checks only the limits that you give it, and isn't an approved rostering system."

@@ -1,5 +1,6 @@
 // The bar along the top of the page.
 import icons { Icon }
+import time { Date }
 import ../rules/clock { Day, date_of }
 import ../state/calendar
 import ../state/cursor
@@ -54,7 +55,19 @@ pub view TopBar() {
 }
 
 view Dates() {
-  live shown = date_of(calendar.first_shown)
+  // The field has its own var, so that a year that's half typed isn't wiped.
+  var typed: Date? = date_of(calendar.first_shown)
+
+  task follow_the_calendar {
+    restart on calendar.first_shown
+
+    @typed = date_of(calendar.first_shown)
+  }
+
+  fn show_typed() {
+    day = Day.of((@typed else return).day_number()) else return
+    cursor.turn_page(day - calendar.first_shown)
+  }
 
   <div class="tools" role="group" aria-label="Dates">
     <button class="ghost icon" aria-label="Earlier week" on.click={cursor.turn_page(-7)}>
@@ -65,10 +78,9 @@ view Dates() {
       aria-label="First day shown"
       min="2000-01-01"
       max="2099-12-31"
-      value={@shown}
-      on.change={
-        if Day.of(value.day_number()) is some(day) { cursor.turn_page(day - calendar.first_shown) }
-      }
+      value={edit @typed}
+      on.change={show_typed()}
+      on.blur={@typed = date_of(calendar.first_shown)}
     />
     <button class="ghost icon" aria-label="Later week" on.click={cursor.turn_page(7)}>
       <Icon name={icons.chevron_right}/>
