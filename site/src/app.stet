@@ -1,5 +1,6 @@
 import site
 import extra/panes { Pane, Panes }
+import widgets/dialog
 import widgets/shortcuts
 import widgets/toasts
 import widgets/tooltips
@@ -31,6 +32,7 @@ view Page() {
     <StatusBar/>
     if store.roster.people.is_empty() { <main><Welcome/></main> } else { <Workspace/> }
     <Dialogs/>
+    <dialog.ConfirmDialog/>
     <toasts.ToastList/>
     <tooltips.Tooltips/>
   </div>

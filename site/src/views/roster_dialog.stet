@@ -16,12 +16,15 @@ import ../state/trial
 pub view RosterDialog(on.close) {
   var problem: Text? = none
 
-  fn replace_people(people: List<Person>, news: Str) {
+  action replace_people(people: List<Person>, news: Text) {
+    skip if running
+
+    if not await may_replace() { return }
     trial.discard()
     store.save(Roster { people, limits: store.limits })
     cursor.jump_to(store.today)
     toasts.show("{news} Undo brings the last one back.")
-    on.close()
+    await on.close()
   }
 
   action open_file(file: File) {
@@ -69,6 +72,17 @@ pub view RosterDialog(on.close) {
       </div>
     </div>
   </dialog.Dialog>
+}
+
+// Undo doesn't outlast a reload, so the planner's own work isn't replaced without asking.
+fn may_replace() -> Bool {
+  if store.is_sample or store.roster.people.is_empty() { return true }
+  await dialog.confirm(
+    "Replace everyone on this roster?",
+    detail: "You can undo that until you close or reload the page.",
+    accept: "Replace",
+    is_destructive: true,
+  )
 }
 
 fn download() {

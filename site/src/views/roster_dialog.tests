@@ -41,3 +41,17 @@ test "a change that can't be saved is reported" {
   expect tab.has_text(css(".trouble"), "couldn't be saved")
   expect contents(tab, 2, 0) == "leave"
 }
+
+test "the planner's own roster isn't replaced without asking" {
+  tab = open_tab("/")
+  enter(tab, 2, 0, "leave")
+  tab.click("Roster")
+  tab.click("Load the sample")
+  tab.click("Cancel")
+  expect contents(tab, 2, 0) == "leave"
+  tab.click("Load the sample")
+  tab.click("Replace")
+  expect contents(tab, 2, 0) == "off"
+  tab.click("Undo")
+  expect contents(tab, 2, 0) == "leave"
+}
