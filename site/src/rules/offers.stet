@@ -43,6 +43,14 @@ pub fn colleagues_for(roster: Roster, owner: Person, duty: Duty, kind: DelayKind
 
 // The colleague is checked afresh, so this is none if an offer has gone stale.
 pub fn handed_over(roster: Roster, duty: Duty, from: Int, to: Int) -> Roster? {
+  claim if result is some(after) {
+    every person in after.people {
+      if person.id == to {
+        is_workable(person.schedule.timeline(), duty.report, roster.limits)
+      }
+    }
+  }
+
   (owner, taker) = (try roster.person(from), try roster.person(to))
   if not is_colleague(taker, owner) or not owner.schedule.entries.has(Entry.duty(duty)) {
     return none

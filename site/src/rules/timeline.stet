@@ -117,6 +117,15 @@ pub proof fn totals_are_exact(line: Timeline, from: Minute, to: Minute) {
   counts_each_minute(line.spans, from, to)
 }
 
+// However a duty's flying is spread over its minutes, a window is never given less than it had.
+pub proof fn flying_is_never_short(span: Span, from: Minute, to: Minute, flown_inside: Minutes) {
+  require flown_inside <= span.flying
+  require flown_inside <= range_list(from, to).count(minute => is_busy([span], minute))
+  claim flown_inside <= span.inside(:flying, from, to)
+
+  counts_each_minute([span], from, to)
+}
+
 // Sliding a window to any minute from a span's start up to the next span's finds no more than its
 // peak has. So checking one window for each span checks them all.
 pub proof fn peak_is_highest(line: Timeline, at: Size, work: Work, length: Minutes, end: Minute) {
