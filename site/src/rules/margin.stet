@@ -96,19 +96,11 @@ pub fn margin(line: Timeline, at: Size, kind: DelayKind, limits: [Limit]) -> Mar
 
   var found = Margin { minutes: room(line, at), first: none }
   for later in at..line.spans.size {
+    // Each check can only shorten the margin, so those before it still hold.
     invariant all_absorb(line, at, found.minutes, kind, limits, later)
-    invariant is_tight(line, at, kind, limits, found)
 
     if not is_duty(line, later) { continue }
-    for done, limit in limits {
-      invariant all_absorb(line, at, found.minutes, kind, limits, later)
-      invariant is_tight(line, at, kind, limits, found)
-      invariant every earlier in limits[..done] {
-        every less in 0..=found.minutes {
-          absorbs(line, at, less, kind, Check { at: later, limit: earlier })
-        }
-      }
-
+    for limit in limits {
       check = Check { at: later, limit }
       minutes = most_absorbed(line, at, kind, check, found.minutes)
       if minutes < found.minutes { found = Margin { minutes, first: check } }

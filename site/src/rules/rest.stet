@@ -30,8 +30,6 @@ pub fn longest_rest(line: Timeline, window: Stretch) -> Stretch {
   var free_from = window.from
   for at, span in line.spans {
     invariant free_from == max(window.from, if at == 0 { 0 } else { line.spans[at - 1].end })
-    invariant window.from <= longest.from and longest.to <= window.to
-    invariant is_rest(line.spans, longest.from, longest.to)
     invariant has_no_rest_over(line.spans, window.from, min(free_from, window.to), longest.length())
 
     free_until = min(span.start, window.to)

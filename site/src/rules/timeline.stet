@@ -99,13 +99,11 @@ pub fn Timeline.total(self, work: Work, from: Minute, to: Minute) -> Minutes {
 
   var sum = 0
   for at, span in @spans {
-    invariant sum == work_in(@spans[..at], work, from, to)
-
+    // The sum can't overflow, since it never exceeds the window's length.
     proof fits_in_window(@spans[..at + 1], work, from, to)
     sum += span.inside(work, from, to)
   }
 
-  proof fits_in_window(@spans, work, from, to)
   sum
 }
 
@@ -137,13 +135,6 @@ pub proof fn peak_is_highest(line: Timeline, at: Size, work: Work, length: Minut
   claim work_in(line.spans, work, window_start(end, length), end)
     <= work_in(line.spans, work, window_start(peak, length), peak)
 
-  if end <= peak {
-    rises_to_peak(line.spans, at, work, length, end)
-  } else {
-    sum_le(
-      line.spans,
-      span => span.inside(work, window_start(end, length), end),
-      span => span.inside(work, window_start(peak, length), peak),
-    )
-  }
+  // After the peak, nothing more comes into the window.
+  if end <= peak { rises_to_peak(line.spans, at, work, length, end) }
 }

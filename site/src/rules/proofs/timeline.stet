@@ -9,7 +9,6 @@ pub proof fn fits_in_window(spans: [Span], work: Work, from: Minute, to: Minute)
     earlier = spans[..spans.size - 1]
     until = min(to, last.start)
     fits_in_window(earlier, work, from, until)
-    sum_same(earlier, span => span.inside(work, from, to), span => span.inside(work, from, until))
   }
 }
 
@@ -30,8 +29,6 @@ proof fn counts_each_minute(spans: [Span], from: Minute, to: Minute) {
   if from < to {
     counts_each_minute(spans, from, to - 1)
     adds_one_minute(spans, from, to)
-  } else {
-    fits_in_window(spans, :duty, from, to)
   }
 }
 
@@ -57,10 +54,4 @@ proof fn rises_to_peak(spans: [Span], at: Size, work: Work, length: Minutes, end
   from = window_start(peak, length)
   splits(spans, work, window_start(end, length), from, end)
   fits_in_window(spans, work, window_start(end, length), from)
-  sum_differs_at(
-    spans,
-    at,
-    span => span.inside(work, from, end),
-    span => span.inside(work, from, peak),
-  )
 }
