@@ -24,3 +24,10 @@ test "with no breach left, the duties that are unknown are still counted" {
   // Those are all of Mei's.
   expect tab.texts(css(".survey > span")) == ["11 duties unknown", "No known breach from today on"]
 }
+
+test "today's breaches are counted, and yesterday's aren't" {
+  tab = open_tab("/")
+  enter(tab, 9, 0, "0100-1425 5")
+  enter(tab, 6, -1, "0900-2245 5")
+  expect tab.is_visible("2 breaches from today on")
+}

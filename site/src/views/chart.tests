@@ -39,3 +39,25 @@ test "pointing at the chart slides the window, and leaving lets it go" {
   tab.hover(cell(1, 0))
   expect tab.texts(css(".total")) == ["53:20 of 110:00"]
 }
+
+test "the shaded window covers its limit's days, up to the pointer" {
+  tab = open_tab("/")
+  tab.resize(1440, 900)
+  tab.type("Window to slide", "Duty in 14 days")
+  plot = tab.bounding_box(css(".plot"))
+  tab.point_at(css(".plot"), plot.width * 0.75, 40.0)
+  band = tab.bounding_box(css(".band"))
+  expect (band.width - plot.width).abs() < 2.0
+  expect (band.x + band.width - plot.x - plot.width * 0.75).abs() < 2.0
+}
+
+test "missing history is drawn above the line, and not as none" {
+  tab = open_tab("/")
+  tab.click(cell(5, 0))
+  tab.type("Window to slide", "Duty in 7 days")
+  expect tab.texts(css(".doubt")) == ["and 128:40 unknown"]
+
+  // At the left edge, Mei's week is 168 unknown hours, and the plot runs from 0 to 72.
+  points = tab.attribute(css(".possible"), "points") else ""
+  expect points.starts_with("0.00,100.00") and points.ends_with("0.00,-133.33")
+}

@@ -83,3 +83,9 @@ test "a delay in the air adds to the flying" {
   tab.click("Air delay")
   expect tab.texts(css(".measured"))[5] == "66:10 of 100:00"
 }
+
+test "the slider's track is green for the slack's share of its six hours" {
+  tab = open_tab("/")
+  expect tab.attribute("Delay", "max") == "360"
+  expect (tab.attribute("Delay", "style") else "").contains("0.125")
+}

@@ -54,3 +54,13 @@ test "marking a block's blanks as off leaves its other cells alone" {
   expect [contents(tab, 5, -3), contents(tab, 5, -2), contents(tab, 5, 0)]
     == ["off", "off", "0920–1520"]
 }
+
+test "a meter fills as its limit comes nearer" {
+  tab = open_tab("/")
+
+  // The duty is 9:50 of 13:00, and it needs 12:00 of the 61:40 of rest that it has.
+  (meters, fills) = (tab.bounding_boxes(css(".meter")), tab.bounding_boxes(css(".meter .sure")))
+  for at, share in [0.75, 0.19] {
+    expect (fills[at].width - share * meters[at].width).abs() < 0.5
+  }
+}

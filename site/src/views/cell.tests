@@ -1,0 +1,48 @@
+import test_tabs { css, open_tab }
+import ../helpers { cell, enter, verdict }
+
+with test_tabs
+
+test "a cell has its flight and its flying hours, and is colored by how it stands" {
+  tab = open_tab("/")
+  expect tab.texts(cell(1, 0, part: ".flight > span")) == ["RC204", "flying 5:55"]
+  tones = [(1, 0), (2, 1), (5, 0), (8, 3)].map(((person, day)) => {
+    tab.attribute(cell(person, day, part: ".duty"), "class") else ""
+  })
+
+  expect tones == ["duty is-tight", "duty is-easy", "duty is-unknown", "duty is-breach"]
+}
+
+test "a night duty's bar is shared between its two days" {
+  tab = open_tab("/")
+  enter(tab, 9, 3, "1800-0300 5")
+  for (day, from, length) in [(3, 0.75, 0.25), (4, 0.0, 0.125)] {
+    (strip, bar) = (
+      tab.bounding_box(cell(9, day, part: ".strip")),
+      tab.bounding_box(cell(9, day, part: ".strip i")),
+    )
+    expect (bar.x - strip.x - from * strip.width).abs() < 0.5
+    expect (bar.width - length * strip.width).abs() < 0.5
+  }
+}
+
+test "slack that a later blank day hides is only a lower bound, and a delay past it is in doubt" {
+  tab = open_tab("/")
+
+  // Amara's week up to day 6 then has 43:30 of its 60:00, and the blank day may hide 30:40 more.
+  enter(tab, 1, 5, "")
+  expect verdict(tab, 1, 0) == "≥0:00 7d duty"
+  tab.click(cell(1, 0))
+  tab.type("Delay", "10")
+  expect tab.has_text(css(".release"), "can't be confirmed")
+    and not tab.has_text(css(".release"), "break")
+  expect tab.count(css(".harm.is-unknown")) > 0 and tab.count(css(".harm.is-breach")) == 0
+}
+
+test "a colleague with the very same duty isn't marked as harmed" {
+  tab = open_tab("/")
+  enter(tab, 2, 9, "0640-1835 7:10 RC550")
+  tab.click(cell(1, 0))
+  tab.type("Delay", "60")
+  expect tab.count(css(".harmed")) == 1
+}
