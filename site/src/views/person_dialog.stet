@@ -1,5 +1,7 @@
 // The dialog that adds, renames or removes a person.
+import text_search
 import unicode
+import widgets/combobox
 import widgets/dialog
 import widgets/toasts
 import ../rules/roster { Place }
@@ -14,6 +16,9 @@ pub view PersonDialog(id: Int?, on.close) {
   } else {
     store.roster.people.last()?.role else ""
   }
+
+  live suggestions =
+    store.roster.roles().filter(known => known != @role and text_search.contains(known, @role))
 
   fn save() {
     (typed_name, typed_role) = (unicode.trim(@name), unicode.trim(@role))
@@ -36,19 +41,18 @@ pub view PersonDialog(id: Int?, on.close) {
       <label>"Name" <input autofocus autocomplete="off" value={edit @name}/></label>
       <label>
         "Role"
-        <input
-          id="role"
+        <combobox.Combobox
           aria-label="Role"
-          list="roles"
-          autocomplete="off"
           placeholder="Captain A320"
-          value={edit @role}
-        />
+          text={@role}
+          options={@suggestions}
+          on.input={@role = value}
+          on.pick={@role = value}
+        >
+          view row(suggestion) { {suggestion} }
+        </combobox.Combobox>
         <small>"Only people with the same role are offered each other's duties."</small>
       </label>
-      <datalist id="roles">
-        for known in store.roster.roles() { <option value={known}></option> }
-      </datalist>
       <footer>
         if id is some(known) {
           <button

@@ -49,3 +49,11 @@ test "with everyone removed, the page says how to begin" {
   tab.press("enter")
   expect tab.count(css("tbody tr")) == 1 and tab.is_visible(cell(1, 0))
 }
+
+test "a role that's already in use is suggested" {
+  tab = open_tab("/")
+  tab.click("Add person")
+  tab.type("Role", "cap")
+  tab.click(css("[role=option]", text: "Captain"))
+  expect tab.value("Role") == "Captain"
+}
