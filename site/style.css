@@ -37,7 +37,13 @@
 .workspace { flex: 1; min-height: 0 }
 
 /* Each part of the inspector has its own file, and they share this frame. */
-.inspector section { display: grid; grid-template-columns: minmax(0, 1fr); gap: 0.55rem; padding: 0.8rem 1rem }
+.inspector section {
+  display: grid;
+  grid-template-columns: minmax(0, 1fr);
+  gap: 0.55rem;
+  padding: 0.8rem 1rem;
+}
+
 .inspector section + section { border-top: 1px solid var(--border) }
 .inspector h3 { margin: 0; font-size: 13.5px }
 .inspector section > p { margin: 0; font-size: 13px; line-height: 1.4 }

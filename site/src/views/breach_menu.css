@@ -1,4 +1,11 @@
-.survey { display: flex; flex: none; align-items: center; gap: 0.75rem; margin-inline-start: auto; font-size: 12.5px }
+.survey {
+  display: flex;
+  flex: none;
+  align-items: center;
+  gap: 0.75rem;
+  margin-inline-start: auto;
+  font-size: 12.5px;
+}
 
 .doubts { color: var(--unknown) }
 .clear { color: var(--easy) }

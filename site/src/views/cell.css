@@ -30,7 +30,14 @@
 
 .times { font-weight: 600; letter-spacing: -0.03em }
 
-.flight { display: flex; justify-content: center; gap: 3px; font-size: 9.5px; color: var(--muted-foreground) }
+.flight {
+  display: flex;
+  justify-content: center;
+  gap: 3px;
+  font-size: 9.5px;
+  color: var(--muted-foreground);
+}
+
 .flight > :first-child, .tag { overflow: hidden; text-overflow: ellipsis }
 
 .figure { margin-top: 2px; font-size: 14px; line-height: 1.1; color: var(--ink) }
@@ -41,8 +48,20 @@
 .duty.is-breach .flight { color: inherit }
 
 /* A delay that's being tried marks its own duty, and rings each one that it harms. */
-.duty.late .times { margin: 0 -2px; border-radius: 3px; background: var(--primary); color: var(--primary-foreground) }
-.duty.harmed { position: relative; z-index: 1; border-radius: 3px; box-shadow: 0 0 0 2px var(--background), 0 0 0 4px var(--breach); animation: strike 400ms ease-out }
+.duty.late .times {
+  margin: 0 -2px;
+  border-radius: 3px;
+  background: var(--primary);
+  color: var(--primary-foreground);
+}
+
+.duty.harmed {
+  position: relative;
+  z-index: 1;
+  border-radius: 3px;
+  box-shadow: 0 0 0 2px var(--background), 0 0 0 4px var(--breach);
+  animation: strike 400ms ease-out;
+}
 
 @keyframes strike { from { transform: scale(1.18) } }
 @media (prefers-reduced-motion) { .duty.harmed { animation: none } }

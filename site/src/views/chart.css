@@ -21,7 +21,18 @@
 
 .readout select { width: 100%; min-height: 28px; height: 28px; padding-block: 0; font-size: 12.5px }
 .readout p { margin: 0 0.15rem; font-size: 12px; line-height: 1.25; color: var(--muted-foreground) }
-.whose { display: block; margin: 0.35rem 0.15rem 0; overflow: hidden; font-size: 12.5px; font-weight: 600; line-height: 1.2; text-overflow: ellipsis; white-space: nowrap }
+
+.whose {
+  display: block;
+  margin: 0.35rem 0.15rem 0;
+  overflow: hidden;
+  font-size: 12.5px;
+  font-weight: 600;
+  line-height: 1.2;
+  text-overflow: ellipsis;
+  white-space: nowrap;
+}
+
 .total strong { font-size: 1.2rem; color: var(--ink) }
 .readout .doubt { color: var(--unknown) }
 
@@ -43,11 +54,27 @@ polyline { fill: none; stroke-linejoin: round; vector-effect: non-scaling-stroke
 .possible { fill: var(--unknown); opacity: 0.16 }
 
 .ceiling { left: 0; right: 0; border-top: 1.5px dashed var(--breach) }
-.ceiling span { position: absolute; bottom: 1px; left: 6px; font-size: 11.5px; font-weight: 600; color: var(--breach) }
+
+.ceiling span {
+  position: absolute;
+  bottom: 1px;
+  left: 6px;
+  font-size: 11.5px;
+  font-weight: 600;
+  color: var(--breach);
+}
+
 .floor { bottom: 2px; left: 6px; font-size: 11px; color: var(--muted-foreground) }
 .needle { top: 0; bottom: 0; border-left: 1.5px solid var(--primary-text); translate: -1px }
 
-.peak { width: 9px; height: 9px; border: 1.5px solid var(--card); border-radius: 50%; background: var(--ink); translate: -50% -50% }
+.peak {
+  width: 9px;
+  height: 9px;
+  border: 1.5px solid var(--card);
+  border-radius: 50%;
+  background: var(--ink);
+  translate: -50% -50%;
+}
 
 .peak b {
   position: absolute;
@@ -64,12 +91,36 @@ polyline { fill: none; stroke-linejoin: round; vector-effect: non-scaling-stroke
 }
 
 /* The window is hidden until the chart is pointed at, since it lies over the cells. */
-.band-track { position: absolute; inset: 0 0 0 var(--name-width); z-index: 1; overflow: hidden; pointer-events: none }
-.band { position: absolute; top: 0; bottom: 0; border-inline: 1.5px solid var(--primary-text); background: color-mix(in srgb, var(--primary) 12%, transparent); opacity: 0; transition: opacity 150ms }
+.band-track {
+  position: absolute;
+  inset: 0 0 0 var(--name-width);
+  z-index: 1;
+  overflow: hidden;
+  pointer-events: none;
+}
+
+.band {
+  position: absolute;
+  top: 0;
+  bottom: 0;
+  border-inline: 1.5px solid var(--primary-text);
+  background: color-mix(in srgb, var(--primary) 12%, transparent);
+  opacity: 0;
+  transition: opacity 150ms;
+}
+
 .band-track:has(+ .chart .plot:hover) .band { opacity: 1 }
 
 .row-total { display: flex; align-items: center; gap: 0.4rem; margin-top: 2px }
-.row-total b { min-width: 3.1em; font-size: 11.5px; font-weight: 600; text-align: end; color: var(--ink) }
+
+.row-total b {
+  min-width: 3.1em;
+  font-size: 11.5px;
+  font-weight: 600;
+  text-align: end;
+  color: var(--ink);
+}
+
 .gauge { flex: 1; height: 4px; border-radius: 2px; background: var(--border) }
 .gauge i { display: block; height: 100%; border-radius: 2px; background: var(--ink) }
 

@@ -1,7 +1,16 @@
 .cover { font-size: 13px }
 
 ul { margin: 0; padding: 0; list-style: none }
-li { display: flex; align-items: center; justify-content: space-between; gap: 0.5rem; padding: 0.25rem 0; line-height: 1.25 }
+
+li {
+  display: flex;
+  align-items: center;
+  justify-content: space-between;
+  gap: 0.5rem;
+  padding: 0.25rem 0;
+  line-height: 1.25;
+}
+
 li > span { min-width: 0; overflow-wrap: anywhere }
 li > button { flex: none; border: 1px solid var(--border); background: var(--card) }
 
@@ -10,4 +19,11 @@ small { display: block; font-size: 12px; color: var(--muted-foreground) }
 .nobody { margin: 0.25rem 0 }
 
 details { margin: 0; padding: 0; border: 0 }
-summary { min-height: 0; padding: 0.2rem 0; font-size: 12px; font-weight: 400; color: var(--muted-foreground) }
+
+summary {
+  min-height: 0;
+  padding: 0.2rem 0;
+  font-size: 12px;
+  font-weight: 400;
+  color: var(--muted-foreground);
+}

@@ -2,8 +2,20 @@
 .title label { width: 6.75rem; padding-inline-end: 0.5rem }
 
 /* The track is green for as long as the duty can absorb the delay, or violet if that is a hope. */
-.slider { width: 100%; height: 30px; margin: 0; padding: 0; appearance: none; background: none; cursor: grab }
-.slider { --track: linear-gradient(to right, var(--safe, var(--easy)) calc(10px + (100% - 20px) * var(--absorbed)), color-mix(in srgb, var(--breach) 35%, transparent) 0) }
+.slider {
+  width: 100%;
+  height: 30px;
+  margin: 0;
+  padding: 0;
+  appearance: none;
+  background: none;
+  cursor: grab;
+}
+
+.slider {
+  --track: linear-gradient(to right, var(--safe, var(--easy)) calc(10px + (100% - 20px) * var(--absorbed)), color-mix(in srgb, var(--breach) 35%, transparent) 0);
+}
+
 .slider.hopeful { --safe: color-mix(in srgb, var(--unknown) 55%, transparent) }
 .slider::-webkit-slider-runnable-track { height: 8px; border-radius: 4px; background: var(--track) }
 .slider::-moz-range-track { height: 8px; border-radius: 4px; background: var(--track) }
@@ -22,6 +34,12 @@
 .harms { display: grid; gap: 0.5rem; margin: 0; padding: 0; list-style: none }
 .harms:empty { display: none }
 
-.harm { padding: 0.55rem 0.75rem; border-radius: var(--radius); background: var(--wash); font-size: 13px }
+.harm {
+  padding: 0.55rem 0.75rem;
+  border-radius: var(--radius);
+  background: var(--wash);
+  font-size: 13px;
+}
+
 .harm > button { font-weight: 600; color: var(--foreground) }
 .broken { margin: 0; font-weight: 600; color: var(--ink) }

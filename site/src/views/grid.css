@@ -37,7 +37,13 @@ thead th { position: sticky; top: 0; z-index: 3; height: 42px; vertical-align: m
 
 thead .name { z-index: 4 }
 
-.name b, .name small { display: block; overflow: hidden; text-overflow: ellipsis; white-space: nowrap }
+.name b, .name small {
+  display: block;
+  overflow: hidden;
+  text-overflow: ellipsis;
+  white-space: nowrap;
+}
+
 .name b { font-size: 13px; font-weight: 600; color: var(--foreground) }
 .name small { font-size: 11.5px; font-weight: 400; color: var(--muted-foreground) }
 
@@ -56,7 +62,12 @@ td[aria-selected=true]::after {
   pointer-events: none;
 }
 
-td.current::after { background: none; border: 2px solid var(--muted-foreground); border-radius: 3px }
+td.current::after {
+  background: none;
+  border: 2px solid var(--muted-foreground);
+  border-radius: 3px;
+}
+
 .roster:focus-within td.current::after { border-color: var(--foreground) }
 
 .name button { display: block; max-width: 100%; min-height: 0; padding: 0; text-align: start }

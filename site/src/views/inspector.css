@@ -8,7 +8,12 @@ hgroup p { margin: 0; font-size: 13px; color: var(--muted-foreground) }
 .facts { font-size: 13px; color: var(--muted-foreground) }
 .facts b { color: var(--foreground) }
 
-.outlook { padding: 0.6rem 0.75rem; border-radius: var(--radius); background: var(--wash, var(--muted)) }
+.outlook {
+  padding: 0.6rem 0.75rem;
+  border-radius: var(--radius);
+  background: var(--wash, var(--muted));
+}
+
 .outlook strong { font-size: 1.05rem; color: var(--ink) }
 .outlook p { margin: 0.1rem 0 0; font-size: 13px; line-height: 1.4 }
 

@@ -16,9 +16,30 @@ p button { font-weight: 600; text-align: start }
 
 .trying { background: color-mix(in srgb, var(--primary) 13%, var(--background)) }
 
-.key { display: flex; gap: 1.1rem; min-width: 0; margin: 0; padding: 0; overflow-x: auto; scrollbar-width: none; list-style: none }
+/* An item that doesn't fit wraps out of sight, so that none is cut in half. */
+.key {
+  display: flex;
+  flex-wrap: wrap;
+  gap: 0 1.1rem;
+  min-width: 0;
+  height: 24px;
+  margin: 0;
+  padding: 0;
+  overflow: hidden;
+  line-height: 24px;
+  list-style: none;
+}
+
 .key li { white-space: nowrap; font-size: 12px; color: var(--muted-foreground) }
-.key b { margin-inline-end: 0.4rem; padding: 2px 5px; border-radius: 4px; background: var(--wash); color: var(--ink) }
+
+.key b {
+  margin-inline-end: 0.4rem;
+  padding: 2px 5px;
+  border-radius: 4px;
+  background: var(--wash);
+  color: var(--ink);
+}
+
 .key b.is-breach { background: var(--breach-fill); color: white }
 
 @media (max-width: 760px) { .key { display: none } .trying :global(svg) { display: none } }
