@@ -1,69 +1,59 @@
-// Compares the rules with a slow model that keeps one cell for each minute of a week.
-import ./clock { Minutes }
+// Compares the rules with a slow model that goes through a row minute by minute. The model has to
+// stay apart from the code, so it uses the rules' records but none of their functions.
 import ./cover { with_cover }
 import ./delay { harms, with_delay }
-import ./helpers { day_zero, hour }
-import ./limits { Limit, Verdict }
+import ./drawn { Figures, PlannedDay, Row, Shift, duty_of, longest_window, planned_days }
+import ./helpers { day_zero }
+import ./limits { Limit }
 import ./margin { DelayKind }
 import ./outlook { outlook, readings }
-import ./schedule { Duty, Entry, Schedule }
+import ./schedule { Duty, Entry }
 
-type Time = Int where 0 <= it < 1440
-type Length = Int where 1 <= it < 1440
-type Days = Int where 1 <= it <= 3
-type Share = Int where 0 <= it <= 100
+// Minutes that aren't rest.
+data Busy { from: Int, to: Int, flying: Int, is_duty: Bool }
 
-data Work { report: Time, length: Length, flying: Share }
-
-// A day that's hidden was really worked, but the planner has left it blank.
-type Plan = off | worked(Work) | hidden(Work)
-
-data Figures { duty: Length, rest: Length, matches_duty: Bool, days: Days, share: Share }
-
-fn limits_of(figures: Figures) -> List<Limit> {
-  part = figures.days * 1440 * figures.share / 100
-  [
-    :longest_duty(figures.duty),
-    :rest_between(figures.rest, figures.matches_duty),
-    :total(:duty, figures.days, part),
-    :total(:flying, figures.days, part / 2),
-    :long_rest(figures.days, figures.days * 1440 - part),
-  ]
+fn busy_with(duty: Duty) -> Busy {
+  Busy { from: duty.report, to: duty.release, flying: duty.flying, is_duty: true }
 }
 
-fn duty_of(day: Int, work: Work) -> Duty {
-  report = hour(24 * day) + work.report
-  Duty { report, release: report + work.length, flying: work.length * work.flying / 100 }
+fn duties_in(entries: [Entry]) -> List<Duty> {
+  entries
+    .filter_map(entry => if entry is :duty(duty) { duty } else { none })
+    .sorted_by(duty => duty.report)
 }
 
-// Gives what really happened, and what the planner has entered. Three days off come first. A duty
-// is cut short where it would run into the next one, and a hidden one where the next day is off.
-fn schedules(week: [Plan]) -> (Schedule, Schedule) {
-  var real: List<Entry> = [:off(day_zero - 3), :off(day_zero - 2), :off(day_zero - 1)]
-  var entered = copy real
-  for day, plan in week {
-    (:worked(work) | :hidden(work)) = plan else {
-      real.push(:off(day_zero + day))
-      entered.push(:off(day_zero + day))
-      continue
-    }
+// As if every blank day was a day off.
+fn at_best(entries: [Entry]) -> List<Busy> { duties_in(entries).map(busy_with) }
 
-    room = 1440 - work.report + match week.get(day + 1) {
-      some(:worked(next) | :hidden(next)) => next.report
-      else => if plan is :hidden(_) { 0 } else { 1440 }
-    }
+// As if all the unknown time was flown. It begins with a blank day, and lasts until a report or a
+// day that's marked as rest.
+fn at_worst(entries: [Entry]) -> List<Busy> {
+  duties = duties_in(entries)
+  var busy = at_best(entries), is_in_doubt = false, released = 0, run = 0
+  for day in day_zero - longest_window - 2..=day_zero + planned_days {
+    today = duties.filter(duty => duty.report / 1440 == day)
+    is_rest_day = entries.has(:off(day)) or entries.has(:leave(day))
+    if today.is_empty() { is_in_doubt = not is_rest_day }
+    for minute in day * 1440..(day + 1) * 1440 {
+      for duty in today {
+        if duty.report == minute { (is_in_doubt, released) = (false, duty.release) }
+      }
 
-    duty = duty_of(day, Work { ..work, length: min(work.length, room) })
-    real.push(:duty(duty))
-    if plan is :worked(_) { entered.push(:duty(duty)) }
+      if is_in_doubt and minute >= released {
+        run += 1
+      } else if run > 0 {
+        busy.push(Busy { from: minute - run, to: minute, flying: run, is_duty: false })
+        run = 0
+      }
+    }
   }
 
-  (Schedule.of(real), Schedule.of(entered))
+  busy.sorted_by(it => it.from)
 }
 
-fn minutes_on(duty: Duty, from: Int, to: Int) -> Int {
+fn minutes_of(busy: Busy, from: Int, to: Int) -> Int {
   var count = 0
-  for minute in duty.report..duty.release {
+  for minute in busy.from..busy.to {
     if from <= minute < to { count += 1 }
   }
 
@@ -71,15 +61,15 @@ fn minutes_on(duty: Duty, from: Int, to: Int) -> Int {
 }
 
 // Slides a window's end from a duty's report to its release, and gives the most that it ever holds.
-fn fullest(duties: [Duty], duty: Duty, length: Int, is_flying: Bool) -> Int {
-  var inside = duties.map(other => minutes_on(other, duty.report - length, duty.report))
+fn fullest(row: [Busy], duty: Duty, length: Int, is_flying: Bool) -> Int {
+  var inside = row.map(other => minutes_of(other, duty.report - length, duty.report))
   var most = 0
   for end in duty.report..=duty.release {
     var total = 0
-    for at, other in duties {
+    for at, other in row {
       total += if is_flying { min(inside[at], other.flying) } else { inside[at] }
-      if other.report <= end < other.release { inside[at] += 1 }
-      if other.report <= end - length < other.release { inside[at] -= 1 }
+      if other.from <= end < other.to { inside[at] += 1 }
+      if other.from <= end - length < other.to { inside[at] -= 1 }
     }
 
     most = max(most, total)
@@ -88,62 +78,67 @@ fn fullest(duties: [Duty], duty: Duty, length: Int, is_flying: Bool) -> Int {
   most
 }
 
-fn longest_run(duties: [Duty], from: Int, to: Int) -> Int {
+fn longest_run(row: [Busy], from: Int, to: Int) -> Int {
+  var is_free = List.filled(to - from, true)
+  for busy in row {
+    for minute in max(busy.from, from)..min(busy.to, to) { is_free[minute - from] = false }
+  }
+
   var run = 0, longest = 0
-  for minute in from..to {
-    run = if duties.any(duty => duty.report <= minute < duty.release) { 0 } else { run + 1 }
+  for free in is_free {
+    run = if free { run + 1 } else { 0 }
     longest = max(longest, run)
   }
 
   longest
 }
 
-fn model_spare(duties: [Duty], duty: Duty, limit: Limit) -> Int? {
+// How far a duty is inside a limit. With nothing before it, it has rested since the clock began.
+fn spare(row: [Busy], duty: Duty, limit: Limit) -> Int {
   match limit {
     :longest_duty(most) => most - (duty.release - duty.report)
     :rest_between(least, matches_duty) => {
-      last = try duties.last_where(other => other.report < duty.report)
-      duty.report
-        - last.release
-        - max(least, if matches_duty { last.release - last.report } else { 0 })
+      last = row.last_where(other => other.from < duty.report) else return duty.report - least
+      worked = if last.is_duty { last.to - last.from } else { 1440 }
+      duty.report - last.to - max(least, if matches_duty { worked } else { 0 })
     }
-    :total(work, days, most) => most - fullest(duties, duty, days * 1440, work is :flying)
-    :long_rest(days, least) => longest_run(duties, duty.release - days * 1440, duty.release) - least
+    :total(work, days, most) => most - fullest(row, duty, days * 1440, work is :flying)
+    :long_rest(days, least) => longest_run(row, duty.release - days * 1440, duty.release) - least
   }
 }
 
-test "every figure matches the model's" (week: [Plan; 5], figures: Figures) {
-  (real, _) = schedules(week)
-  duties = real.duties()
-  for duty in duties {
-    for reading in readings(real.timeline(), duty, limits_of(figures)) {
-      spare = model_spare(duties, duty, reading.limit) else continue
-      expect reading.best.spare == spare and reading.worst.spare == spare
+test "every figure matches the model's, at best and at worst" (row: Row, figures: Figures) {
+  schedule = [row.entered(), row.real()][each(0, 1)]
+  (best, worst) = (at_best(schedule.entries), at_worst(schedule.entries))
+  for duty in schedule.duties() {
+    for reading in readings(schedule.timeline(), duty, figures.limits()) {
+      expect reading.best.spare == spare(best, duty, reading.limit)
+      expect reading.worst.spare == spare(worst, duty, reading.limit)
     }
   }
 }
 
 test "no verdict but unknown changes when the blank days are filled in" (
-  week: [Plan; 6],
+  row: Row,
   figures: Figures,
 ) {
-  (real, entered) = schedules(week)
+  (real, entered) = (row.real(), row.entered())
   for duty in entered.duties() {
-    truth = readings(real.timeline(), duty, limits_of(figures))
-    for at, reading in readings(entered.timeline(), duty, limits_of(figures)) {
+    truth = readings(real.timeline(), duty, figures.limits())
+    for at, reading in readings(entered.timeline(), duty, figures.limits()) {
       expect reading.verdict() is :unknown or reading.verdict() == truth[at].verdict()
     }
   }
 }
 
 test "a cell's slack is the longest delay that harms nothing" (
-  week: [Plan; 6],
+  row: Row,
   figures: Figures,
   kind: DelayKind,
   chosen: [Bool; 5],
 ) {
-  (_, schedule) = schedules(week)
-  all = limits_of(figures)
+  schedule = row.entered()
+  all = figures.limits()
   var rules = List<Limit>()
   for at, is_chosen in chosen {
     if is_chosen { rules.push(all[at]) }
@@ -162,15 +157,15 @@ test "a cell's slack is the longest delay that harms nothing" (
 }
 
 test "whoever is offered a duty could really work it and all that follows" (
-  week: [Plan; 6],
+  row: Row,
   figures: Figures,
-  work: Work,
+  day: PlannedDay,
+  shift: Shift,
 ) {
-  (real, entered) = schedules(week)
-  (duty, limit) = (duty_of(2, work), limits_of(figures)[each(0..5)])
-  covered = with_cover(entered, duty, [limit]) catch _ { return }
-  duties = (real.duties() + [duty]).sorted_by(it => it.report)
+  (duty, limit) = (duty_of(day, shift), figures.limits()[each(0..5)])
+  covered = with_cover(row.entered(), duty, [limit]) catch _ { return }
+  truth = at_best(row.real().entries + [Entry.duty(duty)])
   for later in covered.duties().filter(it => it.report >= duty.report) {
-    expect (model_spare(duties, later, limit) else 0) >= 0
+    expect spare(truth, later, limit) >= 0
   }
 }
