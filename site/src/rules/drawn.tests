@@ -95,3 +95,13 @@ pub fn Figures.limits(self) -> List<Limit> {
     :long_rest(@days, @days * 1440 - part),
   ]
 }
+
+// A duty is seldom within all five, so a test of slack takes a few.
+pub fn Figures.some_limits(self, chosen: [Bool; 5]) -> List<Limit> {
+  var limits = List<Limit>()
+  for at, limit in @limits() {
+    if chosen[at] { limits.push(limit) }
+  }
+
+  limits
+}

@@ -2,7 +2,7 @@
 // stay apart from the code, so it uses the rules' records but none of their functions.
 import ./cover { with_cover }
 import ./delay { harms, with_delay }
-import ./drawn { Figures, PlannedDay, Row, Shift, duty_of, longest_window, planned_days }
+import ./drawn { Figures, Length, PlannedDay, Row, Shift, duty_of, longest_window, planned_days }
 import ./helpers { day_zero }
 import ./limits { Limit }
 import ./margin { DelayKind }
@@ -131,27 +131,76 @@ test "no verdict but unknown changes when the blank days are filled in" (
   }
 }
 
+// This is none if the duty would last a whole day, or run into another.
+fn with_late(entries: [Entry], duty: Duty, minutes: Int, kind: DelayKind) -> List<Entry>? {
+  release = duty.release + minutes
+  if release - duty.report >= 1440 { return none }
+  if duties_in(entries).any(other => duty.report < other.report < release) { return none }
+  late = Duty { ..duty, release, flying: duty.flying + if kind is :air { minutes } else { 0 } }
+  entries.map(entry => if entry == :duty(duty) { :duty(late) } else { entry })
+}
+
+// A limit that the duty which reports at this minute breaks, and didn't, or not by as much.
+data Worse { report: Int, limit: Limit }
+
+// With `is_in_doubt`, it's enough that it would be so if all the unknown time was flown.
+fn made_worse(before: [Entry], after: [Entry], limits: [Limit], is_in_doubt: Bool) -> List<Worse> {
+  var rows = [(at_best(before), at_best(after))].list()
+  if is_in_doubt { rows.push((at_worst(before), at_worst(after))) }
+  var found = List<Worse>()
+  for at, duty in duties_in(after) {
+    for limit in limits {
+      is_worse = rows.any(((row_before, row_after)) => {
+        left = spare(row_after, duty, limit)
+        left < 0 and left < spare(row_before, duties_in(before)[at], limit)
+      })
+
+      if is_worse { found.push(Worse { report: duty.report, limit }) }
+    }
+  }
+
+  found
+}
+
+test "a delay fits, and harms duties, just as it does in the model" (
+  row: Row,
+  figures: Figures,
+  kind: DelayKind,
+  minutes: Length,
+) {
+  (schedule, limits) = (row.entered(), figures.limits())
+  duty = schedule.duties().get(each(0, 1, 3)) else return
+  expected = with_late(schedule.entries, duty, minutes, kind)
+  found = with_delay(schedule, duty, minutes, kind)
+  expect found?.entries == expected
+  late = found else return
+  listed = harms(schedule, late, limits).flat_map(harm => {
+    harm.readings.map(reading => Worse { report: harm.duty.report, limit: reading.limit })
+  })
+
+  expect listed == made_worse(schedule.entries, late.entries, limits, true)
+}
+
 test "a cell's slack is the longest delay that harms nothing" (
   row: Row,
   figures: Figures,
   kind: DelayKind,
   chosen: [Bool; 5],
 ) {
-  schedule = row.entered()
-  all = figures.limits()
-  var rules = List<Limit>()
-  for at, is_chosen in chosen {
-    if is_chosen { rules.push(all[at]) }
-  }
-
+  (schedule, limits) = (row.entered(), figures.some_limits(chosen))
+  entries = schedule.entries
   for duty in schedule.duties() {
-    :within(slack) = outlook(schedule.timeline(), duty, kind, rules) else continue
-    late = with_delay(schedule, duty, slack.minutes, kind) else panic("the slack has to fit")
-    expect harms(schedule, late, rules) == []
-    if slack.stop is :limit(limit, span) {
-      later = with_delay(schedule, duty, slack.minutes + 1, kind) else panic("there's room")
-      expect harms(schedule, later, rules)
-        .any(harm => harm.duty.report == span.start and harm.readings.any(it => it.limit == limit))
+    :within(slack) = outlook(schedule.timeline(), duty, kind, limits) else continue
+    late = with_late(entries, duty, slack.minutes, kind) else panic("the slack has to fit")
+    expect made_worse(entries, late, limits, true) == []
+    later = with_late(entries, duty, slack.minutes + 1, kind)
+    end = duty.release + slack.minutes
+    match slack.stop {
+      :limit(limit, span) => expect made_worse(entries, later else [], limits, true)
+        .has(Worse { report: span.start, limit })
+      :next_duty => expect duties_in(entries).any(other => other.report == end)
+      :blank_day => expect at_worst(entries).any(busy => not busy.is_duty and busy.from == end)
+      :whole_day => expect end - duty.report == 1439
     }
   }
 }
