@@ -1,6 +1,9 @@
-// Rosters and limits for generated tests. Each row comes with what really happened on its blank days.
+// Rosters and limits for generated tests. Each row comes with what really happened on its blank
+// days.
+import random { Rng }
 import ./helpers { day_zero, hour }
 import ./limits { Limit }
+import ./margin { DelayKind }
 import ./schedule { Duty, Entry, Schedule }
 
 pub const longest_window = 28
@@ -96,12 +99,53 @@ pub fn Figures.limits(self) -> List<Limit> {
   ]
 }
 
-// A duty is seldom within all five, so a test of slack takes a few.
-pub fn Figures.some_limits(self, chosen: [Bool; 5]) -> List<Limit> {
+pub data Case { row: Row, figures: Figures, kind: DelayKind, chosen: [Bool; 5] }
+
+// A duty is seldom within all five limits, so a test of slack takes a few.
+pub fn Case.some_limits(self) -> List<Limit> {
   var limits = List<Limit>()
-  for at, limit in @limits() {
-    if chosen[at] { limits.push(limit) }
+  for at, limit in @figures.limits() {
+    if @chosen[at] { limits.push(limit) }
   }
 
   limits
+}
+
+// Stet draws values at the ends of their ranges, which finds ties. But those duties are rarely just
+// inside a limit, so a test also gets some likelier cases from a seed.
+pub data Draw { extreme: Case, seed: u32 }
+
+pub fn Draw.case(self, number: Int) -> Case {
+  if number == 0 { return @extreme }
+  var rng = random.stream(@seed, number)
+  var plans = [Plan.off; planned_days]
+  for edit plan in plans { plan = likely_plan(edit rng) }
+  var blanks = List<PlannedDay>()
+  for _ in 0..rng.below(3) { blanks.push(rng.below(planned_days)) }
+  first_entered = if rng.chance(0.5) { -longest_window - 1 } else { rng.between(-8, 2) }
+  figures = Figures {
+    duty: rng.between(8, 20) * 60,
+    rest: rng.between(2, 14) * 60,
+    matches_duty: rng.chance(0.5),
+    days: if rng.chance(0.8) { rng.between(1, 7) } else { rng.between(8, longest_window) },
+    share: rng.between(20, 80),
+  }
+
+  var chosen = [false; 5]
+  for _ in 0..2 { chosen[rng.below(5)] = true }
+  kind: DelayKind = if rng.chance(0.5) { :ground } else { :air }
+  Case { row: Row { plans, first_entered, blanks }, figures, kind, chosen }
+}
+
+fn likely_plan(edit rng: Rng) -> Plan {
+  match rng.below(10) {
+    0..=2 => :off
+    3 => :leave
+    4 => :twice(likely_shift(edit rng), likely_shift(edit rng))
+    else => :worked(likely_shift(edit rng))
+  }
+}
+
+fn likely_shift(edit rng: Rng) -> Shift {
+  Shift { report: rng.below(96) * 15, length: rng.between(8, 52) * 15, flying: rng.between(0, 100) }
 }

@@ -1,5 +1,5 @@
 // How much delay a duty can absorb, and which limit it would reach first.
-import ./clock { Minutes, end_of_time, minutes_a_day }
+import ./clock { Minute, Minutes, end_of_time, minutes_a_day }
 import ./limits { Limit, days_up_to, is_duty }
 import ./rest { is_rest, longest_rest }
 import ./timeline { Span, Timeline, peak_is_highest }
@@ -33,18 +33,45 @@ pub fn delayed(line: Timeline, at: Size, delay: Minutes, kind: DelayKind) -> Tim
   })
 }
 
-// One limit, as it applies to the duty at one position on the line.
+// One limit, as it applies to the span at one position on the line. If that's an unknown stretch,
+// it stands for any duty that may be hidden there.
 pub data Check { at: Size, limit: Limit }
 
 // A check is harmed if it fails afterward, and by more than it may have failed by before. So a
 // breach that has nothing to do with a delay doesn't count against it.
 pub fn is_harmed(spare_before: Int, spare_after: Int) -> Bool { spare_after < min(0, spare_before) }
 
+// The rest after this duty ends somewhere in an unknown stretch, so nobody knows how long it is.
+pub fn is_before_blank(line: Timeline, at: Size) -> Bool {
+  line.spans.get(at + 1) is some(next) and not next.is_known
+}
+
+// A delay can harm these checks and yet leave their worst case as it was, since that has the wrong
+// window for a hidden duty, and the wrong length for a rest that runs into a blank day. This gives
+// the earliest minute that such a check could count, and none for any other check.
+fn hidden_reach(line: Timeline, at: Size, check: Check) -> Minute? {
+  require check.at < line.spans.size
+
+  span = line.spans[check.at]
+  match check.limit {
+    :total(_, days, _) if not span.is_known => days_up_to(span.start, days).from
+    :long_rest(days, _) if not span.is_known or (at < check.at and is_before_blank(line, at)) =>
+      days_up_to(span.start, days).from
+    else => none
+  }
+}
+
+// Whether a check is unharmed by a delay, whatever the line's unknown stretches hold.
 pub fn absorbs(line: Timeline, at: Size, delay: Minutes, kind: DelayKind, check: Check) -> Bool {
   require at <= check.at < line.spans.size and delay <= room(line, at)
 
   after = check.limit.gauge(delayed(line, at, delay, kind), check.at)
-  after.spare >= 0 or not is_harmed(check.limit.gauge(line, check.at).spare, after.spare)
+  if after.spare >= 0 { return true }
+  if hidden_reach(line, at, check) is some(from) {
+    return delay == 0 or line.spans[at].end + delay <= from
+  }
+
+  not is_harmed(check.limit.gauge(line, check.at).spare, after.spare)
 }
 
 // `first` is the check that one more minute would harm. It's none if the duty runs out of room
@@ -63,9 +90,7 @@ pub spec fn all_absorb(
 
   delay <= room(line, at) and every later in at..until {
     every limit in limits {
-      every less in 0..=delay {
-        if is_duty(line, later) { absorbs(line, at, less, kind, Check { at: later, limit }) }
-      }
+      every less in 0..=delay { absorbs(line, at, less, kind, Check { at: later, limit }) }
     }
   }
 }
@@ -80,8 +105,7 @@ pub spec fn is_tight(
   require at < line.spans.size
 
   check = margin.first else return margin.minutes == room(line, at)
-  at <= check.at
-    and is_duty(line, check.at)
+  at <= check.at < line.spans.size
     and limits.has(check.limit)
     and margin.minutes < room(line, at)
     and not absorbs(line, at, margin.minutes + 1, kind, check)
@@ -99,7 +123,6 @@ pub fn margin(line: Timeline, at: Size, kind: DelayKind, limits: [Limit]) -> Mar
     // Each check can only shorten the margin, so those before it still hold.
     invariant all_absorb(line, at, found.minutes, kind, limits, later)
 
-    if not is_duty(line, later) { continue }
     for limit in limits {
       check = Check { at: later, limit }
       minutes = most_absorbed(line, at, kind, check, found.minutes)
@@ -119,7 +142,7 @@ fn most_absorbed(
   check: Check,
   ceiling: Minutes,
 ) -> Minutes {
-  proved require is_duty(line, at) and at <= check.at and is_duty(line, check.at)
+  proved require is_duty(line, at) and at <= check.at < line.spans.size
   proved require ceiling <= room(line, at)
   claim result <= ceiling
   claim every less in 0..=result { absorbs(line, at, less, kind, check) }

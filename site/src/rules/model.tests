@@ -2,12 +2,12 @@
 // stay apart from the code, so it uses the rules' records but none of their functions.
 import ./cover { with_cover }
 import ./delay { harms, with_delay }
-import ./drawn { Figures, Length, PlannedDay, Row, Shift, duty_of, longest_window, planned_days }
+import ./drawn { Case, Draw, Length, PlannedDay, Shift, duty_of, longest_window, planned_days }
 import ./helpers { day_zero }
 import ./limits { Limit }
 import ./margin { DelayKind }
 import ./outlook { outlook, readings }
-import ./schedule { Duty, Entry }
+import ./schedule { Duty, Entry, Schedule }
 
 // Minutes that aren't rest.
 data Busy { from: Int, to: Int, flying: Int, is_duty: Bool }
@@ -61,10 +61,10 @@ fn minutes_of(busy: Busy, from: Int, to: Int) -> Int {
 }
 
 // Slides a window's end from a duty's report to its release, and gives the most that it ever holds.
-fn fullest(row: [Busy], duty: Duty, length: Int, is_flying: Bool) -> Int {
-  var inside = row.map(other => minutes_of(other, duty.report - length, duty.report))
+fn fullest(row: [Busy], duty: Busy, length: Int, is_flying: Bool) -> Int {
+  var inside = row.map(other => minutes_of(other, duty.from - length, duty.from))
   var most = 0
-  for end in duty.report..=duty.release {
+  for end in duty.from..=duty.to {
     var total = 0
     for at, other in row {
       total += if is_flying { min(inside[at], other.flying) } else { inside[at] }
@@ -94,34 +94,37 @@ fn longest_run(row: [Busy], from: Int, to: Int) -> Int {
 }
 
 // How far a duty is inside a limit. With nothing before it, it has rested since the clock began.
-fn spare(row: [Busy], duty: Duty, limit: Limit) -> Int {
+fn spare(row: [Busy], duty: Busy, limit: Limit) -> Int {
   match limit {
-    :longest_duty(most) => most - (duty.release - duty.report)
+    :longest_duty(most) => most - (duty.to - duty.from)
     :rest_between(least, matches_duty) => {
-      last = row.last_where(other => other.from < duty.report) else return duty.report - least
+      last = row.last_where(other => other.from < duty.from) else return duty.from - least
       worked = if last.is_duty { last.to - last.from } else { 1440 }
-      duty.report - last.to - max(least, if matches_duty { worked } else { 0 })
+      duty.from - last.to - max(least, if matches_duty { worked } else { 0 })
     }
     :total(work, days, most) => most - fullest(row, duty, days * 1440, work is :flying)
-    :long_rest(days, least) => longest_run(row, duty.release - days * 1440, duty.release) - least
+    :long_rest(days, least) => longest_run(row, duty.to - days * 1440, duty.to) - least
   }
 }
 
-test "every figure matches the model's, at best and at worst" (row: Row, figures: Figures) {
+fn spare_at(row: [Busy], from: Int, limit: Limit) -> Int {
+  spare(row, row.first_where(busy => busy.from == from) else panic("nothing starts then"), limit)
+}
+
+test "every figure matches the model's, at best and at worst" (draw: Draw) {
+  Case { row, figures, .. } = draw.case(each(0..2))
   schedule = [row.entered(), row.real()][each(0, 1)]
   (best, worst) = (at_best(schedule.entries), at_worst(schedule.entries))
   for duty in schedule.duties() {
     for reading in readings(schedule.timeline(), duty, figures.limits()) {
-      expect reading.best.spare == spare(best, duty, reading.limit)
-      expect reading.worst.spare == spare(worst, duty, reading.limit)
+      expect reading.best.spare == spare(best, busy_with(duty), reading.limit)
+      expect reading.worst.spare == spare(worst, busy_with(duty), reading.limit)
     }
   }
 }
 
-test "no verdict but unknown changes when the blank days are filled in" (
-  row: Row,
-  figures: Figures,
-) {
+test "no verdict but unknown changes when the blank days are filled in" (draw: Draw) {
+  Case { row, figures, .. } = draw.case(each(0..2))
   (real, entered) = (row.real(), row.entered())
   for duty in entered.duties() {
     truth = readings(real.timeline(), duty, figures.limits())
@@ -151,8 +154,8 @@ fn made_worse(before: [Entry], after: [Entry], limits: [Limit], is_in_doubt: Boo
   for at, duty in duties_in(after) {
     for limit in limits {
       is_worse = rows.any(((row_before, row_after)) => {
-        left = spare(row_after, duty, limit)
-        left < 0 and left < spare(row_before, duties_in(before)[at], limit)
+        left = spare(row_after, busy_with(duty), limit)
+        left < 0 and left < spare(row_before, at_best(before)[at], limit)
       })
 
       if is_worse { found.push(Worse { report: duty.report, limit }) }
@@ -162,12 +165,8 @@ fn made_worse(before: [Entry], after: [Entry], limits: [Limit], is_in_doubt: Boo
   found
 }
 
-test "a delay fits, and harms duties, just as it does in the model" (
-  row: Row,
-  figures: Figures,
-  kind: DelayKind,
-  minutes: Length,
-) {
+test "a delay fits, and harms duties, just as it does in the model" (draw: Draw, minutes: Length) {
+  Case { row, figures, kind, .. } = draw.case(each(0..2))
   (schedule, limits) = (row.entered(), figures.limits())
   duty = schedule.duties().get(each(0, 1, 3)) else return
   expected = with_late(schedule.entries, duty, minutes, kind)
@@ -181,13 +180,10 @@ test "a delay fits, and harms duties, just as it does in the model" (
   expect listed == made_worse(schedule.entries, late.entries, limits, true)
 }
 
-test "a cell's slack is the longest delay that harms nothing" (
-  row: Row,
-  figures: Figures,
-  kind: DelayKind,
-  chosen: [Bool; 5],
-) {
-  (schedule, limits) = (row.entered(), figures.some_limits(chosen))
+test "a cell's slack is the longest delay that harms nothing" (draw: Draw) {
+  case = draw.case(each(0..8))
+  (row, kind) = (case.row, case.kind)
+  (schedule, limits) = (row.entered(), case.some_limits())
   entries = schedule.entries
   for duty in schedule.duties() {
     :within(slack) = outlook(schedule.timeline(), duty, kind, limits) else continue
@@ -196,6 +192,14 @@ test "a cell's slack is the longest delay that harms nothing" (
     later = with_late(entries, duty, slack.minutes + 1, kind)
     end = duty.release + slack.minutes
     match slack.stop {
+      // A hidden duty, or a rest that a blank day cuts off, has to be in real doubt and in reach.
+      :limit(limit, span)
+          if not span.is_known or (limit is :long_rest(_, _) and not slack.is_certain) => {
+        expect not slack.is_certain and spare_at(at_worst(later else []), span.start, limit) < 0
+        if limit is :total(_, days, _) | :long_rest(days, _) {
+          expect span.start - days * 1440 <= end
+        }
+      }
       :limit(limit, span) => expect made_worse(entries, later else [], limits, true)
         .has(Worse { report: span.start, limit })
       :next_duty => expect duties_in(entries).any(other => other.report == end)
@@ -205,16 +209,45 @@ test "a cell's slack is the longest delay that harms nothing" (
   }
 }
 
+test "a cell's figure still holds when the blank days before the last duty are filled in" (
+  draw: Draw,
+) {
+  case = draw.case(each(0..8))
+  (row, kind) = (case.row, case.kind)
+  (entered, limits) = (row.entered(), case.some_limits())
+  last = entered.duties().last() else return
+  real = Schedule.of(row.real().entries.filter(entry => entry.day() <= last.day()))
+  for duty in entered.duties() {
+    truth = outlook(real.timeline(), duty, kind, limits)
+    match outlook(entered.timeline(), duty, kind, limits) {
+      :within(slack) => {
+        late = with_late(real.entries, duty, slack.minutes, kind) else panic("the slack has to fit")
+        expect made_worse(real.entries, late, limits, false) == []
+        :within(exact) = truth else panic("it's within limits whatever the blank days hold")
+        expect exact.is_certain and slack.minutes <= exact.minutes
+        expect not slack.is_certain or slack.minutes == exact.minutes
+      }
+      :unknown(_, hope) => {
+        // Past its hope, the duty that's named is over its limit.
+        :limit(limit, span) = hope.stop else continue
+        later = with_late(real.entries, duty, hope.minutes + 1, kind) else continue
+        expect spare_at(at_best(later), span.start, limit) < 0
+      }
+      :breach(_) => expect truth is :breach(_)
+    }
+  }
+}
+
 test "whoever is offered a duty could really work it and all that follows" (
-  row: Row,
-  figures: Figures,
+  draw: Draw,
   day: PlannedDay,
   shift: Shift,
 ) {
+  Case { row, figures, .. } = draw.case(each(0..2))
   (duty, limit) = (duty_of(day, shift), figures.limits()[each(0..5)])
   covered = with_cover(row.entered(), duty, [limit]) catch _ { return }
   truth = at_best(row.real().entries + [Entry.duty(duty)])
   for later in covered.duties().filter(it => it.report >= duty.report) {
-    expect spare(truth, later, limit) >= 0
+    expect spare(truth, busy_with(later), limit) >= 0
   }
 }

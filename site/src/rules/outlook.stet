@@ -1,14 +1,15 @@
 // What a cell says about a duty.
 import ./clock { Minutes }
 import ./limits { Limit, Reading, Verdict, is_duty, keeps }
-import ./margin { DelayKind, margin }
+import ./margin { DelayKind, is_before_blank, margin }
 import ./schedule { Duty }
 import ./timeline { Span, Timeline }
 
-// What a growing delay runs into first.
-pub type Stop = limit(limit: Limit, duty: Span) | next_duty | blank_day | whole_day
+// What a growing delay runs into first. A limit is reached at a duty, or in an unknown stretch that
+// may hide one.
+pub type Stop = limit(limit: Limit, span: Span) | next_duty | blank_day | whole_day
 
-// If it isn't certain, the duty may absorb more. That depends on what the blank days hold.
+// The duty can absorb this whatever the blank days hold. If it isn't certain, it may absorb more.
 pub data Slack { minutes: Minutes, stop: Stop, is_certain: Bool = true }
 
 pub type Outlook =
@@ -52,9 +53,16 @@ pub fn outlook(line: Timeline, duty: Duty, kind: DelayKind, limits: [Limit]) -> 
     return :unknown(reading, hope)
   }
 
-  // The hope can be the smaller, as when a delay spoils a rest that a blank day might have given.
-  safe = slack(line.planned(), duty, kind, limits)
-  :within(if hope.minutes <= safe.minutes { hope } else { Slack { ..safe, is_certain: false } })
+  planned = line.planned()
+  safe = slack(planned, duty, kind, limits)
+  is_certain = hope.minutes == safe.minutes and not rests_on_blank(planned, duty, hope.stop)
+  :within(if is_certain { hope } else { Slack { ..safe, is_certain: false } })
+}
+
+// Whether a delay is stopped by a later duty's need of a rest that a blank day may not have given.
+fn rests_on_blank(line: Timeline, duty: Duty, stop: Stop) -> Bool {
+  :limit(limit, span) = stop else return false
+  not limit.is_ceiling() and span != duty.span() and is_before_blank(line, position(line, duty))
 }
 
 fn slack(line: Timeline, duty: Duty, kind: DelayKind, limits: [Limit]) -> Slack {

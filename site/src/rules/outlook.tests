@@ -1,7 +1,8 @@
-import ./helpers { duty, duty_between, off, works }
+import ./helpers { duty, duty_between, off, unknown, works }
 import ./schedule { Entry, Schedule }
 
 const long_day = Limit.longest_duty(13 * 60)
+const history: List<Entry> = [off(-3), off(-2), off(-1)]
 const three_days = Limit.total(:duty, 3, 30 * 60)
 
 // The outlook for the duty from 06:00 to 16:00 on day 0.
@@ -40,9 +41,47 @@ test "with no limits, slack ends at whatever comes next" {
     == :within(Slack { minutes: 839, stop: :whole_day })
 }
 
-test "slack stops before a later duty that's unknown would become a certain breach" {
+test "a duty that a blank day may hide needs its rest too" {
+  // One could report at midnight, eight hours after the release.
+  limit = Limit.rest_between(6 * 60, false)
+  expect outlook_among([off(-1), off(2), works(78, 84)], [limit])
+    == :within(Slack { minutes: 120, stop: :limit(limit, unknown(24, 48)), is_certain: false })
+}
+
+test "a hidden duty's window may have the delay, though no recorded duty's does" {
+  // The three days to hour 72 have 10 hours of duty and 24 that are unknown.
+  limit = Limit.total(:duty, 3, 35 * 60)
+  expect outlook_among(history + [off(1), off(3), off(4), works(126, 130)], [limit])
+    == :within(Slack { minutes: 60, stop: :limit(limit, unknown(48, 72)), is_certain: false })
+}
+
+test "blank days leave slack certain until the delay could reach their windows" {
+  // The blank days are over the limit at worst, but their first window begins at hour 24.
+  others = history + [off(1), off(2), off(3), works(200, 204)]
+  expect outlook_among(others, [long_day, three_days])
+    == :within(Slack { minutes: 180, stop: :limit(long_day, duty(6, 16)) })
+  expect outlook_among(others, [three_days]) == :within(Slack {
+    minutes: 480,
+    stop: :limit(three_days, unknown(96, 200)),
+    is_certain: false,
+  })
+}
+
+test "a long rest that a blank day may have given leaves no slack that's sure" {
   // The only 36 hours that could be rest run from the release, through the blank day 1.
   limit = Limit.long_rest(3, 36 * 60)
-  expect outlook_among([off(-2), off(-1), works(53, 60)], [limit])
+  others: List<Entry> = [off(-2), off(-1), works(53, 60)]
+  expect outlook_among(others, [limit])
+    == :within(Slack { minutes: 0, stop: :limit(limit, unknown(24, 53)), is_certain: false })
+  expect outlook_among(others + [off(1)], [limit])
     == :within(Slack { minutes: 60, stop: :limit(limit, duty(53, 60)) })
+  expect outlook_among(others + [works(47, 48)], [limit]) is :within(Slack { minutes: 0, .. })
+}
+
+test "no slack at all isn't certain either, if it rests on a blank day" {
+  // With day 1 off, the later duty has just its 36 hours. With day 1 worked, it's short anyway.
+  limit = Limit.long_rest(3, 36 * 60)
+  others: List<Entry> = [off(-2), off(-1), works(52, 60)]
+  expect outlook_among(others, [limit]) is :within(Slack { minutes: 0, is_certain: false, .. })
+  expect outlook_among(others + [works(24, 26)], [limit]) is :within(Slack { minutes: 480, .. })
 }

@@ -1,5 +1,6 @@
 import test_tabs { css, open_tab }
-import ../helpers { cell, enter, verdict }
+import ../helpers { cell, enter, today, verdict }
+import ../rules/clock { date_of }
 
 with test_tabs
 
@@ -37,6 +38,37 @@ test "slack that a later blank day hides is only a lower bound, and a delay past
   expect tab.has_text(css(".release"), "can't be confirmed")
     and not tab.has_text(css(".release"), "break")
   expect tab.count(css(".harm.is-unknown")) > 0 and tab.count(css(".harm.is-breach")) == 0
+}
+
+test "a lower bound allows for a duty on tomorrow's blank day" {
+  tab = open_tab("/")
+  var sheet = "Name,Role", row = "Ada,Captain"
+  for day in -30..=4 {
+    sheet.add(",{date_of(today + day)}")
+    row.add(match day {
+      0 => ",1200-2000 4"
+      1 => ","
+      4 => ",0800-1200 2"
+      else => ",off"
+    })
+  }
+
+  tab.add_file("ada.csv", "text/csv", "{sheet}\n{row}".bytes)
+  tab.click("Roster")
+  tab.type(css("input[type=file]"), "ada.csv")
+  expect verdict(tab, 1, 0) == "≥0:00 rest"
+  tab.click(cell(1, 0))
+  expect tab.has_text(
+    css(".outlook"),
+    "Any more could break the limit on rest before duty, if there's a duty in the blank time from Tue 2 Mar.",
+  )
+  tab.type("Delay", "90")
+  expect tab.has_text(css(".release"), "Filling in the blank days may show more harm.")
+  tab.click("Discard")
+  enter(tab, 1, 1, "0900-1300 2")
+  expect verdict(tab, 1, 0) == "+1:00 rest"
+  enter(tab, 1, 1, "0800-1300 2")
+  expect verdict(tab, 1, 0) == "+0:00 rest"
 }
 
 test "a colleague with the very same duty isn't marked as harmed" {

@@ -54,6 +54,9 @@ pub view DelayPanel(owner: Person, planned: Duty, shown: Duty, found: Outlook) {
         "Released {hours_text(@minutes)} late, at {time_text(shown.release)}. "
         if @minutes == @room { "There's no room for more. " }
         <b>{wording.harms_text(trial.harmed)}</b>
+        if found is :within(slack) and not slack.is_certain and slack.minutes < @minutes {
+          " Filling in the blank days may show more harm."
+        }
       </p>
       <ul class="harms">
         for harm in trial.harmed key harm.duty.report { <HarmCard owner={owner} harm={harm}/> }

@@ -73,6 +73,7 @@ pub fn reading_text(reading: Reading) -> Text {
 
 fn stop_sentence(stop: Stop) -> Text {
   match stop {
+    :limit(limit, blank) if not blank.is_known => "Any more could break the limit on {limit_name(limit).lower_ascii()}, if there's a duty in the blank time from {day_text(blank.start / minutes_a_day)}."
     :limit(limit, duty) => "The first limit reached is {limit_name(limit).lower_ascii()}, on {day_text(duty.start / minutes_a_day)}."
     :next_duty => "Then it runs into the next duty."
     :blank_day => "Then it runs into a blank day."

@@ -16,7 +16,7 @@ proof fn more_delay_never_helps(
   kind: DelayKind,
   check: Check,
 ) {
-  require is_duty(line, at) and at <= check.at and is_duty(line, check.at)
+  require is_duty(line, at) and at <= check.at < line.spans.size
   require less <= more <= room(line, at)
   claim check.limit.gauge(delayed(line, at, more, kind), check.at).spare
     <= check.limit.gauge(delayed(line, at, less, kind), check.at).spare
@@ -35,14 +35,16 @@ spec fn is_longer(short: Timeline, long: Timeline, at: Size) -> Bool {
 }
 
 proof fn longer_is_tighter(short: Timeline, long: Timeline, at: Size, check: Check) {
-  require is_longer(short, long, at) and at <= check.at and is_duty(short, check.at)
+  require is_longer(short, long, at) and at <= check.at < short.spans.size
   claim check.limit.gauge(long, check.at).spare <= check.limit.gauge(short, check.at).spare
 
   match check.limit {
     :total(work, days, _) => {
       window = days_up_to(short.spans[check.at].peak(work), days)
       sum_with(short.spans, at, long.spans[at], span => span.inside(work, window.from, window.to))
-      peak_is_highest(long, check.at, work, days * minutes_a_day, window.to)
+      if check.at == at {
+        peak_is_highest(long, at, work, days * minutes_a_day, window.to)
+      }
     }
     :long_rest(days, _) => {
       rest = longest_rest(long, days_up_to(long.spans[check.at].end, days))
