@@ -1,7 +1,9 @@
 // What the planner has entered for one person. A day with no entry is unknown.
 import json { Json }
 import ./clock { Day, Minute, Minutes, end_of_time, first_day, last_day, midnight, minutes_a_day }
-import ./timeline { Span, Timeline, is_busy }
+import ./timeline { Span, Timeline, is_busy, is_unknown }
+
+part proofs/schedule
 
 pub data Duty { report: Minute, release: Minute, flying: Minutes, flight: Text = "" }
   where first_day <= report / minutes_a_day <= last_day
@@ -78,6 +80,28 @@ pub spec fn is_blank(entries: [Entry], minute: Minute) -> Bool {
   every entry in entries { entry.day() != minute / minutes_a_day }
 }
 
+pub spec fn is_on_duty(entries: [Entry], minute: Int) -> Bool {
+  any entry in entries {
+    entry is :duty(duty) and duty.report <= minute < duty.release
+  }
+}
+
+pub spec fn has_day(entries: [Entry], day: Int) -> Bool {
+  any entry in entries { entry.day() == day }
+}
+
+// Nobody knows about a blank day, or about the next day up to its first report, apart from any
+// recorded duty that runs into them.
+pub spec fn is_in_doubt(entries: [Entry], minute: Minute) -> Bool {
+  day = minute / 1440
+  is_before_report = every entry in entries {
+    if entry.day() == day { entry is :duty(duty) and minute < duty.report }
+  }
+
+  not is_on_duty(entries, minute)
+    and (not has_day(entries, day) or (not has_day(entries, day - 1) and is_before_report))
+}
+
 pub fn Schedule.timeline(self) -> Timeline {
   // Every duty is on the line, and it has no others.
   claim every entry in @entries {
@@ -98,15 +122,33 @@ pub fn Schedule.timeline(self) -> Timeline {
     if minute < end_of_time and is_blank(@entries, minute) { is_busy(result.spans, minute) }
   }
 
+  // Those minutes and the ones up to the next report are unknown, and no others are.
+  claim every minute: Minute {
+    if minute < end_of_time {
+      is_unknown(result.spans, minute) == is_in_doubt(@entries, minute)
+    }
+  }
+
+  // Unknown time that's unbroken is one stretch.
+  claim every span in result.spans { span.is_known or not is_unknown(result.spans, span.end) }
+
+  proof every_pair_is_in_order(@entries)
   var line = Timeline()
   var blank_from: Minute = 0
-  for entry in @entries {
+  for at, entry in @entries {
+    invariant blank_from == next_midnight(@entries, at)
+    invariant is_laid_out(@entries, at, line)
+
+    spec before = line
     if blank_from < midnight(entry.day()) { add_unknown(edit line, blank_from, entry.start()) }
     if entry is :duty(duty) { line.add(duty.span()) }
     blank_from = midnight(entry.day()) + minutes_a_day
+    proof lays_out_entry(@entries, at, before, line)
   }
 
+  spec before_end = line
   add_unknown(edit line, blank_from, end_of_time)
+  proof lays_out_end(@entries, before_end, line)
   line
 }
 

@@ -46,6 +46,10 @@ pub spec fn is_busy(spans: [Span], minute: Int) -> Bool {
   any span in spans { span.start <= minute < span.end }
 }
 
+pub spec fn is_unknown(spans: [Span], minute: Int) -> Bool {
+  any span in spans { not span.is_known and span.start <= minute < span.end }
+}
+
 pub spec fn work_in(spans: [Span], work: Work, from: Minute, to: Minute) -> Int {
   spans.sum(span => span.inside(work, from, to))
 }
