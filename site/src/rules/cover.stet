@@ -1,8 +1,12 @@
 // Whether someone could take on one more duty.
 import ./clock { Day, Minute, minutes_a_day }
 import ./limits { Limit, Reading, is_duty, keeps }
-import ./schedule { Clash, Duty, Entry, Schedule }
+import ./schedule {
+  Clash, Duty, Entry, Schedule, all_go_together, has_day, has_no_clash, is_in_doubt, is_on_duty,
+}
 import ./timeline { Span, Timeline }
+
+part proofs/cover
 
 // Why someone can't be offered.
 pub type Obstacle = on_leave | on_duty | blank(day: Int) | limit(duty: Span, reading: Reading)
@@ -17,27 +21,54 @@ pub spec fn is_workable(line: Timeline, from: Minute, limits: [Limit]) -> Bool {
   }
 }
 
+// The duty takes the place of a day off, and nothing else changes.
+pub spec fn has_taken(after: [Entry], before: [Entry], duty: Duty) -> Bool {
+  not before.has(:duty(duty)) and every entry: Entry {
+    after.has(entry) == (entry == :duty(duty) or (before.has(entry) and entry != :off(duty.day())))
+  }
+}
+
+// No hour that was unknown has become rest, or anything else.
+pub spec fn keeps_doubts(after: [Entry], before: [Entry]) -> Bool {
+  every minute: Minute {
+    if is_in_doubt(before, minute) { is_in_doubt(after, minute) }
+  }
+}
+
+// They're recorded as off or working on the duty's days, and known to have nothing on during it.
+pub spec fn is_free(entries: [Entry], duty: Duty) -> Bool {
+  (first, last) = (duty.report / 1440, (duty.release - 1) / 1440)
+  has_day(entries, first)
+    and has_day(entries, last)
+    and not is_in_doubt(entries, duty.report)
+    and every entry in entries {
+      match entry {
+        :duty(own) => own.release <= duty.report or duty.release <= own.report
+        :leave(day) => day != first and day != last
+        :off(_) => true
+      }
+    }
+}
+
 // Returns the schedule with the duty added, or fails with the reason that it can't be.
 pub fn with_cover(schedule: Schedule, duty: Duty, limits: [Limit]) -> Schedule fails Obstacle {
   claim if succeeds { is_workable(result.timeline(), duty.report, limits) }
 
-  // They get the duty, and lose none of their own.
-  claim if succeeds { result.entries.has(:duty(duty)) }
-  claim if succeeds {
-    every entry in schedule.entries {
-      if entry is :duty(_) { result.entries.has(entry) }
-    }
-  }
-
+  claim if succeeds { is_free(schedule.entries, duty) }
+  claim if succeeds { has_taken(result.entries, schedule.entries, duty) }
+  claim if succeeds { keeps_doubts(result.entries, schedule.entries) }
   claim if schedule.entries.has(:leave(duty.day())) { fails }
 
   check_available(schedule, duty.day())
   check_available(schedule, (duty.release - 1) / minutes_a_day)
   kept = schedule.entries.filter(entry => entry != :off(duty.day()))
+  proof clashes_only_with_a_duty(schedule, duty, kept)
   covered = Schedule.of(kept + [Entry.duty(duty)]) catch Clash(_) { fail Obstacle.on_duty }
   line = covered.timeline()
   check_limits(line, duty.report, limits)
   check_no_blank_days(line, duty.report)
+  check_report_is_known(schedule, duty)
+  proof taking_keeps_doubts(covered.entries, schedule.entries, duty)
   covered
 }
 
@@ -46,6 +77,17 @@ fn check_available(schedule: Schedule, day: Int) fails Obstacle {
   if schedule.entries.any(entry => entry is :leave(_) and entry.day() == day) {
     fail Obstacle.on_leave
   }
+}
+
+// After a blank day, the hours before someone's first report may hold a night duty.
+fn check_report_is_known(schedule: Schedule, duty: Duty) fails Obstacle {
+  proved require has_day(schedule.entries, duty.day())
+    and not is_on_duty(schedule.entries, duty.report)
+  claim fails == is_in_doubt(schedule.entries, duty.report)
+
+  day = duty.day()
+  is_first = schedule.on(day).all(entry => entry is :duty(own) and duty.report < own.report)
+  if is_first and schedule.on(day - 1).is_empty() { fail Obstacle.blank(day - 1) }
 }
 
 fn check_limits(line: Timeline, from: Minute, limits: [Limit]) fails Obstacle {
@@ -72,11 +114,29 @@ fn check_no_blank_days(line: Timeline, from: Minute) fails Obstacle {
   }
 }
 
+// The duty has gone, and nothing else changes, except that a day which it leaves empty may be off.
+pub spec fn has_given(after: [Entry], before: [Entry], duty: Duty) -> Bool {
+  day = duty.day()
+  is_freed = has_day(before, day - 1)
+    and every entry in before { entry.day() != day or entry == :duty(duty) }
+  before.has(:duty(duty)) and every entry: Entry {
+    after.has(entry)
+      == (if entry == :off(day) { is_freed } else { before.has(entry) and entry != :duty(duty) })
+  }
+}
+
 // The schedule of someone who has given a duty away. Their day becomes a day off, unless it follows
 // a blank one, since hours that were unknown mustn't turn into rest.
 pub fn without(schedule: Schedule, duty: Duty) -> Schedule {
+  proved require schedule.entries.has(:duty(duty))
+  claim has_given(result.entries, schedule.entries, duty)
+  claim keeps_doubts(result.entries, schedule.entries)
+
   day = duty.day()
   var left = schedule.on(day).filter(entry => entry != :duty(duty))
   if left.is_empty() and not schedule.on(day - 1).is_empty() { left.push(:off(day)) }
-  schedule.with_days([day], left) catch _ { panic("fewer duties can't clash") }
+  lighter = schedule.with_days([day], left) catch _ { panic("fewer duties can't clash") }
+  proof gives_just_the_duty(lighter, schedule, duty, left)
+  proof giving_keeps_doubts(lighter.entries, schedule.entries, duty)
+  lighter
 }

@@ -41,6 +41,14 @@ test "nobody is offered who is working, on leave or not known to be free" {
   expect offer([off(0)], duty: night) fails Obstacle.blank(20_879)
 }
 
+test "nobody is offered a duty in hours that are unknown, even with no limit on rest" {
+  early = duty_between(6, 10)
+  expect with_cover(Schedule.of([works(20, 22)]), early, []) fails Obstacle.blank(20_877)
+  expect with_cover(Schedule.of([works(2, 4)]), early, []).duties().size == 2
+  expect with_cover(Schedule.of([off(0)]), early, []).duties().size == 1
+  expect with_cover(Schedule.of([off(-1), works(20, 22)]), early, []).duties().size == 2
+}
+
 test "a blank day matters before a later duty, but not before later leave" {
   expect offer([off(0), off(2), off(3), off(4), works(126, 130)]) fails Obstacle.blank(20_879)
   expect offer([off(0), :leave(day_zero + 40)]).duties().size == 1

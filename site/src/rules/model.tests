@@ -246,6 +246,7 @@ test "whoever is offered a duty could really work it and all that follows" (
   Case { row, figures, .. } = draw.case(each(0..2))
   (duty, limit) = (duty_of(day, shift), figures.limits()[each(0..5)])
   covered = with_cover(row.entered(), duty, [limit]) catch _ { return }
+  expect at_best(row.real().entries).all(own => own.to <= duty.report or duty.release <= own.from)
   truth = at_best(row.real().entries + [Entry.duty(duty)])
   for later in covered.duties().filter(it => it.report >= duty.report) {
     expect spare(truth, busy_with(later), limit) >= 0

@@ -1,6 +1,6 @@
 // Which colleagues could take a duty, and handing it over to one.
 import unicode
-import ./cover { Obstacle, is_workable, with_cover, without }
+import ./cover { Obstacle, has_given, has_taken, is_workable, keeps_doubts, with_cover, without }
 import ./margin { DelayKind }
 import ./outlook { Slack, outlook }
 import ./roster { Person, Roster }
@@ -41,6 +41,9 @@ pub fn colleagues_for(roster: Roster, owner: Person, duty: Duty, kind: DelayKind
   found
 }
 
+// The entries of whoever has this id.
+spec fn row_of(roster: Roster, id: Int) -> [Entry] { roster.person(id)?.schedule.entries else [] }
+
 // The colleague is checked afresh, so this is none if an offer has gone stale.
 pub fn handed_over(roster: Roster, duty: Duty, from: Int, to: Int) -> Roster? {
   claim if result is some(after) {
@@ -49,6 +52,32 @@ pub fn handed_over(roster: Roster, duty: Duty, from: Int, to: Int) -> Roster? {
         is_workable(person.schedule.timeline(), duty.report, roster.limits)
       }
     }
+  }
+
+  // The taker has gained the duty, the owner has lost it, and the rest of both rows is as it was.
+  claim if result is some(after) {
+    has_taken(row_of(after, to), row_of(roster, to), duty)
+      and has_given(row_of(after, from), row_of(roster, from), duty)
+  }
+
+  // Nor has anything else on the roster changed.
+  claim if result is some(after) {
+    after.limits == roster.limits
+      and after.people.size == roster.people.size
+      and every at, person in roster.people {
+        schedule = if person.id == from or person.id == to {
+          after.people[at].schedule
+        } else {
+          person.schedule
+        }
+
+        after.people[at] == Person { ..person, schedule }
+      }
+  }
+
+  // No unknown hour of anyone's has become rest.
+  claim if result is some(after) {
+    every id: Int { keeps_doubts(row_of(after, id), row_of(roster, id)) }
   }
 
   (owner, taker) = (try roster.person(from), try roster.person(to))

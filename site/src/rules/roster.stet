@@ -33,6 +33,11 @@ pub fn Roster.add_person(edit self, name: Str, role: Str) -> Int {
 }
 
 pub fn Roster.set_schedule(edit self, id: Int, schedule: Schedule) {
+  claim @limits == old @limits and @people.size == old @people.size
+  claim every at, person in old @people {
+    @people[at] == if person.id == id { Person { ..person, schedule } } else { person }
+  }
+
   for edit person in @people {
     if person.id == id { person.schedule = schedule }
   }

@@ -56,15 +56,39 @@ pub data Clash { day: Day }
 
 pub fn Schedule.new() -> Schedule { Schedule {} }
 
+// Two duties can't share a minute, and a day off or of leave has no other entry.
+pub spec fn go_together(one: Entry, other: Entry) -> Bool {
+  if one is :duty(first) and other is :duty(second) {
+    return first.release <= second.report or second.release <= first.report
+  }
+
+  one.day() != other.day()
+}
+
+pub spec fn all_go_together(entries: [Entry]) -> Bool {
+  every one in 0..entries.size {
+    every other in 0..entries.size { one == other or go_together(entries[one], entries[other]) }
+  }
+}
+
 pub fn Schedule.of(take entries: List<Entry>) -> Schedule {
+  claim succeeds == all_go_together(old entries)
   claim if succeeds { is_permutation(result.entries, old entries) }
 
   entries.sort_by(entry => entry.start())
+  proof order_is_ignored(entries, old entries)
   for at in 1..entries.size {
     if not entries[at - 1].comes_before(entries[at]) { fail Clash { day: entries[at].day() } }
   }
 
+  proof every_pair_is_in_order(entries)
   Schedule { entries }
+}
+
+pub proof fn has_no_clash(schedule: Schedule) {
+  claim all_go_together(schedule.entries)
+
+  every_pair_is_in_order(schedule.entries)
 }
 
 pub fn Schedule.on(self, day: Int) -> List<Entry> { @entries.filter(entry => entry.day() == day) }
@@ -73,6 +97,13 @@ pub fn Schedule.duties(self) -> List<Duty> { @entries.filter_map(entry => entry.
 
 // Replaces whatever is on these days with `entries`.
 pub fn Schedule.with_days(self, days: [Day], entries: [Entry]) -> Schedule {
+  claim if succeeds {
+    every entry: Entry {
+      result.entries.has(entry)
+        == (entries.has(entry) or (@entries.has(entry) and not days.has(entry.day())))
+    }
+  }
+
   Schedule.of(@entries.filter(entry => not days.has(entry.day())) + entries)
 }
 

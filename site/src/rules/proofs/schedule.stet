@@ -13,6 +13,13 @@ proof fn every_pair_is_in_order(entries: [Entry]) {
   if entries.size > 0 { every_pair_is_in_order(entries[..entries.size - 1]) }
 }
 
+proof fn order_is_ignored(one: [Entry], other: [Entry]) {
+  require is_permutation(one, other)
+  claim all_go_together(one) == all_go_together(other)
+
+  permutation_all_pairs(one, other, (a, b) => go_together(a, b))
+}
+
 // The end of the last day that the first `count` entries have.
 spec fn next_midnight(entries: [Entry], count: Int) -> Int {
   require 0 <= count <= entries.size

@@ -1,0 +1,77 @@
+part of cover
+
+spec fn overlaps_none(entries: [Entry], duty: Duty) -> Bool {
+  every entry in entries {
+    if entry is :duty(own) { own.release <= duty.report or duty.release <= own.report }
+  }
+}
+
+proof fn clashes_only_with_a_duty(schedule: Schedule, duty: Duty, kept: [Entry]) {
+  require kept == schedule.entries.filter(entry => entry != :off(duty.day()))
+  require not schedule.entries.has(:leave(duty.day()))
+  claim all_go_together(kept + [Entry.duty(duty)]) == overlaps_none(schedule.entries, duty)
+
+  has_no_clash(schedule)
+  prove all_go_together(kept)
+  prove every at in 0..kept.size { (kept + [Entry.duty(duty)])[at] == kept[at] }
+  prove (kept + [Entry.duty(duty)])[kept.size] == :duty(duty)
+  prove overlaps_none(schedule.entries, duty) == overlaps_none(kept, duty)
+}
+
+proof fn taking_keeps_doubts(after: [Entry], before: [Entry], duty: Duty) {
+  require has_taken(after, before, duty) and is_free(before, duty)
+  claim keeps_doubts(after, before)
+
+  prove every entry in after { entry == :duty(duty) or before.has(entry) }
+  prove every day: Int {
+    if has_day(after, day) { has_day(before, day) }
+  }
+
+  prove every minute: Minute {
+    if is_in_doubt(before, minute) { is_in_doubt(after, minute) }
+  } by {
+    prove minute / 1440 != duty.day() or minute < duty.report
+    prove not (duty.report <= minute < duty.release)
+    prove not is_on_duty(after, minute)
+  }
+}
+
+proof fn gives_just_the_duty(after: Schedule, before: Schedule, duty: Duty, left: [Entry]) {
+  spec day = duty.day()
+  spec others =
+    before.entries.filter(entry => entry.day() == day).filter(entry => entry != :duty(duty))
+  spec day_before = before.entries.filter(entry => entry.day() == day - 1)
+
+  require before.entries.has(:duty(duty))
+  require left == if others.size == 0 and day_before.size > 0 { [Entry.off(day)] } else { others }
+  require every entry: Entry {
+    after.entries.has(entry)
+      == (left.has(entry) or (before.entries.has(entry) and entry.day() != day))
+  }
+
+  claim has_given(after.entries, before.entries, duty)
+
+  has_no_clash(before)
+  prove not before.entries.has(:off(day))
+  prove (day_before.size > 0) == has_day(before.entries, day - 1)
+  prove every entry: Entry {
+    others.has(entry) == (before.entries.has(entry) and entry.day() == day and entry != :duty(duty))
+  }
+
+  prove if others.size > 0 { others.has(others[0]) }
+  prove (others.size == 0)
+    == every entry in before.entries { entry.day() != day or entry == :duty(duty) }
+}
+
+proof fn giving_keeps_doubts(after: [Entry], before: [Entry], duty: Duty) {
+  require has_given(after, before, duty)
+  claim keeps_doubts(after, before)
+
+  prove every entry in after {
+    before.has(entry) or (entry == :off(duty.day()) and has_day(before, duty.day() - 1))
+  }
+
+  prove every day: Int {
+    if has_day(after, day) { has_day(before, day) }
+  }
+}
