@@ -1,10 +1,11 @@
 // Whether someone could take on one more duty.
-import ./clock { Day, Minute, minutes_a_day }
+import ./clock { Day, Minute, end_of_time, minutes_a_day }
 import ./limits { Limit, Reading, is_duty, keeps }
 import ./schedule {
   Clash, Duty, Entry, Schedule, all_go_together, has_day, has_no_clash, is_in_doubt, is_on_duty,
+  same_entries_same_order,
 }
-import ./timeline { Span, Timeline }
+import ./timeline { Span, Timeline, is_in_order, is_unknown }
 
 part proofs/cover
 
@@ -50,11 +51,32 @@ pub spec fn is_free(entries: [Entry], duty: Duty) -> Bool {
     }
 }
 
+// No day is blank from this duty's up to their last.
+pub spec fn is_recorded_ahead(entries: [Entry], duty: Duty) -> Bool {
+  every entry in entries {
+    if entry is :duty(later) {
+      every day in duty.day()..later.day() { has_day(entries, day) }
+    }
+  }
+}
+
+pub spec fn could_take(schedule: Schedule, duty: Duty, limits: [Limit]) -> Bool {
+  would_keep_limits = every covered: Schedule {
+    if has_taken(covered.entries, schedule.entries, duty) {
+      is_workable(covered.timeline(), duty.report, limits)
+    }
+  }
+
+  is_free(schedule.entries, duty)
+    and is_recorded_ahead(schedule.entries, duty)
+    and would_keep_limits
+}
+
 // Returns the schedule with the duty added, or fails with the reason that it can't be.
 pub fn with_cover(schedule: Schedule, duty: Duty, limits: [Limit]) -> Schedule fails Obstacle {
   claim if succeeds { is_workable(result.timeline(), duty.report, limits) }
 
-  claim if succeeds { is_free(schedule.entries, duty) }
+  claim succeeds == could_take(schedule, duty, limits)
   claim if succeeds { has_taken(result.entries, schedule.entries, duty) }
   claim if succeeds { keeps_doubts(result.entries, schedule.entries) }
   claim if schedule.entries.has(:leave(duty.day())) { fails }
@@ -65,6 +87,14 @@ pub fn with_cover(schedule: Schedule, duty: Duty, limits: [Limit]) -> Schedule f
   proof clashes_only_with_a_duty(schedule, duty, kept)
   covered = Schedule.of(kept + [Entry.duty(duty)]) catch Clash(_) { fail Obstacle.on_duty }
   line = covered.timeline()
+  prove has_taken(covered.entries, schedule.entries, duty)
+  prove every other: Schedule {
+    if has_taken(other.entries, schedule.entries, duty) { other == covered }
+  } by {
+    same_entries_same_order(other, covered)
+  }
+
+  proof gap_is_a_blank_day(covered.entries, schedule.entries, duty, line.spans)
   check_limits(line, duty.report, limits)
   check_no_blank_days(line, duty.report)
   check_report_is_known(schedule, duty)
@@ -106,8 +136,18 @@ fn check_limits(line: Timeline, from: Minute, limits: [Limit]) fails Obstacle {
   }
 }
 
+spec fn has_gap(spans: [Span], from: Minute) -> Bool {
+  any gap in spans {
+    not gap.is_known
+      and gap.start >= from
+      and any later in spans { later.is_known and gap.start < later.start }
+  }
+}
+
 // A blank day between this duty and a later one may hide a duty that couldn't be checked.
 fn check_no_blank_days(line: Timeline, from: Minute) fails Obstacle {
+  claim fails == has_gap(line.spans, from)
+
   if line.planned().spans.first_where(span => not span.is_known and span.start >= from)
       is some(gap) {
     fail Obstacle.blank(gap.start / minutes_a_day)

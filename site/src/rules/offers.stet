@@ -1,6 +1,9 @@
 // Which colleagues could take a duty, and handing it over to one.
 import unicode
-import ./cover { Obstacle, has_given, has_taken, is_workable, keeps_doubts, with_cover, without }
+import ./cover {
+  Obstacle, could_take, has_given, has_taken, is_workable, keeps_doubts, with_cover, without,
+}
+import ./limits { Limit }
 import ./margin { DelayKind }
 import ./outlook { Slack, outlook }
 import ./roster { Person, Roster }
@@ -20,9 +23,34 @@ spec fn is_sound(offer: Offer, roster: Roster, duty: Duty) -> Bool {
     and is_workable(offer.person.schedule.timeline(), duty.report, roster.limits)
 }
 
+// Someone else in the same role, however it's capitalized or spaced, who could take the duty.
+spec fn is_eligible(person: Person, owner: Person, duty: Duty, limits: [Limit]) -> Bool {
+  person.id != owner.id
+    and unicode.name_key(person.role) == unicode.name_key(owner.role)
+    and could_take(person.schedule, duty, limits)
+}
+
+spec fn is_offer_to(offer: Offer, person: Person, duty: Duty) -> Bool {
+  offer.person == Person { ..person, schedule: offer.person.schedule }
+    and has_taken(offer.person.schedule.entries, person.schedule.entries, duty)
+}
+
 // Whoever would have the most slack comes first.
 pub fn colleagues_for(roster: Roster, owner: Person, duty: Duty, kind: DelayKind) -> Colleagues {
   claim every offer in result.offers { is_sound(offer, roster, duty) }
+
+  // Everyone who's eligible is offered it, and nobody else is.
+  claim every person in roster.people {
+    if is_eligible(person, owner, duty, roster.limits) {
+      any offer in result.offers { is_offer_to(offer, person, duty) }
+    }
+  }
+
+  claim every offer in result.offers {
+    any person in roster.people {
+      is_eligible(person, owner, duty, roster.limits) and is_offer_to(offer, person, duty)
+    }
+  }
 
   var found = Colleagues {}
   for person in roster.people {
@@ -53,6 +81,13 @@ pub fn handed_over(roster: Roster, duty: Duty, from: Int, to: Int) -> Roster? {
       }
     }
   }
+
+  // It goes through just when the owner has the duty and the taker is eligible.
+  claim (result is not none)
+    == (roster.person(from) is some(owner)
+      and roster.person(to) is some(taker)
+      and owner.schedule.entries.has(:duty(duty))
+      and is_eligible(taker, owner, duty, roster.limits))
 
   // The taker has gained the duty, the owner has lost it, and the rest of both rows is as it was.
   claim if result is some(after) {

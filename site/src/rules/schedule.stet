@@ -91,6 +91,15 @@ pub proof fn has_no_clash(schedule: Schedule) {
   every_pair_is_in_order(schedule.entries)
 }
 
+pub proof fn same_entries_same_order(one: Schedule, other: Schedule) {
+  require every entry: Entry { one.entries.has(entry) == other.entries.has(entry) }
+  claim one == other
+
+  every_pair_is_in_order(one.entries)
+  every_pair_is_in_order(other.entries)
+  same_members_sorted(one.entries, other.entries, (a, b) => a.start() < b.start())
+}
+
 pub fn Schedule.on(self, day: Int) -> List<Entry> { @entries.filter(entry => entry.day() == day) }
 
 pub fn Schedule.duties(self) -> List<Duty> { @entries.filter_map(entry => entry.as_duty()) }

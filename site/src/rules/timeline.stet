@@ -85,6 +85,7 @@ pub fn Timeline.with_span(self, at: Size, span: Span) -> Timeline {
 pub fn Timeline.planned(self) -> Timeline {
   claim result.spans == @spans[..result.spans.size]
   claim every span in @spans[result.spans.size..] { not span.is_known }
+  claim result.spans.last()?.is_known else true
 
   last_duty = @spans.find_last_where(span => span.is_known) else return Timeline()
   Timeline { spans: @spans[..last_duty + 1] }

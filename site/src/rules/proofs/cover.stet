@@ -18,6 +18,51 @@ proof fn clashes_only_with_a_duty(schedule: Schedule, duty: Duty, kept: [Entry])
   prove overlaps_none(schedule.entries, duty) == overlaps_none(kept, duty)
 }
 
+proof fn gap_is_a_blank_day(after: [Entry], before: [Entry], duty: Duty, spans: [Span]) {
+  require has_taken(after, before, duty) and has_day(before, duty.day()) and is_in_order(spans)
+  require every entry in after {
+    if entry is :duty(own) { spans.has(own.span()) }
+  }
+
+  require every span in spans {
+    if span.is_known {
+      any entry in after { entry is :duty(own) and own.span() == span }
+    }
+  }
+
+  require every minute: Minute {
+    if minute < end_of_time { is_unknown(spans, minute) == is_in_doubt(after, minute) }
+  }
+
+  claim has_gap(spans, duty.report) == not is_recorded_ahead(before, duty)
+
+  prove after.has(:duty(duty)) and spans.has(duty.span())
+  prove every entry in after { entry == :duty(duty) or before.has(entry) }
+  prove every entry in before { entry == :off(duty.day()) or after.has(entry) }
+  prove every day: Int { has_day(after, day) == has_day(before, day) }
+  prove every entry in before {
+    every day in duty.day()..entry.day() {
+      if entry is :duty(_) and not has_day(before, day) { has_gap(spans, duty.report) }
+    }
+  } by {
+    prove entry is :duty(later) and spans.has(later.span())
+    prove is_in_doubt(after, day * 1440 + 1439)
+    prove is_unknown(spans, day * 1440 + 1439)
+  }
+
+  prove every gap in spans {
+    every later in spans {
+      if not gap.is_known and later.is_known and duty.report <= gap.start < later.start {
+        not is_recorded_ahead(before, duty)
+      }
+    }
+  } by {
+    prove is_unknown(spans, gap.start) and is_in_doubt(after, gap.start)
+    prove duty.day() < gap.start / 1440
+    prove any entry in before { entry is :duty(own) and own.report == later.start }
+  }
+}
+
 proof fn taking_keeps_doubts(after: [Entry], before: [Entry], duty: Duty) {
   require has_taken(after, before, duty) and is_free(before, duty)
   claim keeps_doubts(after, before)
