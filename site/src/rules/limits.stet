@@ -99,7 +99,7 @@ pub fn Reading.verdict(self) -> Verdict {
 }
 
 pub fn is_duty(line: Timeline, at: Size) -> Bool {
-  at < line.spans.size and line.spans[at].is_known and line.spans[at].amount(:duty) < minutes_a_day
+  at < line.spans.size and line.spans[at].is_known
 }
 
 pub fn Limit.reading(self, line: Timeline, at: Size) -> Reading {

@@ -26,6 +26,14 @@ test "time that's unknown isn't rest" {
   expect judged(:long_rest(7, 36 * 60), [unknown(-500, 0), duty(24, 32)]) == (:unknown, 124, -12)
 }
 
+test "a short duty on a blank day can take over the breach of a rest that has to match" {
+  limit = Limit.rest_between(12 * 60, true)
+  (long, hidden, next) = (duty(22, 38), duty(39, 40), duty(53, 60))
+  expect judged(limit, [long, unknown(38, 53), next]).0 == :breach
+  expect judged(limit, [long, hidden, next]) == (:within, 1, 1)
+  expect judged(limit, [long, hidden]) == (:breach, -15, -15)
+}
+
 test "a total has the part of an old duty that's still in the window" {
   // The window is from hour 10 to hour 58, so it has 4 + 8 + 8 hours.
   spans = [duty(6, 14), duty(30, 38), duty(50, 58)]

@@ -23,7 +23,7 @@ pub fn room(line: Timeline, at: Size) -> Minutes {
 }
 
 pub fn delayed(line: Timeline, at: Size, delay: Minutes, kind: DelayKind) -> Timeline {
-  require at < line.spans.size and delay <= room(line, at)
+  require is_duty(line, at) and delay <= room(line, at)
 
   duty = line.spans[at]
   line.with_span(at, Span {
@@ -63,7 +63,7 @@ fn hidden_reach(line: Timeline, at: Size, check: Check) -> Minute? {
 
 // Whether a check is unharmed by a delay, whatever the line's unknown stretches hold.
 pub fn absorbs(line: Timeline, at: Size, delay: Minutes, kind: DelayKind, check: Check) -> Bool {
-  require at <= check.at < line.spans.size and delay <= room(line, at)
+  require is_duty(line, at) and at <= check.at < line.spans.size and delay <= room(line, at)
 
   after = check.limit.gauge(delayed(line, at, delay, kind), check.at)
   if after.spare >= 0 { return true }
@@ -86,7 +86,7 @@ pub spec fn all_absorb(
   limits: [Limit],
   until: Int,
 ) -> Bool {
-  require at <= until <= line.spans.size and at < line.spans.size
+  require at <= until <= line.spans.size and is_duty(line, at)
 
   delay <= room(line, at) and every later in at..until {
     every limit in limits {
@@ -102,7 +102,7 @@ pub spec fn is_tight(
   limits: [Limit],
   margin: Margin,
 ) -> Bool {
-  require at < line.spans.size
+  require is_duty(line, at)
 
   check = margin.first else return margin.minutes == room(line, at)
   at <= check.at < line.spans.size

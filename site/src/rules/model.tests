@@ -123,13 +123,25 @@ test "every figure matches the model's, at best and at worst" (draw: Draw) {
   }
 }
 
+// A rest that's too short for the recorded duty before it is shorter still for a hidden duty that
+// comes between. The breach is then that duty's, and the later one may be clear.
+fn has_passed_back(real: [Entry], entered: [Entry], report: Int, limit: Limit) -> Bool {
+  if limit is not :rest_between(_, true) { return false }
+  previous = duties_in(entered).last_where(duty => duty.report < report) else return false
+  next = duties_in(real).first_where(duty => duty.report > previous.report) else return false
+  next.report < report and spare_at(at_best(real), next.report, limit) < 0
+}
+
 test "no verdict but unknown changes when the blank days are filled in" (draw: Draw) {
   Case { row, figures, .. } = draw.case(each(0..2))
   (real, entered) = (row.real(), row.entered())
   for duty in entered.duties() {
     truth = readings(real.timeline(), duty, figures.limits())
     for at, reading in readings(entered.timeline(), duty, figures.limits()) {
-      expect reading.verdict() is :unknown or reading.verdict() == truth[at].verdict()
+      if reading.verdict() is :unknown { continue }
+      expect reading.verdict() == truth[at].verdict()
+        or (reading.verdict() is :breach
+          and has_passed_back(real.entries, entered.entries, duty.report, reading.limit))
     }
   }
 }
@@ -232,8 +244,10 @@ test "a cell's figure still holds when the blank days before the last duty are f
         :limit(limit, span) = hope.stop else continue
         later = with_late(real.entries, duty, hope.minutes + 1, kind) else continue
         expect spare_at(at_best(later), span.start, limit) < 0
+          or has_passed_back(later, entered.entries, span.start, limit)
       }
-      :breach(_) => expect truth is :breach(_)
+      :breach(reading) => expect truth is :breach(_)
+        or has_passed_back(real.entries, entered.entries, duty.report, reading.limit)
     }
   }
 }

@@ -154,9 +154,6 @@ pub fn Schedule.timeline(self) -> Timeline {
     }
   }
 
-  // Whatever is unknown may all have been flown.
-  claim every span in result.spans { span.is_known or span.flying == span.end - span.start }
-
   // No minute of a blank day is ever rest, however long ago it was.
   claim every minute: Minute {
     if minute < end_of_time and is_blank(@entries, minute) { is_busy(result.spans, minute) }

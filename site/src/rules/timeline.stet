@@ -9,10 +9,12 @@ part proofs/timeline
 pub type Work = duty | flying
 pub Work is Json
 
-// A duty, or else a stretch that's unknown, which may have been spent entirely in the air.
-// It has the minutes from `start` up to, but not including, `end`.
+// A duty of under a day, or else a stretch that's unknown, which counts as spent entirely in the
+// air. It has the minutes from `start` up to, but not including, `end`.
 pub data Span { start: Minute, end: Minute, flying: Minutes, is_known: Bool }
-  where start < end and flying <= end - start
+  where start < end
+    and flying <= end - start
+    and if is_known { end - start < minutes_a_day } else { flying == end - start }
 
 pub fn Span.unknown(start: Minute, end: Minute) -> Span {
   require start < end

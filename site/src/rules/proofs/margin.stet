@@ -1,7 +1,7 @@
 part of margin
 
 proof fn no_delay_is_absorbed(line: Timeline, at: Size, kind: DelayKind, check: Check) {
-  require at <= check.at < line.spans.size
+  require is_duty(line, at) and at <= check.at < line.spans.size
   claim absorbs(line, at, 0, kind, check)
 
   prove delayed(line, at, 0, kind).spans == line.spans
