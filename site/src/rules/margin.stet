@@ -13,9 +13,35 @@ pub fn DelayKind.flying(self, delay: Minutes) -> Minutes {
   if self is :air { delay } else { 0 }
 }
 
+// Released this late, a duty would last under a day, and be over before anything else begins.
+pub spec fn can_be_late(spans: [Span], at: Size, delay: Int) -> Bool {
+  require at < spans.size
+
+  release = spans[at].end + delay
+  release - spans[at].start < 1440
+    and release <= end_of_time
+    and every later in at + 1..spans.size { release <= spans[later].start }
+}
+
+// One duty is released later, and flies for longer if the delay is in the air. Nothing else moves.
+pub spec fn is_late(after: [Span], before: [Span], at: Size, delay: Int, kind: DelayKind) -> Bool {
+  at < before.size
+    and after.size == before.size
+    and after == before.with_item_at(at, after[at])
+    and after[at].is_known
+    and after[at].start == before[at].start
+    and after[at].end == before[at].end + delay
+    and after[at].flying
+      == before[at].flying + match kind {
+        :ground => 0
+        :air => delay
+      }
+}
+
 // The most that a duty can grow before it meets the next span, or lasts a whole day.
 pub fn room(line: Timeline, at: Size) -> Minutes {
-  require at < line.spans.size
+  require is_duty(line, at)
+  claim can_be_late(line.spans, at, result) and not can_be_late(line.spans, at, result + 1)
 
   duty = line.spans[at]
   next_start = line.spans.get(at + 1)?.start else end_of_time
@@ -24,6 +50,7 @@ pub fn room(line: Timeline, at: Size) -> Minutes {
 
 pub fn delayed(line: Timeline, at: Size, delay: Minutes, kind: DelayKind) -> Timeline {
   require is_duty(line, at) and delay <= room(line, at)
+  claim is_late(result.spans, line.spans, at, delay, kind)
 
   duty = line.spans[at]
   line.with_span(at, Span {
@@ -39,7 +66,11 @@ pub data Check { at: Size, limit: Limit }
 
 // A check is harmed if it fails afterward, and by more than it may have failed by before. So a
 // breach that has nothing to do with a delay doesn't count against it.
-pub fn is_harmed(spare_before: Int, spare_after: Int) -> Bool { spare_after < min(0, spare_before) }
+pub fn is_harmed(spare_before: Int, spare_after: Int) -> Bool {
+  claim result == (spare_after < 0 and spare_after < spare_before)
+
+  spare_after < min(0, spare_before)
+}
 
 // The rest after this duty ends somewhere in an unknown stretch, so nobody knows how long it is.
 pub fn is_before_blank(line: Timeline, at: Size) -> Bool {
@@ -49,7 +80,7 @@ pub fn is_before_blank(line: Timeline, at: Size) -> Bool {
 // A delay can harm these checks and yet leave their worst case as it was, since that has the wrong
 // window for a hidden duty, and the wrong length for a rest that runs into a blank day. This gives
 // the earliest minute that such a check could count, and none for any other check.
-fn hidden_reach(line: Timeline, at: Size, check: Check) -> Minute? {
+pub fn hidden_reach(line: Timeline, at: Size, check: Check) -> Minute? {
   require check.at < line.spans.size
 
   span = line.spans[check.at]
