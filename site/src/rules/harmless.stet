@@ -75,6 +75,48 @@ pub proof fn margin_is_safe(
   }
 }
 
+// Harm that a delay does with the blank days as rest is done whatever they hold, unless it's to a
+// rest that one of them may cut short.
+pub proof fn harm_is_certain(
+  known: Timeline,
+  at: Size,
+  later: Size,
+  real: Timeline,
+  late: Timeline,
+  real_at: Size,
+  real_later: Size,
+  delay: Minutes,
+  kind: DelayKind,
+  limit: Limit,
+) {
+  require is_same_duty(known, at, real, real_at)
+    and is_same_duty(known, later, real, real_later)
+    and at <= later
+  require lies_within(known.spans, real.spans)
+    and is_late(late.spans, real.spans, real_at, delay, kind)
+  require limit.gauge(real, real_at).spare >= 0
+  require at == later or limit.is_ceiling() or known.spans[at + 1] == real.spans[real_at + 1]
+  require every known_late: Timeline {
+    if is_late(known_late.spans, known.spans, at, delay, kind) {
+      is_worse(known, known_late, later, limit)
+    }
+  }
+
+  claim is_worse(real, late, real_later, limit)
+
+  next_is_no_sooner(known, at, real, real_at)
+  prove can_be_late(real.spans, real_at, delay) and can_be_late(known.spans, at, delay)
+  inner = Change { before: known, after: delayed(known, at, delay, kind), at, delay, kind }
+  outer = Change { before: real, after: late, at: real_at, delay, kind }
+  prove is_worse(known, inner.after, later, limit)
+  if at < later {
+    harm_carries_out(inner, later, outer, real_later, limit)
+  } else if limit is not :rest_between(_, _) {
+    stays_within(inner, outer)
+    is_no_worse(inner.after, at, late, real_at, limit)
+  }
+}
+
 pub spec fn is_same_duty(one: Timeline, at: Size, other: Timeline, other_at: Size) -> Bool {
   is_duty(one, at) and other_at < other.spans.size and one.spans[at] == other.spans[other_at]
 }

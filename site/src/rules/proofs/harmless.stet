@@ -1,6 +1,6 @@
 part of harmless
 
-proof fn next_is_no_sooner(inner: Timeline, at: Size, outer: Timeline, outer_at: Size) {
+pub proof fn next_is_no_sooner(inner: Timeline, at: Size, outer: Timeline, outer_at: Size) {
   require is_same_duty(inner, at, outer, outer_at) and lies_within(inner.spans, outer.spans)
   claim if at + 1 < inner.spans.size {
     outer_at + 1 < outer.spans.size and outer.spans[outer_at + 1].start <= inner.spans[at + 1].start
