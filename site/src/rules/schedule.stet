@@ -71,9 +71,14 @@ pub spec fn all_go_together(entries: [Entry]) -> Bool {
   }
 }
 
+pub spec fn is_in_sequence(entries: [Entry]) -> Bool {
+  every at in 1..entries.size { entries[at - 1].comes_before(entries[at]) }
+}
+
 pub fn Schedule.of(take entries: List<Entry>) -> Schedule {
   claim succeeds == all_go_together(old entries)
   claim if succeeds { is_permutation(result.entries, old entries) }
+  claim if succeeds and is_in_sequence(old entries) { result.entries == old entries }
 
   entries.sort_by(entry => entry.start())
   proof order_is_ignored(entries, old entries)
