@@ -102,7 +102,7 @@ pub spec fn is_listed(list: [Harm], report: Int, limit: Limit) -> Bool {
 }
 
 // The position of the duty that reports at this minute is that of the first to differ, or later.
-spec fn is_affected(before: [Duty], after: [Duty], at: Int) -> Bool {
+pub spec fn is_affected(before: [Duty], after: [Duty], at: Int) -> Bool {
   any first in 0..=at {
     first < min(before.size, after.size) and before[first] != after[first]
   }

@@ -148,6 +148,8 @@ pub spec fn is_in_doubt(entries: [Entry], minute: Minute) -> Bool {
 }
 
 pub fn Schedule.timeline(self) -> Timeline {
+  claim never panics
+
   // Every duty is on the line, and it has no others.
   claim every entry in @entries {
     if entry is :duty(duty) { result.spans.has(duty.span()) }
@@ -180,6 +182,9 @@ pub fn Schedule.timeline(self) -> Timeline {
   for at, entry in @entries {
     invariant blank_from == next_midnight(@entries, at)
     invariant is_laid_out(@entries, at, line)
+    invariant every later in @entries[at..] {
+      if later is :duty(duty) { line.end() <= duty.report }
+    }
 
     spec before = line
     if blank_from < midnight(entry.day()) { add_unknown(edit line, blank_from, entry.start()) }

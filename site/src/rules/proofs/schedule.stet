@@ -1,12 +1,12 @@
 part of schedule
 
-spec fn is_ordered(entries: [Entry]) -> Bool {
+pub spec fn is_ordered(entries: [Entry]) -> Bool {
   every later in 0..entries.size {
     every earlier in 0..later { entries[earlier].comes_before(entries[later]) }
   }
 }
 
-proof fn every_pair_is_in_order(entries: [Entry]) {
+pub proof fn every_pair_is_in_order(entries: [Entry]) {
   require every at in 1..entries.size { entries[at - 1].comes_before(entries[at]) }
   claim is_ordered(entries)
 
