@@ -1,8 +1,8 @@
 // Every duty on the roster that's certain to break a limit.
 import ./clock { Day }
-import ./limits { Reading }
-import ./outlook { readings, worst_breach }
-import ./roster { Roster }
+import ./limits { Limit, Reading }
+import ./outlook { position, readings, worst_breach }
+import ./roster { Person, Roster }
 import ./schedule { Duty }
 
 pub data Breach { person_id: Int, name: Text, duty: Duty, reading: Reading }
@@ -10,8 +10,29 @@ pub data Breach { person_id: Int, name: Text, duty: Duty, reading: Reading }
 // `unknown` counts the duties that can't be confirmed either way.
 pub data Survey { breaches: List<Breach> = [], unknown: Int = 0 }
 
+// This limit is broken at this duty, even if all the unknown time was rest.
+spec fn is_broken(person: Person, duty: Duty, limit: Limit) -> Bool {
+  line = person.schedule.timeline()
+  limit.reading(line, position(line, duty)).verdict() is :breach
+}
+
 // Looks at the duties on `from` and later. The soonest breach comes first.
 pub fn survey(roster: Roster, from: Day) -> Survey {
+  // So the page never says "No known breach" when there is one.
+  claim every person in roster.people {
+    every duty in person.schedule.duties() {
+      every limit in roster.limits {
+        if duty.day() >= from and is_broken(person, duty, limit) {
+          any breach in result.breaches { breach.person_id == person.id and breach.duty == duty }
+        }
+      }
+    }
+  }
+
+  claim every breach in result.breaches {
+    breach.duty.day() >= from and breach.reading.verdict() is :breach
+  }
+
   var found = Survey {}
   for person in roster.people {
     line = person.schedule.timeline()

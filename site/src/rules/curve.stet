@@ -2,7 +2,7 @@
 import ./clock { Minute, Minutes, minutes_a_day }
 import ./limits { Limit, WindowDays, days_up_to }
 import ./rest { Stretch }
-import ./timeline { Timeline, Work }
+import ./timeline { Timeline, Work, work_in }
 
 // A limit on a total, which is the kind that has a window to slide.
 pub data Rolling { work: Work, days: WindowDays, most: Minutes }
@@ -19,6 +19,10 @@ pub fn rolling_limits(limits: [Limit]) -> List<Rolling> {
 pub data Point { end: Minute, known: Minutes, possible: Minutes }
 
 pub fn Rolling.point(self, line: Timeline, end: Minute) -> Point {
+  spec from = max(0, end - @days * 1440)
+  claim result.end == end and result.possible == work_in(line.spans, @work, from, end)
+  claim result.known == work_in(line.spans.filter(span => span.is_known), @work, from, end)
+
   window = days_up_to(end, @days)
   Point {
     end,

@@ -1,5 +1,5 @@
 // Compares the rules with a slow model that goes through a row minute by minute. The model has to
-// stay apart from the code, so it uses the rules' records but none of their functions.
+// stay apart from the code, so it uses the rules' records but none of their arithmetic.
 import ./cover { with_cover }
 import ./delay { harms, with_delay }
 import ./drawn { Case, Draw, Length, PlannedDay, Shift, duty_of, longest_window, planned_days }
@@ -249,6 +249,38 @@ test "a cell's figure still holds when the blank days before the last duty are f
       :breach(reading) => expect truth is :breach(_)
         or has_passed_back(real.entries, entered.entries, duty.report, reading.limit)
     }
+  }
+}
+
+// Goes through the README's reasons for ruling a colleague out.
+fn can_take(entries: [Entry], duty: Duty, limit: Limit) -> Bool {
+  (first, last) = (duty.report / 1440, (duty.release - 1) / 1440)
+  latest = max(last, duties_in(entries).last()?.day() else last)
+  for day in first..=latest {
+    if not entries.any(entry => entry.day() == day) { return false }
+    if day <= last and entries.has(:leave(day)) { return false }
+  }
+
+  if at_worst(entries).any(busy => busy.from < duty.release and duty.report < busy.to) {
+    return false
+  }
+
+  covered = entries.filter(entry => entry != :off(first)) + [Entry.duty(duty)]
+  row = at_worst(covered)
+  duties_in(covered).all(own => own.report < duty.report or spare(row, busy_with(own), limit) >= 0)
+}
+
+test "a colleague is ruled out just when the model rules them out" (
+  draw: Draw,
+  day: PlannedDay,
+  shift: Shift,
+) {
+  Case { row, figures, .. } = draw.case(each(0..2))
+  (schedule, duty, limit) = (row.entered(), duty_of(day, shift), figures.limits()[each(0..5)])
+  if can_take(schedule.entries, duty, limit) {
+    expect with_cover(schedule, duty, [limit]) succeeds
+  } else {
+    expect with_cover(schedule, duty, [limit]) fails _
   }
 }
 

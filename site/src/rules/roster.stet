@@ -27,6 +27,9 @@ pub fn Roster.entries_at(self, place: Place) -> List<Entry> {
 
 // Returns the new person's id.
 pub fn Roster.add_person(edit self, name: Str, role: Str) -> Int {
+  claim every person in old @people { person.id != result }
+  claim @people == old @people + [Person { id: result, name, role }]
+
   id = (@people.map(person => person.id).max() else 0) + 1
   @people.push(Person { id, name, role })
   id
