@@ -1,19 +1,17 @@
 // The figure in a cell and the list of harmed duties are worked out apart, one by a search on a
 // timeline and the other from two schedules. This file has only the claims that they agree.
-import ./clock { Minute, Minutes, end_of_time }
+import ./clock { Minute, Minutes }
 import ./delay {
   harms, has_room, have_same_reports, is_affected, is_delayed, is_hurt, is_listed, is_worse_on,
   lists_the_hurt,
 }
-import ./filling { accounts_for, fills_in, is_no_worse, lies_within }
+import ./filling { accounts_for, fills_in, is_no_worse }
 import ./harmless { is_harmless, is_worse }
-import ./limits { Limit, days_up_to, is_duty }
+import ./limits { Limit, is_duty }
 import ./margin { DelayKind, can_be_late, delayed, is_late }
-import ./outlook { Slack, is_stopped, is_true_on, outlook, position }
-import ./rest { is_rest, longest_rest }
+import ./outlook { Slack, is_stopped, outlook, position }
 import ./schedule {
-  Duty, Entry, Schedule, every_pair_is_in_order, has_day, has_no_clash, is_in_doubt, is_in_sequence,
-  is_on_duty,
+  Duty, Entry, Schedule, every_pair_is_in_order, has_no_clash, is_in_doubt, is_in_sequence,
 }
 import ./timeline { Span, Timeline, is_unknown }
 
@@ -56,7 +54,6 @@ pub proof fn slack_lists_nothing(
   known = schedule.timeline().known()
   prove fills_in(planned.spans, planned.spans) and fills_in(known.spans, planned.spans)
   prove is_harmless(planned, position(planned, duty), minutes, kind, limits)
-  prove is_harmless(known, position(known, duty), minutes, kind, limits)
   duties_line_up(late, schedule, duty, minutes, kind)
   prove every later in late.duties() {
     every limit in limits {

@@ -1,5 +1,5 @@
 // Whether someone could take on one more duty.
-import ./clock { Day, Minute, end_of_time, minutes_a_day }
+import ./clock { Minute, end_of_time, minutes_a_day }
 import ./limits { Limit, Reading, is_duty, keeps }
 import ./schedule {
   Clash, Duty, Entry, Schedule, all_go_together, has_day, has_no_clash, is_in_doubt, is_on_duty,

@@ -1,9 +1,9 @@
 // Making one duty run late, and what that does to the rest of the row.
 import ./clock { Minutes }
-import ./limits { Limit, Reading, is_duty }
+import ./limits { Limit, Reading }
 import ./margin { DelayKind, is_harmed, room }
 import ./outlook { position, readings }
-import ./schedule { Duty, Entry, Schedule, has_no_clash, is_in_sequence }
+import ./schedule { Duty, Entry, Schedule, is_in_sequence }
 import ./timeline { Timeline }
 
 part proofs/delay
@@ -64,7 +64,6 @@ pub fn with_delay(schedule: Schedule, duty: Duty, minutes: Minutes, kind: DelayK
   if minutes > longest_delay(schedule, duty) { return none }
   var entries = schedule.entries
   entries[at] = :duty(late_by(duty, minutes, kind))
-  proof has_no_clash(schedule)
   prove is_in_sequence(entries)
   Schedule.of(entries) catch _ { panic("there was room for the delay") }
 }
@@ -101,7 +100,7 @@ pub spec fn is_listed(list: [Harm], report: Int, limit: Limit) -> Bool {
   }
 }
 
-// The position of the duty that reports at this minute is that of the first to differ, or later.
+// The duty at this position is the first that differs, or comes after it.
 pub spec fn is_affected(before: [Duty], after: [Duty], at: Int) -> Bool {
   any first in 0..=at {
     first < min(before.size, after.size) and before[first] != after[first]

@@ -1,6 +1,6 @@
 // What filling in the blank days can do to a verdict. This file has only claims.
 import ./clock { Minute, minutes_a_day }
-import ./limits { Limit, WindowDays, days_up_to, gauge_is_right, keeps }
+import ./limits { Limit, WindowDays, days_up_to, keeps }
 import ./rest { is_rest, longest_rest }
 import ./timeline { Span, Timeline, Work, fits_in_window, is_in_order, peak_is_highest, work_in }
 
@@ -58,7 +58,6 @@ pub proof fn truth_is_between(
       and (reading.verdict() is not :breach or not keeps(real.spans, real_at, limit))
   }
 
-  gauge_is_right(real, real_at, limit)
   is_no_worse(real, real_at, line, at, limit)
   known = line.known()
   prove lies_within(known.spans, real.spans)
@@ -66,7 +65,5 @@ pub proof fn truth_is_between(
     if span == line.spans[at] and not follows_hidden_duty(real.spans, real_at, line.spans, limit) {
       truth <= limit.gauge(known, known_at).spare
     }
-  } by {
-    is_no_worse(known, known_at, real, real_at, limit)
   }
 }

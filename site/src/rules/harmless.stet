@@ -4,11 +4,10 @@ import ./clock { Minutes }
 import ./filling { accounts_for, fills_in, is_no_worse, lies_within }
 import ./limits { Limit, days_up_to, is_duty }
 import ./margin {
-  Check, DelayKind, absorbs, all_absorb, can_be_late, delayed, hidden_reach, is_before_blank,
-  is_late, room,
+  Check, DelayKind, absorbs, all_absorb, can_be_late, delayed, hidden_reach, is_late, room,
 }
 import ./rest { is_rest, longest_rest }
-import ./timeline { Span, Timeline }
+import ./timeline { Timeline }
 
 part proofs/harmless
 
@@ -56,8 +55,6 @@ pub proof fn margin_is_safe(
   require all_absorb(line, at, delay, kind, limits, line.spans.size)
   claim is_harmless(real, real_at, delay, kind, limits)
 
-  next_is_no_sooner(real, real_at, line, at)
-  prove can_be_late(real.spans, real_at, delay)
   prove every late: Timeline {
     every later in real_at..real.spans.size {
       every limit in limits {
@@ -67,10 +64,6 @@ pub proof fn margin_is_safe(
       }
     }
   } by {
-    prove every check_at in at..line.spans.size {
-      absorbs(line, at, delay, kind, Check { at: check_at, limit })
-    }
-
     limit_is_safe(line, at, real, late, real_at, delay, kind, later, limit)
   }
 }
@@ -104,15 +97,11 @@ pub proof fn harm_is_certain(
 
   claim is_worse(real, late, real_later, limit)
 
-  next_is_no_sooner(known, at, real, real_at)
-  prove can_be_late(real.spans, real_at, delay) and can_be_late(known.spans, at, delay)
   inner = Change { before: known, after: delayed(known, at, delay, kind), at, delay, kind }
   outer = Change { before: real, after: late, at: real_at, delay, kind }
-  prove is_worse(known, inner.after, later, limit)
   if at < later {
     harm_carries_out(inner, later, outer, real_later, limit)
   } else if limit is not :rest_between(_, _) {
-    stays_within(inner, outer)
     is_no_worse(inner.after, at, late, real_at, limit)
   }
 }

@@ -179,7 +179,6 @@ fn most_absorbed(
   claim every less in 0..=result { absorbs(line, at, less, kind, check) }
   claim result == ceiling or not absorbs(line, at, result + 1, kind, check)
 
-  proof no_delay_is_absorbed(line, at, kind, check)
   var fits: Minutes = if absorbs(line, at, ceiling, kind, check) { ceiling } else { 0 }
   var too_much = ceiling
   while fits + 1 < too_much {

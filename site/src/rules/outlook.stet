@@ -5,9 +5,7 @@ import ./harmless {
   harm_is_certain, is_harmless, is_same_duty, is_worse, margin_is_safe, next_is_no_sooner,
 }
 import ./limits { Limit, Reading, Verdict, gauge_is_right, is_duty, keeps }
-import ./margin {
-  Check, DelayKind, absorbs, all_absorb, can_be_late, delayed, is_before_blank, is_late, margin,
-}
+import ./margin { DelayKind, all_absorb, can_be_late, is_before_blank, is_late, margin }
 import ./schedule { Duty }
 import ./timeline { Span, Timeline }
 

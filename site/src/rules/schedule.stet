@@ -90,18 +90,12 @@ pub fn Schedule.of(take entries: List<Entry>) -> Schedule {
   Schedule { entries }
 }
 
-pub proof fn has_no_clash(schedule: Schedule) {
-  claim all_go_together(schedule.entries)
-
-  every_pair_is_in_order(schedule.entries)
-}
+pub proof fn has_no_clash(schedule: Schedule) { claim all_go_together(schedule.entries) }
 
 pub proof fn same_entries_same_order(one: Schedule, other: Schedule) {
   require every entry: Entry { one.entries.has(entry) == other.entries.has(entry) }
   claim one == other
 
-  every_pair_is_in_order(one.entries)
-  every_pair_is_in_order(other.entries)
   same_members_sorted(one.entries, other.entries, (a, b) => a.start() < b.start())
 }
 
@@ -181,6 +175,8 @@ pub fn Schedule.timeline(self) -> Timeline {
   var blank_from: Minute = 0
   for at, entry in @entries {
     invariant blank_from == next_midnight(@entries, at)
+
+    // The days so far have the right unknown time, and no later duty overlaps them.
     invariant is_laid_out(@entries, at, line)
     invariant every later in @entries[at..] {
       if later is :duty(duty) { line.end() <= duty.report }

@@ -20,7 +20,6 @@ proof fn duties_line_up(
   }
 
   each_duty_lines_up(after.entries, before.entries, duty, minutes)
-  has_no_clash(before)
   duties_are_in_order(before.entries)
 }
 
@@ -96,9 +95,6 @@ proof fn has_the_same_duties(
 
   prove every place, span in line.spans {
     if span.is_known { after.timeline().spans.has(late.spans[place]) }
-  } by {
-    prove before.timeline().spans.has(span)
-    prove any entry in before.entries { entry is :duty(own) and own.span() == span }
   }
 }
 
@@ -112,10 +108,6 @@ proof fn delay_adds_no_doubt(
 ) {
   require is_delayed(after, before, duty, minutes, kind) and is_in_doubt(after, minute)
   claim is_in_doubt(before, minute)
-
-  prove every at, entry in before { after[at].day() == entry.day() }
-  prove every day: Int { has_day(after, day) == has_day(before, day) }
-  prove not is_on_duty(before, minute)
 }
 
 proof fn blank_was_there(
@@ -133,11 +125,8 @@ proof fn blank_was_there(
 
   spans = before.timeline().spans
   prove every minute in blank.start..blank.end { is_unknown(spans, minute) } by {
-    prove is_unknown(after.timeline().spans, minute)
     delay_adds_no_doubt(after.entries, before.entries, duty, minutes, kind, minute)
   }
-
-  prove is_unknown(spans, blank.start)
 }
 
 // The days that aren't planned yet come after every window.
@@ -148,21 +137,7 @@ proof fn later_blanks_dont_count(line: Timeline, at: Size, limit: Limit) {
 
   claim at < planned.spans.size and limit.gauge(planned, at).spare == limit.gauge(line, at).spare
 
-  prove lies_within(planned.spans, line.spans)
-  is_no_worse(planned, at, line, at, limit)
-  match limit {
-    :total(work, days, _) => {
-      window = days_up_to(line.spans[at].peak(work), days)
-      later = line.spans[planned.spans.size..]
-      prove line.spans == planned.spans + later
-      prove later.sum(span => span.inside(work, window.from, window.to)) == 0
-    }
-    :long_rest(days, _) => {
-      rest = longest_rest(planned, days_up_to(line.spans[at].end, days))
-      prove is_rest(line.spans, rest.from, rest.to)
-    }
-    else => {}
-  }
+  prove line.spans == planned.spans + line.spans[planned.spans.size..]
 }
 
 proof fn harmless_is_not_worse(
@@ -188,8 +163,6 @@ proof fn harmless_is_not_worse(
       }
     }
   } by {
-    prove shown.spans.has(late.spans[was]) and span == late.spans[was]
-    prove not is_worse(line, late, was, limit)
     is_no_worse(shown, now, late, was, limit)
   }
 }
@@ -222,9 +195,6 @@ proof fn planned_is_late(
       last = shown.spans[shown.spans.size - 1]
       prove last.is_known and span.start < last.start and late.spans.has(last)
       prove any other in planned.spans { span.start < other.start }
-      prove any place in 0..planned.spans.size {
-        not planned.spans[place].is_known and accounts_for(planned.spans[place], span)
-      }
     }
   }
 }
@@ -293,6 +263,5 @@ proof fn worse_when_planned(before: Timeline, after: Timeline, report: Int, limi
     }
   } by {
     later_blanks_dont_count(before, was, limit)
-    later_blanks_dont_count(after, now, limit)
   }
 }

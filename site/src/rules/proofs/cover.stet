@@ -12,10 +12,6 @@ proof fn clashes_only_with_a_duty(schedule: Schedule, duty: Duty, kept: [Entry])
   claim all_go_together(kept + [Entry.duty(duty)]) == overlaps_none(schedule.entries, duty)
 
   has_no_clash(schedule)
-  prove all_go_together(kept)
-  prove every at in 0..kept.size { (kept + [Entry.duty(duty)])[at] == kept[at] }
-  prove (kept + [Entry.duty(duty)])[kept.size] == :duty(duty)
-  prove overlaps_none(schedule.entries, duty) == overlaps_none(kept, duty)
 }
 
 proof fn gap_is_a_blank_day(after: [Entry], before: [Entry], duty: Duty, spans: [Span]) {
@@ -36,18 +32,14 @@ proof fn gap_is_a_blank_day(after: [Entry], before: [Entry], duty: Duty, spans: 
 
   claim has_gap(spans, duty.report) == not is_recorded_ahead(before, duty)
 
-  prove after.has(:duty(duty)) and spans.has(duty.span())
   prove every entry in after { entry == :duty(duty) or before.has(entry) }
-  prove every entry in before { entry == :off(duty.day()) or after.has(entry) }
   prove every day: Int { has_day(after, day) == has_day(before, day) }
   prove every entry in before {
     every day in duty.day()..entry.day() {
       if entry is :duty(_) and not has_day(before, day) { has_gap(spans, duty.report) }
     }
   } by {
-    prove entry is :duty(later) and spans.has(later.span())
     prove is_in_doubt(after, day * 1440 + 1439)
-    prove is_unknown(spans, day * 1440 + 1439)
   }
 
   prove every gap in spans {
@@ -58,27 +50,12 @@ proof fn gap_is_a_blank_day(after: [Entry], before: [Entry], duty: Duty, spans: 
     }
   } by {
     prove is_unknown(spans, gap.start) and is_in_doubt(after, gap.start)
-    prove duty.day() < gap.start / 1440
-    prove any entry in before { entry is :duty(own) and own.report == later.start }
   }
 }
 
 proof fn taking_keeps_doubts(after: [Entry], before: [Entry], duty: Duty) {
   require has_taken(after, before, duty) and is_free(before, duty)
   claim keeps_doubts(after, before)
-
-  prove every entry in after { entry == :duty(duty) or before.has(entry) }
-  prove every day: Int {
-    if has_day(after, day) { has_day(before, day) }
-  }
-
-  prove every minute: Minute {
-    if is_in_doubt(before, minute) { is_in_doubt(after, minute) }
-  } by {
-    prove minute / 1440 != duty.day() or minute < duty.report
-    prove not (duty.report <= minute < duty.release)
-    prove not is_on_duty(after, minute)
-  }
 }
 
 proof fn gives_just_the_duty(after: Schedule, before: Schedule, duty: Duty, left: [Entry]) {
@@ -111,12 +88,4 @@ proof fn gives_just_the_duty(after: Schedule, before: Schedule, duty: Duty, left
 proof fn giving_keeps_doubts(after: [Entry], before: [Entry], duty: Duty) {
   require has_given(after, before, duty)
   claim keeps_doubts(after, before)
-
-  prove every entry in after {
-    before.has(entry) or (entry == :off(duty.day()) and has_day(before, duty.day() - 1))
-  }
-
-  prove every day: Int {
-    if has_day(after, day) { has_day(before, day) }
-  }
 }

@@ -16,14 +16,6 @@ spec fn is_worsened(found: [Reading], before: [Reading], after: [Reading]) -> Bo
   }
 }
 
-proof fn reading_is_hurt(before: Timeline, after: Timeline, was: Size, now: Size, limit: Limit) {
-  require is_duty(before, was)
-    and is_duty(after, now)
-    and before.spans[was].start == after.spans[now].start
-  claim has_worsened(limit.reading(before, was), limit.reading(after, now))
-    == is_hurt(before, after, after.spans[now].start, limit)
-}
-
 proof fn worsened_is_hurt(
   before: Timeline,
   after: Timeline,
@@ -53,8 +45,6 @@ proof fn worsened_is_hurt(
       readings(after, now, limits)[at].limit == limit
         and has_worsened(readings(before, was, limits)[at], readings(after, now, limits)[at])
           == is_hurt(before, after, now.report, limit)
-    } by {
-      reading_is_hurt(before, after, position(before, was), position(after, now), limit)
     }
   }
 }

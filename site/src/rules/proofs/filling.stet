@@ -8,20 +8,7 @@ proof fn holds_no_more(inner: [Span], outer: [Span], work: Work, from: Minute, t
     earlier = inner[..inner.size - 1]
     cut = min(to, last.start)
     holds_no_more(earlier, outer, work, from, cut)
-    prove work_in(earlier, work, from, to) == work_in(earlier, work, from, cut)
-    has_room_for(outer, last, work, from, to)
   }
-}
-
-// Going on from a span's start to the window's end takes in at least that span's work.
-proof fn has_room_for(outer: [Span], span: Span, work: Work, from: Minute, to: Minute) {
-  claim work_in(outer, work, from, min(to, span.start)) <= work_in(outer, work, from, to)
-  claim if any cover in outer { accounts_for(cover, span) } {
-    work_in(outer, work, from, min(to, span.start)) + span.inside(work, from, to)
-      <= work_in(outer, work, from, to)
-  }
-
-  if outer.size > 0 { has_room_for(outer[..outer.size - 1], span, work, from, to) }
 }
 
 // A duty does no worse against a limit than the span that accounts for it on a fuller line. For the
@@ -45,6 +32,7 @@ pub proof fn is_no_worse(inner: Timeline, at: Size, outer: Timeline, outer_at: S
       holds_no_more(inner.spans, outer.spans, work, window.from, window.to)
       if cover != span { blank_ends_fullest(outer, outer_at, work, days, window.to) }
     }
+    // Any rest on the fuller line is rest on this one too, and is over before the span begins.
     :long_rest(days, _) => {
       rest = longest_rest(outer, days_up_to(cover.end, days))
       prove is_rest(inner.spans, rest.from, rest.to)
@@ -74,6 +62,5 @@ proof fn blank_ends_fullest(line: Timeline, at: Size, work: Work, days: WindowDa
     peak_is_highest(line, at, work, days * minutes_a_day, end)
   } else {
     fits_in_window(line.spans, work, days_up_to(end, days).from, end)
-    has_room_for(line.spans, blank, work, last.from, last.to)
   }
 }

@@ -5,12 +5,6 @@ pub proof fn next_is_no_sooner(inner: Timeline, at: Size, outer: Timeline, outer
   claim if at + 1 < inner.spans.size {
     outer_at + 1 < outer.spans.size and outer.spans[outer_at + 1].start <= inner.spans[at + 1].start
   }
-
-  if at + 1 < inner.spans.size {
-    prove any next in outer_at + 1..outer.spans.size {
-      accounts_for(outer.spans[next], inner.spans[at + 1])
-    }
-  }
 }
 
 // A line before and after one delay.
@@ -35,18 +29,6 @@ proof fn stays_within(inner: Change, outer: Change) {
   require are_nested(inner, outer)
   claim inner.after.spans[inner.at] == outer.after.spans[outer.at]
   claim lies_within(inner.after.spans, outer.after.spans)
-
-  prove every at, span in inner.after.spans {
-    any cover in outer.after.spans { accounts_for(cover, span) }
-  } by {
-    if at != inner.at {
-      prove any other in 0..outer.before.spans.size {
-        other != outer.at and accounts_for(outer.before.spans[other], span)
-      }
-    } else {
-      prove accounts_for(outer.after.spans[outer.at], span)
-    }
-  }
 }
 
 // A delay can't harm a window that begins after it's over.
@@ -63,23 +45,6 @@ proof fn is_out_of_reach(change: Change, later: Size, limit: Limit) {
   }
 
   claim not is_worse(change.before, change.after, later, limit)
-
-  match limit {
-    :total(work, days, _) => {
-      window = days_up_to(change.before.spans[later].peak(work), days)
-      sum_with(
-        change.before.spans,
-        change.at,
-        change.after.spans[change.at],
-        span => span.inside(work, window.from, window.to),
-      )
-    }
-    :long_rest(days, _) => {
-      rest = longest_rest(change.before, days_up_to(change.before.spans[later].end, days))
-      prove is_rest(change.after.spans, rest.from, rest.to)
-    }
-    else => {}
-  }
 }
 
 // A delay adds as much to a later duty's total on both lines. It takes as much from its long rest,
@@ -152,31 +117,24 @@ proof fn limit_is_safe(
   outer = Change { before: line, after: delayed(line, at, delay, kind), at, delay, kind }
   stays_within(inner, outer)
   next_is_no_sooner(real, real_at, line, at)
-  if delay == 0 {
-    prove late == real
-  } else if later == real_at {
+  if delay == 0 { return }
+  if later == real_at {
     prove absorbs(line, at, delay, kind, Check { at, limit })
     if limit is not :rest_between(_, _) { is_no_worse(late, later, outer.after, at, limit) }
-  } else if limit is :rest_between(_, _) | :longest_duty(_) {
-    prove absorbs(line, at, delay, kind, Check { at: at + 1, limit })
-  } else {
-    prove any cover_at in at + 1..line.spans.size {
-      accounts_for(line.spans[cover_at], real.spans[later])
-    }
-
+  } else if limit is :total(_, _, _) | :long_rest(_, _) {
+    // The later duty is on the line, or hidden in a stretch of it, and that span's check absorbed
+    // the delay in one of three ways.
     prove every cover_at in at + 1..line.spans.size {
       if accounts_for(line.spans[cover_at], real.spans[later]) {
         not is_worse(real, late, later, limit)
       }
     } by {
       check = Check { at: cover_at, limit }
-      prove absorbs(line, at, delay, kind, check)
       if limit.gauge(outer.after, cover_at).spare >= 0 {
         is_no_worse(late, later, outer.after, cover_at, limit)
       } else if hidden_reach(line, at, check) is not none {
         is_out_of_reach(inner, later, limit)
       } else if is_worse(real, late, later, limit) {
-        prove if line.spans[at + 1].is_known { real.spans[real_at + 1] == line.spans[at + 1] }
         harm_carries_out(inner, later, outer, cover_at, limit)
       }
     }

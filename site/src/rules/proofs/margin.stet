@@ -1,12 +1,5 @@
 part of margin
 
-proof fn no_delay_is_absorbed(line: Timeline, at: Size, kind: DelayKind, check: Check) {
-  require is_duty(line, at) and at <= check.at < line.spans.size
-  claim absorbs(line, at, 0, kind, check)
-
-  prove delayed(line, at, 0, kind).spans == line.spans
-}
-
 // This is why a margin can be found by halves.
 proof fn more_delay_never_helps(
   line: Timeline,
@@ -41,15 +34,14 @@ proof fn longer_is_tighter(short: Timeline, long: Timeline, at: Size, check: Che
   match check.limit {
     :total(work, days, _) => {
       window = days_up_to(short.spans[check.at].peak(work), days)
-      sum_with(short.spans, at, long.spans[at], span => span.inside(work, window.from, window.to))
       if check.at == at {
         peak_is_highest(long, at, work, days * minutes_a_day, window.to)
       }
     }
+    // A rest that's left after the longer duty was there after the shorter one.
     :long_rest(days, _) => {
       rest = longest_rest(long, days_up_to(long.spans[check.at].end, days))
       prove is_rest(short.spans, rest.from, rest.to)
-      prove rest.length() == 0 or rest.to <= short.spans[check.at].start
     }
     else => {}
   }

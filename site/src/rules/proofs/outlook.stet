@@ -28,7 +28,6 @@ proof fn hope_is_true(line: Timeline, duty: Duty, kind: DelayKind, limits: [Limi
 
   claim is_true_on(known, duty, kind, limits, hope)
 
-  prove lies_within(known.spans, line.spans)
   prove every limit in limits { limit.gauge(known, at).spare >= 0 } by {
     is_no_worse(known, at, line, position(line, duty), limit)
   }

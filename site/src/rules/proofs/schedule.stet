@@ -16,8 +16,6 @@ pub proof fn every_pair_is_in_order(entries: [Entry]) {
 proof fn order_is_ignored(one: [Entry], other: [Entry]) {
   require is_permutation(one, other)
   claim all_go_together(one) == all_go_together(other)
-
-  permutation_all_pairs(one, other, (a, b) => go_together(a, b))
 }
 
 // The end of the last day that the first `count` entries have.
@@ -70,50 +68,6 @@ proof fn lays_out_entry(entries: [Entry], at: Size, before: Timeline, after: Tim
   require after.spans == before.spans + gap + if entry is :duty(duty) { [duty.span()] } else { [] }
 
   claim is_laid_out(entries, at + 1, after)
-
-  until = next_midnight(entries, at + 1)
-  prove every minute: Minute {
-    is_unknown(after.spans, minute)
-      == (is_unknown(before.spans, minute)
-        or (from < entry.day() * 1440 and max(from, before.end()) <= minute < entry.start()))
-  }
-
-  prove every minute: Minute {
-    if from <= minute < until {
-      is_in_doubt(entries, minute)
-        == (from < entry.day() * 1440 and before.end() <= minute < entry.start())
-    }
-  } by {
-    doubt_before_entry(entries, at, minute)
-  }
-
-  prove every minute: Minute {
-    if minute >= until {
-      (minute < after.end()) == is_on_duty(entries[..at + 1], minute)
-    }
-  }
-}
-
-proof fn doubt_before_entry(entries: [Entry], at: Size, minute: Minute) {
-  require is_ordered(entries) and at < entries.size
-  require next_midnight(entries, at) <= minute < next_midnight(entries, at + 1)
-  claim is_in_doubt(entries, minute)
-    == (next_midnight(entries, at) < entries[at].day() * 1440
-      and minute < entries[at].start()
-      and not is_on_duty(entries[..at], minute))
-
-  day = entries[at].day()
-  prove every earlier in 0..at { entries[earlier].day() <= entries[at - 1].day() }
-  prove every later in at..entries.size {
-    entries[at].start() <= entries[later].start() and day <= entries[later].day()
-  }
-
-  prove if minute < entries[at].start() {
-    is_on_duty(entries, minute) == is_on_duty(entries[..at], minute)
-  }
-
-  prove has_day(entries, minute / 1440) == (minute / 1440 == day)
-  prove has_day(entries, day - 1) == (next_midnight(entries, at) == day * 1440)
 }
 
 proof fn lays_out_end(entries: [Entry], before: Timeline, after: Timeline) {
@@ -128,8 +82,4 @@ proof fn lays_out_end(entries: [Entry], before: Timeline, after: Timeline) {
   }
 
   claim every span in after.spans { span.is_known or not is_unknown(after.spans, span.end) }
-
-  prove every entry in entries {
-    (entry.day() + 1) * 1440 <= next_midnight(entries, entries.size)
-  }
 }

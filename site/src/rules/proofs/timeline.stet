@@ -12,24 +12,13 @@ pub proof fn fits_in_window(spans: [Span], work: Work, from: Minute, to: Minute)
   }
 }
 
-proof fn adds_one_minute(spans: [Span], from: Minute, to: Minute) {
-  require is_in_order(spans) and from < to
-  claim work_in(spans, :duty, from, to)
-    == work_in(spans, :duty, from, to - 1) + if is_busy(spans, to - 1) { 1 } else { 0 }
-
-  if spans.size > 0 { adds_one_minute(spans[..spans.size - 1], from, to) }
-}
-
 proof fn counts_each_minute(spans: [Span], from: Minute, to: Minute) {
   require is_in_order(spans)
   decreases to
   claim work_in(spans, :duty, from, to)
     == range_list(from, to).count(minute => is_busy(spans, minute))
 
-  if from < to {
-    counts_each_minute(spans, from, to - 1)
-    adds_one_minute(spans, from, to)
-  }
+  if from < to { counts_each_minute(spans, from, to - 1) }
 }
 
 // Cutting a window in two loses nothing.
