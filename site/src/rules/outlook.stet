@@ -98,6 +98,10 @@ pub fn outlook(line: Timeline, duty: Duty, kind: DelayKind, limits: [Limit]) -> 
   claim (result is :within(_))
     == every limit in limits { keeps(line.spans, position(line, duty), limit) }
 
+  claim (result is :breach(_)) == any limit in limits {
+    limit.reading(line, position(line, duty)).verdict() is :breach
+  }
+
   // The figure in the cell is true whatever the blank days before the last duty hold.
   claim if result is :within(slack) {
     every real: Timeline {
