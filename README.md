@@ -17,8 +17,9 @@ turns red.
   optional flight. `off` and `leave` are rest, and `;` separates two duties. Blocks can be pasted
   from a spreadsheet, and **Roster** opens and downloads CSV.
 - **Read a cell:** `+0:45 14d duty` is the delay that it can absorb, and the limit that's reached
-  first, at this duty or a later one. `−0:20` is a breach. `≥` and `≤` mean that blank days hide
-  the exact figure.
+  first, at this duty or a later one. `−0:20` is a breach. `≥` is the delay that's safe whatever
+  the blank days hold. `≤` is on a duty that can't be confirmed, and is its slack if they're all
+  rest.
 - **Try a delay** to see the duties that it breaks, and who could take each. It isn't saved unless
   you keep it, or hand over the delayed duty itself.
 - **Point at the chart** to slide a window across every row, with each person's total by their name.
@@ -27,7 +28,8 @@ turns red.
 
 ## The rules that it keeps
 
-These are proved about the code in site/src/rules, for every call that returns.
+These are proved about the code in site/src/rules, for every call that returns. No proof covers what
+the page draws, or that it passes the rules the right person, duty and limits.
 
 - **Totals of duty are exact to the minute.** A window's total is what you'd get by counting its
   minutes one by one, wherever its edges and midnight fall. No two of a person's duties overlap.
@@ -35,24 +37,48 @@ These are proved about the code in site/src/rules, for every call that returns.
   is given at least the part that it had.
 - **A duty is within a rolling limit just when every window that ends during it is,** sliding by
   the minute. The limits on length and on rest are likewise proved against their plain definitions.
-- **No minute of a blank day is ever rest,** however long ago it was. A duty is shown as within its
-  limits only if it would be with all of that time spent flying.
-- **A colleague is offered a duty, or handed one, only if it and all their later duties are within
-  every limit** in that same worst case.
-- **The search for a duty's slack is exact.** No delay up to it breaks a limit, or deepens a breach,
-  at that duty or a later one. One more minute does so to the limit that it names, unless the duty
-  has first met the next one, a blank day or its 24th hour.
+- **No minute of a blank day is ever rest,** however long ago it was, and nor are the next day's hours
+  before its first report. No other time is unknown, so a day off does count as rest.
+- **A verdict survives filling in the unknown time.** A duty that's shown as within its limits
+  stays so. One that's shown as a breach stays so too, with one exception that's given below.
+- **A cell's `+` or `≥` figure is safe,** whatever the unknown time before the person's last duty
+  holds. No delay up to it breaks a limit, or deepens a breach, at that duty or a later one, even
+  one that a blank day hides.
+- **A `+` figure is exact,** whatever that time holds. One more minute harms the duty and the limit
+  that it names, or there's no room for it. A `≥` figure stops at a limit that would be broken if
+  all the unknown time was flown, or where the room ends. A `≤` figure is exact if it's all rest.
+- **A tried delay changes just that duty's release,** and in the air its flying. From that duty on,
+  the list has just the duties and limits that it harms, with the unknown time as work or as rest.
+  So it's empty up to a `+` or `≥` figure, and if there's room for a minute past a `+`, it then has
+  the duty that's named.
+- **A colleague is offered a duty, or handed it, just when they could take it.** They have the same
+  role and are known to be free, no day is blank before a later duty, and it and all their later
+  duties are within every limit, even if all the unknown time was flown.
+- **A hand-over moves just that duty.** The taker has it, the owner doesn't, every other duty stays
+  where it was, and no unknown hour of anyone's becomes rest.
+- **The list of breaches** has every duty from today on that's judged a breach.
+
+The proofs about slack and harm take "deepens a breach" from the figure that's worked out for each
+limit. It's proved when that figure is over its limit, but by how much is only tested. The
+proofs about filling in cover the unknown time alone, so not a night duty that's typed in later and
+runs on into a day marked off or as leave.
 
 These are only tested:
 
-- The figures that are shown for each limit, and telling a certain breach from an unknown. Generated
-  rosters are compared with a minute-by-minute model, and checked again with their blanks filled in.
-- How a delay lengthens a duty and how much room it has, choosing a cell's slack from the searches
-  with and without the blank days, and the list of duties that a delay harms.
-- That a day off does count as rest, that a colleague who could take a duty is offered it, and that
-  offers go by role.
+- The figures that are shown for each limit. They're compared with a minute-by-minute model, at best
+  and at worst, and so are slack, harm and offers. The generated rows have history that stops inside
+  a window, blank days, leave, two duties in a day, and windows of up to 28 days.
+- That a figure is marked `+` and not `≥` when no blank day is near, and that a delay past a `≤`
+  figure breaks the limit however the blank days are filled.
+- That a duty is called unknown only when it isn't over a limit already, which breach a cell names,
+  the count of unknown duties, the order of offers, and the reason that's given for a refusal.
+- The chart's line between its points. The totals at those points are proved.
 - Reading cells, limits and CSV, saving, Undo, and all that the page draws. Page tests read back its
   figures, lists, bars and chart, and one uses 60 people over 14 months.
+
+These are checked as it runs, and a failure stops that one action or view: that a duty is on its
+own row's timeline, that a delay which has room or a duty that's given away leaves no clash, and
+that an offered duty has a slack.
 
 ## Where the brief was silent
 
@@ -63,19 +89,26 @@ These are only tested:
 - **A blank day may hide a night duty.** So it's unknown from midnight, or from the release of a duty
   that runs into it, until the next report, or until a day that's marked off or as leave. Marking
   such a day says that nothing unrecorded runs into it. Blank days after someone's last duty just
-  aren't planned yet, and don't count against that duty.
+  aren't planned yet, and don't count against any slack, so planning them can lower it.
+- **A blank day before a later duty may hide a duty that's right at its limit.** So the duty before
+  it often shows `≥0:00` until the day is marked. `≥` errs low, and filling in may show much more.
+- **Filling in a blank day can move a breach.** Where rest has to match the duty before, a short duty
+  on that day takes over the breach from the duty after it. And a duty can show more than its `≤`
+  once a later long rest is broken anyway, since its delay no longer makes that worse.
 - **A delay makes the release later.** On the ground it adds only duty, and in the air flying too.
 - **A long rest** has to lie within the days before each release.
 - **A colleague** has the same role, and is recorded as off or working on the duty's days. They're
   ruled out by leave, by any later duty that's over a limit or unknown, even one that already was,
-  and by a blank day before a later duty. Ratings and whereabouts aren't known, so put what matters
-  in the role, as in "Captain A320 LGW".
+  by a blank day before a later duty, and if the duty would begin in unknown hours. Ratings and
+  whereabouts aren't known, so put what matters in the role, as in "Captain A320 LGW".
 - **Handing over** leaves a day off behind, unless that would turn unknown hours into rest.
 
 ## The code
 
 site/src/rules has plain functions and their claims, state has the page's vars, and views draws
-them. Start with rules/timeline.stet, limits.stet and margin.stet. To check it all:
+them. Start with rules/timeline.stet, limits.stet and margin.stet. filling.stet, harmless.stet and
+agreement.stet have only claims, rules/proofs has lemmas, and model.tests has the model. To check it
+all:
 
     stet prove --thorough && stet test --thorough --scripts
 
