@@ -102,7 +102,7 @@ pub proof fn one_more_minute_is_listed(
   later = known.spans.find(span) else return
   prove is_worse(known, known_late, later, limit) and span.start >= duty.report
   shown = late.timeline().known()
-  prove fills_in(shown.spans, known_late.spans) and fills_in(known_late.spans, shown.spans)
+  known_parts_match(late.timeline(), known_late)
   now = shown.spans.find(known_late.spans[later]) else return
   is_no_worse(known_late, later, shown, now, limit)
   prove is_worse_on(known, shown, span.start, limit)

@@ -98,6 +98,15 @@ proof fn has_the_same_duties(
   }
 }
 
+proof fn known_parts_match(line: Timeline, duties: Timeline) {
+  require every span in duties.spans { span.is_known and line.spans.has(span) }
+  require every span in line.spans {
+    if span.is_known { duties.spans.has(span) }
+  }
+
+  claim fills_in(line.known().spans, duties.spans) and fills_in(duties.spans, line.known().spans)
+}
+
 proof fn delay_adds_no_doubt(
   after: [Entry],
   before: [Entry],
