@@ -61,3 +61,11 @@ test "giving a duty away leaves a day off, but never turns unknown hours into re
   expect without(Schedule.of([off(-1), works(6, 16), works(20, 22)]), given).entries
     == [off(-1), works(20, 22)]
 }
+
+test "losing a night duty from the record doesn't get someone offered" {
+  // The night duty ends at 07:00 on day -1, which leaves 29 hours before noon on day 0.
+  (night, days_off) = (works(-27, -17), [off(-3), off(-1), off(0)])
+  (noon, limits) = (duty_between(12, 20), [Limit.long_rest(2, 36 * 60)])
+  expect with_cover(Schedule.of(days_off + [night]), noon, limits) fails Obstacle.limit(_, _)
+  expect with_cover(Schedule.of(days_off), noon, limits) fails Obstacle.limit(_, _)
+}

@@ -85,3 +85,11 @@ test "no slack at all isn't certain either, if it rests on a blank day" {
   expect outlook_among(others, [limit]) is :within(Slack { minutes: 0, is_certain: false, .. })
   expect outlook_among(others + [works(24, 26)], [limit]) is :within(Slack { minutes: 480, .. })
 }
+
+test "losing a night duty from the record doesn't turn its morning into rest" {
+  // The night duty ends at 07:00 on day -1, which leaves 23 hours before the report.
+  (night, days_off) = (works(-27, -17), [off(-3), off(-1)])
+  limits = [Limit.long_rest(2, 30 * 60)]
+  expect outlook_among(days_off + [night], limits) is :breach(_)
+  expect outlook_among(days_off, limits) is :unknown(_, _)
+}
