@@ -44,12 +44,10 @@ fn shifts_of(plan: Plan) -> List<Shift> {
   }
 }
 
-// How long after a day's midnight its last duty may end. That's the next report, but marking a day
-// as off says that nothing unrecorded runs into it.
+// How long after a day's midnight its last duty may end. Only the next report stops it.
 fn Row.latest_release(self, day: Int) -> Int {
-  next = @plans.get(day + 1) else return if @is_entered(day) { 2880 } else { 1440 }
-  if shifts_of(next).first() is some(shift) { return 1440 + shift.report }
-  if @is_entered(day + 1) and not @is_entered(day) { 1440 } else { 2880 }
+  next = @plans.get(day + 1) else return 2880
+  1440 + (shifts_of(next).first()?.report else 1440)
 }
 
 fn Row.entries_on(self, day: Int) -> List<Entry> {

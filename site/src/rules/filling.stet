@@ -2,7 +2,10 @@
 import ./clock { Minute, minutes_a_day }
 import ./limits { Limit, WindowDays, days_up_to, keeps }
 import ./rest { is_rest, longest_rest }
-import ./timeline { Span, Timeline, Work, fits_in_window, is_in_order, peak_is_highest, work_in }
+import ./schedule { Duty, Entry, Schedule, has_day, has_no_clash, is_in_doubt, is_on_duty }
+import ./timeline {
+  Span, Timeline, Work, fits_in_window, is_in_order, is_unknown, peak_is_highest, work_in,
+}
 
 part proofs/filling
 
@@ -22,6 +25,29 @@ pub spec fn lies_within(inner: [Span], outer: [Span]) -> Bool {
 pub spec fn fills_in(real: [Span], line: [Span]) -> Bool {
   lies_within(real, line) and every span in line {
     if span.is_known { real.has(span) }
+  }
+}
+
+// `real` has anything at all on the days that are blank in `entered`, and is the same on the
+// others.
+pub spec fn is_typed_into(real: [Entry], entered: [Entry]) -> Bool {
+  every entry: Entry {
+    if has_day(entered, entry.day()) { real.has(entry) == entered.has(entry) }
+  }
+}
+
+// Whatever the planner can type on the blank days lies in time that was unknown, and was never
+// counted as rest. So what's proved about filling in a line holds for all that she could type.
+pub proof fn typing_fills_in(entered: Schedule, real: Schedule) {
+  require entered.timeline() returns _ and real.timeline() returns _
+  require is_typed_into(real.entries, entered.entries)
+  claim fills_in(real.timeline().spans, entered.timeline().spans)
+
+  spans = entered.timeline().spans
+  prove every span in real.timeline().spans {
+    any cover in spans { accounts_for(cover, span) }
+  } by {
+    if not span.is_known or not spans.has(span) { was_unknown(entered, real, span) }
   }
 }
 

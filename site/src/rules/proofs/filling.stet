@@ -64,3 +64,46 @@ proof fn blank_ends_fullest(line: Timeline, at: Size, work: Work, days: WindowDa
     fits_in_window(line.spans, work, days_up_to(end, days).from, end)
   }
 }
+
+proof fn was_unknown(entered: Schedule, real: Schedule, span: Span) {
+  require entered.timeline() returns _ and real.timeline() returns _
+  require is_typed_into(real.entries, entered.entries) and real.timeline().spans.has(span)
+
+  spec spans = entered.timeline().spans
+
+  require not span.is_known or not spans.has(span)
+
+  claim any cover in spans { not cover.is_known and accounts_for(cover, span) }
+
+  prove every minute in span.start..span.end { is_unknown(spans, minute) } by {
+    if span.is_known {
+      prove any entry in real.entries {
+        entry is :duty(duty) and duty.span() == span and not entered.entries.has(entry)
+      }
+
+      typed_duty_was_in_doubt(entered, real, minute)
+    } else {
+      prove is_unknown(real.timeline().spans, minute)
+      typing_adds_no_doubt(entered.entries, real.entries, minute)
+    }
+  }
+}
+
+proof fn typed_duty_was_in_doubt(entered: Schedule, real: Schedule, minute: Minute) {
+  require is_typed_into(real.entries, entered.entries)
+  require any entry in real.entries {
+    entry is :duty(duty) and duty.report <= minute < duty.release and not entered.entries.has(entry)
+  }
+
+  claim is_in_doubt(entered.entries, minute)
+
+  has_no_clash(real)
+  prove every entry in entered.entries { real.entries.has(entry) }
+}
+
+proof fn typing_adds_no_doubt(entered: [Entry], real: [Entry], minute: Minute) {
+  require is_typed_into(real, entered) and is_in_doubt(real, minute)
+  claim is_in_doubt(entered, minute)
+
+  prove every entry in entered { real.has(entry) }
+}
