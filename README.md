@@ -38,7 +38,8 @@ the page draws, or that it passes the rules the right person, duty and limits.
 - **A duty is within a rolling limit just when every window that ends during it is,** sliding by
   the minute. The limits on length and on rest are likewise proved against their plain definitions.
 - **No minute of a blank day is ever rest,** however long ago it was, and nor are the next day's hours
-  before its first report. No other time is unknown, so a day off does count as rest.
+  that a night duty could run on into. No other time is unknown, so any other day off is rest.
+- **Whatever can be typed on a blank day lies in time that was unknown.**
 - **A verdict survives filling in the unknown time.** A duty that's shown as within its limits
   stays so. One that's shown as a breach stays so too, with one exception that's given below.
 - **A cell's `+` or `≥` figure is safe,** whatever the unknown time before the person's last duty
@@ -59,9 +60,7 @@ the page draws, or that it passes the rules the right person, duty and limits.
 - **The list of breaches** has every duty from today on that's judged a breach.
 
 The proofs about slack and harm take "deepens a breach" from the figure that's worked out for each
-limit. It's proved when that figure is over its limit, but by how much is only tested. The
-proofs about filling in cover the unknown time alone, so not a night duty that's typed in later and
-runs on into a day marked off or as leave.
+limit. It's proved when that figure is over its limit, but by how much is only tested.
 
 These are only tested:
 
@@ -87,9 +86,11 @@ that an offered duty has a slack.
 - **A roster doesn't say when in a duty the flying is done.** So when a window's edge cuts a duty,
   the window gets as much of the flying as could fit. That part of a flying total is an upper bound.
 - **A blank day may hide a night duty.** So it's unknown from midnight, or from the release of a duty
-  that runs into it, until the next report, or until a day that's marked off or as leave. Marking
-  such a day says that nothing unrecorded runs into it. Blank days after someone's last duty just
-  aren't planned yet, and don't count against any slack, so planning them can lower it.
+  that runs into it, until the next day's first report. If that day is off or leave, it's unknown
+  until 23:58, the latest that such a duty could end. So history has to go back a day further than
+  the longest window.
+- **Blank days after someone's last duty** just aren't planned yet. They don't count against any
+  slack or offer, so planning them can lower it.
 - **A blank day before a later duty may hide a duty that's right at its limit.** So the duty before
   it often shows `≥0:00` until the day is marked. `≥` errs low, and filling in may show much more.
 - **Filling in a blank day can move a breach.** Where rest has to match the duty before, a short duty
@@ -101,7 +102,7 @@ that an offered duty has a slack.
   ruled out by leave, by any later duty that's over a limit or unknown, even one that already was,
   by a blank day before a later duty, and if the duty would begin in unknown hours. Ratings and
   whereabouts aren't known, so put what matters in the role, as in "Captain A320 LGW".
-- **Handing over** leaves a day off behind, unless that would turn unknown hours into rest.
+- **Handing over** leaves a day off behind, if the day has no other duty.
 
 ## The code
 

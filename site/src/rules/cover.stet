@@ -109,15 +109,15 @@ fn check_available(schedule: Schedule, day: Int) fails Obstacle {
   }
 }
 
-// After a blank day, the hours before someone's first report may hold a night duty.
+// After a blank day, someone may still be on a night duty.
 fn check_report_is_known(schedule: Schedule, duty: Duty) fails Obstacle {
   proved require has_day(schedule.entries, duty.day())
     and not is_on_duty(schedule.entries, duty.report)
   claim fails == is_in_doubt(schedule.entries, duty.report)
 
   day = duty.day()
-  is_first = schedule.on(day).all(entry => entry is :duty(own) and duty.report < own.report)
-  if is_first and schedule.on(day - 1).is_empty() { fail Obstacle.blank(day - 1) }
+  is_too_soon = schedule.on(day).all(entry => duty.report < entry.known_from())
+  if is_too_soon and schedule.on(day - 1).is_empty() { fail Obstacle.blank(day - 1) }
 }
 
 fn check_limits(line: Timeline, from: Minute, limits: [Limit]) fails Obstacle {
@@ -154,19 +154,17 @@ fn check_no_blank_days(line: Timeline, from: Minute) fails Obstacle {
   }
 }
 
-// The duty has gone, and nothing else changes, except that a day which it leaves empty may be off.
+// The duty has gone, and nothing else changes, except that a day which it leaves empty is off.
 pub spec fn has_given(after: [Entry], before: [Entry], duty: Duty) -> Bool {
   day = duty.day()
-  is_freed = has_day(before, day - 1)
-    and every entry in before { entry.day() != day or entry == :duty(duty) }
+  is_freed = every entry in before { entry.day() != day or entry == :duty(duty) }
   before.has(:duty(duty)) and every entry: Entry {
     after.has(entry)
       == (if entry == :off(day) { is_freed } else { before.has(entry) and entry != :duty(duty) })
   }
 }
 
-// The schedule of someone who has given a duty away. Their day becomes a day off, unless it follows
-// a blank one, since hours that were unknown mustn't turn into rest.
+// The schedule of someone who has given a duty away.
 pub fn without(schedule: Schedule, duty: Duty) -> Schedule {
   proved require schedule.entries.has(:duty(duty))
   claim has_given(result.entries, schedule.entries, duty)
@@ -174,7 +172,7 @@ pub fn without(schedule: Schedule, duty: Duty) -> Schedule {
 
   day = duty.day()
   var left = schedule.on(day).filter(entry => entry != :duty(duty))
-  if left.is_empty() and not schedule.on(day - 1).is_empty() { left.push(:off(day)) }
+  if left.is_empty() { left.push(:off(day)) }
   lighter = schedule.with_days([day], left) catch _ { panic("fewer duties can't clash") }
   proof gives_just_the_duty(lighter, schedule, duty, left)
   proof giving_keeps_doubts(lighter.entries, schedule.entries, duty)

@@ -45,7 +45,8 @@ test "nobody is offered a duty in hours that are unknown, even with no limit on 
   early = duty_between(6, 10)
   expect with_cover(Schedule.of([works(20, 22)]), early, []) fails Obstacle.blank(20_877)
   expect with_cover(Schedule.of([works(2, 4)]), early, []).duties().size == 2
-  expect with_cover(Schedule.of([off(0)]), early, []).duties().size == 1
+  expect with_cover(Schedule.of([off(0)]), early, []) fails Obstacle.blank(20_877)
+  expect with_cover(Schedule.of([off(-1), off(0)]), early, []).duties().size == 1
   expect with_cover(Schedule.of([off(-1), works(20, 22)]), early, []).duties().size == 2
 }
 
@@ -57,7 +58,9 @@ test "a blank day matters before a later duty, but not before later leave" {
 test "giving a duty away leaves a day off, but never turns unknown hours into rest" {
   given = duty_between(6, 16)
   expect without(Schedule.of([off(-1), works(6, 16)]), given).entries == [off(-1), off(0)]
-  expect without(Schedule.of([works(6, 16), off(1)]), given).entries == [off(1)]
+  after_blank = without(Schedule.of([works(6, 16), off(1)]), given)
+  expect after_blank.entries == [off(0), off(1)]
+  expect after_blank.timeline().spans[0] == Span.unknown(0, hour(24) - 2)
   expect without(Schedule.of([off(-1), works(6, 16), works(20, 22)]), given).entries
     == [off(-1), works(20, 22)]
 }

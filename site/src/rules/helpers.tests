@@ -13,6 +13,9 @@ pub fn duty(from: Int, to: Int, flying: Int = 0) -> Span {
 
 pub fn unknown(from: Int, to: Int) -> Span { Span.unknown(hour(from), hour(to)) }
 
+// What's unknown when this day is blank and the next is off, which is until 23:58 on the second.
+pub fn blank_then_off(day: Int) -> Span { Span.unknown(hour(24 * day), hour(24 * day + 48) - 2) }
+
 pub fn line_of(spans: [Span]) -> Timeline {
   var line = Timeline()
   for span in spans { line.add(span) }

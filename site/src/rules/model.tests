@@ -25,21 +25,21 @@ fn duties_in(entries: [Entry]) -> List<Duty> {
 // As if every blank day was a day off.
 fn at_best(entries: [Entry]) -> List<Busy> { duties_in(entries).map(busy_with) }
 
-// As if all the unknown time was flown. It begins with a blank day, and lasts until a report or a
-// day that's marked as rest.
+// As if all the unknown time was flown. It lasts from each blank minute until a report, or for as
+// long as a duty can.
 fn at_worst(entries: [Entry]) -> List<Busy> {
   duties = duties_in(entries)
-  var busy = at_best(entries), is_in_doubt = false, released = 0, run = 0
+  var busy = at_best(entries), doubt_ends = 0, released = 0, run = 0
   for day in day_zero - longest_window - 2..=day_zero + planned_days {
     today = duties.filter(duty => duty.report / 1440 == day)
-    is_rest_day = entries.has(:off(day)) or entries.has(:leave(day))
-    if today.is_empty() { is_in_doubt = not is_rest_day }
+    is_blank = today.is_empty() and not entries.has(:off(day)) and not entries.has(:leave(day))
     for minute in day * 1440..(day + 1) * 1440 {
+      if is_blank { doubt_ends = minute + 1439 }
       for duty in today {
-        if duty.report == minute { (is_in_doubt, released) = (false, duty.release) }
+        if duty.report == minute { (doubt_ends, released) = (minute, duty.release) }
       }
 
-      if is_in_doubt and minute >= released {
+      if released <= minute < doubt_ends {
         run += 1
       } else if run > 0 {
         busy.push(Busy { from: minute - run, to: minute, flying: run, is_duty: false })

@@ -4,7 +4,7 @@ import ./schedule { Schedule }
 const wanted = duty_between(6, 16)
 
 fn member(id: Int, role: Str, entries: List<Entry>) -> Person {
-  Person { id, name: "Number {id}", role, schedule: Schedule.of(entries + [off(-1)]) }
+  Person { id, name: "Number {id}", role, schedule: Schedule.of(entries + [off(-2), off(-1)]) }
 }
 
 fn crew() -> Roster {
@@ -26,8 +26,8 @@ test "colleagues in the same role are offered, with the most slack first" {
 
 test "handing over moves the duty, and changes nobody else" {
   after = handed_over(crew(), wanted, 1, 2) else panic("2 is offered")
-  expect after.people[0].schedule.entries == [off(-1), off(0)]
-  expect after.people[1].schedule.entries == [off(-1), works(6, 16), works(29, 35)]
+  expect after.people[0].schedule.entries == [off(-2), off(-1), off(0)]
+  expect after.people[1].schedule.entries == [off(-2), off(-1), works(6, 16), works(29, 35)]
   expect after.people[2..] == crew().people[2..]
   expect handed_over(after, wanted, 1, 3) is none
 }

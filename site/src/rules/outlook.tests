@@ -1,4 +1,4 @@
-import ./helpers { duty, duty_between, off, unknown, works }
+import ./helpers { blank_then_off, duty, duty_between, off, unknown, works }
 import ./schedule { Entry, Schedule }
 
 const long_day = Limit.longest_duty(13 * 60)
@@ -26,9 +26,9 @@ test "a certain breach comes before anything that's unknown, and the deepest is 
 }
 
 test "slack that only a blank day cuts short isn't certain" {
-  // The last window has 10 + 4 hours of duty, and the 24 unknown hours of day 1.
+  // The last window has 10 + 4 hours of duty, and the 47:58 that are unknown on days 1 and 2.
   others = [off(-3), off(-2), off(-1), off(2), works(72, 76)]
-  limit = Limit.total(:duty, 3, 39 * 60)
+  limit = Limit.total(:duty, 3, 62 * 60 + 58)
   expect outlook_among(others, [limit])
     == :within(Slack { minutes: 60, stop: :limit(limit, duty(72, 76)), is_certain: false })
 }
@@ -45,14 +45,14 @@ test "a duty that a blank day may hide needs its rest too" {
   // One could report at midnight, eight hours after the release.
   limit = Limit.rest_between(6 * 60, false)
   expect outlook_among([off(-1), off(2), works(78, 84)], [limit])
-    == :within(Slack { minutes: 120, stop: :limit(limit, unknown(24, 48)), is_certain: false })
+    == :within(Slack { minutes: 120, stop: :limit(limit, blank_then_off(1)), is_certain: false })
 }
 
 test "a hidden duty's window may have the delay, though no recorded duty's does" {
-  // The three days to hour 72 have 10 hours of duty and 24 that are unknown.
-  limit = Limit.total(:duty, 3, 35 * 60)
+  // The four days to 23:58 on day 3 have 10 hours of duty, and 47:58 that are unknown.
+  limit = Limit.total(:duty, 4, 58 * 60 + 58)
   expect outlook_among(history + [off(1), off(3), off(4), works(126, 130)], [limit])
-    == :within(Slack { minutes: 60, stop: :limit(limit, unknown(48, 72)), is_certain: false })
+    == :within(Slack { minutes: 60, stop: :limit(limit, blank_then_off(2)), is_certain: false })
 }
 
 test "blank days leave slack certain until the delay could reach their windows" {
@@ -70,7 +70,7 @@ test "blank days leave slack certain until the delay could reach their windows" 
 test "a long rest that a blank day may have given leaves no slack that's sure" {
   // The only 36 hours that could be rest run from the release, through the blank day 1.
   limit = Limit.long_rest(3, 36 * 60)
-  others: List<Entry> = [off(-2), off(-1), works(53, 60)]
+  others = history + [works(53, 60)]
   expect outlook_among(others, [limit])
     == :within(Slack { minutes: 0, stop: :limit(limit, unknown(24, 53)), is_certain: false })
   expect outlook_among(others + [off(1)], [limit])
@@ -81,7 +81,7 @@ test "a long rest that a blank day may have given leaves no slack that's sure" {
 test "no slack at all isn't certain either, if it rests on a blank day" {
   // With day 1 off, the later duty has just its 36 hours. With day 1 worked, it's short anyway.
   limit = Limit.long_rest(3, 36 * 60)
-  others: List<Entry> = [off(-2), off(-1), works(52, 60)]
+  others = history + [works(52, 60)]
   expect outlook_among(others, [limit]) is :within(Slack { minutes: 0, is_certain: false, .. })
   expect outlook_among(others + [works(24, 26)], [limit]) is :within(Slack { minutes: 480, .. })
 }

@@ -34,10 +34,18 @@ pub fn Entry.as_duty(self) -> Duty? {
   if self is :duty(duty) { duty } else { none }
 }
 
-// The first minute that an entry vouches for. After a blank day, the hours before a report may
-// hold the end of a night duty that nobody has entered.
 fn Entry.start(self) -> Minute {
   if self is :duty(duty) { duty.report } else { midnight(@day()) }
+}
+
+// A duty that reports at 23:59 can last until 23:58 the next day.
+const latest_release = minutes_a_day - 2
+
+// After a blank day, this is the first minute that an entry vouches for. Until then they may be on
+// a night duty that nobody has entered, since those can end on a day off or on leave too.
+pub fn Entry.known_from(self) -> Minute {
+  latest = midnight(@day()) + latest_release
+  if self is :duty(duty) { min(duty.report, latest) } else { latest }
 }
 
 // Duties can share a day, but not a minute. Any other entry has its day to itself.
@@ -129,16 +137,16 @@ pub spec fn has_day(entries: [Entry], day: Int) -> Bool {
   any entry in entries { entry.day() == day }
 }
 
-// Nobody knows about a blank day, or about the next day up to its first report, apart from any
-// recorded duty that runs into them.
+// Nobody knows about a blank day, or about as much of the next as a duty from it could take up,
+// apart from any recorded duty that runs into them.
 pub spec fn is_in_doubt(entries: [Entry], minute: Minute) -> Bool {
   day = minute / 1440
-  is_before_report = every entry in entries {
-    if entry.day() == day { entry is :duty(duty) and minute < duty.report }
+  is_in_reach = minute < day * 1440 + 1438 and every entry in entries {
+    if entry is :duty(duty) and duty.day() == day { minute < duty.report }
   }
 
   not is_on_duty(entries, minute)
-    and (not has_day(entries, day) or (not has_day(entries, day - 1) and is_before_report))
+    and (not has_day(entries, day) or (not has_day(entries, day - 1) and is_in_reach))
 }
 
 pub fn Schedule.timeline(self) -> Timeline {
@@ -160,7 +168,7 @@ pub fn Schedule.timeline(self) -> Timeline {
     if minute < end_of_time and is_blank(@entries, minute) { is_busy(result.spans, minute) }
   }
 
-  // Those minutes and the ones up to the next report are unknown, and no others are.
+  // Those minutes and the ones that a night duty could run on into are unknown, and no others are.
   claim every minute: Minute {
     if minute < end_of_time {
       is_unknown(result.spans, minute) == is_in_doubt(@entries, minute)
@@ -183,7 +191,7 @@ pub fn Schedule.timeline(self) -> Timeline {
     }
 
     spec before = line
-    if blank_from < midnight(entry.day()) { add_unknown(edit line, blank_from, entry.start()) }
+    if blank_from < midnight(entry.day()) { add_unknown(edit line, blank_from, entry.known_from()) }
     if entry is :duty(duty) { line.add(duty.span()) }
     blank_from = midnight(entry.day()) + minutes_a_day
     proof lays_out_entry(@entries, at, before, line)

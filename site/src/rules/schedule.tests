@@ -1,4 +1,4 @@
-import ./helpers { day_zero, duty, hour, off, unknown, works }
+import ./helpers { blank_then_off, day_zero, duty, hour, off, unknown, works }
 
 // Leaves out the unknown stretches before the first entry and after the last.
 fn middle_of(entries: List<Entry>) -> List<Span> {
@@ -15,9 +15,9 @@ test "history is unknown right up to the first report" {
     == [Span.unknown(0, hour(6)), duty(6, 14), Span.unknown(hour(24), end_of_time)]
 }
 
-test "a day off is rest from midnight, even after a blank day" {
+test "after a blank day, a day off is unknown for as long as a night duty could last" {
   expect middle_of([works(6, 14), off(2), works(78, 86)])
-    == [duty(6, 14), unknown(24, 48), duty(78, 86)]
+    == [duty(6, 14), blank_then_off(1), duty(78, 86)]
 }
 
 test "a blank day is unknown from a night duty's release to the next report" {

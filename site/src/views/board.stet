@@ -13,7 +13,7 @@ pub view Welcome() {
     <Icon name={icons.users}/>
     <h2>"Nobody is on this roster yet"</h2>
     <p>
-      "Add your crew, and then type or paste their duties. Go back as far as your longest limit does, since a blank day is never counted as rest."
+      "Add your crew, and then type or paste their duties. Go back a day further than your longest limit does, since a blank day is never counted as rest."
     </p>
     <button class="primary" on.click={dialogs.open(:new_person)}>"Add the first person"</button>
   </div>

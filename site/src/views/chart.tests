@@ -55,7 +55,7 @@ test "missing history is drawn above the line, and not as none" {
   tab = open_tab("/")
   tab.click(cell(5, 0))
   tab.type("Window to slide", "Duty in 7 days")
-  expect tab.texts(css(".doubt")) == ["and 128:40 unknown"]
+  expect tab.texts(css(".doubt")) == ["and 152:38 unknown"]
 
   // At the left edge, Mei's week is 168 unknown hours, and the plot runs from 0 to 72.
   points = tab.attribute(css(".possible"), "points") else ""

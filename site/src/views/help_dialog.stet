@@ -35,7 +35,9 @@ view TypingHelp() {
     <dt><code>"off"</code>" or "<code>"leave"</code></dt>
     <dd>"Both are rest. Someone on leave is never offered a duty."</dd>
     <dt>"Nothing"</dt>
-    <dd>"A blank day is unknown, and is never counted as rest."</dd>
+    <dd>
+      "A blank day is unknown, and is never counted as rest. Nor is the next day up to its first report, since a night duty may end on it."
+    </dd>
   </dl>
 }
 

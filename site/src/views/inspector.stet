@@ -86,8 +86,18 @@ view DutySummary(duty: Duty, found: Outlook) {
 }
 
 view FreeDay(place: Place, entry: Entry?) {
+  live follows_blank = selection.person?.schedule.on(place.day - 1).is_empty() else false
+
   <section aria-label="Day">
     match entry {
+      some(rest) if @follows_blank => <div class="outlook is-unknown">
+        <strong>
+          {if rest is :leave(_) { "On leave" } else { "Day off" }}
+        </strong>
+        <p>
+          "The day before is blank, and may have a night duty that ends on this one. So this isn't counted as rest until that day is filled in."
+        </p>
+      </div>
       some(:leave(_)) => <div class="outlook">
         <strong>"On leave"</strong>
         <p>"This counts as rest, and they won't be offered anyone's duty."</p>

@@ -28,13 +28,26 @@ test "missing history is shown as unknown" {
   tab.click(cell(5, 0))
   expect tab.is_visible("Can't be confirmed")
 
-  // Mei's only rest that's known runs from the midnight before yesterday's day off until 0920, and
-  // the week up to 1520 has 168:00 − 39:20 before that.
+  // Mei's only rest that's known runs from 2358 yesterday, when any night duty was over, until
+  // 0920. The week up to 1520 has 168:00 − 15:22 before that.
   measured = tab.texts(css(".measured"))
-  expect measured[1] == "33:20 known, may need 24:00"
-  expect measured[2] == "6:00 of 60:00, and 128:40 unknown"
-  expect measured[6] == "33:20 known, needs 36:00"
-  expect tab.texts(css(".spare"))[..3] == ["7:00 spare", "9:20 spare", "unknown"]
+  expect measured[1] == "9:22 known, may need 24:00"
+  expect measured[2] == "6:00 of 60:00, and 152:38 unknown"
+  expect measured[6] == "9:22 known, needs 36:00"
+  expect tab.texts(css(".spare"))[..3] == ["7:00 spare", "unknown", "unknown"]
+}
+
+test "a day off isn't called rest until the day before it is filled in" {
+  tab = open_tab("/")
+  tab.click(cell(5, -1))
+  expect tab.has_text(css(".outlook"), "isn't counted as rest")
+  enter(tab, 5, -2, "off")
+  tab.click(cell(5, -1))
+  expect tab.has_text(css(".outlook"), "This counts as rest")
+
+  // Mei has now rested since 2358 on the day before yesterday.
+  tab.click(cell(5, 0))
+  expect tab.texts(css(".spare"))[1] == "9:22 spare"
 }
 
 test "either of a day's two duties can be looked at" {

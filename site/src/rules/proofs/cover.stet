@@ -62,10 +62,9 @@ proof fn gives_just_the_duty(after: Schedule, before: Schedule, duty: Duty, left
   spec day = duty.day()
   spec others =
     before.entries.filter(entry => entry.day() == day).filter(entry => entry != :duty(duty))
-  spec day_before = before.entries.filter(entry => entry.day() == day - 1)
 
   require before.entries.has(:duty(duty))
-  require left == if others.size == 0 and day_before.size > 0 { [Entry.off(day)] } else { others }
+  require left == if others.size == 0 { [Entry.off(day)] } else { others }
   require every entry: Entry {
     after.entries.has(entry)
       == (left.has(entry) or (before.entries.has(entry) and entry.day() != day))
@@ -75,7 +74,6 @@ proof fn gives_just_the_duty(after: Schedule, before: Schedule, duty: Duty, left
 
   has_no_clash(before)
   prove not before.entries.has(:off(day))
-  prove (day_before.size > 0) == has_day(before.entries, day - 1)
   prove every entry: Entry {
     others.has(entry) == (before.entries.has(entry) and entry.day() == day and entry != :duty(duty))
   }

@@ -60,7 +60,7 @@ proof fn lays_out_entry(entries: [Entry], at: Size, before: Timeline, after: Tim
   spec entry = entries[at]
   spec from = next_midnight(entries, at)
   spec gap = if from < entry.day() * 1440 {
-    stretch(max(from, before.end()), entry.start())
+    stretch(max(from, before.end()), entry.known_from())
   } else {
     []
   }
