@@ -53,3 +53,10 @@ test "any text is either read or explained" (text: Text) {
   entries = typed(text) catch _ { return }
   expect typed(write_cell(entries)) == entries
 }
+
+test "a second duty isn't taken for the first one's flight" {
+  expect mistake_in("0600-1000 2 RC1, 1400-2300 3 RC2").contains("semicolon")
+  expect mistake_in("0600-1000 2\n1400-2300 3").contains("semicolon")
+}
+
+test "nor are the minutes of its flying" { expect mistake_in("0600-1400 5h 30m").contains("5:30") }
