@@ -1,3 +1,4 @@
+import ./drawn { Shift, duty_of }
 import ./helpers { day_zero, hour }
 
 fn typed(text: Str) -> List<Entry> { read_cell(day_zero, text) }
@@ -60,3 +61,50 @@ test "a second duty isn't taken for the first one's flight" {
 }
 
 test "nor are the minutes of its flying" { expect mistake_in("0600-1400 5h 30m").contains("5:30") }
+
+// Ways that a person or a spreadsheet might write a duty. Some aren't the page's own.
+fn spellings(duty: Duty) -> List<Text> {
+  (from, to) = (time_text(duty.report), time_text(duty.release))
+  (hours, minutes) = (duty.flying / 60, (duty.flying % 60).zero_pad(2))
+  var found = List<Text>()
+  for times in ["{from}-{to}", "{from} {to}", "{from[..2]}:{from[2..]} – {to[..2]}:{to[2..]}"] {
+    for between in [":", "h", "h ", " ", ": ", " :", " h ", " hrs "] {
+      for unit in ["", "m", " min"] { found.push("{times} {hours}{between}{minutes}{unit}") }
+    }
+  }
+
+  found
+}
+
+fn hours_in(entries: [Entry]) -> List<Duty> {
+  entries.filter_map(entry => entry.as_duty()).map(duty => Duty { ..duty, flight: "" })
+}
+
+test "a cell is refused, or has every minute that was written in it" (
+  first: Shift,
+  second: Shift,
+  style: u8,
+) {
+  duties = [duty_of(0, first), duty_of(0, second)][..each(1, 2)]
+  flight = each("", " RC204", " LHR-FAO 2")
+  texts = duties.map(duty => {
+    ways = spellings(duty)
+    "{ways[style % ways.size]}{flight}"
+  })
+
+  entries = typed(texts.join(each(";", ",", ", ", " ", "\n", "/", " + ", " then "))) catch _ {
+    return
+  }
+
+  expect hours_in(entries) == duties
+}
+
+test "ordinary names of flights are still read" {
+  for flight in [
+    "RC204 RC205", "RC204-205", "204/205", "1204", "A320-200", "LHR-FAO-LHR", "Sim 2",
+  ] {
+    expect typed("0600-1400 5 {flight}")[0].as_duty()?.flight == flight
+  }
+
+  expect typed("0600-1400 5:00 30")[0].as_duty()?.flight == "30"
+}
