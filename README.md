@@ -14,7 +14,8 @@ The first visit has a sample. Drag **Try a delay** past 0:45, and Amara's flight
 turns red.
 
 - **Type in a cell:** `0600-1430 6:15 RC204` is the report, the release, the flying hours and an
-  optional flight. `off` and `leave` are rest, and `;` separates two duties. Blocks can be pasted
+  optional flight. `off` and `leave` are rest, and `;` separates two duties. A flight's name is
+  refused if it reads as more times or minutes, as `1204-1205` does, so write `1204/1205`. Blocks can be pasted
   from a spreadsheet, and **Roster** opens and downloads CSV.
 - **Read a cell:** `+0:45 14d duty` is the delay that it can absorb, and the limit that's reached
   first, at this duty or a later one. `−0:20` is a breach. `≥` is the delay that's safe whatever

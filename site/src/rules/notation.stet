@@ -50,8 +50,61 @@ fn read_duty(day: Day, text: Str) -> Duty fails Mistake {
 
   rest = words_of(text)[2..]
   flying = read_flying(rest.first() else "", length)
+  flight = rest[1..].join(" ")
+  check_flight(flight, rest[0])
   start = midnight(day) + report
-  Duty { report: start, release: start + length, flying, flight: rest[1..].join(" ") }
+  Duty { report: start, release: start + length, flying, flight }
+}
+
+// A flight's name is all the rest of the text, so hours that stray into it would be lost unseen.
+fn check_flight(flight: Str, flying: Str) fails Mistake {
+  pieces = pieces_of(flight)
+  for at in 0..pieces.size {
+    if begins_with_duty(pieces[at..]) {
+      fail Mistake {
+        message: "“{flight}” seems to have another duty's times. Put a semicolon between two duties, or a slash between two flights.",
+      }
+    }
+  }
+
+  has_minutes = flying.size > 2 and flying[flying.size - 3] is ':' | 'h' | 'H'
+  next = pieces.first_where(piece => piece is not "h" | "hr" | "hrs" | "hour" | "hours") else return
+  if not has_minutes and is_minutes(next) {
+    fail Mistake {
+      message: "Write the flying as one word, as in 5:30. If a flight's number follows whole hours, write those as 5:00.",
+    }
+  }
+}
+
+// Splits at any punctuation but a colon, and keeps each dash as a piece.
+fn pieces_of(flight: Str) -> List<Text> {
+  var spaced = ""
+  for letter in flight.lower_ascii().chars {
+    spaced.add(match letter {
+      'a'..='z' | '0'..='9' | ':' => "{letter}"
+      '-' => " - "
+      else => " "
+    })
+  }
+
+  spaced.words().list().map(word => Text(word))
+}
+
+const digits = ascii_set("0123456789")
+
+// A flight's number, such as 204, can pass for a time. So two of those are a duty only if there's a
+// dash between them, or hours after them.
+fn begins_with_duty(pieces: [Text]) -> Bool {
+  [first, second, third, ..] = pieces else return false
+  if parse_time(first) is none { return false }
+  if second == "-" { return parse_time(third) is not none }
+  parse_time(second) is not none and third.bytes.skip(0, digits) is 1..=2
+}
+
+fn is_minutes(piece: Str) -> Bool {
+  number = (piece.strip_prefix(":") else piece).bytes
+  end = number.skip(0, digits)
+  end is 1..=2 and "mins".bytes.starts_with(number[end..])
 }
 
 // The dash between the two times counts as a space, but a flight's name keeps any that it has.
