@@ -81,6 +81,12 @@ test "a paste with a mistake, or with too many rows, changes nothing" {
   expect tab.has_text(css(".toasts"), "wouldn't fit") and tab.is_disabled("Undo")
 }
 
+test "pasting a picture doesn't erase the cell" {
+  tab = open_tab("/")
+  tab.paste(css("#grid"), "", html: "<img src=\"roster.png\">")
+  expect contents(tab, 1, 0) == "0815–1805" and tab.is_disabled("Undo")
+}
+
 test "two tabs keep each other's changes, and Undo can't erase them" {
   (first, second) = (open_tab("/"), open_tab("/"))
   first.double_click(cell(3, 1))
