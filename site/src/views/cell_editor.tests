@@ -1,4 +1,5 @@
 import test_tabs { css, open_tab }
+import extra/data_table/clipboard_text
 import ../helpers { cell, contents, enter, is_current, verdict }
 
 with test_tabs
@@ -85,6 +86,17 @@ test "pasting a picture doesn't erase the cell" {
   tab = open_tab("/")
   tab.paste(css("#grid"), "", html: "<img src=\"roster.png\">")
   expect contents(tab, 1, 0) == "0815–1805" and tab.is_disabled("Undo")
+}
+
+test "a paste changes just the cells that were copied, even blank ones" {
+  tab = open_tab("/")
+  (width, text) = (each(0..=2), each("", "leave"))
+  before = [0, 1, 2].map(day => contents(tab, 1, day))
+  tab.paste(css("#grid"), clipboard_text.write([List.filled(width, Text(text))][..min(width, 1)]))
+  for day, was in before {
+    pasted = if text.is_empty() { "unknown" } else { text }
+    expect contents(tab, 1, day) == if day < width { pasted } else { was }
+  }
 }
 
 test "two tabs keep each other's changes, and Undo can't erase them" {
