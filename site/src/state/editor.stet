@@ -69,6 +69,8 @@ fn save_all(typed: [Typed]) {
 }
 
 pub fn paste(text: Str) {
+  // A picture or a file has no text, whereas a blank cell is copied as a line.
+  if text.is_empty() { return }
   block = cursor.block else return
   rows = List.filled_by(store.roster.people.size - block.top, offset => Size(block.top + offset))
   (height, width) = (block.bottom - block.top + 1, block.right - block.left + 1)
