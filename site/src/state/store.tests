@@ -1,19 +1,22 @@
-import test_tabs { BrowserTab, open_tab }
-import ../helpers { cell, contents, enter, verdict }
+import json
+import test_tabs { BrowserTab, css, open_tab }
+import ../helpers { cell, contents, enter, today, verdict }
+import ../rules/roster { Place, Typed }
 
 with test_tabs
 
-// A tab that's frozen, or in the back/forward cache, doesn't hear what another saves.
-fn save_unheard(tab: BrowserTab, person: Int, day: Int, text: Str) {
+// Takes steps in another tab. One that's frozen, or in the back/forward cache, doesn't hear of
+// them.
+fn elsewhere(tab: BrowserTab, steps: fn(BrowserTab)) {
   other = open_tab("/", browser: "other")
   other.store(:local, "roster", tab.stored(:local, "roster"))
-  enter(other, person, day, text)
+  steps(other)
   tab.store(:local, "roster", other.stored(:local, "roster"), is_heard: false)
 }
 
 test "a tab that slept through another's save doesn't erase it" {
   tab = open_tab("/")
-  save_unheard(tab, 3, 1, "leave")
+  elsewhere(tab, other => enter(other, 3, 1, "leave"))
   enter(tab, 2, 0, "leave")
   tab.reload()
   expect [contents(tab, 3, 1), contents(tab, 2, 0)] == ["leave", "leave"]
@@ -21,7 +24,7 @@ test "a tab that slept through another's save doesn't erase it" {
 
 test "nor does it hand a duty to someone who has gone on leave meanwhile" {
   tab = open_tab("/")
-  save_unheard(tab, 2, 0, "leave")
+  elsewhere(tab, other => enter(other, 2, 0, "leave"))
   tab.click("Hand over Mon 1 Mar to Jonas Lindqvist")
   expect [contents(tab, 1, 0), contents(tab, 2, 0)] == ["0815–1805", "leave"]
   expect tab.is_visible("Jonas Lindqvist can no longer take that duty.")
@@ -43,4 +46,82 @@ test "a cell that was only opened doesn't erase what a second tab has typed ther
   enter(second, 2, 0, "0600-1400 5")
   first.click(cell(3, 0))
   expect contents(second, 2, 0) == "0600–1400"
+}
+
+// Every way to change a part of the roster.
+type Edit = typed | opened | pasted | delay | hand_over | added | renamed | removed | limit
+
+fn begin(tab: BrowserTab, kind: Edit) {
+  match kind {
+    :typed => {
+      tab.double_click(cell(9, 3))
+      tab.type("Cell", "leave")
+    }
+    :opened => tab.double_click(cell(3, 1))
+    :pasted => tab.click(cell(9, 3))
+    :delay | :hand_over => tab.type("Delay", "10")
+    :added | :renamed | :removed => {
+      tab.click(if kind is :added { "Add person" } else { "Edit Priya Raman" })
+      tab.type("Name", "Ines Duarte")
+    }
+    :limit => {
+      tab.click("Limits")
+      tab.type("Hours of limit 1", "12:30")
+    }
+  }
+}
+
+fn finish(tab: BrowserTab, kind: Edit) {
+  match kind {
+    :typed | :opened => tab.press("enter")
+    :pasted => tab.paste(css("#grid"), "leave")
+    :delay => tab.click("Keep delay")
+    :hand_over => tab.click("Hand over Mon 1 Mar to Jonas Lindqvist")
+    :added | :renamed => tab.click("Save person")
+    :removed => tab.click("Remove")
+    :limit => tab.click("Save limits")
+  }
+}
+
+// Another tab changes the cell that's opened, the person who's renamed, and a different limit.
+fn save_other_changes(tab: BrowserTab, is_heard: Bool = true) {
+  place = Place { person_id: 3, day: today + 1 }
+  var changed = sample_roster(today).with_cells([Typed { place, text: "leave" }])
+  changed.people[2].role = "Trainer"
+  changed.limits[3] = :total(:duty, 14, 109 * 60 + 30)
+  tab.store(:local, "roster", json.encode(changed), is_heard: is_heard)
+}
+
+fn saved_in(tab: BrowserTab) -> Roster {
+  var saved = json.decode<Roster>(tab.stored(:local, "roster") else "")
+  saved.limits.sort_by(limit => json.encode(limit))
+  saved
+}
+
+test "changes that overlap in two tabs end up as if they were made in turn" {
+  set_time_limit(3m)
+  in_turn = open_tab("/", browser: "in turn")
+  kind = Edit.all[each(0..Edit.all.size)]
+  save_other_changes(in_turn)
+  begin(in_turn, kind)
+  finish(in_turn, kind)
+
+  tab = open_tab("/")
+  begin(tab, kind)
+  save_other_changes(tab, is_heard: each(true, false))
+  finish(tab, kind)
+  expect saved_in(tab) == saved_in(in_turn)
+}
+
+test "Undo and Redo never go back past another tab's save, even one that wasn't heard" {
+  tab = open_tab("/")
+  for day in [3, 4] { enter(tab, 9, day, "leave") }
+  tab.click("Undo")
+  elsewhere(tab, other => enter(other, 3, 1, "leave"))
+  if each(false, true) { enter(tab, 2, 0, "leave") }
+  key = each("ctrl+z", "ctrl+shift+z")
+  for _ in 0..3 { tab.press(key) }
+  tab.reload()
+  expect [contents(tab, 3, 1), contents(tab, 9, 3), contents(tab, 9, 4)]
+    == ["leave", "leave", "off"]
 }
