@@ -103,6 +103,8 @@ that an offered duty has a slack.
   ruled out by leave, by any later duty that's over a limit or unknown, even one that already was,
   by a blank day before a later duty, and if the duty would begin in unknown hours. Ratings and
   whereabouts aren't known, so put what matters in the role, as in "Captain A320 LGW".
+- **Two tabs** share one roster, and each saves only what was changed in it. If both change the same
+  cell, the later wins. If both change the same limit, both versions apply until one is removed.
 - **Handing over** leaves a day off behind, if the day has no other duty.
 
 ## The code

@@ -65,3 +65,19 @@ pub fn LimitDraft.mistake(self) -> Text? {
   _ = @to_limit() catch mistake { return mistake.message }
   none
 }
+
+// The limits to keep when a dialog that opened with some has edited them, and another tab may have
+// saved others meanwhile. If both changed the same one, both versions apply.
+pub fn merged(opened: [Limit], edited: [Limit], saved: [Limit]) -> List<Limit> {
+  claim every limit: Limit {
+    result.has(limit)
+      == if opened.has(limit) {
+        edited.has(limit) and saved.has(limit)
+      } else {
+        edited.has(limit) or saved.has(limit)
+      }
+  }
+
+  edited.filter(limit => saved.has(limit) or not opened.has(limit))
+    + saved.filter(limit => not opened.has(limit) and not edited.has(limit))
+}

@@ -85,8 +85,11 @@ pub fn Roster.roles(self) -> List<Text> {
   roles
 }
 
-pub fn Roster.rename(edit self, id: Int, name: Str, role: Str) {
+// Changes only what differs from `was`, since another tab may have changed the rest.
+pub fn Roster.rename(edit self, was: Person, name: Str, role: Str) {
   for edit person in @people {
-    if person.id == id { (person.name, person.role) = (name, role) }
+    if person.id != was.id { continue }
+    if name != was.name { person.name = name }
+    if role != was.role { person.role = role }
   }
 }

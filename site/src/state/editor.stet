@@ -11,6 +11,9 @@ import ./store
 // A draft knows its own cell, so it's saved there wherever the cursor has gone.
 pub var draft: Typed? = none
 
+// What the draft's cell had when it was opened.
+var opened_with = ""
+
 // Why the draft couldn't be kept, until it's typed in again.
 pub var refusal: Text? = none
 
@@ -19,7 +22,8 @@ fn text_at(place: Place) -> Text { write_cell(store.roster.entries_at(place)) }
 // With no `typed`, the draft begins as what the cell already has.
 pub fn begin(typed: Str? = none) {
   place = cursor.place else return
-  text: Text = typed else text_at(place)
+  @opened_with = text_at(place)
+  text: Text = typed else @opened_with
   @draft = Typed { place, text }
   @refusal = none
   Window.focus("cell-editor")
@@ -34,12 +38,15 @@ pub fn set_text(text: Str) {
 // Returns false, and leaves the draft open, if it has a mistake.
 pub fn keep() -> Bool {
   cell = @draft else return true
-  changed = store.roster.with_cells([cell], says_where: false) catch mistake {
-    @refusal = mistake.message
-    return false
+
+  // A cell that was only looked at mustn't put back what another tab has replaced.
+  if cell.text != @opened_with {
+    store.change(roster => roster = roster.with_cells([cell], says_where: false)) catch mistake {
+      @refusal = mistake.message
+      return false
+    }
   }
 
-  store.save(changed)
   cancel()
   true
 }
@@ -60,12 +67,9 @@ pub fn leave() {
 pub fn fill(places: [Place], text: Str) { save_all(places.map(place => Typed { place, text })) }
 
 fn save_all(typed: [Typed]) {
-  changed = store.roster.with_cells(typed) catch mistake {
+  store.change(roster => roster = roster.with_cells(typed)) catch mistake {
     toasts.show("Nothing was changed. {mistake.message}", kind: :warning, duration: 10s)
-    return
   }
-
-  store.save(changed)
 }
 
 pub fn paste(text: Str) {

@@ -31,18 +31,30 @@ task follow_the_date {
   }
 }
 
-pub fn save(take changed: Roster) {
-  if changed == @roster { return }
-  @history.record(@roster)
-  @slot.set(changed)
+// A tab that was frozen may not have heard of another's save.
+pub fn catch_up() { @slot.read_again() }
+
+// Makes a change to whatever is saved now, as one step for Undo.
+pub fn change<R, E>(make_change: fn(edit Roster) -> R fails E) -> R fails E {
+  catch_up()
+  var changed = copy @roster
+  result = make_change(edit changed)
+  if changed != @roster {
+    @history.record(@roster)
+    @slot.set(changed)
+  }
+
+  result
 }
 
 pub fn step_back() {
+  catch_up()
   var version = copy @roster
   if @history.undo(edit version) { @slot.set(version) }
 }
 
 pub fn step_forward() {
+  catch_up()
   var version = copy @roster
   if @history.redo(edit version) { @slot.set(version) }
 }

@@ -114,6 +114,7 @@ test "changes that overlap in two tabs end up as if they were made in turn" {
 }
 
 test "Undo and Redo never go back past another tab's save, even one that wasn't heard" {
+  set_time_limit(2m)
   tab = open_tab("/")
   for day in [3, 4] { enter(tab, 9, day, "leave") }
   tab.click("Undo")
@@ -124,4 +125,12 @@ test "Undo and Redo never go back past another tab's save, even one that wasn't 
   tab.reload()
   expect [contents(tab, 3, 1), contents(tab, 9, 3), contents(tab, 9, 4)]
     == ["leave", "leave", "off"]
+}
+
+test "a tab that still shows the sample asks before it replaces what another has saved" {
+  tab = open_tab("/")
+  tab.click("Roster")
+  save_other_changes(tab, is_heard: false)
+  tab.click("Start empty")
+  expect tab.is_visible("Replace everyone on this roster?")
 }

@@ -74,7 +74,7 @@ pub fn set_delay(person: Person, duty: Duty, minutes: Int) {
 pub fn set_kind(chosen: DelayKind) { @kind = chosen }
 
 pub fn keep() {
-  store.save(@roster)
+  store.change(saved => saved = @roster)
   discard()
 }
 
@@ -84,8 +84,8 @@ pub fn discard() { @wish = none }
 // handed over, and is kept if its own duty is.
 pub fn hand_over(shown: Duty, from: Int, to: Int) -> Bool {
   is_tried = of(from, shown) is not none
-  changed =
-    handed_over(if is_tried { @roster } else { store.roster }, shown, from, to) else return false
-  store.save(changed)
-  true
+  store.change(saved => {
+    saved = handed_over(if is_tried { @roster } else { saved }, shown, from, to) else return false
+    true
+  })
 }

@@ -2,18 +2,18 @@
 import icons { Icon }
 import widgets/dialog
 import widgets/menus
-import ../rules/limit_draft { Kind, LimitDraft, draft_of }
-import ../rules/roster { Roster }
+import ../rules/limit_draft { Kind, LimitDraft, draft_of, merged }
 import ../state/store
 
 pub view LimitsDialog(on.close) {
+  var opened_with = store.limits
   var drafts = store.limits.map(limit => draft_of(limit))
   var shows_mistakes = false
 
   fn save() {
     @shows_mistakes = true
     limits = @drafts.map(draft => draft.to_limit()) catch _ { return }
-    store.save(Roster { ..store.roster, limits })
+    store.change(roster => roster.limits = merged(@opened_with, limits, roster.limits))
     on.close()
   }
 

@@ -4,18 +4,15 @@ import unicode
 import widgets/combobox
 import widgets/dialog
 import widgets/toasts
-import ../rules/roster { Place }
+import ../rules/roster { Person, Place }
 import ../state/cursor
 import ../state/store
 
 // With no `id`, it adds someone.
 pub view PersonDialog(id: Int?, on.close) {
-  var name = if id is some(known) { store.roster.person(known)?.name else "" } else { "" }
-  var role = if id is some(known) {
-    store.roster.person(known)?.role else ""
-  } else {
-    store.roster.people.last()?.role else ""
-  }
+  var opened_with: Person? = if id is some(known) { store.roster.person(known) } else { none }
+  var name = @opened_with?.name else ""
+  var role = @opened_with?.role else (store.roster.people.last()?.role else "")
 
   live suggestions =
     store.roster.roles().filter(known => known != @role and text_search.contains(known, @role))
@@ -23,8 +20,8 @@ pub view PersonDialog(id: Int?, on.close) {
   fn save() {
     (typed_name, typed_role) = (unicode.trim(@name), unicode.trim(@role))
     if typed_name.is_empty() { return }
-    if id is some(known) {
-      rename(known, typed_name, typed_role)
+    if @opened_with is some(was) {
+      store.change(roster => roster.rename(was, typed_name, typed_role))
     } else {
       add(typed_name, typed_role)
     }
@@ -75,22 +72,12 @@ pub view PersonDialog(id: Int?, on.close) {
 }
 
 fn add(name: Str, role: Str) {
-  var roster = store.roster
-  person_id = roster.add_person(name, role)
-  store.save(roster)
+  person_id = store.change(roster => roster.add_person(name, role))
   cursor.go_to(Place { person_id, day: cursor.place?.day else store.today })
-}
-
-fn rename(id: Int, name: Str, role: Str) {
-  var roster = store.roster
-  roster.rename(id, name, role)
-  store.save(roster)
 }
 
 fn remove(id: Int) {
   name = Text(store.roster.person(id)?.name else return)
-  var roster = store.roster
-  roster.people.retain(person => person.id != id)
-  store.save(roster)
+  store.change(roster => roster.people.retain(person => person.id != id))
   toasts.show("{name} was removed. Undo brings them back.")
 }

@@ -5,7 +5,7 @@ import uploads
 import widgets/dialog
 import widgets/toasts
 import ../rules/clock { date_of }
-import ../rules/roster { Person, Roster }
+import ../rules/roster { Person }
 import ../rules/sample { sample_roster }
 import ../rules/sheet { read_sheet, write_sheet }
 import ../state/calendar
@@ -21,7 +21,7 @@ pub view RosterDialog(on.close) {
 
     if not await may_replace() { return }
     trial.discard()
-    store.save(Roster { people, limits: store.limits })
+    store.change(roster => roster.people = people)
     cursor.jump_to(store.today)
     toasts.show("{news} Undo brings the last one back.")
     await on.close()
@@ -76,6 +76,7 @@ pub view RosterDialog(on.close) {
 
 // Undo doesn't outlast a reload, so the planner's own work isn't replaced without asking.
 fn may_replace() -> Bool {
+  store.catch_up()
   if store.is_sample or store.roster.people.is_empty() { return true }
   await dialog.confirm(
     "Replace everyone on this roster?",

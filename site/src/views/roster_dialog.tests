@@ -42,6 +42,17 @@ test "a change that can't be saved is reported" {
   expect contents(tab, 2, 0) == "leave"
 }
 
+test "changes that couldn't be saved are saved with the first that can" {
+  tab = open_tab("/")
+  if each(false, true) { enter(tab, 9, 2, "leave") }
+  tab.set_storage_full(true)
+  for day in [3, 4] { enter(tab, 9, day, "leave") }
+  tab.set_storage_full(false)
+  enter(tab, 9, 5, "leave")
+  tab.reload()
+  expect [3, 4, 5].all(day => contents(tab, 9, day) == "leave")
+}
+
 test "the planner's own roster isn't replaced without asking" {
   tab = open_tab("/")
   enter(tab, 2, 0, "leave")
