@@ -46,6 +46,16 @@ test "clicking elsewhere saves a draft in its own cell, or says why it couldn't"
   expect contents(tab, 2, 0) == "off" and not tab.is_visible(css("#cell-editor"))
 }
 
+test "a draft waits while the planner looks something up in another window" {
+  tab = open_tab("/")
+  tab.double_click(cell(9, 3))
+  tab.type("Cell", "0600-1430")
+
+  // When its window loses the focus, a field is told so, and yet stays the page's active element.
+  tab.fire_event("Cell", "blur")
+  expect tab.is_visible(css("#cell-editor")) and tab.value("Cell") == "0600-1430"
+}
+
 test "clearing a day off makes it unknown, and not rest" {
   tab = open_tab("/")
   tab.click(cell(2, 0))

@@ -42,6 +42,14 @@ test "a change that can't be saved is reported" {
   expect contents(tab, 2, 0) == "leave"
 }
 
+test "the browser asks before a change that couldn't be saved is lost" {
+  tab = open_tab("/")
+  tab.set_storage_full(true)
+  enter(tab, 2, 0, "leave")
+  tab.reload()
+  expect tab.browser_messages() == ["Leave site?"]
+}
+
 test "changes that couldn't be saved are saved with the first that can" {
   tab = open_tab("/")
   if each(false, true) { enter(tab, 9, 2, "leave") }
