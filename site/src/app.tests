@@ -49,6 +49,40 @@ test "it fits a phone, where a cell can be tapped and edited" {
   expect contents(tab, 2, 0) == "leave"
 }
 
+// Every place where the planner types something that isn't saved at once.
+table Form | opener: Str       | field: Str         | text: Str {
+  cell     | "Edit cell"       | "Cell"             | "0600-1430 6"
+  person   | "Add person"      | "Name"             | "Ines"
+  role     | "Edit Mei Tanaka" | "Role"             | "Purser"
+  limit    | "Limits"          | "Hours of limit 1" | "12"
+}
+
+test "unfinished typing is neither saved nor dropped until the planner says so" {
+  set_time_limit(2m)
+  (tab, form) = (open_tab("/"), Form.all[each(0..Form.all.size)])
+  tab.click(form.opener)
+  tab.type(form.field, form.text)
+  if form is :cell {
+    tab.fire_event(form.field, "blur")
+  } else {
+    tab.point_at(css("html"), 5.0, 5.0)
+    tab.pointer_down()
+    tab.pointer_up()
+  }
+
+  expect tab.value(form.field) == form.text and tab.stored(:local, "roster") is none
+  tab.reload()
+  expect tab.browser_messages() == ["Leave site?"]
+}
+
+test "with nothing typed, a reload asks nothing" {
+  (tab, form) = (open_tab("/"), Form.all[each(0..Form.all.size)])
+  enter(tab, 2, 0, "leave")
+  tab.click(form.opener)
+  tab.reload()
+  expect tab.browser_messages() == []
+}
+
 test "random use never makes it panic" {
   set_time_limit(2m)
   open_tab("/").run_random_steps(150)
