@@ -11,6 +11,7 @@ import ./state/store
 import ./views/board { Board, Welcome }
 import ./views/help_dialog { HelpDialog }
 import ./views/inspector { Inspector }
+import ./views/leaving { AskBeforeLeaving }
 import ./views/limits_dialog { LimitsDialog }
 import ./views/person_dialog { PersonDialog }
 import ./views/roster_dialog { RosterDialog }
@@ -29,6 +30,7 @@ view Page() {
   >
     <TopBar/>
     <StorageTrouble/>
+    if store.has_save_failed or editor.is_changed { <AskBeforeLeaving/> }
     <StatusBar/>
     if store.roster.people.is_empty() { <main><Welcome/></main> } else { <Workspace/> }
     <Dialogs/>

@@ -65,7 +65,7 @@ test "unfinished typing is neither saved nor dropped until the planner says so" 
   if form is :cell {
     tab.fire_event(form.field, "blur")
   } else {
-    tab.point_at(css("html"), 5.0, 5.0)
+    tab.point_at(css("dialog"), -20.0, 20.0)
     tab.pointer_down()
     tab.pointer_up()
   }

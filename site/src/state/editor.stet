@@ -14,6 +14,8 @@ pub var draft: Typed? = none
 // What the draft's cell had when it was opened.
 var opened_with = ""
 
+pub live is_changed = @draft is some(draft) and draft.text != @opened_with
+
 // Why the draft couldn't be kept, until it's typed in again.
 pub var refusal: Text? = none
 
@@ -40,7 +42,7 @@ pub fn keep() -> Bool {
   cell = @draft else return true
 
   // A cell that was only looked at mustn't put back what another tab has replaced.
-  if cell.text != @opened_with {
+  if @is_changed {
     store.change(roster => roster = roster.with_cells([cell], says_where: false)) catch mistake {
       @refusal = mistake.message
       return false
@@ -54,8 +56,9 @@ pub fn keep() -> Bool {
 pub fn cancel() { @draft = none }
 
 // The focus has gone elsewhere, so a draft that can't be kept is dropped, and the planner is told.
+// If it has only gone to another window, the field is still the page's active one, and waits.
 pub fn leave() {
-  if keep() { return }
+  if Window.find("#cell-editor", "").any(((_, is_active)) => is_active) or keep() { return }
   toasts.show(
     "“{@draft?.text else ""}” wasn't saved. {@refusal else ""}",
     kind: :warning,

@@ -4,6 +4,7 @@ import widgets/dialog
 import widgets/menus
 import ../rules/limit_draft { Kind, LimitDraft, draft_of, merged }
 import ../state/store
+import ./leaving { AskBeforeLeaving }
 
 pub view LimitsDialog(on.close) {
   var opened_with = store.limits
@@ -16,6 +17,8 @@ pub view LimitsDialog(on.close) {
     store.change(roster => roster.limits = merged(@opened_with, limits, roster.limits))
     on.close()
   }
+
+  if @drafts != @opened_with.map(limit => draft_of(limit)) { <AskBeforeLeaving/> }
 
   // A stray click outside mustn't lose what has been typed, so this isn't a plain Dialog.
   <dialog.AlertDialog class="limits" aria-labelledby="limits-title" on.close={on.close()}>

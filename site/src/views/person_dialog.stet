@@ -7,12 +7,14 @@ import widgets/toasts
 import ../rules/roster { Person, Place }
 import ../state/cursor
 import ../state/store
+import ./leaving { AskBeforeLeaving }
 
 // With no `id`, it adds someone.
 pub view PersonDialog(id: Int?, on.close) {
   var opened_with: Person? = if id is some(known) { store.roster.person(known) } else { none }
+  var first_role = @opened_with?.role else (store.roster.people.last()?.role else "")
   var name = @opened_with?.name else ""
-  var role = @opened_with?.role else (store.roster.people.last()?.role else "")
+  var role = @first_role
 
   live suggestions =
     store.roster.roles().filter(known => known != @role and text_search.contains(known, @role))
@@ -30,7 +32,10 @@ pub view PersonDialog(id: Int?, on.close) {
     Window.focus("grid")
   }
 
-  <dialog.Dialog aria-labelledby="person-title" on.close={on.close()}>
+  if @name != (@opened_with?.name else "") or @role != @first_role { <AskBeforeLeaving/> }
+
+  // A stray click outside mustn't lose what has been typed, so this isn't a plain Dialog.
+  <dialog.AlertDialog aria-labelledby="person-title" on.close={on.close()}>
     <form on.submit={save()}>
       <h2 id="person-title">
         if id is none { "Add a person" } else { "Edit person" }
@@ -68,7 +73,7 @@ pub view PersonDialog(id: Int?, on.close) {
         <button class="primary" disabled={unicode.trim(@name).is_empty()}>"Save person"</button>
       </footer>
     </form>
-  </dialog.Dialog>
+  </dialog.AlertDialog>
 }
 
 fn add(name: Str, role: Str) {

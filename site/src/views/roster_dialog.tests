@@ -46,6 +46,9 @@ test "the browser asks before a change that couldn't be saved is lost" {
   tab = open_tab("/")
   tab.set_storage_full(true)
   enter(tab, 2, 0, "leave")
+  tab.click("Roster")
+  tab.click("Download CSV")
+  expect tab.downloads().size == 1 and tab.browser_messages() == []
   tab.reload()
   expect tab.browser_messages() == ["Leave site?"]
 }
