@@ -49,7 +49,7 @@ pub fn Roster.set_schedule(edit self, id: Int, schedule: Schedule) {
 // Fills in several cells at once, so that a paste is judged by how it leaves each row.
 // With `says_where`, a mistake names its cell.
 pub fn Roster.with_cells(self, cells: [Typed], says_where: Bool = true) -> Roster fails Mistake {
-  var changed = self
+  var changed = copy self
   for edit person in changed.people {
     own = cells.filter(cell => cell.place.person_id == person.id)
     if not own.is_empty() { person.schedule = schedule_with(person, own, says_where) }
