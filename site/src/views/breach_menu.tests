@@ -1,5 +1,5 @@
 import test_tabs { css, open_tab, role }
-import ../helpers { enter, is_current }
+import ../helpers { enter, is_current, verdict }
 
 with test_tabs
 
@@ -30,4 +30,13 @@ test "today's breaches are counted, and yesterday's aren't" {
   enter(tab, 9, 0, "0100-1425 5")
   enter(tab, 6, -1, "0900-2245 5")
   expect tab.is_visible("2 breaches from today on")
+}
+
+test "a duty from last night that's still over its limit today is counted" {
+  tab = open_tab("/")
+  enter(tab, 8, 3, "off")
+  for day in [0, 1] { enter(tab, 9, day, "off") }
+  enter(tab, 9, -1, "2200-1200 5")
+  expect verdict(tab, 9, -1) == "−1:00 length"
+  expect tab.is_visible("1 breach from today on")
 }
