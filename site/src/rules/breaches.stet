@@ -16,13 +16,16 @@ spec fn is_broken(person: Person, duty: Duty, limit: Limit) -> Bool {
   limit.reading(line, position(line, duty)).verdict() is :breach
 }
 
-// Looks at the duties on `from` and later. The soonest breach comes first.
+// The duty's last minute is on this day or a later one.
+spec fn is_worked_from(duty: Duty, day: Day) -> Bool { (duty.release - 1) / 1440 >= day }
+
+// Looks at the duties that have any hours on `from` or later. The soonest breach comes first.
 pub fn survey(roster: Roster, from: Day) -> Survey {
   // So the page never says "No known breach" when there is one.
   claim every person in roster.people {
     every duty in person.schedule.duties() {
       every limit in roster.limits {
-        if duty.day() >= from and is_broken(person, duty, limit) {
+        if is_worked_from(duty, from) and is_broken(person, duty, limit) {
           any breach in result.breaches { breach.person_id == person.id and breach.duty == duty }
         }
       }
@@ -30,7 +33,7 @@ pub fn survey(roster: Roster, from: Day) -> Survey {
   }
 
   claim every breach in result.breaches {
-    breach.duty.day() >= from and breach.reading.verdict() is :breach
+    is_worked_from(breach.duty, from) and breach.reading.verdict() is :breach
   }
 
   var found = Survey {}
