@@ -58,7 +58,7 @@ the page draws, or that it passes the rules the right person, duty and limits.
   duties are within every limit, even if all the unknown time was flown.
 - **A hand-over moves just that duty.** The taker has it, the owner doesn't, every other duty stays
   where it was, and no unknown hour of anyone's becomes rest.
-- **The list of breaches** has every duty from today on that's judged a breach.
+- **The list of breaches** has every duty that's judged a breach and has any hours from today on.
 
 The proofs about slack and harm take "deepens a breach" from the figure that's worked out for each
 limit. It's proved when that figure is over its limit, but by how much is only tested.

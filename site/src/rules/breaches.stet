@@ -1,5 +1,5 @@
 // Every duty on the roster that's certain to break a limit.
-import ./clock { Day }
+import ./clock { Day, midnight }
 import ./limits { Limit, Reading }
 import ./outlook { position, readings, worst_breach }
 import ./roster { Person, Roster }
@@ -40,7 +40,7 @@ pub fn survey(roster: Roster, from: Day) -> Survey {
   for person in roster.people {
     line = person.schedule.timeline()
     for duty in person.schedule.duties() {
-      if duty.day() < from { continue }
+      if duty.release <= midnight(from) { continue }
       all = readings(line, duty, roster.limits)
       if worst_breach(all) is some(reading) {
         found.breaches.push(Breach { person_id: person.id, name: person.name, duty, reading })
