@@ -40,6 +40,15 @@ test "pointing at the chart slides the window, and leaving lets it go" {
   expect tab.texts(css(".total")) == ["53:20 of 110:00"]
 }
 
+test "the keys slide the window too, and leaving the chart lets it go" {
+  tab = open_tab("/")
+  tab.focus("Window to slide")
+  for key in ["tab", "left"] { tab.press(key) }
+  expect tab.texts(css(".readout p")) == ["53:00 of 110:00", "Duty in 14 days to Mon 1 Mar 1745"]
+  tab.press("tab")
+  expect tab.texts(css(".total")) == ["53:20 of 110:00"]
+}
+
 test "the shaded window covers its limit's days, up to the pointer" {
   tab = open_tab("/")
   tab.resize(1440, 900)
