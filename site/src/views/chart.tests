@@ -49,6 +49,23 @@ test "the keys slide the window too, and leaving the chart lets it go" {
   expect tab.texts(css(".total")) == ["53:20 of 110:00"]
 }
 
+test "the keys show all that pointing at the same time does" {
+  set_time_limit(2m)
+  tab = open_tab("/")
+  tab.resize(1440, 900)
+  (width, figures) = (tab.bounding_box(css(".plot")).width, css(".readout p, .row-total"))
+  for (days, hours) in [(0, 3), (6, 0), (13, 21)] {
+    tab.point_at(css(".plot"), width * F64(days * 24 + hours) / 336.0, 40.0)
+    pointed = tab.texts(figures)
+    tab.hover(cell(1, 0))
+    tab.focus("Window to slide")
+    for key in ["tab", "home", "right", "left"] { tab.press(key) }
+    for _ in 0..days { tab.press("pageup") }
+    for _ in 0..hours { tab.press("up") }
+    expect tab.texts(figures) == pointed
+  }
+}
+
 test "the shaded window covers its limit's days, up to the pointer" {
   tab = open_tab("/")
   tab.resize(1440, 900)
