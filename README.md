@@ -23,7 +23,8 @@ turns red.
   rest.
 - **Try a delay** to see the duties that it breaks, and who could take each. It isn't saved unless
   you keep it, or hand over the delayed duty itself.
-- **Point at the chart** to slide a window across every row, with each person's total by their name.
+- **Point at the chart,** or tab to it and use the arrows, to slide a window across every row, with
+  each person's total by their name.
 - **Limits** sets the longest duty, the rest before a duty, duty and flying in any stretch of 1 to
   366 days, and a long rest. The ones that it starts with are only examples.
 

@@ -8,7 +8,7 @@ import ./store
 
 var chosen: Rolling? = none
 
-// Where the pointer is on the chart, from 0 at its left to 1 at its right.
+// Where the pointer or the keys have put the window's end on the chart, from 0 at its left to 1 at its right.
 var pointed: F64? = none
 
 pub live choices = rolling_limits(store.limits)
@@ -45,3 +45,5 @@ fn tightest_for(person_id: Int) -> Rolling? {
 pub fn choose(limit: Rolling?) { @chosen = limit }
 
 pub fn point_at(share: F64?) { @pointed = share }
+
+pub fn move_to(minute: Int) { @pointed = calendar.share_across(minute) }

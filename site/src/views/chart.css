@@ -42,6 +42,7 @@
   overflow: hidden;
   background: linear-gradient(to left, var(--border) 1px, transparent 0) 0 0 / calc(100% / 14) 100%;
   cursor: ew-resize;
+  outline-offset: -2px;
 }
 
 .plot > * { position: absolute; pointer-events: none }
@@ -90,7 +91,7 @@ polyline { fill: none; stroke-linejoin: round; vector-effect: non-scaling-stroke
   translate: -50%;
 }
 
-/* The window is hidden until the chart is pointed at, since it lies over the cells. */
+/* The window is hidden until the chart is in use, since it lies over the cells. */
 .band-track {
   position: absolute;
   inset: 0 0 0 var(--name-width);
@@ -109,7 +110,7 @@ polyline { fill: none; stroke-linejoin: round; vector-effect: non-scaling-stroke
   transition: opacity 150ms;
 }
 
-.band-track:has(+ .chart .plot:hover) .band { opacity: 1 }
+.band-track:has(+ .chart .plot:is(:hover, :focus-visible)) .band { opacity: 1 }
 
 .row-total { display: flex; align-items: center; gap: 0.4rem; margin-top: 2px }
 

@@ -1,5 +1,5 @@
 // The current person's rolling total, drawn under the days that it belongs to.
-import ../rules/clock { hours_text, moment_text }
+import ../rules/clock { hours_text, minutes_a_day, moment_text }
 import ../rules/curve { Point, Rolling }
 import ../rules/limits { days_up_to }
 import ../rules/roster { Person }
@@ -91,8 +91,15 @@ view Plot(rolling: Rolling, person: Person) {
 
   <div
     class="plot"
-    role="img"
-    aria-label="{person.name}: {wording.rolling_name(rolling)}"
+    role="slider"
+    tabindex="0"
+    aria-label="End of the window. {person.name}: {wording.rolling_name(rolling)}"
+    aria-valuemin={calendar.stretch.from}
+    aria-valuemax={calendar.stretch.to}
+    aria-valuenow={sliding.end}
+    aria-valuetext={moment_text(sliding.end)}
+    on.keydown={slide(event)}
+    on.blur={sliding.point_at(none)}
     on.pointermove={sliding.point_at(event.x / max(1.0, event.width))}
     on.pointerleave={sliding.point_at(none)}
   >
@@ -112,6 +119,23 @@ view Plot(rolling: Rolling, person: Person) {
     <Peaks rolling={rolling} line={selection.line} scale={@scale}/>
     <i class="needle" style.left="{percent(calendar.share_across(sliding.end))}%"></i>
   </div>
+}
+
+fn slide(key: KeyEvent) {
+  if key.alt or key.ctrl or key.meta { return }
+  sliding.move_to(match key.key {
+    "ArrowLeft" => sliding.end - 15
+    "ArrowRight" => sliding.end + 15
+    "ArrowDown" => sliding.end - 60
+    "ArrowUp" => sliding.end + 60
+    "PageDown" => sliding.end - minutes_a_day
+    "PageUp" => sliding.end + minutes_a_day
+    "Home" => calendar.stretch.from
+    "End" => calendar.stretch.to
+    else => return
+  })
+
+  key.prevent_default()
 }
 
 fn outline(points: [Point], scale: Scale, total: fn(Point) -> Int) -> Text {

@@ -18,6 +18,9 @@ pub view HelpDialog(on.close) {
           "The arrows, Delete, copy and paste work as in a spreadsheet. Type or press Enter to edit, and Tab goes on to the next day. Hold Shift or drag to select a block, and then O or L marks all of it as off or as leave."
         </p>
         <p>
+          "On the chart, Left and Right slide the window by 15 minutes, Up and Down by an hour, and Page Up and Page Down by a day."
+        </p>
+        <p>
           "All times are on one clock, UTC. The page checks only the limits that you give it, and isn't an approved rostering system."
         </p>
       </section>
