@@ -39,6 +39,9 @@ the page draws, or that it passes the rules the right person, duty and limits.
   is given at least the part that it had.
 - **A duty is within a rolling limit just when every window that ends during it is,** sliding by
   the minute. The limits on length and on rest are likewise proved against their plain definitions.
+- **How far a duty is over or under a limit is exact to the minute,** by those same definitions.
+- **A limit is called unknown only if rest would save it.** If it's broken even with all the unknown
+  time as rest, it's a breach.
 - **No minute of a blank day is ever rest,** however long ago it was, and nor are the next day's hours
   that a night duty could run on into. No other time is unknown, so any other day off is rest.
 - **Whatever can be typed on a blank day lies in time that was unknown.**
@@ -51,31 +54,31 @@ the page draws, or that it passes the rules the right person, duty and limits.
   that it names, or there's no room for it. A `≥` figure stops at a limit that would be broken if
   all the unknown time was flown, or where the room ends. A `≤` figure is exact if it's all rest.
 - **A tried delay changes just that duty's release,** and in the air its flying. From that duty on,
-  the list has just the duties and limits that it harms, with the unknown time as work or as rest.
-  So it's empty up to a `+` or `≥` figure, and if there's room for a minute past a `+`, it then has
-  the duty that's named.
+  the list has just the duties and limits that it harms, with the unknown time as work or as rest,
+  and their figures after the delay. So it's empty up to a `+` or `≥` figure, and if there's room
+  for a minute past a `+`, it then has the duty that's named.
 - **A colleague is offered a duty, or handed it, just when they could take it.** They have the same
   role and are known to be free, no day is blank before a later duty, and it and all their later
-  duties are within every limit, even if all the unknown time was flown.
+  duties are within every limit, even if all the unknown time was flown. The slack by their name is
+  what the duty's cell would show.
 - **A hand-over moves just that duty.** The taker has it, the owner doesn't, every other duty stays
   where it was, and no unknown hour of anyone's becomes rest.
-- **The list of breaches** has every duty that's judged a breach and has any hours from today on.
-
-The proofs about slack and harm take "deepens a breach" from the figure that's worked out for each
-limit. It's proved when that figure is over its limit, but by how much is only tested.
+- **The list of breaches** has every duty that's judged a breach and has any hours from today on,
+  and no other.
 
 These are only tested:
 
-- The figures that are shown for each limit. They're compared with a minute-by-minute model, at best
-  and at worst, and so are slack, harm and offers. The generated rows have history that stops inside
-  a window, blank days, leave, two duties in a day, and windows of up to 28 days.
+- That the two figures shown for a limit are those with the unknown time as rest and as work.
+  They're compared with a minute-by-minute model, and so are slack, harm and offers. The generated
+  rows have history that stops inside a window, blank days, hidden night duties, leave, two duties
+  in a day, and windows of up to 28 days.
 - That a figure is marked `+` and not `≥` when no blank day is near, and that a delay past a `≤`
   figure breaks the limit however the blank days are filled.
-- That a duty is called unknown only when it isn't over a limit already, which breach a cell names,
-  the count of unknown duties, the order of offers, and the reason that's given for a refusal.
+- Which breach a cell names, the count of unknown duties, the order of offers, and the reason that's
+  given for a refusal.
 - The chart's line between its points. The totals at those points are proved.
-- Reading cells, limits and CSV, saving, Undo, and all that the page draws. Page tests read back its
-  figures, lists, bars and chart, and one uses 60 people over 14 months.
+- Reading cells, limits and CSV, saving, Undo, edits from two tabs, and all that the page draws.
+  Page tests read back its figures, lists, bars and chart, and one uses 60 people over 14 months.
 
 These are checked as it runs, and a failure stops that one action or view: that a duty is on its
 own row's timeline, that a delay which has room or a duty that's given away leaves no clash, and

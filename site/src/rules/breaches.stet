@@ -16,6 +16,14 @@ spec fn is_broken(person: Person, duty: Duty, limit: Limit) -> Bool {
   limit.reading(line, position(line, duty)).verdict() is :breach
 }
 
+spec fn is_real(breach: Breach, roster: Roster) -> Bool {
+  roster.limits.has(breach.reading.limit) and any person in roster.people {
+    person.id == breach.person_id
+      and person.schedule.duties().has(breach.duty)
+      and is_broken(person, breach.duty, breach.reading.limit)
+  }
+}
+
 // The duty's last minute is on this day or a later one.
 spec fn is_worked_from(duty: Duty, day: Day) -> Bool { (duty.release - 1) / 1440 >= day }
 
@@ -36,13 +44,22 @@ pub fn survey(roster: Roster, from: Day) -> Survey {
     is_worked_from(breach.duty, from) and breach.reading.verdict() is :breach
   }
 
+  // Nor does it list one that isn't there.
+  claim every breach in result.breaches { is_real(breach, roster) }
+
   var found = Survey {}
   for person in roster.people {
+    invariant every breach in found.breaches { is_real(breach, roster) }
+
     line = person.schedule.timeline()
     for duty in person.schedule.duties() {
+      invariant every breach in found.breaches { is_real(breach, roster) }
+
       if duty.release <= midnight(from) { continue }
       all = readings(line, duty, roster.limits)
       if worst_breach(all) is some(reading) {
+        prove any limit in roster.limits { reading == limit.reading(line, position(line, duty)) }
+        prove roster.limits.has(reading.limit) and is_broken(person, duty, reading.limit)
         found.breaches.push(Breach { person_id: person.id, name: person.name, duty, reading })
       } else if all.any(reading => reading.verdict() is :unknown) {
         found.unknown += 1

@@ -149,6 +149,11 @@ pub fn harms(before: Schedule, after: Schedule, limits: [Limit]) -> List<Harm> {
     lists_the_hurt(result, before, after, limits, after.duties().size)
   }
 
+  // The figures in the list are those with the delay.
+  claim every harm in result {
+    every reading in harm.readings { readings(after.timeline(), harm.duty, limits).has(reading) }
+  }
+
   (line_before, line_after) = (before.timeline(), after.timeline())
   (duties_before, duties_after) = (before.duties(), after.duties())
   var found = List<Harm>()

@@ -107,9 +107,17 @@ pub fn Limit.reading(self, line: Timeline, at: Size) -> Reading {
   claim result.limit == self
   claim (result.verdict() is :within) == keeps(line.spans, at, self)
 
+  // A breach never hides behind "unknown", which is only for a limit that rest would save.
+  claim every place, span in line.known().spans {
+    if span == line.spans[at] and result.verdict() is not :within {
+      (result.verdict() is :unknown) == keeps(line.known().spans, place, self)
+    }
+  }
+
   proof gauge_is_right(line, at, self)
   known = line.known()
   known_at = known.spans.find(line.spans[at]) else panic("a duty is known")
+  proof gauge_is_right(known, known_at, self)
   Reading { limit: self, best: @gauge(known, known_at), worst: @gauge(line, at) }
 }
 
@@ -126,4 +134,41 @@ pub proof fn gauge_is_right(line: Timeline, at: Size, limit: Limit) {
       timeline.peak_is_highest(line, at, work, days * 1440, end)
     }
   }
+}
+
+spec fn with_figure(limit: Limit, figure: Minutes) -> Limit {
+  match limit {
+    :longest_duty(_) => :longest_duty(figure)
+    :rest_between(_, _) => :rest_between(figure, false)
+    :total(work, days, _) => :total(work, days, figure)
+    :long_rest(days, _) => :long_rest(days, figure)
+  }
+}
+
+// What's measured is exact to the minute, since it's the strictest figure that the limit could have
+// and still be kept. What's spare or over is its distance from the figure that applies.
+pub proof fn gauge_is_exact(line: Timeline, at: Size, limit: Limit, figure: Minutes) {
+  require is_duty(line, at)
+
+  spec gauge = limit.gauge(line, at)
+  spec is_most = limit is :longest_duty(_) | :total(_, _, _)
+
+  claim keeps(line.spans, at, with_figure(limit, figure))
+    == if is_most { figure >= gauge.value } else { figure <= gauge.value }
+  claim gauge.spare == if is_most { gauge.bound - gauge.value } else { gauge.value - gauge.bound }
+  claim if limit is :rest_between(least, true) {
+    worked = if at == 0 {
+      0
+    } else if line.spans[at - 1].is_known {
+      line.spans[at - 1].end - line.spans[at - 1].start
+    } else {
+      1440
+    }
+
+    gauge.bound == max(least, worked)
+  } else {
+    with_figure(limit, gauge.bound) == limit
+  }
+
+  gauge_is_right(line, at, with_figure(limit, figure))
 }

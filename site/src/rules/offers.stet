@@ -39,6 +39,11 @@ spec fn is_offer_to(offer: Offer, person: Person, duty: Duty) -> Bool {
 pub fn colleagues_for(roster: Roster, owner: Person, duty: Duty, kind: DelayKind) -> Colleagues {
   claim every offer in result.offers { is_sound(offer, roster, duty) }
 
+  // The slack beside their name is what the duty's cell would then show.
+  claim every offer in result.offers {
+    outlook(offer.person.schedule.timeline(), duty, kind, roster.limits) == :within(offer.slack)
+  }
+
   // Everyone who's eligible is offered it, and nobody else is.
   claim every person in roster.people {
     if is_eligible(person, owner, duty, roster.limits) {

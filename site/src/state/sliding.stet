@@ -8,7 +8,8 @@ import ./store
 
 var chosen: Rolling? = none
 
-// Where the pointer or the keys have put the window's end on the chart, from 0 at its left to 1 at its right.
+// Where the pointer or the keys have put the window's end on the chart, from 0 at its left to 1 at
+// its right.
 var pointed: F64? = none
 
 pub live choices = rolling_limits(store.limits)
