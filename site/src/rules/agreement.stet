@@ -94,7 +94,6 @@ pub proof fn one_more_minute_is_listed(
   at = position(known, duty)
   prove fills_in(known.spans, schedule.timeline().planned().spans)
   prove is_stopped(known, at, kind, limits, slack)
-  prove can_be_late(known.spans, at, slack.minutes + 1)
   :limit(limit, span) = slack.stop else return
   duties_line_up(late, schedule, duty, slack.minutes + 1, kind)
   known_late = delayed(known, at, slack.minutes + 1, kind)

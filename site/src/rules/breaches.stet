@@ -49,12 +49,8 @@ pub fn survey(roster: Roster, from: Day) -> Survey {
 
   var found = Survey {}
   for person in roster.people {
-    invariant every breach in found.breaches { is_real(breach, roster) }
-
     line = person.schedule.timeline()
     for duty in person.schedule.duties() {
-      invariant every breach in found.breaches { is_real(breach, roster) }
-
       if duty.release <= midnight(from) { continue }
       all = readings(line, duty, roster.limits)
       if worst_breach(all) is some(reading) {

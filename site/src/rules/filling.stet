@@ -2,7 +2,7 @@
 import ./clock { Minute, minutes_a_day }
 import ./limits { Limit, WindowDays, days_up_to, keeps }
 import ./rest { is_rest, longest_rest }
-import ./schedule { Duty, Entry, Schedule, has_day, has_no_clash, is_in_doubt, is_on_duty }
+import ./schedule { Entry, Schedule, has_day, has_no_clash, is_in_doubt }
 import ./timeline {
   Span, Timeline, Work, fits_in_window, is_in_order, is_unknown, peak_is_highest, work_in,
 }

@@ -117,7 +117,6 @@ pub fn Limit.reading(self, line: Timeline, at: Size) -> Reading {
   proof gauge_is_right(line, at, self)
   known = line.known()
   known_at = known.spans.find(line.spans[at]) else panic("a duty is known")
-  proof gauge_is_right(known, known_at, self)
   Reading { limit: self, best: @gauge(known, known_at), worst: @gauge(line, at) }
 }
 

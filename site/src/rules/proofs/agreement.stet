@@ -203,7 +203,6 @@ proof fn planned_is_late(
       blank_was_there(after, before, duty, minutes, kind, span)
       last = shown.spans[shown.spans.size - 1]
       prove last.is_known and span.start < last.start and late.spans.has(last)
-      prove any other in planned.spans { span.start < other.start }
     }
   }
 }

@@ -32,7 +32,6 @@ proof fn gap_is_a_blank_day(after: [Entry], before: [Entry], duty: Duty, spans: 
 
   claim has_gap(spans, duty.report) == not is_recorded_ahead(before, duty)
 
-  prove every entry in after { entry == :duty(duty) or before.has(entry) }
   prove every day: Int { has_day(after, day) == has_day(before, day) }
   prove every entry in before {
     every day in duty.day()..entry.day() {
@@ -72,15 +71,10 @@ proof fn gives_just_the_duty(after: Schedule, before: Schedule, duty: Duty, left
 
   claim has_given(after.entries, before.entries, duty)
 
-  has_no_clash(before)
   prove not before.entries.has(:off(day))
   prove every entry: Entry {
     others.has(entry) == (before.entries.has(entry) and entry.day() == day and entry != :duty(duty))
   }
-
-  prove if others.size > 0 { others.has(others[0]) }
-  prove (others.size == 0)
-    == every entry in before.entries { entry.day() != day or entry == :duty(duty) }
 }
 
 proof fn giving_keeps_doubts(after: [Entry], before: [Entry], duty: Duty) {

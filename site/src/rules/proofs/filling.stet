@@ -77,13 +77,8 @@ proof fn was_unknown(entered: Schedule, real: Schedule, span: Span) {
 
   prove every minute in span.start..span.end { is_unknown(spans, minute) } by {
     if span.is_known {
-      prove any entry in real.entries {
-        entry is :duty(duty) and duty.span() == span and not entered.entries.has(entry)
-      }
-
       typed_duty_was_in_doubt(entered, real, minute)
     } else {
-      prove is_unknown(real.timeline().spans, minute)
       typing_adds_no_doubt(entered.entries, real.entries, minute)
     }
   }
@@ -104,6 +99,4 @@ proof fn typed_duty_was_in_doubt(entered: Schedule, real: Schedule, minute: Minu
 proof fn typing_adds_no_doubt(entered: [Entry], real: [Entry], minute: Minute) {
   require is_typed_into(real, entered) and is_in_doubt(real, minute)
   claim is_in_doubt(entered, minute)
-
-  prove every entry in entered { real.has(entry) }
 }
