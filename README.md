@@ -5,6 +5,17 @@ a flight next week unworkable. It runs in the browser with no server, and keeps 
 It's written in Stet, whose pages are experimental, and it has only been tried in Chromium. It
 checks the limits that you give it, and isn't an approved rostering system.
 
+## Open questions
+
+The brief doesn't settle these. What the page does today is under "Where the brief was silent".
+
+- **Should a window that cuts a duty get as much of its flying as could fit?** That never
+  undercounts, but it isn't exact, and can show a breach that the real sectors wouldn't. An exact
+  total needs each sector's times.
+- **Should blank days after someone's last duty count against slack and offers?** They don't, so
+  someone whose next week hasn't been typed yet can be offered a duty that it will clash with.
+- **Should a long rest be in every stretch of its days,** and not just those that end at a release?
+
 ## Using it
 
     stet run --watch    # serves it at http://127.0.0.1:8080, and needs Node 22.15 or later
