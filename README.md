@@ -26,8 +26,8 @@ turns red.
 
 - **Type in a cell:** `0600-1430 6:15 RC204` is the report, the release, the flying hours and an
   optional flight. `off` and `leave` are rest, and `;` separates two duties. A flight's name is
-  refused if it reads as more times or minutes, as `1204-1205` does, so write `1204/1205`. Blocks can be pasted
-  from a spreadsheet, and **Roster** opens and downloads CSV.
+  refused if it reads as more times or minutes, as `1204-1205` does, so write `1204/1205`. Blocks
+  can be pasted from a spreadsheet, and **Roster** opens and downloads CSV.
 - **Read a cell:** `+0:45 14d duty` is the delay that it can absorb, and the limit that's reached
   first, at this duty or a later one. `−0:20` is a breach. `≥` is the delay that's safe whatever
   the blank days hold. `≤` is on a duty that can't be confirmed, and is its slack if they're all
@@ -50,11 +50,12 @@ the page draws, or that it passes the rules the right person, duty and limits.
   is given at least the part that it had.
 - **A duty is within a rolling limit just when every window that ends during it is,** sliding by
   the minute. The limits on length and on rest are likewise proved against their plain definitions.
-- **How far a duty is over or under a limit is exact to the minute,** by those same definitions.
+- **How far a duty is over or under a limit is exact to the minute,** by those same definitions and
+  with flying counted as above.
 - **A limit is called unknown only if rest would save it.** If it's broken even with all the unknown
   time as rest, it's a breach.
-- **No minute of a blank day is ever rest,** however long ago it was, and nor are the next day's hours
-  that a night duty could run on into. No other time is unknown, so any other day off is rest.
+- **No minute of a blank day is ever rest,** however long ago it was, and nor are the next day's
+  hours that a night duty could run on into. No other time is unknown, so any other day off is rest.
 - **Whatever can be typed on a blank day lies in time that was unknown.**
 - **A verdict survives filling in the unknown time.** A duty that's shown as within its limits
   stays so. One that's shown as a breach stays so too, with one exception that's given below.
@@ -101,10 +102,10 @@ that an offered duty has a slack.
   to the day that it reports on, and lasts less than 24 hours.
 - **A roster doesn't say when in a duty the flying is done.** So when a window's edge cuts a duty,
   the window gets as much of the flying as could fit. That part of a flying total is an upper bound.
-- **A blank day may hide a night duty.** So it's unknown from midnight, or from the release of a duty
-  that runs into it, until the next day's first report. If that day is off or leave, it's unknown
-  until 23:58, the latest that such a duty could end. So history has to go back a day further than
-  the longest window.
+- **A blank day may hide a night duty.** So it's unknown from midnight, or from the release of a
+  duty that runs into it, until the next day's first report. If that day is off or leave, it's
+  unknown until 23:58, the latest that such a duty could end. So history has to go back a day
+  further than the longest window.
 - **Blank days after someone's last duty** just aren't planned yet. They don't count against any
   slack or offer, so planning them can lower it.
 - **A blank day before a later duty may hide a duty that's right at its limit.** So the duty before
@@ -120,6 +121,8 @@ that an offered duty has a slack.
   whereabouts aren't known, so put what matters in the role, as in "Captain A320 LGW".
 - **Two tabs** share one roster, and each saves only what was changed in it. If both change the same
   cell, the later wins. If both change the same limit, both versions apply until one is removed.
+- **Typing that isn't saved yet** waits while you're in another window, and the browser asks before
+  a reload would lose it. A delay that's only being tried is dropped without asking.
 - **Handing over** leaves a day off behind, if the day has no other duty.
 
 ## The code
