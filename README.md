@@ -5,17 +5,6 @@ a flight next week unworkable. It runs in the browser with no server, and keeps 
 It's written in Stet, whose pages are experimental, and it has only been tried in Chromium. It
 checks the limits that you give it, and isn't an approved rostering system.
 
-## Open questions
-
-The brief doesn't settle these. What the page does today is under "Where the brief was silent".
-
-- **Should a window that cuts a duty get as much of its flying as could fit?** That never
-  undercounts, but it isn't exact, and can show a breach that the real sectors wouldn't. An exact
-  total needs each sector's times.
-- **Should blank days after someone's last duty count against slack and offers?** They don't, so
-  someone whose next week hasn't been typed yet can be offered a duty that it will clash with.
-- **Should a long rest be in every stretch of its days,** and not just those that end at a release?
-
 ## Using it
 
     stet run --watch    # serves it at http://127.0.0.1:8080, and needs Node 22.15 or later
@@ -27,11 +16,12 @@ turns red.
 - **Type in a cell:** `0600-1430 6:15 RC204` is the report, the release, the flying hours and an
   optional flight. `off` and `leave` are rest, and `;` separates two duties. A flight's name is
   refused if it reads as more times or minutes, as `1204-1205` does, so write `1204/1205`. Blocks
-  can be pasted from a spreadsheet, and **Roster** opens and downloads CSV.
+  can be pasted from a spreadsheet, and **Roster** opens and downloads CSV. Columns at the end of a
+  file are ignored if they're wholly empty.
 - **Read a cell:** `+0:45 14d duty` is the delay that it can absorb, and the limit that's reached
   first, at this duty or a later one. `−0:20` is a breach. `≥` is the delay that's safe whatever
-  the blank days hold. `≤` is on a duty that can't be confirmed, and is its slack if they're all
-  rest.
+  the blank days hold, and the smaller line under it is the delay if they're all rest. `≤` is on a
+  duty that can't be confirmed, and is its slack if they're all rest.
 - **Try a delay** to see the duties that it breaks, and who could take each. It isn't saved unless
   you keep it, or hand over the delayed duty itself.
 - **Point at the chart,** or tab to it and use the arrows, to slide a window across every row, with
@@ -101,19 +91,25 @@ that an offered duty has a slack.
 - **All times are UTC,** so there are no clock changes. Dates run from 2000 to 2099. A duty belongs
   to the day that it reports on, and lasts less than 24 hours.
 - **A roster doesn't say when in a duty the flying is done.** So when a window's edge cuts a duty,
-  the window gets as much of the flying as could fit. That part of a flying total is an upper bound.
+  the window gets as much of the flying as could fit. That can overstate a total, but never
+  understate one.
 - **A blank day may hide a night duty.** So it's unknown from midnight, or from the release of a
   duty that runs into it, until the next day's first report. If that day is off or leave, it's
   unknown until 23:58, the latest that such a duty could end. So history has to go back a day
   further than the longest window.
 - **Blank days after someone's last duty** just aren't planned yet. They don't count against any
-  slack or offer, so planning them can lower it.
+  slack or offer, so planning them can lower it. An offer names the first blank among the seven days
+  after the duty's, and goes after the offers that have none. Within each group, the most slack
+  comes first.
 - **A blank day before a later duty may hide a duty that's right at its limit.** So the duty before
   it often shows `≥0:00` until the day is marked. `≥` errs low, and filling in may show much more.
 - **Filling in a blank day can move a breach.** Where rest has to match the duty before, a short duty
   on that day takes over the breach from the duty after it. And a duty can show more than its `≤`
   once a later long rest is broken anyway, since its delay no longer makes that worse.
 - **A delay makes the release later.** On the ground it adds only duty, and in the air flying too.
+  So unknown time doesn't cut a ground delay short by a flying limit, if all the windows that end in
+  it hold the whole duty. It still counts in a later window that cuts the duty, since a later release
+  lets more of the flying fit there.
 - **A long rest** has to lie within the days before each release.
 - **A colleague** has the same role, and is recorded as off or working on the duty's days. They're
   ruled out by leave, by any later duty that's over a limit or unknown, even one that already was,
