@@ -81,6 +81,8 @@ These are only tested:
 - The chart's line between its points. The totals at those points are proved.
 - Reading cells, limits and CSV, saving, Undo, edits from two tabs, and all that the page draws.
   Page tests read back its figures, lists, bars and chart, and one uses 60 people over 14 months.
+- That a change outlasts a crash. The scripts in test/ kill a real Chromium, with 200 people over 14
+  months and with local storage full to the last character. A power cut hasn't been tried.
 
 These are checked as it runs, and a failure stops that one action or view: that a duty is on its
 own row's timeline, that a delay which has room or a duty that's given away leaves no clash, and
@@ -117,6 +119,11 @@ that an offered duty has a slack.
   whereabouts aren't known, so put what matters in the role, as in "Captain A320 LGW".
 - **Two tabs** share one roster, and each saves only what was changed in it. If both change the same
   cell, the later wins. If both change the same limit, both versions apply until one is removed.
+- **A change outlasts a crash** once it has been on the screen for five seconds, or else the page
+  says that it couldn't be saved. That goes for a change in a tab that still has an older version of
+  the page too, so long as a newer one is open. The backup needs 25 characters of local storage to
+  tell whether it's newer than the roster. If the roster leaves fewer, the backup is trusted, and so
+  wins over a change that an older page made with no newer one open.
 - **Typing that isn't saved yet** waits while you're in another window, and the browser asks before
   a reload would lose it. A delay that's only being tried is dropped without asking.
 - **Handing over** leaves a day off behind, if the day has no other duty.
@@ -125,8 +132,8 @@ that an offered duty has a slack.
 
 site/src/rules has plain functions and their claims, state has the page's vars, and views draws
 them. Start with rules/timeline.stet, limits.stet and margin.stet. filling.stet, harmless.stet and
-agreement.stet have only claims, rules/proofs has lemmas, and model.tests has the model. To check it
-all:
+agreement.stet have only claims, rules/proofs has lemmas, and model.tests has the model.
+state/backup.stet says how a roster outlasts a crash. To check it all:
 
     stet prove --thorough && stet test --thorough --scripts
 

@@ -4,6 +4,7 @@ import widgets/dialog
 import widgets/shortcuts
 import widgets/toasts
 import widgets/tooltips
+import ./state/backup
 import ./state/commands
 import ./state/dialogs
 import ./state/editor
@@ -21,6 +22,10 @@ import ./views/top_bar { TopBar }
 const config = site.Config { base: "./" }
 
 view Page() {
+  if store.stage is not :opening { <App/> }
+}
+
+view App() {
   var listener = shortcuts.Listener()
 
   <div
@@ -30,7 +35,7 @@ view Page() {
   >
     <TopBar/>
     <StorageTrouble/>
-    if store.has_save_failed or editor.is_changed { <AskBeforeLeaving/> }
+    if store.has_save_failed or backup.must_stay_open or editor.is_changed { <AskBeforeLeaving/> }
     <StatusBar/>
     if store.roster.people.is_empty() { <main><Welcome/></main> } else { <Workspace/> }
     <Dialogs/>
@@ -90,6 +95,14 @@ view StorageTrouble() {
   if store.has_save_failed {
     <p class="alert danger trouble" role="alert">
       "Your last change couldn't be saved in this browser. To keep it, download the roster."
+    </p>
+  } else if backup.has_failed {
+    <p class="alert danger trouble" role="alert">
+      "Your last change couldn't be saved to disk, so a crash would lose it. To be safe, download the roster."
+    </p>
+  } else if store.stage is :unchecked {
+    <p class="alert warning trouble" role="alert">
+      "The roster's backup couldn't be read. If the browser crashed, your last changes may be missing, so try a reload before you make more."
     </p>
   } else if store.is_unreadable {
     <p class="alert warning trouble" role="alert">

@@ -68,6 +68,12 @@ export class Browser {
     await once(this.#process, "exit");
   }
 
+  async crash_and_reopen() {
+    await this.kill();
+    await this.start();
+    await this.open();
+  }
+
   async send(method, params) {
     const id = ++this.#last_id;
     this.#process.stdio[3].write(JSON.stringify({ id, method, params, sessionId: this.#session }) + "\0");

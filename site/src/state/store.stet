@@ -1,18 +1,29 @@
 // The roster, which is saved in the browser, and its earlier versions for Undo.
+import json
 import storage
 import time
 import extra/undo
 import ../rules/clock { Day, nearest_day }
 import ../rules/roster { Roster }
 import ../rules/sample { sample_roster }
+import ./backup
 
 pub var today: Day = current_day()
 var first_visit = sample_roster(current_day())
 var history = undo.History<Roster>.new(max_steps: 100)
 
-// Undo would erase what another tab has saved, so its steps are forgotten then.
-live slot =
-  storage.slot("roster", @first_visit, shows_notice: false, on.outside_change: @history.clear())
+// The roster isn't shown until anything that a crash took is back, since a change to it would then
+// replace the backup. It's `unchecked` if the backup can't be read.
+pub type Stage = opening | unchecked | open
+
+pub var stage = Stage.opening
+
+live slot = storage.slot(
+  backup.roster_key,
+  @first_visit,
+  shows_notice: false,
+  on.outside_change: take_in_change(),
+)
 
 pub live roster = @slot.value
 pub live limits = @roster.limits
@@ -31,6 +42,43 @@ task follow_the_date {
   }
 }
 
+task recover {
+  lost = await backup.lost_text() catch _ {
+    @stage = :unchecked
+    return
+  }
+
+  if lost is some(text) {
+    save(json.try_decode<Roster>(text) else {
+      @stage = :unchecked
+      return
+    })
+  } else if not @is_sample {
+    backup.renew_if_behind()
+  }
+
+  @stage = :open
+}
+
+task stop_waiting {
+  run while @stage is :opening
+
+  await sleep(5s)
+  @stage = :unchecked
+}
+
+fn take_in_change() {
+  // Undo would erase what another tab has saved.
+  @history.clear()
+  if not @is_sample { backup.renew_if_behind() }
+}
+
+fn save(version: Roster) {
+  @slot.set(version)
+  if @has_save_failed { backup.lend_room(() => @slot.set(version)) }
+  if not @has_save_failed { backup.renew() }
+}
+
 // A tab that was frozen may not have heard of another's save.
 pub fn catch_up() { @slot.read_again() }
 
@@ -41,7 +89,7 @@ pub fn change<R, E>(make_change: fn(edit Roster) -> R fails E) -> R fails E {
   result = make_change(edit changed)
   if changed != @roster {
     @history.record(@roster)
-    @slot.set(changed)
+    save(changed)
   }
 
   result
@@ -50,11 +98,11 @@ pub fn change<R, E>(make_change: fn(edit Roster) -> R fails E) -> R fails E {
 pub fn step_back() {
   catch_up()
   var version = copy @roster
-  if @history.undo(edit version) { @slot.set(version) }
+  if @history.undo(edit version) { save(version) }
 }
 
 pub fn step_forward() {
   catch_up()
   var version = copy @roster
-  if @history.redo(edit version) { @slot.set(version) }
+  if @history.redo(edit version) { save(version) }
 }

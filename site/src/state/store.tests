@@ -205,3 +205,42 @@ test "a crash leaves the last change, whoever made it and however much was on di
   expect [contents(tab, 9, 2), contents(tab, 9, 3)] == ["leave", "off"]
   expect not tab.is_visible(css(".trouble"))
 }
+
+test "a change after a crash is added to what came back, and outlasts another crash" {
+  tab = open_tab("/")
+  disk = on_disk(tab)
+  for day in [2, 3] {
+    enter(tab, 9, day, "leave")
+    wait(5s)
+    crash(tab, disk)
+  }
+
+  expect [contents(tab, 9, 2), contents(tab, 9, 3)] == ["leave", "leave"]
+  expect tab.is_disabled("Undo")
+}
+
+test "the backup doesn't put back what the old page changed while no new one was open" {
+  tab = open_tab("/")
+  enter(tab, 9, 3, "leave")
+  wait(5s)
+  save_in_old_page(tab, 3, "off", is_heard: false)
+  tab.reload()
+  expect contents(tab, 9, 3) == "off"
+}
+
+test "a backup that can't be read is reported, and left until something is changed" {
+  tab = open_tab("/")
+  enter(tab, 9, 2, "leave")
+  tab.store_file("roster/9000000000000", "\{".bytes)
+  tab.reload()
+  wait(5s)
+  expect tab.has_text(css(".trouble"), "backup couldn't be read")
+  expect contents(tab, 9, 2) == "leave" and tab.stored_file("roster/9000000000000") is not none
+
+  // Its stamp is far ahead of the clock, and yet the next copy has to be the newer.
+  enter(tab, 9, 3, "leave")
+  wait(5s)
+  tab.reload()
+  expect contents(tab, 9, 3) == "leave" and not tab.is_visible(css(".trouble"))
+  expect tab.stored_file("roster/9000000000000") is none
+}
