@@ -108,3 +108,13 @@ test "ordinary names of flights are still read" {
 
   expect typed("0600-1400 5:00 30")[0].as_duty()?.flight == "30"
 }
+
+test "a second sector's flying isn't taken for the flight's name" {
+  for rest in ["RC1 2:45 RC2", "+ 2:45", "2h45"] {
+    expect mistake_in("0600-1400 2:30 {rest}").contains("Add the flying up")
+  }
+}
+
+test "nor is a second duty whose times have a Z" {
+  expect mistake_in("0600-1000 2 1400Z-2300Z 3").contains("semicolon")
+}
