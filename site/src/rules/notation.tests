@@ -118,3 +118,58 @@ test "a second sector's flying isn't taken for the flight's name" {
 test "nor is a second duty whose times have a Z" {
   expect mistake_in("0600-1000 2 1400Z-2300Z 3").contains("semicolon")
 }
+
+test "a Z after its times never changes whether a name is refused" (second: Shift, style: u8) {
+  duty = duty_of(0, second)
+  (zone, between) = (each("Z", "z", " Z"), each("-", " - ", " ", "/"))
+  times = [time_text(duty.report), time_text(duty.release)].map(time => {
+    [time, "{time[..2]}:{time[2..]}", "{time[..2]}h{time[2..]}"][style % 3]
+  })
+
+  flying = each("", " 3")
+  plain = "0600-1000 2:00 RC1 {times[0]}{between}{times[1]}{flying}"
+  zoned = "0600-1000 2:00 RC1 {times[0]}{each("", zone)}{between}{times[1]}{zone}{flying}"
+  expect mistake_in(zoned).replace(zone, "") == mistake_in(plain).replace(zone, "")
+}
+
+type Sector = Int where 1 <= it <= 600
+
+test "a cell is refused, or has the flying of every sector that was written in it" (
+  first: Sector,
+  second: Sector,
+  style: u8,
+) {
+  (hours, minutes) = (second / 60, (second % 60).zero_pad(2))
+  ways = [
+    "{hours}:{minutes}", "{hours.zero_pad(2)}:{minutes}", "{hours}:{minutes}:00",
+    "{hours}:{minutes}h", "{hours}:{minutes}hrs", "{hours}:{minutes}Z", "{hours}h{minutes}",
+    "{hours}H{minutes}", "{hours}hr{minutes}", "{hours}h{second % 60}m", "{hours}hrs{minutes}mins",
+    "{hours}h {minutes}m", "{hours} hours {second % 60} minutes",
+  ]
+
+  (before, after) = each(
+    (" ", ""),
+    ("+", ""),
+    (" + ", ""),
+    (" RC1 ", " RC2"),
+    (" RC1,", ",RC2"),
+    (" RC1 (", ")"),
+    (" RC1 RC2:", ""),
+    ("\n", "."),
+  )
+
+  text = "0000-2300 {hours_text(first)}{before}{ways[style % ways.size]}{after}"
+  entries = typed(text) catch _ { return }
+  expect hours_in(entries).sum(duty => duty.flying) == first + second
+}
+
+test "a name's numbers aren't taken for hours unless they're written as hours and minutes" {
+  for flight in [
+    "RC 204", "6E204/205 LGW-AGP", "Sim 2", "6H204", "6H 45", "9H75", "LH45", "5Z 204", "RC1 1400Z",
+  ] {
+    expect typed("0600-1400 5:15 {flight}")[0].as_duty()?.flight == flight
+  }
+
+  expect typed("0600-1400 0 Sim 2")[0].as_duty()?.flight == "Sim 2"
+  expect typed("0600-1400 5 5Z 204")[0].as_duty()?.flight == "5Z 204"
+}
