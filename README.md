@@ -14,10 +14,14 @@ The first visit has a sample. Drag **Try a delay** past 0:45, and Amara's flight
 turns red.
 
 - **Type in a cell:** `0600-1430 6:15 RC204` is the report, the release, the flying hours and an
-  optional flight. `off` and `leave` are rest, and `;` separates two duties. A flight's name is
-  refused if it reads as more times or minutes, as `1204-1205` does, so write `1204/1205`. Blocks
-  can be pasted from a spreadsheet, and **Roster** opens and downloads CSV. Columns at the end of a
-  file are ignored if they're wholly empty.
+  optional flight. `off` and `leave` are rest, and `;` separates two duties. Blocks can be pasted
+  from a spreadsheet, and **Roster** opens and downloads CSV. Columns at the end of a file are
+  ignored if they're wholly empty.
+- **A flight's name is refused** if it reads as more times, as `1204-1205` and `1400Z-2300Z` do, so
+  write `1204/1205`. So is one with hours and minutes in it, such as `2:45` or `2h45`: add the flying
+  up instead. **A bare number stays a name,** as in `Sim 2`, and so does `2h`, which could be an
+  airline's code. So whole hours that are typed there aren't counted. A name that's already saved
+  still loads, but a CSV file with one is refused.
 - **Read a cell:** `+0:45 14d duty` is the delay that it can absorb, and the limit that's reached
   first, at this duty or a later one. `−0:20` is a breach. `≥` is the delay that's safe whatever
   the blank days hold, and the smaller line under it is the delay if they're all rest. `≤` is on a

@@ -59,10 +59,19 @@ fn read_duty(day: Day, text: Str) -> Duty fails Mistake {
 // A flight's name is all the rest of the text, so hours that stray into it would be lost unseen.
 fn check_flight(flight: Str, flying: Str) fails Mistake {
   pieces = pieces_of(flight)
-  for at in 0..pieces.size {
-    if begins_with_duty(pieces[at..]) {
+  zoneless = without_zones(pieces)
+  for at in 0..zoneless.size {
+    if begins_with_duty(zoneless[at..]) {
       fail Mistake {
         message: "“{flight}” seems to have another duty's times. Put a semicolon between two duties, or a slash between two flights.",
+      }
+    }
+  }
+
+  for at in 0..pieces.size {
+    if begins_with_hours(pieces[at..]) {
+      fail Mistake {
+        message: "“{flight}” seems to have more hours in it. Add the flying up, and write it once, before the flight's name.",
       }
     }
   }
@@ -90,6 +99,18 @@ fn pieces_of(flight: Str) -> List<Text> {
   spaced.words().list().map(word => Text(word))
 }
 
+// Crews write a Z after a time to say that it's UTC, as every time here is.
+fn without_zones(pieces: [Text]) -> List<Text> {
+  var kept = List<Text>()
+  for piece in pieces {
+    if piece == "z" and parse_time(kept.last() else "") is not none { continue }
+    time = piece.strip_suffix("z") else piece
+    kept.push(if parse_time(time) is none { piece } else { time })
+  }
+
+  kept
+}
+
 const digits = ascii_set("0123456789")
 
 // A flight's number, such as 204, can pass for a time. So two of those are a duty only if there's a
@@ -99,6 +120,33 @@ fn begins_with_duty(pieces: [Text]) -> Bool {
   if parse_time(first) is none { return false }
   if second == "-" { return parse_time(third) is not none }
   parse_time(second) is not none and third.bytes.skip(0, digits) is 1..=2
+}
+
+// Hours and minutes are one piece, as in 2:45 or 2h45, or several if the minutes have their unit,
+// as in 2 h 45 min. Without that, 6H 45 is a flight.
+fn begins_with_hours(pieces: [Text]) -> Bool {
+  for count in 1..=min(4, pieces.size) {
+    is_whole = count == 1 or pieces[count - 1].has('m')
+    if is_whole and has_hours(pieces[..count].join("")) { return true }
+  }
+
+  false
+}
+
+fn has_hours(word: Str) -> Bool {
+  var spelled = Text(word.strip_suffix("z") else word)
+  for unit in ["hours", "hour", "hrs", "hr", "h"] { spelled = spelled.replace(unit, ":") }
+  parts = spelled.split(':').list()
+  for at in 1..parts.size {
+    (minutes, unit) = parts[at].cut('m')
+    if parts[at - 1].parse_digits(10) is not none
+        and minutes.parse_digits(10) is some(0..=59)
+        and (minutes.size == 2 or unit is not none) {
+      return true
+    }
+  }
+
+  false
 }
 
 fn is_minutes(piece: Str) -> Bool {

@@ -134,7 +134,7 @@ test "a Z after its times never changes whether a name is refused" (second: Shif
 
 type Sector = Int where 1 <= it <= 600
 
-test "a cell is refused, or has the flying of every sector that was written in it" (
+test "a cell with a second sector's flying is refused, however that's written" (
   first: Sector,
   second: Sector,
   style: u8,
@@ -159,8 +159,7 @@ test "a cell is refused, or has the flying of every sector that was written in i
   )
 
   text = "0000-2300 {hours_text(first)}{before}{ways[style % ways.size]}{after}"
-  entries = typed(text) catch _ { return }
-  expect hours_in(entries).sum(duty => duty.flying) == first + second
+  expect typed(text) fails Mistake { .. }
 }
 
 test "a name's numbers aren't taken for hours unless they're written as hours and minutes" {

@@ -31,3 +31,10 @@ test "no text makes it panic" (text: Text) {
   _ = mistake_in(text)
   _ = mistake_in("Name,Role,2027-03-01\n{text}")
 }
+
+test "a file with hours in a flight's name is refused, with the person and the day" {
+  for cell in ["2:30 RC1 2:45 RC2", "2:30 + 2:45", "2:30 2h45", "2 1400Z-2300Z 3"] {
+    expect mistake_in("Name,Role,2027-03-01\nAnn,Captain,0600-1000 {cell}")
+      .starts_with("Ann, Mon 1 Mar: “")
+  }
+}

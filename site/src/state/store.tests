@@ -244,3 +244,12 @@ test "a backup that can't be read is reported, and left until something is chang
   expect contents(tab, 9, 3) == "leave" and not tab.is_visible(css(".trouble"))
   expect tab.stored_file("roster/9000000000000") is none
 }
+
+test "a name that would now be refused still loads, and stays when its row is changed" {
+  tab = open_tab("/")
+  tab.store(:local, "roster", json.encode(sample_roster(today)).replace("RC204", "RC1 2:45 RC2"))
+  tab.reload()
+  enter(tab, 1, 3, "leave")
+  expect contents(tab, 1, 3) == "leave"
+  expect tab.texts(cell(1, 0, part: ".flight > span"))[0] == "RC1 2:45 RC2"
+}

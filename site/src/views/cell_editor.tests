@@ -118,3 +118,17 @@ test "two tabs keep each other's changes, and Undo can't erase them" {
   expect contents(second, 3, 1) == "leave" and contents(first, 2, 0) == "leave"
   expect second.is_disabled("Undo")
 }
+
+test "hours in a flight's name are refused, whether they're typed or pasted" {
+  tab = open_tab("/")
+  (text, advice) = each(
+    ("0600-1400 2:30 RC1 2:45 RC2", "Add the flying up"),
+    ("0600-1000 2 1400Z-2300Z 3", "Put a semicolon"),
+  )
+
+  enter(tab, 9, 3, text)
+  expect tab.has_text(css("#cell-hint"), advice)
+  tab.press("escape")
+  tab.paste(css("#grid"), text)
+  expect tab.has_text(css(".toasts"), advice) and contents(tab, 9, 3) == "off"
+}
