@@ -60,8 +60,12 @@ fn read_header(header: [Text]) -> List<Day> fails Mistake {
     }
   }
 
+  // A spreadsheet may add empty columns at the end.
+  var dates = header[2..]
+  while dates.last()?.is_blank() else false { dates = dates[..dates.size - 1] }
+
   var days = List<Day>()
-  for cell in header[2..] {
+  for cell in dates {
     day = read_day(cell)
       else fail Mistake { message: "“{cell}” isn't a date from 2000-01-01 to 2099-12-31." }
     if days.has(day) { fail Mistake { message: "{cell} has two columns." } }

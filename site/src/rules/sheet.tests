@@ -38,3 +38,12 @@ test "a file with hours in a flight's name is refused, with the person and the d
       .starts_with("Ann, Mon 1 Mar: “")
   }
 }
+
+test "columns at the end are ignored if they're wholly empty, heading and all" {
+  expect read_sheet("Name,Role,2027-03-01,,\nAnn,Captain,off,,")[0].schedule.entries
+    == [:off(day_zero)]
+  expect read_sheet("Name;Role; ;\nAnn;Captain;; ") == read_sheet("Name,Role\nAnn,Captain")
+  expect mistake_in("Name,Role,2027-03-01,,\nAnn,Captain,off,off,")
+    == "Ann has a cell with no date above it."
+  expect mistake_in("Name,Role,,2027-03-01\nAnn,Captain,,off").starts_with("“” isn't a date")
+}
