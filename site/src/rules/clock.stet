@@ -37,8 +37,10 @@ pub fn time_text(minute: Minute) -> Text {
   "{(minute / 60 % 24).zero_pad(2)}{(minute % 60).zero_pad(2)}"
 }
 
+// After a date, four digits would look like a year.
 pub fn moment_text(minute: Minute) -> Text {
-  "{day_text(minute / minutes_a_day)} {time_text(minute)}"
+  time_of_day = hours_text(minute % minutes_a_day).pad_start(5, fill: '0')
+  "{day_text(minute / minutes_a_day)} at {time_of_day}"
 }
 
 pub fn hours_text(length: Minutes) -> Text { "{length / 60}:{(length % 60).zero_pad(2)}" }

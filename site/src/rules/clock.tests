@@ -1,6 +1,6 @@
 expect "{date_of(first_day)} {date_of(last_day)}" == "2000-01-01 2099-12-31"
-expect moment_text(midnight(first_day) + 1439) == "Sat 1 Jan 2359"
-expect moment_text(midnight(first_day) + 1440) == "Sun 2 Jan 0000"
+expect moment_text(midnight(first_day) + 1439) == "Sat 1 Jan at 23:59"
+expect moment_text(midnight(first_day) + 1440) == "Sun 2 Jan at 00:00"
 expect hours_text(190 * 60 + 5) == "190:05"
 
 test "a time can be written in several ways" {

@@ -64,14 +64,15 @@ view Readout(rolling: Rolling, name: Str) {
   </div>
 }
 
-// The totals at the plot's bottom and top. It needn't start at 0, since the limit is what matters.
+// The totals at the plot's bottom and top. It needn't start at 0, since the limit is what matters,
+// but it starts at a whole hour.
 data Scale { low: Int, high: Int }
 
 fn scale_for(points: [Point], most: Int) -> Scale {
   totals = points.map(point => Int(point.known)) + [most]
   (least, highest) = (totals.min() else 0, totals.max() else 0)
   padding = max(60, (highest - least) / 5)
-  Scale { low: max(0, least - padding), high: highest + padding }
+  Scale { low: max(0, least - padding) / 60 * 60, high: highest + padding }
 }
 
 fn Scale.share_down(self, total: Int) -> F64 { F64(@high - total) / F64(@high - @low) }

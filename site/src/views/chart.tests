@@ -7,7 +7,8 @@ test "the window ends at the current duty, and every row has its total there" {
   tab = open_tab("/")
 
   // Amara has 2 × 9:50 + 2 × 11:55 before today's 9:50. Mei has only today's six hours.
-  expect tab.texts(css(".readout p")) == ["53:20 of 110:00", "Duty in 14 days to Mon 1 Mar 1805"]
+  expect tab.texts(css(".readout p"))
+    == ["53:20 of 110:00", "Duty in 14 days to Mon 1 Mar at 18:05"]
   expect tab.texts(css(".row-total"))[4] == "≥6:00"
 
   // Tomás is 4:50 into today's duty, after 2 × 9:50 + 9:20 since Friday.
@@ -21,9 +22,10 @@ test "the line meets the limit where the total does" {
   expect tab.count(css(".peak")) == 8 and tab.count(css(".peak.is-breach")) == 0
 
   // The release at 1835 on the twelfth day shown is 84.10% of the way across. The plot runs from
-  // 30:12 to 123:18, so 110:00 is 14.29% of the way down.
-  expect (tab.attribute(css(".known"), "points") else "").contains("84.10,14.29")
-  expect (tab.attribute(css(".ceiling"), "style") else "").contains("14.28")
+  // 30:00 to 123:18, so 110:00 is 14.26% of the way down.
+  expect tab.texts(css(".floor")) == ["30:00"]
+  expect (tab.attribute(css(".known"), "points") else "").contains("84.10,14.26")
+  expect (tab.attribute(css(".ceiling"), "style") else "").contains("14.25")
   tab.type("Delay", "65")
   expect tab.texts(css(".peak.is-breach")) == ["0:20 over"]
 }
@@ -44,7 +46,8 @@ test "the keys slide the window too, and leaving the chart lets it go" {
   tab = open_tab("/")
   tab.focus("Window to slide")
   for key in ["tab", "left"] { tab.press(key) }
-  expect tab.texts(css(".readout p")) == ["53:00 of 110:00", "Duty in 14 days to Mon 1 Mar 1745"]
+  expect tab.texts(css(".readout p"))
+    == ["53:00 of 110:00", "Duty in 14 days to Mon 1 Mar at 17:45"]
   tab.press("tab")
   expect tab.texts(css(".total")) == ["53:20 of 110:00"]
 }
