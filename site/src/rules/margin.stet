@@ -92,10 +92,21 @@ pub fn hidden_reach(line: Timeline, at: Size, check: Check) -> Minute? {
   }
 }
 
+// A ground delay adds no flying to a window that holds the whole duty. Every window that ends in an
+// unknown stretch does, if the last one does.
+pub fn adds_no_flying(line: Timeline, at: Size, kind: DelayKind, check: Check) -> Bool {
+  require at <= check.at < line.spans.size
+
+  span = line.spans[check.at]
+  :total(:flying, days, _) = check.limit else return false
+  kind is :ground and not span.is_known and days_up_to(span.end, days).from <= line.spans[at].start
+}
+
 // Whether a check is unharmed by a delay, whatever the line's unknown stretches hold.
 pub fn absorbs(line: Timeline, at: Size, delay: Minutes, kind: DelayKind, check: Check) -> Bool {
   require is_duty(line, at) and at <= check.at < line.spans.size and delay <= room(line, at)
 
+  if adds_no_flying(line, at, kind, check) { return true }
   after = check.limit.gauge(delayed(line, at, delay, kind), check.at)
   if after.spare >= 0 { return true }
   if hidden_reach(line, at, check) is some(from) {

@@ -211,6 +211,11 @@ test "a cell's slack is the longest delay that harms nothing" (draw: Draw) {
         if limit is :total(_, days, _) | :long_rest(days, _) {
           expect span.start - days * 1440 <= end
         }
+
+        // On the ground, only a window that cuts the duty can gain flying.
+        if kind is :ground and limit is :total(:flying, days, _) {
+          expect duty.report < span.end - days * 1440
+        }
       }
       :limit(limit, span) => expect made_worse(entries, later else [], limits, true)
         .has(Worse { report: span.start, limit })

@@ -94,6 +94,15 @@ pub spec fn is_true_on(
   }
 }
 
+// A delay on the ground is said to be stopped by flying in unknown time, though every window that
+// ends there holds the whole duty.
+spec fn blames_flying(duty: Span, kind: DelayKind, stop: Stop) -> Bool {
+  :limit(:total(:flying, days, _), blank) = stop else return false
+  kind is :ground
+    and not blank.is_known
+    and every end in blank.start..=blank.end { end - days * 1440 <= duty.start }
+}
+
 pub fn outlook(line: Timeline, duty: Duty, kind: DelayKind, limits: [Limit]) -> Outlook {
   claim (result is :within(_))
     == every limit in limits { keeps(line.spans, position(line, duty), limit) }
@@ -113,6 +122,8 @@ pub fn outlook(line: Timeline, duty: Duty, kind: DelayKind, limits: [Limit]) -> 
   claim if result is :within(slack) {
     is_stopped(line.planned(), position(line.planned(), duty), kind, limits, slack)
   }
+
+  claim if result is :within(slack) { not blames_flying(duty.span(), kind, slack.stop) }
 
   // A hope is exact if they're all rest.
   claim if result is :unknown(_, hope) {
@@ -156,6 +167,7 @@ spec fn is_found(line: Timeline, at: Size, kind: DelayKind, limits: [Limit], sla
 
 fn slack(line: Timeline, duty: Duty, kind: DelayKind, limits: [Limit]) -> Slack {
   claim is_found(line, position(line, duty), kind, limits, result)
+  claim not blames_flying(duty.span(), kind, result.stop)
 
   at = position(line, duty)
   found = margin(line, at, kind, limits)

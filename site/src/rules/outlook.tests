@@ -1,4 +1,4 @@
-import ./helpers { blank_then_off, duty, duty_between, off, unknown, works }
+import ./helpers { blank_then_off, duty, duty_between, hour, off, unknown, works }
 import ./schedule { Entry, Schedule }
 
 const long_day = Limit.longest_duty(13 * 60)
@@ -92,4 +92,52 @@ test "losing a night duty from the record doesn't turn its morning into rest" {
   limits = [Limit.long_rest(2, 30 * 60)]
   expect outlook_among(days_off + [night], limits) is :breach(_)
   expect outlook_among(days_off, limits) is :unknown(_, _)
+}
+
+// Ten hours from 08:00, with six of flying.
+fn flight_on(day: Int) -> Duty {
+  Duty { report: hour(24 * day + 8), release: hour(24 * day + 18), flying: 360 }
+}
+
+// The outlook for a flight on day 0, when every other day is off but for one more duty and a blank.
+fn outlook_before(blank: Int, later: Duty, limits: [Limit], kind: DelayKind = :ground) -> Outlook {
+  var entries: List<Entry> = [:duty(flight_on(0)), :duty(later)]
+  for day in -30..=35 {
+    if day != 0 and day != blank and off(day).day() != later.day() { entries.push(off(day)) }
+  }
+
+  outlook(Schedule.of(entries).timeline(), flight_on(0), kind, limits)
+}
+
+const month_flying = Limit.total(:flying, 28, 40 * 60)
+
+test "a blank day's flying stops a delay in the air, but not one on the ground" {
+  limits = [long_day, month_flying]
+  expect outlook_before(10, flight_on(12), limits)
+    == :within(Slack { minutes: 180, stop: :limit(long_day, flight_on(0).span()) })
+  expect outlook_before(10, flight_on(12), limits, kind: :air) == :within(Slack {
+    minutes: 0,
+    stop: :limit(month_flying, blank_then_off(10)),
+    is_certain: false,
+  })
+}
+
+test "that's so until the last window of the blank time begins after the report" {
+  // Day 27 is blank, and its unknown time lasts until the next day's report.
+  for (minutes_later, is_certain) in [(0, true), (1, false)] {
+    next = Duty { ..flight_on(28), report: flight_on(28).report + minutes_later, flying: 0 }
+    :within(slack) = outlook_before(27, next, [long_day, :total(:flying, 28, 30 * 60)])
+      else panic("day 0 has its history")
+    expect (slack.minutes, slack.is_certain) == (if is_certain { 180 } else { 0 }, is_certain)
+  }
+}
+
+test "a blank day's flying still counts in a later window that cuts the duty" {
+  // Day 28's fullest window begins at 14:00 on day 0. A later release puts more flying in it, and
+  // if day 10 was flown, it may be at its limit already.
+  expect outlook_before(10, flight_on(28), [long_day, month_flying]) == :within(Slack {
+    minutes: 0,
+    stop: :limit(month_flying, flight_on(28).span()),
+    is_certain: false,
+  })
 }
