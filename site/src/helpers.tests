@@ -1,5 +1,7 @@
 // Helpers for the page's tests, in which today is always Monday 1 March 2027.
-import test_tabs { BrowserTab, css }
+import json
+import test_tabs { BrowserTab, css, open_blank_tab }
+import ./rules/roster { Place, Roster, Typed }
 
 pub const today = 20_878
 
@@ -26,4 +28,22 @@ pub fn enter(tab: BrowserTab, person: Int, day: Int, text: Str) {
 // A cell's times, or else "off", "leave" or "unknown".
 pub fn contents(tab: BrowserTab, person: Int, day: Int) -> Text {
   tab.texts(cell(person, day, part: ":is(.times, .off, .leave, .blank .sr-only)")).join(" ")
+}
+
+// Adds a captain, with what's typed on each day from 30 before today to 14 after.
+pub fn add_crew(edit roster: Roster, name: Str, text_on: fn(Int) -> Text) {
+  person_id = roster.add_person(name, "Captain")
+  var typed = List<Typed>()
+  for day in -30..=14 {
+    typed.push(Typed { place: Place { person_id, day: today + day }, text: text_on(day) })
+  }
+
+  roster = roster.with_cells(typed)
+}
+
+pub fn open_with(roster: Roster) -> BrowserTab {
+  tab = open_blank_tab()
+  tab.store(:local, "roster", json.encode(roster))
+  tab.visit("/")
+  tab
 }

@@ -26,7 +26,7 @@ pub proof fn slack_has_room(
   slack: Slack,
 ) {
   require schedule.entries.has(:duty(duty)) and schedule.timeline() returns _
-  require outlook(schedule.timeline(), duty, kind, limits) == :within(slack)
+  require outlook(schedule.timeline(), duty, kind, limits) is :within(shown, _) and shown == slack
   claim has_room(schedule.entries, duty, slack.minutes)
 
   known = schedule.timeline().known()
@@ -47,7 +47,7 @@ pub proof fn slack_lists_nothing(
   require schedule.timeline() returns _ and late.timeline() returns _
   require is_delayed(late.entries, schedule.entries, duty, minutes, kind)
     and minutes <= slack.minutes
-  require outlook(schedule.timeline(), duty, kind, limits) == :within(slack)
+  require outlook(schedule.timeline(), duty, kind, limits) is :within(shown, _) and shown == slack
   claim if harms(schedule, late, limits) returns list { list.is_empty() }
 
   planned = schedule.timeline().planned()
@@ -82,7 +82,9 @@ pub proof fn one_more_minute_is_listed(
 ) {
   require schedule.timeline() returns _ and late.timeline() returns _
   require is_delayed(late.entries, schedule.entries, duty, slack.minutes + 1, kind)
-  require outlook(schedule.timeline(), duty, kind, limits) == :within(slack) and slack.is_certain
+  require outlook(schedule.timeline(), duty, kind, limits) is :within(shown, _)
+    and shown == slack
+    and slack.is_certain
 
   claim if harms(schedule, late, limits) returns list {
     slack.stop is :limit(limit, span) and is_listed(list, span.start, limit)

@@ -198,7 +198,7 @@ test "a cell's slack is the longest delay that harms nothing" (draw: Draw) {
   (schedule, limits) = (row.entered(), case.some_limits())
   entries = schedule.entries
   for duty in schedule.duties() {
-    :within(slack) = outlook(schedule.timeline(), duty, kind, limits) else continue
+    :within(slack, _) = outlook(schedule.timeline(), duty, kind, limits) else continue
     late = with_late(entries, duty, slack.minutes, kind) else panic("the slack has to fit")
     expect made_worse(entries, late, limits, true) == []
     later = with_late(entries, duty, slack.minutes + 1, kind)
@@ -226,6 +226,27 @@ test "a cell's slack is the longest delay that harms nothing" (draw: Draw) {
   }
 }
 
+test "a second figure is the longest delay that harms nothing if the blank days are rest" (
+  draw: Draw,
+) {
+  case = draw.case(each(0..8))
+  (schedule, limits, kind) = (case.row.entered(), case.some_limits(), case.kind)
+  entries = schedule.entries
+  for duty in schedule.duties() {
+    :within(slack, hope) = outlook(schedule.timeline(), duty, kind, limits) else continue
+    expect slack.minutes <= hope.minutes
+    late = with_late(entries, duty, hope.minutes, kind) else panic("the hope has to fit")
+    expect made_worse(entries, late, limits, false) == []
+    later = with_late(entries, duty, hope.minutes + 1, kind)
+    if hope.stop is :limit(limit, span) {
+      expect made_worse(entries, later else [], limits, false)
+        .has(Worse { report: span.start, limit })
+    } else {
+      expect later is none
+    }
+  }
+}
+
 test "a cell's figure still holds when the blank days before the last duty are filled in" (
   draw: Draw,
 ) {
@@ -237,10 +258,10 @@ test "a cell's figure still holds when the blank days before the last duty are f
   for duty in entered.duties() {
     truth = outlook(real.timeline(), duty, kind, limits)
     match outlook(entered.timeline(), duty, kind, limits) {
-      :within(slack) => {
+      :within(slack, _) => {
         late = with_late(real.entries, duty, slack.minutes, kind) else panic("the slack has to fit")
         expect made_worse(real.entries, late, limits, false) == []
-        :within(exact) = truth else panic("it's within limits whatever the blank days hold")
+        :within(exact, _) = truth else panic("it's within limits whatever the blank days hold")
         expect exact.is_certain and slack.minutes <= exact.minutes
         expect not slack.is_certain or slack.minutes == exact.minutes
       }

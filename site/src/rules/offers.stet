@@ -41,7 +41,8 @@ pub fn colleagues_for(roster: Roster, owner: Person, duty: Duty, kind: DelayKind
 
   // The slack beside their name is what the duty's cell would then show.
   claim every offer in result.offers {
-    outlook(offer.person.schedule.timeline(), duty, kind, roster.limits) == :within(offer.slack)
+    outlook(offer.person.schedule.timeline(), duty, kind, roster.limits) is :within(slack, _)
+      and slack == offer.slack
   }
 
   // Everyone who's eligible is offered it, and nobody else is.
@@ -65,7 +66,7 @@ pub fn colleagues_for(roster: Roster, owner: Person, duty: Duty, kind: DelayKind
       continue
     }
 
-    :within(slack) = outlook(schedule.timeline(), duty, kind, roster.limits)
+    :within(slack, _) = outlook(schedule.timeline(), duty, kind, roster.limits)
       else panic("a duty that can be covered is within limits")
     found.offers.push(Offer { person: Person { ..person, schedule }, slack })
   }

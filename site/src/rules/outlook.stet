@@ -18,17 +18,17 @@ pub type Stop = limit(limit: Limit, span: Span) | next_duty | blank_day | whole_
 // The duty can absorb this whatever the blank days hold. If it isn't certain, it may absorb more.
 pub data Slack { minutes: Minutes, stop: Stop, is_certain: Bool = true }
 
+// `hope` is the slack that the duty would have if all the unknown time was rest.
 pub type Outlook =
   | breach(Reading)
-  // `hope` is the slack that the duty would have if all the unknown time was rest.
   | unknown(reading: Reading, hope: Slack)
-  | within(Slack)
+  | within(slack: Slack, hope: Slack)
 
 pub fn Outlook.verdict(self) -> Verdict {
   match self {
     :breach(_) => :breach
     :unknown(_, _) => :unknown
-    :within(_) => :within
+    :within(_, _) => :within
   }
 }
 
@@ -104,7 +104,7 @@ spec fn blames_flying(duty: Span, kind: DelayKind, stop: Stop) -> Bool {
 }
 
 pub fn outlook(line: Timeline, duty: Duty, kind: DelayKind, limits: [Limit]) -> Outlook {
-  claim (result is :within(_))
+  claim (result is :within(_, _))
     == every limit in limits { keeps(line.spans, position(line, duty), limit) }
 
   claim (result is :breach(_)) == any limit in limits {
@@ -112,21 +112,21 @@ pub fn outlook(line: Timeline, duty: Duty, kind: DelayKind, limits: [Limit]) -> 
   }
 
   // The figure in the cell is true whatever the blank days before the last duty hold.
-  claim if result is :within(slack) {
+  claim if result is :within(slack, _) {
     every real: Timeline {
       if fills_in(real.spans, line.planned().spans) { is_true_on(real, duty, kind, limits, slack) }
     }
   }
 
   // Even a lower bound goes right up to something that the blank days put in doubt.
-  claim if result is :within(slack) {
+  claim if result is :within(slack, _) {
     is_stopped(line.planned(), position(line.planned(), duty), kind, limits, slack)
   }
 
-  claim if result is :within(slack) { not blames_flying(duty.span(), kind, slack.stop) }
+  claim if result is :within(slack, _) { not blames_flying(duty.span(), kind, slack.stop) }
 
   // A hope is exact if they're all rest.
-  claim if result is :unknown(_, hope) {
+  claim if result is :unknown(_, hope) | :within(_, hope) {
     hope.is_certain and is_true_on(line.known(), duty, kind, limits, hope)
   }
 
@@ -143,7 +143,7 @@ pub fn outlook(line: Timeline, duty: Duty, kind: DelayKind, limits: [Limit]) -> 
   is_certain = hope.minutes == safe.minutes and not rests_on_blank(planned, duty, hope.stop)
   shown = if is_certain { hope } else { Slack { ..safe, is_certain: false } }
   proof figure_is_true(line, duty, kind, limits, hope, safe, shown)
-  :within(shown)
+  :within(shown, hope)
 }
 
 // Whether a delay is stopped by a later duty's need of a rest that a blank day may not have given.

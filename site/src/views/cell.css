@@ -43,6 +43,9 @@
 .figure { margin-top: 2px; font-size: 14px; line-height: 1.1; color: var(--ink) }
 .tag { color: var(--ink) }
 
+.hope { font-size: 9.5px; color: var(--muted-foreground) }
+.duty:has(.hope) { line-height: 1.1 }
+
 .duty.is-unknown { background: var(--hatching), var(--wash) }
 .duty.is-breach { --ink: white; background: var(--breach-fill); color: white }
 .duty.is-breach .flight { color: inherit }

@@ -60,5 +60,6 @@ view DutyTile(person_id: Int, duty: Duty, line: Timeline) {
     </span>
     <strong class="figure">{wording.outlook_figure(@found)}</strong>
     <span class="tag">{wording.outlook_tag(@found)}</span>
+    if wording.second_figure(@found) is some(figure) { <span class="hope">{figure}</span> }
   </div>
 }

@@ -1,6 +1,9 @@
-import test_tabs { css, open_tab }
-import ../helpers { cell, enter, today, verdict }
+import test_tabs { BrowserTab, css, open_tab }
+import ../helpers { add_crew, cell, enter, open_with, today, verdict }
 import ../rules/clock { date_of }
+import ../rules/limits { Limit }
+import ../rules/roster { Roster }
+import ../rules/sample { usual_limits }
 
 with test_tabs
 
@@ -77,4 +80,44 @@ test "a colleague with the very same duty isn't marked as harmed" {
   tab.click(cell(1, 0))
   tab.type("Delay", "60")
   expect tab.count(css(".harmed")) == 1
+}
+
+// Opens a roster of Ann alone, who works on these days, has one that's blank, and is otherwise off.
+fn open_ann(worked: [Int], blank: Int, limits: List<Limit> = usual_limits) -> BrowserTab {
+  var roster = Roster { limits }
+  add_crew(edit roster, "Ann", day => {
+    if worked.has(day) { "0800-1800 6" } else if day == blank { "" } else { "off" }
+  })
+
+  open_with(roster)
+}
+
+test "a blank day's flying takes away only the figure for a delay in the air" {
+  tab = open_ann([0, 12], 10, limits: [:longest_duty(13 * 60), :total(:flying, 28, 40 * 60)])
+  expect verdict(tab, 1, 0) == "+3:00 length" and tab.count(cell(1, 0, part: ".hope")) == 0
+  tab.click("Air delay")
+  expect verdict(tab, 1, 0) == "≥0:00 28d flying"
+  expect tab.texts(cell(1, 0, part: ".hope")) == ["3:00 if rest"]
+}
+
+test "a lower bound sets the color, and has the figure for rest under it" {
+  tab = open_ann([0, 5], 3)
+  expect verdict(tab, 1, 0) == "≥0:00 7d duty"
+  expect tab.texts(cell(1, 0, part: ".hope")) == ["3:00 if rest"]
+  expect tab.attribute(cell(1, 0, part: ".duty"), "class") == "duty is-tight"
+  expect tab.has_text(
+    css(".outlook"),
+    "If the blank days are rest, it can absorb 3:00, and the first limit is then length of duty, on Mon 1 Mar.",
+  )
+
+  enter(tab, 1, 3, "off")
+  expect verdict(tab, 1, 0) == "+3:00 length" and tab.count(css(".hope")) == 0
+}
+
+test "a second figure that no limit stops says what does" {
+  tab = open_ann([0, 2], 1, limits: [])
+  expect verdict(tab, 1, 0) == "≥6:00 blank day"
+  expect tab.texts(css(".outlook p")) == [
+    "Then it runs into a blank day. If the blank days are rest, it can absorb 13:59. No limit is reached before it would last a whole day.",
+  ]
 }

@@ -54,7 +54,7 @@ pub view DelayPanel(owner: Person, planned: Duty, shown: Duty, found: Outlook) {
         "Released {hours_text(@minutes)} late, at {time_text(shown.release)}. "
         if @minutes == @room { "There's no room for more. " }
         <b>{wording.harms_text(trial.harmed)}</b>
-        if found is :within(slack) and not slack.is_certain and slack.minutes < @minutes {
+        if found is :within(slack, _) and not slack.is_certain and slack.minutes < @minutes {
           " Filling in the blank days may show more harm."
         }
       </p>
@@ -67,7 +67,7 @@ pub view DelayPanel(owner: Person, planned: Duty, shown: Duty, found: Outlook) {
 
 // How much of the slider's track comes before the first limit.
 fn absorbed_share(found: Outlook, reach: Minutes) -> F64 {
-  (:within(slack) | :unknown(_, slack)) = found else return 0.0
+  (:within(slack, _) | :unknown(_, slack)) = found else return 0.0
   if slack.minutes >= reach { 1.0 } else { F64(slack.minutes) / F64(reach) }
 }
 

@@ -55,6 +55,8 @@ view ReadingHelp() {
     <dd>"It breaks that limit by 20 minutes."</dd>
     <dt>"≥0:45"</dt>
     <dd>"It can absorb at least this much. A blank day hides whether there's more."</dd>
+    <dt>"3:00 if rest"</dt>
+    <dd>"Under a ≥, this is what it could absorb if the blank days were all rest."</dd>
     <dt>"≤2:30 unknown"</dt>
     <dd>
       "Blank days could put it over a limit already. This is what it could absorb if they were all rest."

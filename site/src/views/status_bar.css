@@ -16,25 +16,25 @@ p button { font-weight: 600; text-align: start }
 
 .trying { background: color-mix(in srgb, var(--primary) 13%, var(--background)) }
 
-/* An item that doesn't fit wraps out of sight, so that none is cut in half. */
+/* An item that doesn't fit on two lines wraps out of sight, so that none is cut in half. */
 .key {
   display: flex;
   flex-wrap: wrap;
   gap: 0 1.1rem;
   min-width: 0;
-  height: 24px;
-  margin: 0;
+  max-height: 38px;
+  margin: -0.25rem 0;
   padding: 0;
   overflow: hidden;
-  line-height: 24px;
+  line-height: 19px;
   list-style: none;
 }
 
-.key li { white-space: nowrap; font-size: 12px; color: var(--muted-foreground) }
+.key li { height: 19px; white-space: nowrap; font-size: 12px; color: var(--muted-foreground) }
 
 .key b {
   margin-inline-end: 0.4rem;
-  padding: 2px 5px;
+  padding: 1px 5px;
   border-radius: 4px;
   background: var(--wash);
   color: var(--ink);

@@ -40,6 +40,8 @@ view Key() {
     <li><b class="is-easy">"+3:10"</b>"delay it can absorb, and the limit reached first"</li>
     <li><b class="is-tight">"+0:45"</b>"under an hour"</li>
     <li><b class="is-breach">"−0:20"</b>"breaks a limit"</li>
+    <li><b class="is-tight">"≥0:00"</b>"safe whatever blank days hold"</li>
+    <li><b>"3:00 if rest"</b>"the delay if they're all rest"</li>
     <li><b class="is-unknown">"≤2:30"</b>"history missing"</li>
     <li>"Times are UTC"</li>
   </ul>

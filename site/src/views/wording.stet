@@ -38,8 +38,14 @@ pub fn outlook_figure(outlook: Outlook) -> Text {
   match outlook {
     :breach(reading) => "−{hours_text(-reading.best.spare)}"
     :unknown(_, hope) => "≤{hours_text(hope.minutes)}"
-    :within(slack) => slack_figure(slack)
+    :within(slack, _) => slack_figure(slack)
   }
+}
+
+// What a cell adds to a figure that's only a lower bound.
+pub fn second_figure(outlook: Outlook) -> Text? {
+  :within(slack, hope) = outlook else return none
+  if slack.is_certain { none } else { "{hours_text(hope.minutes)} if rest" }
 }
 
 pub fn stop_tag(stop: Stop) -> Text {
@@ -55,7 +61,7 @@ pub fn outlook_tag(outlook: Outlook) -> Text {
   match outlook {
     :breach(reading) => limit_tag(reading.limit)
     :unknown(_, _) => "unknown"
-    :within(slack) => stop_tag(slack.stop)
+    :within(slack, _) => stop_tag(slack.stop)
   }
 }
 
@@ -85,9 +91,9 @@ pub fn outlook_headline(outlook: Outlook) -> Text {
   match outlook {
     :breach(_) => "Breaks a limit"
     :unknown(_, _) => "Can't be confirmed"
-    :within(slack) if not slack.is_certain => "Can absorb at least {hours_text(slack.minutes)}"
-    :within(slack) if slack.minutes == 0 => "Can't absorb any delay"
-    :within(slack) => "Can absorb {hours_text(slack.minutes)} of delay"
+    :within(slack, _) if not slack.is_certain => "Can absorb at least {hours_text(slack.minutes)}"
+    :within(slack, _) if slack.minutes == 0 => "Can't absorb any delay"
+    :within(slack, _) => "Can absorb {hours_text(slack.minutes)} of delay"
   }
 }
 
@@ -95,9 +101,15 @@ pub fn outlook_detail(outlook: Outlook) -> Text {
   match outlook {
     :breach(reading) => "{reading_text(reading)}."
     :unknown(reading, hope) => "{limit_name(reading.limit)} depends on days that are blank. If they were all rest, it could absorb {hours_text(hope.minutes)}. {stop_sentence(hope.stop)}"
-    :within(slack) if slack.is_certain => stop_sentence(slack.stop)
-    :within(slack) => "{stop_sentence(slack.stop)} Filling in the blank days may show more."
+    :within(slack, _) if slack.is_certain => stop_sentence(slack.stop)
+    :within(slack, hope) => "{stop_sentence(slack.stop)} {hope_sentence(hope)}"
   }
+}
+
+fn hope_sentence(hope: Slack) -> Text {
+  absorbs = "If the blank days are rest, it can absorb {hours_text(hope.minutes)}"
+  :limit(limit, duty) = hope.stop else return "{absorbs}. {stop_sentence(hope.stop)}"
+  "{absorbs}, and the first limit is then {limit_name(limit).lower_ascii()}, on {day_text(duty.start / minutes_a_day)}."
 }
 
 // A duty with less slack than this is marked as tight.
@@ -109,7 +121,7 @@ pub fn tone_of(outlook: Outlook) -> Tone {
   match outlook {
     :breach(_) => :breach
     :unknown(_, _) => :unknown
-    :within(slack) => if slack.minutes < tight_minutes { :tight } else { :easy }
+    :within(slack, _) => if slack.minutes < tight_minutes { :tight } else { :easy }
   }
 }
 
