@@ -7,10 +7,11 @@ import ./limits { Limit }
 import ./margin { DelayKind }
 import ./outlook { Slack, outlook }
 import ./roster { Person, Roster }
-import ./schedule { Duty, Entry }
+import ./schedule { Duty, Entry, Schedule, has_day }
 
 // `person` already has the duty in their schedule, and `slack` is what it would have there.
-pub data Offer { person: Person, slack: Slack }
+// `unplanned` is the first blank day of theirs in the week after it.
+pub data Offer { person: Person, slack: Slack, unplanned: Int? }
 pub data Refusal { person: Person, obstacle: Obstacle }
 pub data Colleagues { offers: List<Offer> = [], refusals: List<Refusal> = [] }
 
@@ -35,7 +36,24 @@ spec fn is_offer_to(offer: Offer, person: Person, duty: Duty) -> Bool {
     and has_taken(offer.person.schedule.entries, person.schedule.entries, duty)
 }
 
-// Whoever would have the most slack comes first.
+// This is the first blank among the seven days after the duty's, or none if none of them is.
+spec fn is_first_blank(found: Int?, entries: [Entry], duty: Duty) -> Bool {
+  day = found else return every after in 1..=7 { has_day(entries, duty.day() + after) }
+  duty.day() < day <= duty.day() + 7
+    and not has_day(entries, day)
+    and every earlier in duty.day() + 1..day { has_day(entries, earlier) }
+}
+
+fn first_unplanned(schedule: Schedule, duty: Duty) -> Int? {
+  claim is_first_blank(result, schedule.entries, duty)
+
+  for day in duty.day() + 1..=duty.day() + 7 {
+    if not schedule.entries.any(entry => entry.day() == day) { return day }
+  }
+
+  none
+}
+
 pub fn colleagues_for(roster: Roster, owner: Person, duty: Duty, kind: DelayKind) -> Colleagues {
   claim every offer in result.offers { is_sound(offer, roster, duty) }
 
@@ -43,6 +61,20 @@ pub fn colleagues_for(roster: Roster, owner: Person, duty: Duty, kind: DelayKind
   claim every offer in result.offers {
     outlook(offer.person.schedule.timeline(), duty, kind, roster.limits) is :within(slack, _)
       and slack == offer.slack
+  }
+
+  claim every offer in result.offers {
+    is_first_blank(offer.unplanned, offer.person.schedule.entries, duty)
+  }
+
+  // Those whose week is planned come first, and in each group whoever would have the most slack.
+  claim every at in 1..result.offers.size {
+    (above, below) = (result.offers[at - 1], result.offers[at])
+    if (above.unplanned is none) == (below.unplanned is none) {
+      above.slack.minutes >= below.slack.minutes
+    } else {
+      above.unplanned is none
+    }
   }
 
   // Everyone who's eligible is offered it, and nobody else is.
@@ -68,10 +100,11 @@ pub fn colleagues_for(roster: Roster, owner: Person, duty: Duty, kind: DelayKind
 
     :within(slack, _) = outlook(schedule.timeline(), duty, kind, roster.limits)
       else panic("a duty that can be covered is within limits")
-    found.offers.push(Offer { person: Person { ..person, schedule }, slack })
+    unplanned = first_unplanned(schedule, duty)
+    found.offers.push(Offer { person: Person { ..person, schedule }, slack, unplanned })
   }
 
-  found.offers.sort_by(offer => -offer.slack.minutes)
+  found.offers.sort_by(offer => (offer.unplanned is not none, -offer.slack.minutes))
   found
 }
 

@@ -1,4 +1,4 @@
-import ./helpers { duty_between, off, works }
+import ./helpers { day_zero, duty_between, off, works }
 import ./schedule { Schedule }
 
 const wanted = duty_between(6, 16)
@@ -34,4 +34,19 @@ test "handing over moves the duty, and changes nobody else" {
 
 test "a duty can't be handed to anyone who isn't offered" {
   for id in [1, 4, 5, 6] { expect handed_over(crew(), wanted, 1, id) is none }
+}
+
+test "an offer names the first blank of the next seven days, and then goes after the others" {
+  week = [0, 1, 2, 3, 4, 5, 6, 7].map(day => off(day)).list()
+  people = [
+    member(1, "Captain", [works(6, 16)]),
+    member(2, "Captain", [off(0), works(29, 35)]),
+    member(3, "Captain", week[..7]),
+    member(4, "Captain", week[..3] + week[4..6]),
+    member(5, "Captain", [off(0), works(29, 35)] + week[2..]),
+    member(6, "Captain", week[..7] + [:leave(day_zero + 7)]),
+  ]
+  found = colleagues_for(Roster { ..crew(), people }, people[0], wanted, :ground)
+  expect found.offers.map(offer => (offer.person.id, offer.unplanned.map(day => day - day_zero)))
+    == [(6, none), (5, none), (3, some(7)), (4, some(3)), (2, some(2))]
 }

@@ -16,6 +16,7 @@ li > button { flex: none; border: 1px solid var(--border); background: var(--car
 
 b { font-weight: 600 }
 small { display: block; font-size: 12px; color: var(--muted-foreground) }
+.unplanned { color: var(--unknown) }
 .nobody { margin: 0.25rem 0 }
 
 details { margin: 0; padding: 0; border: 0 }

@@ -50,6 +50,9 @@ view OfferRow(owner: Person, duty: Duty, offer: Offer) {
       <small>
         "could absorb {wording.slack_figure(offer.slack)} ({wording.stop_tag(offer.slack.stop)})"
       </small>
+      if offer.unplanned is some(day) {
+        " "<small class="unplanned">"{day_text(day)} isn't planned yet"</small>
+      }
     </span>
     <button
       class="small"

@@ -1,5 +1,7 @@
 import test_tabs { css, open_tab }
-import ../helpers { cell, contents, enter, verdict }
+import ../helpers { add_crew, cell, contents, enter, open_with, verdict }
+import ../rules/roster { Roster }
+import ../rules/sample { usual_limits }
 
 with test_tabs
 
@@ -57,4 +59,27 @@ test "a double click hands over one duty, though another button moves under it" 
   tab.double_click("Hand over Wed 10 Mar to Jonas Lindqvist")
   tab.click("Undo")
   expect tab.is_disabled("Undo")
+}
+
+test "every list of offers says whose next week isn't planned, and puts them last" {
+  var roster = Roster { limits: usual_limits }
+  add_crew(edit roster, "Ann", day => if day == 0 { "1400-2300 5" } else { "off" })
+  add_crew(edit roster, "Ben", day => if day >= 1 { "" } else { "off" })
+  add_crew(edit roster, "Cy", day => if day >= 7 { "" } else { "off" })
+  add_crew(edit roster, "Di", day => {
+    if day == 1 { "1200-2000 5" } else if day >= 8 { "" } else { "off" }
+  })
+
+  tab = open_with(roster)
+  offers: List<Text> = [
+    "Di could absorb +1:00 (rest)",
+    "Ben could absorb +4:00 (length) Tue 2 Mar isn't planned yet",
+    "Cy could absorb +4:00 (length) Mon 8 Mar isn't planned yet",
+  ]
+  expect tab.texts(css(".offer > span")) == offers
+
+  // A delay the evening before leaves Ann too little rest, so the same duty is listed as harmed.
+  enter(tab, 1, -1, "1600-2300 5")
+  tab.type("Delay", "200")
+  expect tab.texts(css(".harm .offer > span")) == offers
 }
