@@ -20,6 +20,10 @@ pub view HelpDialog(on.close) {
         <p>
           "On the chart, Left and Right slide the window by 15 minutes, Up and Down by an hour, and Page Up and Page Down by a day."
         </p>
+        <h3>"What's counted"</h3>
+        <p>
+          "A roster doesn't say when in a duty the flying is done. So a window that cuts a duty gets as much of its flying as could fit. That can overstate a total, but never understate one."
+        </p>
         <p>
           "All times are on one clock, UTC. The page checks only the limits that you give it, and isn't an approved rostering system."
         </p>

@@ -1,0 +1,10 @@
+import test_tabs { css, open_tab }
+
+test "it says how flying is counted in a window that cuts a duty" with test_tabs {
+  tab = open_tab("/")
+  tab.press("?")
+  expect tab.has_text(
+    css("dialog"),
+    "as much of its flying as could fit. That can overstate a total, but never understate one.",
+  )
+}
