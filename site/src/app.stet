@@ -100,13 +100,13 @@ view StorageTrouble() {
     <p class="alert danger trouble" role="alert">
       "Your last change couldn't be saved to disk, so a crash would lose it. To be safe, download the roster."
     </p>
-  } else if store.stage is :unchecked {
-    <p class="alert warning trouble" role="alert">
-      "The roster's backup couldn't be read. If the browser crashed, your last changes may be missing, so try a reload before you make more."
-    </p>
   } else if store.is_unreadable {
     <p class="alert warning trouble" role="alert">
       "The roster that's saved in this browser couldn't be read, so this is the sample."
+    </p>
+  } else if store.stage is :unchecked {
+    <p class="alert warning trouble" role="alert">
+      "The roster's backup couldn't be read. If the browser crashed, your last changes may be missing, so try a reload before you make more."
     </p>
   }
 }
