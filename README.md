@@ -17,11 +17,12 @@ turns red.
   optional flight. `off` and `leave` are rest, and `;` separates two duties. Blocks can be pasted
   from a spreadsheet, and **Roster** opens and downloads CSV. Columns at the end of a file are
   ignored if they're wholly empty.
-- **A flight's name is refused** if it reads as more times, as `1204-1205` and `1400Z-2300Z` do, so
-  write `1204/1205`. So is one with hours and minutes in it, such as `2:45` or `2h45`: add the flying
-  up instead. **A bare number stays a name,** as in `Sim 2`, and so does `2h`, which could be an
-  airline's code. So whole hours that are typed there aren't counted. A name that's already saved
-  still loads, but a CSV file with one is refused.
+- **A flight's name is refused** if it reads as more times or minutes, as `1400Z-2300Z` and
+  `1204-1205` do, so write `1204/1205`. So is one with hours and minutes in it, such as `2:45` or
+  `2h45`: add the flying up instead. If such a name was saved before, it still loads, but a CSV file
+  that has it is refused.
+- **A bare number stays a name,** as in `Sim 2`, so whole hours that are typed there aren't counted.
+  So do `2h` and `6H 45`, which could be an airline's code and a flight.
 - **Read a cell:** `+0:45 14d duty` is the delay that it can absorb, and the limit that's reached
   first, at this duty or a later one. `−0:20` is a breach. `≥` is the delay that's safe whatever
   the blank days hold, and the smaller line under it is the delay if they're all rest. `≤` is on a
@@ -58,7 +59,11 @@ the page draws, or that it passes the rules the right person, duty and limits.
   one that a blank day hides.
 - **A `+` figure is exact,** whatever that time holds. One more minute harms the duty and the limit
   that it names, or there's no room for it. A `≥` figure stops at a limit that would be broken if
-  all the unknown time was flown, or where the room ends. A `≤` figure is exact if it's all rest.
+  all the unknown time was flown, or where the room ends.
+- **The second figure under a `≥` is exact to the minute** if all the unknown time is rest, and so
+  is a `≤` figure.
+- **A ground delay is never stopped by a flying limit in a stretch of unknown time,** if every
+  window that ends there holds the whole duty.
 - **A tried delay changes just that duty's release,** and in the air its flying. From that duty on,
   the list has just the duties and limits that it harms, with the unknown time as work or as rest,
   and their figures after the delay. So it's empty up to a `+` or `≥` figure, and if there's room
@@ -67,6 +72,8 @@ the page draws, or that it passes the rules the right person, duty and limits.
   role and are known to be free, no day is blank before a later duty, and it and all their later
   duties are within every limit, even if all the unknown time was flown. The slack by their name is
   what the duty's cell would show.
+- **An offer names the first blank among the seven days after the duty's,** if there is one. Those
+  that name none come first, and within each group the most slack does.
 - **A hand-over moves just that duty.** The taker has it, the owner doesn't, every other duty stays
   where it was, and no unknown hour of anyone's becomes rest.
 - **The list of breaches** has every duty that's judged a breach and has any hours from today on,
@@ -80,8 +87,8 @@ These are only tested:
   in a day, and windows of up to 28 days.
 - That a figure is marked `+` and not `≥` when no blank day is near, and that a delay past a `≤`
   figure breaks the limit however the blank days are filled.
-- Which breach a cell names, the count of unknown duties, the order of offers, and the reason that's
-  given for a refusal.
+- Which breach a cell names, the count of unknown duties, and the reason that's given for a
+  refusal.
 - The chart's line between its points. The totals at those points are proved.
 - Reading cells, limits and CSV, saving, Undo, edits from two tabs, and all that the page draws.
   Page tests read back its figures, lists, bars and chart, and one uses 60 people over 14 months.
@@ -104,18 +111,16 @@ that an offered duty has a slack.
   unknown until 23:58, the latest that such a duty could end. So history has to go back a day
   further than the longest window.
 - **Blank days after someone's last duty** just aren't planned yet. They don't count against any
-  slack or offer, so planning them can lower it. An offer names the first blank among the seven days
-  after the duty's, and goes after the offers that have none. Within each group, the most slack
-  comes first.
+  slack or offer, so planning them can lower it. An offer says so if there's one in the next week.
 - **A blank day before a later duty may hide a duty that's right at its limit.** So the duty before
   it often shows `≥0:00` until the day is marked. `≥` errs low, and filling in may show much more.
-- **Filling in a blank day can move a breach.** Where rest has to match the duty before, a short duty
-  on that day takes over the breach from the duty after it. And a duty can show more than its `≤`
-  once a later long rest is broken anyway, since its delay no longer makes that worse.
+- **Filling in a blank day can move a breach.** Where rest has to match the duty before, a short
+  duty on that day takes over the breach from the duty after it. And a duty can show more than its
+  `≤` once a later long rest is broken anyway, since its delay no longer makes that worse.
 - **A delay makes the release later.** On the ground it adds only duty, and in the air flying too.
   So unknown time doesn't cut a ground delay short by a flying limit, if all the windows that end in
-  it hold the whole duty. It still counts in a later window that cuts the duty, since a later release
-  lets more of the flying fit there.
+  it hold the whole duty. It still counts in a later window that cuts the duty, since a later
+  release lets more of the flying fit there.
 - **A long rest** has to lie within the days before each release.
 - **A colleague** has the same role, and is recorded as off or working on the duty's days. They're
   ruled out by leave, by any later duty that's over a limit or unknown, even one that already was,
