@@ -27,12 +27,36 @@ turns red.
   first, at this duty or a later one. `−0:20` is a breach. `≥` is the delay that's safe whatever
   the blank days hold, and the smaller line under it is the delay if they're all rest. `≤` is on a
   duty that can't be confirmed, and is its slack if they're all rest.
-- **Try a delay** to see the duties that it breaks, and who could take each. It isn't saved unless
-  you keep it, or hand over the delayed duty itself.
+- **Try delays** on one flight or several, to see the duties that they break and who could take
+  each. A delay isn't saved unless you keep it, or hand over one of its duties.
 - **Point at the chart,** or tab to it and use the arrows, to slide a window across every row, with
   each person's total by their name.
 - **Limits** sets the longest duty, the rest before a duty, duty and flying in any stretch of 1 to
   366 days, and a long rest. The ones that it starts with are only examples.
+
+## Crews and delays
+
+- **A duty's crew** is its owner, and everyone with a duty of the same flight name, ignoring capitals
+  and spaces, that overlaps it as saved. Role and day don't matter. If someone has two such duties,
+  the later counts. An unnamed duty has only its owner. Selecting a duty marks its crew in the grid.
+- **The flight's figure** is in the panel, with who set it. It's the crew's deepest breach. Failing
+  that, if anyone's duty can't be confirmed, it's `≤` the least slack with unknown time as rest.
+  Otherwise it's the least figure, with its mark. Ties go to a `+`, and then to the higher row. It
+  leaves out the flight's own tried delay and counts the others, as do the crew's figures under it.
+  Cells keep each person's own figure.
+- **A delay applies to the whole crew,** unless you choose just this person, and stops at the least
+  room that any of them has. Each is ground or air, as the switch stood when it was last set.
+  Switching changes the selected duty's delay, and no other.
+- **Trying another delay keeps the earlier ones,** but replaces any that shares a duty with it.
+  Select any of a delay's duties to adjust it. Cells, totals, the chart and the breach count show
+  all the delays together. The panel lists them, and then every duty that they harm, compared with
+  the saved roster, by report and then by row.
+- **Keep** saves them all as one step for Undo, and **Discard** drops them all.
+- **A delay is dropped,** and the page says so, if an edit, an Undo or another tab changes who is in
+  it, changes one of its duties or leaves it too little room. The others stay.
+- **A colleague is offered a duty** only if they could take it both with their own tried delays and
+  without them, and their slack counts those delays. A hand-over is saved at once. Handing over a
+  delayed duty also saves that delay for everyone in it, in the same step. Other delays stay tried.
 
 ## The rules that it keeps
 
@@ -121,6 +145,13 @@ that an offered duty has a slack.
   So unknown time doesn't cut a ground delay short by a flying limit, if all the windows that end in
   it hold the whole duty. It still counts in a later window that cuts the duty, since a later
   release lets more of the flying fit there.
+- **A flight's own delay** is any that has one of its crew's duties, even for just one person, since
+  a delay on the flight would replace it. That keeps a `+` exact for what the slider then does.
+- **Two duties of one flight can have different crews,** if a third overlaps only one of them. A
+  delay keeps the people that it was first tried for, whichever duty it's adjusted from, and the
+  panel names them if they aren't that duty's crew. A hand-over never changes who is in another
+  delay, even if it brings someone into that flight's crew.
+- **"Just this person"** is chosen for one duty. The next one that you select starts with its crew.
 - **A long rest** has to lie within the days before each release.
 - **A colleague** has the same role, and is recorded as off or working on the duty's days. They're
   ruled out by leave, by any later duty that's over a limit or unknown, even one that already was,
