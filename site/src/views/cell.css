@@ -44,7 +44,9 @@
 .tag { color: var(--ink) }
 
 .hope { font-size: 9.5px; color: var(--muted-foreground) }
-.duty:has(.hope) { line-height: 1.1 }
+
+/* A second figure is one more line, so its whole row grows by that much. */
+:global(tr):has(.hope) .duty { height: 76px }
 
 .duty.is-unknown { background: var(--hatching), var(--wash) }
 .duty.is-breach { --ink: white; background: var(--breach-fill); color: white }

@@ -121,3 +121,15 @@ test "a second figure that no limit stops says what does" {
     "Then it runs into a blank day. If the blank days are rest, it can absorb 13:59. No limit is reached before it would last a whole day.",
   ]
 }
+
+test "a cell with a second figure has as much room around its lines as any other" {
+  tab = open_ann([0, 5], 3)
+  for (day, last_line) in [(0, ".hope"), (5, ".tag")] {
+    [tile, top, bottom] = [".duty", ".times", last_line].map(part => {
+      tab.bounding_box(cell(1, day, part: part))
+    }) else panic("there are three")
+
+    expect top.y - tile.y >= 3.0 and tile.y + tile.height - bottom.y - bottom.height >= 3.0
+    expect top.height >= 13.0
+  }
+}
