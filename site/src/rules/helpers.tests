@@ -1,5 +1,8 @@
 // Short ways to write timelines in tests. Hours count from midnight on a day 0 that's in 2027.
 import ./clock { Minute }
+import ./crew { Member }
+import ./roster { Place, Roster, Typed }
+import ./sample { usual_limits }
 import ./schedule { Duty, Entry }
 import ./timeline { Span, Timeline }
 
@@ -29,3 +32,42 @@ pub fn duty_between(from: Int, to: Int) -> Duty {
 pub fn works(from: Int, to: Int) -> Entry { :duty(duty_between(from, to)) }
 
 pub fn off(day: Int) -> Entry { :off(day_zero + day) }
+
+// Gives a person these cells, each of which is a day and its text.
+pub fn with_typed(roster: Roster, person_id: Int, cells: [(Int, Text)]) -> Roster {
+  roster.with_cells(cells.map(((day, text)) => {
+    Typed { place: Place { person_id, day: day_zero + day }, text }
+  }))
+}
+
+// Adds someone who has these cells, and is otherwise off from day −30 to day 14.
+pub fn add_row(edit roster: Roster, name: Str, role: Str, cells: List<(Int, Text)>) {
+  id = roster.add_person(name, role)
+  days_off = List.filled_by(45, at => (at - 30, Text("off")))
+  roster = with_typed(with_typed(roster, id, days_off), id, cells)
+}
+
+pub const ann = 1
+pub const ben = 2
+pub const cy = 3
+pub const di = 4
+pub const ed = 5
+pub const flo = 6
+
+// Ann, Ben and Cy are a crew. Di's duty of the same name begins as theirs end.
+pub fn usual_roster() -> Roster {
+  var roster = Roster { limits: usual_limits }
+  add_row(edit roster, "Ann", "Captain", [(0, "0800-1800 6 RC1")])
+  add_row(edit roster, "Ben", "First officer", [(0, "0800-1800 6 rc 1"), (1, "0700-1500 5 RC7")])
+  add_row(edit roster, "Cy", "Cabin", [(0, "0700-1800 6 RC1")])
+  add_row(edit roster, "Di", "Captain", [(0, "1800-2300 3 RC1")])
+  add_row(edit roster, "Ed", "Captain", [(0, "0900-1830 6 RC11")])
+  add_row(edit roster, "Flo", "First officer", [])
+  roster
+}
+
+// A person's first duty on a day.
+pub fn member_on(roster: Roster, person_id: Int, day: Int = 0) -> Member {
+  entries = roster.entries_at(Place { person_id, day: day_zero + day })
+  Member { person_id, duty: entries[0].as_duty() else panic("they don't work that day") }
+}
