@@ -9,6 +9,11 @@ import ./schedule { Duty }
 // One person's duty.
 pub data Member { person_id: Int, duty: Duty }
 
+// A delay never moves a report, so that identifies a duty whether or not it's shown as late.
+pub fn Member.is_same(self, other: Member) -> Bool {
+  @person_id == other.person_id and @duty.report == other.duty.report
+}
+
 // A flight's name without its capitals and spaces.
 fn flight_key(duty: Duty) -> Text { unicode.name_key(unicode.words(duty.flight).join("")) }
 
@@ -59,6 +64,10 @@ fn member_from(person: Person, owner: Member) -> Member? {
 
 pub fn Member.person(self, roster: Roster) -> read Person {
   roster.person(@person_id) else panic("a member is on the roster")
+}
+
+pub fn Member.is_on(self, roster: Roster) -> Bool {
+  roster.person(@person_id) is some(person) and person.schedule.entries.has(:duty(@duty))
 }
 
 // What a member's own cell says.

@@ -1,0 +1,181 @@
+// The delays that are being tried, and the roster as it would be with them all.
+import ./clock { Minutes }
+import ./crew { Member, crew_of }
+import ./delay { Harm, harms, has_room, longest_delay, with_delay }
+import ./margin { DelayKind }
+import ./roster { Person, Roster }
+import ./schedule { Entry, Schedule }
+
+// Its duties are as they're saved. `lead` is the one that it was first tried on, and `crew` is that
+// duty's crew, or none if the delay is for just its owner.
+pub data Delay {
+  lead: Member,
+  members: List<Member>,
+  crew: List<Member>?,
+  minutes: Minutes = 0,
+  kind: DelayKind = :ground,
+}
+
+pub fn Delay.new(saved: Roster, lead: Member, is_alone: Bool) -> Delay {
+  claim result.members == if is_alone { [lead] } else { crew_of(saved, lead) }
+
+  if is_alone { return Delay { lead, members: [lead], crew: none } }
+  crew = crew_of(saved, lead)
+  Delay { lead, members: crew, crew }
+}
+
+pub fn Delay.is_alone(self) -> Bool { @crew is none }
+
+pub fn Delay.has(self, member: Member) -> Bool { @members.any(own => own.is_same(member)) }
+
+fn Delay.has_any(self, members: [Member]) -> Bool { members.any(member => @has(member)) }
+
+// The saved roster has this duty, and room for it to run this late.
+pub spec fn can_run_late(saved: Roster, member: Member, minutes: Int) -> Bool {
+  saved.person(member.person_id) is some(person)
+    and person.schedule.entries.has(:duty(member.duty))
+    and has_room(person.schedule.entries, member.duty, minutes)
+}
+
+pub fn room_of(saved: Roster, member: Member) -> Minutes {
+  longest_delay(member.person(saved).schedule, member.duty)
+}
+
+pub fn least_room(saved: Roster, members: [Member]) -> Minutes {
+  claim every member in members { result <= room_of(saved, member) }
+  claim any member in members { result == room_of(saved, member) }
+
+  members.map(member => room_of(saved, member)).min() else panic("a delay has a duty")
+}
+
+// Why a delay can't be tried any longer.
+pub type Lapse = duty_changed | crew_changed | no_room
+
+pub fn Delay.lapse(self, saved: Roster) -> Lapse? {
+  claim (result is none)
+    == ((every member in @members { can_run_late(saved, member, @minutes) })
+      and (@crew is none or crew_of(saved, @lead) == @members or crew_of(saved, @lead) == @crew))
+
+  if not @members.all(member => member.is_on(saved)) { return :duty_changed }
+  if @members.any(member => room_of(saved, member) < @minutes) { return :no_room }
+  known = @crew else return none
+  crew = crew_of(saved, @lead)
+  if crew == @members or crew == known { none } else { :crew_changed }
+}
+
+// A duty is in one delay at most.
+pub type Delays { pub readonly all: List<Delay> = [] }
+  claim every later in 0..@all.size {
+    every earlier in 0..later { not @all[earlier].has_any(@all[later].members) }
+  }
+
+pub fn Delays.new() -> Delays { Delays {} }
+
+pub fn Delays.of(self, member: Member) -> read Delay? {
+  @all.first_where(delay => delay.has(member))
+}
+
+// Leaves out every delay that has any of these duties.
+pub fn Delays.without(self, members: [Member]) -> Delays {
+  Delays { all: @all.filter(delay => not delay.has_any(members)) }
+}
+
+// Leaves out every delay that has lapsed.
+pub fn Delays.standing(self, saved: Roster) -> Delays {
+  claim every delay: Delay {
+    result.all.has(delay) == (@all.has(delay) and delay.lapse(saved) is none)
+  }
+
+  Delays { all: @all.filter(delay => delay.lapse(saved) is none) }
+}
+
+// Tries a delay at this length, or as near as there's room for. With no minutes it's no delay, and
+// so replaces nothing but itself.
+pub fn Delays.set(edit self, saved: Roster, delay: Delay, minutes: Int, kind: DelayKind) {
+  spec fitting = min(minutes, least_room(saved, delay.members))
+  claim every other: Delay {
+    @all.has(other)
+      == if fitting <= 0 {
+        (old @all).has(other) and other != delay
+      } else {
+        ((old @all).has(other) and not other.has_any(delay.members))
+          or (other == Delay { ..delay, minutes: other.minutes, kind } and other.minutes == fitting)
+      }
+  }
+
+  length = minutes.clamp(0, least_room(saved, delay.members))
+  if length == 0 {
+    @all.retain(other => other != delay)
+  } else {
+    @all = @without(delay.members).all + [Delay { ..delay, minutes: length, kind }]
+  }
+}
+
+// A duty that's in a delay is released later by its minutes, and flies for that much longer if it's
+// in the air. Any other entry is as it was.
+pub spec fn is_moved(after: Entry, before: Entry, person_id: Int, delays: [Delay]) -> Bool {
+  :duty(duty) = before else return after == before
+  member = Member { person_id, duty }
+  (after == before or any delay in delays { delay.has(member) }) and every delay in delays {
+    if delay.has(member) {
+      after is :duty(late)
+        and (late.report, late.flight) == (duty.report, duty.flight)
+        and late.release == duty.release + delay.minutes
+        and late.flying == duty.flying + if delay.kind is :air { delay.minutes } else { 0 }
+    }
+  }
+}
+
+pub spec fn is_row_moved(after: Person, before: Person, delays: [Delay]) -> Bool {
+  after == Person { ..before, schedule: after.schedule }
+    and after.schedule.entries.size == before.schedule.entries.size
+    and every at, entry in before.schedule.entries {
+      is_moved(after.schedule.entries[at], entry, before.id, delays)
+    }
+}
+
+// The delays have to be standing.
+pub fn Delays.applied_to(self, saved: Roster) -> Roster {
+  claim result.limits == saved.limits and result.people.size == saved.people.size
+  claim every row, person in saved.people { is_row_moved(result.people[row], person, @all) }
+
+  var shown = saved
+  for edit person in shown.people {
+    if @all.any(delay => delay.members.any(member => member.person_id == person.id)) {
+      person.schedule = @schedule_of(person)
+    }
+  }
+
+  shown
+}
+
+fn Delays.schedule_of(self, person: Person) -> Schedule {
+  claim is_row_moved(Person { ..person, schedule: result }, person, @all)
+
+  var late = person.schedule
+  for entry in person.schedule.entries {
+    :duty(duty) = entry else continue
+    delay = @of(Member { person_id: person.id, duty }) else continue
+    late = with_delay(late, duty, delay.minutes, delay.kind) else panic("a standing delay fits")
+  }
+
+  late
+}
+
+// A harmed duty, and the position of its owner's row.
+pub data RowHarm { row: Size, harm: Harm }
+
+// `shown` is the saved roster with the delays.
+pub fn all_harms(saved: Roster, shown: Roster) -> List<RowHarm> {
+  require shown.people.size == saved.people.size
+
+  var found = List<RowHarm>()
+  for row, person in saved.people {
+    late = shown.people[row].schedule
+    if late == person.schedule { continue }
+    for harm in harms(person.schedule, late, saved.limits) { found.push(RowHarm { row, harm }) }
+  }
+
+  found.sort_by(it => (it.harm.duty.report, it.row))
+  found
+}
