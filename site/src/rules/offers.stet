@@ -31,6 +31,28 @@ spec fn is_eligible(person: Person, owner: Person, duty: Duty, limits: [Limit]) 
     and could_take(person.schedule, duty, limits)
 }
 
+// Whoever has this id could take the duty, going by their row on this roster.
+pub spec fn could_take_on(roster: Roster, id: Int, duty: Duty, limits: [Limit]) -> Bool {
+  roster.person(id) is some(person) and could_take(person.schedule, duty, limits)
+}
+
+// Covers the duty, so long as their row on the other roster could too.
+fn with_sure_cover(person: Person, other: Roster, duty: Duty, limits: [Limit]) -> Schedule
+    fails Obstacle {
+  claim succeeds
+    == (could_take(person.schedule, duty, limits) and could_take_on(other, person.id, duty, limits))
+  claim if succeeds {
+    is_workable(result.timeline(), duty.report, limits)
+      and has_taken(result.entries, person.schedule.entries, duty)
+      and keeps_doubts(result.entries, person.schedule.entries)
+  }
+
+  twin = other.person(person.id) else panic("both rosters have the same people")
+  covered = with_cover(person.schedule, duty, limits)
+  if twin.schedule != person.schedule { _ = with_cover(twin.schedule, duty, limits) }
+  covered
+}
+
 spec fn is_offer_to(offer: Offer, person: Person, duty: Duty) -> Bool {
   offer.person == Person { ..person, schedule: offer.person.schedule }
     and has_taken(offer.person.schedule.entries, person.schedule.entries, duty)
@@ -54,7 +76,14 @@ fn first_unplanned(schedule: Schedule, duty: Duty) -> Int? {
   none
 }
 
-pub fn colleagues_for(roster: Roster, owner: Person, duty: Duty, kind: DelayKind) -> Colleagues {
+// `roster` has all the delays that are being tried, and `bare` is what's left if they're discarded.
+pub fn colleagues_for(
+  roster: Roster,
+  bare: Roster,
+  owner: Person,
+  duty: Duty,
+  kind: DelayKind,
+) -> Colleagues {
   claim every offer in result.offers { is_sound(offer, roster, duty) }
 
   // The slack beside their name is what the duty's cell would then show.
@@ -77,23 +106,27 @@ pub fn colleagues_for(roster: Roster, owner: Person, duty: Duty, kind: DelayKind
     }
   }
 
-  // Everyone who's eligible is offered it, and nobody else is.
+  // Everyone who's eligible both with the delays and without them is offered it, and nobody else
+  // is.
   claim every person in roster.people {
-    if is_eligible(person, owner, duty, roster.limits) {
+    if is_eligible(person, owner, duty, roster.limits)
+        and could_take_on(bare, person.id, duty, roster.limits) {
       any offer in result.offers { is_offer_to(offer, person, duty) }
     }
   }
 
   claim every offer in result.offers {
     any person in roster.people {
-      is_eligible(person, owner, duty, roster.limits) and is_offer_to(offer, person, duty)
+      is_eligible(person, owner, duty, roster.limits)
+        and could_take_on(bare, person.id, duty, roster.limits)
+        and is_offer_to(offer, person, duty)
     }
   }
 
   var found = Colleagues {}
   for person in roster.people {
     if not is_colleague(person, owner) { continue }
-    schedule = with_cover(person.schedule, duty, roster.limits) catch obstacle {
+    schedule = with_sure_cover(person, bare, duty, roster.limits) catch obstacle {
       found.refusals.push(Refusal { person, obstacle })
       continue
     }
@@ -111,8 +144,9 @@ pub fn colleagues_for(roster: Roster, owner: Person, duty: Duty, kind: DelayKind
 // The entries of whoever has this id.
 spec fn row_of(roster: Roster, id: Int) -> [Entry] { roster.person(id)?.schedule.entries else [] }
 
-// The colleague is checked afresh, so this is none if an offer has gone stale.
-pub fn handed_over(roster: Roster, duty: Duty, from: Int, to: Int) -> Roster? {
+// The colleague is checked afresh, so this is none if an offer has gone stale. `shown` is the
+// roster with the delays that are being tried.
+pub fn handed_over(roster: Roster, shown: Roster, duty: Duty, from: Int, to: Int) -> Roster? {
   claim if result is some(after) {
     every person in after.people {
       if person.id == to {
@@ -121,12 +155,13 @@ pub fn handed_over(roster: Roster, duty: Duty, from: Int, to: Int) -> Roster? {
     }
   }
 
-  // It goes through just when the owner has the duty and the taker is eligible.
+  // It goes through just when the owner has the duty and the taker is eligible on both.
   claim (result is not none)
     == (roster.person(from) is some(owner)
       and roster.person(to) is some(taker)
       and owner.schedule.entries.has(:duty(duty))
-      and is_eligible(taker, owner, duty, roster.limits))
+      and is_eligible(taker, owner, duty, roster.limits)
+      and could_take_on(shown, to, duty, roster.limits))
 
   // The taker has gained the duty, the owner has lost it, and the rest of both rows is as it was.
   claim if result is some(after) {
@@ -159,7 +194,7 @@ pub fn handed_over(roster: Roster, duty: Duty, from: Int, to: Int) -> Roster? {
     return none
   }
 
-  covered = with_cover(taker.schedule, duty, roster.limits) catch _ { return none }
+  covered = with_sure_cover(taker, shown, duty, roster.limits) catch _ { return none }
   var changed = roster
   changed.set_schedule(to, covered)
   changed.set_schedule(from, without(owner.schedule, duty))

@@ -19,21 +19,21 @@ fn crew() -> Roster {
 }
 
 test "colleagues in the same role are offered, with the most slack first" {
-  found = colleagues_for(crew(), crew().people[0], wanted, :ground)
+  found = colleagues_for(crew(), crew(), crew().people[0], wanted, :ground)
   expect found.offers.map(offer => (offer.person.id, offer.slack.minutes)) == [(3, 240), (2, 60)]
   expect found.refusals.map(refusal => refusal.person.id) == [4]
 }
 
 test "handing over moves the duty, and changes nobody else" {
-  after = handed_over(crew(), wanted, 1, 2) else panic("2 is offered")
+  after = handed_over(crew(), crew(), wanted, 1, 2) else panic("2 is offered")
   expect after.people[0].schedule.entries == [off(-2), off(-1), off(0)]
   expect after.people[1].schedule.entries == [off(-2), off(-1), works(6, 16), works(29, 35)]
   expect after.people[2..] == crew().people[2..]
-  expect handed_over(after, wanted, 1, 3) is none
+  expect handed_over(after, after, wanted, 1, 3) is none
 }
 
 test "a duty can't be handed to anyone who isn't offered" {
-  for id in [1, 4, 5, 6] { expect handed_over(crew(), wanted, 1, id) is none }
+  for id in [1, 4, 5, 6] { expect handed_over(crew(), crew(), wanted, 1, id) is none }
 }
 
 test "an offer names the first blank of the next seven days, and then goes after the others" {
@@ -46,7 +46,8 @@ test "an offer names the first blank of the next seven days, and then goes after
     member(5, "Captain", [off(0), works(29, 35)] + week[2..]),
     member(6, "Captain", week[..7] + [:leave(day_zero + 7)]),
   ]
-  found = colleagues_for(Roster { ..crew(), people }, people[0], wanted, :ground)
+  roster = Roster { ..crew(), people }
+  found = colleagues_for(roster, roster, people[0], wanted, :ground)
   expect found.offers.map(offer => (offer.person.id, offer.unplanned.map(day => day - day_zero)))
     == [(6, none), (5, none), (3, some(7)), (4, some(3)), (2, some(2))]
 }

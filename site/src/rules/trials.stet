@@ -3,11 +3,13 @@ import ./clock { Minutes }
 import ./crew { Member, crew_of }
 import ./delay { Harm, harms, has_room, longest_delay, with_delay }
 import ./margin { DelayKind }
+import ./offers { handed_over }
 import ./roster { Person, Roster }
 import ./schedule { Entry, Schedule }
 
 // Its duties are as they're saved. `lead` is the one that it was first tried on, and `crew` is that
-// duty's crew, or none if the delay is for just its owner.
+// duty's crew, or none if the delay is for just its owner. Only a hand-over can make the crew
+// differ from the members.
 pub data Delay {
   lead: Member,
   members: List<Member>,
@@ -160,6 +162,28 @@ fn Delays.schedule_of(self, person: Person) -> Schedule {
   }
 
   late
+}
+
+// What's saved if this duty is handed over, before it moves. That has its own delay, and no other.
+pub fn Delays.saved_with(self, saved: Roster, member: Member) -> Roster {
+  delay = @of(member) else return saved
+  Delays { all: [delay] }.applied_to(saved)
+}
+
+// A hand-over is saved at once, and the delays that it leaves are still being tried.
+pub data HandOver { saved: Roster, delays: Delays }
+
+// `given` is the duty as it's shown, with any delay. This is none if it isn't offered to the taker.
+pub fn Delays.hand_over(self, saved: Roster, given: Member, to: Int) -> HandOver? {
+  bare = @saved_with(saved, given)
+  after = try handed_over(bare, @applied_to(saved), given.duty, given.person_id, to)
+
+  // A duty that has moved or grown may now be in another delay's crew, which mustn't end that one.
+  left = @without([given]).all.map(delay => {
+    if delay.is_alone() { delay } else { Delay { ..delay, crew: crew_of(after, delay.lead) } }
+  })
+
+  HandOver { saved: after, delays: Delays { all: left } }
 }
 
 // A harmed duty, and the position of its owner's row.

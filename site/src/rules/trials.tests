@@ -1,5 +1,6 @@
-import ./helpers { ann, ben, cy, day_zero, ed, flo, member_on, usual_roster, with_typed }
+import ./helpers { ann, ben, cy, day_zero, di, ed, flo, member_on, usual_roster, with_typed }
 import ./notation { write_cell }
+import ./offers { colleagues_for }
 
 fn try_on(edit delays: Delays, saved: Roster, id: Int, minutes: Int, is_alone: Bool = false) {
   delays.set(saved, Delay(saved, member_on(saved, id), is_alone), minutes, :ground)
@@ -65,4 +66,46 @@ test "harmed duties are in order of report, and then of row" {
   expect all_harms(saved, delays.applied_to(saved))
       .map(it => (saved.people[it.row].id, it.harm.duty.day() - day_zero))
     == [(cy, 0), (ann, 0), (ben, 0), (ed, 0), (ben, 1)]
+}
+
+// Whether Flo is offered Ben's duty on a day, which has to be just when it can be handed to her.
+fn is_offered_to_flo(saved: Roster, delays: Delays, day: Int) -> Bool {
+  shown = delays.applied_to(saved)
+  given = member_on(shown, ben, day: day)
+  bare = delays.saved_with(saved, given)
+  offers = colleagues_for(shown, bare, given.person(shown), given.duty, :ground).offers
+  expect offers.is_empty() == (delays.hand_over(saved, given, flo) is none)
+  not offers.is_empty()
+}
+
+test "a colleague's own delay can rule them out" {
+  saved = with_typed(usual_roster(), flo, [(0, "0900-1830 6 RC11")])
+  minutes = each(30, 31)
+  var delays = Delays()
+  try_on(edit delays, saved, ed, minutes)
+  expect is_offered_to_flo(saved, delays, 1) == (minutes == 30)
+}
+
+test "nor is a colleague offered a duty that only their own delay would let them take" {
+  // Flo may have flown 47:58 from her blank day on, less any of it that she was late on the ground.
+  var saved = with_typed(usual_roster(), flo, [(-3, "2000-2300 0"), (-2, "")])
+  saved.limits = [:total(:flying, 7, 52 * 60)]
+  var delays = Delays()
+  expect not is_offered_to_flo(saved, delays, 1)
+  delays.set(saved, Delay(saved, member_on(saved, flo, day: -3), true), 300, :ground)
+  expect is_offered_to_flo(delays.applied_to(saved), Delays(), 1)
+  expect not is_offered_to_flo(saved, delays, 1)
+}
+
+test "a hand-over leaves another delay as it was, though its crew has grown" {
+  saved = usual_roster()
+  var delays = Delays()
+  for id in [di, ann] { try_on(edit delays, saved, id, 90) }
+  after =
+    delays.hand_over(saved, member_on(delays.applied_to(saved), ben), flo) else panic("Flo is free")
+
+  // RC1's saved release is now after Di's report.
+  expect crew_of(after.saved, member_on(saved, di)).size == 4
+  expect after.delays.all.map(delay => delay.members) == [[member_on(saved, di)]]
+  for roster in [after.saved, saved] { expect after.delays.standing(roster) == after.delays }
 }

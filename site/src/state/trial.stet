@@ -85,7 +85,7 @@ pub fn discard() { @wish = none }
 pub fn hand_over(shown: Duty, from: Int, to: Int) -> Bool {
   is_tried = of(from, shown) is not none
   store.change(saved => {
-    saved = handed_over(if is_tried { @roster } else { saved }, shown, from, to) else return false
+    saved = handed_over(if is_tried { @roster } else { saved }, @roster, shown, from, to) else return false
     true
   })
 }

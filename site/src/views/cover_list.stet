@@ -5,11 +5,12 @@ import ../rules/cover { Obstacle }
 import ../rules/offers { Offer, colleagues_for }
 import ../rules/roster { Person }
 import ../rules/schedule { Duty }
+import ../state/store
 import ../state/trial
 import ./wording
 
 pub view CoverList(owner: Person, duty: Duty) {
-  live found = colleagues_for(trial.roster, owner, duty, trial.kind)
+  live found = colleagues_for(trial.roster, store.roster, owner, duty, trial.kind)
 
   <div class="cover">
     if @found.offers.is_empty() {
