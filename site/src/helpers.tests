@@ -30,6 +30,20 @@ pub fn contents(tab: BrowserTab, person: Int, day: Int) -> Text {
   tab.texts(cell(person, day, part: ":is(.times, .off, .leave, .blank .sr-only)")).join(" ")
 }
 
+// The contents of a day's cells, from the top row down.
+pub fn times_on(tab: BrowserTab, day: Int) -> List<Text> {
+  List.filled_by(tab.count(css("tbody tr")), row => contents(tab, row + 1, day))
+}
+
+pub fn saved_in(tab: BrowserTab) -> Roster {
+  json.decode<Roster>(tab.stored(:local, "roster") else "")
+}
+
+pub fn try_delay(tab: BrowserTab, person: Int, day: Int, minutes: Int) {
+  tab.click(cell(person, day))
+  tab.type("Delay", "{minutes}")
+}
+
 // Adds a captain, with what's typed on each day from 30 before today to 14 after.
 pub fn add_crew(edit roster: Roster, name: Str, text_on: fn(Int) -> Text) {
   person_id = roster.add_person(name, "Captain")

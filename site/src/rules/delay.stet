@@ -62,7 +62,7 @@ pub fn with_delay(schedule: Schedule, duty: Duty, minutes: Minutes, kind: DelayK
 
   at = try schedule.entries.find(Entry.duty(duty))
   if minutes > longest_delay(schedule, duty) { return none }
-  var entries = schedule.entries
+  var entries = copy schedule.entries
   entries[at] = :duty(late_by(duty, minutes, kind))
   prove is_in_sequence(entries)
   Schedule.of(entries) catch _ { panic("there was room for the delay") }

@@ -1,6 +1,6 @@
 // The delays that are being tried, and the roster as it would be with them all.
 import ./clock { Minutes }
-import ./crew { Member, crew_of }
+import ./crew { Figure, Member, crew_of, figures_of }
 import ./delay { Harm, harms, has_room, longest_delay, with_delay }
 import ./margin { DelayKind }
 import ./offers { handed_over }
@@ -164,6 +164,16 @@ fn Delays.schedule_of(self, person: Person) -> Schedule {
   late
 }
 
+// These duties' figures with all the other delays, which are those that one on them would leave.
+pub fn Delays.figures_before(
+  self,
+  saved: Roster,
+  members: [Member],
+  kind: DelayKind,
+) -> List<Figure> {
+  figures_of(@without(members).applied_to(saved), members, kind)
+}
+
 // What's saved if this duty is handed over, before it moves. That has its own delay, and no other.
 pub fn Delays.saved_with(self, saved: Roster, member: Member) -> Roster {
   delay = @of(member) else return saved
@@ -186,8 +196,8 @@ pub fn Delays.hand_over(self, saved: Roster, given: Member, to: Int) -> HandOver
   HandOver { saved: after, delays: Delays { all: left } }
 }
 
-// A harmed duty, and the position of its owner's row.
-pub data RowHarm { row: Size, harm: Harm }
+// A harmed duty, with its owner and the position of their row.
+pub data RowHarm { row: Size, person_id: Int, harm: Harm }
 
 // `shown` is the saved roster with the delays.
 pub fn all_harms(saved: Roster, shown: Roster) -> List<RowHarm> {
@@ -197,7 +207,9 @@ pub fn all_harms(saved: Roster, shown: Roster) -> List<RowHarm> {
   for row, person in saved.people {
     late = shown.people[row].schedule
     if late == person.schedule { continue }
-    for harm in harms(person.schedule, late, saved.limits) { found.push(RowHarm { row, harm }) }
+    for harm in harms(person.schedule, late, saved.limits) {
+      found.push(RowHarm { row, person_id: person.id, harm })
+    }
   }
 
   found.sort_by(it => (it.harm.duty.report, it.row))

@@ -64,7 +64,7 @@ test "harmed duties are in order of report, and then of row" {
   var delays = Delays()
   for id in [ed, ann] { try_on(edit delays, saved, id, 211) }
   expect all_harms(saved, delays.applied_to(saved))
-      .map(it => (saved.people[it.row].id, it.harm.duty.day() - day_zero))
+      .map(it => (it.person_id, it.harm.duty.day() - day_zero))
     == [(cy, 0), (ann, 0), (ben, 0), (ed, 0), (ben, 1)]
 }
 

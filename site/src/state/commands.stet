@@ -2,7 +2,7 @@
 import widgets/shortcuts { Command }
 import ./cursor
 import ./dialogs
-import ./selection
+import ./flight
 import ./store
 import ./trial
 
@@ -13,7 +13,7 @@ const delay_step = 15
 pub const listed: List<Command<Action>> = [
   Command { id: :more_delay, label: "Try 15 minutes more delay", keys: "plus" },
   Command { id: :less_delay, label: "Try 15 minutes less", keys: "-" },
-  Command { id: :discard, label: "Discard the delay", keys: "escape" },
+  Command { id: :discard, label: "Discard the delays", keys: "escape" },
   Command { id: :earlier, label: "Show an earlier week", keys: "[" },
   Command { id: :later, label: "Show a later week", keys: "]" },
   Command { id: :undo, label: "Undo", keys: "mod+z" },
@@ -26,23 +26,13 @@ pub const all = listed + [Command { id: Action.more_delay, label: "", keys: "shi
 
 pub fn run(chosen: Action) {
   match chosen {
-    :more_delay => nudge(delay_step)
-    :less_delay => nudge(-delay_step)
+    :more_delay => flight.nudge(delay_step)
+    :less_delay => flight.nudge(-delay_step)
     :discard => trial.discard()
     :earlier => cursor.turn_page(-7)
     :later => cursor.turn_page(7)
     :undo => store.step_back()
     :redo => store.step_forward()
     :help => dialogs.open(:help)
-  }
-}
-
-fn nudge(minutes: Int) {
-  person = selection.person else return
-  duty = selection.duty else return
-  if trial.of(person.id, duty) is some(tried) {
-    trial.set_delay(tried.person, tried.duty, tried.minutes + minutes)
-  } else if minutes > 0 {
-    trial.set_delay(person, duty, minutes)
   }
 }

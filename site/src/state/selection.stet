@@ -1,4 +1,4 @@
-// The person and the duty that the cursor is on, with any delay that's being tried.
+// The person and the duty that the cursor is on, with the delays that are being tried.
 import ../rules/roster { Person, Place }
 import ../rules/schedule { Duty, Entry }
 import ../rules/timeline { Timeline }

@@ -5,10 +5,11 @@ import ../rules/breaches { Breach, survey }
 import ../rules/clock { day_text }
 import ../state/selection
 import ../state/store
+import ../state/trial
 import ./wording
 
 pub view BreachMenu() {
-  live found = survey(store.roster, store.today)
+  live found = survey(trial.roster, store.today)
 
   <div class="survey">
     if @found.unknown > 0 {

@@ -1,5 +1,6 @@
 // What's drawn in one cell of the grid.
 import ../rules/clock { Day, hours_text, midnight, minutes_a_day }
+import ../rules/crew { Member }
 import ../rules/outlook { outlook }
 import ../rules/schedule { Duty, Entry }
 import ../rules/timeline { Timeline }
@@ -44,12 +45,11 @@ fn share_of_day(minutes: Int) -> F64 { F64(minutes) * 100.0 / F64(minutes_a_day)
 
 view DutyTile(person_id: Int, duty: Duty, line: Timeline) {
   live found = outlook(line, duty, trial.kind, store.limits)
-  live is_harmed =
-    trial.current?.person.id == person_id and trial.harmed.any(harm => harm.duty == duty)
+  live is_harmed = trial.harmed.any(it => it.harm.duty == duty and it.person_id == person_id)
 
   <div
     class="duty is-{wording.tone_of(@found).name}"
-    class.late={trial.of(person_id, duty) is not none}
+    class.late={trial.delays.of(Member { person_id, duty }) is not none}
     class.harmed={@is_harmed}
     on.mousedown={selection.pick(duty)}
   >

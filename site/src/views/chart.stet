@@ -7,7 +7,7 @@ import ../rules/timeline { Timeline }
 import ../state/calendar
 import ../state/selection
 import ../state/sliding
-import ../state/trial
+import ../state/store
 import ./wording
 
 pub view Chart() {
@@ -81,8 +81,8 @@ fn percent(share: F64) -> F64 { share * 100.0 }
 
 view Plot(rolling: Rolling, person: Person) {
   live points = rolling.corners(selection.line, calendar.stretch)
-  live planned = if trial.current is some(tried) and tried.person.id == person.id {
-    rolling.corners(tried.person.schedule.timeline(), calendar.stretch)
+  live planned = if store.roster.person(person.id) is some(saved) and saved != person {
+    rolling.corners(saved.schedule.timeline(), calendar.stretch)
   } else {
     []
   }

@@ -2,6 +2,7 @@
 import widgets/toasts
 import ../rules/clock { day_text, minutes_a_day }
 import ../rules/cover { Obstacle }
+import ../rules/crew { Member }
 import ../rules/offers { Offer, colleagues_for }
 import ../rules/roster { Person }
 import ../rules/schedule { Duty }
@@ -10,7 +11,8 @@ import ../state/trial
 import ./wording
 
 pub view CoverList(owner: Person, duty: Duty) {
-  live found = colleagues_for(trial.roster, store.roster, owner, duty, trial.kind)
+  live bare = trial.delays.saved_with(store.roster, Member { person_id: owner.id, duty })
+  live found = colleagues_for(trial.roster, @bare, owner, duty, trial.kind)
 
   <div class="cover">
     if @found.offers.is_empty() {
@@ -66,7 +68,7 @@ view OfferRow(owner: Person, duty: Duty, offer: Offer) {
 }
 
 fn hand_over(owner: Person, duty: Duty, taker: Person) {
-  if trial.hand_over(duty, owner.id, taker.id) {
+  if trial.hand_over(Member { person_id: owner.id, duty }, taker.id) {
     toasts.show(
       "{taker.name} now has {wording.duty_name(duty)} on {day_text(duty.day())}.",
       kind: :success,

@@ -1,5 +1,8 @@
 import test_tabs { css, open_tab }
-import ../helpers { add_crew, cell, contents, enter, open_with, verdict }
+import ../helpers {
+  add_crew, cell, contents, enter, open_with, saved_in, times_on, try_delay, verdict,
+}
+import ../rules/helpers as rows { ann, ben, cy, ed, flo, usual_roster, with_typed }
 import ../rules/roster { Roster }
 import ../rules/sample { usual_limits }
 
@@ -82,4 +85,50 @@ test "every list of offers says whose next week isn't planned, and puts them las
   enter(tab, 1, -1, "1600-2300 5")
   tab.type("Delay", "200")
   expect tab.texts(css(".harm .offer > span")) == offers
+}
+
+test "a colleague's own delay counts, and handing them a harmed duty saves no delay" {
+  roster = with_typed(usual_roster(), flo, [(0, "0900-1830 6 RC11")])
+  tab = open_with(roster)
+  try_delay(tab, ann, 0, 90)
+  try_delay(tab, ed, 0, 31)
+  expect tab.texts(css(".harm .nobody")) == ["Nobody can take it."]
+  tab.type("Delay", "30")
+  expect tab.texts(css(".harm .offer b")) == ["Flo"]
+  tab.click("Hand over Tue 2 Mar to Flo")
+  expect tab.texts(css(".delay b")) == ["+1:30 ground", "+0:30 ground"]
+  tab.click("Discard")
+  expect times_on(tab, 0)
+    == ["0800–1800", "0800–1800", "0700–1800", "1800–2300", "0900–1830", "0900–1830"]
+  expect saved_in(tab)
+    == with_typed(with_typed(roster, ben, [(1, "off")]), flo, [(1, "0700-1500 5 RC7")])
+}
+
+test "an offer's slack counts the colleague's own delay" {
+  var roster = with_typed(usual_roster(), flo, [(0, "0900-1830 6 RC11")])
+  roster.limits = [:total(:duty, 7, 20 * 60)]
+  tab = open_with(roster)
+  try_delay(tab, ed, 0, 20)
+  tab.click(cell(ben, 1))
+  expect tab.texts(css(".offer > span")) == ["Flo could absorb +2:10 (7d duty)"]
+}
+
+test "handing over a delayed duty saves that delay for its whole crew, and no other" {
+  tab = open_with(usual_roster())
+  try_delay(tab, ed, 0, 20)
+  try_delay(tab, ann, 0, 90)
+  tab.click(cell(ben, 0))
+  tab.click("Hand over Mon 1 Mar to Flo")
+  var expected = usual_roster()
+  cells: List<(Int, Text)> = [
+    (ann, "0800-1930 6 RC1"),
+    (ben, "off"),
+    (cy, "0700-1930 6 RC1"),
+    (flo, "0800-1930 6 rc 1"),
+  ]
+  for (id, text) in cells { expected = with_typed(expected, id, [(0, text)]) }
+  expect saved_in(tab) == expected and contents(tab, ed, 0) == "0900–1850"
+  tab.click("Undo")
+  expect saved_in(tab) == usual_roster()
+    and tab.texts(css(".delay small")) == ["+0:20 ground for Ed"]
 }

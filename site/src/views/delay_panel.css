@@ -31,15 +31,6 @@
   box-shadow: 0 1px 4px #0004;
 }
 
-.harms { display: grid; gap: 0.5rem; margin: 0; padding: 0; list-style: none }
-.harms:empty { display: none }
-
-.harm {
-  padding: 0.55rem 0.75rem;
-  border-radius: var(--radius);
-  background: var(--wash);
-  font-size: 13px;
-}
-
-.harm > button { font-weight: 600; color: var(--foreground) }
-.broken { margin: 0; font-weight: 600; color: var(--ink) }
+.segmented { display: flex }
+.segmented button { flex: 1; min-width: 0 }
+.segmented span { overflow: hidden; text-overflow: ellipsis; white-space: nowrap }

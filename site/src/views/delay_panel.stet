@@ -1,22 +1,23 @@
-// Trying a delay on the current duty, and the list of what it harms.
-import ../rules/clock { Minutes, day_text, hours_text, time_text }
-import ../rules/delay { Harm, longest_delay }
-import ../rules/outlook { Outlook }
-import ../rules/roster { Person }
-import ../rules/schedule { Duty }
-import ../state/selection
+// Trying a delay on the current duty.
+import ../rules/clock { Minutes, hours_text, time_text }
+import ../rules/crew { Figure, FlightOutlook, Member, flight_figure }
+import ../rules/trials { Delay, least_room, room_of }
+import ../state/flight
+import ../state/store
 import ../state/trial
-import ./cover_list { CoverList }
 import ./wording
 
 // The slider covers the usual delays, and a longer one can be typed.
 const slider_minutes = 6 * 60
 
-// `owner`, `planned` and `found` are without any delay of this duty's, and `shown` is with it.
-pub view DelayPanel(owner: Person, planned: Duty, shown: Duty, found: Outlook) {
-  live minutes = shown.release - planned.release
-  live room = longest_delay(owner.schedule, planned)
-  live reach = min(@room, max(slider_minutes, @minutes))
+// `member` is the duty as it's saved.
+pub view DelayPanel(member: Member) {
+  live delay = flight.delay_of(member)
+  live members = @delay.members
+  live room = least_room(store.roster, @members)
+  live reach = min(@room, max(slider_minutes, @delay.minutes))
+  live figures = trial.figures_before_delay(@members)
+  live found = flight_figure(@figures).outlook
 
   <section aria-labelledby="delay-title">
     <div class="title">
@@ -26,59 +27,77 @@ pub view DelayPanel(owner: Person, planned: Duty, shown: Duty, found: Outlook) {
           type="number"
           aria-label="Delay in minutes"
           min="0"
-          value={@minutes}
-          on.change={trial.set_delay(owner, planned, value)}
+          value={Int(@delay.minutes)}
+          on.change={flight.set_minutes(member, value)}
         />
         <span>"min"</span>
       </label>
     </div>
+    if flight.crew.size > 1 or @members.size > 1 { <WhoIsLate member={member} delay={@delay}/> }
     <input
       type="range"
       class="slider"
-      class.hopeful={found is :unknown(_, _)}
+      class.hopeful={@found is :unknown(_)}
       aria-label="Delay"
-      aria-valuetext={hours_text(@minutes)}
+      aria-valuetext={hours_text(@delay.minutes)}
       min="0"
       max={@reach}
-      style.--absorbed={absorbed_share(found, @reach)}
-      value={@minutes}
-      on.input={trial.set_delay(owner, planned, value)}
+      style.--absorbed={absorbed_share(@found, @reach)}
+      value={Int(@delay.minutes)}
+      on.input={flight.set_minutes(member, value)}
     />
-    if @minutes == 0 {
-      <p class="muted">
-        "Drag to make the release later, and see what it breaks."
-        if trial.current is not none { " That replaces the delay that's being tried." }
-      </p>
-    } else {
+    if @delay.minutes > 0 {
       <p class="release">
-        "Released {hours_text(@minutes)} late, at {time_text(shown.release)}. "
-        if @minutes == @room { "There's no room for more. " }
+        "Released {hours_text(@delay.minutes)} late, at {time_text(member.duty.release + @delay.minutes)}. "
+        if @delay.minutes == @room { "{no_room_text(@members, @room)} for more. " }
         <b>{wording.harms_text(trial.harmed)}</b>
-        if found is :within(slack, _) and not slack.is_certain and slack.minutes < @minutes {
+        if @figures.any(figure => is_past_lower_bound(figure, @delay.minutes)) {
           " Filling in the blank days may show more harm."
         }
       </p>
-      <ul class="harms">
-        for harm in trial.harmed key harm.duty.report { <HarmCard owner={owner} harm={harm}/> }
-      </ul>
+    } else if @room == 0 {
+      <p class="release">"{no_room_text(@members, @room)} for a delay."</p>
+    } else {
+      <p class="muted">
+        "Drag to make the release later, and see what it breaks."
+        if trial.delays.without(@members) != trial.delays {
+          " That replaces what's being tried for anyone in this crew."
+        }
+      </p>
+    }
+    if not @delay.is_alone() and @members != flight.crew {
+      <p class="others">
+        "This delay is for {wording.names_text(@members, store.roster)}, which isn't the same as this duty's crew."
+      </p>
     }
   </section>
 }
 
-// How much of the slider's track comes before the first limit.
-fn absorbed_share(found: Outlook, reach: Minutes) -> F64 {
-  (:within(slack, _) | :unknown(_, slack)) = found else return 0.0
-  if slack.minutes >= reach { 1.0 } else { F64(slack.minutes) / F64(reach) }
+view WhoIsLate(member: Member, delay: Delay) {
+  <div class="segmented" role="group" aria-label="Who is delayed">
+    <button
+      aria-pressed={not delay.is_alone() and delay.members == flight.crew}
+      on.click={flight.set_alone(member, false)}
+    >
+      "Whole crew"
+    </button>
+    <button aria-pressed={delay.is_alone()} on.click={flight.set_alone(member, true)}>
+      <span>"Just {member.person(store.roster).name}"</span>
+    </button>
+  </div>
 }
 
-view HarmCard(owner: Person, harm: Harm) {
-  <li class={if harm.is_certain() { "harm is-breach" } else { "harm is-unknown" }}>
-    <button class="link" on.click={selection.go_to_duty(owner.id, harm.duty)}>
-      "{day_text(harm.duty.day())} · {wording.duty_name(harm.duty)}"
-    </button>
-    for number, reading in harm.readings key number {
-      <p class="broken">{wording.reading_text(reading)}</p>
-    }
-    <CoverList owner={owner} duty={harm.duty}/>
-  </li>
+fn no_room_text(members: [Member], room: Minutes) -> Text {
+  tightest = members.filter(member => room_of(store.roster, member) == room)
+  "{wording.names_text(tightest, store.roster)} {if tightest.size == 1 { "has" } else { "have" }} no room"
+}
+
+fn is_past_lower_bound(figure: Figure, minutes: Minutes) -> Bool {
+  figure.outlook is :within(slack, _) and not slack.is_certain and slack.minutes < minutes
+}
+
+// How much of the slider's track comes before the first limit.
+fn absorbed_share(found: FlightOutlook, reach: Minutes) -> F64 {
+  (:within(slack) | :unknown(slack)) = found else return 0.0
+  if slack.minutes >= reach { 1.0 } else { F64(slack.minutes) / F64(reach) }
 }

@@ -1,5 +1,6 @@
 import test_tabs { css, open_tab }
-import ../helpers { cell, contents, enter, verdict }
+import ../helpers { cell, contents, enter, open_with, times_on, try_delay, verdict }
+import ../rules/helpers as rows { ann, ben, cy, flo, usual_roster, with_typed }
 
 with test_tabs
 
@@ -57,13 +58,12 @@ test "changing the delayed duty ends its trial for good" {
   expect contents(tab, 1, 0) == "0815–1805" and not tab.is_visible("Keep delay")
 }
 
-test "a delay on another duty replaces the first" {
+test "a delay on another duty keeps the first" {
   tab = open_tab("/")
   tab.type("Delay", "60")
   tab.click(cell(1, 1))
-  expect tab.has_text(css(".inspector"), "That replaces the delay that's being tried.")
   tab.type("Delay", "10")
-  expect [contents(tab, 1, 0), contents(tab, 1, 1)] == ["0815–1805", "0815–1815"]
+  expect [contents(tab, 1, 0), contents(tab, 1, 1)] == ["0815–1905", "0815–1815"]
 }
 
 test "a typed delay stops at the next report" {
@@ -73,7 +73,7 @@ test "a typed delay stops at the next report" {
   tab.type("Delay in minutes", "9999")
   tab.press("enter")
   expect tab.value("Delay in minutes") == "520" and contents(tab, 1, 1) == "1000–0640"
-  expect tab.has_text(css(".release"), "There's no room for more.")
+  expect tab.has_text(css(".release"), "Amara Okafor has no room for more.")
 }
 
 test "a delay in the air adds to the flying" {
@@ -88,4 +88,65 @@ test "the slider's track is green for the slack's share of its six hours" {
   tab = open_tab("/")
   expect tab.attribute("Delay", "max") == "360"
   expect (tab.attribute("Delay", "style") else "").contains("0.125")
+}
+
+test "a delay for just one person moves only their release, until another duty is selected" {
+  tab = open_with(usual_roster())
+  tab.click("Just Ann")
+  for minutes in ["20", "0", "150"] { tab.type("Delay", minutes) }
+  expect times_on(tab, 0)[..3] == ["0800–2030", "0800–1800", "0700–1800"]
+  expect tab.texts(css(".release b")) == ["No duty is put over a limit."]
+
+  tab.click(cell(cy, 0))
+  expect tab.attribute("Whole crew", "aria-pressed") == "true"
+  expect tab.has_text(css(".inspector"), "That replaces what's being tried")
+  tab.press("-")
+  expect contents(tab, ann, 0) == "0800–2030"
+  tab.press("+")
+  expect times_on(tab, 0)[..3] == ["0800–1815", "0800–1815", "0700–1815"]
+}
+
+test "a delay can be adjusted or narrowed from any of its duties" {
+  tab = open_with(usual_roster())
+  tab.type("Delay", "30")
+  try_delay(tab, ben, 0, 40)
+  expect times_on(tab, 0)[..4] == ["0800–1840", "0800–1840", "0700–1840", "1800–2300"]
+  tab.click("Just Ben")
+  expect times_on(tab, 0)[..3] == ["0800–1800", "0800–1840", "0700–1800"]
+  tab.click("Whole crew")
+  expect contents(tab, cy, 0) == "0700–1840" and tab.count(css(".delay")) == 1
+}
+
+test "a delay keeps its people when it's adjusted from a duty with another crew" {
+  tab = open_with(with_typed(usual_roster(), flo, [(0, "0100-0730 6 RC1")]))
+  tab.type("Delay", "30")
+  expect tab.count(css(".others")) == 0
+  try_delay(tab, cy, 0, 40)
+  expect [contents(tab, ann, 0), contents(tab, flo, 0)] == ["0800–1840", "0100–0730"]
+  expect tab.has_text(css(".others"), "This delay is for Ann, Ben and Cy,")
+  tab.click("Whole crew")
+  expect contents(tab, flo, 0) == "0100–0810" and tab.count(css(".others")) == 0
+}
+
+test "a crew's delay stops at the least room, across midnight too, and says whose" {
+  var roster = with_typed(usual_roster(), ann, [(0, "2345-0600 4 RC9")])
+  roster = with_typed(roster, ben, [(0, "off"), (1, "0005-0600 4 RC9; 0630-0800 0 Sim")])
+  tab = open_with(roster)
+  for _ in 0..2 {
+    tab.type("Delay in minutes", "90")
+    tab.press("enter")
+    expect tab.value("Delay in minutes") == "30"
+  }
+
+  expect [contents(tab, ann, 0), contents(tab, ben, 1)] == ["2345–0630", "0005–0630 0630–0800"]
+  expect tab.has_text(css(".release"), "Ben has no room for more.")
+  tab.click("Keep delay")
+  expect tab.texts(css(".release")) == ["Ben has no room for a delay."]
+}
+
+test "minutes that are typed but not entered don't go to the next duty that's selected" {
+  tab = open_with(usual_roster())
+  tab.type("Delay in minutes", "25")
+  tab.click(cell(ben, 1))
+  expect contents(tab, ben, 1) == "0700–1500" and tab.value("Delay in minutes") == "0"
 }

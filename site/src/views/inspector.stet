@@ -2,17 +2,19 @@
 import avatar { Avatar }
 import icons { Icon }
 import ../rules/clock { Day, day_text, hours_text }
-import ../rules/outlook { Outlook, outlook }
+import ../rules/crew { Member }
 import ../rules/roster { Person, Place }
-import ../rules/schedule { Duty, Entry }
+import ../rules/schedule { Entry }
 import ../state/cursor
 import ../state/editor
+import ../state/flight
 import ../state/selection
 import ../state/store
 import ../state/trial
 import ./cover_list { CoverList }
 import ./delay_panel { DelayPanel }
 import ./readings { Readings }
+import ./tried_list { TriedList }
 import ./wording
 
 pub view Inspector() {
@@ -22,10 +24,19 @@ pub view Inspector() {
     <Heading person={person} day={place.day}/>
     if cursor.places.size > 1 {
       <BlockTools/>
-    } else if selection.duty is some(duty) {
-      <DutyDetails person={person} duty={duty}/>
+    } else if flight.member is some(member) {
+      <DutySummary member={member}/>
+      <DelayPanel key="{member.person_id} {member.duty.report}" member={member}/>
     } else {
       <FreeDay place={place} entry={selection.entries.first()}/>
+    }
+    if trial.is_trying { <TriedList/> }
+    if cursor.places.size == 1 and selection.duty is some(duty) {
+      <section aria-labelledby="cover-title">
+        <h3 id="cover-title">"Who could take this duty"</h3>
+        <CoverList owner={person} duty={duty}/>
+      </section>
+      <Readings duty={duty}/>
     }
   </aside>
 }
@@ -41,29 +52,12 @@ view Heading(person: Person, day: Day) {
   </header>
 }
 
-// The summary is of the duty as planned, so that it holds still above the slider.
-view DutyDetails(person: Person, duty: Duty) {
-  live tried = trial.of(person.id, duty)
-  live owner = @tried?.person else person
-  live planned = @tried?.duty else duty
-  live found = outlook(@owner.schedule.timeline(), @planned, trial.kind, store.limits)
+// The summary leaves out the duty's own delay, so that it holds still above the slider.
+view DutySummary(member: Member) {
+  live found = trial.figures_before_delay([member])[0].outlook
 
-  <DutySummary duty={@planned} found={@found}/>
-  <DelayPanel
-    key="{person.id} {duty.report}"
-    owner={@owner}
-    planned={@planned}
-    shown={duty}
-    found={@found}
-  />
-  <section aria-labelledby="cover-title">
-    <h3 id="cover-title">"Who could take this duty"</h3>
-    <CoverList owner={person} duty={duty}/>
-  </section>
-  <Readings duty={duty}/>
-}
+  duty = member.duty
 
-view DutySummary(duty: Duty, found: Outlook) {
   <section aria-label="Duty">
     if selection.duties.size > 1 {
       <div class="segmented" role="group" aria-label="Duties on this day">
@@ -78,9 +72,9 @@ view DutySummary(duty: Duty, found: Outlook) {
       <b>{wording.duty_name(duty)}</b>
       " · {hours_text(duty.release - duty.report)} duty · {hours_text(duty.flying)} flying"
     </p>
-    <div class="outlook is-{wording.tone_of(found).name}">
-      <strong>{wording.outlook_headline(found)}</strong>
-      <p>{wording.outlook_detail(found)}</p>
+    <div class="outlook is-{wording.tone_of(@found).name}">
+      <strong>{wording.outlook_headline(@found)}</strong>
+      <p>{wording.outlook_detail(@found)}</p>
     </div>
   </section>
 }

@@ -10,7 +10,6 @@
 }
 
 .status-bar > button { flex: none }
-.end { margin-inline-start: auto }
 p { margin: 0; line-height: 1.3 }
 p button { font-weight: 600; text-align: start }
 

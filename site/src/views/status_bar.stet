@@ -1,32 +1,45 @@
-// The line above the grid, which has the delay that's being tried, or else a key to the cells and
-// the list of breaches.
+// The line above the grid, which has the delays that are being tried, or else a key to the cells.
+// It ends with the list of breaches.
 import icons { Icon }
 import ../rules/clock { day_text, hours_text }
+import ../rules/trials { Delay }
 import ../state/selection
-import ../state/trial { Trial }
+import ../state/store
+import ../state/trial
 import ./breach_menu { BreachMenu }
 import ./wording
 
 pub view StatusBar() {
-  if trial.current is some(tried) {
-    <TrialBar tried={tried}/>
-  } else {
-    <div class="status-bar"><Key/><BreachMenu/></div>
-  }
+  <div class="status-bar" class.trying={trial.is_trying}>
+    if trial.is_trying { <Trying/> } else { <Key/> }
+    <BreachMenu/>
+    if trial.is_trying {
+      <button class="small" on.click={finish(is_kept: false)}>"Discard"</button>
+      <button class="small primary" on.click={finish(is_kept: true)}>
+        if trial.delays.all.size == 1 { "Keep delay" } else { "Keep delays" }
+      </button>
+    }
+  </div>
 }
 
-view TrialBar(tried: Trial) {
-  <div class="status-bar trying">
-    <Icon name={icons.timer}/>
-    <p role="status">
-      <button class="link" on.click={selection.go_to_duty(tried.person.id, tried.late_duty)}>
-        "Trying +{hours_text(tried.minutes)} for {tried.person.name} on {day_text(tried.duty.day())}."
+view Trying() {
+  <Icon name={icons.timer}/>
+  <p role="status">
+    if trial.delays.all is [delay] {
+      <button class="link" on.click={selection.go_to_duty(delay.lead.person_id, delay.lead.duty)}>
+        "Trying +{hours_text(delay.minutes)} for {whom(delay)} on {day_text(delay.lead.duty.day())}."
       </button>
-      " {wording.harms_text(trial.harmed)}"
-    </p>
-    <button class="small end" on.click={finish(is_kept: false)}>"Discard"</button>
-    <button class="small primary" on.click={finish(is_kept: true)}>"Keep delay"</button>
-  </div>
+    } else {
+      <button class="link" on.click={Window.scroll_into_view("tried")}>
+        "Trying {trial.delays.all.size} delays."
+      </button>
+    }
+    " {wording.harms_text(trial.harmed)}"
+  </p>
+}
+
+fn whom(delay: Delay) -> Text {
+  if delay.members is [only] { only.person(store.roster).name } else { delay.lead.duty.flight }
 }
 
 // The buttons are about to go, so the focus needs a new home.

@@ -5,6 +5,7 @@ import ../rules/clock { Day, date_of }
 import ../state/calendar
 import ../state/cursor
 import ../state/dialogs
+import ../state/flight
 import ../state/store
 import ../state/trial
 
@@ -95,7 +96,7 @@ view KindOfDelay() {
       aria-label="Ground delay"
       aria-pressed={trial.kind is :ground}
       data-tip="A delay adds to the duty, but not to the flying"
-      on.click={trial.set_kind(:ground)}
+      on.click={flight.set_kind(:ground)}
     >
       <span>"Ground"<span class="wide-only">" delay"</span></span>
     </button>
@@ -103,7 +104,7 @@ view KindOfDelay() {
       aria-label="Air delay"
       aria-pressed={trial.kind is :air}
       data-tip="A delay adds to the flying too, as holding does"
-      on.click={trial.set_kind(:air)}
+      on.click={flight.set_kind(:air)}
     >
       <span>"Air"<span class="wide-only">" delay"</span></span>
     </button>

@@ -1,10 +1,12 @@
 // The words that the page uses for limits and for how a duty stands against them.
 import ../rules/clock { day_text, hours_text, minutes_a_day, time_text }
+import ../rules/crew { Member }
 import ../rules/curve { Point, Rolling }
-import ../rules/delay { Harm }
 import ../rules/limits { Limit, Reading }
 import ../rules/outlook { Outlook, Slack, Stop }
+import ../rules/roster { Roster }
 import ../rules/schedule { Duty }
+import ../rules/trials { RowHarm }
 
 pub fn limit_name(limit: Limit) -> Text {
   match limit {
@@ -133,8 +135,15 @@ pub fn reading_tone(reading: Reading) -> Tone {
   }
 }
 
-pub fn harms_text(harms: [Harm]) -> Text {
-  broken = harms.count(harm => harm.is_certain())
+// As in "Ann, Ben and Cy".
+pub fn names_text(members: [Member], roster: Roster) -> Text {
+  names = members.map(member => member.person(roster).name)
+  if names.size < 2 { return names.join("") }
+  "{names[..names.size - 1].join(", ")} and {names[names.size - 1]}"
+}
+
+pub fn harms_text(harms: [RowHarm]) -> Text {
+  broken = harms.count(it => it.harm.is_certain())
   doubtful = harms.size - broken
   breaks = "{broken.with_noun("duty breaks", "duties break")} a limit"
   doubts = "{doubtful.with_noun("duty", "duties")} can't be confirmed"

@@ -1,0 +1,88 @@
+import test_tabs { BrowserTab, css }
+import ../helpers { cell, contents, open_with, saved_in, times_on, try_delay, verdict }
+import ../rules/helpers as rows { add_row, ann, ben, ed, flo, usual_roster }
+import ../rules/roster { Roster }
+
+with test_tabs
+
+fn listed(tab: BrowserTab) -> List<Text> { tab.texts(css(".harm > :is(.owner, button, .broken)")) }
+
+test "a flight's delay lists the harm to all its crew, and is kept and undone whole" {
+  tab = open_with(usual_roster())
+  tab.type("Delay", "60")
+  expect listed(tab) == []
+  tab.type("Delay", "61")
+  expect listed(tab) == ["Ben", "Tue 2 Mar · RC7 0700–1500", "Rest before duty: 0:01 short"]
+  tab.type("Delay", "150")
+  expect listed(tab) == [
+    "Cy", "Mon 1 Mar · RC1 0700–2030", "Length of duty: 0:30 over",
+    "Ben", "Tue 2 Mar · RC7 0700–1500", "Rest before duty: 2:00 short",
+  ]
+  expect tab.texts(css(".harm:last-child .offer b")) == ["Flo"]
+  expect tab.count(css(".harmed")) == 2 and tab.is_visible("2 breaches from today on")
+  expect tab.is_visible("Trying +2:30 for RC1 on Mon 1 Mar.") and saved_in(tab) == usual_roster()
+
+  tab.click("Keep delay")
+  expect times_on(tab, 0)
+    == ["0800–2030", "0800–2030", "0700–2030", "1800–2300", "0900–1830", "off"]
+  expect saved_in(tab) != usual_roster() and tab.count(css(".delay")) == 0
+  tab.click("Undo")
+  expect saved_in(tab) == usual_roster()
+}
+
+test "two delays harm together what neither would alone, and each keeps its own kind" {
+  var roster = Roster { limits: [:total(:duty, 7, 31 * 60)] }
+  add_row(edit roster, "Ann", "Captain", [0, 1, 5].map(day => (day, Text("0800-1800 6"))))
+  tab = open_with(roster)
+  tab.type("Delay", "40")
+  expect listed(tab) == [] and verdict(tab, ann, 1) == "+0:20 7d duty"
+  tab.click(cell(ann, 1))
+  tab.click("Air delay")
+  tab.type("Delay", "30")
+  expect listed(tab) == ["Ann", "Sat 6 Mar · 0800–1800", "Duty in 7 days: 0:10 over"]
+  expect tab.texts(css(".flight > :last-child"))[..2] == ["flying 6:00", "flying 6:30"]
+  expect tab.texts(css(".delay small")) == ["+0:40 ground for Ann", "+0:30 air for Ann"]
+  expect tab.is_visible("Can absorb 0:20 of delay")
+  expect tab.texts(css(".peak.is-breach")) == ["0:10 over"]
+  expect tab.texts(css(".row-total")) == ["21:10"]
+
+  tab.click("Remove the delay for Ann, Mon 1 Mar · 0800–1800")
+  expect listed(tab) == []
+    and [contents(tab, ann, 0), contents(tab, ann, 1)] == ["0800–1800", "0800–1830"]
+}
+
+test "the switch changes the selected duty's delay, and any other once it's adjusted" {
+  tab = open_with(usual_roster())
+  try_delay(tab, ed, 0, 20)
+  try_delay(tab, ann, 0, 30)
+  tab.click(cell(ben, 0))
+  tab.click("Air delay")
+  tab.click(cell(ed, 0))
+  expect tab.texts(css(".delay b")) == ["+0:30 air", "+0:20 ground"]
+  tab.press("+")
+  expect tab.texts(css(".delay b")) == ["+0:30 air", "+0:35 air"]
+}
+
+test "the delays and their harm show whatever is selected, and are kept or discarded together" {
+  tab = open_with(usual_roster())
+  try_delay(tab, ed, 0, 20)
+  try_delay(tab, ann, 0, 90)
+  tab.click(cell(flo, 2))
+  for _ in 0..2 {
+    expect tab.texts(css(".delay small"))
+      == ["+1:30 ground for Ann, Ben and Cy", "+0:20 ground for Ed"]
+    expect tab.texts(css(".owner")) == ["Ben"]
+    tab.press("shift+right")
+  }
+
+  expect tab.texts(css(".status-bar p")) == ["Trying 2 delays. 1 duty breaks a limit."]
+  if each(false, true) {
+    tab.click("Keep delays")
+    expect [contents(tab, ben, 0), contents(tab, ed, 0)] == ["0800–1930", "0900–1850"]
+    tab.click("Undo")
+  } else {
+    tab.click("Discard")
+  }
+
+  expect saved_in(tab) == usual_roster() and tab.count(css(".late")) == 0
+}
