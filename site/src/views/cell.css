@@ -15,6 +15,7 @@
 .leave { background: var(--muted) }
 
 .duty {
+  position: relative;
   display: grid;
   grid-template-columns: minmax(0, 1fr);
   align-content: center;
@@ -52,7 +53,11 @@
 .duty.is-breach { --ink: white; background: var(--breach-fill); color: white }
 .duty.is-breach .flight { color: inherit }
 
-/* A delay that's being tried marks its own duty, and rings each one that it harms. */
+/* The selected duty's crew. */
+.crew-mark { position: absolute; inset: 0; border: 2px solid var(--primary); border-radius: 3px }
+.is-breach .crew-mark { box-shadow: inset 0 0 0 1px white }
+
+/* A delay that's being tried marks its own duties, and rings each one that it harms. */
 .duty.late .times {
   margin: 0 -2px;
   border-radius: 3px;
@@ -61,7 +66,6 @@
 }
 
 .duty.harmed {
-  position: relative;
   z-index: 1;
   border-radius: 3px;
   box-shadow: 0 0 0 2px var(--background), 0 0 0 4px var(--breach);

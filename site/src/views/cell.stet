@@ -4,6 +4,7 @@ import ../rules/crew { Member }
 import ../rules/outlook { outlook }
 import ../rules/schedule { Duty, Entry }
 import ../rules/timeline { Timeline }
+import ../state/flight
 import ../state/selection
 import ../state/store
 import ../state/trial
@@ -45,6 +46,7 @@ fn share_of_day(minutes: Int) -> F64 { F64(minutes) * 100.0 / F64(minutes_a_day)
 
 view DutyTile(person_id: Int, duty: Duty, line: Timeline) {
   live found = outlook(line, duty, trial.kind, store.limits)
+  live is_in_crew = flight.crew.any(member => member.is_same(Member { person_id, duty }))
   live is_harmed = trial.harmed.any(it => it.harm.duty == duty and it.person_id == person_id)
 
   <div
@@ -61,5 +63,8 @@ view DutyTile(person_id: Int, duty: Duty, line: Timeline) {
     <strong class="figure">{wording.outlook_figure(@found)}</strong>
     <span class="tag">{wording.outlook_tag(@found)}</span>
     if wording.second_figure(@found) is some(figure) { <span class="hope">{figure}</span> }
+    if @is_in_crew {
+      <span class="crew-mark"><span class="sr-only">"in the selected crew"</span></span>
+    }
   </div>
 }

@@ -12,6 +12,7 @@ import ../state/selection
 import ../state/store
 import ../state/trial
 import ./cover_list { CoverList }
+import ./crew_list { CrewList }
 import ./delay_panel { DelayPanel }
 import ./readings { Readings }
 import ./tried_list { TriedList }
@@ -26,6 +27,7 @@ pub view Inspector() {
       <BlockTools/>
     } else if flight.member is some(member) {
       <DutySummary member={member}/>
+      if flight.crew.size > 1 { <CrewList name={member.duty.flight}/> }
       <DelayPanel key="{member.person_id} {member.duty.report}" member={member}/>
     } else {
       <FreeDay place={place} entry={selection.entries.first()}/>

@@ -36,10 +36,14 @@ pub fn slack_figure(slack: Slack) -> Text {
   "{if slack.is_certain { "+" } else { "≥" }}{hours_text(slack.minutes)}"
 }
 
+pub fn breach_figure(reading: Reading) -> Text { "−{hours_text(-reading.best.spare)}" }
+
+pub fn hope_figure(hope: Slack) -> Text { "≤{hours_text(hope.minutes)}" }
+
 pub fn outlook_figure(outlook: Outlook) -> Text {
   match outlook {
-    :breach(reading) => "−{hours_text(-reading.best.spare)}"
-    :unknown(_, hope) => "≤{hours_text(hope.minutes)}"
+    :breach(reading) => breach_figure(reading)
+    :unknown(_, hope) => hope_figure(hope)
     :within(slack, _) => slack_figure(slack)
   }
 }
@@ -119,11 +123,13 @@ const tight_minutes = 60
 
 pub type Tone = easy | tight | unknown | breach
 
+pub fn slack_tone(slack: Slack) -> Tone { if slack.minutes < tight_minutes { :tight } else { :easy } }
+
 pub fn tone_of(outlook: Outlook) -> Tone {
   match outlook {
     :breach(_) => :breach
     :unknown(_, _) => :unknown
-    :within(slack, _) => if slack.minutes < tight_minutes { :tight } else { :easy }
+    :within(slack, _) => slack_tone(slack)
   }
 }
 
