@@ -1,9 +1,11 @@
 // The delays that are being tried out. The page shows the roster with them, but they aren't saved
 // until the planner keeps them.
+import widgets/toasts
+import ../rules/clock { day_text, hours_text }
 import ../rules/crew { Figure, Member }
 import ../rules/margin { DelayKind }
 import ../rules/roster { Roster }
-import ../rules/trials { Delay, Delays, RowHarm, all_harms }
+import ../rules/trials { Delay, Delays, Lapse, RowHarm, all_harms }
 import ./store
 
 // This applies to every cell's slack, and to the next delay that's set.
@@ -21,7 +23,39 @@ pub live harmed: List<RowHarm> = all_harms(store.roster, @roster)
 task forget_when_lapsed {
   run while @wishes != @delays
 
+  drop_lapsed()
+}
+
+fn drop_lapsed() {
+  for delay in @wishes.all {
+    if delay.lapse(store.roster) is some(lapse) { say_dropped(delay, reason_for(lapse)) }
+  }
+
   @wishes = @delays
+}
+
+table reason_for(lapse: Lapse) -> Str {
+  :duty_changed => "one of its duties changed"
+  :crew_changed => "its crew changed"
+  :no_room      => "there's no longer room for it"
+}
+
+// The notice stays until it's dismissed, since the planner may be in another tab.
+fn say_dropped(delay: Delay, reason: Str) {
+  (duty, owner) = (delay.lead.duty, store.roster.person(delay.lead.person_id))
+  flight = if duty.flight.is_empty() { "" } else { " on {duty.flight}" }
+  whom = if delay.members.size == 1 and owner is some(person) { " for {person.name}" } else { "" }
+  toasts.show(
+    "The {hours_text(delay.minutes)} delay{flight}{whom} ({day_text(duty.day())}) was dropped, since {reason}.",
+    kind: :warning,
+    duration: 0s,
+  )
+}
+
+// A tab that was frozen may have delays that another has ended.
+fn catch_up() {
+  store.catch_up()
+  drop_lapsed()
 }
 
 pub fn figures_before_delay(members: [Member]) -> List<Figure> {
@@ -35,15 +69,22 @@ pub fn set_kind(chosen: DelayKind) { @kind = chosen }
 pub fn remove(member: Member) { @wishes = @wishes.without([member]) }
 
 pub fn keep() {
+  catch_up()
   store.change(saved => saved = @roster)
   discard()
 }
 
 pub fn discard() { @wishes = Delays() }
 
+// Other people are about to take these people's ids.
+pub fn drop_for_new_roster() {
+  for delay in @delays.all { say_dropped(delay, "the roster was replaced") }
+  discard()
+}
+
 // Returns false if the colleague can't take the duty.
 pub fn hand_over(given: Member, to: Int) -> Bool {
-  store.catch_up()
+  catch_up()
   after = @delays.hand_over(store.roster, given, to) else return false
   store.change(saved => saved = after.saved)
   @wishes = after.delays

@@ -20,7 +20,7 @@ pub view RosterDialog(on.close) {
     skip if running
 
     if not await may_replace() { return }
-    trial.discard()
+    trial.drop_for_new_roster()
     store.change(roster => roster.people = people)
     cursor.jump_to(store.today)
     toasts.show("{news} Undo brings the last one back.")
