@@ -20,12 +20,21 @@ test "each cell has its slack and the limit that comes first" {
   // She's released at 1835 on day 6, and reports at 0640.
   expect verdict(tab, 1, 6) == "+0:05 rest"
 
-  // Idris is released at 2255 on day 2, and reports at 0605.
-  expect verdict(tab, 8, 3) == "−4:50 rest"
+  // Idris is released at 2225 on day 2, and reports at 0545.
+  expect verdict(tab, 8, 3) == "−4:40 rest"
 
   // Mei's history only goes back a day. She's released at 1520, and reports at 0550.
   expect verdict(tab, 5, 0) == "≤2:30 unknown"
   expect tab.texts(cell(5, -2, part: ".sr-only")) == ["unknown"]
+}
+
+test "the sample has shared flights, and Amara sets the figure for hers" {
+  tab = open_tab("/")
+  expect tab.texts(css(".crew li"))
+    == ["Amara Okafor Captain +0:45 14d duty", "Sofia Marchetti First officer +2:10 rest"]
+  expect tab.texts(css(".flight-figure strong")) == ["+0:45"]
+  tab.click(cell(9, 0))
+  expect tab.texts(css(".crew button")) == ["Priya Raman", "Hanna Novak"]
 }
 
 test "the page says that it's a sample until something is saved" {

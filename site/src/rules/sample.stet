@@ -64,7 +64,7 @@ const lines = [
     name: "Sofia Marchetti",
     role: "First officer",
     history: "MML...EEM..LLN...EEX..MML..EEM...MM",
-    planned: "XX..LLN...EEM...MML..",
+    planned: "MM..LLN...EEM...MML..",
   },
   Line {
     name: "Idris Haddad",
@@ -96,16 +96,32 @@ pub fn sample_roster(today: Day) -> Roster {
 
 fn schedule_of(line: Line, row: Int, today: Day) -> Schedule {
   var entries = List<Entry>()
-  var day = nearest_day(today - line.history.size)
-  for letter in "{line.history}{line.planned}".chars {
-    entries.push(entry_for(letter, day, row))
-    day += 1
+  first = nearest_day(today - line.history.size)
+  for offset in 0..line.history.size + line.planned.size {
+    after_today = offset - line.history.size
+    entries.push(
+      entry_for(line.letter(after_today) else '.', first + offset, lead_row(row, after_today))
+    )
   }
 
   Schedule.of(entries) catch _ { panic("the sample has no overlaps") }
 }
 
-// Each row flies its own flights, a little later than the row above.
+fn Line.letter(self, after_today: Int) -> Char? {
+  Char(try "{@history}{@planned}".bytes.get(@history.size + after_today))
+}
+
+// On each shift, the first officers fly with the captains in turn, for as long as there are any.
+fn lead_row(row: Size, after_today: Int) -> Size {
+  own = lines[row]
+  rows = List
+    .filled_by(lines.size, at => at)
+    .filter(at => lines[at].letter(after_today) == own.letter(after_today))
+  turn = rows.count(at => at < row and lines[at].role == own.role)
+  rows.filter(at => lines[at].role == "Captain").get(turn) else row
+}
+
+// Each row leads its own flights, a little later than the row above.
 fn entry_for(letter: Char, day: Day, row: Int) -> Entry {
   if letter == '-' { return :leave(day) }
   shift = Shift.all.first_where(shift => shift.letter == letter) else return :off(day)

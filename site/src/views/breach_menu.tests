@@ -10,7 +10,7 @@ test "breaches are listed soonest first, and lead to their cells" {
   tab.click("Today")
   tab.click("2 breaches from today on")
   expect tab.texts(role(:menuitem)) == [
-    "Idris Haddad, Thu 4 Mar Rest before duty: 4:50 short",
+    "Idris Haddad, Thu 4 Mar Rest before duty: 4:40 short",
     "Jonas Lindqvist, Sun 14 Mar Length of duty: 0:30 over",
   ]
   tab.click(css("[role=menuitem]", showing: "Jonas"))

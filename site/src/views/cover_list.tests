@@ -30,10 +30,7 @@ test "handing over the harmed duty clears the breach, and the trial goes on" {
   tab.click("Hand over Wed 10 Mar to Jonas Lindqvist")
   expect [contents(tab, 1, 9), contents(tab, 2, 9)] == ["off", "0640–1835"]
   expect verdict(tab, 2, 9) == "+1:05 length"
-  expect tab.has_text(
-    css(".status-bar"),
-    "+1:00 for Amara Okafor on Mon 1 Mar. No duty is put over",
-  )
+  expect tab.has_text(css(".status-bar"), "+1:00 for RC204 on Mon 1 Mar. No duty is put over")
   tab.click("Undo")
   expect contents(tab, 2, 9) == "off" and verdict(tab, 1, 9) == "−0:15 14d duty"
 }

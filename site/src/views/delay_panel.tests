@@ -19,13 +19,16 @@ test "a long delay breaks the duty itself, tomorrow's rest and next week's total
   tab = open_tab("/")
   tab.type("Delay", "200")
 
-  // The duty lasts 13:10, so the 10:50 that's left before tomorrow's has to be 13:10 too.
-  expect tab.texts(css(".broken"))
-    == ["Length of duty: 0:10 over", "Rest before duty: 2:20 short", "Duty in 14 days: 2:35 over"]
-  expect tab.has_text(
-    css(".status-bar"),
-    "+3:20 for Amara Okafor on Mon 1 Mar. 3 duties break a limit.",
-  )
+  // The duty lasts 13:10, so the 10:50 that's left before tomorrow's has to be 13:10 too. Sofia
+  // flies both of those with Amara.
+  expect tab.texts(css(".broken")) == [
+    "Length of duty: 0:10 over",
+    "Length of duty: 0:10 over",
+    "Rest before duty: 2:20 short",
+    "Rest before duty: 2:20 short",
+    "Duty in 14 days: 2:35 over",
+  ]
+  expect tab.has_text(css(".status-bar"), "+3:20 for RC204 on Mon 1 Mar. 5 duties break a limit.")
 }
 
 test "a trial isn't saved until it's kept" {

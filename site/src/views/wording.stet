@@ -123,7 +123,9 @@ const tight_minutes = 60
 
 pub type Tone = easy | tight | unknown | breach
 
-pub fn slack_tone(slack: Slack) -> Tone { if slack.minutes < tight_minutes { :tight } else { :easy } }
+pub fn slack_tone(slack: Slack) -> Tone {
+  if slack.minutes < tight_minutes { :tight } else { :easy }
+}
 
 pub fn tone_of(outlook: Outlook) -> Tone {
   match outlook {
