@@ -10,8 +10,9 @@ pub view HelpDialog(on.close) {
       <button class="ghost" on.click={on.close()}>"Close"</button>
     </header>
     <div class="columns">
-      <section><TypingHelp/><ReadingHelp/></section>
+      <section><TypingHelp/><ReadingHelp/><CountingHelp/></section>
       <section>
+        <CrewHelp/>
         <h3>"Keys"</h3>
         <shortcuts.Sheet commands={commands.listed}/>
         <p>
@@ -19,13 +20,6 @@ pub view HelpDialog(on.close) {
         </p>
         <p>
           "On the chart, Left and Right slide the window by 15 minutes, Up and Down by an hour, and Page Up and Page Down by a day."
-        </p>
-        <h3>"What's counted"</h3>
-        <p>
-          "A roster doesn't say when in a duty the flying is done. So a window that cuts a duty gets as much of its flying as could fit. That can overstate a total, but never understate one."
-        </p>
-        <p>
-          "All times are on one clock, UTC. The page checks only the limits that you give it, and isn't an approved rostering system."
         </p>
       </section>
     </div>
@@ -64,6 +58,34 @@ view ReadingHelp() {
     <dt>"≤2:30 unknown"</dt>
     <dd>
       "Blank days could put it over a limit already. This is what it could absorb if they were all rest."
+    </dd>
+  </dl>
+}
+
+view CountingHelp() {
+  <h3>"What's counted"</h3>
+  <p>
+    "A roster doesn't say when in a duty the flying is done. So a window that cuts a duty gets as much of its flying as could fit. That can overstate a total, but never understate one."
+  </p>
+  <p>
+    "All times are on one clock, UTC. The page checks only the limits that you give it, and isn't an approved rostering system."
+  </p>
+}
+
+view CrewHelp() {
+  <h3>"Crews and delays"</h3>
+  <dl class="terms">
+    <dt>"A duty's crew"</dt>
+    <dd>
+      "Its owner, and everyone with an overlapping duty of the same flight name, ignoring capitals and spaces. They're outlined when you select it. The flight's figure is the worst of theirs, before its own delay."
+    </dd>
+    <dt>"Trying delays"</dt>
+    <dd>
+      "A delay moves the whole crew's release, unless you choose just one person. Try as many flights as you like. Each is ground or air, as the switch stood when you last set it. Keep saves them all, and Discard drops them all."
+    </dd>
+    <dt>"Handing over"</dt>
+    <dd>
+      "A colleague is offered a duty only if they could take it both with their tried delays and without them. It's saved at once, and so is that duty's own delay, for everyone in it."
     </dd>
   </dl>
 }

@@ -8,3 +8,9 @@ test "it says how flying is counted in a window that cuts a duty" with test_tabs
     "as much of its flying as could fit. That can overstate a total, but never understate one.",
   )
 }
+
+test "it says who is in a crew" with test_tabs {
+  tab = open_tab("/")
+  tab.press("?")
+  expect tab.has_text(css("dialog"), "everyone with an overlapping duty of the same flight name")
+}
