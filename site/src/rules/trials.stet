@@ -77,6 +77,8 @@ pub fn Delays.of(self, member: Member) -> read Delay? {
   @all.first_where(delay => delay.has(member))
 }
 
+pub fn Delays.has_any(self, members: [Member]) -> Bool { @all.any(delay => delay.has_any(members)) }
+
 // Leaves out every delay that has any of these duties.
 pub fn Delays.without(self, members: [Member]) -> Delays {
   Delays { all: @all.filter(delay => not delay.has_any(members)) }

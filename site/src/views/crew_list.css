@@ -1,4 +1,5 @@
-h3 { overflow-wrap: anywhere }
+.title { display: flex; align-items: baseline; justify-content: space-between; gap: 0.5rem }
+.title small { flex: none; line-height: 1 }
 
 .flight-figure {
   display: flex;
@@ -16,7 +17,7 @@ h3 { overflow-wrap: anywhere }
 .crew { max-height: 11.5rem; margin: 0; padding: 0; overflow: auto; list-style: none }
 
 li { display: flex; align-items: baseline; gap: 0.45rem; font-size: 13px; line-height: 22px }
-li > * { overflow: hidden; text-overflow: ellipsis; white-space: nowrap }
+h3, li > * { overflow: hidden; text-overflow: ellipsis; white-space: nowrap }
 li button { display: block; min-width: 0; color: var(--foreground) }
 li b { flex: none; color: var(--ink) }
 small { font-size: 12px; color: var(--muted-foreground) }

@@ -16,7 +16,10 @@ pub view CrewList(name: Str) {
   live doubted = @figures.filter(it => it.outlook is :unknown(_, _)).map(it => it.member)
 
   <section aria-labelledby="crew-title">
-    <h3 id="crew-title">"{name}'s crew of {flight.crew.size}"</h3>
+    <div class="title">
+      <h3 id="crew-title">"{name}'s crew of {flight.crew.size}"</h3>
+      if trial.delays.has_any(flight.crew) { <small>"before its delay"</small> }
+    </div>
     <div class="flight-figure is-{tone_of(@found).name}">
       <strong>{figure_text(@found)}</strong>
       <p>

@@ -60,7 +60,7 @@ pub view DelayPanel(member: Member) {
     } else {
       <p class="muted">
         "Drag to make the release later, and see what it breaks."
-        if trial.delays.without(@members) != trial.delays {
+        if trial.delays.has_any(@members) {
           " That replaces what's being tried for anyone in this crew."
         }
       </p>

@@ -10,7 +10,7 @@
 }
 
 .status-bar > button { flex: none }
-p { margin: 0; line-height: 1.3 }
+p { margin: 0; line-height: 16px }
 p button { font-weight: 600; text-align: start }
 
 .trying { background: color-mix(in srgb, var(--primary) 13%, var(--background)) }
@@ -41,4 +41,10 @@ p button { font-weight: 600; text-align: start }
 
 .key b.is-breach { background: var(--breach-fill); color: white }
 
-@media (max-width: 760px) { .key { display: none } .trying :global(svg) { display: none } }
+@media (max-width: 1000px) { .trying :global(.doubts) { display: none } }
+
+@media (max-width: 760px) {
+  .key, .trying :global(svg) { display: none }
+  .trying { flex-wrap: wrap; gap: 0.25rem 0.4rem; padding-inline: 0.5rem }
+  .trying p { flex: 1 0 100% }
+}

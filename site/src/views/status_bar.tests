@@ -14,3 +14,17 @@ test "the key explains ≥ and the second figure, in sight on a small laptop" wi
   tab.type("Delay", "10")
   expect tab.bounding_box(css(".status-bar")).height == height
 }
+
+test "the slider holds still and Keep is in sight as a delay begins, at any width" with test_tabs {
+  tab = open_tab("/")
+  width = each(390, 770, 1440)
+  tab.resize(width, 800)
+  slider = tab.bounding_box("Delay").y - tab.bounding_box(css(".inspector header")).y
+  top = tab.bounding_box(css(".inspector")).y
+  for key in ["+", "+", "+", "+"] { tab.press(key) }
+  expect tab.is_visible("before its delay")
+  expect tab.bounding_box("Delay").y - tab.bounding_box(css(".inspector header")).y == slider
+  expect tab.bounding_box(css(".inspector")).y == top
+  keep = tab.bounding_box("Keep delay")
+  expect keep.x + keep.width <= F64(width) and tab.is_visible("2 breaches from today on")
+}
