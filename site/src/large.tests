@@ -4,14 +4,15 @@ import test_tabs { css, open_tab }
 import ./helpers { cell, enter, today, verdict }
 import ./rules/clock { date_of }
 
-// Everyone works four days and has three off, each a day after the row above.
+// Everyone works four days and has three off, each a day after the row above. Those who work
+// on the same day, among each ten rows, are a crew.
 fn large_sheet() -> Text {
   var text = "Name,Role"
   for day in -365..60 { text.add(",{date_of(today + day)}") }
   for row in 0..60 {
     text.add("\nPerson {row + 1},{if row < 30 { "Captain" } else { "First officer" }}")
     for day in -365..60 {
-      text.add(if (day - row).floor_mod(7) < 4 { ",0800-1700 5" } else { ",off" })
+      text.add(if (day - row).floor_mod(7) < 4 { ",0800-1700 5 RC{row / 10}" } else { ",off" })
     }
   }
 
@@ -31,4 +32,11 @@ test "a large roster can be opened, edited and delayed" with test_tabs {
   tab.type("Delay", "100")
   tab.type("Delay", "121")
   expect tab.texts(css(".broken")) == ["Rest before duty: 0:02 short"]
+
+  // Five of the second ten work that day, and the three of them who work the next need 12:00 of
+  // their 15:00.
+  tab.click(cell(13, 8))
+  tab.type("Delay", "181")
+  expect tab.count(css(".crew li")) == 5
+  expect tab.texts(css(".owner")) == ["Person 2", "Person 14", "Person 15", "Person 16"]
 }

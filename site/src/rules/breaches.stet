@@ -66,3 +66,13 @@ pub fn survey(roster: Roster, from: Day) -> Survey {
   found.breaches.sort_by(breach => breach.duty.report)
   found
 }
+
+// Puts together the surveys of two sets of people. Their ids are in the order of their rows.
+pub fn Survey.joined(self, other: Survey) -> Survey {
+  claim is_permutation(result.breaches, @breaches + other.breaches)
+
+  Survey {
+    breaches: (@breaches + other.breaches).sorted_by(breach => (breach.duty.report, breach.person_id)),
+    unknown: @unknown + other.unknown,
+  }
+}

@@ -1,5 +1,5 @@
 import test_tabs { css, open_tab, role }
-import ../helpers { enter, is_current, verdict }
+import ../helpers { enter, is_current, try_delay, verdict }
 
 with test_tabs
 
@@ -39,4 +39,14 @@ test "a duty from last night that's still over its limit today is counted" {
   enter(tab, 9, -1, "2200-1200 5")
   expect verdict(tab, 9, -1) == "−1:00 length"
   expect tab.is_visible("1 breach from today on")
+}
+
+test "the count and the list take in every delay, and count nobody twice" {
+  tab = open_tab("/")
+  try_delay(tab, 1, 0, 46)
+  try_delay(tab, 5, 0, 151)
+  expect tab.texts(css(".doubts")) == ["10 duties unknown"]
+  tab.click("3 breaches from today on")
+  expect tab.texts(css("[role=menuitem] b"))
+    == ["Mei Tanaka, Tue 2 Mar", "Idris Haddad, Thu 4 Mar", "Amara Okafor, Wed 10 Mar"]
 }
