@@ -4,6 +4,7 @@ import random { Rng }
 import ./helpers { day_zero, hour }
 import ./limits { Limit }
 import ./margin { DelayKind }
+import ./roster { Person, Roster }
 import ./schedule { Duty, Entry, Schedule }
 
 pub const longest_window = 28
@@ -133,6 +134,24 @@ pub fn Draw.case(self, number: Int) -> Case {
   for _ in 0..2 { chosen[rng.below(5)] = true }
   kind: DelayKind = if rng.chance(0.5) { :ground } else { :air }
   Case { row: Row { plans, first_entered, blanks }, figures, kind, chosen }
+}
+
+const flights: List<Text> = ["", "RC1", "rc 1", "RC1", "RC2"]
+
+// Four people in one role, whose duties have few names and so are often on one flight.
+pub fn Draw.roster(self, number: Int) -> Roster {
+  var rng = random.stream(@seed, 1000 + number)
+  var people = List<Person>()
+  for row in 0..4 {
+    var entries = @case(number * 4 + row).row.entered().entries
+    for edit entry in entries {
+      if edit entry is :duty(duty) { duty.flight = flights[rng.below(flights.size)] }
+    }
+
+    people.push(Person { id: row + 1, name: "", role: "", schedule: Schedule.of(entries) })
+  }
+
+  Roster { people, limits: @case(number * 4 + 1).some_limits() }
 }
 
 fn likely_plan(edit rng: Rng) -> Plan {

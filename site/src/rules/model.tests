@@ -1,13 +1,18 @@
 // Compares the rules with a slow model that goes through a row minute by minute. The model has to
 // stay apart from the code, so it uses the rules' records but none of their arithmetic.
+import random
 import ./cover { with_cover }
+import ./crew { Member, crew_of, flight_figure }
 import ./delay { harms, with_delay }
 import ./drawn { Case, Draw, Length, PlannedDay, Shift, duty_of, longest_window, planned_days }
 import ./helpers { day_zero }
 import ./limits { Limit }
 import ./margin { DelayKind }
+import ./offers { colleagues_for }
 import ./outlook { outlook, readings }
+import ./roster { Roster }
 import ./schedule { Duty, Entry, Schedule }
+import ./trials { Delay, Delays, all_harms }
 
 // Minutes that aren't rest.
 data Busy { from: Int, to: Int, flying: Int, is_duty: Bool }
@@ -322,5 +327,166 @@ test "whoever is offered a duty could really work it and all that follows" (
   truth = at_best(row.real().entries + [Entry.duty(duty)])
   for later in covered.duties().filter(it => it.report >= duty.report) {
     expect spare(truth, busy_with(later), limit) >= 0
+  }
+}
+
+// Each person's entries. Their id is one more than their row.
+type Rows = List<List<Entry>>
+
+fn rows_of(roster: Roster) -> Rows { roster.people.map(person => person.schedule.entries) }
+
+fn members_in(rows: Rows) -> List<Member> {
+  var members = List<Member>()
+  for row, entries in rows {
+    for duty in duties_in(entries) { members.push(Member { person_id: row + 1, duty }) }
+  }
+
+  members
+}
+
+fn plain_crew(rows: Rows, owner: Member) -> List<Member> {
+  name = owner.duty.flight.lower_ascii().replace(" ", "")
+  var crew = List<Member>()
+  for member in members_in(rows) {
+    is_shared = name != ""
+      and member.duty.flight.lower_ascii().replace(" ", "") == name
+      and minutes_of(busy_with(member.duty), owner.duty.report, owner.duty.release) > 0
+    if member != owner and not is_shared { continue }
+    crew.retain(other => other.person_id != member.person_id)
+    crew.push(member)
+  }
+
+  crew
+}
+
+data Tried { members: List<Member>, minutes: Int, kind: DelayKind }
+
+// This is none if any of the duties has no room.
+fn with_all_late(rows: Rows, tried: [Tried]) -> Rows? {
+  var late = rows
+  for one in tried {
+    for member in one.members {
+      row = member.person_id - 1
+      late[row] = try with_late(late[row], member.duty, one.minutes, one.kind)
+    }
+  }
+
+  late
+}
+
+fn late_rows(rows: Rows, tried: [Tried]) -> Rows {
+  with_all_late(rows, tried) else panic("they fit")
+}
+
+fn apart_from(tried: [Tried], members: [Member]) -> List<Tried> {
+  tried.filter(one => not one.members.any(member => members.has(member)))
+}
+
+// The same few delays, in the rules and in the model.
+data BadDay { saved: Roster, delays: Delays = Delays(), tried: List<Tried> = [] }
+
+fn bad_day(draw: Draw, number: Int) -> BadDay {
+  var day = BadDay { saved: draw.roster(number) }
+  var rng = random.stream(draw.seed, 2000 + number)
+  rows = rows_of(day.saved)
+  members = members_in(rows)
+  for _ in 0..min(members.size, 4) {
+    (lead, is_alone) = (members[rng.below(members.size)], rng.chance(0.2))
+    kind: DelayKind = if rng.chance(0.5) { :ground } else { :air }
+    wanted = rng.between(1, 400)
+    day.delays.set(day.saved, Delay(day.saved, lead, is_alone), wanted, kind)
+
+    var one = Tried {
+      members: if is_alone { [lead] } else { plain_crew(rows, lead) },
+      minutes: wanted,
+      kind,
+    }
+
+    while with_all_late(rows, [one]) is none { one.minutes -= 1 }
+    if one.minutes > 0 { day.tried = apart_from(day.tried, one.members) + [one] }
+  }
+
+  day
+}
+
+// Each duty's report and owner's id, with a limit that it's the worse for.
+fn all_made_worse(before: Rows, after: Rows, limits: [Limit]) -> List<(Int, Int, Limit)> {
+  var found = List<(Int, Int, Limit)>()
+  for row, entries in before {
+    if entries == after[row] { continue }
+    for worse in made_worse(entries, after[row], limits, true) {
+      found.push((worse.report, row + 1, worse.limit))
+    }
+  }
+
+  found.sorted_by(it => (it.0, it.1))
+}
+
+test "several delays move and harm just what they do in the model" (draw: Draw) {
+  BadDay { saved, delays, tried } = bad_day(draw, each(0..3))
+  (rows, shown) = (rows_of(saved), delays.applied_to(saved))
+  for member in members_in(rows) { expect crew_of(saved, member) == plain_crew(rows, member) }
+  expect delays.standing(saved) == delays and rows_of(shown) == late_rows(rows, tried)
+  listed = all_harms(saved, shown).flat_map(it => {
+    it.harm.readings.map(reading => (Int(it.harm.duty.report), it.person_id, reading.limit))
+  })
+
+  expect listed == all_made_worse(rows, rows_of(shown), saved.limits)
+}
+
+test "a flight's figure adds no harm to that of the other delays, and a minute past a + does" (
+  draw: Draw,
+) {
+  BadDay { saved, delays, tried } = bad_day(draw, each(0..3))
+  (rows, kind) = (rows_of(saved), draw.extreme.kind)
+  for member in members_in(rows) {
+    members = plain_crew(rows, member)
+    if members.size < 2 { continue }
+    found = flight_figure(delays.figures_before(saved, members, kind))
+    :within(slack) = found.outlook else continue
+    before = late_rows(rows, apart_from(tried, members))
+    after = late_rows(before, [Tried { members, minutes: slack.minutes, kind }])
+    expect all_made_worse(before, after, saved.limits) == []
+    if not slack.is_certain { continue }
+    later =
+      with_all_late(before, [Tried { members, minutes: slack.minutes + 1, kind }]) else continue
+    :limit(limit, span) = slack.stop else panic("there was room for more")
+    expect all_made_worse(before, later, saved.limits)
+      .has((span.start, found.setter.person_id, limit))
+  }
+}
+
+test "a hand-over is offered as in the model, and is safe whether delays are kept or discarded" (
+  draw: Draw,
+) {
+  BadDay { saved, delays, tried } = bad_day(draw, each(0..3))
+  (rows, shown, limits) = (rows_of(saved), delays.applied_to(saved), saved.limits)
+  at = each(0, 2, 5)
+  planned = members_in(rows).get(at) else return
+  given = members_in(rows_of(shown))[at]
+  bare = delays.saved_with(saved, given)
+  offers = colleagues_for(shown, bare, given.person(shown), given.duty, :ground).offers
+  for row in 0..rows.size {
+    if row + 1 == given.person_id { continue }
+    is_able = [rows[row], rows_of(shown)[row]].all(entries => {
+      (limits + [:longest_duty(1440)]).all(limit => can_take(entries, given.duty, limit))
+    })
+
+    expect offers.any(offer => offer.person.id == row + 1) == is_able
+    handed = delays.hand_over(saved, given, row + 1)
+    expect (handed is not none) == is_able
+    after = handed else continue
+    expect after.delays.standing(after.saved).all.size == apart_from(tried, [planned]).size
+    own = tried.filter(one => one.members.has(planned))
+    for (roster, applied) in [(after.saved, own), (after.delays.applied_to(after.saved), tried)] {
+      var expected = members_in(late_rows(rows, applied))
+      expected[at].person_id = row + 1
+      expect members_in(rows_of(roster)) == expected.sorted_by(it => (it.person_id, it.duty.report))
+      entries = rows_of(roster)[row]
+      worst = at_worst(entries)
+      for duty in duties_in(entries).filter(it => it.report >= given.duty.report) {
+        expect limits.all(limit => spare(worst, busy_with(duty), limit) >= 0)
+      }
+    }
   }
 }
