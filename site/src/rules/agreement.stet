@@ -1,6 +1,7 @@
 // The figure in a cell and the list of harmed duties are worked out apart, one by a search on a
 // timeline and the other from two schedules. This file has only the claims that they agree.
 import ./clock { Minute, Minutes }
+import ./crew { FlightFigure, Member, figures_of, flight_figure }
 import ./delay {
   harms, has_room, have_same_reports, is_affected, is_delayed, is_hurt, is_listed, is_worse_on,
   lists_the_hurt,
@@ -10,6 +11,7 @@ import ./harmless { is_harmless, is_worse }
 import ./limits { Limit, is_duty }
 import ./margin { DelayKind, can_be_late, delayed, is_late }
 import ./outlook { Slack, is_stopped, outlook, position }
+import ./roster { Roster }
 import ./schedule {
   Duty, Entry, Schedule, every_pair_is_in_order, has_no_clash, is_in_doubt, is_in_sequence,
 }
@@ -116,4 +118,61 @@ pub proof fn one_more_minute_is_listed(
   if harms(schedule, late, limits) returns list {
     prove lists_the_hurt(list, schedule, late, limits, late.duties().size)
   }
+}
+
+// Everyone in a crew has room for a delay up to their flight's + or ≥ figure, and none is harmed.
+pub proof fn flight_is_safe(
+  roster: Roster,
+  crew: [Member],
+  kind: DelayKind,
+  slack: Slack,
+  member: Member,
+  minutes: Minutes,
+  late: Schedule,
+) {
+  spec schedule = member.person(roster).schedule
+
+  require crew.has(member) and member.is_on(roster) and minutes <= slack.minutes
+  require figures_of(roster, crew, kind) returns _
+    and flight_figure(figures_of(roster, crew, kind)).outlook == :within(slack)
+  require schedule.timeline() returns _ and late.timeline() returns _
+
+  claim has_room(schedule.entries, member.duty, minutes)
+  claim if is_delayed(late.entries, schedule.entries, member.duty, minutes, kind)
+      and harms(schedule, late, roster.limits) returns list {
+    list.is_empty()
+  }
+
+  :within(own, _) = outlook(schedule.timeline(), member.duty, kind, roster.limits) else return
+  slack_has_room(schedule, member.duty, kind, roster.limits, own)
+  if is_delayed(late.entries, schedule.entries, member.duty, minutes, kind) {
+    slack_lists_nothing(schedule, member.duty, kind, roster.limits, own, minutes, late)
+  }
+}
+
+// One minute more than a flight's + figure harms whoever set it, at the duty and limit that it
+// names.
+pub proof fn flight_is_exact(
+  roster: Roster,
+  crew: [Member],
+  kind: DelayKind,
+  slack: Slack,
+  setter: Member,
+  late: Schedule,
+) {
+  spec schedule = setter.person(roster).schedule
+
+  require crew.size > 0
+    and slack.is_certain
+    and figures_of(roster, crew, kind) returns _
+    and flight_figure(figures_of(roster, crew, kind))
+      == FlightFigure { setter, outlook: :within(slack) }
+  require schedule.timeline() returns _ and late.timeline() returns _
+  require is_delayed(late.entries, schedule.entries, setter.duty, slack.minutes + 1, kind)
+
+  claim if harms(schedule, late, roster.limits) returns list {
+    slack.stop is :limit(limit, span) and is_listed(list, span.start, limit)
+  }
+
+  one_more_minute_is_listed(schedule, setter.duty, kind, roster.limits, slack, late)
 }

@@ -72,7 +72,9 @@ pub fn Survey.joined(self, other: Survey) -> Survey {
   claim is_permutation(result.breaches, @breaches + other.breaches)
 
   Survey {
-    breaches: (@breaches + other.breaches).sorted_by(breach => (breach.duty.report, breach.person_id)),
+    breaches: (@breaches + other.breaches).sorted_by(
+      breach => (breach.duty.report, breach.person_id)
+    ),
     unknown: @unknown + other.unknown,
   }
 }

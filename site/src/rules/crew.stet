@@ -74,6 +74,12 @@ pub fn Member.is_on(self, roster: Roster) -> Bool {
 pub data Figure { member: Member, outlook: Outlook }
 
 pub fn figures_of(roster: Roster, crew: [Member], kind: DelayKind) -> List<Figure> {
+  claim result.size == crew.size and every at, member in crew {
+    result[at].member == member
+      and result[at].outlook
+        == outlook(member.person(roster).schedule.timeline(), member.duty, kind, roster.limits)
+  }
+
   crew.map(member => {
     line = member.person(roster).schedule.timeline()
     Figure { member, outlook: outlook(line, member.duty, kind, roster.limits) }

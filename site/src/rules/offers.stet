@@ -124,7 +124,14 @@ pub fn colleagues_for(
   }
 
   var found = Colleagues {}
-  for person in roster.people {
+  for row, person in roster.people {
+    invariant every earlier in roster.people[..row] {
+      if is_eligible(earlier, owner, duty, roster.limits)
+          and could_take_on(bare, earlier.id, duty, roster.limits) {
+        any offer in found.offers { is_offer_to(offer, earlier, duty) }
+      }
+    }
+
     if not is_colleague(person, owner) { continue }
     schedule = with_sure_cover(person, bare, duty, roster.limits) catch obstacle {
       found.refusals.push(Refusal { person, obstacle })

@@ -1,11 +1,17 @@
 // The delays that are being tried, and the roster as it would be with them all.
 import ./clock { Minutes }
+import ./cover { could_take, has_taken, is_workable }
 import ./crew { Figure, Member, crew_of, figures_of }
-import ./delay { Harm, harms, has_room, longest_delay, with_delay }
+import ./delay {
+  Harm, harms, has_room, have_same_reports, lists_the_hurt, longest_delay, with_delay,
+}
+import ./limits { Limit }
 import ./margin { DelayKind }
-import ./offers { handed_over }
+import ./offers { could_take_on, handed_over }
 import ./roster { Person, Roster }
-import ./schedule { Entry, Schedule }
+import ./schedule { Duty, Entry, Schedule, every_pair_is_in_order }
+
+part proofs/trials
 
 // Its duties are as they're saved. `lead` is the one that it was first tried on, and `crew` is that
 // duty's crew, or none if the delay is for just its owner. Only a hand-over can make the crew
@@ -81,6 +87,10 @@ pub fn Delays.has_any(self, members: [Member]) -> Bool { @all.any(delay => delay
 
 // Leaves out every delay that has any of these duties.
 pub fn Delays.without(self, members: [Member]) -> Delays {
+  claim every delay: Delay {
+    result.all.has(delay) == (@all.has(delay) and not delay.has_any(members))
+  }
+
   Delays { all: @all.filter(delay => not delay.has_any(members)) }
 }
 
@@ -138,10 +148,15 @@ pub spec fn is_row_moved(after: Person, before: Person, delays: [Delay]) -> Bool
     }
 }
 
+pub spec fn is_roster_moved(after: Roster, before: Roster, delays: [Delay]) -> Bool {
+  after.limits == before.limits
+    and after.people.size == before.people.size
+    and every row, person in before.people { is_row_moved(after.people[row], person, delays) }
+}
+
 // The delays have to be standing.
 pub fn Delays.applied_to(self, saved: Roster) -> Roster {
-  claim result.limits == saved.limits and result.people.size == saved.people.size
-  claim every row, person in saved.people { is_row_moved(result.people[row], person, @all) }
+  claim is_roster_moved(result, saved, @all)
 
   var shown = saved
   for edit person in shown.people {
@@ -157,7 +172,17 @@ fn Delays.schedule_of(self, person: Person) -> Schedule {
   claim is_row_moved(Person { ..person, schedule: result }, person, @all)
 
   var late = person.schedule
-  for entry in person.schedule.entries {
+  for at, entry in person.schedule.entries {
+    invariant late.entries.size == person.schedule.entries.size
+    invariant every place, saved in person.schedule.entries {
+      if place < at {
+        is_moved(late.entries[place], saved, person.id, @all)
+      } else {
+        late.entries[place] == saved
+      }
+    }
+
+    proof every_pair_is_in_order(late.entries)
     :duty(duty) = entry else continue
     delay = @of(Member { person_id: person.id, duty }) else continue
     late = with_delay(late, duty, delay.minutes, delay.kind) else panic("a standing delay fits")
@@ -178,8 +203,35 @@ pub fn Delays.figures_before(
 
 // What's saved if this duty is handed over, before it moves. That has its own delay, and no other.
 pub fn Delays.saved_with(self, saved: Roster, member: Member) -> Roster {
-  delay = @of(member) else return saved
-  Delays { all: [delay] }.applied_to(saved)
+  claim is_roster_moved(result, saved, @all.filter(delay => delay.has(member)))
+
+  own = @all.filter(delay => delay.has(member))
+  if own.is_empty() { saved } else { Delays { all: own }.applied_to(saved) }
+}
+
+// Every delay but this duty's is left, with the same duties, minutes and kind, and there's no
+// other.
+spec fn are_left(left: [Delay], all: [Delay], given: Member) -> Bool {
+  has_all = every delay in all {
+    delay.has(given) or any other in left { other == Delay { ..delay, crew: other.crew } }
+  }
+
+  has_all and every other in left {
+    any delay in all {
+      not delay.has(given) and other == Delay { ..delay, crew: other.crew }
+    }
+  }
+}
+
+// A duty that has moved or grown may now be in another delay's crew, which mustn't end that one.
+fn Delays.left_by(self, given: Member, after: Roster) -> Delays {
+  claim are_left(result.all, @all, given)
+
+  left = @all.filter(delay => not delay.has(given)).map(delay => {
+    if delay.is_alone() { delay } else { Delay { ..delay, crew: crew_of(after, delay.lead) } }
+  })
+
+  Delays { all: left }
 }
 
 // A hand-over is saved at once, and the delays that it leaves are still being tried.
@@ -187,15 +239,62 @@ pub data HandOver { saved: Roster, delays: Delays }
 
 // `given` is the duty as it's shown, with any delay. This is none if it isn't offered to the taker.
 pub fn Delays.hand_over(self, saved: Roster, given: Member, to: Int) -> HandOver? {
-  bare = @saved_with(saved, given)
-  after = try handed_over(bare, @applied_to(saved), given.duty, given.person_id, to)
+  require @all.all(delay => delay.members.all(member => member.is_on(saved)))
 
-  // A duty that has moved or grown may now be in another delay's crew, which mustn't end that one.
-  left = @without([given]).all.map(delay => {
-    if delay.is_alone() { delay } else { Delay { ..delay, crew: crew_of(after, delay.lead) } }
-  })
+  claim result?.saved
+    == handed_over(@saved_with(saved, given), @applied_to(saved), given.duty, given.person_id, to)
 
-  HandOver { saved: after, delays: Delays { all: left } }
+  // The taker is within their limits from that duty on if the other delays are discarded.
+  claim if result is some(after) {
+    every person in after.saved.people {
+      if person.id == to {
+        is_workable(person.schedule.timeline(), given.duty.report, saved.limits)
+      }
+    }
+  }
+
+  // They are if those are kept, too.
+  claim if result is some(after) {
+    every kept: Roster {
+      if is_roster_moved(kept, after.saved, after.delays.all)
+          and kept.person(to) is some(taker)
+          and taker.schedule.timeline() returns line {
+        is_workable(line, given.duty.report, saved.limits)
+      }
+    }
+  }
+
+  // Everyone else is saved with the duty's own delay, and no other.
+  claim if result is some(after) {
+    after.saved.people.size == saved.people.size and every row, person in saved.people {
+      if person.id != to and person.id != given.person_id {
+        is_row_moved(after.saved.people[row], person, @all.filter(delay => delay.has(given)))
+      }
+    }
+  }
+
+  claim if result is some(after) { are_left(after.delays.all, @all, given) }
+
+  (bare, shown) = (@saved_with(saved, given), @applied_to(saved))
+  after = try handed_over(bare, shown, given.duty, given.person_id, to)
+  delays = @left_by(given, after)
+  prove bare.limits == saved.limits and could_take_on(shown, to, given.duty, saved.limits)
+  prove after.people.find_where(person => person.id == to)
+    == bare.people.find_where(person => person.id == to)
+  prove bare.person(to) is some(was)
+    and after.person(to) is some(now)
+    and has_taken(now.schedule.entries, was.schedule.entries, given.duty)
+  prove every kept: Roster {
+    if is_roster_moved(kept, after, delays.all)
+        and kept.person(to) is some(taker)
+        and taker.schedule.timeline() returns line {
+      is_workable(line, given.duty.report, saved.limits)
+    }
+  } by {
+    keeping_is_safe(self, delays, given, to, saved, bare, shown, after, kept)
+  }
+
+  HandOver { saved: after, delays }
 }
 
 // A harmed duty, with its owner and the position of their row.
@@ -204,6 +303,29 @@ pub data RowHarm { row: Size, person_id: Int, harm: Harm }
 // `shown` is the saved roster with the delays.
 pub fn all_harms(saved: Roster, shown: Roster) -> List<RowHarm> {
   require shown.people.size == saved.people.size
+
+  // It has each changed row's harm, and nothing else.
+  claim every row, person in saved.people {
+    late = shown.people[row].schedule
+    if late != person.schedule {
+      every harm in harms(person.schedule, late, saved.limits) {
+        result.has(RowHarm { row, person_id: person.id, harm })
+      }
+    }
+  }
+
+  claim every it in result {
+    it.row < saved.people.size
+      and it.person_id == saved.people[it.row].id
+      and harms(saved.people[it.row].schedule, shown.people[it.row].schedule, saved.limits)
+        .has(it.harm)
+  }
+
+  claim every at in 1..result.size {
+    (above, below) = (result[at - 1], result[at])
+    above.harm.duty.report < below.harm.duty.report
+      or (above.harm.duty.report == below.harm.duty.report and above.row <= below.row)
+  }
 
   var found = List<RowHarm>()
   for row, person in saved.people {
@@ -216,4 +338,14 @@ pub fn all_harms(saved: Roster, shown: Roster) -> List<RowHarm> {
 
   found.sort_by(it => (it.harm.duty.report, it.row))
   found
+}
+
+// However many delays a row has, its harm is just what they do together, from the first of them on.
+pub proof fn joint_harm_is_listed(shown: Person, saved: Person, delays: [Delay], limits: [Limit]) {
+  require is_row_moved(shown, saved, delays)
+  claim if harms(saved.schedule, shown.schedule, limits) returns list {
+    lists_the_hurt(list, saved.schedule, shown.schedule, limits, shown.schedule.duties().size)
+  }
+
+  reports_stay(shown.schedule.entries, saved.schedule.entries, saved.id, delays)
 }
