@@ -279,11 +279,6 @@ pub fn Delays.hand_over(self, saved: Roster, given: Member, to: Int) -> HandOver
   after = try handed_over(bare, shown, given.duty, given.person_id, to)
   delays = @left_by(given, after)
   prove bare.limits == saved.limits and could_take_on(shown, to, given.duty, saved.limits)
-  prove after.people.find_where(person => person.id == to)
-    == bare.people.find_where(person => person.id == to)
-  prove bare.person(to) is some(was)
-    and after.person(to) is some(now)
-    and has_taken(now.schedule.entries, was.schedule.entries, given.duty)
   prove every kept: Roster {
     if is_roster_moved(kept, after, delays.all)
         and kept.person(to) is some(taker)

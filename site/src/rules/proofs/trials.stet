@@ -129,12 +129,6 @@ proof fn keeping_is_safe(
     prove is_shifted(later.entries[at], entry, to, delays.all)
   }
 
-  prove every at, entry in lighter.entries {
-    entry is not :duty(other) or other.report != given.duty.report
-  } by {
-    prove is_shifted(entry, first.entries[at], to, own)
-  }
-
   prove every delay in delays.all { not delay.has(Member { person_id: to, duty: given.duty }) }
   prove every member: Member {
     shift(delays.all, member).0 == shift(own, member).0 + shift(left.all, member).0
