@@ -1,6 +1,6 @@
 // The current duty's crew, and the figure that they set for their flight.
 import ../rules/clock { day_text, minutes_a_day }
-import ../rules/crew { Figure, FlightFigure, flight_figure }
+import ../rules/crew { Figure, FlightFigure, Member, flight_figure }
 import ../rules/outlook { Slack }
 import ../rules/schedule { Duty }
 import ../state/flight
@@ -25,7 +25,7 @@ pub view CrewList(name: Str) {
       <p>
         "Set by {@found.setter.person(store.roster).name}: {cause_text(@found)}."
         if @found.outlook is :unknown(_) {
-          " That's if the blank days are rest. The duty can't be confirmed for {wording.names_text(@doubted, store.roster)}."
+          " That's if the blank days are rest. {duties_of(@doubted)} can't be confirmed."
         }
       </p>
     </div>
@@ -49,6 +49,11 @@ view MemberRow(figure: Figure) {
     " "
     <small class="cause">{wording.outlook_tag(figure.outlook)}</small>
   </li>
+}
+
+fn duties_of(members: [Member]) -> Text {
+  names = wording.names_text(members, store.roster)
+  if members.size == 1 { "{names}'s duty" } else { "The duties of {names}" }
 }
 
 fn figure_text(found: FlightFigure) -> Text {

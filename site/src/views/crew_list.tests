@@ -28,9 +28,12 @@ test "selecting a duty marks its crew, and gives each one's figure and the fligh
 }
 
 test "missing history makes the flight's figure a ≤, and says whose it is" {
-  tab = open_with(with_typed(usual_roster(), ann, List.filled_by(27, at => (at - 30, Text("")))))
-  expect flight_text(tab)
-    == "≤1:00 Set by Ben: rest before duty, on Tue 2 Mar. That's if the blank days are rest. The duty can't be confirmed for Ann."
+  blanks = List.filled_by(27, at => (at - 30, Text("")))
+  roster = with_typed(usual_roster(), ann, blanks)
+  expect flight_text(open_with(roster))
+    == "≤1:00 Set by Ben: rest before duty, on Tue 2 Mar. That's if the blank days are rest. Ann's duty can't be confirmed."
+  expect flight_text(open_with(with_typed(roster, cy, blanks)))
+    .ends_with("The duties of Ann and Cy can't be confirmed.")
 }
 
 test "one person's lower bound is the flight's" {

@@ -50,6 +50,7 @@ pub view DelayPanel(member: Member) {
       <p class="release">
         "Released {hours_text(@delay.minutes)} late, at {time_text(member.duty.release + @delay.minutes)}. "
         if @delay.minutes == @room { "{no_room_text(@members, @room)} for more. " }
+        if trial.delays.all.size > 1 { "With the other delays: " }
         <b>{wording.harms_text(trial.harmed)}</b>
         if @figures.any(figure => is_past_lower_bound(figure, @delay.minutes)) {
           " Filling in the blank days may show more harm."

@@ -67,6 +67,8 @@ test "a delay on another duty keeps the first" {
   tab.click(cell(1, 1))
   tab.type("Delay", "10")
   expect [contents(tab, 1, 0), contents(tab, 1, 1)] == ["0815–1905", "0815–1815"]
+  expect tab.texts(css(".release"))
+    == ["Released 0:10 late, at 1815. With the other delays: 1 duty breaks a limit."]
 }
 
 test "a typed delay stops at the next report" {
