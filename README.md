@@ -10,8 +10,8 @@ checks the limits that you give it, and isn't an approved rostering system.
     stet run --watch    # serves it at http://127.0.0.1:8080, and needs Node 22.15 or later
     stet release        # writes the site to site/dist
 
-The first visit has a sample. Drag **Try a delay** past 0:45, and Amara's flight nine days later
-turns red.
+The first visit has a sample, in which Amara and Sofia fly RC204 today. Drag **Try a delay** past
+0:45, and Amara's flight nine days later turns red.
 
 - **Type in a cell:** `0600-1430 6:15 RC204` is the report, the release, the flying hours and an
   optional flight. `off` and `leave` are rest, and `;` separates two duties. Blocks can be pasted
@@ -36,9 +36,10 @@ turns red.
 
 ## Crews and delays
 
-- **A duty's crew** is its owner, and everyone with a duty of the same flight name, ignoring capitals
-  and spaces, that overlaps it as saved. Role and day don't matter. If someone has two such duties,
-  the later counts. An unnamed duty has only its owner. Selecting a duty marks its crew in the grid.
+- **A duty's crew** is its owner, and everyone with a duty of the same flight name, ignoring
+  capitals and spaces, that overlaps it as saved. Role and day don't matter. If someone has two such
+  duties, the later counts. An unnamed duty has only its owner. Selecting a duty marks its crew in
+  the grid.
 - **The flight's figure** is in the panel, with who set it. It's the crew's deepest breach. Failing
   that, if anyone's duty can't be confirmed, it's `≤` the least slack with unknown time as rest.
   Otherwise it's the least figure, with its mark. Ties go to a `+`, and then to the higher row. It
@@ -88,18 +89,33 @@ the page draws, or that it passes the rules the right person, duty and limits.
   is a `≤` figure.
 - **A ground delay is never stopped by a flying limit in a stretch of unknown time,** if every
   window that ends there holds the whole duty.
-- **A tried delay changes just that duty's release,** and in the air its flying. From that duty on,
-  the list has just the duties and limits that it harms, with the unknown time as work or as rest,
-  and their figures after the delay. So it's empty up to a `+` or `≥` figure, and if there's room
-  for a minute past a `+`, it then has the duty that's named.
-- **A colleague is offered a duty, or handed it, just when they could take it.** They have the same
-  role and are known to be free, no day is blank before a later duty, and it and all their later
-  duties are within every limit, even if all the unknown time was flown. The slack by their name is
-  what the duty's cell would show.
+- **A crew has just the people that the rule above gives it.** Telling whether two names are the
+  same is only tested.
+- **A flight's figure is chosen from its crew's as above,** ties included. Everyone in the crew has
+  room for a delay up to its `+` or `≥`, and none is harmed by it. If there's room for a minute past
+  a `+`, that harms the person, duty and limit that it names.
+- **Tried delays change just their own duties.** Each moves all its releases by the same minutes,
+  and in the air the flying too. A duty is in one at most. A new one stops at the least room, and
+  replaces just those that share a duty with it.
+- **A delay is dropped** just when one of its duties or its room has gone, or when it's for a crew
+  that's now neither its own people nor the one that the last hand-over left.
+- **The list has just the duties and limits that the delays harm together,** from each row's first
+  delayed duty on, with the unknown time as work or as rest. It has their figures after the delays,
+  and is in order of report and then of row. So one person's only delay lists nothing up to their
+  `+` or `≥` figure, and if there's room for a minute past a `+`, it then lists the duty that's
+  named.
+- **A colleague is offered a duty, or handed it, just when they could take it,** both with all the
+  tried delays and with none but that duty's own. They have the same role and are known to be free,
+  no day is blank before a later duty, and it and all their later duties are within every limit,
+  even if all the unknown time was flown. The slack by their name is what the duty's cell would
+  show.
+- **After a hand-over, the taker is within their limits from that duty on,** whether the other
+  delays are then kept or discarded.
 - **An offer names the first blank among the seven days after the duty's,** if there is one. Those
   that name none come first, and within each group the most slack does.
-- **A hand-over moves just that duty.** The taker has it, the owner doesn't, every other duty stays
-  where it was, and no unknown hour of anyone's becomes rest.
+- **A hand-over saves that duty's delay and no other, and then moves just that duty.** The taker has
+  it, the owner doesn't, and the move turns no unknown hour of anyone's into rest. The other delays
+  keep their people, minutes and kind.
 - **The list of breaches** has every duty that's judged a breach and has any hours from today on,
   and no other.
 
@@ -109,19 +125,23 @@ These are only tested:
   They're compared with a minute-by-minute model, and so are slack, harm and offers. The generated
   rows have history that stops inside a window, blank days, hidden night duties, leave, two duties
   in a day, and windows of up to 28 days.
+- That a flight's figure is worked out with the right other delays, and that a hand-over drops none
+  of them. The model checks those, and crews, lists and offers, on rosters of four with up to four
+  delays.
 - That a figure is marked `+` and not `≥` when no blank day is near, and that a delay past a `≤`
   figure breaks the limit however the blank days are filled.
 - Which breach a cell names, the count of unknown duties, and the reason that's given for a
   refusal.
 - The chart's line between its points. The totals at those points are proved.
-- Reading cells, limits and CSV, saving, Undo, edits from two tabs, and all that the page draws.
-  Page tests read back its figures, lists, bars and chart, and one uses 60 people over 14 months.
+- Reading cells, limits and CSV, saving, Keep, Undo, edits from two tabs, and all that the page
+  draws. Page tests read back its figures, lists, bars and chart, and one uses 60 people over 14
+  months.
 - That a change outlasts a crash. The scripts in test/ kill a real Chromium, with 200 people over 14
   months and with local storage full to the last character. A power cut hasn't been tried.
 
 These are checked as it runs, and a failure stops that one action or view: that a duty is on its
-own row's timeline, that a delay which has room or a duty that's given away leaves no clash, and
-that an offered duty has a slack.
+own row's timeline, that a delay which has room or a duty that's given away leaves no clash, that a
+delay which wasn't dropped fits its whole crew, and that an offered duty has a slack.
 
 ## Where the brief was silent
 
@@ -166,18 +186,22 @@ that an offered duty has a slack.
   wins over a change that an older page made with no newer one open.
 - **Typing that isn't saved yet** waits while you're in another window, and the browser asks before
   a reload would lose it. A delay that's only being tried is dropped without asking.
+- **The notice of a dropped delay** stays until it's dismissed, since the change may have been made
+  in another tab. Opening a file or starting again drops every delay.
 - **Handing over** leaves a day off behind, if the day has no other duty.
 
 ## The code
 
 site/src/rules has plain functions and their claims, state has the page's vars, and views draws
-them. Start with rules/timeline.stet, limits.stet and margin.stet. filling.stet, harmless.stet and
-agreement.stet have only claims, rules/proofs has lemmas, and model.tests has the model.
-state/backup.stet says how a roster outlasts a crash. To check it all:
+them. Start with rules/timeline.stet, limits.stet and margin.stet, and then crew.stet and
+trials.stet. filling.stet, harmless.stet and agreement.stet have only claims, rules/proofs has
+lemmas, and model.tests has the model. state/backup.stet says how a roster outlasts a crash. To
+check it all:
 
     stet prove --thorough && stet test --thorough --scripts
 
 It uses Stet's look, panes, dialogs, menus, combobox, toasts, tooltips, shortcuts, uploads, icons,
 avatar and undo, and data_table's rules for the cursor and the clipboard. It leaves out data_table's
 own grid, which edits the named fields of a record, since the columns here are dates that change as
-the page runs, and the chart has to line up with them.
+the page runs, and the chart has to line up with them. The panel's short lists of crew and delays
+have no columns to sort or filter, so they're plain lists.
