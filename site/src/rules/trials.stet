@@ -34,9 +34,19 @@ pub fn Delay.new(saved: Roster, lead: Member, is_alone: Bool) -> Delay {
 
 pub fn Delay.is_alone(self) -> Bool { @crew is none }
 
-pub fn Delay.has(self, member: Member) -> Bool { @members.any(own => own.is_same(member)) }
+pub fn Delay.has(self, member: Member) -> Bool {
+  claim result == any own in @members {
+    (own.person_id, own.duty.report) == (member.person_id, member.duty.report)
+  }
 
-fn Delay.has_any(self, members: [Member]) -> Bool { members.any(member => @has(member)) }
+  @members.any(own => own.is_same(member))
+}
+
+fn Delay.has_any(self, members: [Member]) -> Bool {
+  claim result == any member in members { @has(member) }
+
+  members.any(member => @has(member))
+}
 
 // The saved roster has this duty, and room for it to run this late.
 pub spec fn can_run_late(saved: Roster, member: Member, minutes: Int) -> Bool {
@@ -46,6 +56,10 @@ pub spec fn can_run_late(saved: Roster, member: Member, minutes: Int) -> Bool {
 }
 
 pub fn room_of(saved: Roster, member: Member) -> Minutes {
+  claim if member.is_on(saved) {
+    can_run_late(saved, member, result) and not can_run_late(saved, member, result + 1)
+  }
+
   longest_delay(member.person(saved).schedule, member.duty)
 }
 
