@@ -28,7 +28,8 @@ The first visit has a sample, in which Amara and Sofia fly RC204 today. Drag **T
   the blank days hold, and the smaller line under it is the delay if they're all rest. `≤` is on a
   duty that can't be confirmed, and is its slack if they're all rest.
 - **Try delays** on one flight or several, to see the duties that they break and who could take
-  each. A delay isn't saved unless you keep it, or hand over one of its duties.
+  or swap each. A delay isn't saved unless you keep it, or hand over one of its duties. Minutes that
+  you type go to the duty that they were typed for, even if you then click another cell.
 - **Point at the chart,** or tab to it and use the arrows, to slide a window across every row, with
   each person's total by their name.
 - **Limits** sets the longest duty, the rest before a duty, duty and flying in any stretch of 1 to
@@ -58,6 +59,24 @@ The first visit has a sample, in which Amara and Sofia fly RC204 today. Drag **T
 - **A colleague is offered a duty** only if they could take it both with their own tried delays and
   without them, and their slack counts those delays. A hand-over is saved at once. Handing over a
   delayed duty also saves that delay for everyone in it, in the same step. Other delays stay tried.
+
+## Swaps
+
+- **In a swap,** a colleague takes a duty, and gives its owner their only duty that reports on the
+  same day. Each duty keeps its times, flying and name. Swaps are listed under a duty's offers, in
+  the same order, with the colleague's flight and times. The slack is the colleague's.
+- **The colleague** has to be someone who'd be offered the duty if that day of theirs were off.
+  Anyone who's already offered it, or is in its crew, is left out.
+- **The owner has to pass the same test** for the duty that they'd get, once their own is gone. The
+  ticket for swaps didn't ask for that, but nobody is ever given a duty unless it and all their
+  later ones are within limits. So there's no swap that leaves the owner with a later breach, even
+  one that they already had, and the colleague stays ruled out for the reason that they had before.
+- **A duty that's in a tried delay can't be swapped,** on either side.
+- **Swap saves it at once,** as one step for Undo. Tried delays stay, with the same people. If it
+  would no longer be listed, or either duty has changed, nothing is saved and the page says so.
+- **Nobody who's listed is also ruled out,** and "Nobody can take it" means no offer and no swap.
+- **A harmed duty shows its first three offers and first three swaps,** with a button for the rest.
+  The selected duty's own list shows them all.
 
 ## The rules that it keeps
 
