@@ -66,6 +66,22 @@ pub fn usual_roster() -> Roster {
   roster
 }
 
+// The rows of `swap_roster` that aren't Ann's and Ben's.
+pub const late_flo = 3
+pub const gus = 4
+pub const hal = 5
+
+// Ann and Ben fly RC1, and Ben has an early flight the next day, when the others work late.
+pub fn swap_roster() -> Roster {
+  var roster = Roster { limits: usual_limits }
+  add_row(edit roster, "Ann", "Captain", [(0, "0800-1800 6 RC1")])
+  add_row(edit roster, "Ben", "First officer", [(0, "0800-1800 6 RC1"), (1, "0700-1500 5 RC7")])
+  add_row(edit roster, "Flo", "First officer", [(1, "1400-2200 4 RC8")])
+  add_row(edit roster, "Gus", "First officer", [(0, "1200-2200 6 RC2"), (1, "1300-2100 5 RC9")])
+  add_row(edit roster, "Hal", "Captain", [(1, "1400-2200 4 RC8")])
+  roster
+}
+
 // A person's first duty on a day.
 pub fn member_on(roster: Roster, person_id: Int, day: Int = 0) -> Member {
   entries = roster.entries_at(Place { person_id, day: day_zero + day })

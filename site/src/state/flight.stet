@@ -41,6 +41,17 @@ pub fn set_minutes(member: Member, minutes: Int) {
   trial.set(delay, minutes)
 }
 
+// Selecting another duty removes the field, and a field that goes while it has the focus loses
+// what's typed in it. So a press on the grid waits for this first.
+pub fn enter_typed_minutes() {
+  if not Window.find("#delay-minutes", "").any(((_, is_active)) => is_active) { return }
+  Window.focus("grid")
+
+  // The focus moves at the first draw, and the field's handler has run by the second.
+  await next_draw()
+  await next_draw()
+}
+
 pub fn nudge(minutes: Int) {
   if @member is some(member) { set_minutes(member, delay_of(member).minutes + minutes) }
 }

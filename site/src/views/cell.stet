@@ -53,7 +53,10 @@ view DutyTile(person_id: Int, duty: Duty, line: Timeline) {
     class="duty is-{wording.tone_of(@found).name}"
     class.late={trial.delays.of(Member { person_id, duty }) is not none}
     class.harmed={@is_harmed}
-    on.mousedown={selection.pick(duty)}
+    on.mousedown={
+      await flight.enter_typed_minutes()
+      selection.pick(duty)
+    }
   >
     <span class="times">{wording.times_text(duty)}</span>
     <span class="flight">

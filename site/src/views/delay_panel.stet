@@ -24,6 +24,7 @@ pub view DelayPanel(member: Member) {
       <h3 id="delay-title">"Try a delay"</h3>
       <label class="input">
         <input
+          id="delay-minutes"
           type="number"
           aria-label="Delay in minutes"
           min="0"

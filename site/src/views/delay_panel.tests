@@ -1,6 +1,7 @@
-import test_tabs { css, open_tab }
-import ../helpers { cell, contents, enter, open_with, times_on, try_delay, verdict }
-import ../rules/helpers as rows { ann, ben, cy, flo, usual_roster, with_typed }
+import json
+import test_tabs { BrowserTab, css, open_blank_tab, open_tab, wait }
+import ../helpers { cell, contents, enter, is_current, open_with, times_on, try_delay, verdict }
+import ../rules/helpers as rows { ann, ben, cy, flo, gus, swap_roster, usual_roster, with_typed }
 
 with test_tabs
 
@@ -154,4 +155,53 @@ test "minutes that are typed but not entered don't go to the next duty that's se
   tab.type("Delay in minutes", "25")
   tab.click(cell(ben, 1))
   expect contents(tab, ben, 1) == "0700–1500" and tab.value("Delay in minutes") == "0"
+}
+
+fn tried(tab: BrowserTab) -> List<Text> { tab.texts(css(".delay > span")) }
+
+const rc1_is_late = "Mon 1 Mar · RC1 0800–1800 +1:30 ground for Ann and Ben"
+
+test "they go to the duty that they were typed for when another cell is clicked" {
+  tab = open_with(swap_roster())
+  tab.type("Delay in minutes", "90")
+  tab.click(cell(gus, 0))
+  expect tried(tab) == [rc1_is_late] and is_current(tab, gus, 0)
+  expect tab.texts(css(".facts b")) == ["RC2 1200–2200"] and tab.value("Delay in minutes") == "0"
+}
+
+test "and when it's a day off, or it's tapped or held, which selects just that cell" {
+  set_time_limit(2m)
+  tab = open_blank_tab()
+  tab.add_touch_screen()
+  tab.resize(each(390, 1440), 900)
+  tab.store(:local, "roster", json.encode(swap_roster()))
+  tab.visit("/")
+  tab.type("Delay in minutes", "90")
+  if each(false, true) {
+    tab.tap(cell(ben, -1))
+  } else {
+    tab.point_at(cell(ben, -1), 10.0, 10.0)
+    tab.pointer_down()
+    wait(1s)
+    tab.pointer_up()
+  }
+
+  expect tried(tab) == [rc1_is_late] and is_current(tab, ben, -1)
+  expect tab.count(css("td[aria-selected=true]")) == 1
+}
+
+test "minutes that are typed for just one person stay theirs when their other duty is clicked" {
+  tab = open_with(with_typed(swap_roster(), ann, [(0, "0800-1800 6 RC1; 2200-2300 0 Sim")]))
+  tab.click("Just Ann")
+  tab.type("Delay in minutes", "90")
+  tab.click(css(".duty .times", text: "2200–2300"))
+  expect tried(tab) == ["Mon 1 Mar · RC1 0800–1800 +1:30 ground for Ann"]
+  expect tab.texts(css(".facts b")) == ["Sim 2200–2300"]
+}
+
+test "minutes that are typed and then erased aren't tried" {
+  tab = open_with(swap_roster())
+  for text in ["90", "9", ""] { tab.type("Delay in minutes", text) }
+  tab.click(cell(gus, 0))
+  expect tried(tab) == [] and is_current(tab, gus, 0)
 }

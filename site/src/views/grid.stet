@@ -6,6 +6,7 @@ import ../state/calendar
 import ../state/cursor
 import ../state/dialogs
 import ../state/editor
+import ../state/flight
 import ../state/sliding
 import ../state/store
 import ../state/trial
@@ -125,7 +126,11 @@ view DayCell(row: Size, place: Place, children: view()) {
     aria-selected={cursor.block?.has(Cell { line: row, column: place.day }) else false}
     on.mousedown={
       if event.button != 0 { return }
-      @is_dragging = true
+      delays_before = copy trial.delays
+      await flight.enter_typed_minutes()
+
+      // A new delay can make the status bar taller, and so slide another cell under the pointer.
+      @is_dragging = trial.delays == delays_before
       cursor.point_at(place, extend: event.shift)
     }
     on.dblclick={editor.begin()}
