@@ -178,3 +178,9 @@ pub fn without(schedule: Schedule, duty: Duty) -> Schedule {
   proof giving_keeps_doubts(lighter.entries, schedule.entries, duty)
   lighter
 }
+
+// The schedule of someone who gives one duty away, and could then take another.
+pub fn with_trade(schedule: Schedule, given: Duty, taken: Duty, limits: [Limit]) -> Schedule? {
+  if not schedule.entries.has(Entry.duty(given)) { return none }
+  with_cover(without(schedule, given), taken, limits) catch _ { return none }
+}

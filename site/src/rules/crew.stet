@@ -46,7 +46,8 @@ pub fn crew_of(saved: Roster, owner: Member) -> List<Member> {
   saved.people.filter_map(person => member_from(person, owner))
 }
 
-fn member_from(person: Person, owner: Member) -> Member? {
+// Someone's duty in the crew, if they're in it.
+pub fn member_from(person: Person, owner: Member) -> Member? {
   claim every member: Member { (result == member) == is_aboard(member, person, owner) }
 
   if person.id == owner.person_id { return owner }

@@ -15,7 +15,7 @@ pub data Offer { person: Person, slack: Slack, unplanned: Int? }
 pub data Refusal { person: Person, obstacle: Obstacle }
 pub data Colleagues { offers: List<Offer> = [], refusals: List<Refusal> = [] }
 
-fn is_colleague(person: Person, owner: Person) -> Bool {
+pub fn is_colleague(person: Person, owner: Person) -> Bool {
   person.id != owner.id and unicode.name_key(person.role) == unicode.name_key(owner.role)
 }
 
@@ -37,7 +37,7 @@ pub spec fn could_take_on(roster: Roster, id: Int, duty: Duty, limits: [Limit]) 
 }
 
 // Covers the duty, so long as their row on the other roster could too.
-fn with_sure_cover(person: Person, other: Roster, duty: Duty, limits: [Limit]) -> Schedule
+pub fn with_sure_cover(person: Person, other: Roster, duty: Duty, limits: [Limit]) -> Schedule
     fails Obstacle {
   claim succeeds
     == (could_take(person.schedule, duty, limits) and could_take_on(other, person.id, duty, limits))
@@ -75,6 +75,16 @@ fn first_unplanned(schedule: Schedule, duty: Duty) -> Int? {
 
   none
 }
+
+// `person` already has the duty, and is within their limits with it.
+pub fn offer_to(person: Person, duty: Duty, kind: DelayKind, limits: [Limit]) -> Offer {
+  :within(slack, _) = outlook(person.schedule.timeline(), duty, kind, limits)
+    else panic("a duty that can be covered is within limits")
+  Offer { person, slack, unplanned: first_unplanned(person.schedule, duty) }
+}
+
+// Offers are listed from the least of these.
+pub fn Offer.rank(self) -> (Bool, Int) { (@unplanned is not none, -@slack.minutes) }
 
 // `roster` has all the delays that are being tried, and `bare` is what's left if they're discarded.
 pub fn colleagues_for(
@@ -138,13 +148,10 @@ pub fn colleagues_for(
       continue
     }
 
-    :within(slack, _) = outlook(schedule.timeline(), duty, kind, roster.limits)
-      else panic("a duty that can be covered is within limits")
-    unplanned = first_unplanned(schedule, duty)
-    found.offers.push(Offer { person: Person { ..person, schedule }, slack, unplanned })
+    found.offers.push(offer_to(Person { ..person, schedule }, duty, kind, roster.limits))
   }
 
-  found.offers.sort_by(offer => (offer.unplanned is not none, -offer.slack.minutes))
+  found.offers.sort_by(offer => offer.rank())
   found
 }
 

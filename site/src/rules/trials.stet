@@ -14,8 +14,8 @@ import ./schedule { Duty, Entry, Schedule, every_pair_is_in_order }
 part proofs/trials
 
 // Its duties are as they're saved. `lead` is the one that it was first tried on, and `crew` is that
-// duty's crew, or none if the delay is for just its owner. Only a hand-over can make the crew
-// differ from the members.
+// duty's crew, or none if the delay is for just its owner. Only a hand-over or a swap can
+// make the crew differ from the members.
 pub data Delay {
   lead: Member,
   members: List<Member>,
@@ -238,7 +238,7 @@ spec fn are_left(left: [Delay], all: [Delay], given: Member) -> Bool {
 }
 
 // A duty that has moved or grown may now be in another delay's crew, which mustn't end that one.
-fn Delays.left_by(self, given: Member, after: Roster) -> Delays {
+pub fn Delays.left_by(self, given: Member, after: Roster) -> Delays {
   claim are_left(result.all, @all, given)
 
   left = @all.filter(delay => not delay.has(given)).map(delay => {
@@ -248,7 +248,7 @@ fn Delays.left_by(self, given: Member, after: Roster) -> Delays {
   Delays { all: left }
 }
 
-// A hand-over is saved at once, and the delays that it leaves are still being tried.
+// A hand-over or a swap is saved at once, and the delays that it leaves are still being tried.
 pub data HandOver { saved: Roster, delays: Delays }
 
 // `given` is the duty as it's shown, with any delay. This is none if it isn't offered to the taker.

@@ -1,0 +1,103 @@
+import ./crew { crew_of }
+import ./helpers { ann, ben, gus, late_flo, member_on, swap_roster, with_typed }
+import ./trials { Delay }
+
+// Each delay is a person's id, the day of their duty and its minutes on the ground.
+fn trying(saved: Roster, tried: [(Int, Int, Int)]) -> Delays {
+  var delays = Delays()
+  for (id, day, minutes) in tried {
+    delays.set(saved, Delay(saved, member_on(saved, id, day: day), false), minutes, :ground)
+  }
+
+  delays
+}
+
+// Whom Ben can swap his first duty on day 1 with, which has to be just those it goes through with.
+fn partners(saved: Roster, delays: Delays = Delays()) -> List<Int> {
+  shown = delays.applied_to(saved)
+  given = member_on(shown, ben, day: 1)
+  swaps = options_for(delays, saved, shown, given, :ground).swaps
+  for person in saved.people {
+    for duty in person.schedule.duties() {
+      theirs = Member { person_id: person.id, duty }
+      expect (swapped(delays, saved, given, theirs) is not none)
+        == swaps.any(swap => swap.theirs == theirs)
+    }
+  }
+
+  swaps.map(swap => swap.theirs.person_id)
+}
+
+test "a swap trades the two duties, and its colleague isn't ruled out" {
+  saved = swap_roster()
+  (given, theirs) = (member_on(saved, ben, day: 1), member_on(saved, late_flo, day: 1))
+  found = options_for(Delays(), saved, saved, given, :ground)
+  expect partners(saved) == [late_flo] and found.refusals.map(it => it.person.id) == [gus]
+  expected =
+    with_typed(with_typed(saved, ben, [(1, "1400-2200 4 RC8")]), late_flo, [(1, "0700-1500 5 RC7")])
+  expect swapped(Delays(), saved, given, theirs)?.saved == expected
+}
+
+test "there's no swap unless the owner could work the duty that they'd get, and all after it" {
+  cells: List<(Int, Text, Bool)> = [
+    (2, "1000-1800 5", true),
+    (2, "0959-1800 5", false),
+    (9, "0600-1901 5", false),
+    (1, "0700-1500 5 RC7; 2100-2300 0 Sim", false),
+    (3, "", true),
+  ]
+  for (day, text, is_listed) in cells {
+    expect partners(with_typed(swap_roster(), ben, [(day, text)])).has(late_flo) == is_listed
+  }
+
+  expect partners(with_typed(swap_roster(), ben, [(3, ""), (5, "0800-1600 5")])) == []
+}
+
+test "the owner's own delay can rule a swap out" {
+  saved = with_typed(swap_roster(), late_flo, [(1, "0730-1500 4 RC8")])
+  minutes = each(90, 91)
+  expect partners(saved, trying(saved, [(ann, 0, minutes)])).has(late_flo) == (minutes == 90)
+}
+
+test "nor is there a swap that only a delay would allow, on either side" {
+  // They may have flown 47:58 from the blank day on, less any of it that they were late on the
+  // ground.
+  id = each(ben, late_flo)
+  var saved = with_typed(swap_roster(), id, [(-3, "2000-2300 0"), (-2, ""), (0, "off")])
+  saved.limits = [:total(:flying, 7, 51 * 60)]
+  delays = trying(saved, [(id, -3, 300)])
+  expect partners(delays.applied_to(saved)).has(late_flo)
+  expect not partners(saved, delays).has(late_flo)
+}
+
+test "neither can take a duty in the hours after a blank day, or into leave" {
+  var saved = swap_roster()
+  saved.limits = []
+  expect partners(saved) == [late_flo, gus]
+  expect partners(with_typed(saved, late_flo, [(0, "")])) == [gus]
+  expect partners(with_typed(saved, ben, [(0, "")])) == []
+  saved = with_typed(saved, late_flo, [(1, "1400-0001 4 RC8")])
+  expect partners(with_typed(saved, ben, [(2, "leave")])) == [gus]
+}
+
+test "the owner keeps their other duty that day" {
+  var saved = with_typed(swap_roster(), ben, [(1, "0700-1500 5 RC7; 2200-2300 0 Sim")])
+  saved.limits = []
+  (given, theirs) = (member_on(saved, ben, day: 1), member_on(saved, late_flo, day: 1))
+  after = swapped(Delays(), saved, given, theirs) else panic("they're free")
+  expect after.saved.people[1]
+    == with_typed(saved, ben, [(1, "1400-2200 4 RC8; 2200-2300 0 Sim")]).people[1]
+}
+
+test "a swap leaves a delay as it was, though it brings someone into its crew" {
+  // Only the later of Ben's two RC7 duties is in the crew, until he swaps the earlier.
+  var saved = with_typed(swap_roster(), ben, [(1, "0700-1500 5 RC7; 2200-2300 0 RC7")])
+  saved = with_typed(saved, ann, [(1, "1000-2300 5 RC7")])
+  saved.limits = []
+  delays = trying(saved, [(ann, 1, 30)])
+  (given, theirs) = (member_on(saved, ben, day: 1), member_on(saved, late_flo, day: 1))
+  after = swapped(delays, saved, given, theirs) else panic("they're free")
+  expect crew_of(after.saved, delays.all[0].lead).size == 3
+  expect after.delays.all.map(delay => delay.members) == [delays.all[0].members]
+  for roster in [after.saved, saved] { expect after.delays.standing(roster) == after.delays }
+}
