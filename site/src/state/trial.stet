@@ -5,7 +5,8 @@ import ../rules/clock { day_text, hours_text }
 import ../rules/crew { Figure, Member }
 import ../rules/margin { DelayKind }
 import ../rules/roster { Roster }
-import ../rules/trials { Delay, Delays, Lapse, RowHarm, all_harms }
+import ../rules/swaps { swapped }
+import ../rules/trials { Delay, Delays, HandOver, Lapse, RowHarm, all_harms }
 import ./store
 
 // This applies to every cell's slack, and to the next delay that's set.
@@ -85,8 +86,18 @@ pub fn drop_for_new_roster() {
 // Returns false if the colleague can't take the duty.
 pub fn hand_over(given: Member, to: Int) -> Bool {
   catch_up()
-  after = @delays.hand_over(store.roster, given, to) else return false
+  save(@delays.hand_over(store.roster, given, to) else return false)
+  true
+}
+
+// Returns false if the swap is no longer possible.
+pub fn swap(given: Member, theirs: Member) -> Bool {
+  catch_up()
+  save(swapped(@delays, store.roster, given, theirs) else return false)
+  true
+}
+
+fn save(after: HandOver) {
   store.change(saved => saved = after.saved)
   @wishes = after.delays
-  true
 }

@@ -1,21 +1,22 @@
-// The colleagues who could take a duty, and why the others couldn't.
+// The colleagues who could take a duty or swap it, and why the others couldn't.
 import widgets/toasts
 import ../rules/clock { day_text, minutes_a_day }
 import ../rules/cover { Obstacle }
 import ../rules/crew { Member }
-import ../rules/offers { Offer, colleagues_for }
+import ../rules/offers { Offer }
 import ../rules/roster { Person }
 import ../rules/schedule { Duty }
+import ../rules/swaps { Swap, options_for }
 import ../state/store
 import ../state/trial
 import ./wording
 
 pub view CoverList(owner: Person, duty: Duty) {
-  live bare = trial.delays.saved_with(store.roster, Member { person_id: owner.id, duty })
-  live found = colleagues_for(trial.roster, @bare, owner, duty, trial.kind)
+  live given = Member { person_id: owner.id, duty }
+  live found = options_for(trial.delays, store.roster, trial.roster, @given, trial.kind)
 
   <div class="cover">
-    if @found.offers.is_empty() {
+    if @found.offers.is_empty() and @found.swaps.is_empty() {
       <p class="nobody">
         if @found.refusals.is_empty() {
           "Nobody else has this role."
@@ -27,6 +28,9 @@ pub view CoverList(owner: Person, duty: Duty) {
     <ul>
       for offer in @found.offers key offer.person.id {
         <OfferRow owner={owner} duty={duty} offer={offer}/>
+      }
+      for swap in @found.swaps key swap.theirs.person_id {
+        <SwapRow owner={owner} duty={duty} swap={swap}/>
       }
     </ul>
     if not @found.refusals.is_empty() {
@@ -46,17 +50,24 @@ pub view CoverList(owner: Person, duty: Duty) {
   </div>
 }
 
+view OfferText(offer: Offer, in_exchange: Duty? = none) {
+  <span>
+    <b>{offer.person.name}</b>" "
+    <small>
+      "could absorb {wording.slack_figure(offer.slack)} ({wording.stop_tag(offer.slack.stop)})"
+    </small>
+    if in_exchange is some(theirs) {
+      " "<small>"in exchange for {wording.duty_name(theirs)}"</small>
+    }
+    if offer.unplanned is some(day) {
+      " "<small class="unplanned">"{day_text(day)} isn't planned yet"</small>
+    }
+  </span>
+}
+
 view OfferRow(owner: Person, duty: Duty, offer: Offer) {
   <li class="offer">
-    <span>
-      <b>{offer.person.name}</b>" "
-      <small>
-        "could absorb {wording.slack_figure(offer.slack)} ({wording.stop_tag(offer.slack.stop)})"
-      </small>
-      if offer.unplanned is some(day) {
-        " "<small class="unplanned">"{day_text(day)} isn't planned yet"</small>
-      }
-    </span>
+    <OfferText offer={offer}/>
     <button
       class="small"
       aria-label="Hand over {day_text(duty.day())} to {offer.person.name}"
@@ -75,6 +86,36 @@ fn hand_over(owner: Person, duty: Duty, taker: Person) {
     )
   } else {
     toasts.show("{taker.name} can no longer take that duty.", kind: :warning)
+  }
+
+  Window.focus("grid")
+}
+
+view SwapRow(owner: Person, duty: Duty, swap: Swap) {
+  <li class="swap">
+    <OfferText offer={swap.offer} in_exchange={swap.theirs.duty}/>
+    <button
+      class="small"
+      aria-label="Swap {day_text(duty.day())} with {swap.offer.person.name}"
+      on.click={if event.click_count < 2 { make_swap(owner, duty, swap) }}
+    >
+      "Swap"
+    </button>
+  </li>
+}
+
+fn make_swap(owner: Person, duty: Duty, swap: Swap) {
+  colleague = swap.offer.person
+  if trial.swap(Member { person_id: owner.id, duty }, swap.theirs) {
+    toasts.show(
+      "{colleague.name} now has {wording.duty_name(duty)} on {day_text(duty.day())}, and {owner.name} has {wording.duty_name(swap.theirs.duty)}.",
+      kind: :success,
+    )
+  } else {
+    toasts.show(
+      "That swap with {colleague.name} is no longer possible, so nothing was changed.",
+      kind: :warning,
+    )
   }
 
   Window.focus("grid")

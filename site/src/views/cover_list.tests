@@ -1,12 +1,19 @@
-import test_tabs { css, open_tab }
+import json
+import test_tabs { BrowserTab, css, open_tab }
 import ../helpers {
   add_crew, cell, contents, enter, open_with, saved_in, times_on, try_delay, verdict,
 }
-import ../rules/helpers as rows { ann, ben, cy, ed, flo, usual_roster, with_typed }
+import ../rules/helpers as rows {
+  add_row, ann, ben, cy, ed, flo, hal, late_flo, swap_roster, usual_roster, with_typed,
+}
 import ../rules/roster { Roster }
 import ../rules/sample { usual_limits }
 
 with test_tabs
+
+// The two places where colleagues are listed.
+const harms = ".harms"
+const selected = "[aria-labelledby=cover-title]"
 
 test "a harmed duty lists who could take it, and why the others couldn't" {
   tab = open_tab("/")
@@ -15,13 +22,18 @@ test "a harmed duty lists who could take it, and why the others couldn't" {
   // Callum has 11:20 between this release and his next report. Jonas has the day before and after
   // free, so only the duty's length limits him.
   expect tab.texts(css(".harm .offer > span")) == ["Jonas Lindqvist could absorb +1:05 (length)"]
+  expect tab.texts(css(".harm .swap > span"))
+    == ["Priya Raman could absorb +1:05 (length) in exchange for RC322 1310–2230"]
   tab.click(css(".harm summary"))
   expect tab.texts(css(".harm .refusal")) == [
-    "Priya Raman Already on duty",
     "Tomás Herrera On leave",
     "Mei Tanaka Duty in 14 days: unknown on Wed 10 Mar",
     "Callum Reid Rest before duty: 0:40 short on Thu 11 Mar",
   ]
+
+  // The delayed duty itself can't be swapped, so there she's still ruled out.
+  tab.click(css("{selected} summary"))
+  expect tab.texts(css("{selected} .refusal"))[0] == "Priya Raman Already on duty"
 }
 
 test "handing over the harmed duty clears the breach, and the trial goes on" {
@@ -47,7 +59,8 @@ test "a colleague isn't offered once a much later duty of theirs would break a l
   tab = open_tab("/")
   enter(tab, 2, 11, "0700-2001 5")
   tab.click(cell(1, 0))
-  expect tab.is_visible("Nobody can take it.")
+  expect tab.texts(css(".cover :is(.offer, .swap)"))
+    == ["Priya Raman could absorb +3:10 (length) in exchange for RC114 0540–1355 Swap"]
   enter(tab, 2, 11, "0700-1900 5")
   tab.click(cell(1, 0))
   expect tab.texts(css(".offer b")) == ["Jonas Lindqvist"]
@@ -128,4 +141,120 @@ test "handing over a delayed duty saves that delay for its whole crew, and no ot
   tab.click("Undo")
   expect saved_in(tab) == usual_roster()
     and tab.texts(css(".delay small")) == ["+0:20 ground for Ed"]
+}
+
+// The ticket's cases for swaps begin with 90 minutes on RC1, which leaves Ben short of rest for
+// RC7.
+fn open_late(roster: Roster) -> BrowserTab {
+  tab = open_with(roster)
+  try_delay(tab, ann, 0, 90)
+  tab
+}
+
+fn swaps_in(tab: BrowserTab, part: Str) -> List<Text> { tab.texts(css("{part} .swap > span")) }
+
+const flo_swaps = "Flo could absorb +5:00 (length) in exchange for RC8 1400–2200"
+
+test "a duty that nobody is offered lists its swaps, whether it's harmed or selected" {
+  tab = open_late(swap_roster())
+  expect tab.texts(css(".harm > button")) == ["Tue 2 Mar · RC7 0700–1500"]
+  expect tab.count(css(".harm .offer")) == 0 and swaps_in(tab, harms) == [flo_swaps]
+  tab.click(css(".harm summary"))
+  expect tab.texts(css(".harm .refusal b")) == ["Gus"] and tab.count(css(".harm .nobody")) == 0
+  tab.click("Discard")
+  tab.click(cell(ben, 1))
+  expect swaps_in(tab, selected) == [flo_swaps] and tab.count(css(".nobody")) == 0
+}
+
+test "a swap is saved at once and undone whole, and the delay is still being tried" {
+  tab = open_late(swap_roster())
+  tab.click("Swap Tue 2 Mar with Flo")
+  expected = with_typed(swap_roster(), ben, [(1, "1400-2200 4 RC8")])
+  expect saved_in(tab) == with_typed(expected, late_flo, [(1, "0700-1500 5 RC7")])
+  expect tab.is_visible("Flo now has RC7 0700–1500 on Tue 2 Mar, and Ben has RC8 1400–2200.")
+  expect tab.count(css(".harm")) == 0
+  expect tab.texts(css(".delay small")) == ["+1:30 ground for Ann and Ben"]
+  tab.click(cell(ben, 1))
+  expect tab.texts(css(".crew button")) == ["Ben", "Hal"]
+  tab.click("Undo")
+  expect saved_in(tab) == swap_roster() and tab.is_disabled("Undo")
+  expect tab.texts(css(".delay small")) == ["+1:30 ground for Ann and Ben"]
+}
+
+test "swaps are ordered as offers are, and say whose week isn't planned" {
+  var roster = swap_roster()
+  blanks = List.filled_by(11, at => (at + 4, Text("")))
+  add_row(edit roster, "Ivy", "First officer", [(1, Text("1600-2200 4 RC12"))] + blanks)
+  add_row(edit roster, "Jo", "First officer", [(1, "1200-1600 3 RC10"), (2, "0500-1300 5 RC5")])
+  expect swaps_in(open_late(roster), harms) == [
+    flo_swaps,
+    "Jo could absorb +2:00 (rest) in exchange for RC10 1200–1600",
+    "Ivy could absorb +5:00 (length) in exchange for RC12 1600–2200 Fri 5 Mar isn't planned yet",
+  ]
+}
+
+test "a duty that's in a tried delay can't be swapped, on either side" {
+  tab = open_late(swap_roster())
+  try_delay(tab, hal, 1, 10)
+  expect swaps_in(tab, harms) == [] and tab.texts(css(".harm .nobody")) == ["Nobody can take it."]
+  tab.click("Remove the delay for Flo and Hal, Tue 2 Mar · RC8 1400–2200")
+  expect swaps_in(tab, harms) == [flo_swaps]
+  try_delay(tab, ben, 1, 10)
+  expect tab.count(css(".harm")) == 1 and tab.count(css(".swap")) == 0
+}
+
+test "a colleague's own delay can rule out a swap" {
+  tab = open_late(with_typed(swap_roster(), late_flo, [(0, "0900-1830 6 RC11")]))
+  try_delay(tab, late_flo, 0, 30)
+  expect tab.texts(css(".harm .swap b")) == ["Flo"]
+  tab.type("Delay", "31")
+  expect tab.texts(css(".harm .nobody")) == ["Nobody can take it."]
+}
+
+test "there's no swap with someone in the crew, or who has two duties that day" {
+  text = each("0800-1600 5 RC7", "0900-1000 0 Sim; 2200-2330 1 RC8")
+  tab = open_late(with_typed(swap_roster(), late_flo, [(1, text)]))
+  expect tab.texts(css(".harm .nobody")) == ["Nobody can take it."]
+}
+
+test "someone who's offered a duty outright isn't a swap too" {
+  roster = with_typed(swap_roster(), late_flo, [(1, "1600-2200 4 RC8")])
+  tab = open_with(Roster { ..roster, limits: [:longest_duty(13 * 60)] })
+  tab.click(cell(ben, 1))
+  expect tab.texts(css(".offer b")) == ["Flo"] and tab.texts(css(".swap b")) == ["Gus"]
+  expect tab.texts(css(".cover li > button")) == ["Hand over", "Swap"]
+}
+
+test "a swap that another tab has made impossible changes nothing, and says so" {
+  set_time_limit(2m)
+  tab = open_late(swap_roster())
+  changes: List<(Int, Int, Text)> = [
+    (late_flo, 1, "1400-2200 3 RC8"),
+    (late_flo, 0, "1200-2200 6"),
+    (ben, 1, "0700-1500 4 RC7"),
+    (ben, 2, "0500-1300 5"),
+  ]
+  (id, day, text) = changes[each(0..4)]
+  changed = with_typed(swap_roster(), id, [(day, text)])
+  tab.store(:local, "roster", json.encode(changed), is_heard: false)
+  tab.click("Swap Tue 2 Mar with Flo")
+  expect saved_in(tab) == changed and tab.count(css(".delay")) == 1
+  expect tab.is_visible("That swap with Flo is no longer possible, so nothing was changed.")
+}
+
+test "a swap keeps what another tab has changed meanwhile" {
+  tab = open_late(swap_roster())
+  changed = with_typed(swap_roster(), late_flo, [(5, "leave")])
+  tab.store(:local, "roster", json.encode(changed), is_heard: false)
+  tab.click("Swap Tue 2 Mar with Flo")
+  expect [contents(tab, late_flo, 1), contents(tab, late_flo, 5)] == ["0700–1500", "leave"]
+}
+
+test "a double click swaps once, though the swap back moves under it" {
+  tab = open_with(swap_roster())
+  tab.click(cell(ben, 1))
+  tab.double_click("Swap Tue 2 Mar with Flo")
+  expect contents(tab, ben, 1) == "1400–2200"
+  tab.click("Undo")
+  expect saved_in(tab) == swap_roster() and tab.is_disabled("Undo")
 }
