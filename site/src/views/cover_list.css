@@ -18,6 +18,7 @@ b { font-weight: 600 }
 small { display: block; font-size: 12px; color: var(--muted-foreground) }
 .unplanned { color: var(--unknown) }
 .nobody { margin: 0.25rem 0 }
+.more { margin: 0.2rem 0; font-size: 12px; text-align: start }
 
 details { margin: 0; padding: 0; border: 0 }
 

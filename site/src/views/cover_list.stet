@@ -6,14 +6,20 @@ import ../rules/crew { Member }
 import ../rules/offers { Offer }
 import ../rules/roster { Person }
 import ../rules/schedule { Duty }
-import ../rules/swaps { Swap, options_for }
+import ../rules/swaps { Options, Swap, options_for }
 import ../state/store
 import ../state/trial
 import ./wording
 
-pub view CoverList(owner: Person, duty: Duty) {
+// A short list has this many offers, and this many swaps, until the rest are opened.
+const first_few = 3
+
+pub view CoverList(owner: Person, duty: Duty, is_short: Bool = false) {
+  var is_open = false
+
   live given = Member { person_id: owner.id, duty }
   live found = options_for(trial.delays, store.roster, trial.roster, @given, trial.kind)
+  live is_folded = is_short and not @is_open
 
   <div class="cover">
     if @found.offers.is_empty() and @found.swaps.is_empty() {
@@ -26,13 +32,18 @@ pub view CoverList(owner: Person, duty: Duty) {
       </p>
     }
     <ul>
-      for offer in @found.offers key offer.person.id {
+      for offer in listed(@found.offers, @is_folded) key offer.person.id {
         <OfferRow owner={owner} duty={duty} offer={offer}/>
       }
-      for swap in @found.swaps key swap.theirs.person_id {
+      for swap in listed(@found.swaps, @is_folded) key swap.theirs.person_id {
         <SwapRow owner={owner} duty={duty} swap={swap}/>
       }
     </ul>
+    if is_short and rest_text(@found) is some(rest) {
+      <button class="link more" aria-expanded={@is_open} on.click={@is_open = not @is_open}>
+        if @is_open { "Show fewer" } else { "Show {rest}" }
+      </button>
+    }
     if not @found.refusals.is_empty() {
       <details>
         <summary>"{@found.refusals.size.with_noun("colleague", "colleagues")} ruled out"</summary>
@@ -48,6 +59,19 @@ pub view CoverList(owner: Person, duty: Duty) {
       </details>
     }
   </div>
+}
+
+fn listed<T>(all: [T], is_folded: Bool) -> [T] {
+  if is_folded { all[..min(all.size, first_few)] } else { all }
+}
+
+// What a short list leaves out, as in "2 more offers and 1 more swap".
+fn rest_text(found: Options) -> Text? {
+  (offers, swaps) = (found.offers.size - first_few, found.swaps.size - first_few)
+  var parts = List<Text>()
+  if offers > 0 { parts.push(offers.with_noun("more offer", "more offers")) }
+  if swaps > 0 { parts.push(swaps.with_noun("more swap", "more swaps")) }
+  if parts.is_empty() { none } else { parts.join(" and ") }
 }
 
 view OfferText(offer: Offer, in_exchange: Duty? = none) {

@@ -258,3 +258,46 @@ test "a double click swaps once, though the swap back moves under it" {
   tab.click("Undo")
   expect saved_in(tab) == swap_roster() and tab.is_disabled("Undo")
 }
+
+// Adds first officers who are off on every day, and then some who have a late duty on day 1.
+fn with_spares(free: Int, working: Int) -> Roster {
+  var roster = swap_roster()
+  for number in 1..=free { add_row(edit roster, "Free {number}", "First officer", []) }
+  for number in 1..=working {
+    add_row(edit roster, "Late {number}", "First officer", [(1, "1400-2200 4")])
+  }
+
+  roster
+}
+
+fn names_in(tab: BrowserTab, part: Str) -> Text {
+  tab.texts(css("{part} :is(.offer, .swap) b")).join(", ")
+}
+
+test "a harmed duty shows three offers, and one of the rest can be opened and handed it" {
+  tab = open_late(with_spares(5, 0))
+  expect names_in(tab, harms) == "Free 1, Free 2, Free 3, Flo"
+  tab.click("Show 2 more offers")
+  expect names_in(tab, harms) == "Free 1, Free 2, Free 3, Free 4, Free 5, Flo"
+  tab.click("Hand over Tue 2 Mar to Free 5")
+  expect [contents(tab, ben, 1), contents(tab, 10, 1)] == ["off", "0700–1500"]
+}
+
+test "it shows three swaps too, and stays open as the delay changes" {
+  tab = open_late(with_spares(4, 4))
+  short = "Free 1, Free 2, Free 3, Flo, Late 1, Late 2"
+  all = "Free 1, Free 2, Free 3, Free 4, Flo, Late 1, Late 2, Late 3, Late 4"
+  expect names_in(tab, harms) == short
+  tab.click("Show 1 more offer and 2 more swaps")
+  tab.type("Delay", "100")
+  expect names_in(tab, harms) == all
+  tab.click("Show fewer")
+  tab.click(cell(ben, 1))
+  expect names_in(tab, harms) == short and names_in(tab, selected) == all
+  expect tab.count(css(".more")) == 1
+}
+
+test "with three of each, there's nothing to open" {
+  tab = open_late(with_spares(3, 2))
+  expect tab.count(css(".harm :is(.offer, .swap)")) == 6 and tab.count(css(".more")) == 0
+}

@@ -67,6 +67,6 @@ view HarmCard(owner: Person, harm: Harm) {
     for number, reading in harm.readings key number {
       <p class="broken">{wording.reading_text(reading)}</p>
     }
-    <CoverList owner={owner} duty={harm.duty}/>
+    <CoverList owner={owner} duty={harm.duty} is_short={true}/>
   </li>
 }
