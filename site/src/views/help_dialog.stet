@@ -87,5 +87,9 @@ view CrewHelp() {
     <dd>
       "A colleague is offered a duty only if they could take it both with their tried delays and without them. It's saved at once, and so is that duty's own delay, for everyone in it."
     </dd>
+    <dt>"Swapping"</dt>
+    <dd>
+      "A colleague takes the duty, and gives its owner their only duty of that day. It's listed if each would be offered the other's duty without their own, unless the colleague is already offered it or is in its crew. A duty that's in a tried delay can't be swapped. Swap saves it at once, and your delays are still being tried."
+    </dd>
   </dl>
 }

@@ -14,3 +14,9 @@ test "it says who is in a crew" with test_tabs {
   tab.press("?")
   expect tab.has_text(css("dialog"), "everyone with an overlapping duty of the same flight name")
 }
+
+test "it says what a swap is" with test_tabs {
+  tab = open_tab("/")
+  tab.press("?")
+  expect tab.has_text(css("dialog"), "and gives its owner their only duty of that day")
+}
