@@ -12,6 +12,7 @@ import ./offers { colleagues_for }
 import ./outlook { outlook, readings }
 import ./roster { Roster }
 import ./schedule { Duty, Entry, Schedule }
+import ./swaps { options_for, swapped }
 import ./trials { Delay, Delays, all_harms }
 
 // Minutes that aren't rest.
@@ -486,6 +487,71 @@ test "a hand-over is offered as in the model, and is safe whether delays are kep
       worst = at_worst(entries)
       for duty in duties_in(entries).filter(it => it.report >= given.duty.report) {
         expect limits.all(limit => spare(worst, busy_with(duty), limit) >= 0)
+      }
+    }
+  }
+}
+
+// Whether they'd be offered `taken`, with their delays and without, if they didn't have `dropped`.
+fn would_be_offered(
+  versions: [Rows],
+  person_id: Int,
+  taken: Duty,
+  limits: [Limit],
+  dropped: Duty? = none,
+) -> Bool {
+  versions.all(rows => {
+    var entries = rows[person_id - 1]
+    if dropped is some(duty) {
+      entries.retain(entry => entry != :duty(duty))
+      if not entries.any(entry => entry.day() == duty.day()) { entries.push(:off(duty.day())) }
+    }
+
+    (limits + [:longest_duty(1440)]).all(limit => can_take(entries, taken, limit))
+  })
+}
+
+fn can_swap(day: BadDay, given: Member, theirs: Member) -> Bool {
+  (rows, limits) = (rows_of(day.saved), day.saved.limits)
+  versions = [rows, late_rows(rows, day.tried)]
+  id = theirs.person_id
+  duties_in(rows[id - 1]).filter(duty => duty.day() == given.duty.day()) == [theirs.duty]
+    and not plain_crew(rows, given).any(member => member.person_id == id)
+    and apart_from(day.tried, [given, theirs]) == day.tried
+    and would_be_offered(versions, id, given.duty, limits, dropped: theirs.duty)
+    and would_be_offered(versions, given.person_id, theirs.duty, limits, dropped: given.duty)
+    and not would_be_offered(versions, id, given.duty, limits)
+}
+
+test "a swap is listed as in the model, and is safe whether delays are kept or discarded" (
+  draw: Draw,
+) {
+  day = bad_day(draw, each(0..3))
+  BadDay { saved, delays, tried } = day
+  (rows, shown) = (rows_of(saved), delays.applied_to(saved))
+  members = members_in(rows)
+  for at, given in members_in(rows_of(shown)) {
+    listed = options_for(delays, saved, shown, given, :ground).swaps.map(swap => swap.theirs)
+    for other_at, theirs in members {
+      is_possible = can_swap(day, members[at], theirs)
+      made = swapped(delays, saved, given, theirs)
+      expect listed.has(theirs) == is_possible and (made is not none) == is_possible
+      after = made else continue
+      expect after.delays.standing(after.saved).all.size == tried.size
+      kept = after.delays.applied_to(after.saved)
+      for (roster, applied) in [(after.saved, List<Tried>()), (kept, tried)] {
+        var expected = members_in(late_rows(rows, applied))
+        expected[at].person_id = theirs.person_id
+        expected[other_at].person_id = given.person_id
+        expect members_in(rows_of(roster))
+          == expected.sorted_by(it => (it.person_id, it.duty.report))
+        for taken in [expected[at], expected[other_at]] {
+          entries = rows_of(roster)[taken.person_id - 1]
+          worst = at_worst(entries)
+          for duty in duties_in(entries).filter(it => it.report >= taken.duty.report) {
+            expect saved.limits.all(limit => spare(worst, busy_with(duty), limit) >= 0)
+          }
+        }
       }
     }
   }
