@@ -179,8 +179,39 @@ pub fn without(schedule: Schedule, duty: Duty) -> Schedule {
   lighter
 }
 
-// The schedule of someone who gives one duty away, and could then take another.
+// They have one duty, and could take the other once that has gone.
+pub spec fn could_trade(schedule: Schedule, given: Duty, taken: Duty, limits: [Limit]) -> Bool {
+  schedule.entries.has(:duty(given)) and every lighter: Schedule {
+    if has_given(lighter.entries, schedule.entries, given) { could_take(lighter, taken, limits) }
+  }
+}
+
+// One duty takes the place of the other, and nothing else changes.
+pub spec fn has_traded(after: [Entry], before: [Entry], given: Duty, taken: Duty) -> Bool {
+  before.has(:duty(given))
+    and (taken == given or not before.has(:duty(taken)))
+    and every entry: Entry {
+      after.has(entry) == (entry == :duty(taken) or (before.has(entry) and entry != :duty(given)))
+    }
+}
+
+// The schedule of someone who gives one duty away, and takes another on the same day.
 pub fn with_trade(schedule: Schedule, given: Duty, taken: Duty, limits: [Limit]) -> Schedule? {
+  proved require given.day() == taken.day()
+  claim (result is not none) == could_trade(schedule, given, taken, limits)
+  claim if result is some(traded) {
+    has_traded(traded.entries, schedule.entries, given, taken)
+      and is_workable(traded.timeline(), taken.report, limits)
+      and keeps_doubts(traded.entries, schedule.entries)
+  }
+
   if not schedule.entries.has(Entry.duty(given)) { return none }
-  with_cover(without(schedule, given), taken, limits) catch _ { return none }
+  lighter = without(schedule, given)
+  prove every other: Schedule {
+    if has_given(other.entries, schedule.entries, given) { other == lighter }
+  } by {
+    same_entries_same_order(other, lighter)
+  }
+
+  with_cover(lighter, taken, limits) catch _ { return none }
 }

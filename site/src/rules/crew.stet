@@ -25,7 +25,7 @@ spec fn is_same_flight(one: Duty, other: Duty) -> Bool {
 }
 
 // This is the owner's duty itself, or else the last of someone else's that's on its flight.
-spec fn is_aboard(member: Member, person: Person, owner: Member) -> Bool {
+pub spec fn is_aboard(member: Member, person: Person, owner: Member) -> Bool {
   if member.person_id != person.id { return false }
   if person.id == owner.person_id { return member == owner }
   person.schedule.entries.has(:duty(member.duty))

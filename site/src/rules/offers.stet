@@ -59,7 +59,7 @@ spec fn is_offer_to(offer: Offer, person: Person, duty: Duty) -> Bool {
 }
 
 // This is the first blank among the seven days after the duty's, or none if none of them is.
-spec fn is_first_blank(found: Int?, entries: [Entry], duty: Duty) -> Bool {
+pub spec fn is_first_blank(found: Int?, entries: [Entry], duty: Duty) -> Bool {
   day = found else return every after in 1..=7 { has_day(entries, duty.day() + after) }
   duty.day() < day <= duty.day() + 7
     and not has_day(entries, day)
@@ -81,6 +81,15 @@ pub fn offer_to(person: Person, duty: Duty, kind: DelayKind, limits: [Limit]) ->
   :within(slack, _) = outlook(person.schedule.timeline(), duty, kind, limits)
     else panic("a duty that can be covered is within limits")
   Offer { person, slack, unplanned: first_unplanned(person.schedule, duty) }
+}
+
+// Those whose week is planned come first, and in each group whoever would have the most slack.
+pub spec fn may_be_above(above: Offer, below: Offer) -> Bool {
+  if (above.unplanned is none) == (below.unplanned is none) {
+    above.slack.minutes >= below.slack.minutes
+  } else {
+    above.unplanned is none
+  }
 }
 
 // Offers are listed from the least of these.
@@ -106,15 +115,7 @@ pub fn colleagues_for(
     is_first_blank(offer.unplanned, offer.person.schedule.entries, duty)
   }
 
-  // Those whose week is planned come first, and in each group whoever would have the most slack.
-  claim every at in 1..result.offers.size {
-    (above, below) = (result.offers[at - 1], result.offers[at])
-    if (above.unplanned is none) == (below.unplanned is none) {
-      above.slack.minutes >= below.slack.minutes
-    } else {
-      above.unplanned is none
-    }
-  }
+  claim every at in 1..result.offers.size { may_be_above(result.offers[at - 1], result.offers[at]) }
 
   // Everyone who's eligible both with the delays and without them is offered it, and nobody else
   // is.
@@ -156,7 +157,9 @@ pub fn colleagues_for(
 }
 
 // The entries of whoever has this id.
-spec fn row_of(roster: Roster, id: Int) -> [Entry] { roster.person(id)?.schedule.entries else [] }
+pub spec fn row_of(roster: Roster, id: Int) -> [Entry] {
+  roster.person(id)?.schedule.entries else []
+}
 
 // The colleague is checked afresh, so this is none if an offer has gone stale. `shown` is the
 // roster with the delays that are being tried.

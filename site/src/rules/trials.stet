@@ -1,15 +1,17 @@
 // The delays that are being tried, and the roster as it would be with them all.
 import ./clock { Minutes }
-import ./cover { could_take, has_taken, is_workable }
+import ./cover { could_take, has_taken, has_traded, is_workable }
 import ./crew { Figure, Member, crew_of, figures_of }
 import ./delay {
   Harm, harms, has_room, have_same_reports, lists_the_hurt, longest_delay, with_delay,
 }
 import ./limits { Limit }
 import ./margin { DelayKind }
-import ./offers { could_take_on, handed_over }
+import ./offers { could_take_on, handed_over, row_of }
 import ./roster { Person, Roster }
-import ./schedule { Duty, Entry, Schedule, every_pair_is_in_order }
+import ./schedule {
+  Duty, Entry, Schedule, every_pair_is_in_order, go_together, has_no_clash, same_entries_same_order,
+}
 
 part proofs/trials
 
@@ -225,7 +227,7 @@ pub fn Delays.saved_with(self, saved: Roster, member: Member) -> Roster {
 
 // Every delay but this duty's is left, with the same duties, minutes and kind, and there's no
 // other.
-spec fn are_left(left: [Delay], all: [Delay], given: Member) -> Bool {
+pub spec fn are_left(left: [Delay], all: [Delay], given: Member) -> Bool {
   has_all = every delay in all {
     delay.has(given) or any other in left { other == Delay { ..delay, crew: other.crew } }
   }
@@ -240,6 +242,9 @@ spec fn are_left(left: [Delay], all: [Delay], given: Member) -> Bool {
 // A duty that has moved or grown may now be in another delay's crew, which mustn't end that one.
 pub fn Delays.left_by(self, given: Member, after: Roster) -> Delays {
   claim are_left(result.all, @all, given)
+  claim every delay in result.all {
+    delay.crew is none or delay.crew == crew_of(after, delay.lead)
+  }
 
   left = @all.filter(delay => not delay.has(given)).map(delay => {
     if delay.is_alone() { delay } else { Delay { ..delay, crew: crew_of(after, delay.lead) } }
