@@ -10,7 +10,7 @@ import ./offers {
 }
 import ./outlook { outlook }
 import ./roster { Person, Roster }
-import ./schedule { Duty, Entry, Schedule, every_pair_is_in_order }
+import ./schedule { Duty, Entry, Schedule }
 import ./trials {
   Delays, HandOver, are_left, can_run_late, is_roster_moved, trade_is_kept, trade_leaves_room,
 }
@@ -98,7 +98,6 @@ fn only_duty(person: Person, day: Int) -> Member? {
   }
 
   entries = person.schedule.on(day)
-  proof every_pair_is_in_order(person.schedule.entries)
   prove entries.size < 2 or entries[0] != entries[1]
   [:duty(duty)] = entries else return none
   Member { person_id: person.id, duty }
