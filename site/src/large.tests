@@ -39,4 +39,12 @@ test "a large roster can be opened, edited and delayed" with test_tabs {
   tab.type("Delay", "181")
   expect tab.count(css(".crew li")) == 5
   expect tab.texts(css(".owner")) == ["Person 2", "Person 14", "Person 15", "Person 16"]
+  expect tab.count(css(".harm .offer")) == 4 * 3
+
+  // Person 22 works the same days as Person 1, on another flight.
+  tab.click(cell(1, 7))
+  tab.click(css("[aria-labelledby=cover-title] [aria-label='Swap Mon 8 Mar with Person 22']"))
+  expect [1, 22].map(id => tab.texts(cell(id, 7, part: ".flight > :first-child")).join(""))
+    == ["RC2", "RC0"]
+  expect tab.count(css(".delay")) == 2
 }
