@@ -67,10 +67,10 @@ The first visit has a sample, in which Amara and Sofia fly RC204 today. Drag **T
   the same order, with the colleague's flight and times. The slack is the colleague's.
 - **The colleague** has to be someone who'd be offered the duty if that day of theirs were off.
   Anyone who's already offered it, or is in its crew, is left out.
-- **The owner has to pass the same test** for the duty that they'd get, once their own is gone. The
-  ticket for swaps didn't ask for that, but nobody is ever given a duty unless it and all their
-  later ones are within limits. So there's no swap that leaves the owner with a later breach, even
-  one that they already had, and the colleague stays ruled out for the reason that they had before.
+- **The owner has to pass the same test** for the duty that they'd get, once their own is gone, since
+  nobody is given a duty unless it and all their later ones are within limits. So there's no swap
+  that leaves the owner with a later breach or a duty that can't be confirmed, even one that they
+  already had. The colleague then stays ruled out, with the reason that they can't take it outright.
 - **A duty that's in a tried delay can't be swapped,** on either side.
 - **Swap saves it at once,** as one step for Undo. Tried delays stay, with the same people. If it
   would no longer be listed, or either duty has changed, nothing is saved and the page says so.
@@ -117,7 +117,7 @@ the page draws, or that it passes the rules the right person, duty and limits.
   and in the air the flying too. A duty is in one at most. A new one stops at the least room, and
   replaces just those that share a duty with it.
 - **A delay is dropped** just when one of its duties or its room has gone, or when it's for a crew
-  that's now neither its own people nor the one that the last hand-over left.
+  that's now neither its own people nor the one that the last hand-over or swap left.
 - **The list has just the duties and limits that the delays harm together,** from each row's first
   delayed duty on, with the unknown time as work or as rest. It has their figures after the delays,
   and is in order of report and then of row. So one person's only delay lists nothing up to their
@@ -135,6 +135,15 @@ the page draws, or that it passes the rules the right person, duty and limits.
 - **A hand-over saves that duty's delay and no other, and then moves just that duty.** The taker has
   it, the owner doesn't, and the move turns no unknown hour of anyone's into rest. The other delays
   keep their people, minutes and kind.
+- **A swap is listed, or made, just when the rules under Swaps allow it,** with both people tested
+  with all the tried delays and with none. Its slack, its blank day and its order are as an offer's,
+  and its colleague is taken off the list of those ruled out. Nobody else is, and the offers don't
+  change.
+- **A swap trades just those two duties,** with their times, flying and names. It saves no delay,
+  and turns no unknown hour into rest. Every delay keeps its people, minutes and kind, and none is
+  dropped by it.
+- **After a swap, both people are within their limits** from their new duty on, whether the delays
+  are then kept or discarded.
 - **The list of breaches** has every duty that's judged a breach and has any hours from today on,
   and no other.
 
@@ -145,13 +154,15 @@ These are only tested:
   rows have history that stops inside a window, blank days, hidden night duties, leave, two duties
   in a day, and windows of up to 28 days.
 - That a flight's figure is worked out with the right other delays, and that a hand-over drops none
-  of them. The model checks those, and crews, lists and offers, on rosters of four with up to four
-  delays.
+  of them. The model checks those, and crews, lists, offers and swaps, on rosters of four with up to
+  four delays.
 - That a figure is marked `+` and not `≥` when no blank day is near, and that a delay past a `≤`
   figure breaks the limit however the blank days are filled.
 - Which breach a cell names, the count of unknown duties, and the reason that's given for a
   refusal.
 - The chart's line between its points. The totals at those points are proved.
+- That a swap is saved whole and undone in one step, that a harmed duty shows three offers and three
+  swaps, and that typed minutes reach their duty.
 - Reading cells, limits and CSV, saving, Keep, Undo, edits from two tabs, and all that the page
   draws. Page tests read back its figures, lists, bars and chart, and one uses 60 people over 14
   months.
@@ -160,7 +171,7 @@ These are only tested:
 
 These are checked as it runs, and a failure stops that one action or view: that a duty is on its
 own row's timeline, that a delay which has room or a duty that's given away leaves no clash, that a
-delay which wasn't dropped fits its whole crew, and that an offered duty has a slack.
+delay which wasn't dropped fits its whole crew, and that an offered or swapped duty has a slack.
 
 ## Where the brief was silent
 
@@ -188,8 +199,8 @@ delay which wasn't dropped fits its whole crew, and that an offered duty has a s
   a delay on the flight would replace it. That keeps a `+` exact for what the slider then does.
 - **Two duties of one flight can have different crews,** if a third overlaps only one of them. A
   delay keeps the people that it was first tried for, whichever duty it's adjusted from, and the
-  panel names them if they aren't that duty's crew. A hand-over never changes who is in another
-  delay, even if it brings someone into that flight's crew.
+  panel names them if they aren't that duty's crew. A hand-over or a swap never changes who is in
+  another delay, even if it brings someone into that flight's crew.
 - **"Just this person"** is chosen for one duty. The next one that you select starts with its crew.
 - **A long rest** has to lie within the days before each release.
 - **A colleague** has the same role, and is recorded as off or working on the duty's days. They're
@@ -212,10 +223,10 @@ delay which wasn't dropped fits its whole crew, and that an offered duty has a s
 ## The code
 
 site/src/rules has plain functions and their claims, state has the page's vars, and views draws
-them. Start with rules/timeline.stet, limits.stet and margin.stet, and then crew.stet and
-trials.stet. filling.stet, harmless.stet and agreement.stet have only claims, rules/proofs has
-lemmas, and model.tests has the model. state/backup.stet says how a roster outlasts a crash. To
-check it all:
+them. Start with rules/timeline.stet, limits.stet and margin.stet, and then crew.stet,
+trials.stet and swaps.stet. filling.stet, harmless.stet and agreement.stet have only claims,
+rules/proofs has lemmas, and model.tests has the model. state/backup.stet says how a roster outlasts
+a crash. To check it all:
 
     stet prove --thorough && stet test --thorough --scripts
 
