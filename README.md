@@ -80,76 +80,82 @@ The first visit has a sample, in which Amara and Sofia fly RC204 today. Drag **T
 
 ## The rules that it keeps
 
-These are proved about the code in site/src/rules, for every call that returns. No proof covers what
-the page draws, or that it passes the rules the right person, duty and limits.
+The rules below are proved about the code in site/src/rules, whenever it gives an answer. No proof
+covers what the page draws, or that it passes that code the right person, duty and limits.
+*Unknown time* is every blank day, and the hours of the next day that a night duty could run into,
+apart from any duty that's recorded in them.
 
-- **Totals of duty are exact to the minute.** A window's total is what you'd get by counting its
-  minutes one by one, wherever its edges and midnight fall. No two of a person's duties overlap.
-- **Flying is never undercounted.** However a duty's flying is spread over its minutes, a window
-  is given at least the part that it had.
+### Hours and limits
+
+- **Totals of duty are exact to the minute,** wherever a window's edges and midnight fall. No two of
+  a person's duties overlap.
+- **Flying is never undercounted,** however it's spread over a duty.
 - **A duty is within a rolling limit just when every window that ends during it is,** sliding by
-  the minute. The limits on length and on rest are likewise proved against their plain definitions.
-- **How far a duty is over or under a limit is exact to the minute,** by those same definitions and
-  with flying counted as above.
+  the minute. The limits on length and on rest are proved against their plain definitions too.
+- **How far a duty is over or under a limit is measured exactly,** except that flying can be
+  overstated where a window cuts a duty. That the page shows this measure is only tested.
+- **Unknown time is never counted as rest,** however long ago it was. No other time is unknown.
 - **A limit is called unknown only if rest would save it.** If it's broken even with all the unknown
   time as rest, it's a breach.
-- **No minute of a blank day is ever rest,** however long ago it was, and nor are the next day's
-  hours that a night duty could run on into. No other time is unknown, so any other day off is rest.
-- **Whatever can be typed on a blank day lies in time that was unknown.**
-- **A verdict survives filling in the unknown time.** A duty that's shown as within its limits
-  stays so. One that's shown as a breach stays so too, with one exception that's given below.
-- **A cell's `+` or `≥` figure is safe,** whatever the unknown time before the person's last duty
-  holds. No delay up to it breaks a limit, or deepens a breach, at that duty or a later one, even
-  one that a blank day hides.
-- **A `+` figure is exact,** whatever that time holds. One more minute harms the duty and the limit
-  that it names, or there's no room for it. A `≥` figure stops at a limit that would be broken if
-  all the unknown time was flown, or where the room ends.
-- **The second figure under a `≥` is exact to the minute** if all the unknown time is rest, and so
-  is a `≤` figure.
-- **A ground delay is never stopped by a flying limit in a stretch of unknown time,** if every
-  window that ends there holds the whole duty.
-- **A crew has just the people that the rule above gives it.** Telling whether two names are the
-  same is only tested.
-- **A flight's figure is chosen from its crew's as above,** ties included. Everyone in the crew has
-  room for a delay up to its `+` or `≥`, and none is harmed by it. If there's room for a minute past
-  a `+`, that harms the person, duty and limit that it names.
-- **Tried delays change just their own duties.** Each moves all its releases by the same minutes,
-  and in the air the flying too. A duty is in one at most. A new one stops at the least room, and
-  replaces just those that share a duty with it.
-- **A delay is dropped** just when one of its duties or its room has gone, or when it's for a crew
-  that's now neither its own people nor the one that the last hand-over or swap left.
-- **The list has just the duties and limits that the delays harm together,** from each row's first
-  delayed duty on, with the unknown time as work or as rest. It has their figures after the delays,
-  and is in order of report and then of row. So one person's only delay lists nothing up to their
-  `+` or `≥` figure, and if there's room for a minute past a `+`, it then lists the duty that's
-  named.
-- **A colleague is offered a duty, or handed it, just when they could take it,** both with all the
-  tried delays and with none but that duty's own. They have the same role and are known to be free,
-  no day is blank before a later duty, and it and all their later duties are within every limit,
-  even if all the unknown time was flown. The slack by their name is what the duty's cell would
-  show.
-- **After a hand-over, the taker is within their limits from that duty on,** whether the other
-  delays are then kept or discarded.
-- **An offer names the first blank among the seven days after the duty's,** if there is one. Those
-  that name none come first, and within each group the most slack does.
-- **A hand-over saves that duty's delay and no other, and then moves just that duty.** The taker has
-  it, the owner doesn't, and the move turns no unknown hour of anyone's into rest. The other delays
-  keep their people, minutes and kind.
-- **A swap is listed, or made, just when the rules under Swaps allow it,** with both people tested
-  with all the tried delays and with none. Its slack, its blank day and its order are as an offer's,
-  and its colleague is taken off the list of those ruled out. Nobody else is, and the offers don't
-  change.
+- **Whatever you type on the blank days, a duty that's within its limits stays so.** A breach stays
+  too, unless it's of a rest that has to match the duty before, and you type a new duty before it.
+- **The list of breaches** has every duty in breach that has any hours from today on, and no other.
+
+### How much delay a duty can absorb
+
+A delay *harms* a duty if it puts it over a limit, or further over. The `+` and `≥` figures allow for
+anything on the blank days before a person's last duty, but not for duties that you add after it.
+
+- **A `+` or `≥` figure is safe.** No delay up to it harms that duty or a later one, even one that a
+  blank day hides.
+- **A `+` figure is exact.** One more minute harms the duty and the limit that it names, or there's
+  no room for it.
+- **A `≥` figure may be too low.** It stops where the room ends, or at a limit that would be broken
+  if all the unknown time was flown. But flying in unknown time never stops a ground delay, if every
+  window that ends in that time holds the whole duty.
+- **A `≤` figure, and the second figure under a `≥`, are exact** if all the unknown time is rest.
+- **A flight's figure is chosen from its crew's,** as "Crews and delays" says. Everyone has room for
+  a delay up to its `+` or `≥`, and nobody is harmed by it. If there's room for a minute past a `+`,
+  that harms the person, duty and limit that it names.
+
+### Trying delays
+
+- **A crew has just the people that "Crews and delays" gives it.** Telling whether two flights' names
+  are the same is only tested.
+- **A delay changes just its own duties.** It moves all their releases by the same minutes, and in
+  the air their flying too. It stops at the least room that any of them has. A duty is in one delay
+  at most, and a new delay replaces just those that share a duty with it.
+- **A delay is dropped just when** one of its duties changes, it no longer has room, or it's for a
+  whole crew and that crew changes. A crew doesn't count as changed if it's as it was when the delay
+  was first tried, or as the last hand-over or swap left it.
+- **The list of harm has just the duties and limits that the delays harm together,** from each
+  person's first delayed duty on, with the unknown time as work or as rest. It has their figures
+  after the delays, and is in order of report and then of row.
+- **That list agrees with the cells.** A person's only delay lists nothing of theirs up to their `+`
+  or `≥`. If there's room for a minute past a `+`, it then lists the duty that the figure names.
+
+### Offers, hand-overs and swaps
+
+- **A colleague is offered a duty, or handed it, just when they could take it.** They have the same
+  role, are known to be free, and have no blank day between it and a later duty. It and all their
+  later duties are within every limit, even if all the unknown time was flown. That has to be so
+  both with all the tried delays, and with none but the duty's own.
+- **A swap is listed, or made, just when both people pass the tests under "Swaps",** with all the
+  tried delays and with none. Its colleague isn't also ruled out, and the offers don't change.
+- **The figure by a colleague's name is what the duty's cell would show.** An offer or a swap names
+  their first blank day in the week after it. Those with no such day come first, and then those with
+  the most slack.
+- **Whoever gets a duty by a hand-over or a swap is within their limits from that duty on,** whether
+  the remaining delays are all kept or all discarded. Removing just some of them isn't covered.
+- **A hand-over saves that duty's delay and no other, and moves just that duty** from its owner to
+  the taker.
 - **A swap trades just those two duties,** with their times, flying and names. It saves no delay,
-  and turns no unknown hour into rest. Every delay keeps its people, minutes and kind, and none is
-  dropped by it.
-- **After a swap, both people are within their limits** from their new duty on, whether the delays
-  are then kept or discarded.
-- **The list of breaches** has every duty that's judged a breach and has any hours from today on,
-  and no other.
+  and drops none.
+- **Neither turns unknown time into rest,** or changes another delay's people, minutes or kind.
 
-These are only tested:
+### What's only tested
 
-- That the two figures shown for a limit are those with the unknown time as rest and as work.
+- That the two figures shown for a limit are its measures with the unknown time as rest and as work.
   They're compared with a minute-by-minute model, and so are slack, harm and offers. The generated
   rows have history that stops inside a window, blank days, hidden night duties, leave, two duties
   in a day, and windows of up to 28 days.
@@ -158,8 +164,9 @@ These are only tested:
   four delays.
 - That a figure is marked `+` and not `≥` when no blank day is near, and that a delay past a `≤`
   figure breaks the limit however the blank days are filled.
-- Which breach a cell names, the count of unknown duties, and the reason that's given for a
-  refusal.
+- That the colleagues who are ruled out are just those with no offer and no swap, and the reason
+  that's given for each.
+- Which breach a cell names, and the count of unknown duties.
 - The chart's line between its points. The totals at those points are proved.
 - That a swap is saved whole and undone in one step, that a harmed duty shows three offers and three
   swaps, and that typed minutes reach their duty.
