@@ -20,9 +20,19 @@ pub fn is_current(tab: BrowserTab, person: Int, day: Int) -> Bool {
 }
 
 pub fn enter(tab: BrowserTab, person: Int, day: Int, text: Str) {
+  begin_typing(tab, person, day, text)
+  tab.press("enter")
+}
+
+// Leaves the text waiting in the cell's editor.
+pub fn begin_typing(tab: BrowserTab, person: Int, day: Int, text: Str) {
   tab.double_click(cell(person, day))
   tab.type("Cell", text)
-  tab.press("enter")
+}
+
+// Types wherever the focus is.
+pub fn press_keys(tab: BrowserTab, text: Str) {
+  for key in text.chars { tab.press(if key == ' ' { "space" } else { "{key}" }) }
 }
 
 // A cell's times, or else "off", "leave" or "unknown".
