@@ -32,7 +32,9 @@ pub fn begin_typing(tab: BrowserTab, person: Int, day: Int, text: Str) {
 
 // Types wherever the focus is.
 pub fn press_keys(tab: BrowserTab, text: Str) {
-  for key in text.chars { tab.press(if key == ' ' { "space" } else { "{key}" }) }
+  for key in text.chars {
+    tab.press(if key == ' ' { "space" } else { "{key}" })
+  }
 }
 
 // A cell's times, or else "off", "leave" or "unknown".

@@ -1,6 +1,8 @@
 import test_tabs { BrowserTab, css, wait }
-import ../helpers { begin_typing, cell, contents, is_current, open_with, press_keys, times_on }
-import ../rules/helpers as rows { ann, late_flo, swap_roster }
+import ../helpers {
+  begin_typing, cell, contents, enter, is_current, open_with, press_keys, times_on,
+}
+import ../rules/helpers as rows { ann, hal, late_flo, swap_roster }
 
 with test_tabs
 
@@ -43,4 +45,55 @@ test "so does one that tries typed minutes, and so makes the status bar taller" 
   tab.double_click(cell(late_flo, 1, part: ".times"))
   expect tab.value("Cell") == "1400-2200 4:00 RC8" and is_current(tab, late_flo, 1)
   expect contents(tab, ann, 0) == "0800–1930"
+}
+
+// Every way in which a press can move the rows, by ending the typing that was waiting.
+type Shift = row_grows | row_shrinks | figure_appears | delay_is_tried | save_fails
+
+fn open_before(shift: Shift) -> BrowserTab {
+  tab = open_at(if shift is :delay_is_tried { 700 } else { 1440 })
+  match shift {
+    :row_grows => begin_typing(tab, ann, 3, two_duties)
+    :row_shrinks => {
+      enter(tab, ann, 3, two_duties)
+      begin_typing(tab, ann, 3, "off")
+    }
+    :figure_appears => {
+      enter(tab, ann, 4, "0900-1700 5")
+      begin_typing(tab, ann, 2, "")
+    }
+    :delay_is_tried => tab.type("Delay in minutes", "90")
+    :save_fails => {
+      tab.set_storage_full(true)
+      begin_typing(tab, ann, 3, "leave")
+    }
+  }
+
+  tab
+}
+
+type Gesture = unsteady_click | double_click
+
+// The top row can slide from under the pointer and leave a heading there, and the bottom row the
+// chart.
+test "however a press moves the rows, it chooses the cell that it began on and no other" {
+  set_time_limit(5m)
+  tab = open_before(Shift.all[each(0..Shift.all.size)])
+  (person, y) = each((ann, 5.0), (late_flo, 5.0), (hal, 62.0))
+  (target, gesture) = (cell(person, 1), Gesture.all[each(0..Gesture.all.size)])
+  (grid, before) = (tab.bounding_box(css("#grid")), tab.bounding_box(target))
+  tab.point_at(target, 30.0, y)
+  match gesture {
+    :unsteady_click => {
+      tab.pointer_down()
+      wait(100ms)
+      tab.point_at(target, 32.0, y + before.y - tab.bounding_box(target).y)
+      tab.pointer_up()
+    }
+    :double_click => tab.double_click(target)
+  }
+
+  expect tab.bounding_box(css("#grid")) != grid
+  expect selected_count(tab) == 1 and is_current(tab, person, 1)
+  expect tab.is_visible(cell(person, 1, part: "#cell-editor")) == (gesture is :double_click)
 }
