@@ -214,6 +214,9 @@ delay which wasn't dropped fits its whole crew, and that an offered or swapped d
   ruled out by leave, by any later duty that's over a limit or unknown, even one that already was,
   by a blank day before a later duty, and if the duty would begin in unknown hours. Ratings and
   whereabouts aren't known, so put what matters in the role, as in "Captain A320 LGW".
+- **A click or a double click** goes to the cell that it began on, even if it ends some typing and
+  so moves the rows. A block is selected with Shift, or by moving over four pixels with the button
+  held.
 - **Two tabs** share one roster, and each saves only what was changed in it. If both change the same
   cell, the later wins. If both change the same limit, both versions apply until one is removed.
 - **A change outlasts a crash** once it has been on the screen for five seconds, or else the page

@@ -8,6 +8,7 @@ import ./state/backup
 import ./state/commands
 import ./state/dialogs
 import ./state/editor
+import ./state/pointer
 import ./state/store
 import ./views/board { Board, Welcome }
 import ./views/help_dialog { HelpDialog }
@@ -32,6 +33,8 @@ view App() {
     class="app"
     on.keydown={if @listener.press(event, commands.all) is some(chosen) { commands.run(chosen) }}
     on.paste={if not event.in_text_field and dialogs.current is none { editor.paste(event.text) }}
+    on.mousedown={pointer.press_elsewhere(event)}
+    on.dblclick={pointer.double_click()}
   >
     <TopBar/>
     <StorageTrouble/>

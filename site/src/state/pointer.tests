@@ -97,3 +97,10 @@ test "however a press moves the rows, it chooses the cell that it began on and n
   expect selected_count(tab) == 1 and is_current(tab, person, 1)
   expect tab.is_visible(cell(person, 1, part: "#cell-editor")) == (gesture is :double_click)
 }
+
+test "a double click that begins outside the cells edits none of them" {
+  tab = open_at(1440)
+  tab.click(cell(late_flo, 1))
+  tab.double_click(css(".facts"))
+  expect not tab.is_visible(css("#cell-editor"))
+}

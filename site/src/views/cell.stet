@@ -54,6 +54,7 @@ view DutyTile(person_id: Int, duty: Duty, line: Timeline) {
     class.late={trial.delays.of(Member { person_id, duty }) is not none}
     class.harmed={@is_harmed}
     on.mousedown={
+      if event.click_count > 1 { return }
       await flight.enter_typed_minutes()
       selection.pick(duty)
     }

@@ -6,7 +6,7 @@ import ../state/calendar
 import ../state/cursor
 import ../state/dialogs
 import ../state/editor
-import ../state/flight
+import ../state/pointer
 import ../state/sliding
 import ../state/store
 import ../state/trial
@@ -14,16 +14,6 @@ import ./cell { DayContents }
 import ./cell_editor { CellEditor }
 import ./chart { RowTotal }
 import ./wording
-
-// Whether the press that's being held began in the grid, and so is selecting a block.
-var is_dragging = false
-
-task end_drags {
-  loop {
-    await Window.wait_for(["pointerup", "blur"])
-    @is_dragging = false
-  }
-}
 
 pub view Grid() {
   <table
@@ -124,17 +114,8 @@ view DayCell(row: Size, place: Place, children: view()) {
     id="cell-{place.person_id}-{place.day}"
     class.current={cursor.place == place}
     aria-selected={cursor.block?.has(Cell { line: row, column: place.day }) else false}
-    on.mousedown={
-      if event.button != 0 { return }
-      delays_before = copy trial.delays
-      await flight.enter_typed_minutes()
-
-      // A new delay can make the status bar taller, and so slide another cell under the pointer.
-      @is_dragging = trial.delays == delays_before
-      cursor.point_at(place, extend: event.shift)
-    }
-    on.dblclick={editor.begin()}
-    on.pointerenter={if @is_dragging and not event.touch { cursor.point_at(place, extend: true) }}
+    on.mousedown={await pointer.press_cell(place, event)}
+    on.mousemove={pointer.move_over(place, event)}
   >
     children()
     if editor.draft is some(draft) and draft.place == place { <CellEditor draft={draft}/> }

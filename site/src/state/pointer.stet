@@ -1,0 +1,50 @@
+// Choosing cells with the mouse or a finger.
+//
+// A press can end some typing, and so move the rows while the pointer is still. So what's under the
+// pointer only counts at a click's first press, and once it has really been dragged.
+import ../rules/roster { Place }
+import ./cursor
+import ./editor
+import ./flight
+
+// A hand moves this many pixels in a click, without meaning to.
+const wobble = 4.0
+
+// The cell on which the latest click or double click began, if it was on one.
+var pressed: Place? = none
+
+// Where in the window a cell was pressed, until the button is let go.
+var held_at: (F64, F64)? = none
+
+task end_drags {
+  loop {
+    await Window.wait_for(["pointerup", "blur"])
+    @held_at = none
+  }
+}
+
+pub fn press_cell(place: Place, press: PointerEvent) {
+  if press.button != 0 { return }
+  press.stop_propagation()
+  @held_at = (press.client_x, press.client_y)
+  if press.click_count > 1 and @pressed is not none { return }
+  @pressed = place
+  await flight.enter_typed_minutes()
+  cursor.point_at(place, extend: press.shift)
+}
+
+pub fn press_elsewhere(press: PointerEvent) {
+  if press.click_count < 2 { @pressed = none }
+}
+
+// Its second press may have landed anywhere on the page.
+pub fn double_click() {
+  cursor.go_to(@pressed else return)
+  editor.begin()
+}
+
+pub fn move_over(place: Place, move: PointerEvent) {
+  (x, y) = @held_at else return
+  is_dragged = max((move.client_x - x).abs(), (move.client_y - y).abs()) > wobble
+  if is_dragged and cursor.place != place { cursor.point_at(place, extend: true) }
+}
