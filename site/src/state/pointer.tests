@@ -2,7 +2,7 @@ import test_tabs { BrowserTab, css, wait }
 import ../helpers {
   begin_typing, cell, contents, enter, is_current, open_with, press_keys, times_on,
 }
-import ../rules/helpers as rows { ann, hal, late_flo, swap_roster }
+import ../rules/helpers as rows { ann, ben, gus, hal, late_flo, swap_roster }
 
 with test_tabs
 
@@ -103,4 +103,15 @@ test "a double click that begins outside the cells edits none of them" {
   tab.click(cell(late_flo, 1))
   tab.double_click(css(".facts"))
   expect not tab.is_visible(css("#cell-editor"))
+}
+
+test "after a tap, moving the mouse selects nothing, and dragging it still does" {
+  tab = open_at(1440)
+  tab.tap(cell(ben, 1))
+  for person in [late_flo, gus] { tab.hover(cell(person, 1)) }
+  press_keys(tab, "off")
+  tab.press("enter")
+  expect times_on(tab, 1) == ["off", "off", "1400–2200", "1300–2100", "1400–2200"]
+  tab.drag(cell(ben, 1), cell(gus, 1))
+  expect selected_count(tab) == 3
 }
