@@ -115,3 +115,34 @@ test "after a tap, moving the mouse selects nothing, and dragging it still does"
   tab.drag(cell(ben, 1), cell(gus, 1))
   expect selected_count(tab) == 3
 }
+
+// Every way to press a cell and let go.
+type Press = click | right_click | drag | drag_off | tap | long_tap | interrupted_tap
+
+test "once any press is over, the selection stays as it is wherever the mouse goes" {
+  set_time_limit(3m)
+  (tab, target) = (open_at(1440), cell(ben, 1))
+  for press in Press.all {
+    // A press waits for typed minutes, and may be over before they've been entered.
+    for minutes in [none, some("{Int(press) + 1}")] {
+      tab.click(cell(ann, 0))
+      if minutes is some(typed) { tab.type("Delay in minutes", typed) }
+      match press {
+        :click => tab.click(target)
+        :right_click => tab.right_click(target)
+        :drag => tab.drag(target, cell(late_flo, 1))
+        :drag_off => tab.drag(target, css(".top-bar h1"))
+        :tap => tab.tap(target)
+        :long_tap | :interrupted_tap => {
+          tab.finger_down(target, 30.0, 30.0)
+          wait(1s)
+          if press is :long_tap { tab.finger_up() } else { tab.cancel_touch() }
+        }
+      }
+
+      selected = tab.texts(css("td[aria-selected=true]"))
+      tab.hover(cell(hal, 5))
+      expect tab.texts(css("td[aria-selected=true]")) == selected
+    }
+  }
+}
