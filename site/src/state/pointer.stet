@@ -16,9 +16,10 @@ var pressed: Place? = none
 // Where in the window a cell was pressed, until the button is let go.
 var held_at: (F64, F64)? = none
 
+// A tap's mousedown comes after its pointerup, and a disabled button swallows a mouseup.
 task end_drags {
   loop {
-    await Window.wait_for(["pointerup", "blur"])
+    await Window.wait_for(["pointerup", "mouseup", "blur"])
     @held_at = none
   }
 }
