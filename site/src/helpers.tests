@@ -1,13 +1,14 @@
 // Helpers for the page's tests, in which today is always Monday 1 March 2027.
 import json
 import test_tabs { BrowserTab, css, open_blank_tab }
-import ./rules/roster { Place, Roster, Typed }
+import ./rules/roster { Person, Place, Roster, Typed }
+import ./rules/sheet { write_sheet }
 
 pub const today = 20_878
 
-// A cell, by its person's id and its days after today.
+// A cell, by its person's row, which counts from 1, and its days after today.
 pub fn cell(person: Int, day: Int, part: Str = "") -> Text {
-  css("#cell-{person}-{today + day} {part}")
+  css("#grid tr:nth-child({person}) > td[id$='-{today + day}'] {part}")
 }
 
 // What a cell says about its duty, such as "+0:45 14d duty".
@@ -16,7 +17,7 @@ pub fn verdict(tab: BrowserTab, person: Int, day: Int) -> Text {
 }
 
 pub fn is_current(tab: BrowserTab, person: Int, day: Int) -> Bool {
-  tab.attribute(css("#grid"), "aria-activedescendant") == "cell-{person}-{today + day}"
+  tab.attribute(css("#grid"), "aria-activedescendant") == tab.attribute(cell(person, day), "id")
 }
 
 pub fn enter(tab: BrowserTab, person: Int, day: Int, text: Str) {
@@ -72,4 +73,17 @@ pub fn open_with(roster: Roster) -> BrowserTab {
   tab.store(:local, "roster", json.encode(roster))
   tab.visit("/")
   tab
+}
+
+// Replaces everyone on a saved roster, from a CSV file.
+pub fn open_file(tab: BrowserTab, people: [Person]) {
+  tab.add_file("crew.csv", "text/csv", write_sheet(people, []).bytes)
+  tab.click("Roster")
+  tab.type(css("input[type=file]"), "crew.csv")
+  tab.click("Replace")
+}
+
+// The notices that something was dropped.
+pub fn notices(tab: BrowserTab) -> List<Text> {
+  tab.texts(css(".toast")).filter(text => text.contains("dropped"))
 }

@@ -1,6 +1,6 @@
 import json
 import test_tabs { BrowserTab, css, open_tab, wait }
-import ../helpers { cell, contents, enter, open_with, saved_in, times_on, try_delay }
+import ../helpers { cell, contents, enter, notices, open_with, saved_in, times_on, try_delay }
 import ../rules/helpers as rows { ann, ben, cy, di, ed, flo, usual_roster, with_typed }
 
 with test_tabs
@@ -10,10 +10,6 @@ fn open_with_two_delays() -> BrowserTab {
   try_delay(tab, ed, 0, 20)
   try_delay(tab, ann, 0, 90)
   tab
-}
-
-fn notices(tab: BrowserTab) -> List<Text> {
-  tab.texts(css(".toast")).filter(text => text.contains("dropped"))
 }
 
 fn is_rc1_dropped(tab: BrowserTab, reason: Str) -> Bool {

@@ -32,7 +32,8 @@ test "removing someone ends their trial, and can be undone" {
   tab.type("Delay", "60")
   tab.click("Edit Amara Okafor")
   tab.click("Remove")
-  expect is_current(tab, 2, 0) and not tab.is_visible("Keep delay")
+  expect is_current(tab, 1, 0) and tab.texts(css("tr.current .name button")) == ["Jonas Lindqvist"]
+  expect not tab.is_visible("Keep delay")
   tab.click("Undo")
   expect contents(tab, 1, 0) == "0815–1805"
 }
