@@ -1,10 +1,12 @@
 // What's begun for one person stays with them, or is dropped with a notice, when the rows change.
+import json
 import test_tabs { BrowserTab, css, open_tab, wait }
 import ./helpers {
-  begin_typing, cell, contents, enter, notices, open_file, open_with, saved_in, times_on,
+  begin_typing, cell, contents, enter, notices, open_file, open_with, press_keys, saved_in,
+  times_on,
 }
-import ./rules/helpers as rows { ben, gus, hal, late_flo, swap_roster }
-import ./rules/roster { Person }
+import ./rules/helpers as rows { ben, gus, hal, late_flo, swap_roster, with_typed }
+import ./rules/roster { Person, Roster }
 
 with test_tabs
 
@@ -21,9 +23,9 @@ fn remove_person(tab: BrowserTab, name: Str) {
   tab.click("Remove")
 }
 
-fn add_ivy(tab: BrowserTab) {
+fn add_person(tab: BrowserTab, name: Str) {
   tab.click("Add person")
-  tab.type("Name", "Ivy")
+  tab.type("Name", name)
   tab.click("Save person")
 }
 
@@ -73,7 +75,7 @@ test "Hal's typing doesn't move to Ivy, who is added after he's removed" {
   (tab, second) = (open_with(swap_roster()), open_tab("/"))
   begin_typing(tab, hal, 1, "leave")
   remove_person(second, "Hal")
-  add_ivy(second)
+  add_person(second, "Ivy")
   expect not tab.is_visible(css("#cell-editor"))
   expect notices(tab) is [notice] and notice.contains("“leave” for Hal (Tue 2 Mar) was dropped")
 }
@@ -87,4 +89,150 @@ test "typing waits while a second tab removes one person and edits another, and 
   expect times_on(second, 1) == ["0700–1500", "leave", "1300–2100", "1400–2200"]
   expect contents(second, 3, 3) == "leave" and notices(tab) == []
   expect tab.texts(css("tr.current .name button")) == ["Flo"]
+}
+
+// Everything that can be begun for one person, and finished later.
+type Work = cell | block | typing | minutes | delay | new_name | removal
+
+// Every way in which the rows can change.
+type Upheaval =
+  | edit_of_another
+  | removal_above
+  | return_above
+  | removal
+  | successor
+  | successor_by_undo
+  | file
+  | file_undone
+  | file_redone
+  | sample
+  | nobody
+
+const hals_duty = "1400-2200 4 RC8"
+
+// Leaves Hal on the last row, and returns its number.
+fn prepare(tab: BrowserTab, upheaval: Upheaval) -> Int {
+  match upheaval {
+    :return_above => remove_person(tab, "Gus")
+    :successor_by_undo => {
+      remove_person(tab, "Hal")
+      add_person(tab, "Hal")
+      enter(tab, hal, 1, hals_duty)
+    }
+    :file_undone => {
+      open_file(tab, with_rows_exchanged(late_flo, hal))
+      open_file(tab, swap_roster().people)
+    }
+    :file_redone => {
+      open_file(tab, with_rows_exchanged(late_flo, hal))
+      tab.click("Undo")
+    }
+    else => {}
+  }
+
+  tab.count(css("tbody tr"))
+}
+
+// Whoever takes Hal's place has his duty if they can, so that nothing is dropped just by luck.
+fn cause(tab: BrowserTab, upheaval: Upheaval) {
+  match upheaval {
+    :edit_of_another => enter(tab, gus, 3, "leave")
+    :removal_above => remove_person(tab, "Ann")
+    :removal => remove_person(tab, "Hal")
+    :successor | :successor_by_undo => {
+      if upheaval is :successor {
+        remove_person(tab, "Hal")
+      } else {
+        for _ in 0..2 { tab.press("ctrl+z") }
+      }
+
+      add_person(tab, "Ivy")
+      enter(tab, hal, 1, hals_duty)
+    }
+    :file => open_file(tab, with_rows_exchanged(late_flo, hal))
+    :return_above | :file_undone => tab.click("Undo")
+    :file_redone => tab.click("Redo")
+    :sample | :nobody => {
+      tab.click("Roster")
+      tab.click(if upheaval is :sample { "Load the sample" } else { "Start empty" })
+      tab.click("Replace")
+    }
+  }
+}
+
+fn begin(tab: BrowserTab, work: Work, row: Int) {
+  tab.click(cell(row, 1, part: ".times"))
+  match work {
+    :cell => {}
+    :block => tab.press("shift+right")
+    :typing => press_keys(tab, "l")
+    :minutes | :delay => {
+      tab.click("Just Hal")
+      tab.type(if work is :delay { "Delay" } else { "Delay in minutes" }, "90")
+    }
+    :new_name | :removal => {
+      tab.click("Edit Hal")
+      tab.type("Name", "Hal Lee")
+    }
+  }
+}
+
+// The planner goes on as if nothing had happened, as far as the page lets her.
+fn finish(tab: BrowserTab, work: Work) {
+  if work is :cell | :block { tab.press("l") }
+  if work is :cell | :typing | :minutes { tab.press("enter") }
+  button = match work {
+    :minutes | :delay => "Keep delay"
+    :new_name => "Save person"
+    :removal => "Remove"
+    else => return
+  }
+
+  if tab.is_visible(button) { tab.click(button) }
+}
+
+fn with_work_done(roster: Roster, work: Work) -> Roster {
+  var done = roster
+  row = done.people.find_where(person => person.name == "Hal") else panic("Hal is still there")
+  id = done.people[row].id
+  match work {
+    :cell | :typing => done = with_typed(done, id, [(1, "leave")])
+    :block => done = with_typed(done, id, [(1, "leave"), (2, "leave")])
+    :minutes | :delay => done = with_typed(done, id, [(1, "1400-2330 4 RC8")])
+    :new_name => done.people[row].name = "Hal Lee"
+    :removal => _ = done.people.remove(row)
+  }
+
+  done
+}
+
+test "however the rows change, what was begun for Hal reaches him, or nobody and with a notice" {
+  set_time_limit(5m)
+  (upheaval, is_heard) = (Upheaval.all[each(0..Upheaval.all.size)], each(true, false))
+  other = open_tab("/", browser: "other")
+  other.store(:local, "roster", json.encode(swap_roster()))
+  row = prepare(other, upheaval)
+  before = saved_in(other)
+  cause(other, upheaval)
+  after = saved_in(other)
+  other.close()
+
+  for work in Work.all {
+    tab = open_with(before)
+    begin(tab, work, row)
+    tab.store(:local, "roster", json.encode(after), is_heard: is_heard)
+    finish(tab, work)
+    if upheaval is :edit_of_another | :removal_above | :return_above {
+      expect saved_in(tab) == with_work_done(after, work) and notices(tab) == []
+    } else {
+      expect saved_in(tab) == after
+
+      // If the page has heard, a cell is no longer selected, and the keys type nothing.
+      if not (is_heard and work is :cell | :block) {
+        expect tab.count(css(".toast[data-kind=warning]")) == 1
+      }
+    }
+
+    tab.close()
+  }
 }
