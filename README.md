@@ -227,7 +227,15 @@ delay which wasn't dropped fits its whole crew, and that an offered or swapped d
 - **Typing that isn't saved yet** waits while you're in another window, and the browser asks before
   a reload would lose it. A delay that's only being tried is dropped without asking.
 - **The notice of a dropped delay** stays until it's dismissed, since the change may have been made
-  in another tab. Opening a file or starting again drops every delay.
+  in another tab. Opening a file or starting again drops every delay, in every tab.
+- **What you've begun for someone stays with them** as other rows come and go, in any tab. That's a
+  tried delay, typing that waits, an open Edit person and the selection. If their row goes, the first
+  three are dropped with a notice. So are typed minutes, if their duty changes.
+- **Everyone in an opened file is a new person,** even if they have the same name as before, and so
+  is anyone who's added. A tab that still has an older version of the page numbers a file's rows
+  from 1, and so can mix up the people of a roster that was made with such a page. Reload it first.
+- **If another tab takes the selected person away,** nothing is selected until you click a cell or
+  press an arrow. A block shrinks to one cell if someone who wasn't in it comes between its rows.
 - **Handing over** leaves a day off behind, if the day has no other duty.
 
 ## The code

@@ -3,7 +3,7 @@ import json
 import test_tabs { BrowserTab, css, open_tab, wait }
 import ./helpers {
   begin_typing, cell, contents, enter, notices, open_file, open_with, press_keys, saved_in,
-  times_on,
+  times_on, try_delay,
 }
 import ./rules/helpers as rows { ben, gus, hal, late_flo, swap_roster, with_typed }
 import ./rules/roster { Person, Roster }
@@ -89,6 +89,39 @@ test "typing waits while a second tab removes one person and edits another, and 
   expect times_on(second, 1) == ["0700–1500", "leave", "1300–2100", "1400–2200"]
   expect contents(second, 3, 3) == "leave" and notices(tab) == []
   expect tab.texts(css("tr.current .name button")) == ["Flo"]
+}
+
+test "when another tab removes the selected person, nothing is selected until an arrow is pressed" {
+  tab = open_with(swap_roster())
+  tab.click(cell(late_flo, 1))
+  remove_person(open_tab("/"), "Flo")
+  tab.press("backspace")
+  expect tab.is_visible("Select a cell to see its details.") and contents(tab, 3, 1) == "1300–2100"
+  tab.press("down")
+  expect tab.texts(css("tr.current .name button")) == ["Gus"]
+}
+
+test "a block never takes in someone who comes back between its rows" {
+  (tab, second) = (open_with(swap_roster()), open_tab("/"))
+  remove_person(second, "Flo")
+  tab.click(cell(ben, 1))
+  tab.press("shift+down")
+  second.click("Undo")
+  tab.press("delete")
+  expect times_on(tab, 1) == ["off", "0700–1500", "1400–2200", "unknown", "1400–2200"]
+}
+
+test "delays that report together are listed by row, after a file is opened too" {
+  tab = open_with(swap_roster())
+  var roster = swap_roster()
+  for person in 1..=5 {
+    roster = with_typed(roster, person, [(3, "0900-1700 5 RC{person}")])
+  }
+
+  open_file(tab, roster.people)
+  for person in [3, 5, 1, 4, 2] { try_delay(tab, person, 3, 10) }
+  expect tab.texts(css(".delay small")).map(text => text.cut_last(' ').1 else "")
+    == ["Ann", "Ben", "Flo", "Gus", "Hal"]
 }
 
 // Everything that can be begun for one person, and finished later.

@@ -21,11 +21,13 @@ pub fn Roster.person(self, id: Int) -> read Person? {
   @people.first_where(person => person.id == id)
 }
 
+pub fn Roster.row(self, id: Int) -> Size? { @people.find_where(person => person.id == id) }
+
 pub fn Roster.entries_at(self, place: Place) -> List<Entry> {
   @person(place.person_id)?.schedule.on(place.day) else []
 }
 
-// Returns the new person's id.
+// Returns the new person's id, which is only unique among the people who are here now.
 pub fn Roster.add_person(edit self, name: Str, role: Str) -> Int {
   claim every person in old @people { person.id != result }
   claim @people == old @people + [Person { id: result, name, role }]
@@ -49,6 +51,21 @@ pub fn Roster.set_schedule(edit self, id: Int, schedule: Schedule) {
 // Fills in several cells at once, so that a paste is judged by how it leaves each row.
 // With `says_where`, a mistake names its cell.
 pub fn Roster.with_cells(self, cells: [Typed], says_where: Bool = true) -> Roster fails Mistake {
+  // Every cell has a row to go to, and nobody else's row changes.
+  claim if succeeds {
+    every cell in cells { @person(cell.place.person_id) is not none }
+  }
+
+  claim if succeeds {
+    result.people.size == @people.size and every row, person in @people {
+      result.people[row] == person or any cell in cells { cell.place.person_id == person.id }
+    }
+  }
+
+  if cells.any(cell => @person(cell.place.person_id) is none) {
+    fail Mistake { message: "That row has been removed or replaced." }
+  }
+
   var changed = copy self
   for edit person in changed.people {
     own = cells.filter(cell => cell.place.person_id == person.id)

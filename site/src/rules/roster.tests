@@ -27,3 +27,10 @@ test "a mistake among several cells says where it is" {
     message: "Ada, Wed 3 Mar: “2500” isn't a time from 0000 to 2359.",
   }
 }
+
+test "cells are all refused if one is for someone who has gone" {
+  stray = Typed { place: Place { person_id: 2, day: day_zero }, text: "leave" }
+  expect with_ada([cell(0, "off"), stray]) fails Mistake {
+    message: "That row has been removed or replaced.",
+  }
+}

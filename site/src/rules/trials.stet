@@ -73,13 +73,14 @@ pub fn least_room(saved: Roster, members: [Member]) -> Minutes {
 }
 
 // Why a delay can't be tried any longer.
-pub type Lapse = duty_changed | crew_changed | no_room
+pub type Lapse = row_gone | duty_changed | crew_changed | no_room
 
 pub fn Delay.lapse(self, saved: Roster) -> Lapse? {
   claim (result is none)
     == ((every member in @members { can_run_late(saved, member, @minutes) })
       and (@crew is none or crew_of(saved, @lead) == @members or crew_of(saved, @lead) == @crew))
 
+  if @members.any(member => saved.person(member.person_id) is none) { return :row_gone }
   if not @members.all(member => member.is_on(saved)) { return :duty_changed }
   if @members.any(member => room_of(saved, member) < @minutes) { return :no_room }
   known = @crew else return none

@@ -7,23 +7,50 @@ import ./store
 
 const rows_a_page = 8
 
-// A cell's line is its person's position, and its column is its day.
-var wanted = Cell { line: 0, column: store.today }
-var anchor: Cell? = none
+// Rows move as people come and go, so the selection is kept by person.
+var wanted = Place { person_id: store.roster.people.first()?.id else 0, day: store.today }
+var anchor: Place? = none
 
-// People can be removed at any time, so the cursor is kept among those who are left.
-live current: Cell? = within_rows(@wanted)
+// Who was on the roster when the selection was made, and the line that the cursor was last on.
+var ids_then = List<Int>()
+var last_line: Size = 0
+
+live ids = store.roster.people.map(person => person.id)
+
+// A cell's line is its person's position, and its column is its day.
+live current: Cell? = cell_of(@wanted)
+live corner: Cell? = corner_of_block()
 
 pub live place: Place? = @current.map(cell => place_of(cell))
-
-pub live block: Block? =
-  @current.map(cell => Block.between(within_rows(@anchor else cell) else cell, cell))
-
+pub live block: Block? = @current.map(cell => Block.between(@corner else cell, cell))
 pub live places: List<Place> = if @block is some(block) { places_in(block) } else { [] }
 
-fn within_rows(cell: Cell) -> Cell? {
-  count = store.roster.people.size
-  if count == 0 { none } else { Cell { ..cell, line: min(cell.line, count - 1) } }
+// If another tab takes the cursor's person away, nothing is selected, since the next key would
+// change someone whom the planner didn't choose.
+task follow_the_rows {
+  restart on @ids, @current
+
+  if @current is some(cell) {
+    @last_line = cell.line
+  } else if not store.was_changed_elsewhere {
+    resume()
+  }
+}
+
+fn resume() {
+  if @ids.is_empty() { return }
+  point_at(Place { ..@wanted, person_id: @ids[min(@last_line, @ids.size - 1)] })
+}
+
+fn cell_of(target: Place) -> Cell? {
+  Cell { line: try store.roster.row(target.person_id), column: target.day }
+}
+
+// A block ends if someone who wasn't chosen comes into it.
+fn corner_of_block() -> Cell? {
+  (from, to) = (try cell_of(try @anchor), try @current)
+  between = @ids[min(from.line, to.line)..max(from.line, to.line)]
+  if between.all(id => @ids_then.has(id)) { from } else { none }
 }
 
 pub fn place_of(cell: Cell) -> Place {
@@ -42,9 +69,9 @@ fn places_in(block: Block) -> List<Place> {
 // With `extend`, the block stretches to the cell from where it began. This doesn't scroll, since
 // that would slide another cell under a pointer that's being pressed.
 pub fn point_at(target: Place, extend: Bool = false) {
-  line = store.roster.people.find_where(person => person.id == target.person_id) else return
-  @anchor = if extend { @anchor else @current } else { none }
-  @wanted = Cell { line, column: target.day }
+  @anchor = if extend { (@corner else @current).map(cell => place_of(cell)) } else { none }
+  @wanted = target
+  @ids_then = @ids
 }
 
 pub fn go_to(target: Place, extend: Bool = false) {
@@ -54,7 +81,7 @@ pub fn go_to(target: Place, extend: Bool = false) {
 }
 
 pub fn step(move: Move, extend: Bool = false) {
-  cell = @current else return
+  cell = @current else return resume()
   moved =
     cell.after(move, Cell { line: store.roster.people.size - 1, column: last_day }, rows_a_page)
 
@@ -72,12 +99,12 @@ pub fn step(move: Move, extend: Bool = false) {
 pub fn turn_page(days: Int) {
   before = calendar.first_shown
   calendar.shift(days)
-  @wanted.column += calendar.first_shown - before
+  @wanted.day += calendar.first_shown - before
   @anchor = none
 }
 
 pub fn jump_to(day: Day) {
   calendar.start_around(day)
-  @wanted.column = day
+  @wanted.day = day
   @anchor = none
 }

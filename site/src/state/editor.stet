@@ -2,22 +2,36 @@
 import extra/data_table/cells { Cell }
 import extra/data_table/clipboard_text
 import widgets/toasts
-import ../rules/clock { last_day }
+import ../rules/clock { day_text, last_day }
 import ../rules/notation { write_cell }
 import ../rules/roster { Place, Typed }
 import ./cursor
+import ./dropped
 import ./store
 
 // A draft knows its own cell, so it's saved there wherever the cursor has gone.
 pub var draft: Typed? = none
 
-// What the draft's cell had when it was opened.
+// What the draft's cell had when it was opened, and whose it was.
 var opened_with = ""
+var owner_name = ""
 
 pub live is_changed = @draft is some(draft) and draft.text != @opened_with
 
 // Why the draft couldn't be kept, until it's typed in again.
 pub var refusal: Text? = none
+
+live has_no_row = @draft is some(draft) and store.roster.person(draft.place.person_id) is none
+
+task drop_with_its_row {
+  run while @has_no_row
+
+  if @is_changed and @draft is some(draft) {
+    dropped.say("“{draft.text}” for {@owner_name} ({day_text(draft.place.day)})", dropped.row_gone)
+  }
+
+  cancel()
+}
 
 fn text_at(place: Place) -> Text { write_cell(store.roster.entries_at(place)) }
 
@@ -25,6 +39,7 @@ fn text_at(place: Place) -> Text { write_cell(store.roster.entries_at(place)) }
 pub fn begin(typed: Str? = none) {
   place = cursor.place else return
   @opened_with = text_at(place)
+  @owner_name = store.roster.person(place.person_id)?.name else panic("the cursor is on a row")
   text: Text = typed else @opened_with
   @draft = Typed { place, text }
   @refusal = none
@@ -58,7 +73,8 @@ pub fn cancel() { @draft = none }
 // The focus has gone elsewhere, so a draft that can't be kept is dropped, and the planner is told.
 // If it has only gone to another window, the field is still the page's active one, and waits.
 pub fn leave() {
-  if Window.find("#cell-editor", "").any(((_, is_active)) => is_active) or keep() { return }
+  if Window.find("#cell-editor", "").any(((_, is_active)) => is_active) { return }
+  if keep() or @has_no_row { return }
   toasts.show(
     "“{@draft?.text else ""}” wasn't saved. {@refusal else ""}",
     kind: :warning,

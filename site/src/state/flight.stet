@@ -2,12 +2,16 @@
 import ../rules/crew { Member, crew_of }
 import ../rules/margin { DelayKind }
 import ../rules/trials { Delay }
+import ./dropped
 import ./selection
 import ./store
 import ./trial
 
 // The duty whose delay is for just its owner, which is remembered even while that has no minutes.
 var alone: Member? = none
+
+// The delay field has typing that hasn't been entered yet.
+var is_typing = false
 
 // The selected duty, as it's saved.
 pub live member: Member? = saved_selection()
@@ -18,9 +22,14 @@ pub live crew: List<Member> = if @member is some(member) {
   []
 }
 
-task start_with_the_crew {
+task start_afresh {
   restart on @member
 
+  if @is_typing {
+    dropped.say("The delay that you were typing", "its duty was changed or removed")
+  }
+
+  @is_typing = false
   @alone = none
 }
 
@@ -36,15 +45,27 @@ pub fn delay_of(member: Member) -> Delay {
 }
 
 pub fn set_minutes(member: Member, minutes: Int) {
+  @is_typing = false
   delay = delay_of(member)
   if delay.is_alone() { @alone = member }
   trial.set(delay, minutes)
 }
 
+fn is_in_field() -> Bool {
+  Window.find("#delay-minutes", "").any(((_, is_active)) => is_active)
+}
+
+pub fn begin_typing() { @is_typing = true }
+
+// If the focus has only gone to another window, the typing waits.
+pub fn leave_field() {
+  if not is_in_field() { @is_typing = false }
+}
+
 // Selecting another duty removes the field, and a field that goes while it has the focus loses
 // what's typed in it. So a press on the grid waits for this first.
 pub fn enter_typed_minutes() {
-  if not Window.find("#delay-minutes", "").any(((_, is_active)) => is_active) { return }
+  if not is_in_field() { return }
   Window.focus("grid")
 
   // The focus moves at the first draw, and the field's handler has run by the second.

@@ -1,4 +1,5 @@
 // The roster, which is saved in the browser, and its earlier versions for Undo.
+import clock as system_clock
 import json
 import storage
 import time
@@ -17,6 +18,9 @@ var history = undo.History<Roster>.new(max_steps: 100)
 pub type Stage = opening | unchecked | open
 
 pub var stage = Stage.opening
+
+// Whether the latest change was another tab's.
+pub var was_changed_elsewhere = false
 
 live slot = storage.slot(
   backup.roster_key,
@@ -70,14 +74,21 @@ task stop_waiting {
 fn take_in_change() {
   // Undo would erase what another tab has saved.
   @history.clear()
+  @was_changed_elsewhere = true
   if not @is_sample { backup.renew_if_behind() }
 }
 
 fn save(version: Roster) {
+  @was_changed_elsewhere = false
   @slot.set(version)
   if @has_save_failed { backup.lend_room(() => @slot.set(version)) }
   if not @has_save_failed { backup.renew() }
 }
+
+// A delay, a draft and the cursor all know their person by id, so none may ever pass to someone
+// else. Counting can't promise that, since Undo would take the count back, and tabs could share a
+// number.
+pub fn new_person_id() -> Int { system_clock.random_id(1 << 48) }
 
 // A tab that was frozen may not have heard of another's save.
 pub fn catch_up() { @slot.read_again() }

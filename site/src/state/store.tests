@@ -92,8 +92,10 @@ fn save_other_changes(tab: BrowserTab, is_heard: Bool = true) {
   tab.store(:local, "roster", json.encode(changed), is_heard: is_heard)
 }
 
+// The id of someone who's added to the sample's nine is random, so it's left out.
 fn saved_in(tab: BrowserTab) -> Roster {
   var saved = json.decode<Roster>(tab.stored(:local, "roster") else "")
+  if saved.people.size == 10 { saved.people[9].id = 10 }
   saved.limits.sort_by(limit => json.encode(limit))
   saved
 }
@@ -160,7 +162,8 @@ test "every kind of change outlasts a crash five seconds later" {
   saved = saved_in(tab)
   wait(5s)
   crash(tab, disk)
-  expect saved_in(tab) == saved and contents(tab, 9, 2) == "leave"
+  expect saved_in(tab) == saved
+  expect contents(tab, if kind is :removed { 8 } else { 9 }, 2) == "leave"
 }
 
 // The page as it was before it kept any files, which may still be open in some tab.

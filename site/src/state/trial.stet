@@ -1,12 +1,12 @@
 // The delays that are being tried out. The page shows the roster with them, but they aren't saved
 // until the planner keeps them.
-import widgets/toasts
 import ../rules/clock { day_text, hours_text }
 import ../rules/crew { Figure, Member }
 import ../rules/margin { DelayKind }
 import ../rules/roster { Roster }
 import ../rules/swaps { swapped }
 import ../rules/trials { Delay, Delays, HandOver, Lapse, RowHarm, all_harms }
+import ./dropped
 import ./store
 
 // This applies to every cell's slack, and to the next delay that's set.
@@ -36,20 +36,19 @@ fn drop_lapsed() {
 }
 
 table reason_for(lapse: Lapse) -> Str {
+  :row_gone     => "one of its rows was removed or replaced"
   :duty_changed => "one of its duties changed"
   :crew_changed => "its crew changed"
   :no_room      => "there's no longer room for it"
 }
 
-// The notice stays until it's dismissed, since the planner may be in another tab.
 fn say_dropped(delay: Delay, reason: Str) {
   (duty, owner) = (delay.lead.duty, store.roster.person(delay.lead.person_id))
   flight = if duty.flight.is_empty() { "" } else { " on {duty.flight}" }
   whom = if delay.members.size == 1 and owner is some(person) { " for {person.name}" } else { "" }
-  toasts.show(
-    "The {hours_text(delay.minutes)} delay{flight}{whom} ({day_text(duty.day())}) was dropped, since {reason}.",
-    kind: :warning,
-    duration: 0s,
+  dropped.say(
+    "The {hours_text(delay.minutes)} delay{flight}{whom} ({day_text(duty.day())})",
+    reason,
   )
 }
 
@@ -77,7 +76,7 @@ pub fn keep() {
 
 pub fn discard() { @wishes = Delays() }
 
-// Other people are about to take these people's ids.
+// They'd lapse anyway, but by then there would be nobody to name.
 pub fn drop_for_new_roster() {
   for delay in @delays.all { say_dropped(delay, "the roster was replaced") }
   discard()

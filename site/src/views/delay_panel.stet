@@ -22,14 +22,16 @@ pub view DelayPanel(member: Member) {
   <section aria-labelledby="delay-title">
     <div class="title">
       <h3 id="delay-title">"Try a delay"</h3>
-      <label class="input">
+      <label class="input" on.input={flight.begin_typing()}>
         <input
+          key={member}
           id="delay-minutes"
           type="number"
           aria-label="Delay in minutes"
           min="0"
           value={Int(@delay.minutes)}
           on.change={flight.set_minutes(member, value)}
+          on.blur={flight.leave_field()}
         />
         <span>"min"</span>
       </label>

@@ -1,6 +1,8 @@
 import json
 import test_tabs { BrowserTab, css, open_blank_tab, open_tab, wait }
-import ../helpers { cell, contents, enter, is_current, open_with, times_on, try_delay, verdict }
+import ../helpers {
+  cell, contents, enter, is_current, notices, open_with, times_on, try_delay, verdict,
+}
 import ../rules/helpers as rows { ann, ben, cy, flo, gus, swap_roster, usual_roster, with_typed }
 
 with test_tabs
@@ -203,5 +205,14 @@ test "minutes that are typed and then erased aren't tried" {
   tab = open_with(swap_roster())
   for text in ["90", "9", ""] { tab.type("Delay in minutes", text) }
   tab.click(cell(gus, 0))
-  expect tried(tab) == [] and is_current(tab, gus, 0)
+  expect tried(tab) == [] and is_current(tab, gus, 0) and notices(tab) == []
+}
+
+test "minutes that are typed for one person don't go to the crew when another tab changes the duty" {
+  tab = open_with(swap_roster())
+  tab.click("Just Ann")
+  tab.type("Delay in minutes", "90")
+  enter(open_tab("/"), ann, 0, "0800-1810 6 RC1")
+  expect tab.value("Delay in minutes") == "0" and tried(tab) == []
+  expect notices(tab) is [notice] and notice.contains("The delay that you were typing")
 }

@@ -20,6 +20,9 @@ import ./wording
 
 pub view Inspector() {
   <aside class="inspector" aria-label="Current cell">
+    if cursor.place is none {
+      <section><p>"Select a cell to see its details."</p></section>
+    }
     person = selection.person else return
     place = cursor.place else return
     <Heading person={person} day={place.day}/>

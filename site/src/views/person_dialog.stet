@@ -6,6 +6,7 @@ import widgets/dialog
 import widgets/toasts
 import ../rules/roster { Person, Place }
 import ../state/cursor
+import ../state/dropped
 import ../state/store
 import ./leaving { AskBeforeLeaving }
 
@@ -19,7 +20,18 @@ pub view PersonDialog(id: Int?, on.close) {
   live suggestions =
     store.roster.roles().filter(known => known != @role and text_search.contains(known, @role))
 
+  live is_gone = id is some(known) and store.roster.person(known) is none
+
+  task close_when_gone {
+    run while @is_gone
+
+    dropped.say("The edit of {@opened_with?.name else "that person"}", dropped.row_gone)
+    on.close()
+  }
+
   fn save() {
+    store.catch_up()
+    if @is_gone { return }
     (typed_name, typed_role) = (unicode.trim(@name), unicode.trim(@role))
     if typed_name.is_empty() { return }
     if @opened_with is some(was) {
@@ -62,6 +74,8 @@ pub view PersonDialog(id: Int?, on.close) {
             class="danger"
             style.margin-inline-end="auto"
             on.click={
+              store.catch_up()
+              if @is_gone { return }
               remove(known)
               on.close()
             }
@@ -77,7 +91,8 @@ pub view PersonDialog(id: Int?, on.close) {
 }
 
 fn add(name: Str, role: Str) {
-  person_id = store.change(roster => roster.add_person(name, role))
+  person_id = store.new_person_id()
+  store.change(roster => roster.people.push(Person { id: person_id, name, role }))
   cursor.go_to(Place { person_id, day: cursor.place?.day else store.today })
 }
 

@@ -21,7 +21,8 @@ pub view RosterDialog(on.close) {
 
     if not await may_replace() { return }
     trial.drop_for_new_roster()
-    store.change(roster => roster.people = people)
+    newcomers = people.map(person => Person { ..person, id: store.new_person_id() })
+    store.change(roster => roster.people = newcomers)
     cursor.jump_to(store.today)
     toasts.show("{news} Undo brings the last one back.")
     await on.close()

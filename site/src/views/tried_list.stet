@@ -11,7 +11,9 @@ import ./cover_list { CoverList }
 import ./wording
 
 pub view TriedList() {
-  live delays = trial.delays.all.sorted_by(delay => (delay.lead.duty.report, delay.lead.person_id))
+  live delays = trial.delays.all.sorted_by(delay => {
+    (delay.lead.duty.report, store.roster.row(delay.lead.person_id) else panic("it's standing"))
+  })
 
   <section id="tried" aria-labelledby="tried-title">
     <h3 id="tried-title">"Being tried"</h3>
