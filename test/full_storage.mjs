@@ -3,7 +3,7 @@
 import assert from "node:assert/strict";
 import { setTimeout as sleep } from "node:timers/promises";
 import { Browser } from "./support/browser.mjs";
-import { cell, open_with, person, today } from "./support/rosters.mjs";
+import { cell, fill_storage, open_with, person, today } from "./support/rosters.mjs";
 
 const saved_in = async browser => JSON.parse(await browser.run(() => localStorage.roster));
 
@@ -40,22 +40,15 @@ await Browser.use(async browser => {
 await Browser.use(async browser => {
   await open_with(browser, { people: [person(1, "Ann", 0, 1, day => ({ off: day }))], limits: [] });
   await sleep(2000);
-  await browser.run(() => {
-    const stamp = localStorage.getItem("roster.stamp");
-    localStorage.removeItem("roster.stamp");
-    let filler = "";
-    for (let size = 2 ** 23; size >= 1; size /= 2) {
-      try {
-        localStorage.setItem("filler", filler + "x".repeat(size));
-        filler += "x".repeat(size);
-      } catch {}
-    }
-
+  const stamp = await browser.run(() => localStorage.getItem("roster.stamp"));
+  await browser.run(() => localStorage.removeItem("roster.stamp"));
+  await fill_storage(browser);
+  await browser.run(stamp => {
     // The stamp is there to begin with, in just the room that the change will need.
     const needed = `{"duty":{"report":12345678,"release":12345678,"flying":300,"flight":""}}`;
-    localStorage.setItem("filler", filler.slice(needed.length - `{"off":12345}`.length));
+    localStorage.setItem("filler", localStorage.filler.slice(needed.length - `{"off":12345}`.length));
     localStorage.setItem("roster.stamp", stamp);
-  });
+  }, stamp);
 
   await browser.enter(cell(1, 0), "0600-1400 5");
   await sleep(5000);

@@ -57,9 +57,20 @@ export class Browser {
       for (const message of messages.map(it => JSON.parse(it))) this.#replies.get(message.id)?.(message);
     });
 
+    await this.add_tab();
+  }
+
+  // The steps that follow go to the new tab, until `switch_to`.
+  async add_tab() {
     this.#session = undefined;
     const { targetId } = await this.send("Target.createTarget", { url: "about:blank" });
     this.#session = (await this.send("Target.attachToTarget", { targetId, flatten: true })).sessionId;
+    return this.#session;
+  }
+
+  async switch_to(tab) {
+    this.#session = tab;
+    await this.send("Page.bringToFront");
   }
 
   // Ends all of its processes at once, so that none can save anything on the way out.
@@ -94,7 +105,7 @@ export class Browser {
     return this.run(it => [...document.querySelectorAll(it)].map(node => node.textContent), selector);
   }
 
-  async #wait_for(selector) {
+  async wait_for(selector) {
     for (let tries = 0; (await this.texts(selector)).length === 0; tries++) {
       if (tries === 1200) throw new Error(`${selector} never appeared`);
       await sleep(50);
@@ -104,12 +115,17 @@ export class Browser {
   // Goes to an empty page of the same site, from which storage can be set up.
   async leave() {
     await this.send("Page.navigate", { url: `${site}/elsewhere` });
-    await this.#wait_for("body > p");
+    await this.wait_for("body > p");
   }
 
   async open() {
     await this.send("Page.navigate", { url: `${site}/` });
-    await this.#wait_for("#grid");
+    await this.wait_for("#grid");
+  }
+
+  async click(selector) {
+    await this.wait_for(selector);
+    await this.run(it => document.querySelector(it).click(), selector);
   }
 
   async enter(cell, text) {
@@ -119,10 +135,10 @@ export class Browser {
       }
     }, cell);
 
-    await this.#wait_for("#cell-editor:focus");
+    await this.wait_for("#cell-editor:focus");
     await this.run(() => document.activeElement.select());
     await this.send("Input.insertText", { text });
     await this.send("Input.dispatchKeyEvent", { type: "keyDown", key: "Enter" });
-    await this.#wait_for("#grid:focus");
+    await this.wait_for("#grid:focus");
   }
 }

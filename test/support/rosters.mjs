@@ -14,3 +14,16 @@ export async function open_with(browser, roster) {
   await browser.run(text => localStorage.setItem("roster", text), JSON.stringify(roster));
   await browser.open();
 }
+
+// Takes up all the room that local storage has left.
+export function fill_storage(browser) {
+  return browser.run(() => {
+    let filler = "";
+    for (let size = 2 ** 23; size >= 1; size /= 2) {
+      try {
+        localStorage.setItem("filler", filler + "x".repeat(size));
+        filler += "x".repeat(size);
+      } catch {}
+    }
+  });
+}

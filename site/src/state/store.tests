@@ -1,6 +1,7 @@
 import json
 import test_tabs { BrowserTab, css, open_tab, wait }
-import ../helpers { cell, contents, enter, today, verdict }
+import ../helpers { cell, contents, enter, notices, open_file, open_with, times_on, today, verdict }
+import ../rules/helpers as rows { ann, gus, hal, swap_roster }
 import ../rules/roster { Place, Typed }
 
 with test_tabs
@@ -135,6 +136,36 @@ test "a tab that still shows the sample asks before it replaces what another has
   save_other_changes(tab, is_heard: false)
   tab.click("Start empty")
   expect tab.is_visible("Replace everyone on this roster?")
+}
+
+fn without_room(tab: BrowserTab, steps: fn()) {
+  tab.set_storage_full(true)
+  steps()
+  tab.set_storage_full(false)
+  expect tab.has_text(css(".trouble"), "couldn't be saved")
+}
+
+test "Undo of a file that couldn't be saved doesn't erase what a second tab has saved since" {
+  (first, second) = (open_with(swap_roster()), open_tab("/"))
+  without_room(first, () => open_file(first, sample_roster(today).people))
+  enter(second, gus, 1, "leave")
+  first.press("ctrl+z")
+  for tab in [first, second] {
+    tab.reload()
+    expect times_on(tab, 1) == ["off", "0700–1500", "1400–2200", "leave", "1400–2200"]
+  }
+}
+
+test "nor does the next edit, and the tab says that its unsaved change was dropped" {
+  (first, second) = (open_with(swap_roster()), open_tab("/"))
+  without_room(first, () => enter(first, ann, 3, "0900-1700 5 RC3"))
+  enter(second, gus, 1, "off")
+  enter(first, hal, 1, "off")
+  wait(10m)
+  expect notices(first).size == 1 and notices(second) == []
+  first.reload()
+  expect times_on(first, 1) == ["off", "0700–1500", "1400–2200", "off", "off"]
+  expect contents(first, ann, 3) == "off"
 }
 
 // What local storage has now, which is all that a browser may have put on disk so far.
