@@ -45,19 +45,13 @@ function large_sheet() {
 
 await Browser.use(async browser => {
   await clash(browser, async () => {
-    await browser.click("[aria-label=Roster]");
-    await browser.wait_for("input[type=file]");
-    await browser.run(text => {
-      const [field, chosen] = [document.querySelector("input[type=file]"), new DataTransfer()];
-      chosen.items.add(new File([text], "large.csv"));
-      field.files = chosen.files;
-      field.dispatchEvent(new Event("change", { bubbles: true }));
-    }, large_sheet());
-
-    await browser.click("dialog button.danger");
+    await browser.click("Roster");
+    await browser.choose_file(large_sheet());
+    await browser.wait_for("dialog[role=alertdialog]");
+    await browser.click("Replace");
   }, "leave");
 
-  await browser.click("[aria-label=Undo]");
+  await browser.click("Undo");
   await browser.leave();
   await browser.open();
   assert.deepEqual(await browser.texts(".name button"), ["Ann", "Gus", "Hal"]);

@@ -123,9 +123,27 @@ export class Browser {
     await this.wait_for("#grid");
   }
 
-  async click(selector) {
-    await this.wait_for(selector);
-    await this.run(it => document.querySelector(it).click(), selector);
+  async click(label) {
+    const { x, y } = await this.run(it => {
+      const buttons = [...document.querySelectorAll("button")];
+      const box = buttons.find(one => (one.ariaLabel ?? one.textContent) === it).getBoundingClientRect();
+      return { x: box.x + box.width / 2, y: box.y + box.height / 2 };
+    }, label);
+
+    for (const type of ["mousePressed", "mouseReleased"]) {
+      await this.send("Input.dispatchMouseEvent", { type, x, y, button: "left", clickCount: 1 });
+    }
+  }
+
+  async choose_file(text) {
+    const file = path.join(this.#profile, "chosen.csv");
+    fs.writeFileSync(file, text);
+    await this.wait_for("input[type=file]");
+    const { result } = await this.send("Runtime.evaluate", {
+      expression: `document.querySelector("input[type=file]")`,
+    });
+
+    await this.send("DOM.setFileInputFiles", { objectId: result.objectId, files: [file] });
   }
 
   async enter(cell, text) {
