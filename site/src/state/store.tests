@@ -168,6 +168,29 @@ test "nor does the next edit, and the tab says that its unsaved change was dropp
   expect contents(first, ann, 3) == "off"
 }
 
+test "whatever a tab does after a failed save, it does to what another tab has saved since" {
+  set_time_limit(3m)
+  in_turn = open_tab("/", browser: "in turn")
+  kind = Edit.all[each(0..Edit.all.size)]
+  save_other_changes(in_turn)
+  begin(in_turn, kind)
+  finish(in_turn, kind)
+
+  // The other tab saves twice, since a tab mustn't stop listening once it has caught up.
+  (tab, is_heard) = (open_tab("/"), each(true, false))
+  without_room(tab, () => enter(tab, 8, 5, "leave"))
+  tab.click(cell(1, 0))
+  begin(tab, kind)
+  tab.store(:local, "roster", json.encode(sample_roster(today)), is_heard: is_heard)
+  save_other_changes(tab, is_heard: is_heard)
+  finish(tab, kind)
+
+  // A cell that was only opened saves nothing, so Undo is what makes that tab look.
+  if kind is :opened { tab.press("ctrl+z") }
+  expect saved_in(tab) == saved_in(in_turn)
+  expect notices(tab).size == 1 and not tab.is_visible(css(".trouble"))
+}
+
 // What local storage has now, which is all that a browser may have put on disk so far.
 fn on_disk(tab: BrowserTab) -> List<(Text, Text?)> {
   tab.stored_keys(:local).map(key => (key, tab.stored(:local, key)))
