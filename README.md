@@ -219,6 +219,8 @@ delay which wasn't dropped fits its whole crew, and that an offered or swapped d
   held.
 - **Two tabs** share one roster, and each saves only what was changed in it. If both change the same
   cell, the later wins. If both change the same limit, both versions apply until one is removed.
+- **Changes that couldn't be saved** stay on the screen, and are saved with the first that can be. If
+  another tab saves first, they're dropped with a notice, and this tab goes on from what that saved.
 - **A change outlasts a crash** once it has been on the screen for five seconds, or else the page
   says that it couldn't be saved. That goes for a change in a tab that still has an older version of
   the page too, so long as a newer one is open. The backup needs 25 characters of local storage to

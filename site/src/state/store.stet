@@ -8,6 +8,7 @@ import ../rules/clock { Day, nearest_day }
 import ../rules/roster { Roster }
 import ../rules/sample { sample_roster }
 import ./backup
+import ./dropped
 
 pub var today: Day = current_day()
 var first_visit = sample_roster(current_day())
@@ -29,10 +30,18 @@ live slot = storage.slot(
   on.outside_change: take_in_change(),
 )
 
-pub live roster = @slot.value
+// After a failed save, the slot holds on to that version and ignores other tabs until a save works.
+// So for that time this file reads storage itself, and keeps the text that it last saw there, and
+// any version that another tab has saved.
+var seen_text: Text? = none
+var theirs: Roster? = none
+
+live other_tabs = storage.watch(backup.roster_key, on.outside_change: read_past_slot())
+
+pub live roster = @theirs else @slot.value
 pub live limits = @roster.limits
 pub live is_sample = @slot.found is none
-pub live has_save_failed = @slot.has_failed
+pub live has_save_failed = @slot.has_failed and @theirs is none
 pub live is_unreadable = @slot.is_unreadable
 pub live can_undo = @history.can_undo()
 pub live can_redo = @history.can_redo()
@@ -78,10 +87,26 @@ fn take_in_change() {
   if not @is_sample { backup.renew_if_behind() }
 }
 
+fn read_past_slot() {
+  if not @slot.has_failed { return }
+  text = Storage.get(:local, backup.roster_key) else return
+  if text == @seen_text { return }
+  saved = json.try_decode<Roster>(text) else return
+  if @has_save_failed {
+    dropped.say("What this tab couldn't save", "another tab has saved a change")
+  }
+
+  @seen_text = text
+  @theirs = saved
+  take_in_change()
+}
+
 fn save(version: Roster) {
   @was_changed_elsewhere = false
+  @theirs = none
   @slot.set(version)
   if @has_save_failed { backup.lend_room(() => @slot.set(version)) }
+  @seen_text = if @has_save_failed { Storage.get(:local, backup.roster_key) } else { none }
   if not @has_save_failed { backup.renew() }
 }
 
@@ -91,7 +116,10 @@ fn save(version: Roster) {
 pub fn new_person_id() -> Int { system_clock.random_id(1 << 48) }
 
 // A tab that was frozen may not have heard of another's save.
-pub fn catch_up() { @slot.read_again() }
+pub fn catch_up() {
+  @slot.read_again()
+  read_past_slot()
+}
 
 // Makes a change to whatever is saved now, as one step for Undo.
 pub fn change<R, E>(make_change: fn(edit Roster) -> R fails E) -> R fails E {
