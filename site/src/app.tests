@@ -1,5 +1,6 @@
 import test_tabs { css, open_blank_tab, open_tab }
-import ./helpers { cell, contents, enter, verdict }
+import ./helpers { begin_typing, cell, contents, enter, open_with, press_keys, saved_in, verdict }
+import ./rules/helpers as rows { ben, swap_roster, with_typed }
 
 with test_tabs
 
@@ -56,6 +57,27 @@ test "it fits a phone, where a cell can be tapped and edited" {
   tab.type("Cell", "leave")
   tab.press("enter")
   expect contents(tab, 2, 0) == "leave"
+}
+
+test "a duty that's half typed is finished after the window is narrowed or the phone is turned" {
+  set_time_limit(2m)
+  (from, to) = each(((1440, 900), (720, 900)), ((390, 844), (844, 390)), ((844, 390), (390, 844)))
+  tab = open_with(swap_roster())
+  tab.resize(from.0, from.1)
+  begin_typing(tab, ben, 1, "0900-1700 5")
+  tab.resize(to.0, to.1)
+  press_keys(tab, " RC3")
+  tab.press("enter")
+  expect saved_in(tab) == with_typed(swap_roster(), ben, [(1, "0900-1700 5:00 RC3")])
+}
+
+test "typed minutes are tried after the window is narrowed" {
+  tab = open_with(swap_roster())
+  tab.resize(1440, 900)
+  tab.type("Delay in minutes", "90")
+  tab.resize(720, 900)
+  tab.press("enter")
+  expect tab.is_visible("Trying +1:30 for RC1 on Mon 1 Mar.")
 }
 
 // Every place where the planner types something that isn't saved at once.
