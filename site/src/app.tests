@@ -106,6 +106,22 @@ test "unfinished typing is neither saved nor dropped until the planner says so" 
   expect tab.browser_messages() == ["Leave site?"]
 }
 
+test "at any change of size, every field keeps its typing, and the next key goes where the caret was" {
+  set_time_limit(2m)
+  (tab, form) = (open_tab("/"), Form.all.get(each(0..=Form.all.size)))
+  if form is some(opened) { tab.click(opened.opener) }
+  field = form?.field else "Delay in minutes"
+  tab.type(field, "19")
+  tab.press("left")
+  var before_caret = "1"
+  for (width, height) in [(760, 900), (761, 900), (390, 844), (844, 390), (320, 480), (1440, 900)] {
+    tab.resize(width, height)
+    tab.press("0")
+    before_caret.add("0")
+    expect tab.value(field) == "{before_caret}9" and tab.is_focused(field)
+  }
+}
+
 test "with nothing typed, a reload asks nothing" {
   (tab, form) = (open_tab("/"), Form.all[each(0..Form.all.size)])
   enter(tab, 2, 0, "leave")
