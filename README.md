@@ -226,8 +226,9 @@ delay which wasn't dropped fits its whole crew, and that an offered or swapped d
   the page too, so long as a newer one is open. The backup needs 25 characters of local storage to
   tell whether it's newer than the roster. If the roster leaves fewer, the backup is trusted, and so
   wins over a change that an older page made with no newer one open.
-- **Typing that isn't saved yet** waits while you're in another window, and the browser asks before
-  a reload would lose it. A delay that's only being tried is dropped without asking.
+- **Typing that isn't saved yet** waits while you're in another window, or as this one changes size,
+  and the browser asks before a reload would lose it. A delay that's only being tried is dropped
+  without asking.
 - **The notice of a dropped delay** stays until it's dismissed, since the change may have been made
   in another tab. Opening a file or starting again drops every delay, in every tab.
 - **What you've begun for someone stays with them** as other rows come and go, in any tab. That's a

@@ -60,21 +60,27 @@ const stacked = [
 
 fn is_window_narrow() -> Bool { Window.size().0 <= 760 }
 
+// The panes are rearranged and never replaced, so that a field in them keeps its typing and focus.
 view Workspace() {
   var is_narrow = is_window_narrow()
+  var sizes = List<Int>()
 
   task follow_the_window {
     loop {
       await Window.wait_for(["resize"])
-      @is_narrow = is_window_narrow()
+      if @is_narrow == is_window_narrow() { continue }
+      @is_narrow = not @is_narrow
+
+      // A width that was dragged makes no sense as a height.
+      @sizes = []
     }
   }
 
   <main class="workspace">
     <Panes
-      key={@is_narrow}
       panes={if @is_narrow { stacked } else { side_by_side }}
       is_stacked={@is_narrow}
+      sizes={edit @sizes}
     >
       view pane(index) {
         if index == 0 { <Board/> } else { <Inspector/> }

@@ -80,6 +80,17 @@ test "typed minutes are tried after the window is narrowed" {
   expect tab.is_visible("Trying +1:30 for RC1 on Mon 1 Mar.")
 }
 
+test "a divider that was moved in one layout doesn't size the other" {
+  tab = open_tab("/")
+  tab.resize(1440, 900)
+  tab.press_in(css("[role=separator]"), "home")
+  expect tab.bounding_box(css(".inspector")).width > 1000.0
+  tab.resize(720, 900)
+  expect tab.bounding_box(css(".inspector")).height == 310.0
+  tab.resize(1440, 900)
+  expect tab.bounding_box(css(".inspector")).width == 350.0
+}
+
 // Every place where the planner types something that isn't saved at once.
 table Form | opener: Str       | field: Str         | text: Str {
   cell     | "Edit cell"       | "Cell"             | "0600-1430 6"
