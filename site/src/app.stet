@@ -73,6 +73,9 @@ view Workspace() {
 
       // A width that was dragged makes no sense as a height.
       @sizes = []
+      for (field, is_active) in Window.find(".workspace input[id]", "id") {
+        if is_active { Window.scroll_into_view(field) }
+      }
     }
   }
 

@@ -80,6 +80,15 @@ test "typed minutes are tried after the window is narrowed" {
   expect tab.is_visible("Trying +1:30 for RC1 on Mon 1 Mar.")
 }
 
+test "the editor is still in sight once a phone has been turned" {
+  tab = open_tab("/")
+  tab.resize(390, 844)
+  begin_typing(tab, 5, 1, "0900-1700 5")
+  tab.resize(844, 390)
+  editor = tab.bounding_box("Cell")
+  expect editor.overlaps(tab.bounding_box(css(".board"))) and editor.y + editor.height <= 391.0
+}
+
 test "a divider that was moved in one layout doesn't size the other" {
   tab = open_tab("/")
   tab.resize(1440, 900)
