@@ -101,7 +101,7 @@ test "however a press moves the rows, it chooses the cell that it began on and n
 test "a double click that begins outside the cells edits none of them" {
   tab = open_at(1440)
   tab.click(cell(late_flo, 1))
-  tab.double_click(css(".facts"))
+  tab.double_click(css(each(".facts", "[role=separator]", ".plot", ".slider", "thead .name")))
   expect not tab.is_visible(css("#cell-editor"))
 }
 
