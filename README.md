@@ -23,6 +23,10 @@ The first visit has a sample, in which Amara and Sofia fly RC204 today. Drag **T
   that has it is refused.
 - **A bare number stays a name,** as in `Sim 2`, so whole hours that are typed there aren't counted.
   So do `2h` and `6H 45`, which could be an airline's code and a flight.
+- **A name with a sign straight after a comma gains an apostrophe in a download,** so `RC1,+RC2` is
+  opened again as `RC1,'+RC2`. With a space after the comma, it's kept as it is.
+- **Two rows with the same name are two people,** whose hours aren't added together. So keep all of
+  a person's duties on one row, or a breach may not show.
 - **Read a cell:** `+0:45 14d duty` is the delay that it can absorb, and the limit that's reached
   first, at this duty or a later one. `−0:20` is a breach. `≥` is the delay that's safe whatever
   the blank days hold, and the smaller line under it is the delay if they're all rest. `≤` is on a
@@ -153,6 +157,11 @@ anything on the blank days before a person's last duty, but not for duties that 
   and drops none.
 - **Neither turns unknown time into rest,** or changes another delay's people, minutes or kind.
 
+### Changing cells
+
+- **Typing, filling or pasting changes nobody's row but those whose cells it's for,** and is refused
+  if one of those people has gone. That it changes just the chosen days of a row is only tested.
+
 ### What's only tested
 
 - That the two figures shown for a limit are its measures with the unknown time as rest and as work.
@@ -173,6 +182,12 @@ anything on the blank days before a person's last duty, but not for duties that 
 - Reading cells, limits and CSV, saving, Keep, Undo, edits from two tabs, and all that the page
   draws. Page tests read back its figures, lists, bars and chart, and one uses 60 people over 14
   months.
+- That a press chooses its own cell however the rows move, and that typing outlasts a change of
+  size. Touch and turning a phone are emulated.
+- That what's begun for one person reaches them or nobody. Each kind of work is tried against each
+  way that the rows can change. It rests on new people's ids, which are 48 random bits.
+- That a tab which couldn't save keeps what another tab saves. A script tries that at a real
+  Chromium's limit, with 200 people over two years and with local storage full.
 - That a change outlasts a crash. The scripts in test/ kill a real Chromium, with 200 people over 14
   months and with local storage full to the last character. A power cut hasn't been tried.
 
@@ -219,8 +234,8 @@ delay which wasn't dropped fits its whole crew, and that an offered or swapped d
   held.
 - **Two tabs** share one roster, and each saves only what was changed in it. If both change the same
   cell, the later wins. If both change the same limit, both versions apply until one is removed.
-- **Changes that couldn't be saved** stay on the screen, and are saved with the first that can be. If
-  another tab saves first, they're dropped with a notice, and this tab goes on from what that saved.
+- **Changes that couldn't be saved** stay on the screen, and are saved with the first that can be.
+  If another tab saves first, they're dropped with a notice, and this tab goes on from its roster.
 - **A change outlasts a crash** once it has been on the screen for five seconds, or else the page
   says that it couldn't be saved. That goes for a change in a tab that still has an older version of
   the page too, so long as a newer one is open. The backup needs 25 characters of local storage to
@@ -232,13 +247,14 @@ delay which wasn't dropped fits its whole crew, and that an offered or swapped d
 - **The notice of a dropped delay** stays until it's dismissed, since the change may have been made
   in another tab. Opening a file or starting again drops every delay, in every tab.
 - **What you've begun for someone stays with them** as other rows come and go, in any tab. That's a
-  tried delay, typing that waits, an open Edit person and the selection. If their row goes, the first
-  three are dropped with a notice. So are typed minutes, if their duty changes.
+  tried delay, typing that waits, an open Edit person and the selection. If their row goes, the
+  first three are dropped with a notice. So are typed minutes, if their duty changes.
 - **Everyone in an opened file is a new person,** even if they have the same name as before, and so
   is anyone who's added. A tab that still has an older version of the page numbers a file's rows
   from 1, and so can mix up the people of a roster that was made with such a page. Reload it first.
 - **If another tab takes the selected person away,** nothing is selected until you click a cell or
-  press an arrow. A block shrinks to one cell if someone who wasn't in it comes between its rows.
+  press an arrow. If this tab does, the cursor goes to whoever then has that row. A block shrinks to
+  one cell if someone who wasn't in it comes between its rows.
 - **Handing over** leaves a day off behind, if the day has no other duty.
 
 ## The code
@@ -247,7 +263,7 @@ site/src/rules has plain functions and their claims, state has the page's vars, 
 them. Start with rules/timeline.stet, limits.stet and margin.stet, and then crew.stet,
 trials.stet and swaps.stet. filling.stet, harmless.stet and agreement.stet have only claims,
 rules/proofs has lemmas, and model.tests has the model. state/backup.stet says how a roster outlasts
-a crash. To check it all:
+a crash, and people.tests tries every change to the rows. To check it all:
 
     stet prove --thorough && stet test --thorough --scripts
 
