@@ -83,6 +83,24 @@ pub fn open_file(tab: BrowserTab, people: [Person]) {
   tab.click("Replace")
 }
 
+// Unlike `open_with`, this has the page give everyone an id of its own.
+pub fn open_as_file(roster: Roster) -> BrowserTab {
+  tab = open_with(roster)
+  open_file(tab, roster.people)
+  tab
+}
+
+pub fn add_person(tab: BrowserTab, name: Str) {
+  tab.click("Add person")
+  tab.type("Name", name)
+  tab.click("Save person")
+}
+
+pub fn remove_person(tab: BrowserTab, name: Str) {
+  tab.click("Edit {name}")
+  tab.click("Remove")
+}
+
 // The notices that something was dropped.
 pub fn notices(tab: BrowserTab) -> List<Text> {
   tab.texts(css(".toast")).filter(text => text.contains("dropped"))

@@ -2,7 +2,8 @@
 import json
 import test_tabs { BrowserTab, css, open_tab, wait }
 import ./helpers {
-  begin_typing, cell, contents, enter, notices, open_file, open_with, press_keys, saved_in,
+  add_person, begin_typing, cell, contents, enter, notices, open_file, open_with, press_keys,
+  remove_person, saved_in,
   times_on, try_delay,
 }
 import ./rules/helpers as rows { ben, gus, hal, late_flo, swap_roster, with_typed }
@@ -17,17 +18,6 @@ fn with_rows_exchanged(one: Int, other: Int) -> List<Person> {
 }
 
 fn without_ann() -> List<Person> { swap_roster().people[1..] }
-
-fn remove_person(tab: BrowserTab, name: Str) {
-  tab.click("Edit {name}")
-  tab.click("Remove")
-}
-
-fn add_person(tab: BrowserTab, name: Str) {
-  tab.click("Add person")
-  tab.type("Name", name)
-  tab.click("Save person")
-}
 
 fn delay_just(tab: BrowserTab, name: Str, row: Int, day: Int) {
   tab.click(cell(row, day))

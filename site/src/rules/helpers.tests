@@ -82,6 +82,17 @@ pub fn swap_roster() -> Roster {
   roster
 }
 
+// Ann, Ben, Flo, Gus and Hal all fly RC1 today, apart from those who have something else here.
+pub fn cabin_crew(others: List<(Text, Text)> = []) -> Roster {
+  var roster = Roster { limits: usual_limits }
+  for name in ["Ann", "Ben", "Flo", "Gus", "Hal"] {
+    text = others.first_where(it => it.0 == name)?.1 else "0800-1800 6 RC1"
+    add_row(edit roster, name, "Cabin", [(0, text)])
+  }
+
+  roster
+}
+
 // A person's first duty on a day.
 pub fn member_on(roster: Roster, person_id: Int, day: Int = 0) -> Member {
   entries = roster.entries_at(Place { person_id, day: day_zero + day })

@@ -1,5 +1,8 @@
-import test_tabs { css, open_tab, role }
-import ../helpers { enter, is_current, try_delay, verdict }
+import test_tabs { BrowserTab, css, open_tab, role }
+import ../helpers {
+  add_person, enter, is_current, open_as_file, open_file, remove_person, try_delay, verdict,
+}
+import ../rules/helpers as rows { ann, cabin_crew }
 
 with test_tabs
 
@@ -49,4 +52,70 @@ test "the count and the list take in every delay, and count nobody twice" {
   tab.click("3 breaches from today on")
   expect tab.texts(css("[role=menuitem] b"))
     == ["Mei Tanaka, Tue 2 Mar", "Idris Haddad, Thu 4 Mar", "Amara Okafor, Wed 10 Mar"]
+}
+
+// Opens the list to read a part of each breach, and closes it again.
+fn listed(tab: BrowserTab, part: Str) -> List<Text> {
+  tab.click(css("button.breaches"))
+  texts = tab.texts(css("[role=menuitem] {part}"))
+  tab.press("escape")
+  texts
+}
+
+fn names_listed(tab: BrowserTab) -> Text { listed(tab, "b").map(text => text.cut(',').0).join(" ") }
+
+test "a crew's breaches are listed by row, each time that its file is opened" {
+  tab = open_as_file(cabin_crew())
+  for _ in 0..3 {
+    try_delay(tab, ann, 0, 200)
+    expect names_listed(tab) == "Ann Ben Flo Gus Hal"
+    expect listed(tab, "small") == List.filled(5, Text("Length of duty: 0:20 over"))
+    tab.click("Keep delay")
+    tab.reload()
+    expect names_listed(tab) == "Ann Ben Flo Gus Hal"
+    open_file(tab, cabin_crew().people)
+  }
+
+  open_file(tab, cabin_crew().people.reversed())
+  try_delay(tab, 1, 0, 200)
+  expect names_listed(tab) == "Hal Gus Flo Ben Ann"
+}
+
+test "those who are delayed are listed by row among those who aren't" {
+  tab = open_as_file(cabin_crew(others: [("Ben", "0800-2130 6 RC2"), ("Gus", "0800-2130 6 RC2")]))
+  expect names_listed(tab) == "Ben Gus"
+  expect listed(tab, "small") == List.filled(2, Text("Length of duty: 0:30 over"))
+  try_delay(tab, ann, 0, 200)
+  expect names_listed(tab) == "Ann Ben Flo Gus Hal"
+}
+
+test "an earlier report comes before a higher row" {
+  tab = open_as_file(cabin_crew(others: [("Hal", "0700-2030 6 RC3")]))
+  try_delay(tab, ann, 0, 200)
+  expect names_listed(tab) == "Hal Ann Ben Flo Gus"
+}
+
+test "people who are added, or brought back by Undo, are listed by row" {
+  tab = open_as_file(cabin_crew())
+  for name in ["Ivy", "Jo", "Kit"] { add_person(tab, name) }
+  for row in 6..=8 { enter(tab, row, 0, "0800-2130 6") }
+  expect names_listed(tab) == "Ivy Jo Kit"
+  remove_person(tab, "Ivy")
+  tab.click("Undo")
+  try_delay(tab, ann, 0, 200)
+  expect names_listed(tab) == "Ann Ben Flo Gus Hal Ivy Jo Kit"
+}
+
+test "Amara is listed before Sofia, each time that the sample is loaded" {
+  tab = open_as_file(cabin_crew())
+  for _ in 0..4 {
+    tab.click("Roster")
+    tab.click("Load the sample")
+    tab.click("Replace")
+    try_delay(tab, 1, 0, 200)
+    expect listed(tab, "b") == [
+      "Amara Okafor, Mon 1 Mar", "Sofia Marchetti, Mon 1 Mar", "Amara Okafor, Tue 2 Mar",
+      "Sofia Marchetti, Tue 2 Mar", "Idris Haddad, Thu 4 Mar", "Amara Okafor, Wed 10 Mar",
+    ]
+  }
 }
