@@ -1,0 +1,75 @@
+// The page's lists go by the rows, whatever ids their people have.
+import test_tabs { BrowserTab, css }
+import ./helpers { cell, open_with, try_delay }
+import ./rules/helpers as rows { add_row }
+import ./rules/roster { Roster }
+import ./rules/sample { usual_limits }
+
+with test_tabs
+
+// There are few of these, so that reports often tie. A delay of 200 minutes makes any too long.
+table Today | text: Str         | report: Int | is_too_long: Bool {
+  usual     | "0800-1800 6 RC1" | 8           | false
+  long      | "0800-2130 6 RC2" | 8           | true
+  early     | "0700-2030 6 RC3" | 7           | true
+}
+
+data Row { id: u8, today: Today, is_delayed: Bool }
+
+fn name_of(row: Int) -> Text { "Row{row + 1}" }
+
+// Three more people are off today, so that they tie for every offer. Ids count from 1.
+fn roster_of(drawn: [Row]) -> Roster {
+  var roster = Roster { limits: usual_limits }
+  for row in 0..drawn.size + 3 {
+    add_row(edit roster, name_of(row), "Cabin", [(0, drawn.get(row)?.today.text else "off")])
+  }
+
+  roster
+}
+
+fn with_drawn_ids(drawn: [Row]) -> Roster {
+  var roster = roster_of(drawn)
+  for row in 0..roster.people.size {
+    roster.people[row].id = Int(drawn[row % drawn.size].id) * roster.people.size + row
+  }
+
+  roster
+}
+
+// Returns the text of the panel and of the bar, with the list of breaches open.
+fn try_each_delay(tab: BrowserTab, drawn: [Row]) -> List<Text> {
+  for row, it in drawn {
+    if not it.is_delayed { continue }
+    tab.click(cell(row + 1, 0, part: ".times"))
+    if drawn.count(other => other.today == it.today) > 1 { tab.click("Just {name_of(row)}") }
+    tab.type("Delay", "200")
+  }
+
+  if tab.is_visible(css("button.breaches")) { tab.click(css("button.breaches")) }
+  tab.texts(css(".inspector, .status-bar, [role=menuitem]"))
+}
+
+fn by_report_and_row(drawn: [Row], is_listed: fn(Row) -> Bool) -> List<Text> {
+  var names = List<Text>()
+  for report in 7..=8 {
+    for row, it in drawn {
+      if it.today.report == report and is_listed(it) { names.push(name_of(row)) }
+    }
+  }
+
+  names
+}
+
+test "every list is the same whatever the ids, and ties go by row" (drawn: [Row; 5]) {
+  set_time_limit(3m)
+  tab = open_with(with_drawn_ids(drawn))
+  shown = try_each_delay(tab, drawn)
+  delayed = by_report_and_row(drawn, it => it.is_delayed)
+  expect tab.texts(css("[role=menuitem] b")).map(text => Text(text.cut(',').0))
+    == by_report_and_row(drawn, it => it.is_delayed or it.today.is_too_long)
+  expect tab.texts(css(".owner")) == delayed
+  expect tab.texts(css(".delay small")) == delayed.map(name => "+3:20 ground for {name}")
+  tab.close()
+  expect try_each_delay(open_with(roster_of(drawn)), drawn) == shown
+}
