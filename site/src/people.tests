@@ -3,8 +3,7 @@ import json
 import test_tabs { BrowserTab, css, open_tab, wait }
 import ./helpers {
   add_person, begin_typing, cell, contents, enter, notices, open_file, open_with, press_keys,
-  remove_person, saved_in,
-  times_on, try_delay,
+  remove_person, saved_in, times_on, try_delay,
 }
 import ./rules/helpers as rows { ben, gus, hal, late_flo, swap_roster, with_typed }
 import ./rules/roster { Person, Roster }

@@ -5,10 +5,17 @@ import ./outlook { position, readings, worst_breach }
 import ./roster { Person, Roster }
 import ./schedule { Duty }
 
-pub data Breach { person_id: Int, name: Text, duty: Duty, reading: Reading }
+// `row` is the position of its owner's row.
+pub data Breach { row: Size, person_id: Int, name: Text, duty: Duty, reading: Reading }
 
 // `unknown` counts the duties that can't be confirmed either way.
-pub data Survey { breaches: List<Breach> = [], unknown: Int = 0 }
+pub type Survey { pub readonly breaches: List<Breach>, pub readonly unknown: Int }
+  // The soonest breach comes first, and those that report together go from the top row down.
+  claim every at in 1..@breaches.size {
+    (above, below) = (@breaches[at - 1], @breaches[at])
+    above.duty.report < below.duty.report
+      or (above.duty.report == below.duty.report and above.row <= below.row)
+  }
 
 // This limit is broken at this duty, even if all the unknown time was rest.
 spec fn is_broken(person: Person, duty: Duty, limit: Limit) -> Bool {
@@ -17,23 +24,23 @@ spec fn is_broken(person: Person, duty: Duty, limit: Limit) -> Bool {
 }
 
 spec fn is_real(breach: Breach, roster: Roster) -> Bool {
-  roster.limits.has(breach.reading.limit) and any person in roster.people {
-    person.id == breach.person_id
-      and person.schedule.duties().has(breach.duty)
-      and is_broken(person, breach.duty, breach.reading.limit)
-  }
+  roster.limits.has(breach.reading.limit)
+    and roster.people.get(breach.row) is some(person)
+    and person.id == breach.person_id
+    and person.schedule.duties().has(breach.duty)
+    and is_broken(person, breach.duty, breach.reading.limit)
 }
 
 // The duty's last minute is on this day or a later one.
 spec fn is_worked_from(duty: Duty, day: Day) -> Bool { (duty.release - 1) / 1440 >= day }
 
-// Looks at the duties that have any hours on `from` or later. The soonest breach comes first.
-pub fn survey(roster: Roster, from: Day) -> Survey {
+// Looks at the duties that have any hours on `from` or later, for the people whose ids are wanted.
+pub fn survey(roster: Roster, from: Day, is_wanted: fn(Int) -> Bool) -> Survey {
   // So the page never says "No known breach" when there is one.
   claim every person in roster.people {
     every duty in person.schedule.duties() {
       every limit in roster.limits {
-        if is_worked_from(duty, from) and is_broken(person, duty, limit) {
+        if is_wanted(person.id) and is_worked_from(duty, from) and is_broken(person, duty, limit) {
           any breach in result.breaches { breach.person_id == person.id and breach.duty == duty }
         }
       }
@@ -45,10 +52,11 @@ pub fn survey(roster: Roster, from: Day) -> Survey {
   }
 
   // Nor does it list one that isn't there.
-  claim every breach in result.breaches { is_real(breach, roster) }
+  claim every breach in result.breaches { is_wanted(breach.person_id) and is_real(breach, roster) }
 
-  var found = Survey {}
-  for person in roster.people {
+  var breaches = List<Breach>(), unknown = 0
+  for row, person in roster.people {
+    if not is_wanted(person.id) { continue }
     line = person.schedule.timeline()
     for duty in person.schedule.duties() {
       if duty.release <= midnight(from) { continue }
@@ -56,15 +64,15 @@ pub fn survey(roster: Roster, from: Day) -> Survey {
       if worst_breach(all) is some(reading) {
         prove any limit in roster.limits { reading == limit.reading(line, position(line, duty)) }
         prove roster.limits.has(reading.limit) and is_broken(person, duty, reading.limit)
-        found.breaches.push(Breach { person_id: person.id, name: person.name, duty, reading })
+        breaches.push(Breach { row, person_id: person.id, name: person.name, duty, reading })
       } else if all.any(reading => reading.verdict() is :unknown) {
-        found.unknown += 1
+        unknown += 1
       }
     }
   }
 
-  found.breaches.sort_by(breach => breach.duty.report)
-  found
+  breaches.sort_by(breach => (breach.duty.report, breach.row))
+  Survey { breaches, unknown }
 }
 
 // Puts together the surveys of two sets of people. Their ids are in the order of their rows.

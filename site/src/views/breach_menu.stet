@@ -1,9 +1,8 @@
 // Says how the roster stands from today on, and leads to each breach, even one that's out of sight.
 import icons { Icon }
 import widgets/menus
-import ../rules/breaches { Breach, Survey, survey }
+import ../rules/breaches { Breach, survey }
 import ../rules/clock { day_text }
-import ../rules/roster { Roster }
 import ../state/selection
 import ../state/store
 import ../state/trial
@@ -13,8 +12,8 @@ pub view BreachMenu() {
   // Those who aren't delayed are surveyed apart, so that moving the slider doesn't repeat that
   // work.
   live late_ids = trial.delays.all.flat_map(delay => delay.members.map(it => it.person_id)).sorted()
-  live on_time = survey_among(store.roster, id => not @late_ids.has(id))
-  live found = @on_time.joined(survey_among(trial.roster, id => @late_ids.has(id)))
+  live on_time = survey(store.roster, store.today, id => not @late_ids.has(id))
+  live found = @on_time.joined(survey(trial.roster, store.today, id => @late_ids.has(id)))
 
   <div class="survey">
     if @found.unknown > 0 {
@@ -39,10 +38,6 @@ pub view BreachMenu() {
       </menus.Menu>
     }
   </div>
-}
-
-fn survey_among(roster: Roster, is_wanted: fn(Int) -> Bool) -> Survey {
-  survey(Roster { ..roster, people: roster.people.filter(it => is_wanted(it.id)) }, store.today)
 }
 
 fn show(breach: Breach) {
