@@ -31,6 +31,9 @@ The first visit has a sample, in which Amara and Sofia fly RC204 today. Drag **T
   first, at this duty or a later one. `−0:20` is a breach. `≥` is the delay that's safe whatever
   the blank days hold, and the smaller line under it is the delay if they're all rest. `≤` is on a
   duty that can't be confirmed, and is its slack if they're all rest.
+- **The list of breaches** opens from the bar above the grid. It's in order of report, and those
+  that report at the same minute are in order of row, from the top. It makes no difference who is in
+  a tried delay, or how anyone came onto the roster.
 - **Try delays** on one flight or several, to see the duties that they break and who could take
   or swap each. A delay isn't saved unless you keep it, or hand over one of its duties. Minutes that
   you type go to the duty that they were typed for, even if you then click another cell.
@@ -104,6 +107,8 @@ apart from any duty that's recorded in them.
 - **Whatever you type on the blank days, a duty that's within its limits stays so.** A breach stays
   too, unless it's of a rest that has to match the duty before, and you type a new duty before it.
 - **The list of breaches** has every duty in breach that has any hours from today on, and no other.
+  It's in order of report and then of row. The page makes it in two parts, for the people who are
+  delayed and for the rest, and that each person is in just one part is only tested.
 
 ### How much delay a duty can absorb
 
@@ -175,6 +180,7 @@ anything on the blank days before a person's last duty, but not for duties that 
   figure breaks the limit however the blank days are filled.
 - That the colleagues who are ruled out are just those with no offer and no swap, and the reason
   that's given for each.
+- That no list depends on people's ids, and so on how they came onto the roster.
 - Which breach a cell names, and the count of unknown duties.
 - The chart's line between its points. The totals at those points are proved.
 - That a swap is saved whole and undone in one step, that a harmed duty shows three offers and three

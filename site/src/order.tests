@@ -1,4 +1,5 @@
 // The page's lists go by the rows, whatever ids their people have.
+import random
 import test_tabs { BrowserTab, css }
 import ./helpers { cell, open_with, try_delay }
 import ./rules/helpers as rows { add_row }
@@ -14,7 +15,17 @@ table Today | text: Str         | report: Int | is_too_long: Bool {
   early     | "0700-2030 6 RC3" | 7           | true
 }
 
-data Row { id: u8, today: Today, is_delayed: Bool }
+data Row { id: Int, today: Today, is_delayed: Bool }
+
+fn draw_rows(seed: Int) -> List<Row> {
+  var rng = random.new(seed), drawn = List<Row>()
+  for _ in 0..5 {
+    today = Today.all[rng.below(Today.all.size)]
+    drawn.push(Row { id: rng.below(1 << 40), today, is_delayed: rng.chance(0.5) })
+  }
+
+  drawn
+}
 
 fn name_of(row: Int) -> Text { "Row{row + 1}" }
 
@@ -31,7 +42,7 @@ fn roster_of(drawn: [Row]) -> Roster {
 fn with_drawn_ids(drawn: [Row]) -> Roster {
   var roster = roster_of(drawn)
   for row in 0..roster.people.size {
-    roster.people[row].id = Int(drawn[row % drawn.size].id) * roster.people.size + row
+    roster.people[row].id = drawn[row % drawn.size].id * roster.people.size + row
   }
 
   roster
@@ -61,8 +72,9 @@ fn by_report_and_row(drawn: [Row], is_listed: fn(Row) -> Bool) -> List<Text> {
   names
 }
 
-test "every list is the same whatever the ids, and ties go by row" (drawn: [Row; 5]) {
+test "every list is the same whatever the ids, and ties go by row" {
   set_time_limit(3m)
+  drawn = draw_rows(each(0..16))
   tab = open_with(with_drawn_ids(drawn))
   shown = try_each_delay(tab, drawn)
   delayed = by_report_and_row(drawn, it => it.is_delayed)

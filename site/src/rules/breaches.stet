@@ -34,13 +34,13 @@ spec fn is_real(breach: Breach, roster: Roster) -> Bool {
 // The duty's last minute is on this day or a later one.
 spec fn is_worked_from(duty: Duty, day: Day) -> Bool { (duty.release - 1) / 1440 >= day }
 
-// Looks at the duties that have any hours on `from` or later, for the people whose ids are wanted.
-pub fn survey(roster: Roster, from: Day, is_wanted: fn(Int) -> Bool) -> Survey {
+// Looks at the duties that have any hours on `from` or later, for the people with these ids.
+pub fn survey(roster: Roster, from: Day, ids: [Int]) -> Survey {
   // So the page never says "No known breach" when there is one.
   claim every person in roster.people {
     every duty in person.schedule.duties() {
       every limit in roster.limits {
-        if is_wanted(person.id) and is_worked_from(duty, from) and is_broken(person, duty, limit) {
+        if ids.has(person.id) and is_worked_from(duty, from) and is_broken(person, duty, limit) {
           any breach in result.breaches { breach.person_id == person.id and breach.duty == duty }
         }
       }
@@ -52,11 +52,11 @@ pub fn survey(roster: Roster, from: Day, is_wanted: fn(Int) -> Bool) -> Survey {
   }
 
   // Nor does it list one that isn't there.
-  claim every breach in result.breaches { is_wanted(breach.person_id) and is_real(breach, roster) }
+  claim every breach in result.breaches { ids.has(breach.person_id) and is_real(breach, roster) }
 
   var breaches = List<Breach>(), unknown = 0
   for row, person in roster.people {
-    if not is_wanted(person.id) { continue }
+    if not ids.has(person.id) { continue }
     line = person.schedule.timeline()
     for duty in person.schedule.duties() {
       if duty.release <= midnight(from) { continue }
@@ -75,14 +75,12 @@ pub fn survey(roster: Roster, from: Day, is_wanted: fn(Int) -> Bool) -> Survey {
   Survey { breaches, unknown }
 }
 
-// Puts together the surveys of two sets of people. Their ids are in the order of their rows.
+// Puts together the surveys of two sets of people from the same rows.
 pub fn Survey.joined(self, other: Survey) -> Survey {
   claim is_permutation(result.breaches, @breaches + other.breaches)
 
   Survey {
-    breaches: (@breaches + other.breaches).sorted_by(
-      breach => (breach.duty.report, breach.person_id)
-    ),
+    breaches: (@breaches + other.breaches).sorted_by(breach => (breach.duty.report, breach.row)),
     unknown: @unknown + other.unknown,
   }
 }

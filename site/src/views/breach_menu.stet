@@ -12,8 +12,9 @@ pub view BreachMenu() {
   // Those who aren't delayed are surveyed apart, so that moving the slider doesn't repeat that
   // work.
   live late_ids = trial.delays.all.flat_map(delay => delay.members.map(it => it.person_id)).sorted()
-  live on_time = survey(store.roster, store.today, id => not @late_ids.has(id))
-  live found = @on_time.joined(survey(trial.roster, store.today, id => @late_ids.has(id)))
+  live other_ids = store.roster.people.map(it => it.id).filter(id => not @late_ids.has(id))
+  live on_time = survey(store.roster, store.today, @other_ids)
+  live found = @on_time.joined(survey(trial.roster, store.today, @late_ids))
 
   <div class="survey">
     if @found.unknown > 0 {
