@@ -1,6 +1,8 @@
-import test_tabs { BrowserTab, css }
-import ../helpers { cell, contents, open_with, saved_in, times_on, try_delay, verdict }
-import ../rules/helpers as rows { add_row, ann, ben, ed, flo, usual_roster }
+import test_tabs { BrowserTab, css, open_tab }
+import ../helpers {
+  cell, contents, open_as_file, open_with, remove_person, saved_in, times_on, try_delay, verdict,
+}
+import ../rules/helpers as rows { add_row, ann, ben, cabin_crew, ed, flo, hal, usual_roster }
 import ../rules/roster { Roster }
 
 with test_tabs
@@ -85,4 +87,18 @@ test "the delays and their harm show whatever is selected, and are kept or disca
   }
 
   expect saved_in(tab) == usual_roster() and tab.count(css(".late")) == 0
+}
+
+test "the delays and their harm are still listed when another tab removes the selected person" {
+  tab = open_as_file(cabin_crew(others: [("Hal", "0900-1700 5 RC3")]))
+  try_delay(tab, ann, 0, 200)
+  tab.click(cell(hal, 0))
+  remove_person(open_tab("/"), "Hal")
+  saved = saved_in(tab)
+  tab.press("backspace")
+  expect tab.count(css("td[aria-selected=true]")) == 0 and saved_in(tab) == saved
+  expect tab.texts(css(".delay small")) == ["+3:20 ground for Ann, Ben, Flo and Gus"]
+  expect listed(tab) == ["Ann", "Ben", "Flo", "Gus"].flat_map(name => {
+    [Text(name), "Mon 1 Mar · RC1 0800–2120", "Length of duty: 0:20 over"]
+  })
 }
