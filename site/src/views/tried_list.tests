@@ -1,8 +1,11 @@
 import test_tabs { BrowserTab, css, open_tab }
 import ../helpers {
-  cell, contents, open_as_file, open_with, remove_person, saved_in, times_on, try_delay, verdict,
+  begin_typing, cell, contents, open_as_file, open_with, remove_person, saved_in, times_on,
+  try_delay, verdict,
 }
-import ../rules/helpers as rows { add_row, ann, ben, cabin_crew, ed, flo, hal, usual_roster }
+import ../rules/helpers as rows {
+  add_row, ann, ben, cabin_crew, ed, flo, gus, hal, swap_roster, usual_roster, with_typed,
+}
 import ../rules/roster { Roster }
 
 with test_tabs
@@ -101,4 +104,45 @@ test "the delays and their harm are still listed when another tab removes the se
   expect listed(tab) == ["Ann", "Ben", "Flo", "Gus"].flat_map(name => {
     [Text(name), "Mon 1 Mar · RC1 0800–2120", "Length of duty: 0:20 over"]
   })
+}
+
+// Everything that the rest of the panel can be showing.
+type Selected = delayed_duty | harmed_duty | other_duty | day_off | blank | block | typing | nothing
+
+fn select(tab: BrowserTab, selected: Selected) {
+  match selected {
+    :delayed_duty => tab.click(cell(ann, 0))
+    :harmed_duty => tab.click(cell(ben, 1))
+    :other_duty | :block | :nothing => tab.click(cell(hal, 1))
+    :day_off => tab.click(cell(hal, 3))
+    :blank => tab.click(cell(hal, 5))
+    :typing => begin_typing(tab, hal, 3, "off")
+  }
+
+  if selected is :block { tab.press("shift+right") }
+  if selected is :nothing { remove_person(open_tab("/"), "Hal") }
+}
+
+test "the list reads the same, stays open and hands over the same duty, whatever is selected" {
+  set_time_limit(2m)
+  selected = Selected.all[each(0..Selected.all.size)]
+  var roster = with_typed(swap_roster(), hal, [(5, "")])
+  for number in 1..=4 { add_row(edit roster, "Free {number}", "First officer", []) }
+  tab = open_with(roster)
+  try_delay(tab, gus, 0, 10)
+  try_delay(tab, ann, 0, 90)
+  tab.click("Show 1 more offer")
+  before = tab.texts(css("#tried"))
+
+  select(tab, selected)
+  expect tab.texts(css("#tried")) == before
+  expect listed(tab) == ["Ben", "Tue 2 Mar · RC7 0700–1500", "Rest before duty: 0:30 short"]
+  expect tab.is_visible("Select a cell to see its details.") == (selected is :nothing)
+
+  (saved, current) = (saved_in(tab), tab.texts(css("tr.current .name button")))
+  tab.click(css(".harm [aria-label='Hand over Tue 2 Mar to Free 4']"))
+  taker = roster.people[8].id
+  expect saved_in(tab)
+    == with_typed(with_typed(saved, ben, [(1, "off")]), taker, [(1, "0700-1500 5 RC7")])
+  expect tab.texts(css("tr.current .name button")) == current and tab.count(css(".delay")) == 2
 }
