@@ -59,7 +59,7 @@ The first visit has a sample, in which Amara and Sofia fly RC204 today. Drag **T
 - **Trying another delay keeps the earlier ones,** but replaces any that shares a duty with it.
   Select any of a delay's duties to adjust it. Cells, totals, the chart and the breach count show
   all the delays together. The panel lists them, and then every duty that they harm, compared with
-  the saved roster, by report and then by row.
+  the saved roster, by report and then by row. It does so whatever is selected, even if nothing is.
 - **Keep** saves them all as one step for Undo, and **Discard** drops them all.
 - **A delay is dropped,** and the page says so, if an edit, an Undo or another tab changes who is in
   it, changes one of its duties or leaves it too little room. The others stay.

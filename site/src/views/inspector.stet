@@ -1,4 +1,4 @@
-// The panel that explains the current cell.
+// The panel that explains the current cell, and lists the delays that are being tried.
 import avatar { Avatar }
 import icons { Icon }
 import ../rules/clock { Day, day_text, hours_text }
@@ -20,23 +20,13 @@ import ./wording
 
 pub view Inspector() {
   <aside class="inspector" aria-label="Current cell">
-    if cursor.place is none {
+    if selection.person is some(person) and cursor.place is some(place) {
+      <CurrentCell person={person} place={place}/>
+    } else {
       <section><p>"Select a cell to see its details."</p></section>
     }
-    person = selection.person else return
-    place = cursor.place else return
-    <Heading person={person} day={place.day}/>
-    if cursor.places.size > 1 {
-      <BlockTools/>
-    } else if flight.member is some(member) {
-      <DutySummary member={member}/>
-      if flight.crew.size > 1 { <CrewList name={member.duty.flight}/> }
-      <DelayPanel key="{member.person_id} {member.duty.report}" member={member}/>
-    } else {
-      <FreeDay place={place} entry={selection.entries.first()}/>
-    }
     if trial.is_trying { <TriedList/> }
-    if cursor.places.size == 1 and selection.duty is some(duty) {
+    if cursor.places.size == 1 and selection.person is some(person) and selection.duty is some(duty) {
       <section aria-labelledby="cover-title">
         <h3 id="cover-title">"Who could take this duty"</h3>
         <CoverList owner={person} duty={duty}/>
@@ -44,6 +34,19 @@ pub view Inspector() {
       <Readings duty={duty}/>
     }
   </aside>
+}
+
+view CurrentCell(person: Person, place: Place) {
+  <Heading person={person} day={place.day}/>
+  if cursor.places.size > 1 {
+    <BlockTools/>
+  } else if flight.member is some(member) {
+    <DutySummary member={member}/>
+    if flight.crew.size > 1 { <CrewList name={member.duty.flight}/> }
+    <DelayPanel key="{member.person_id} {member.duty.report}" member={member}/>
+  } else {
+    <FreeDay place={place} entry={selection.entries.first()}/>
+  }
 }
 
 view Heading(person: Person, day: Day) {
