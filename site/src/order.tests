@@ -2,7 +2,7 @@
 import random
 import test_tabs { BrowserTab, css }
 import ./helpers { cell, open_with, try_delay }
-import ./rules/helpers as rows { add_row }
+import ./rules/helpers as rows { add_row, ben, cabin_crew, hal }
 import ./rules/roster { Roster }
 import ./rules/sample { usual_limits }
 
@@ -84,4 +84,20 @@ test "every list is the same whatever the ids, and ties go by row" {
   expect tab.texts(css(".delay small")) == delayed.map(name => "+3:20 ground for {name}")
   tab.close()
   expect try_each_delay(open_with(roster_of(drawn)), drawn) == shown
+}
+
+// Ann, Flo and Hal are on RC1, and Ben and Gus report for RC2 at the same minute.
+fn two_crews() -> Roster {
+  cabin_crew(others: [("Ben", "0800-1800 6 RC2"), ("Gus", "0800-1800 6 RC2")])
+}
+
+const both_delays: List<Text> = [
+  "+0:10 ground for Ann, Flo and Hal",
+  "+0:10 ground for Ben and Gus",
+]
+
+test "Ann's crew's delay is listed before Ben's, even if it was tried from Hal's cell" {
+  tab = open_with(two_crews())
+  for row in [ben, hal] { try_delay(tab, row, 0, 10) }
+  expect tab.texts(css(".delay small")) == both_delays
 }
