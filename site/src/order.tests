@@ -91,13 +91,20 @@ fn two_crews() -> Roster {
   cabin_crew(others: [("Ben", "0800-1800 6 RC2"), ("Gus", "0800-1800 6 RC2")])
 }
 
-const both_delays: List<Text> = [
-  "+0:10 ground for Ann, Flo and Hal",
-  "+0:10 ground for Ben and Gus",
-]
-
 test "Ann's crew's delay is listed before Ben's, even if it was tried from Hal's cell" {
   tab = open_with(two_crews())
   for row in [ben, hal] { try_delay(tab, row, 0, 10) }
-  expect tab.texts(css(".delay small")) == both_delays
+  expect tab.texts(css(".delay small"))
+    == ["+0:10 ground for Ann, Flo and Hal", "+0:10 ground for Ben and Gus"]
+}
+
+test "the panel's lists are the same from any of each crew's cells, whichever is tried first" {
+  set_time_limit(2m)
+  var chosen = [each(1, 3, 5), each(2, 4)]
+  if each(false, true) { chosen.reverse() }
+  tab = open_with(two_crews())
+  for row in chosen { try_delay(tab, row, 0, 200) }
+  expect tab.texts(css(".delay small"))
+    == ["+3:20 ground for Ann, Flo and Hal", "+3:20 ground for Ben and Gus"]
+  expect tab.texts(css(".owner")) == ["Ann", "Ben", "Flo", "Gus", "Hal"]
 }
