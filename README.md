@@ -225,6 +225,8 @@ delay which wasn't dropped fits its whole crew, and that an offered or swapped d
   release lets more of the flying fit there.
 - **A flight's own delay** is any that has one of its crew's duties, even for just one person, since
   a delay on the flight would replace it. That keeps a `+` exact for what the slider then does.
+- **A delay is listed under the duty that it was first tried on,** by that duty's report. Ties go to
+  the delay with the highest row that reports then, whichever of those people was selected.
 - **Two duties of one flight can have different crews,** if a third overlaps only one of them. A
   delay keeps the people that it was first tried for, whichever duty it's adjusted from, and the
   panel names them if they aren't that duty's crew. A hand-over or a swap never changes who is in

@@ -11,9 +11,7 @@ import ./cover_list { CoverList }
 import ./wording
 
 pub view TriedList() {
-  live delays = trial.delays.all.sorted_by(delay => {
-    (delay.lead.duty.report, store.roster.row(delay.lead.person_id) else panic("it's standing"))
-  })
+  live delays = trial.delays.all.sorted_by(delay => (delay.lead.duty.report, top_row(delay)))
 
   <section id="tried" aria-labelledby="tried-title">
     <h3 id="tried-title">"Being tried"</h3>
@@ -28,6 +26,13 @@ pub view TriedList() {
       }
     </ul>
   </section>
+}
+
+// The highest row of those who report with the lead, so it's the same whichever of them that is.
+fn top_row(delay: Delay) -> Size {
+  together = delay.members.filter(member => member.duty.report == delay.lead.duty.report)
+  together.filter_map(member => store.roster.row(member.person_id)).min()
+    else panic("it's standing")
 }
 
 view DelayRow(delay: Delay) {
