@@ -180,7 +180,7 @@ anything on the blank days before a person's last duty, but not for duties that 
   figure breaks the limit however the blank days are filled.
 - That the colleagues who are ruled out are just those with no offer and no swap, and the reason
   that's given for each.
-- That no list depends on people's ids, and so on how they came onto the roster.
+- That no list depends on how people came onto the roster, and the order of the tried delays.
 - Which breach a cell names, and the count of unknown duties.
 - The chart's line between its points. The totals at those points are proved.
 - That a swap is saved whole and undone in one step, that a harmed duty shows three offers and three

@@ -26,7 +26,9 @@ pub view Inspector() {
       <section><p>"Select a cell to see its details."</p></section>
     }
     if trial.is_trying { <TriedList/> }
-    if cursor.places.size == 1 and selection.person is some(person) and selection.duty is some(duty) {
+    if cursor.places.size == 1
+        and selection.person is some(person)
+        and selection.duty is some(duty) {
       <section aria-labelledby="cover-title">
         <h3 id="cover-title">"Who could take this duty"</h3>
         <CoverList owner={person} duty={duty}/>
