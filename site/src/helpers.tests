@@ -1,14 +1,13 @@
-// Helpers for the page's tests, in which today is always Monday 1 March 2027.
+// Helpers for the page's tests. The rosters that they open are in rules/helpers.tests.
 import json
 import test_tabs { BrowserTab, css, open_blank_tab }
-import ./rules/roster { Person, Place, Roster, Typed }
+import ./rules/helpers as rows { day_zero }
+import ./rules/roster { Person, Roster }
 import ./rules/sheet { write_sheet }
-
-pub const today = 20_878
 
 // A cell, by its person's row, which counts from 1, and its days after today.
 pub fn cell(person: Int, day: Int, part: Str = "") -> Text {
-  css("#grid tr:nth-child({person}) > td[id$='-{today + day}'] {part}")
+  css("#grid tr:nth-child({person}) > td[id$='-{day_zero + day}'] {part}")
 }
 
 // What a cell says about its duty, such as "+0:45 14d duty".
@@ -57,17 +56,6 @@ pub fn try_delay(tab: BrowserTab, person: Int, day: Int, minutes: Int) {
   tab.type("Delay", "{minutes}")
 }
 
-// Adds a captain, with what's typed on each day from 30 before today to 14 after.
-pub fn add_crew(edit roster: Roster, name: Str, text_on: fn(Int) -> Text) {
-  person_id = roster.add_person(name, "Captain")
-  var typed = List<Typed>()
-  for day in -30..=14 {
-    typed.push(Typed { place: Place { person_id, day: today + day }, text: text_on(day) })
-  }
-
-  roster = roster.with_cells(typed)
-}
-
 pub fn open_with(roster: Roster) -> BrowserTab {
   tab = open_blank_tab()
   tab.store(:local, "roster", json.encode(roster))
@@ -75,11 +63,16 @@ pub fn open_with(roster: Roster) -> BrowserTab {
   tab
 }
 
-// Replaces everyone on a saved roster, from a CSV file.
-pub fn open_file(tab: BrowserTab, people: [Person]) {
-  tab.add_file("crew.csv", "text/csv", write_sheet(people, []).bytes)
+// The page opens the file at once, unless it has a mistake or would replace the planner's own work.
+pub fn choose_file(tab: BrowserTab, csv: [u8]) {
+  tab.add_file("crew.csv", "text/csv", csv)
   tab.click("Roster")
   tab.type(css("input[type=file]"), "crew.csv")
+}
+
+// Replaces everyone on a saved roster, from a CSV file.
+pub fn open_file(tab: BrowserTab, people: [Person]) {
+  choose_file(tab, write_sheet(people, []))
   tab.click("Replace")
 }
 

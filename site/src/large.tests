@@ -1,14 +1,15 @@
 // A roster of the size that a real base has: 60 people, with a year behind them and two months
 // ahead.
 import test_tabs { css, open_tab }
-import ./helpers { cell, enter, today, verdict }
+import ./helpers { cell, choose_file, enter, verdict }
 import ./rules/clock { date_of }
+import ./rules/helpers as rows { day_zero }
 
 // Everyone works four days and has three off, each a day after the row above. Those who work
 // on the same day, among each ten rows, are a crew.
 fn large_sheet() -> Text {
   var text = "Name,Role"
-  for day in -365..60 { text.add(",{date_of(today + day)}") }
+  for day in -365..60 { text.add(",{date_of(day_zero + day)}") }
   for row in 0..60 {
     text.add("\nPerson {row + 1},{if row < 30 { "Captain" } else { "First officer" }}")
     for day in -365..60 {
@@ -22,9 +23,7 @@ fn large_sheet() -> Text {
 test "a large roster can be opened, edited and delayed" with test_tabs {
   set_time_limit(3m)
   tab = open_tab("/")
-  tab.add_file("base.csv", "text/csv", large_sheet().bytes)
-  tab.click("Roster")
-  tab.type(css("input[type=file]"), "base.csv")
+  choose_file(tab, large_sheet())
   expect verdict(tab, 1, 0) == "+3:00 rest"
   tab.click(cell(2, 1))
   tab.click("Later week")

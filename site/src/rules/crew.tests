@@ -1,4 +1,6 @@
-import ./helpers { ann, ben, cy, di, ed, flo, hour, member_on, usual_roster, with_typed }
+import ./helpers {
+  ann, ben, cy, di, ed, flo, hour, member_on, usual_roster, with_typed, without_history,
+}
 
 fn ids_with(roster: Roster, person_id: Int) -> List<Int> {
   crew_of(roster, member_on(roster, person_id)).map(member => member.person_id)
@@ -30,10 +32,6 @@ test "the later of someone's two duties counts, unless the earlier is the one th
 
 fn rc1(roster: Roster) -> FlightFigure {
   flight_figure(figures_of(roster, crew_of(roster, member_on(roster, ann)), :ground))
-}
-
-fn without_history(roster: Roster, person_id: Int) -> Roster {
-  with_typed(roster, person_id, List.filled_by(27, at => (at - 30, Text(""))))
 }
 
 test "the flight's figure is its crew's least, and a tie goes to the higher row" {

@@ -1,11 +1,13 @@
-// Short ways to write timelines in tests. Hours count from midnight on a day 0 that's in 2027.
+// Short ways to write timelines and rosters in tests. Days and hours count from the start of day 0.
 import ./clock { Minute }
 import ./crew { Member }
 import ./roster { Place, Roster, Typed }
 import ./sample { usual_limits }
 import ./schedule { Duty, Entry }
 import ./timeline { Span, Timeline }
+import ./trials { Delay, Delays }
 
+// Monday 1 March 2027, which is today in the page's tests.
 pub const day_zero = 20_878
 
 pub fn hour(hours: Int) -> Minute { day_zero * 1440 + hours * 60 }
@@ -38,6 +40,15 @@ pub fn with_typed(roster: Roster, person_id: Int, cells: [(Int, Text)]) -> Roste
   roster.with_cells(cells.map(((day, text)) => {
     Typed { place: Place { person_id, day: day_zero + day }, text }
   }))
+}
+
+pub fn blanks(from: Int, to: Int) -> List<(Int, Text)> {
+  List.filled_by(to - from + 1, at => (from + at, Text("")))
+}
+
+// Their history then goes back only three days.
+pub fn without_history(roster: Roster, person_id: Int) -> Roster {
+  with_typed(roster, person_id, blanks(-30, -4))
 }
 
 // Adds someone who has these cells, and is otherwise off from day −30 to day 14.
@@ -97,4 +108,16 @@ pub fn cabin_crew(others: List<(Text, Text)> = []) -> Roster {
 pub fn member_on(roster: Roster, person_id: Int, day: Int = 0) -> Member {
   entries = roster.entries_at(Place { person_id, day: day_zero + day })
   Member { person_id, duty: entries[0].as_duty() else panic("they don't work that day") }
+}
+
+// Tries a delay on the ground, on a person's first duty of a day.
+pub fn try_on(
+  edit delays: Delays,
+  saved: Roster,
+  id: Int,
+  minutes: Int,
+  day: Int = 0,
+  is_alone: Bool = false,
+) {
+  delays.set(saved, Delay(saved, member_on(saved, id, day: day), is_alone), minutes, :ground)
 }

@@ -1,16 +1,5 @@
 import ./crew { crew_of }
-import ./helpers { ann, ben, gus, late_flo, member_on, swap_roster, with_typed }
-import ./trials { Delay }
-
-// Each delay is a person's id, the day of their duty and its minutes on the ground.
-fn trying(saved: Roster, tried: [(Int, Int, Int)]) -> Delays {
-  var delays = Delays()
-  for (id, day, minutes) in tried {
-    delays.set(saved, Delay(saved, member_on(saved, id, day: day), false), minutes, :ground)
-  }
-
-  delays
-}
+import ./helpers { ann, ben, gus, late_flo, member_on, swap_roster, try_on, with_typed }
 
 // Whom Ben can swap his first duty on day 1 with, which has to be just those it goes through with.
 fn partners(saved: Roster, delays: Delays = Delays()) -> List<Int> {
@@ -56,7 +45,9 @@ test "there's no swap unless the owner could work the duty that they'd get, and 
 test "the owner's own delay can rule a swap out" {
   saved = with_typed(swap_roster(), late_flo, [(1, "0730-1500 4 RC8")])
   minutes = each(90, 91)
-  expect partners(saved, trying(saved, [(ann, 0, minutes)])).has(late_flo) == (minutes == 90)
+  var delays = Delays()
+  try_on(edit delays, saved, ann, minutes)
+  expect partners(saved, delays).has(late_flo) == (minutes == 90)
 }
 
 test "nor is there a swap that only a delay would allow, on either side" {
@@ -65,7 +56,8 @@ test "nor is there a swap that only a delay would allow, on either side" {
   id = each(ben, late_flo)
   var saved = with_typed(swap_roster(), id, [(-3, "2000-2300 0"), (-2, ""), (0, "off")])
   saved.limits = [:total(:flying, 7, 51 * 60)]
-  delays = trying(saved, [(id, -3, 300)])
+  var delays = Delays()
+  try_on(edit delays, saved, id, 300, day: -3)
   expect partners(delays.applied_to(saved)).has(late_flo)
   expect not partners(saved, delays).has(late_flo)
 }
@@ -94,7 +86,8 @@ test "a swap leaves a delay as it was, though it brings someone into its crew" {
   var saved = with_typed(swap_roster(), ben, [(1, "0700-1500 5 RC7; 2200-2300 0 RC7")])
   saved = with_typed(saved, ann, [(1, "1000-2300 5 RC7")])
   saved.limits = []
-  delays = trying(saved, [(ann, 1, 30)])
+  var delays = Delays()
+  try_on(edit delays, saved, ann, 30, day: 1)
   (given, theirs) = (member_on(saved, ben, day: 1), member_on(saved, late_flo, day: 1))
   after = swapped(delays, saved, given, theirs) else panic("they're free")
   expect crew_of(after.saved, delays.all[0].lead).size == 3

@@ -1,10 +1,8 @@
-import ./helpers { ann, ben, cy, day_zero, di, ed, flo, member_on, usual_roster, with_typed }
+import ./helpers {
+  ann, ben, cy, day_zero, di, ed, flo, member_on, try_on, usual_roster, with_typed,
+}
 import ./notation { write_cell }
 import ./offers { colleagues_for }
-
-fn try_on(edit delays: Delays, saved: Roster, id: Int, minutes: Int, is_alone: Bool = false) {
-  delays.set(saved, Delay(saved, member_on(saved, id), is_alone), minutes, :ground)
-}
 
 fn lengths(delays: Delays) -> List<(Int, Int)> {
   delays.all.map(delay => (delay.lead.person_id, Int(delay.minutes)))
@@ -92,7 +90,7 @@ test "nor is a colleague offered a duty that only their own delay would let them
   saved.limits = [:total(:flying, 7, 52 * 60)]
   var delays = Delays()
   expect not is_offered_to_flo(saved, delays, 1)
-  delays.set(saved, Delay(saved, member_on(saved, flo, day: -3), true), 300, :ground)
+  try_on(edit delays, saved, flo, 300, day: -3, is_alone: true)
   expect is_offered_to_flo(delays.applied_to(saved), Delays(), 1)
   expect not is_offered_to_flo(saved, delays, 1)
 }

@@ -1,7 +1,9 @@
 import json
 import test_tabs { BrowserTab, css, open_tab, wait }
-import ../helpers { cell, contents, enter, notices, open_file, open_with, times_on, today, verdict }
-import ../rules/helpers as rows { ann, gus, hal, swap_roster }
+import ../helpers {
+  begin_typing, cell, contents, enter, notices, open_file, open_with, saved_in, times_on, verdict,
+}
+import ../rules/helpers as rows { ann, day_zero, gus, hal, swap_roster }
 import ../rules/roster { Place, Typed }
 
 with test_tabs
@@ -54,10 +56,7 @@ type Edit = typed | opened | pasted | delay | hand_over | added | renamed | remo
 
 fn begin(tab: BrowserTab, kind: Edit) {
   match kind {
-    :typed => {
-      tab.double_click(cell(9, 3))
-      tab.type("Cell", "leave")
-    }
+    :typed => begin_typing(tab, 9, 3, "leave")
     :opened => tab.double_click(cell(3, 1))
     :pasted => tab.click(cell(9, 3))
     :delay | :hand_over => tab.type("Delay", "10")
@@ -86,16 +85,16 @@ fn finish(tab: BrowserTab, kind: Edit) {
 
 // Another tab changes the cell that's opened, the person who's renamed, and a different limit.
 fn save_other_changes(tab: BrowserTab, is_heard: Bool = true) {
-  place = Place { person_id: 3, day: today + 1 }
-  var changed = sample_roster(today).with_cells([Typed { place, text: "leave" }])
+  place = Place { person_id: 3, day: day_zero + 1 }
+  var changed = sample_roster(day_zero).with_cells([Typed { place, text: "leave" }])
   changed.people[2].role = "Trainer"
   changed.limits[3] = :total(:duty, 14, 109 * 60 + 30)
   tab.store(:local, "roster", json.encode(changed), is_heard: is_heard)
 }
 
-// The id of someone who's added to the sample's nine is random, so it's left out.
-fn saved_in(tab: BrowserTab) -> Roster {
-  var saved = json.decode<Roster>(tab.stored(:local, "roster") else "")
+// Leaves out the order of the limits, and the random id of anyone who's added to the sample's nine.
+fn comparable(roster: Roster) -> Roster {
+  var saved = roster
   if saved.people.size == 10 { saved.people[9].id = 10 }
   saved.limits.sort_by(limit => json.encode(limit))
   saved
@@ -113,7 +112,7 @@ test "changes that overlap in two tabs end up as if they were made in turn" {
   begin(tab, kind)
   save_other_changes(tab, is_heard: each(true, false))
   finish(tab, kind)
-  expect saved_in(tab) == saved_in(in_turn)
+  expect comparable(saved_in(tab)) == comparable(saved_in(in_turn))
 }
 
 test "Undo and Redo never go back past another tab's save, even one that wasn't heard" {
@@ -147,7 +146,7 @@ fn without_room(tab: BrowserTab, steps: fn()) {
 
 test "Undo of a file that couldn't be saved doesn't erase what a second tab has saved since" {
   (first, second) = (open_with(swap_roster()), open_tab("/"))
-  without_room(first, () => open_file(first, sample_roster(today).people))
+  without_room(first, () => open_file(first, sample_roster(day_zero).people))
   enter(second, gus, 1, "leave")
   first.press("ctrl+z")
   for tab in [first, second] {
@@ -181,13 +180,13 @@ test "whatever a tab does after a failed save, it does to what another tab has s
   without_room(tab, () => enter(tab, 8, 5, "leave"))
   tab.click(cell(1, 0))
   begin(tab, kind)
-  tab.store(:local, "roster", json.encode(sample_roster(today)), is_heard: is_heard)
+  tab.store(:local, "roster", json.encode(sample_roster(day_zero)), is_heard: is_heard)
   save_other_changes(tab, is_heard: is_heard)
   finish(tab, kind)
 
   // A cell that was only opened saves nothing, so Undo is what makes that tab look.
   if kind is :opened { tab.press("ctrl+z") }
-  expect saved_in(tab) == saved_in(in_turn)
+  expect comparable(saved_in(tab)) == comparable(saved_in(in_turn))
   expect notices(tab).size == 1 and not tab.is_visible(css(".trouble"))
 }
 
@@ -222,7 +221,7 @@ test "every kind of change outlasts a crash five seconds later" {
 
 // The page as it was before it kept any files, which may still be open in some tab.
 fn save_in_old_page(tab: BrowserTab, day: Int, text: Str, is_heard: Bool = true) {
-  place = Place { person_id: 9, day: today + day }
+  place = Place { person_id: 9, day: day_zero + day }
   changed = saved_in(tab).with_cells([Typed { place, text }])
   tab.store(:local, "roster", json.encode(changed), is_heard: is_heard)
 }
@@ -304,7 +303,7 @@ test "a backup that can't be read is reported, and left until something is chang
 
 test "a name that would now be refused still loads, and stays when its row is changed" {
   tab = open_tab("/")
-  tab.store(:local, "roster", json.encode(sample_roster(today)).replace("RC204", "RC1 2:45 RC2"))
+  tab.store(:local, "roster", json.encode(sample_roster(day_zero)).replace("RC204", "RC1 2:45 RC2"))
   tab.reload()
   enter(tab, 1, 3, "leave")
   expect contents(tab, 1, 3) == "leave"

@@ -1,6 +1,7 @@
 import test_tabs { BrowserTab, css, open_tab }
-import ../helpers { add_crew, cell, enter, open_with, today, verdict }
+import ../helpers { cell, choose_file, enter, open_with, verdict }
 import ../rules/clock { date_of }
+import ../rules/helpers as rows { add_row, blanks, day_zero }
 import ../rules/limits { Limit }
 import ../rules/roster { Roster }
 import ../rules/sample { usual_limits }
@@ -47,7 +48,7 @@ test "a lower bound allows for a duty on tomorrow's blank day" {
   tab = open_tab("/")
   var sheet = "Name,Role", row = "Ada,Captain"
   for day in -30..=4 {
-    sheet.add(",{date_of(today + day)}")
+    sheet.add(",{date_of(day_zero + day)}")
     row.add(match day {
       0 => ",1200-2000 4"
       1 => ","
@@ -56,9 +57,7 @@ test "a lower bound allows for a duty on tomorrow's blank day" {
     })
   }
 
-  tab.add_file("ada.csv", "text/csv", "{sheet}\n{row}".bytes)
-  tab.click("Roster")
-  tab.type(css("input[type=file]"), "ada.csv")
+  choose_file(tab, "{sheet}\n{row}")
   expect verdict(tab, 1, 0) == "≥0:00 rest"
   tab.click(cell(1, 0))
   expect tab.has_text(
@@ -85,10 +84,8 @@ test "a colleague with the very same duty isn't marked as harmed" {
 // Opens a roster of Ann alone, who works on these days, has one that's blank, and is otherwise off.
 fn open_ann(worked: [Int], blank: Int, limits: List<Limit> = usual_limits) -> BrowserTab {
   var roster = Roster { limits }
-  add_crew(edit roster, "Ann", day => {
-    if worked.has(day) { "0800-1800 6" } else if day == blank { "" } else { "off" }
-  })
-
+  duties = worked.map(day => (day, Text("0800-1800 6")))
+  add_row(edit roster, "Ann", "Captain", duties + blanks(blank, blank))
   open_with(roster)
 }
 

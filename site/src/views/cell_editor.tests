@@ -1,6 +1,6 @@
 import test_tabs { css, open_tab }
 import extra/data_table/clipboard_text
-import ../helpers { cell, contents, enter, is_current, verdict }
+import ../helpers { begin_typing, cell, contents, enter, is_current, verdict }
 
 with test_tabs
 
@@ -35,8 +35,7 @@ test "a mistake keeps the draft open, and Escape drops it" {
 
 test "clicking elsewhere saves a draft in its own cell, or says why it couldn't" {
   tab = open_tab("/")
-  tab.double_click(cell(9, 3))
-  tab.type("Cell", "leave")
+  begin_typing(tab, 9, 3, "leave")
   tab.double_click(cell(2, 0))
   expect contents(tab, 9, 3) == "leave" and tab.value("Cell") == "off"
   tab.type("Cell", "0600-2500 4")
@@ -48,8 +47,7 @@ test "clicking elsewhere saves a draft in its own cell, or says why it couldn't"
 
 test "a draft waits while the planner looks something up in another window" {
   tab = open_tab("/")
-  tab.double_click(cell(9, 3))
-  tab.type("Cell", "0600-1430")
+  begin_typing(tab, 9, 3, "0600-1430")
 
   // When its window loses the focus, a field is told so, and yet stays the page's active element.
   tab.fire_event("Cell", "blur")
@@ -111,8 +109,7 @@ test "a paste changes just the cells that were copied, even blank ones" {
 
 test "two tabs keep each other's changes, and Undo can't erase them" {
   (first, second) = (open_tab("/"), open_tab("/"))
-  first.double_click(cell(3, 1))
-  first.type("Cell", "leave")
+  begin_typing(first, 3, 1, "leave")
   enter(second, 2, 0, "leave")
   first.press("enter")
   expect contents(second, 3, 1) == "leave" and contents(first, 2, 0) == "leave"

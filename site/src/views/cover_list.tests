@@ -1,10 +1,8 @@
 import json
 import test_tabs { BrowserTab, css, open_tab }
-import ../helpers {
-  add_crew, cell, contents, enter, open_with, saved_in, times_on, try_delay, verdict,
-}
+import ../helpers { cell, contents, enter, open_with, saved_in, times_on, try_delay, verdict }
 import ../rules/helpers as rows {
-  add_row, ann, ben, cy, ed, flo, hal, late_flo, swap_roster, usual_roster, with_typed,
+  add_row, ann, ben, blanks, cy, ed, flo, hal, late_flo, swap_roster, usual_roster, with_typed,
 }
 import ../rules/roster { Roster }
 import ../rules/sample { usual_limits }
@@ -76,13 +74,10 @@ test "a double click hands over one duty, though another button moves under it" 
 
 test "every list of offers says whose next week isn't planned, and puts them last" {
   var roster = Roster { limits: usual_limits }
-  add_crew(edit roster, "Ann", day => if day == 0 { "1400-2300 5" } else { "off" })
-  add_crew(edit roster, "Ben", day => if day >= 1 { "" } else { "off" })
-  add_crew(edit roster, "Cy", day => if day >= 7 { "" } else { "off" })
-  add_crew(edit roster, "Di", day => {
-    if day == 1 { "1200-2000 5" } else if day >= 8 { "" } else { "off" }
-  })
-
+  add_row(edit roster, "Ann", "Captain", [(0, "1400-2300 5")])
+  add_row(edit roster, "Ben", "Captain", blanks(1, 14))
+  add_row(edit roster, "Cy", "Captain", blanks(7, 14))
+  add_row(edit roster, "Di", "Captain", [(1, Text("1200-2000 5"))] + blanks(8, 14))
   tab = open_with(roster)
   offers: List<Text> = [
     "Di could absorb +1:00 (rest)",
@@ -183,8 +178,7 @@ test "a swap is saved at once and undone whole, and the delay is still being tri
 
 test "swaps are ordered as offers are, and say whose week isn't planned" {
   var roster = swap_roster()
-  blanks = List.filled_by(11, at => (at + 4, Text("")))
-  add_row(edit roster, "Ivy", "First officer", [(1, Text("1600-2200 4 RC12"))] + blanks)
+  add_row(edit roster, "Ivy", "First officer", [(1, Text("1600-2200 4 RC12"))] + blanks(4, 14))
   add_row(edit roster, "Jo", "First officer", [(1, "1200-1600 3 RC10"), (2, "0500-1300 5 RC5")])
   expect swaps_in(open_late(roster), harms) == [
     flo_swaps,

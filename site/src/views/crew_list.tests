@@ -1,6 +1,6 @@
 import test_tabs { BrowserTab, css }
 import ../helpers { cell, is_current, open_with, try_delay, verdict }
-import ../rules/helpers as rows { ann, ben, cy, di, flo, usual_roster, with_typed }
+import ../rules/helpers as rows { ann, ben, cy, di, flo, usual_roster, with_typed, without_history }
 
 with test_tabs
 
@@ -28,11 +28,10 @@ test "selecting a duty marks its crew, and gives each one's figure and the fligh
 }
 
 test "missing history makes the flight's figure a ≤, and says whose it is" {
-  blanks = List.filled_by(27, at => (at - 30, Text("")))
-  roster = with_typed(usual_roster(), ann, blanks)
+  roster = without_history(usual_roster(), ann)
   expect flight_text(open_with(roster))
     == "≤1:00 Set by Ben: rest before duty, on Tue 2 Mar. That's if the blank days are rest. Ann's duty can't be confirmed."
-  expect flight_text(open_with(with_typed(roster, cy, blanks)))
+  expect flight_text(open_with(without_history(roster, cy)))
     .ends_with("The duties of Ann and Cy can't be confirmed.")
 }
 

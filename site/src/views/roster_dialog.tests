@@ -1,5 +1,5 @@
 import test_tabs { css, open_tab, role }
-import ../helpers { contents, enter, verdict }
+import ../helpers { choose_file, contents, enter, verdict }
 
 with test_tabs
 
@@ -12,17 +12,13 @@ test "a download can be opened again, and has no delay that's only being tried" 
   expect tab.is_visible("Nobody is on this roster yet")
   file = tab.downloads()[0]
   expect file.name == "crew-roster-2027-03-01.csv"
-  tab.add_file(file.name, "text/csv", file.body)
-  tab.click("Roster")
-  tab.type(css("input[type=file]"), file.name)
+  choose_file(tab, file.body)
   expect tab.count(css("tbody tr")) == 9 and verdict(tab, 1, 0) == "+0:45 14d duty"
 }
 
 test "a file with a mistake changes nothing" {
   tab = open_tab("/")
-  tab.add_file("bad.csv", "text/csv", "Name,Role,2027-03-01\nAda,Captain,0600-2500 4".bytes)
-  tab.click("Roster")
-  tab.type(css("input[type=file]"), "bad.csv")
+  choose_file(tab, "Name,Role,2027-03-01\nAda,Captain,0600-2500 4")
   expect tab.has_text(css("dialog .alert"), "Ada, Mon 1 Mar: “2500” isn't a time")
   tab.click("Close")
   expect tab.is_disabled("Undo")
