@@ -1,6 +1,6 @@
 import test_tabs { css, open_blank_tab, open_tab }
 import ./helpers { begin_typing, cell, contents, enter, open_with, press_keys, saved_in, verdict }
-import ./rules/helpers as rows { ben, swap_roster, with_typed }
+import ./rules/helpers as rows { swap_roster, with_typed }
 
 with test_tabs
 
@@ -9,24 +9,24 @@ test "the first visit shows a fortnight of the sample" {
   headings = tab.texts(css("th.day"))
   expect headings.size == 14 and headings[0] == "Sat 27 Feb" and headings[13] == "Fri 12 Mar"
   expect tab.texts(css("th[aria-current]")) == ["Mon 1 Mar"]
-  expect tab.texts(cell(1, 0, part: ".times")) == ["0815–1805"]
+  expect tab.texts(cell("Amara", 0, part: ".times")) == ["0815–1805"]
 }
 
 test "each cell has its slack and the limit that comes first" {
   tab = open_tab("/")
 
   // The 14 days to Amara's release on day 9 have 6 × 11:55 + 3 × 9:50 + 8:15, which is 109:15.
-  expect verdict(tab, 1, 0) == "+0:45 14d duty"
+  expect verdict(tab, "Amara", 0) == "+0:45 14d duty"
 
   // She's released at 1835 on day 6, and reports at 0640.
-  expect verdict(tab, 1, 6) == "+0:05 rest"
+  expect verdict(tab, "Amara", 6) == "+0:05 rest"
 
   // Idris is released at 2225 on day 2, and reports at 0545.
-  expect verdict(tab, 8, 3) == "−4:40 rest"
+  expect verdict(tab, "Idris", 3) == "−4:40 rest"
 
   // Mei's history only goes back a day. She's released at 1520, and reports at 0550.
-  expect verdict(tab, 5, 0) == "≤2:30 unknown"
-  expect tab.texts(cell(5, -2, part: ".sr-only")) == ["unknown"]
+  expect verdict(tab, "Mei", 0) == "≤2:30 unknown"
+  expect tab.texts(cell("Mei", -2, part: ".sr-only")) == ["unknown"]
 }
 
 test "the sample has shared flights, and Amara sets the figure for hers" {
@@ -34,7 +34,7 @@ test "the sample has shared flights, and Amara sets the figure for hers" {
   expect tab.texts(css(".crew li"))
     == ["Amara Okafor Captain +0:45 14d duty", "Sofia Marchetti First officer +2:10 rest"]
   expect tab.texts(css(".flight-figure strong")) == ["+0:45"]
-  tab.click(cell(9, 0))
+  tab.click(cell("Hanna", 0))
   expect tab.texts(css(".crew button")) == ["Priya Raman", "Hanna Novak"]
 }
 
@@ -42,7 +42,7 @@ test "the page says that it's a sample until something is saved" {
   tab = open_tab("/")
   tab.resize(1440, 900)
   expect tab.is_visible("Start your own")
-  enter(tab, 2, 0, "leave")
+  enter(tab, "Jonas", 0, "leave")
   expect not tab.is_visible("Start your own")
 }
 
@@ -52,11 +52,11 @@ test "it fits a phone, where a cell can be tapped and edited" {
   tab.resize(390, 800)
   tab.visit("/")
   expect not tab.overflows_horizontally(css("html"))
-  tab.tap(cell(2, 0))
+  tab.tap(cell("Jonas", 0))
   tab.tap("Edit cell")
   tab.type("Cell", "leave")
   tab.press("enter")
-  expect contents(tab, 2, 0) == "leave"
+  expect contents(tab, "Jonas", 0) == "leave"
 }
 
 test "a duty that's half typed is finished after the window is narrowed or the phone is turned" {
@@ -64,11 +64,11 @@ test "a duty that's half typed is finished after the window is narrowed or the p
   (from, to) = each(((1440, 900), (720, 900)), ((390, 844), (844, 390)), ((844, 390), (390, 844)))
   tab = open_with(swap_roster())
   tab.resize(from.0, from.1)
-  begin_typing(tab, ben, 1, "0900-1700 5")
+  begin_typing(tab, "Ben", 1, "0900-1700 5")
   tab.resize(to.0, to.1)
   press_keys(tab, " RC3")
   tab.press("enter")
-  expect saved_in(tab) == with_typed(swap_roster(), ben, [(1, "0900-1700 5:00 RC3")])
+  expect saved_in(tab) == with_typed(swap_roster(), "Ben", [(1, "0900-1700 5:00 RC3")])
 }
 
 test "typed minutes are tried after the window is narrowed" {
@@ -83,7 +83,7 @@ test "typed minutes are tried after the window is narrowed" {
 test "the editor is still in sight once a phone has been turned" {
   tab = open_tab("/")
   tab.resize(390, 844)
-  begin_typing(tab, 5, 1, "0900-1700 5")
+  begin_typing(tab, "Mei", 1, "0900-1700 5")
   tab.resize(844, 390)
   editor = tab.bounding_box("Cell")
   expect editor.overlaps(tab.bounding_box(css(".board"))) and editor.y + editor.height <= 391.0
@@ -144,7 +144,7 @@ test "at any change of size, every field keeps its typing, and the next key goes
 
 test "with nothing typed, a reload asks nothing" {
   (tab, form) = (open_tab("/"), Form.all[each(0..Form.all.size)])
-  enter(tab, 2, 0, "leave")
+  enter(tab, "Jonas", 0, "leave")
   tab.click(form.opener)
   tab.reload()
   expect tab.browser_messages() == []

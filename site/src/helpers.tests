@@ -5,28 +5,32 @@ import ./rules/helpers as rows { day_zero }
 import ./rules/roster { Person, Roster }
 import ./rules/sheet { write_sheet }
 
-// A cell, by its person's row, which counts from 1, and its days after today.
-pub fn cell(person: Int, day: Int, part: Str = "") -> Text {
-  css("#grid tr:nth-child({person}) > td[id$='-{day_zero + day}'] {part}")
+// A cell, by its person's whole name or first name, and its days after today.
+pub fn cell(name: Str, day: Int, part: Str = "") -> Text {
+  button = ":is([aria-label='Edit {name}'], [aria-label^='Edit {name} '])"
+  css("#grid th:has(> {button}) ~ td[id$='-{day_zero + day}'] {part}")
 }
+
+// Everyone's name, from the top row down.
+pub fn row_names(tab: BrowserTab) -> List<Text> { tab.texts(css("#grid .name button")) }
 
 // What a cell says about its duty, such as "+0:45 14d duty".
-pub fn verdict(tab: BrowserTab, person: Int, day: Int) -> Text {
-  tab.texts(cell(person, day, part: ":is(.figure, .tag)")).join(" ")
+pub fn verdict(tab: BrowserTab, name: Str, day: Int) -> Text {
+  tab.texts(cell(name, day, part: ":is(.figure, .tag)")).join(" ")
 }
 
-pub fn is_current(tab: BrowserTab, person: Int, day: Int) -> Bool {
-  tab.attribute(css("#grid"), "aria-activedescendant") == tab.attribute(cell(person, day), "id")
+pub fn is_current(tab: BrowserTab, name: Str, day: Int) -> Bool {
+  tab.attribute(css("#grid"), "aria-activedescendant") == tab.attribute(cell(name, day), "id")
 }
 
-pub fn enter(tab: BrowserTab, person: Int, day: Int, text: Str) {
-  begin_typing(tab, person, day, text)
+pub fn enter(tab: BrowserTab, name: Str, day: Int, text: Str) {
+  begin_typing(tab, name, day, text)
   tab.press("enter")
 }
 
 // Leaves the text waiting in the cell's editor.
-pub fn begin_typing(tab: BrowserTab, person: Int, day: Int, text: Str) {
-  tab.double_click(cell(person, day))
+pub fn begin_typing(tab: BrowserTab, name: Str, day: Int, text: Str) {
+  tab.double_click(cell(name, day))
   tab.type("Cell", text)
 }
 
@@ -38,21 +42,21 @@ pub fn press_keys(tab: BrowserTab, text: Str) {
 }
 
 // A cell's times, or else "off", "leave" or "unknown".
-pub fn contents(tab: BrowserTab, person: Int, day: Int) -> Text {
-  tab.texts(cell(person, day, part: ":is(.times, .off, .leave, .blank .sr-only)")).join(" ")
+pub fn contents(tab: BrowserTab, name: Str, day: Int) -> Text {
+  tab.texts(cell(name, day, part: ":is(.times, .off, .leave, .blank .sr-only)")).join(" ")
 }
 
 // The contents of a day's cells, from the top row down.
 pub fn times_on(tab: BrowserTab, day: Int) -> List<Text> {
-  List.filled_by(tab.count(css("tbody tr")), row => contents(tab, row + 1, day))
+  row_names(tab).map(name => contents(tab, name, day))
 }
 
 pub fn saved_in(tab: BrowserTab) -> Roster {
   json.decode<Roster>(tab.stored(:local, "roster") else "")
 }
 
-pub fn try_delay(tab: BrowserTab, person: Int, day: Int, minutes: Int) {
-  tab.click(cell(person, day))
+pub fn try_delay(tab: BrowserTab, name: Str, day: Int, minutes: Int) {
+  tab.click(cell(name, day))
   tab.type("Delay", "{minutes}")
 }
 

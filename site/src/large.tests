@@ -24,26 +24,27 @@ test "a large roster can be opened, edited and delayed" with test_tabs {
   set_time_limit(3m)
   tab = open_tab("/")
   choose_file(tab, large_sheet())
-  expect verdict(tab, 1, 0) == "+3:00 rest"
-  tab.click(cell(2, 1))
+  expect verdict(tab, "Person 1", 0) == "+3:00 rest"
+  tab.click(cell("Person 2", 1))
   tab.click("Later week")
-  enter(tab, 2, 8, "0800-1800 5")
+  enter(tab, "Person 2", 8, "0800-1800 5")
   tab.type("Delay", "100")
   tab.type("Delay", "121")
   expect tab.texts(css(".broken")) == ["Rest before duty: 0:02 short"]
 
   // Five of the second ten work that day, and the three of them who work the next need 12:00 of
   // their 15:00.
-  tab.click(cell(13, 8))
+  tab.click(cell("Person 13", 8))
   tab.type("Delay", "181")
   expect tab.count(css(".crew li")) == 5
   expect tab.texts(css(".owner")) == ["Person 2", "Person 14", "Person 15", "Person 16"]
   expect tab.count(css(".harm .offer")) == 4 * 3
 
   // Person 22 works the same days as Person 1, on another flight.
-  tab.click(cell(1, 7))
+  tab.click(cell("Person 1", 7))
   tab.click(css("[aria-labelledby=cover-title] [aria-label='Swap Mon 8 Mar with Person 22']"))
-  expect [1, 22].map(id => tab.texts(cell(id, 7, part: ".flight > :first-child")).join(""))
-    == ["RC2", "RC0"]
+  expect [1, 22].map(
+    row => tab.texts(cell("Person {row}", 7, part: ".flight > :first-child")).join("")
+  ) == ["RC2", "RC0"]
   expect tab.count(css(".delay")) == 2
 }

@@ -2,7 +2,7 @@
 import random
 import test_tabs { BrowserTab, css }
 import ./helpers { cell, open_with, try_delay }
-import ./rules/helpers as rows { add_row, ben, cabin_crew, hal }
+import ./rules/helpers as rows { add_row, cabin_crew }
 import ./rules/roster { Roster }
 import ./rules/sample { usual_limits }
 
@@ -27,13 +27,13 @@ fn draw_rows(seed: Int) -> List<Row> {
   drawn
 }
 
-fn name_of(row: Int) -> Text { "Row{row + 1}" }
+fn row_name(row: Int) -> Text { "Row{row + 1}" }
 
 // Three more people are off today, so that they tie for every offer. Ids count from 1.
 fn roster_of(drawn: [Row]) -> Roster {
   var roster = Roster { limits: usual_limits }
   for row in 0..drawn.size + 3 {
-    add_row(edit roster, name_of(row), "Cabin", [(0, drawn.get(row)?.today.text else "off")])
+    add_row(edit roster, row_name(row), "Cabin", [(0, drawn.get(row)?.today.text else "off")])
   }
 
   roster
@@ -52,8 +52,8 @@ fn with_drawn_ids(drawn: [Row]) -> Roster {
 fn try_each_delay(tab: BrowserTab, drawn: [Row]) -> List<Text> {
   for row, it in drawn {
     if not it.is_delayed { continue }
-    tab.click(cell(row + 1, 0, part: ".times"))
-    if drawn.count(other => other.today == it.today) > 1 { tab.click("Just {name_of(row)}") }
+    tab.click(cell(row_name(row), 0, part: ".times"))
+    if drawn.count(other => other.today == it.today) > 1 { tab.click("Just {row_name(row)}") }
     tab.type("Delay", "200")
   }
 
@@ -65,7 +65,7 @@ fn by_report_and_row(drawn: [Row], is_listed: fn(Row) -> Bool) -> List<Text> {
   var names = List<Text>()
   for report in 7..=8 {
     for row, it in drawn {
-      if it.today.report == report and is_listed(it) { names.push(name_of(row)) }
+      if it.today.report == report and is_listed(it) { names.push(row_name(row)) }
     }
   }
 
@@ -93,17 +93,17 @@ fn two_crews() -> Roster {
 
 test "Ann's crew's delay is listed before Ben's, even if it was tried from Hal's cell" {
   tab = open_with(two_crews())
-  for row in [ben, hal] { try_delay(tab, row, 0, 10) }
+  for name in ["Ben", "Hal"] { try_delay(tab, name, 0, 10) }
   expect tab.texts(css(".delay small"))
     == ["+0:10 ground for Ann, Flo and Hal", "+0:10 ground for Ben and Gus"]
 }
 
 test "the panel's lists are the same from any of each crew's cells, whichever is tried first" {
   set_time_limit(2m)
-  var chosen = [each(1, 3, 5), each(2, 4)]
+  var chosen = [each("Ann", "Flo", "Hal"), each("Ben", "Gus")]
   if each(false, true) { chosen.reverse() }
   tab = open_with(two_crews())
-  for row in chosen { try_delay(tab, row, 0, 200) }
+  for name in chosen { try_delay(tab, name, 0, 200) }
   expect tab.texts(css(".delay small"))
     == ["+3:20 ground for Ann, Flo and Hal", "+3:20 ground for Ben and Gus"]
   expect tab.texts(css(".owner")) == ["Ann", "Ben", "Flo", "Gus", "Hal"]

@@ -3,31 +3,33 @@ import json
 import test_tabs { BrowserTab, css, open_tab, wait }
 import ./helpers {
   add_person, begin_typing, cell, contents, enter, notices, open_file, open_with, press_keys,
-  remove_person, saved_in, times_on, try_delay,
+  remove_person, row_names, saved_in, times_on, try_delay,
 }
-import ./rules/helpers as rows { ben, gus, hal, late_flo, swap_roster, with_typed }
+import ./rules/helpers as rows { swap_roster, with_typed }
 import ./rules/roster { Person, Roster }
 
 with test_tabs
 
-fn with_rows_exchanged(one: Int, other: Int) -> List<Person> {
+fn with_rows_exchanged(one: Str, other: Str) -> List<Person> {
   var people = swap_roster().people
-  people.swap(one - 1, other - 1)
+  [some(first), some(second)] = [one, other].map(name => people.find_where(it => it.name == name))
+    else panic("both are on the roster")
+  people.swap(first, second)
   people
 }
 
 fn without_ann() -> List<Person> { swap_roster().people[1..] }
 
-fn delay_just(tab: BrowserTab, name: Str, row: Int, day: Int) {
-  tab.click(cell(row, day))
+fn delay_just(tab: BrowserTab, name: Str) {
+  tab.click(cell(name, 0))
   tab.click("Just {name}")
   tab.type("Delay", "90")
 }
 
 test "Ben's delay doesn't become Ann's when Undo exchanges their rows" {
   tab = open_with(swap_roster())
-  open_file(tab, with_rows_exchanged(1, 2))
-  delay_just(tab, "Ben", 1, 0)
+  open_file(tab, with_rows_exchanged("Ann", "Ben"))
+  delay_just(tab, "Ben")
   tab.click("Undo")
   expect times_on(tab, 0)[..2] == ["0800–1800", "0800–1800"] and not tab.is_visible("Keep delay")
   expect notices(tab) is [notice] and notice.contains("The 1:30 delay on RC1")
@@ -35,18 +37,18 @@ test "Ben's delay doesn't become Ann's when Undo exchanges their rows" {
 
 test "nor when a second tab opens a file, even one with the same rows" {
   tab = open_with(swap_roster())
-  delay_just(tab, "Ben", ben, 0)
-  open_file(open_tab("/"), with_rows_exchanged(each(1, 2), 2))
+  delay_just(tab, "Ben")
+  open_file(open_tab("/"), with_rows_exchanged(each("Ann", "Ben"), "Ben"))
   expect times_on(tab, 0)[..2] == ["0800–1800", "0800–1800"] and not tab.is_visible("Keep delay")
   expect notices(tab) is [notice] and notice.contains("The 1:30 delay on RC1")
 }
 
 test "Flo's typing doesn't replace Gus's duty when a second tab opens a file without Ann" {
   tab = open_with(swap_roster())
-  begin_typing(tab, late_flo, 1, "leave")
+  begin_typing(tab, "Flo", 1, "leave")
   open_file(open_tab("/"), without_ann())
   wait(10m)
-  tab.click(cell(1, 5))
+  tab.click(cell("Ben", 5))
   expect times_on(tab, 1) == ["0700–1500", "1400–2200", "1300–2100", "1400–2200"]
   expect notices(tab) is [notice] and notice.contains("“leave” for Flo (Tue 2 Mar) was dropped")
 }
@@ -62,7 +64,7 @@ test "and her Edit person closes, so that it can't remove or rename him" {
 
 test "Hal's typing doesn't move to Ivy, who is added after he's removed" {
   (tab, second) = (open_with(swap_roster()), open_tab("/"))
-  begin_typing(tab, hal, 1, "leave")
+  begin_typing(tab, "Hal", 1, "leave")
   remove_person(second, "Hal")
   add_person(second, "Ivy")
   expect not tab.is_visible(css("#cell-editor"))
@@ -71,21 +73,22 @@ test "Hal's typing doesn't move to Ivy, who is added after he's removed" {
 
 test "typing waits while a second tab removes one person and edits another, and Tab stays on its row" {
   (tab, second) = (open_with(swap_roster()), open_tab("/"))
-  begin_typing(tab, late_flo, 1, "leave")
-  enter(second, gus, 3, "leave")
+  begin_typing(tab, "Flo", 1, "leave")
+  enter(second, "Gus", 3, "leave")
   remove_person(second, "Ann")
   tab.press(each("enter", "tab"))
   expect times_on(second, 1) == ["0700–1500", "leave", "1300–2100", "1400–2200"]
-  expect contents(second, 3, 3) == "leave" and notices(tab) == []
+  expect contents(second, "Gus", 3) == "leave" and notices(tab) == []
   expect tab.texts(css("tr.current .name button")) == ["Flo"]
 }
 
 test "when another tab removes the selected person, nothing is selected until an arrow is pressed" {
   tab = open_with(swap_roster())
-  tab.click(cell(late_flo, 1))
+  tab.click(cell("Flo", 1))
   remove_person(open_tab("/"), "Flo")
   tab.press("backspace")
-  expect tab.is_visible("Select a cell to see its details.") and contents(tab, 3, 1) == "1300–2100"
+  expect tab.is_visible("Select a cell to see its details.")
+    and contents(tab, "Gus", 1) == "1300–2100"
   tab.press("down")
   expect tab.texts(css("tr.current .name button")) == ["Gus"]
 }
@@ -93,7 +96,7 @@ test "when another tab removes the selected person, nothing is selected until an
 test "a block never takes in someone who comes back between its rows" {
   (tab, second) = (open_with(swap_roster()), open_tab("/"))
   remove_person(second, "Flo")
-  tab.click(cell(ben, 1))
+  tab.click(cell("Ben", 1))
   tab.press("shift+down")
   second.click("Undo")
   tab.press("delete")
@@ -103,12 +106,12 @@ test "a block never takes in someone who comes back between its rows" {
 test "delays that report together are listed by row, after a file is opened too" {
   tab = open_with(swap_roster())
   var roster = swap_roster()
-  for person in 1..=5 {
-    roster = with_typed(roster, person, [(3, "0900-1700 5 RC{person}")])
+  for row, name in row_names(tab) {
+    roster = with_typed(roster, name, [(3, "0900-1700 5 RC{row + 1}")])
   }
 
   open_file(tab, roster.people)
-  for person in [3, 5, 1, 4, 2] { try_delay(tab, person, 3, 10) }
+  for name in ["Flo", "Hal", "Ann", "Gus", "Ben"] { try_delay(tab, name, 3, 10) }
   expect tab.texts(css(".delay small")).map(text => text.cut_last(' ').1 else "")
     == ["Ann", "Ben", "Flo", "Gus", "Hal"]
 }
@@ -132,33 +135,31 @@ type Upheaval =
 
 const hals_duty = "1400-2200 4 RC8"
 
-// Leaves Hal on the last row, and returns its number.
-fn prepare(tab: BrowserTab, upheaval: Upheaval) -> Int {
+// Leaves Hal on the last row.
+fn prepare(tab: BrowserTab, upheaval: Upheaval) {
   match upheaval {
     :return_above => remove_person(tab, "Gus")
     :successor_by_undo => {
       remove_person(tab, "Hal")
       add_person(tab, "Hal")
-      enter(tab, hal, 1, hals_duty)
+      enter(tab, "Hal", 1, hals_duty)
     }
     :file_undone => {
-      open_file(tab, with_rows_exchanged(late_flo, hal))
+      open_file(tab, with_rows_exchanged("Flo", "Hal"))
       open_file(tab, swap_roster().people)
     }
     :file_redone => {
-      open_file(tab, with_rows_exchanged(late_flo, hal))
+      open_file(tab, with_rows_exchanged("Flo", "Hal"))
       tab.click("Undo")
     }
     else => {}
   }
-
-  tab.count(css("tbody tr"))
 }
 
 // Whoever takes Hal's place has his duty if they can, so that nothing is dropped just by luck.
 fn cause(tab: BrowserTab, upheaval: Upheaval) {
   match upheaval {
-    :edit_of_another => enter(tab, gus, 3, "leave")
+    :edit_of_another => enter(tab, "Gus", 3, "leave")
     :removal_above => remove_person(tab, "Ann")
     :removal => remove_person(tab, "Hal")
     :successor | :successor_by_undo => {
@@ -169,9 +170,9 @@ fn cause(tab: BrowserTab, upheaval: Upheaval) {
       }
 
       add_person(tab, "Ivy")
-      enter(tab, hal, 1, hals_duty)
+      enter(tab, "Ivy", 1, hals_duty)
     }
-    :file => open_file(tab, with_rows_exchanged(late_flo, hal))
+    :file => open_file(tab, with_rows_exchanged("Flo", "Hal"))
     :return_above | :file_undone => tab.click("Undo")
     :file_redone => tab.click("Redo")
     :sample | :nobody => {
@@ -182,8 +183,8 @@ fn cause(tab: BrowserTab, upheaval: Upheaval) {
   }
 }
 
-fn begin(tab: BrowserTab, work: Work, row: Int) {
-  tab.click(cell(row, 1, part: ".times"))
+fn begin(tab: BrowserTab, work: Work) {
+  tab.click(cell("Hal", 1, part: ".times"))
   match work {
     :cell => {}
     :block => tab.press("shift+right")
@@ -216,11 +217,10 @@ fn finish(tab: BrowserTab, work: Work) {
 fn with_work_done(roster: Roster, work: Work) -> Roster {
   var done = roster
   row = done.people.find_where(person => person.name == "Hal") else panic("Hal is still there")
-  id = done.people[row].id
   match work {
-    :cell | :typing => done = with_typed(done, id, [(1, "leave")])
-    :block => done = with_typed(done, id, [(1, "leave"), (2, "leave")])
-    :minutes | :delay => done = with_typed(done, id, [(1, "1400-2330 4 RC8")])
+    :cell | :typing => done = with_typed(done, "Hal", [(1, "leave")])
+    :block => done = with_typed(done, "Hal", [(1, "leave"), (2, "leave")])
+    :minutes | :delay => done = with_typed(done, "Hal", [(1, "1400-2330 4 RC8")])
     :new_name => done.people[row].name = "Hal Lee"
     :removal => _ = done.people.remove(row)
   }
@@ -233,7 +233,7 @@ test "however the rows change, what was begun for Hal reaches him, or nobody and
   (upheaval, is_heard) = (Upheaval.all[each(0..Upheaval.all.size)], each(true, false))
   other = open_tab("/", browser: "other")
   other.store(:local, "roster", json.encode(swap_roster()))
-  row = prepare(other, upheaval)
+  prepare(other, upheaval)
   before = saved_in(other)
   cause(other, upheaval)
   after = saved_in(other)
@@ -241,7 +241,7 @@ test "however the rows change, what was begun for Hal reaches him, or nobody and
 
   for work in Work.all {
     tab = open_with(before)
-    begin(tab, work, row)
+    begin(tab, work)
     tab.store(:local, "roster", json.encode(after), is_heard: is_heard)
     finish(tab, work)
     if upheaval is :edit_of_another | :removal_above | :return_above {

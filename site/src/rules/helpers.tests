@@ -35,8 +35,18 @@ pub fn works(from: Int, to: Int) -> Entry { :duty(duty_between(from, to)) }
 
 pub fn off(day: Int) -> Entry { :off(day_zero + day) }
 
+// Tests know people by name, so that they never take an id for a row's number.
+pub fn id_of(roster: Roster, name: Str) -> Int {
+  roster.people.first_where(person => person.name == name)?.id else panic("there's no such person")
+}
+
+pub fn name_of(roster: Roster, id: Int) -> Text {
+  roster.person(id)?.name else panic("there's no such person")
+}
+
 // Gives a person these cells, each of which is a day and its text.
-pub fn with_typed(roster: Roster, person_id: Int, cells: [(Int, Text)]) -> Roster {
+pub fn with_typed(roster: Roster, name: Str, cells: [(Int, Text)]) -> Roster {
+  person_id = id_of(roster, name)
   roster.with_cells(cells.map(((day, text)) => {
     Typed { place: Place { person_id, day: day_zero + day }, text }
   }))
@@ -47,23 +57,16 @@ pub fn blanks(from: Int, to: Int) -> List<(Int, Text)> {
 }
 
 // Their history then goes back only three days.
-pub fn without_history(roster: Roster, person_id: Int) -> Roster {
-  with_typed(roster, person_id, blanks(-30, -4))
+pub fn without_history(roster: Roster, name: Str) -> Roster {
+  with_typed(roster, name, blanks(-30, -4))
 }
 
 // Adds someone who has these cells, and is otherwise off from day −30 to day 14.
 pub fn add_row(edit roster: Roster, name: Str, role: Str, cells: List<(Int, Text)>) {
-  id = roster.add_person(name, role)
+  _ = roster.add_person(name, role)
   days_off = List.filled_by(45, at => (at - 30, Text("off")))
-  roster = with_typed(with_typed(roster, id, days_off), id, cells)
+  roster = with_typed(with_typed(roster, name, days_off), name, cells)
 }
-
-pub const ann = 1
-pub const ben = 2
-pub const cy = 3
-pub const di = 4
-pub const ed = 5
-pub const flo = 6
 
 // Ann, Ben and Cy are a crew. Di's duty of the same name begins as theirs end.
 pub fn usual_roster() -> Roster {
@@ -76,11 +79,6 @@ pub fn usual_roster() -> Roster {
   add_row(edit roster, "Flo", "First officer", [])
   roster
 }
-
-// The rows of `swap_roster` that aren't Ann's and Ben's.
-pub const late_flo = 3
-pub const gus = 4
-pub const hal = 5
 
 // Ann and Ben fly RC1, and Ben has an early flight the next day, when the others work late.
 pub fn swap_roster() -> Roster {
@@ -105,7 +103,8 @@ pub fn cabin_crew(others: List<(Text, Text)> = []) -> Roster {
 }
 
 // A person's first duty on a day.
-pub fn member_on(roster: Roster, person_id: Int, day: Int = 0) -> Member {
+pub fn member_on(roster: Roster, name: Str, day: Int = 0) -> Member {
+  person_id = id_of(roster, name)
   entries = roster.entries_at(Place { person_id, day: day_zero + day })
   Member { person_id, duty: entries[0].as_duty() else panic("they don't work that day") }
 }
@@ -114,10 +113,10 @@ pub fn member_on(roster: Roster, person_id: Int, day: Int = 0) -> Member {
 pub fn try_on(
   edit delays: Delays,
   saved: Roster,
-  id: Int,
+  name: Str,
   minutes: Int,
   day: Int = 0,
   is_alone: Bool = false,
 ) {
-  delays.set(saved, Delay(saved, member_on(saved, id, day: day), is_alone), minutes, :ground)
+  delays.set(saved, Delay(saved, member_on(saved, name, day: day), is_alone), minutes, :ground)
 }

@@ -1,4 +1,4 @@
-import ./helpers { duty, hour, line_of, unknown }
+import ./helpers { duty, line_of, unknown }
 
 const long_day = Limit.longest_duty(13 * 60)
 const night_off = Limit.rest_between(12 * 60, true)

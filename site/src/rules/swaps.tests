@@ -1,10 +1,10 @@
 import ./crew { crew_of }
-import ./helpers { ann, ben, gus, late_flo, member_on, swap_roster, try_on, with_typed }
+import ./helpers { member_on, swap_roster, try_on, with_typed }
 
 // Whom Ben can swap his first duty on day 1 with, which has to be just those it goes through with.
-fn partners(saved: Roster, delays: Delays = Delays()) -> List<Int> {
+fn partners(saved: Roster, delays: Delays = Delays()) -> List<Text> {
   shown = delays.applied_to(saved)
-  given = member_on(shown, ben, day: 1)
+  given = member_on(shown, "Ben", day: 1)
   swaps = options_for(delays, saved, shown, given, :ground).swaps
   for person in saved.people {
     for duty in person.schedule.duties() {
@@ -14,16 +14,16 @@ fn partners(saved: Roster, delays: Delays = Delays()) -> List<Int> {
     }
   }
 
-  swaps.map(swap => swap.theirs.person_id)
+  swaps.map(swap => swap.theirs.person(saved).name)
 }
 
 test "a swap trades the two duties, and its colleague isn't ruled out" {
   saved = swap_roster()
-  (given, theirs) = (member_on(saved, ben, day: 1), member_on(saved, late_flo, day: 1))
+  (given, theirs) = (member_on(saved, "Ben", day: 1), member_on(saved, "Flo", day: 1))
   found = options_for(Delays(), saved, saved, given, :ground)
-  expect partners(saved) == [late_flo] and found.refusals.map(it => it.person.id) == [gus]
+  expect partners(saved) == ["Flo"] and found.refusals.map(it => it.person.name) == ["Gus"]
   expected =
-    with_typed(with_typed(saved, ben, [(1, "1400-2200 4 RC8")]), late_flo, [(1, "0700-1500 5 RC7")])
+    with_typed(with_typed(saved, "Ben", [(1, "1400-2200 4 RC8")]), "Flo", [(1, "0700-1500 5 RC7")])
   expect swapped(Delays(), saved, given, theirs)?.saved == expected
 }
 
@@ -36,59 +36,59 @@ test "there's no swap unless the owner could work the duty that they'd get, and 
     (3, "", true),
   ]
   for (day, text, is_listed) in cells {
-    expect partners(with_typed(swap_roster(), ben, [(day, text)])).has(late_flo) == is_listed
+    expect partners(with_typed(swap_roster(), "Ben", [(day, text)])).has("Flo") == is_listed
   }
 
-  expect partners(with_typed(swap_roster(), ben, [(3, ""), (5, "0800-1600 5")])) == []
+  expect partners(with_typed(swap_roster(), "Ben", [(3, ""), (5, "0800-1600 5")])) == []
 }
 
 test "the owner's own delay can rule a swap out" {
-  saved = with_typed(swap_roster(), late_flo, [(1, "0730-1500 4 RC8")])
+  saved = with_typed(swap_roster(), "Flo", [(1, "0730-1500 4 RC8")])
   minutes = each(90, 91)
   var delays = Delays()
-  try_on(edit delays, saved, ann, minutes)
-  expect partners(saved, delays).has(late_flo) == (minutes == 90)
+  try_on(edit delays, saved, "Ann", minutes)
+  expect partners(saved, delays).has("Flo") == (minutes == 90)
 }
 
 test "nor is there a swap that only a delay would allow, on either side" {
   // They may have flown 47:58 from the blank day on, less any of it that they were late on the
   // ground.
-  id = each(ben, late_flo)
-  var saved = with_typed(swap_roster(), id, [(-3, "2000-2300 0"), (-2, ""), (0, "off")])
+  name = each("Ben", "Flo")
+  var saved = with_typed(swap_roster(), name, [(-3, "2000-2300 0"), (-2, ""), (0, "off")])
   saved.limits = [:total(:flying, 7, 51 * 60)]
   var delays = Delays()
-  try_on(edit delays, saved, id, 300, day: -3)
-  expect partners(delays.applied_to(saved)).has(late_flo)
-  expect not partners(saved, delays).has(late_flo)
+  try_on(edit delays, saved, name, 300, day: -3)
+  expect partners(delays.applied_to(saved)).has("Flo")
+  expect not partners(saved, delays).has("Flo")
 }
 
 test "neither can take a duty in the hours after a blank day, or into leave" {
   var saved = swap_roster()
   saved.limits = []
-  expect partners(saved) == [late_flo, gus]
-  expect partners(with_typed(saved, late_flo, [(0, "")])) == [gus]
-  expect partners(with_typed(saved, ben, [(0, "")])) == []
-  saved = with_typed(saved, late_flo, [(1, "1400-0001 4 RC8")])
-  expect partners(with_typed(saved, ben, [(2, "leave")])) == [gus]
+  expect partners(saved) == ["Flo", "Gus"]
+  expect partners(with_typed(saved, "Flo", [(0, "")])) == ["Gus"]
+  expect partners(with_typed(saved, "Ben", [(0, "")])) == []
+  saved = with_typed(saved, "Flo", [(1, "1400-0001 4 RC8")])
+  expect partners(with_typed(saved, "Ben", [(2, "leave")])) == ["Gus"]
 }
 
 test "the owner keeps their other duty that day" {
-  var saved = with_typed(swap_roster(), ben, [(1, "0700-1500 5 RC7; 2200-2300 0 Sim")])
+  var saved = with_typed(swap_roster(), "Ben", [(1, "0700-1500 5 RC7; 2200-2300 0 Sim")])
   saved.limits = []
-  (given, theirs) = (member_on(saved, ben, day: 1), member_on(saved, late_flo, day: 1))
+  (given, theirs) = (member_on(saved, "Ben", day: 1), member_on(saved, "Flo", day: 1))
   after = swapped(Delays(), saved, given, theirs) else panic("they're free")
   expect after.saved.people[1]
-    == with_typed(saved, ben, [(1, "1400-2200 4 RC8; 2200-2300 0 Sim")]).people[1]
+    == with_typed(saved, "Ben", [(1, "1400-2200 4 RC8; 2200-2300 0 Sim")]).people[1]
 }
 
 test "a swap leaves a delay as it was, though it brings someone into its crew" {
   // Only the later of Ben's two RC7 duties is in the crew, until he swaps the earlier.
-  var saved = with_typed(swap_roster(), ben, [(1, "0700-1500 5 RC7; 2200-2300 0 RC7")])
-  saved = with_typed(saved, ann, [(1, "1000-2300 5 RC7")])
+  var saved = with_typed(swap_roster(), "Ben", [(1, "0700-1500 5 RC7; 2200-2300 0 RC7")])
+  saved = with_typed(saved, "Ann", [(1, "1000-2300 5 RC7")])
   saved.limits = []
   var delays = Delays()
-  try_on(edit delays, saved, ann, 30, day: 1)
-  (given, theirs) = (member_on(saved, ben, day: 1), member_on(saved, late_flo, day: 1))
+  try_on(edit delays, saved, "Ann", 30, day: 1)
+  (given, theirs) = (member_on(saved, "Ben", day: 1), member_on(saved, "Flo", day: 1))
   after = swapped(delays, saved, given, theirs) else panic("they're free")
   expect crew_of(after.saved, delays.all[0].lead).size == 3
   expect after.delays.all.map(delay => delay.members) == [delays.all[0].members]

@@ -3,8 +3,7 @@ import test_tabs { BrowserTab, css, open_tab, wait }
 import ../helpers {
   begin_typing, cell, contents, enter, notices, open_file, open_with, saved_in, times_on, verdict,
 }
-import ../rules/helpers as rows { ann, day_zero, gus, hal, swap_roster }
-import ../rules/roster { Place, Typed }
+import ../rules/helpers as rows { day_zero, swap_roster, with_typed }
 
 with test_tabs
 
@@ -19,17 +18,17 @@ fn elsewhere(tab: BrowserTab, steps: fn(BrowserTab)) {
 
 test "a tab that slept through another's save doesn't erase it" {
   tab = open_tab("/")
-  elsewhere(tab, other => enter(other, 3, 1, "leave"))
-  enter(tab, 2, 0, "leave")
+  elsewhere(tab, other => enter(other, "Priya", 1, "leave"))
+  enter(tab, "Jonas", 0, "leave")
   tab.reload()
-  expect [contents(tab, 3, 1), contents(tab, 2, 0)] == ["leave", "leave"]
+  expect [contents(tab, "Priya", 1), contents(tab, "Jonas", 0)] == ["leave", "leave"]
 }
 
 test "nor does it hand a duty to someone who has gone on leave meanwhile" {
   tab = open_tab("/")
-  elsewhere(tab, other => enter(other, 2, 0, "leave"))
+  elsewhere(tab, other => enter(other, "Jonas", 0, "leave"))
   tab.click("Hand over Mon 1 Mar to Jonas Lindqvist")
-  expect [contents(tab, 1, 0), contents(tab, 2, 0)] == ["0815–1805", "leave"]
+  expect [contents(tab, "Amara", 0), contents(tab, "Jonas", 0)] == ["0815–1805", "leave"]
   expect tab.is_visible("Jonas Lindqvist can no longer take that duty.")
 }
 
@@ -40,15 +39,15 @@ test "saving one limit doesn't put back another that was tightened in a second t
   second.click("Save limits")
   first.type("Hours of limit 1", "12:30")
   first.click("Save limits")
-  expect verdict(first, 1, 9) == "−0:15 14d duty"
+  expect verdict(first, "Amara", 9) == "−0:15 14d duty"
 }
 
 test "a cell that was only opened doesn't erase what a second tab has typed there" {
   (first, second) = (open_tab("/"), open_tab("/"))
-  first.double_click(cell(2, 0))
-  enter(second, 2, 0, "0600-1400 5")
-  first.click(cell(3, 0))
-  expect contents(second, 2, 0) == "0600–1400"
+  first.double_click(cell("Jonas", 0))
+  enter(second, "Jonas", 0, "0600-1400 5")
+  first.click(cell("Priya", 0))
+  expect contents(second, "Jonas", 0) == "0600–1400"
 }
 
 // Every way to change a part of the roster.
@@ -56,9 +55,9 @@ type Edit = typed | opened | pasted | delay | hand_over | added | renamed | remo
 
 fn begin(tab: BrowserTab, kind: Edit) {
   match kind {
-    :typed => begin_typing(tab, 9, 3, "leave")
-    :opened => tab.double_click(cell(3, 1))
-    :pasted => tab.click(cell(9, 3))
+    :typed => begin_typing(tab, "Hanna", 3, "leave")
+    :opened => tab.double_click(cell("Priya", 1))
+    :pasted => tab.click(cell("Hanna", 3))
     :delay | :hand_over => tab.type("Delay", "10")
     :added | :renamed | :removed => {
       tab.click(if kind is :added { "Add person" } else { "Edit Priya Raman" })
@@ -85,8 +84,7 @@ fn finish(tab: BrowserTab, kind: Edit) {
 
 // Another tab changes the cell that's opened, the person who's renamed, and a different limit.
 fn save_other_changes(tab: BrowserTab, is_heard: Bool = true) {
-  place = Place { person_id: 3, day: day_zero + 1 }
-  var changed = sample_roster(day_zero).with_cells([Typed { place, text: "leave" }])
+  var changed = with_typed(sample_roster(day_zero), "Priya Raman", [(1, "leave")])
   changed.people[2].role = "Trainer"
   changed.limits[3] = :total(:duty, 14, 109 * 60 + 30)
   tab.store(:local, "roster", json.encode(changed), is_heard: is_heard)
@@ -118,14 +116,14 @@ test "changes that overlap in two tabs end up as if they were made in turn" {
 test "Undo and Redo never go back past another tab's save, even one that wasn't heard" {
   set_time_limit(2m)
   tab = open_tab("/")
-  for day in [3, 4] { enter(tab, 9, day, "leave") }
+  for day in [3, 4] { enter(tab, "Hanna", day, "leave") }
   tab.click("Undo")
-  elsewhere(tab, other => enter(other, 3, 1, "leave"))
-  if each(false, true) { enter(tab, 2, 0, "leave") }
+  elsewhere(tab, other => enter(other, "Priya", 1, "leave"))
+  if each(false, true) { enter(tab, "Jonas", 0, "leave") }
   key = each("ctrl+z", "ctrl+shift+z")
   for _ in 0..3 { tab.press(key) }
   tab.reload()
-  expect [contents(tab, 3, 1), contents(tab, 9, 3), contents(tab, 9, 4)]
+  expect [contents(tab, "Priya", 1), contents(tab, "Hanna", 3), contents(tab, "Hanna", 4)]
     == ["leave", "leave", "off"]
 }
 
@@ -147,7 +145,7 @@ fn without_room(tab: BrowserTab, steps: fn()) {
 test "Undo of a file that couldn't be saved doesn't erase what a second tab has saved since" {
   (first, second) = (open_with(swap_roster()), open_tab("/"))
   without_room(first, () => open_file(first, sample_roster(day_zero).people))
-  enter(second, gus, 1, "leave")
+  enter(second, "Gus", 1, "leave")
   first.press("ctrl+z")
   for tab in [first, second] {
     tab.reload()
@@ -157,14 +155,14 @@ test "Undo of a file that couldn't be saved doesn't erase what a second tab has 
 
 test "nor does the next edit, and the tab says that its unsaved change was dropped" {
   (first, second) = (open_with(swap_roster()), open_tab("/"))
-  without_room(first, () => enter(first, ann, 3, "0900-1700 5 RC3"))
-  enter(second, gus, 1, "off")
-  enter(first, hal, 1, "off")
+  without_room(first, () => enter(first, "Ann", 3, "0900-1700 5 RC3"))
+  enter(second, "Gus", 1, "off")
+  enter(first, "Hal", 1, "off")
   wait(10m)
   expect notices(first).size == 1 and notices(second) == []
   first.reload()
   expect times_on(first, 1) == ["off", "0700–1500", "1400–2200", "off", "off"]
-  expect contents(first, ann, 3) == "off"
+  expect contents(first, "Ann", 3) == "off"
 }
 
 test "whatever a tab does after a failed save, it does to what another tab has saved since" {
@@ -177,8 +175,8 @@ test "whatever a tab does after a failed save, it does to what another tab has s
 
   // The other tab saves twice, since a tab mustn't stop listening once it has caught up.
   (tab, is_heard) = (open_tab("/"), each(true, false))
-  without_room(tab, () => enter(tab, 8, 5, "leave"))
-  tab.click(cell(1, 0))
+  without_room(tab, () => enter(tab, "Idris", 5, "leave"))
+  tab.click(cell("Amara", 0))
   begin(tab, kind)
   tab.store(:local, "roster", json.encode(sample_roster(day_zero)), is_heard: is_heard)
   save_other_changes(tab, is_heard: is_heard)
@@ -208,21 +206,20 @@ test "every kind of change outlasts a crash five seconds later" {
   set_time_limit(3m)
   (tab, kind) = (open_tab("/"), Edit.all[each(0..Edit.all.size)])
   disk = on_disk(tab)
-  enter(tab, 9, 2, "leave")
-  tab.click(cell(1, 0))
+  enter(tab, "Hanna", 2, "leave")
+  tab.click(cell("Amara", 0))
   begin(tab, kind)
   finish(tab, kind)
   saved = saved_in(tab)
   wait(5s)
   crash(tab, disk)
   expect saved_in(tab) == saved
-  expect contents(tab, if kind is :removed { 8 } else { 9 }, 2) == "leave"
+  expect contents(tab, "Hanna", 2) == "leave"
 }
 
 // The page as it was before it kept any files, which may still be open in some tab.
 fn save_in_old_page(tab: BrowserTab, day: Int, text: Str, is_heard: Bool = true) {
-  place = Place { person_id: 9, day: day_zero + day }
-  changed = saved_in(tab).with_cells([Typed { place, text }])
+  changed = with_typed(saved_in(tab), "Hanna Novak", [(day, Text(text))])
   tab.store(:local, "roster", json.encode(changed), is_heard: is_heard)
 }
 
@@ -234,17 +231,17 @@ test "a crash leaves the last change, whoever made it and however much was on di
   tab = open_tab("/")
   var disks = [on_disk(tab)].list()
   for day in [2, 3] {
-    enter(tab, 9, day, "leave")
+    enter(tab, "Hanna", day, "leave")
     wait(1s)
     disks.push(on_disk(tab))
   }
 
   match Reversal.all[each(0..Reversal.all.size)] {
-    :typed => enter(tab, 9, 3, "off")
+    :typed => enter(tab, "Hanna", 3, "off")
     :undone => tab.click("Undo")
     :other_tab => {
       other = open_tab("/")
-      enter(other, 9, 3, "off")
+      enter(other, "Hanna", 3, "off")
       wait(1s)
       other.close()
     }
@@ -258,7 +255,7 @@ test "a crash leaves the last change, whoever made it and however much was on di
   wait(5s)
   disks.push(on_disk(tab))
   crash(tab, disks[each(0, 2, 3)])
-  expect [contents(tab, 9, 2), contents(tab, 9, 3)] == ["leave", "off"]
+  expect [contents(tab, "Hanna", 2), contents(tab, "Hanna", 3)] == ["leave", "off"]
   expect not tab.is_visible(css(".trouble"))
 }
 
@@ -266,38 +263,39 @@ test "a change after a crash is added to what came back, and outlasts another cr
   tab = open_tab("/")
   disk = on_disk(tab)
   for day in [2, 3] {
-    enter(tab, 9, day, "leave")
+    enter(tab, "Hanna", day, "leave")
     wait(5s)
     crash(tab, disk)
   }
 
-  expect [contents(tab, 9, 2), contents(tab, 9, 3)] == ["leave", "leave"]
+  expect [contents(tab, "Hanna", 2), contents(tab, "Hanna", 3)] == ["leave", "leave"]
   expect tab.is_disabled("Undo")
 }
 
 test "the backup doesn't put back what the old page changed while no new one was open" {
   tab = open_tab("/")
-  enter(tab, 9, 3, "leave")
+  enter(tab, "Hanna", 3, "leave")
   wait(5s)
   save_in_old_page(tab, 3, "off", is_heard: false)
   tab.reload()
-  expect contents(tab, 9, 3) == "off"
+  expect contents(tab, "Hanna", 3) == "off"
 }
 
 test "a backup that can't be read is reported, and left until something is changed" {
   tab = open_tab("/")
-  enter(tab, 9, 2, "leave")
+  enter(tab, "Hanna", 2, "leave")
   tab.store_file("roster/9000000000000", "\{".bytes)
   tab.reload()
   wait(5s)
   expect tab.has_text(css(".trouble"), "backup couldn't be read")
-  expect contents(tab, 9, 2) == "leave" and tab.stored_file("roster/9000000000000") is not none
+  expect contents(tab, "Hanna", 2) == "leave"
+    and tab.stored_file("roster/9000000000000") is not none
 
   // Its stamp is far ahead of the clock, and yet the next copy has to be the newer.
-  enter(tab, 9, 3, "leave")
+  enter(tab, "Hanna", 3, "leave")
   wait(5s)
   tab.reload()
-  expect contents(tab, 9, 3) == "leave" and not tab.is_visible(css(".trouble"))
+  expect contents(tab, "Hanna", 3) == "leave" and not tab.is_visible(css(".trouble"))
   expect tab.stored_file("roster/9000000000000") is none
 }
 
@@ -305,7 +303,7 @@ test "a name that would now be refused still loads, and stays when its row is ch
   tab = open_tab("/")
   tab.store(:local, "roster", json.encode(sample_roster(day_zero)).replace("RC204", "RC1 2:45 RC2"))
   tab.reload()
-  enter(tab, 1, 3, "leave")
-  expect contents(tab, 1, 3) == "leave"
-  expect tab.texts(cell(1, 0, part: ".flight > span"))[0] == "RC1 2:45 RC2"
+  enter(tab, "Amara", 3, "leave")
+  expect contents(tab, "Amara", 3) == "leave"
+  expect tab.texts(cell("Amara", 0, part: ".flight > span"))[0] == "RC1 2:45 RC2"
 }

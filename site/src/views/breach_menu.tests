@@ -2,14 +2,14 @@ import test_tabs { BrowserTab, css, open_tab, role }
 import ../helpers {
   add_person, enter, is_current, open_as_file, open_file, remove_person, try_delay, verdict,
 }
-import ../rules/helpers as rows { ann, cabin_crew }
+import ../rules/helpers as rows { cabin_crew }
 
 with test_tabs
 
 test "breaches are listed soonest first, and lead to their cells" {
   tab = open_tab("/")
   tab.click("Later week")
-  enter(tab, 2, 13, "1305-0235 5")
+  enter(tab, "Jonas", 13, "1305-0235 5")
   tab.click("Today")
   tab.click("2 breaches from today on")
   expect tab.texts(role(:menuitem)) == [
@@ -17,12 +17,12 @@ test "breaches are listed soonest first, and lead to their cells" {
     "Jonas Lindqvist, Sun 14 Mar Length of duty: 0:30 over",
   ]
   tab.click(css("[role=menuitem]", showing: "Jonas"))
-  expect is_current(tab, 2, 13) and tab.is_visible("Breaks a limit")
+  expect is_current(tab, "Jonas", 13) and tab.is_visible("Breaks a limit")
 }
 
 test "with no breach left, the duties that are unknown are still counted" {
   tab = open_tab("/")
-  enter(tab, 8, 3, "off")
+  enter(tab, "Idris", 3, "off")
 
   // Those are all of Mei's.
   expect tab.texts(css(".survey > span")) == ["11 duties unknown", "No known breach from today on"]
@@ -30,24 +30,24 @@ test "with no breach left, the duties that are unknown are still counted" {
 
 test "today's breaches are counted, and yesterday's aren't" {
   tab = open_tab("/")
-  enter(tab, 9, 0, "0100-1425 5")
-  enter(tab, 6, -1, "0900-2245 5")
+  enter(tab, "Hanna", 0, "0100-1425 5")
+  enter(tab, "Callum", -1, "0900-2245 5")
   expect tab.is_visible("2 breaches from today on")
 }
 
 test "a duty from last night that's still over its limit today is counted" {
   tab = open_tab("/")
-  enter(tab, 8, 3, "off")
-  for day in [0, 1] { enter(tab, 9, day, "off") }
-  enter(tab, 9, -1, "2200-1200 5")
-  expect verdict(tab, 9, -1) == "−1:00 length"
+  enter(tab, "Idris", 3, "off")
+  for day in [0, 1] { enter(tab, "Hanna", day, "off") }
+  enter(tab, "Hanna", -1, "2200-1200 5")
+  expect verdict(tab, "Hanna", -1) == "−1:00 length"
   expect tab.is_visible("1 breach from today on")
 }
 
 test "the count and the list take in every delay, and count nobody twice" {
   tab = open_tab("/")
-  try_delay(tab, 1, 0, 46)
-  try_delay(tab, 5, 0, 151)
+  try_delay(tab, "Amara", 0, 46)
+  try_delay(tab, "Mei", 0, 151)
   expect tab.texts(css(".doubts")) == ["10 duties unknown"]
   tab.click("3 breaches from today on")
   expect tab.texts(css("[role=menuitem] b"))
@@ -67,7 +67,7 @@ fn names_listed(tab: BrowserTab) -> Text { listed(tab, "b").map(text => text.cut
 test "a crew's breaches are listed by row, each time that its file is opened" {
   tab = open_as_file(cabin_crew())
   for _ in 0..3 {
-    try_delay(tab, ann, 0, 200)
+    try_delay(tab, "Ann", 0, 200)
     expect names_listed(tab) == "Ann Ben Flo Gus Hal"
     expect listed(tab, "small") == List.filled(5, Text("Length of duty: 0:20 over"))
     tab.click("Keep delay")
@@ -77,7 +77,7 @@ test "a crew's breaches are listed by row, each time that its file is opened" {
   }
 
   open_file(tab, cabin_crew().people.reversed())
-  try_delay(tab, 1, 0, 200)
+  try_delay(tab, "Hal", 0, 200)
   expect names_listed(tab) == "Hal Gus Flo Ben Ann"
 }
 
@@ -85,24 +85,24 @@ test "those who are delayed are listed by row among those who aren't" {
   tab = open_as_file(cabin_crew(others: [("Ben", "0800-2130 6 RC2"), ("Gus", "0800-2130 6 RC2")]))
   expect names_listed(tab) == "Ben Gus"
   expect listed(tab, "small") == List.filled(2, Text("Length of duty: 0:30 over"))
-  try_delay(tab, ann, 0, 200)
+  try_delay(tab, "Ann", 0, 200)
   expect names_listed(tab) == "Ann Ben Flo Gus Hal"
 }
 
 test "an earlier report comes before a higher row" {
   tab = open_as_file(cabin_crew(others: [("Hal", "0700-2030 6 RC3")]))
-  try_delay(tab, ann, 0, 200)
+  try_delay(tab, "Ann", 0, 200)
   expect names_listed(tab) == "Hal Ann Ben Flo Gus"
 }
 
 test "people who are added, or brought back by Undo, are listed by row" {
   tab = open_as_file(cabin_crew())
   for name in ["Ivy", "Jo", "Kit"] { add_person(tab, name) }
-  for row in 6..=8 { enter(tab, row, 0, "0800-2130 6") }
+  for name in ["Ivy", "Jo", "Kit"] { enter(tab, name, 0, "0800-2130 6") }
   expect names_listed(tab) == "Ivy Jo Kit"
   remove_person(tab, "Ivy")
   tab.click("Undo")
-  try_delay(tab, ann, 0, 200)
+  try_delay(tab, "Ann", 0, 200)
   expect names_listed(tab) == "Ann Ben Flo Gus Hal Ivy Jo Kit"
 }
 
@@ -112,7 +112,7 @@ test "Amara is listed before Sofia, each time that the sample is loaded" {
     tab.click("Roster")
     tab.click("Load the sample")
     tab.click("Replace")
-    try_delay(tab, 1, 0, 200)
+    try_delay(tab, "Amara", 0, 200)
     expect listed(tab, "b") == [
       "Amara Okafor, Mon 1 Mar", "Sofia Marchetti, Mon 1 Mar", "Amara Okafor, Tue 2 Mar",
       "Sofia Marchetti, Tue 2 Mar", "Idris Haddad, Thu 4 Mar", "Amara Okafor, Wed 10 Mar",

@@ -38,7 +38,7 @@ test "pointing at the chart slides the window, and leaving lets it go" {
 
   // By midnight on Friday she has added 9:50 + 11:55.
   expect tab.texts(css(".total")) == ["75:05 of 110:00"]
-  tab.hover(cell(1, 0))
+  tab.hover(cell("Amara", 0))
   expect tab.texts(css(".total")) == ["53:20 of 110:00"]
 }
 
@@ -60,7 +60,7 @@ test "the keys show all that pointing at the same time does" {
   for (days, hours) in [(0, 3), (6, 0), (13, 21)] {
     tab.point_at(css(".plot"), width * F64(days * 24 + hours) / 336.0, 40.0)
     pointed = tab.texts(figures)
-    tab.hover(cell(1, 0))
+    tab.hover(cell("Amara", 0))
     tab.focus("Window to slide")
     for key in ["tab", "home", "right", "left"] { tab.press(key) }
     for _ in 0..days { tab.press("pageup") }
@@ -82,7 +82,7 @@ test "the shaded window covers its limit's days, up to the pointer" {
 
 test "missing history is drawn above the line, and not as none" {
   tab = open_tab("/")
-  tab.click(cell(5, 0))
+  tab.click(cell("Mei", 0))
   tab.type("Window to slide", "Duty in 7 days")
   expect tab.texts(css(".doubt")) == ["and 152:38 unknown"]
 

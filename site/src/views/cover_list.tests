@@ -1,9 +1,7 @@
 import json
 import test_tabs { BrowserTab, css, open_tab }
 import ../helpers { cell, contents, enter, open_with, saved_in, times_on, try_delay, verdict }
-import ../rules/helpers as rows {
-  add_row, ann, ben, blanks, cy, ed, flo, hal, late_flo, swap_roster, usual_roster, with_typed,
-}
+import ../rules/helpers as rows { add_row, blanks, swap_roster, usual_roster, with_typed }
 import ../rules/roster { Roster }
 import ../rules/sample { usual_limits }
 
@@ -38,29 +36,29 @@ test "handing over the harmed duty clears the breach, and the trial goes on" {
   tab = open_tab("/")
   tab.type("Delay", "60")
   tab.click("Hand over Wed 10 Mar to Jonas Lindqvist")
-  expect [contents(tab, 1, 9), contents(tab, 2, 9)] == ["off", "0640–1835"]
-  expect verdict(tab, 2, 9) == "+1:05 length"
+  expect [contents(tab, "Amara", 9), contents(tab, "Jonas", 9)] == ["off", "0640–1835"]
+  expect verdict(tab, "Jonas", 9) == "+1:05 length"
   expect tab.has_text(css(".status-bar"), "+1:00 for RC204 on Mon 1 Mar. No duty is put over")
   tab.click("Undo")
-  expect contents(tab, 2, 9) == "off" and verdict(tab, 1, 9) == "−0:15 14d duty"
+  expect contents(tab, "Jonas", 9) == "off" and verdict(tab, "Amara", 9) == "−0:15 14d duty"
 }
 
 test "a delayed duty is handed over with its delay" {
   tab = open_tab("/")
   tab.type("Delay", "30")
   tab.click("Hand over Mon 1 Mar to Jonas Lindqvist")
-  expect [contents(tab, 1, 0), contents(tab, 2, 0)] == ["off", "0815–1835"]
+  expect [contents(tab, "Amara", 0), contents(tab, "Jonas", 0)] == ["off", "0815–1835"]
   expect not tab.is_visible("Keep delay")
 }
 
 test "a colleague isn't offered once a much later duty of theirs would break a limit" {
   tab = open_tab("/")
-  enter(tab, 2, 11, "0700-2001 5")
-  tab.click(cell(1, 0))
+  enter(tab, "Jonas", 11, "0700-2001 5")
+  tab.click(cell("Amara", 0))
   expect tab.texts(css(".cover :is(.offer, .swap)"))
     == ["Priya Raman could absorb +3:10 (length) in exchange for RC114 0540–1355 Swap"]
-  enter(tab, 2, 11, "0700-1900 5")
-  tab.click(cell(1, 0))
+  enter(tab, "Jonas", 11, "0700-1900 5")
+  tab.click(cell("Amara", 0))
   expect tab.texts(css(".offer b")) == ["Jonas Lindqvist"]
 }
 
@@ -87,16 +85,16 @@ test "every list of offers says whose next week isn't planned, and puts them las
   expect tab.texts(css(".offer > span")) == offers
 
   // A delay the evening before leaves Ann too little rest, so the same duty is listed as harmed.
-  enter(tab, 1, -1, "1600-2300 5")
+  enter(tab, "Ann", -1, "1600-2300 5")
   tab.type("Delay", "200")
   expect tab.texts(css(".harm .offer > span")) == offers
 }
 
 test "a colleague's own delay counts, and handing them a harmed duty saves no delay" {
-  roster = with_typed(usual_roster(), flo, [(0, "0900-1830 6 RC11")])
+  roster = with_typed(usual_roster(), "Flo", [(0, "0900-1830 6 RC11")])
   tab = open_with(roster)
-  try_delay(tab, ann, 0, 90)
-  try_delay(tab, ed, 0, 31)
+  try_delay(tab, "Ann", 0, 90)
+  try_delay(tab, "Ed", 0, 31)
   expect tab.texts(css(".harm .nobody")) == ["Nobody can take it."]
   tab.type("Delay", "30")
   expect tab.texts(css(".harm .offer b")) == ["Flo"]
@@ -106,33 +104,33 @@ test "a colleague's own delay counts, and handing them a harmed duty saves no de
   expect times_on(tab, 0)
     == ["0800–1800", "0800–1800", "0700–1800", "1800–2300", "0900–1830", "0900–1830"]
   expect saved_in(tab)
-    == with_typed(with_typed(roster, ben, [(1, "off")]), flo, [(1, "0700-1500 5 RC7")])
+    == with_typed(with_typed(roster, "Ben", [(1, "off")]), "Flo", [(1, "0700-1500 5 RC7")])
 }
 
 test "an offer's slack counts the colleague's own delay" {
-  var roster = with_typed(usual_roster(), flo, [(0, "0900-1830 6 RC11")])
+  var roster = with_typed(usual_roster(), "Flo", [(0, "0900-1830 6 RC11")])
   roster.limits = [:total(:duty, 7, 20 * 60)]
   tab = open_with(roster)
-  try_delay(tab, ed, 0, 20)
-  tab.click(cell(ben, 1))
+  try_delay(tab, "Ed", 0, 20)
+  tab.click(cell("Ben", 1))
   expect tab.texts(css(".offer > span")) == ["Flo could absorb +2:10 (7d duty)"]
 }
 
 test "handing over a delayed duty saves that delay for its whole crew, and no other" {
   tab = open_with(usual_roster())
-  try_delay(tab, ed, 0, 20)
-  try_delay(tab, ann, 0, 90)
-  tab.click(cell(ben, 0))
+  try_delay(tab, "Ed", 0, 20)
+  try_delay(tab, "Ann", 0, 90)
+  tab.click(cell("Ben", 0))
   tab.click("Hand over Mon 1 Mar to Flo")
   var expected = usual_roster()
-  cells: List<(Int, Text)> = [
-    (ann, "0800-1930 6 RC1"),
-    (ben, "off"),
-    (cy, "0700-1930 6 RC1"),
-    (flo, "0800-1930 6 rc 1"),
+  cells: List<(Text, Text)> = [
+    ("Ann", "0800-1930 6 RC1"),
+    ("Ben", "off"),
+    ("Cy", "0700-1930 6 RC1"),
+    ("Flo", "0800-1930 6 rc 1"),
   ]
-  for (id, text) in cells { expected = with_typed(expected, id, [(0, text)]) }
-  expect saved_in(tab) == expected and contents(tab, ed, 0) == "0900–1850"
+  for (name, text) in cells { expected = with_typed(expected, name, [(0, text)]) }
+  expect saved_in(tab) == expected and contents(tab, "Ed", 0) == "0900–1850"
   tab.click("Undo")
   expect saved_in(tab) == usual_roster()
     and tab.texts(css(".delay small")) == ["+0:20 ground for Ed"]
@@ -142,7 +140,7 @@ test "handing over a delayed duty saves that delay for its whole crew, and no ot
 // RC7.
 fn open_late(roster: Roster) -> BrowserTab {
   tab = open_with(roster)
-  try_delay(tab, ann, 0, 90)
+  try_delay(tab, "Ann", 0, 90)
   tab
 }
 
@@ -157,19 +155,19 @@ test "a duty that nobody is offered lists its swaps, whether it's harmed or sele
   tab.click(css(".harm summary"))
   expect tab.texts(css(".harm .refusal b")) == ["Gus"] and tab.count(css(".harm .nobody")) == 0
   tab.click("Discard")
-  tab.click(cell(ben, 1))
+  tab.click(cell("Ben", 1))
   expect swaps_in(tab, selected) == [flo_swaps] and tab.count(css(".nobody")) == 0
 }
 
 test "a swap is saved at once and undone whole, and the delay is still being tried" {
   tab = open_late(swap_roster())
   tab.click("Swap Tue 2 Mar with Flo")
-  expected = with_typed(swap_roster(), ben, [(1, "1400-2200 4 RC8")])
-  expect saved_in(tab) == with_typed(expected, late_flo, [(1, "0700-1500 5 RC7")])
+  expected = with_typed(swap_roster(), "Ben", [(1, "1400-2200 4 RC8")])
+  expect saved_in(tab) == with_typed(expected, "Flo", [(1, "0700-1500 5 RC7")])
   expect tab.is_visible("Flo now has RC7 0700–1500 on Tue 2 Mar, and Ben has RC8 1400–2200.")
   expect tab.count(css(".harm")) == 0
   expect tab.texts(css(".delay small")) == ["+1:30 ground for Ann and Ben"]
-  tab.click(cell(ben, 1))
+  tab.click(cell("Ben", 1))
   expect tab.texts(css(".crew button")) == ["Ben", "Hal"]
   tab.click("Undo")
   expect saved_in(tab) == swap_roster() and tab.is_disabled("Undo")
@@ -189,17 +187,17 @@ test "swaps are ordered as offers are, and say whose week isn't planned" {
 
 test "a duty that's in a tried delay can't be swapped, on either side" {
   tab = open_late(swap_roster())
-  try_delay(tab, hal, 1, 10)
+  try_delay(tab, "Hal", 1, 10)
   expect swaps_in(tab, harms) == [] and tab.texts(css(".harm .nobody")) == ["Nobody can take it."]
   tab.click("Remove the delay for Flo and Hal, Tue 2 Mar · RC8 1400–2200")
   expect swaps_in(tab, harms) == [flo_swaps]
-  try_delay(tab, ben, 1, 10)
+  try_delay(tab, "Ben", 1, 10)
   expect tab.count(css(".harm")) == 1 and tab.count(css(".swap")) == 0
 }
 
 test "a colleague's own delay can rule out a swap" {
-  tab = open_late(with_typed(swap_roster(), late_flo, [(0, "0900-1830 6 RC11")]))
-  try_delay(tab, late_flo, 0, 30)
+  tab = open_late(with_typed(swap_roster(), "Flo", [(0, "0900-1830 6 RC11")]))
+  try_delay(tab, "Flo", 0, 30)
   expect tab.texts(css(".harm .swap b")) == ["Flo"]
   tab.type("Delay", "31")
   expect tab.texts(css(".harm .nobody")) == ["Nobody can take it."]
@@ -207,14 +205,14 @@ test "a colleague's own delay can rule out a swap" {
 
 test "there's no swap with someone in the crew, or who has two duties that day" {
   text = each("0800-1600 5 RC7", "0900-1000 0 Sim; 2200-2330 1 RC8")
-  tab = open_late(with_typed(swap_roster(), late_flo, [(1, text)]))
+  tab = open_late(with_typed(swap_roster(), "Flo", [(1, text)]))
   expect tab.texts(css(".harm .nobody")) == ["Nobody can take it."]
 }
 
 test "someone who's offered a duty outright isn't a swap too" {
-  roster = with_typed(swap_roster(), late_flo, [(1, "1600-2200 4 RC8")])
+  roster = with_typed(swap_roster(), "Flo", [(1, "1600-2200 4 RC8")])
   tab = open_with(Roster { ..roster, limits: [:longest_duty(13 * 60)] })
-  tab.click(cell(ben, 1))
+  tab.click(cell("Ben", 1))
   expect tab.texts(css(".offer b")) == ["Flo"] and tab.texts(css(".swap b")) == ["Gus"]
   expect tab.texts(css(".cover li > button")) == ["Hand over", "Swap"]
 }
@@ -222,14 +220,14 @@ test "someone who's offered a duty outright isn't a swap too" {
 test "a swap that another tab has made impossible changes nothing, and says so" {
   set_time_limit(2m)
   tab = open_late(swap_roster())
-  changes: List<(Int, Int, Text)> = [
-    (late_flo, 1, "1400-2200 3 RC8"),
-    (late_flo, 0, "1200-2200 6"),
-    (ben, 1, "0700-1500 4 RC7"),
-    (ben, 2, "0500-1300 5"),
+  changes: List<(Text, Int, Text)> = [
+    ("Flo", 1, "1400-2200 3 RC8"),
+    ("Flo", 0, "1200-2200 6"),
+    ("Ben", 1, "0700-1500 4 RC7"),
+    ("Ben", 2, "0500-1300 5"),
   ]
-  (id, day, text) = changes[each(0..4)]
-  changed = with_typed(swap_roster(), id, [(day, text)])
+  (name, day, text) = changes[each(0..4)]
+  changed = with_typed(swap_roster(), name, [(day, text)])
   tab.store(:local, "roster", json.encode(changed), is_heard: false)
   tab.click("Swap Tue 2 Mar with Flo")
   expect saved_in(tab) == changed and tab.count(css(".delay")) == 1
@@ -238,17 +236,17 @@ test "a swap that another tab has made impossible changes nothing, and says so" 
 
 test "a swap keeps what another tab has changed meanwhile" {
   tab = open_late(swap_roster())
-  changed = with_typed(swap_roster(), late_flo, [(5, "leave")])
+  changed = with_typed(swap_roster(), "Flo", [(5, "leave")])
   tab.store(:local, "roster", json.encode(changed), is_heard: false)
   tab.click("Swap Tue 2 Mar with Flo")
-  expect [contents(tab, late_flo, 1), contents(tab, late_flo, 5)] == ["0700–1500", "leave"]
+  expect [contents(tab, "Flo", 1), contents(tab, "Flo", 5)] == ["0700–1500", "leave"]
 }
 
 test "a double click swaps once, though the swap back moves under it" {
   tab = open_with(swap_roster())
-  tab.click(cell(ben, 1))
+  tab.click(cell("Ben", 1))
   tab.double_click("Swap Tue 2 Mar with Flo")
-  expect contents(tab, ben, 1) == "1400–2200"
+  expect contents(tab, "Ben", 1) == "1400–2200"
   tab.click("Undo")
   expect saved_in(tab) == swap_roster() and tab.is_disabled("Undo")
 }
@@ -274,7 +272,7 @@ test "a harmed duty shows three offers, and one of the rest can be opened and ha
   tab.click("Show 2 more offers")
   expect names_in(tab, harms) == "Free 1, Free 2, Free 3, Free 4, Free 5, Flo"
   tab.click("Hand over Tue 2 Mar to Free 5")
-  expect [contents(tab, ben, 1), contents(tab, 10, 1)] == ["off", "0700–1500"]
+  expect [contents(tab, "Ben", 1), contents(tab, "Free 5", 1)] == ["off", "0700–1500"]
 }
 
 test "it shows three swaps too, and stays open as the delay changes" {
@@ -286,7 +284,7 @@ test "it shows three swaps too, and stays open as the delay changes" {
   tab.type("Delay", "100")
   expect names_in(tab, harms) == all
   tab.click("Show fewer")
-  tab.click(cell(ben, 1))
+  tab.click(cell("Ben", 1))
   expect names_in(tab, harms) == short and names_in(tab, selected) == all
   expect tab.count(css(".more")) == 1
 }

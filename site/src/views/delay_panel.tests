@@ -3,7 +3,7 @@ import test_tabs { BrowserTab, css, open_blank_tab, open_tab, wait }
 import ../helpers {
   cell, contents, enter, is_current, notices, open_with, times_on, try_delay, verdict,
 }
-import ../rules/helpers as rows { ann, ben, cy, flo, gus, swap_roster, usual_roster, with_typed }
+import ../rules/helpers as rows { swap_roster, usual_roster, with_typed }
 
 with test_tabs
 
@@ -15,7 +15,7 @@ test "a delay is harmless up to the cell's slack, and a minute more breaks next 
   tab.type("Delay", "46")
   expect tab.texts(css(".harm > button")) == ["Wed 10 Mar · RC550 0640–1835"]
   expect tab.texts(css(".broken")) == ["Duty in 14 days: 0:01 over"]
-  expect tab.count(css(".harmed")) == 1 and tab.is_visible(cell(1, 9, part: ".harmed"))
+  expect tab.count(css(".harmed")) == 1 and tab.is_visible(cell("Amara", 9, part: ".harmed"))
 }
 
 test "a long delay breaks the duty itself, tomorrow's rest and next week's total" {
@@ -37,50 +37,50 @@ test "a long delay breaks the duty itself, tomorrow's rest and next week's total
 test "a trial isn't saved until it's kept" {
   tab = open_tab("/")
   tab.type("Delay", "60")
-  expect contents(tab, 1, 0) == "0815–1905"
+  expect contents(tab, "Amara", 0) == "0815–1905"
   tab.click("Discard")
-  expect contents(tab, 1, 0) == "0815–1805" and tab.is_disabled("Undo")
+  expect contents(tab, "Amara", 0) == "0815–1805" and tab.is_disabled("Undo")
   tab.type("Delay", "60")
   tab.click("Keep delay")
   expect tab.value("Delay") == "0"
   tab.reload()
-  expect contents(tab, 1, 0) == "0815–1905" and verdict(tab, 1, 9) == "−0:15 14d duty"
+  expect contents(tab, "Amara", 0) == "0815–1905" and verdict(tab, "Amara", 9) == "−0:15 14d duty"
 }
 
 test "a trial lasts while other cells are looked at and edited, and they don't save it" {
   tab = open_tab("/")
   tab.type("Delay", "60")
-  enter(tab, 1, 5, "0530-1335 5:05")
-  expect verdict(tab, 1, 9) == "−0:05 14d duty"
+  enter(tab, "Amara", 5, "0530-1335 5:05")
+  expect verdict(tab, "Amara", 9) == "−0:05 14d duty"
   tab.reload()
-  expect contents(tab, 1, 0) == "0815–1805" and verdict(tab, 1, 9) == "+0:55 14d duty"
+  expect contents(tab, "Amara", 0) == "0815–1805" and verdict(tab, "Amara", 9) == "+0:55 14d duty"
 }
 
 test "changing the delayed duty ends its trial for good" {
   tab = open_tab("/")
   tab.type("Delay", "60")
-  enter(tab, 1, 0, "off")
+  enter(tab, "Amara", 0, "off")
   tab.click("Undo")
-  expect contents(tab, 1, 0) == "0815–1805" and not tab.is_visible("Keep delay")
+  expect contents(tab, "Amara", 0) == "0815–1805" and not tab.is_visible("Keep delay")
 }
 
 test "a delay on another duty keeps the first" {
   tab = open_tab("/")
   tab.type("Delay", "60")
-  tab.click(cell(1, 1))
+  tab.click(cell("Amara", 1))
   tab.type("Delay", "10")
-  expect [contents(tab, 1, 0), contents(tab, 1, 1)] == ["0815–1905", "0815–1815"]
+  expect [contents(tab, "Amara", 0), contents(tab, "Amara", 1)] == ["0815–1905", "0815–1815"]
   expect tab.texts(css(".release"))
     == ["Released 0:10 late, at 1815. With the other delays: 1 duty breaks a limit."]
 }
 
 test "a typed delay stops at the next report" {
   tab = open_tab("/")
-  tab.click(cell(1, 1))
-  enter(tab, 1, 1, "1000-2200 5")
+  tab.click(cell("Amara", 1))
+  enter(tab, "Amara", 1, "1000-2200 5")
   tab.type("Delay in minutes", "9999")
   tab.press("enter")
-  expect tab.value("Delay in minutes") == "520" and contents(tab, 1, 1) == "1000–0640"
+  expect tab.value("Delay in minutes") == "520" and contents(tab, "Amara", 1) == "1000–0640"
   expect tab.has_text(css(".release"), "Amara Okafor has no room for more.")
 }
 
@@ -105,11 +105,11 @@ test "a delay for just one person moves only their release, until another duty i
   expect times_on(tab, 0)[..3] == ["0800–2030", "0800–1800", "0700–1800"]
   expect tab.texts(css(".release b")) == ["No duty is put over a limit."]
 
-  tab.click(cell(cy, 0))
+  tab.click(cell("Cy", 0))
   expect tab.attribute("Whole crew", "aria-pressed") == "true"
   expect tab.has_text(css(".inspector"), "That replaces what's being tried")
   tab.press("-")
-  expect contents(tab, ann, 0) == "0800–2030"
+  expect contents(tab, "Ann", 0) == "0800–2030"
   tab.press("+")
   expect times_on(tab, 0)[..3] == ["0800–1815", "0800–1815", "0700–1815"]
 }
@@ -117,28 +117,28 @@ test "a delay for just one person moves only their release, until another duty i
 test "a delay can be adjusted or narrowed from any of its duties" {
   tab = open_with(usual_roster())
   tab.type("Delay", "30")
-  try_delay(tab, ben, 0, 40)
+  try_delay(tab, "Ben", 0, 40)
   expect times_on(tab, 0)[..4] == ["0800–1840", "0800–1840", "0700–1840", "1800–2300"]
   tab.click("Just Ben")
   expect times_on(tab, 0)[..3] == ["0800–1800", "0800–1840", "0700–1800"]
   tab.click("Whole crew")
-  expect contents(tab, cy, 0) == "0700–1840" and tab.count(css(".delay")) == 1
+  expect contents(tab, "Cy", 0) == "0700–1840" and tab.count(css(".delay")) == 1
 }
 
 test "a delay keeps its people when it's adjusted from a duty with another crew" {
-  tab = open_with(with_typed(usual_roster(), flo, [(0, "0100-0730 6 RC1")]))
+  tab = open_with(with_typed(usual_roster(), "Flo", [(0, "0100-0730 6 RC1")]))
   tab.type("Delay", "30")
   expect tab.count(css(".others")) == 0
-  try_delay(tab, cy, 0, 40)
-  expect [contents(tab, ann, 0), contents(tab, flo, 0)] == ["0800–1840", "0100–0730"]
+  try_delay(tab, "Cy", 0, 40)
+  expect [contents(tab, "Ann", 0), contents(tab, "Flo", 0)] == ["0800–1840", "0100–0730"]
   expect tab.has_text(css(".others"), "This delay is for Ann, Ben and Cy,")
   tab.click("Whole crew")
-  expect contents(tab, flo, 0) == "0100–0810" and tab.count(css(".others")) == 0
+  expect contents(tab, "Flo", 0) == "0100–0810" and tab.count(css(".others")) == 0
 }
 
 test "a crew's delay stops at the least room, across midnight too, and says whose" {
-  var roster = with_typed(usual_roster(), ann, [(0, "2345-0600 4 RC9")])
-  roster = with_typed(roster, ben, [(0, "off"), (1, "0005-0600 4 RC9; 0630-0800 0 Sim")])
+  var roster = with_typed(usual_roster(), "Ann", [(0, "2345-0600 4 RC9")])
+  roster = with_typed(roster, "Ben", [(0, "off"), (1, "0005-0600 4 RC9; 0630-0800 0 Sim")])
   tab = open_with(roster)
   for _ in 0..2 {
     tab.type("Delay in minutes", "90")
@@ -146,7 +146,7 @@ test "a crew's delay stops at the least room, across midnight too, and says whos
     expect tab.value("Delay in minutes") == "30"
   }
 
-  expect [contents(tab, ann, 0), contents(tab, ben, 1)] == ["2345–0630", "0005–0630 0630–0800"]
+  expect [contents(tab, "Ann", 0), contents(tab, "Ben", 1)] == ["2345–0630", "0005–0630 0630–0800"]
   expect tab.has_text(css(".release"), "Ben has no room for more.")
   tab.click("Keep delay")
   expect tab.texts(css(".release")) == ["Ben has no room for a delay."]
@@ -155,8 +155,8 @@ test "a crew's delay stops at the least room, across midnight too, and says whos
 test "minutes that are typed but not entered don't go to the next duty that's selected" {
   tab = open_with(usual_roster())
   tab.type("Delay in minutes", "25")
-  tab.click(cell(ben, 1))
-  expect contents(tab, ben, 1) == "0700–1500" and tab.value("Delay in minutes") == "0"
+  tab.click(cell("Ben", 1))
+  expect contents(tab, "Ben", 1) == "0700–1500" and tab.value("Delay in minutes") == "0"
 }
 
 fn tried(tab: BrowserTab) -> List<Text> { tab.texts(css(".delay > span")) }
@@ -166,8 +166,8 @@ const rc1_is_late = "Mon 1 Mar · RC1 0800–1800 +1:30 ground for Ann and Ben"
 test "they go to the duty that they were typed for when another cell is clicked" {
   tab = open_with(swap_roster())
   tab.type("Delay in minutes", "90")
-  tab.click(cell(gus, 0))
-  expect tried(tab) == [rc1_is_late] and is_current(tab, gus, 0)
+  tab.click(cell("Gus", 0))
+  expect tried(tab) == [rc1_is_late] and is_current(tab, "Gus", 0)
   expect tab.texts(css(".facts b")) == ["RC2 1200–2200"] and tab.value("Delay in minutes") == "0"
 }
 
@@ -180,20 +180,20 @@ test "and when it's a day off, or it's tapped or held, which selects just that c
   tab.visit("/")
   tab.type("Delay in minutes", "90")
   if each(false, true) {
-    tab.tap(cell(ben, -1))
+    tab.tap(cell("Ben", -1))
   } else {
-    tab.point_at(cell(ben, -1), 10.0, 10.0)
+    tab.point_at(cell("Ben", -1), 10.0, 10.0)
     tab.pointer_down()
     wait(1s)
     tab.pointer_up()
   }
 
-  expect tried(tab) == [rc1_is_late] and is_current(tab, ben, -1)
+  expect tried(tab) == [rc1_is_late] and is_current(tab, "Ben", -1)
   expect tab.count(css("td[aria-selected=true]")) == 1
 }
 
 test "minutes that are typed for just one person stay theirs when their other duty is clicked" {
-  tab = open_with(with_typed(swap_roster(), ann, [(0, "0800-1800 6 RC1; 2200-2300 0 Sim")]))
+  tab = open_with(with_typed(swap_roster(), "Ann", [(0, "0800-1800 6 RC1; 2200-2300 0 Sim")]))
   tab.click("Just Ann")
   tab.type("Delay in minutes", "90")
   tab.click(css(".duty .times", text: "2200–2300"))
@@ -204,15 +204,15 @@ test "minutes that are typed for just one person stay theirs when their other du
 test "minutes that are typed and then erased aren't tried" {
   tab = open_with(swap_roster())
   for text in ["90", "9", ""] { tab.type("Delay in minutes", text) }
-  tab.click(cell(gus, 0))
-  expect tried(tab) == [] and is_current(tab, gus, 0) and notices(tab) == []
+  tab.click(cell("Gus", 0))
+  expect tried(tab) == [] and is_current(tab, "Gus", 0) and notices(tab) == []
 }
 
 test "minutes that are typed for one person don't go to the crew when another tab changes the duty" {
   tab = open_with(swap_roster())
   tab.click("Just Ann")
   tab.type("Delay in minutes", "90")
-  enter(open_tab("/"), ann, 0, "0800-1810 6 RC1")
+  enter(open_tab("/"), "Ann", 0, "0800-1810 6 RC1")
   expect tab.value("Delay in minutes") == "0" and tried(tab) == []
   expect notices(tab) is [notice] and notice.contains("The delay that you were typing")
 }

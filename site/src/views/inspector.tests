@@ -12,7 +12,7 @@ test "a duty's slack is explained, with the day on which the limit is reached" {
 
 test "each limit has its figures" {
   tab = open_tab("/")
-  tab.click(cell(1, 9))
+  tab.click(cell("Amara", 9))
 
   // The 28 days have Amara's last 14, and two more duties of 9:50 with 5:55 of flying. Her longest
   // rest is from 1835 on day 2 to 0530 on day 5.
@@ -25,7 +25,7 @@ test "each limit has its figures" {
 
 test "missing history is shown as unknown" {
   tab = open_tab("/")
-  tab.click(cell(5, 0))
+  tab.click(cell("Mei", 0))
   expect tab.is_visible("Can't be confirmed")
 
   // Mei's only rest that's known runs from 2358 yesterday, when any night duty was over, until
@@ -39,20 +39,20 @@ test "missing history is shown as unknown" {
 
 test "a day off isn't called rest until the day before it is filled in" {
   tab = open_tab("/")
-  tab.click(cell(5, -1))
+  tab.click(cell("Mei", -1))
   expect tab.has_text(css(".outlook"), "isn't counted as rest")
-  enter(tab, 5, -2, "off")
-  tab.click(cell(5, -1))
+  enter(tab, "Mei", -2, "off")
+  tab.click(cell("Mei", -1))
   expect tab.has_text(css(".outlook"), "This counts as rest")
 
   // Mei has now rested since 2358 on the day before yesterday.
-  tab.click(cell(5, 0))
+  tab.click(cell("Mei", 0))
   expect tab.texts(css(".spare"))[1] == "9:22 spare"
 }
 
 test "either of a day's two duties can be looked at" {
   tab = open_tab("/")
-  enter(tab, 9, 3, "0100-0400 2 A; 1500-2000 3 B")
+  enter(tab, "Hanna", 3, "0100-0400 2 A; 1500-2000 3 B")
   expect tab.is_visible("Can't absorb any delay")
   tab.click(css(".segmented button", text: "1500–2000"))
   expect tab.is_visible("Rest before duty: 1:00 short.")
@@ -60,11 +60,11 @@ test "either of a day's two duties can be looked at" {
 
 test "marking a block's blanks as off leaves its other cells alone" {
   tab = open_tab("/")
-  tab.click(cell(5, 0))
+  tab.click(cell("Mei", 0))
   for _ in 0..3 { tab.press("shift+left") }
   expect tab.is_visible("They include 2 blank days.")
   tab.click("Mark the blanks as off")
-  expect [contents(tab, 5, -3), contents(tab, 5, -2), contents(tab, 5, 0)]
+  expect [contents(tab, "Mei", -3), contents(tab, "Mei", -2), contents(tab, "Mei", 0)]
     == ["off", "off", "0920–1520"]
 }
 

@@ -8,7 +8,7 @@ test "changing a limit changes the cells" {
   tab.click("Limits")
   tab.type("Hours of limit 4", "109")
   tab.click("Save limits")
-  expect verdict(tab, 1, 9) == "−0:15 14d duty"
+  expect verdict(tab, "Amara", 9) == "−0:15 14d duty"
 }
 
 test "a limit can be added for any stretch of days, and others removed" {
@@ -22,9 +22,9 @@ test "a limit can be added for any stretch of days, and others removed" {
   tab.click("Save limits")
 
   // Amara flies 5:55 + 5:55 + 7:10 in three days, and a delay on the ground adds nothing to that.
-  expect verdict(tab, 1, 0) == "+2:10 rest"
+  expect verdict(tab, "Amara", 0) == "+2:10 rest"
   tab.click("Air delay")
-  expect verdict(tab, 1, 0) == "+0:20 3d flying"
+  expect verdict(tab, "Amara", 0) == "+0:20 3d flying"
 }
 
 test "a mistake stops the save, and Cancel forgets the draft" {
@@ -44,5 +44,5 @@ test "with no limits, the page says so" {
   for _ in 0..7 { tab.click("Remove limit 1") }
   tab.click("Save limits")
   expect tab.is_visible("No limits are set.") and tab.count(css(".chart")) == 0
-  expect verdict(tab, 1, 1) == "+12:35 next duty"
+  expect verdict(tab, "Amara", 1) == "+12:35 next duty"
 }

@@ -1,5 +1,5 @@
 import test_tabs { css, open_tab }
-import ../helpers { cell, contents, enter, is_current, verdict }
+import ../helpers { cell, contents, enter, is_current, row_names, verdict }
 
 with test_tabs
 
@@ -10,11 +10,12 @@ test "someone new has no history, so their first duty is unknown" {
   expect tab.is_disabled("Save person")
   tab.type("Name", "Ines Duarte")
   tab.click("Save person")
-  expect is_current(tab, 10, 0)
+  expect row_names(tab).find("Ines Duarte") == 9
+  expect is_current(tab, "Ines", 0)
     and tab.is_focused(css("#grid"))
-    and contents(tab, 10, 0) == "unknown"
-  enter(tab, 10, 0, "0600-1000 2")
-  expect verdict(tab, 10, 0) == "≤9:00 unknown"
+    and contents(tab, "Ines", 0) == "unknown"
+  enter(tab, "Ines", 0, "0600-1000 2")
+  expect verdict(tab, "Ines", 0) == "≤9:00 unknown"
 }
 
 test "a change of role changes who is offered" {
@@ -32,10 +33,11 @@ test "removing someone ends their trial, and can be undone" {
   tab.type("Delay", "60")
   tab.click("Edit Amara Okafor")
   tab.click("Remove")
-  expect is_current(tab, 1, 0) and tab.texts(css("tr.current .name button")) == ["Jonas Lindqvist"]
+  expect is_current(tab, "Jonas", 0)
+    and tab.texts(css("tr.current .name button")) == ["Jonas Lindqvist"]
   expect not tab.is_visible("Keep delay")
   tab.click("Undo")
-  expect contents(tab, 1, 0) == "0815–1805"
+  expect row_names(tab)[0] == "Amara Okafor" and contents(tab, "Amara", 0) == "0815–1805"
 }
 
 test "with everyone removed, the page says how to begin" {
@@ -48,7 +50,7 @@ test "with everyone removed, the page says how to begin" {
   tab.click("Add the first person")
   tab.type("Name", "Ines Duarte")
   tab.press("enter")
-  expect tab.count(css("tbody tr")) == 1 and tab.is_visible(cell(1, 0))
+  expect tab.count(css("tbody tr")) == 1 and tab.is_visible(cell("Ines", 0))
 }
 
 test "a role that's already in use is suggested" {

@@ -13,7 +13,7 @@ test "a download can be opened again, and has no delay that's only being tried" 
   file = tab.downloads()[0]
   expect file.name == "crew-roster-2027-03-01.csv"
   choose_file(tab, file.body)
-  expect tab.count(css("tbody tr")) == 9 and verdict(tab, 1, 0) == "+0:45 14d duty"
+  expect tab.count(css("tbody tr")) == 9 and verdict(tab, "Amara", 0) == "+0:45 14d duty"
 }
 
 test "a file with a mistake changes nothing" {
@@ -33,15 +33,15 @@ test "the sample doesn't pass for a saved roster that can't be read" {
 test "a change that can't be saved is reported" {
   tab = open_tab("/")
   tab.set_storage_full(true)
-  enter(tab, 2, 0, "leave")
+  enter(tab, "Jonas", 0, "leave")
   expect tab.has_text(css(".trouble"), "couldn't be saved")
-  expect contents(tab, 2, 0) == "leave"
+  expect contents(tab, "Jonas", 0) == "leave"
 }
 
 test "the browser asks before a change that couldn't be saved is lost" {
   tab = open_tab("/")
   tab.set_storage_full(true)
-  enter(tab, 2, 0, "leave")
+  enter(tab, "Jonas", 0, "leave")
   tab.click("Roster")
   tab.click("Download CSV")
   expect tab.downloads().size == 1 and tab.browser_messages() == []
@@ -51,25 +51,25 @@ test "the browser asks before a change that couldn't be saved is lost" {
 
 test "changes that couldn't be saved are saved with the first that can" {
   tab = open_tab("/")
-  if each(false, true) { enter(tab, 9, 2, "leave") }
+  if each(false, true) { enter(tab, "Hanna", 2, "leave") }
   tab.set_storage_full(true)
-  for day in [3, 4] { enter(tab, 9, day, "leave") }
+  for day in [3, 4] { enter(tab, "Hanna", day, "leave") }
   tab.set_storage_full(false)
-  enter(tab, 9, 5, "leave")
+  enter(tab, "Hanna", 5, "leave")
   tab.reload()
-  expect [3, 4, 5].all(day => contents(tab, 9, day) == "leave")
+  expect [3, 4, 5].all(day => contents(tab, "Hanna", day) == "leave")
 }
 
 test "the planner's own roster isn't replaced without asking" {
   tab = open_tab("/")
-  enter(tab, 2, 0, "leave")
+  enter(tab, "Jonas", 0, "leave")
   tab.click("Roster")
   tab.click("Load the sample")
   tab.click("Cancel")
-  expect contents(tab, 2, 0) == "leave"
+  expect contents(tab, "Jonas", 0) == "leave"
   tab.click("Load the sample")
   tab.click("Replace")
-  expect contents(tab, 2, 0) == "off"
+  expect contents(tab, "Jonas", 0) == "off"
   tab.click("Undo")
-  expect contents(tab, 2, 0) == "leave"
+  expect contents(tab, "Jonas", 0) == "leave"
 }

@@ -3,9 +3,7 @@ import ../helpers {
   begin_typing, cell, contents, open_as_file, open_with, remove_person, saved_in, times_on,
   try_delay, verdict,
 }
-import ../rules/helpers as rows {
-  add_row, ann, ben, cabin_crew, ed, flo, gus, hal, swap_roster, usual_roster, with_typed,
-}
+import ../rules/helpers as rows { add_row, cabin_crew, swap_roster, usual_roster, with_typed }
 import ../rules/roster { Roster }
 
 with test_tabs
@@ -40,8 +38,8 @@ test "two delays harm together what neither would alone, and each keeps its own 
   add_row(edit roster, "Ann", "Captain", [0, 1, 5].map(day => (day, Text("0800-1800 6"))))
   tab = open_with(roster)
   tab.type("Delay", "40")
-  expect listed(tab) == [] and verdict(tab, ann, 1) == "+0:20 7d duty"
-  tab.click(cell(ann, 1))
+  expect listed(tab) == [] and verdict(tab, "Ann", 1) == "+0:20 7d duty"
+  tab.click(cell("Ann", 1))
   tab.click("Air delay")
   tab.type("Delay", "30")
   expect listed(tab) == ["Ann", "Sat 6 Mar · 0800–1800", "Duty in 7 days: 0:10 over"]
@@ -53,16 +51,16 @@ test "two delays harm together what neither would alone, and each keeps its own 
 
   tab.click("Remove the delay for Ann, Mon 1 Mar · 0800–1800")
   expect listed(tab) == []
-    and [contents(tab, ann, 0), contents(tab, ann, 1)] == ["0800–1800", "0800–1830"]
+    and [contents(tab, "Ann", 0), contents(tab, "Ann", 1)] == ["0800–1800", "0800–1830"]
 }
 
 test "the switch changes the selected duty's delay, and any other once it's adjusted" {
   tab = open_with(usual_roster())
-  try_delay(tab, ed, 0, 20)
-  try_delay(tab, ann, 0, 30)
-  tab.click(cell(ben, 0))
+  try_delay(tab, "Ed", 0, 20)
+  try_delay(tab, "Ann", 0, 30)
+  tab.click(cell("Ben", 0))
   tab.click("Air delay")
-  tab.click(cell(ed, 0))
+  tab.click(cell("Ed", 0))
   expect tab.texts(css(".delay b")) == ["+0:30 air", "+0:20 ground"]
   tab.press("+")
   expect tab.texts(css(".delay b")) == ["+0:30 air", "+0:35 air"]
@@ -70,9 +68,9 @@ test "the switch changes the selected duty's delay, and any other once it's adju
 
 test "the delays and their harm show whatever is selected, and are kept or discarded together" {
   tab = open_with(usual_roster())
-  try_delay(tab, ed, 0, 20)
-  try_delay(tab, ann, 0, 90)
-  tab.click(cell(flo, 2))
+  try_delay(tab, "Ed", 0, 20)
+  try_delay(tab, "Ann", 0, 90)
+  tab.click(cell("Flo", 2))
   for _ in 0..2 {
     expect tab.texts(css(".delay small"))
       == ["+1:30 ground for Ann, Ben and Cy", "+0:20 ground for Ed"]
@@ -83,7 +81,7 @@ test "the delays and their harm show whatever is selected, and are kept or disca
   expect tab.texts(css(".status-bar p")) == ["Trying 2 delays. 1 duty breaks a limit."]
   if each(false, true) {
     tab.click("Keep delays")
-    expect [contents(tab, ben, 0), contents(tab, ed, 0)] == ["0800–1930", "0900–1850"]
+    expect [contents(tab, "Ben", 0), contents(tab, "Ed", 0)] == ["0800–1930", "0900–1850"]
     tab.click("Undo")
   } else {
     tab.click("Discard")
@@ -94,8 +92,8 @@ test "the delays and their harm show whatever is selected, and are kept or disca
 
 test "the delays and their harm are still listed when another tab removes the selected person" {
   tab = open_as_file(cabin_crew(others: [("Hal", "0900-1700 5 RC3")]))
-  try_delay(tab, ann, 0, 200)
-  tab.click(cell(hal, 0))
+  try_delay(tab, "Ann", 0, 200)
+  tab.click(cell("Hal", 0))
   remove_person(open_tab("/"), "Hal")
   saved = saved_in(tab)
   tab.press("backspace")
@@ -111,12 +109,12 @@ type Selected = delayed_duty | harmed_duty | other_duty | day_off | blank | bloc
 
 fn select(tab: BrowserTab, selected: Selected) {
   match selected {
-    :delayed_duty => tab.click(cell(ann, 0))
-    :harmed_duty => tab.click(cell(ben, 1))
-    :other_duty | :block | :nothing => tab.click(cell(hal, 1))
-    :day_off => tab.click(cell(hal, 3))
-    :blank => tab.click(cell(hal, 5))
-    :typing => begin_typing(tab, hal, 3, "off")
+    :delayed_duty => tab.click(cell("Ann", 0))
+    :harmed_duty => tab.click(cell("Ben", 1))
+    :other_duty | :block | :nothing => tab.click(cell("Hal", 1))
+    :day_off => tab.click(cell("Hal", 3))
+    :blank => tab.click(cell("Hal", 5))
+    :typing => begin_typing(tab, "Hal", 3, "off")
   }
 
   if selected is :block { tab.press("shift+right") }
@@ -126,11 +124,11 @@ fn select(tab: BrowserTab, selected: Selected) {
 test "the list reads the same, stays open and hands over the same duty, whatever is selected" {
   set_time_limit(2m)
   selected = Selected.all[each(0..Selected.all.size)]
-  var roster = with_typed(swap_roster(), hal, [(5, "")])
+  var roster = with_typed(swap_roster(), "Hal", [(5, "")])
   for number in 1..=4 { add_row(edit roster, "Free {number}", "First officer", []) }
   tab = open_with(roster)
-  try_delay(tab, gus, 0, 10)
-  try_delay(tab, ann, 0, 90)
+  try_delay(tab, "Gus", 0, 10)
+  try_delay(tab, "Ann", 0, 90)
   tab.click("Show 1 more offer")
   before = tab.texts(css("#tried"))
 
@@ -141,8 +139,7 @@ test "the list reads the same, stays open and hands over the same duty, whatever
 
   (saved, current) = (saved_in(tab), tab.texts(css("tr.current .name button")))
   tab.click(css(".harm [aria-label='Hand over Tue 2 Mar to Free 4']"))
-  taker = roster.people[8].id
   expect saved_in(tab)
-    == with_typed(with_typed(saved, ben, [(1, "off")]), taker, [(1, "0700-1500 5 RC7")])
+    == with_typed(with_typed(saved, "Ben", [(1, "off")]), "Free 4", [(1, "0700-1500 5 RC7")])
   expect tab.texts(css("tr.current .name button")) == current and tab.count(css(".delay")) == 2
 }
