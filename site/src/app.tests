@@ -46,7 +46,7 @@ test "the page says that it's a sample until something is saved" {
   expect not tab.is_visible("Start your own")
 }
 
-test "it fits a phone, where a cell can be tapped and edited" {
+test "the page fits a phone, where a cell can be tapped and edited" {
   tab = open_blank_tab()
   tab.add_touch_screen()
   tab.resize(390, 800)
@@ -150,7 +150,7 @@ test "with nothing typed, a reload asks nothing" {
   expect tab.browser_messages() == []
 }
 
-test "random use never makes it panic" {
+test "random use never makes the page panic" {
   set_time_limit(2m)
   open_tab("/").run_random_steps(150)
 }

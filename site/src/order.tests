@@ -1,8 +1,8 @@
 // The page's lists go by the rows, whatever ids their people have.
 import random
 import test_tabs { BrowserTab, css }
-import ./helpers { cell, open_with, try_delay }
-import ./rules/helpers as rows { add_row, cabin_crew }
+import ./helpers { cell, open_file, open_with, row_names, try_delay }
+import ./rules/helpers as rows { add_row, cabin_crew, swap_roster, with_typed }
 import ./rules/roster { Roster }
 import ./rules/sample { usual_limits }
 
@@ -107,4 +107,17 @@ test "the panel's lists are the same from any of each crew's cells, whichever is
   expect tab.texts(css(".delay small"))
     == ["+3:20 ground for Ann, Flo and Hal", "+3:20 ground for Ben and Gus"]
   expect tab.texts(css(".owner")) == ["Ann", "Ben", "Flo", "Gus", "Hal"]
+}
+
+test "delays that report together are listed by row, after a file is opened too" {
+  tab = open_with(swap_roster())
+  var roster = swap_roster()
+  for row, name in row_names(tab) {
+    roster = with_typed(roster, name, [(3, "0900-1700 5 RC{row + 1}")])
+  }
+
+  open_file(tab, roster.people)
+  for name in ["Flo", "Hal", "Ann", "Gus", "Ben"] { try_delay(tab, name, 3, 10) }
+  expect tab.texts(css(".delay small")).map(text => text.cut_last(' ').1 else "")
+    == ["Ann", "Ben", "Flo", "Gus", "Hal"]
 }

@@ -3,7 +3,7 @@ import json
 import test_tabs { BrowserTab, css, open_tab, wait }
 import ./helpers {
   add_person, begin_typing, cell, contents, enter, notices, open_file, open_with, press_keys,
-  remove_person, row_names, saved_in, times_on, try_delay,
+  remove_person, saved_in, times_on,
 }
 import ./rules/helpers as rows { swap_roster, with_typed }
 import ./rules/roster { Person, Roster }
@@ -35,7 +35,7 @@ test "Ben's delay doesn't become Ann's when Undo exchanges their rows" {
   expect notices(tab) is [notice] and notice.contains("The 1:30 delay on RC1")
 }
 
-test "nor when a second tab opens a file, even one with the same rows" {
+test "Ben's delay is dropped when a second tab opens a file, even one with the same rows" {
   tab = open_with(swap_roster())
   delay_just(tab, "Ben")
   open_file(open_tab("/"), with_rows_exchanged(each("Ann", "Ben"), "Ben"))
@@ -53,7 +53,7 @@ test "Flo's typing doesn't replace Gus's duty when a second tab opens a file wit
   expect notices(tab) is [notice] and notice.contains("“leave” for Flo (Tue 2 Mar) was dropped")
 }
 
-test "and her Edit person closes, so that it can't remove or rename him" {
+test "Flo's Edit person closes when a second tab opens a file, so it can't remove or rename Gus" {
   tab = open_with(swap_roster())
   tab.click("Edit Flo")
   open_file(open_tab("/"), without_ann())
@@ -101,19 +101,6 @@ test "a block never takes in someone who comes back between its rows" {
   second.click("Undo")
   tab.press("delete")
   expect times_on(tab, 1) == ["off", "0700–1500", "1400–2200", "unknown", "1400–2200"]
-}
-
-test "delays that report together are listed by row, after a file is opened too" {
-  tab = open_with(swap_roster())
-  var roster = swap_roster()
-  for row, name in row_names(tab) {
-    roster = with_typed(roster, name, [(3, "0900-1700 5 RC{row + 1}")])
-  }
-
-  open_file(tab, roster.people)
-  for name in ["Flo", "Hal", "Ann", "Gus", "Ben"] { try_delay(tab, name, 3, 10) }
-  expect tab.texts(css(".delay small")).map(text => text.cut_last(' ').1 else "")
-    == ["Ann", "Ben", "Flo", "Gus", "Hal"]
 }
 
 // Everything that can be begun for one person, and finished later.

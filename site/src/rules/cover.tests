@@ -24,7 +24,7 @@ test "a later duty that would break a limit rules someone out" {
   )
 }
 
-test "so does missing history" {
+test "missing history rules someone out" {
   expect with_cover(
     Schedule.of([off(-1), off(0)]),
     duty_between(6, 16),

@@ -60,7 +60,9 @@ test "a second duty isn't taken for the first one's flight" {
   expect mistake_in("0600-1000 2\n1400-2300 3").contains("semicolon")
 }
 
-test "nor are the minutes of its flying" { expect mistake_in("0600-1400 5h 30m").contains("5:30") }
+test "the minutes of a duty's flying aren't taken for its flight" {
+  expect mistake_in("0600-1400 5h 30m").contains("5:30")
+}
 
 // Ways that a person or a spreadsheet might write a duty. Some aren't the page's own.
 fn spellings(duty: Duty) -> List<Text> {
@@ -115,7 +117,7 @@ test "a second sector's flying isn't taken for the flight's name" {
   }
 }
 
-test "nor is a second duty whose times have a Z" {
+test "a second duty whose times have a Z isn't taken for the flight's name" {
   expect mistake_in("0600-1000 2 1400Z-2300Z 3").contains("semicolon")
 }
 

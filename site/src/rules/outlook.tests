@@ -79,7 +79,7 @@ test "a long rest that a blank day may have given leaves no slack that's sure" {
   expect slack_among(others + [works(47, 48)], [limit]) is Slack { minutes: 0, .. }
 }
 
-test "no slack at all isn't certain either, if it rests on a blank day" {
+test "a slack of 0:00 isn't certain if it rests on a blank day" {
   // With day 1 off, the later duty has just its 36 hours. With day 1 worked, it's short anyway.
   limit = Limit.long_rest(3, 36 * 60)
   others = history + [works(52, 60)]
@@ -122,7 +122,7 @@ test "a blank day's flying stops a delay in the air, but not one on the ground" 
   )
 }
 
-test "that's so until the last window of the blank time begins after the report" {
+test "a blank day's flying stops a ground delay once its last window begins after the report" {
   // Day 27 is blank, and its unknown time lasts until the next day's report.
   for (minutes_later, is_certain) in [(0, true), (1, false)] {
     next = Duty { ..flight_on(28), report: flight_on(28).report + minutes_later, flying: 0 }

@@ -27,7 +27,7 @@ test "a file that can't be used is explained" {
   expect mistake_in("Name,Role,2027-03-01\nAda,Captain,sick").starts_with("Ada, Mon 1 Mar: Type")
 }
 
-test "no text makes it panic" (text: Text) {
+test "no text makes reading a file panic" (text: Text) {
   _ = mistake_in(text)
   _ = mistake_in("Name,Role,2027-03-01\n{text}")
 }

@@ -50,7 +50,7 @@ test "the owner's own delay can rule a swap out" {
   expect partners(saved, delays).has("Flo") == (minutes == 90)
 }
 
-test "nor is there a swap that only a delay would allow, on either side" {
+test "there's no swap that only a delay would allow, on either side" {
   // They may have flown 47:58 from the blank day on, less any of it that they were late on the
   // ground.
   name = each("Ben", "Flo")
@@ -62,7 +62,7 @@ test "nor is there a swap that only a delay would allow, on either side" {
   expect not partners(saved, delays).has("Flo")
 }
 
-test "neither can take a duty in the hours after a blank day, or into leave" {
+test "neither side of a swap can take a duty in the hours after a blank day, or into leave" {
   var saved = swap_roster()
   saved.limits = []
   expect partners(saved) == ["Flo", "Gus"]
@@ -72,7 +72,7 @@ test "neither can take a duty in the hours after a blank day, or into leave" {
   expect partners(with_typed(saved, "Ben", [(2, "leave")])) == ["Gus"]
 }
 
-test "the owner keeps their other duty that day" {
+test "in a swap, the owner keeps their other duty that day" {
   var saved = with_typed(swap_roster(), "Ben", [(1, "0700-1500 5 RC7; 2200-2300 0 Sim")])
   saved.limits = []
   (given, theirs) = (member_on(saved, "Ben", day: 1), member_on(saved, "Flo", day: 1))

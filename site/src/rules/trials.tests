@@ -85,7 +85,7 @@ test "a colleague's own delay can rule them out" {
   expect is_offered_to_flo(saved, delays, 1) == (minutes == 30)
 }
 
-test "nor is a colleague offered a duty that only their own delay would let them take" {
+test "a colleague isn't offered a duty that only their own delay would let them take" {
   // Flo may have flown 47:58 from her blank day on, less any of it that she was late on the ground.
   var saved = with_typed(usual_roster(), "Flo", [(-3, "2000-2300 0"), (-2, "")])
   saved.limits = [:total(:flying, 7, 52 * 60)]

@@ -30,7 +30,7 @@ test "a click that saves two duties above it selects only its own cell" {
   expect times_on(tab, 1) == ["off", "0700–1500", "off", "1300–2100", "1400–2200"]
 }
 
-test "a double click that saves them edits its own cell" {
+test "a double click that saves two duties above it edits its own cell" {
   tab = open_at(1440)
   begin_typing(tab, "Ann", 3, two_duties)
   tab.point_at(cell("Flo", 1), 30.0, 33.0)
@@ -38,7 +38,7 @@ test "a double click that saves them edits its own cell" {
   expect tab.value("Cell") == "1400-2200 4:00 RC8" and is_current(tab, "Flo", 1)
 }
 
-test "so does one that tries typed minutes, and so makes the status bar taller" {
+test "a double click edits its own cell, though it tries typed minutes and the status bar grows" {
   tab = open_at(700)
   tab.type("Delay in minutes", "90")
   tab.point_at(cell("Flo", 1, part: ".times"), 20.0, 1.0)

@@ -1,9 +1,10 @@
 import json
 import test_tabs { BrowserTab, css, open_tab, wait }
 import ../helpers {
-  begin_typing, cell, contents, enter, notices, open_file, open_with, saved_in, times_on, verdict,
+  cell, contents, enter, notices, open_file, open_with, saved_in, times_on, verdict,
 }
 import ../rules/helpers as rows { day_zero, swap_roster, with_typed }
+import ./edits { Edit, begin, finish }
 
 with test_tabs
 
@@ -24,7 +25,7 @@ test "a tab that slept through another's save doesn't erase it" {
   expect [contents(tab, "Priya", 1), contents(tab, "Jonas", 0)] == ["leave", "leave"]
 }
 
-test "nor does it hand a duty to someone who has gone on leave meanwhile" {
+test "a tab that slept doesn't hand a duty to someone who has gone on leave meanwhile" {
   tab = open_tab("/")
   elsewhere(tab, other => enter(other, "Jonas", 0, "leave"))
   tab.click("Hand over Mon 1 Mar to Jonas Lindqvist")
@@ -48,38 +49,6 @@ test "a cell that was only opened doesn't erase what a second tab has typed ther
   enter(second, "Jonas", 0, "0600-1400 5")
   first.click(cell("Priya", 0))
   expect contents(second, "Jonas", 0) == "0600–1400"
-}
-
-// Every way to change a part of the roster.
-type Edit = typed | opened | pasted | delay | hand_over | added | renamed | removed | limit
-
-fn begin(tab: BrowserTab, kind: Edit) {
-  match kind {
-    :typed => begin_typing(tab, "Hanna", 3, "leave")
-    :opened => tab.double_click(cell("Priya", 1))
-    :pasted => tab.click(cell("Hanna", 3))
-    :delay | :hand_over => tab.type("Delay", "10")
-    :added | :renamed | :removed => {
-      tab.click(if kind is :added { "Add person" } else { "Edit Priya Raman" })
-      tab.type("Name", "Ines Duarte")
-    }
-    :limit => {
-      tab.click("Limits")
-      tab.type("Hours of limit 1", "12:30")
-    }
-  }
-}
-
-fn finish(tab: BrowserTab, kind: Edit) {
-  match kind {
-    :typed | :opened => tab.press("enter")
-    :pasted => tab.paste(css("#grid"), "leave")
-    :delay => tab.click("Keep delay")
-    :hand_over => tab.click("Hand over Mon 1 Mar to Jonas Lindqvist")
-    :added | :renamed => tab.click("Save person")
-    :removed => tab.click("Remove")
-    :limit => tab.click("Save limits")
-  }
 }
 
 // Another tab changes the cell that's opened, the person who's renamed, and a different limit.
@@ -135,6 +104,36 @@ test "a tab that still shows the sample asks before it replaces what another has
   expect tab.is_visible("Replace everyone on this roster?")
 }
 
+test "a change that can't be saved is reported" {
+  tab = open_tab("/")
+  tab.set_storage_full(true)
+  enter(tab, "Jonas", 0, "leave")
+  expect tab.has_text(css(".trouble"), "couldn't be saved")
+  expect contents(tab, "Jonas", 0) == "leave"
+}
+
+test "the browser asks before a change that couldn't be saved is lost" {
+  tab = open_tab("/")
+  tab.set_storage_full(true)
+  enter(tab, "Jonas", 0, "leave")
+  tab.click("Roster")
+  tab.click("Download CSV")
+  expect tab.downloads().size == 1 and tab.browser_messages() == []
+  tab.reload()
+  expect tab.browser_messages() == ["Leave site?"]
+}
+
+test "changes that couldn't be saved are saved with the first that can" {
+  tab = open_tab("/")
+  if each(false, true) { enter(tab, "Hanna", 2, "leave") }
+  tab.set_storage_full(true)
+  for day in [3, 4] { enter(tab, "Hanna", day, "leave") }
+  tab.set_storage_full(false)
+  enter(tab, "Hanna", 5, "leave")
+  tab.reload()
+  expect [3, 4, 5].all(day => contents(tab, "Hanna", day) == "leave")
+}
+
 fn without_room(tab: BrowserTab, steps: fn()) {
   tab.set_storage_full(true)
   steps()
@@ -153,7 +152,7 @@ test "Undo of a file that couldn't be saved doesn't erase what a second tab has 
   }
 }
 
-test "nor does the next edit, and the tab says that its unsaved change was dropped" {
+test "an edit after a failed save keeps a second tab's save, and the unsaved change is dropped" {
   (first, second) = (open_with(swap_roster()), open_tab("/"))
   without_room(first, () => enter(first, "Ann", 3, "0900-1700 5 RC3"))
   enter(second, "Gus", 1, "off")
@@ -188,117 +187,6 @@ test "whatever a tab does after a failed save, it does to what another tab has s
   expect notices(tab).size == 1 and not tab.is_visible(css(".trouble"))
 }
 
-// What local storage has now, which is all that a browser may have put on disk so far.
-fn on_disk(tab: BrowserTab) -> List<(Text, Text?)> {
-  tab.stored_keys(:local).map(key => (key, tab.stored(:local, key)))
-}
-
-// A browser that's killed keeps its files, but its local storage goes back to what was on disk.
-fn crash(tab: BrowserTab, disk: [(Text, Text?)]) {
-  tab.hide()
-  for key in tab.stored_keys(:local) { tab.store(:local, key, none, is_heard: false) }
-  for (key, text) in disk { tab.store(:local, key, text, is_heard: false) }
-  tab.reload()
-  tab.show()
-}
-
-test "every kind of change outlasts a crash five seconds later" {
-  set_time_limit(3m)
-  (tab, kind) = (open_tab("/"), Edit.all[each(0..Edit.all.size)])
-  disk = on_disk(tab)
-  enter(tab, "Hanna", 2, "leave")
-  tab.click(cell("Amara", 0))
-  begin(tab, kind)
-  finish(tab, kind)
-  saved = saved_in(tab)
-  wait(5s)
-  crash(tab, disk)
-  expect saved_in(tab) == saved
-  expect contents(tab, "Hanna", 2) == "leave"
-}
-
-// The page as it was before it kept any files, which may still be open in some tab.
-fn save_in_old_page(tab: BrowserTab, day: Int, text: Str, is_heard: Bool = true) {
-  changed = with_typed(saved_in(tab), "Hanna Novak", [(day, Text(text))])
-  tab.store(:local, "roster", json.encode(changed), is_heard: is_heard)
-}
-
-// Each of these takes back a change, so that the roster is again one that has been saved before.
-type Reversal = typed | undone | other_tab | old_page | old_page_unheard
-
-test "a crash leaves the last change, whoever made it and however much was on disk" {
-  set_time_limit(3m)
-  tab = open_tab("/")
-  var disks = [on_disk(tab)].list()
-  for day in [2, 3] {
-    enter(tab, "Hanna", day, "leave")
-    wait(1s)
-    disks.push(on_disk(tab))
-  }
-
-  match Reversal.all[each(0..Reversal.all.size)] {
-    :typed => enter(tab, "Hanna", 3, "off")
-    :undone => tab.click("Undo")
-    :other_tab => {
-      other = open_tab("/")
-      enter(other, "Hanna", 3, "off")
-      wait(1s)
-      other.close()
-    }
-    :old_page => save_in_old_page(tab, 3, "off")
-    :old_page_unheard => {
-      save_in_old_page(tab, 3, "off", is_heard: false)
-      tab.reload()
-    }
-  }
-
-  wait(5s)
-  disks.push(on_disk(tab))
-  crash(tab, disks[each(0, 2, 3)])
-  expect [contents(tab, "Hanna", 2), contents(tab, "Hanna", 3)] == ["leave", "off"]
-  expect not tab.is_visible(css(".trouble"))
-}
-
-test "a change after a crash is added to what came back, and outlasts another crash" {
-  tab = open_tab("/")
-  disk = on_disk(tab)
-  for day in [2, 3] {
-    enter(tab, "Hanna", day, "leave")
-    wait(5s)
-    crash(tab, disk)
-  }
-
-  expect [contents(tab, "Hanna", 2), contents(tab, "Hanna", 3)] == ["leave", "leave"]
-  expect tab.is_disabled("Undo")
-}
-
-test "the backup doesn't put back what the old page changed while no new one was open" {
-  tab = open_tab("/")
-  enter(tab, "Hanna", 3, "leave")
-  wait(5s)
-  save_in_old_page(tab, 3, "off", is_heard: false)
-  tab.reload()
-  expect contents(tab, "Hanna", 3) == "off"
-}
-
-test "a backup that can't be read is reported, and left until something is changed" {
-  tab = open_tab("/")
-  enter(tab, "Hanna", 2, "leave")
-  tab.store_file("roster/9000000000000", "\{".bytes)
-  tab.reload()
-  wait(5s)
-  expect tab.has_text(css(".trouble"), "backup couldn't be read")
-  expect contents(tab, "Hanna", 2) == "leave"
-    and tab.stored_file("roster/9000000000000") is not none
-
-  // Its stamp is far ahead of the clock, and yet the next copy has to be the newer.
-  enter(tab, "Hanna", 3, "leave")
-  wait(5s)
-  tab.reload()
-  expect contents(tab, "Hanna", 3) == "leave" and not tab.is_visible(css(".trouble"))
-  expect tab.stored_file("roster/9000000000000") is none
-}
-
 test "a name that would now be refused still loads, and stays when its row is changed" {
   tab = open_tab("/")
   tab.store(:local, "roster", json.encode(sample_roster(day_zero)).replace("RC204", "RC1 2:45 RC2"))
@@ -306,4 +194,10 @@ test "a name that would now be refused still loads, and stays when its row is ch
   enter(tab, "Amara", 3, "leave")
   expect contents(tab, "Amara", 3) == "leave"
   expect tab.texts(cell("Amara", 0, part: ".flight > span"))[0] == "RC1 2:45 RC2"
+}
+
+test "the sample doesn't pass for a saved roster that can't be read" {
+  tab = open_tab("/")
+  tab.store(:local, "roster", "\{\"people\": 7}")
+  expect tab.has_text(css(".trouble"), "couldn't be read")
 }

@@ -81,7 +81,7 @@ test "a crew's breaches are listed by row, each time that its file is opened" {
   expect names_listed(tab) == "Hal Gus Flo Ben Ann"
 }
 
-test "those who are delayed are listed by row among those who aren't" {
+test "the breaches of those who are delayed are listed by row among the others" {
   tab = open_as_file(cabin_crew(others: [("Ben", "0800-2130 6 RC2"), ("Gus", "0800-2130 6 RC2")]))
   expect names_listed(tab) == "Ben Gus"
   expect listed(tab, "small") == List.filled(2, Text("Length of duty: 0:30 over"))
@@ -89,7 +89,7 @@ test "those who are delayed are listed by row among those who aren't" {
   expect names_listed(tab) == "Ann Ben Flo Gus Hal"
 }
 
-test "an earlier report comes before a higher row" {
+test "among breaches, an earlier report comes before a higher row" {
   tab = open_as_file(cabin_crew(others: [("Hal", "0700-2030 6 RC3")]))
   try_delay(tab, "Ann", 0, 200)
   expect names_listed(tab) == "Hal Ann Ben Flo Gus"

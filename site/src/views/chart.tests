@@ -42,7 +42,7 @@ test "pointing at the chart slides the window, and leaving lets it go" {
   expect tab.texts(css(".total")) == ["53:20 of 110:00"]
 }
 
-test "the keys slide the window too, and leaving the chart lets it go" {
+test "the keys slide the window, and leaving the chart lets it go" {
   tab = open_tab("/")
   tab.focus("Window to slide")
   for key in ["tab", "left"] { tab.press(key) }

@@ -136,8 +136,7 @@ test "handing over a delayed duty saves that delay for its whole crew, and no ot
     and tab.texts(css(".delay small")) == ["+0:20 ground for Ed"]
 }
 
-// The ticket's cases for swaps begin with 90 minutes on RC1, which leaves Ben short of rest for
-// RC7.
+// Tries 90 minutes on RC1, which leaves Ben short of rest for RC7.
 fn open_late(roster: Roster) -> BrowserTab {
   tab = open_with(roster)
   try_delay(tab, "Ann", 0, 90)
@@ -275,7 +274,7 @@ test "a harmed duty shows three offers, and one of the rest can be opened and ha
   expect [contents(tab, "Ben", 1), contents(tab, "Free 5", 1)] == ["off", "0700–1500"]
 }
 
-test "it shows three swaps too, and stays open as the delay changes" {
+test "a harmed duty shows three swaps, and its list stays open as the delay changes" {
   tab = open_late(with_spares(4, 4))
   short = "Free 1, Free 2, Free 3, Flo, Late 1, Late 2"
   all = "Free 1, Free 2, Free 3, Free 4, Flo, Late 1, Late 2, Late 3, Late 4"
@@ -289,7 +288,7 @@ test "it shows three swaps too, and stays open as the delay changes" {
   expect tab.count(css(".more")) == 1
 }
 
-test "with three of each, there's nothing to open" {
+test "with three offers and three swaps, a harmed duty has no more to open" {
   tab = open_late(with_spares(3, 2))
   expect tab.count(css(".harm :is(.offer, .swap)")) == 6 and tab.count(css(".more")) == 0
 }

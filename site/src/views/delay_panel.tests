@@ -163,7 +163,7 @@ fn tried(tab: BrowserTab) -> List<Text> { tab.texts(css(".delay > span")) }
 
 const rc1_is_late = "Mon 1 Mar · RC1 0800–1800 +1:30 ground for Ann and Ben"
 
-test "they go to the duty that they were typed for when another cell is clicked" {
+test "typed minutes go to the duty that they were typed for when another cell is clicked" {
   tab = open_with(swap_roster())
   tab.type("Delay in minutes", "90")
   tab.click(cell("Gus", 0))
@@ -171,7 +171,7 @@ test "they go to the duty that they were typed for when another cell is clicked"
   expect tab.texts(css(".facts b")) == ["RC2 1200–2200"] and tab.value("Delay in minutes") == "0"
 }
 
-test "and when it's a day off, or it's tapped or held, which selects just that cell" {
+test "typed minutes go to their duty when a day off is tapped or held, which selects just it" {
   set_time_limit(2m)
   tab = open_blank_tab()
   tab.add_touch_screen()

@@ -1,6 +1,6 @@
 import test_tabs { css, open_tab }
 
-test "it says how flying is counted in a window that cuts a duty" with test_tabs {
+test "the help says how flying is counted in a window that cuts a duty" with test_tabs {
   tab = open_tab("/")
   tab.press("?")
   expect tab.has_text(
@@ -9,13 +9,13 @@ test "it says how flying is counted in a window that cuts a duty" with test_tabs
   )
 }
 
-test "it says who is in a crew" with test_tabs {
+test "the help says who is in a crew" with test_tabs {
   tab = open_tab("/")
   tab.press("?")
   expect tab.has_text(css("dialog"), "everyone with an overlapping duty of the same flight name")
 }
 
-test "it says what a swap is" with test_tabs {
+test "the help says what a swap is" with test_tabs {
   tab = open_tab("/")
   tab.press("?")
   expect tab.has_text(css("dialog"), "and gives its owner their only duty of that day")

@@ -121,7 +121,7 @@ fn select(tab: BrowserTab, selected: Selected) {
   if selected is :nothing { remove_person(open_tab("/"), "Hal") }
 }
 
-test "the list reads the same, stays open and hands over the same duty, whatever is selected" {
+test "the list of harm reads the same, stays open and hands over alike, whatever is selected" {
   set_time_limit(2m)
   selected = Selected.all[each(0..Selected.all.size)]
   var roster = with_typed(swap_roster(), "Hal", [(5, "")])
