@@ -1,8 +1,9 @@
-import test_tabs { BrowserTab, css, open_tab, role }
+import test_tabs { BrowserTab, css, open_tab, role, wait }
 import ../helpers {
-  add_person, enter, is_current, open_as_file, open_file, remove_person, try_delay, verdict,
+  add_person, enter, is_current, open_as_file, open_file, open_with, remove_person, saved_in,
+  try_delay, verdict,
 }
-import ../rules/helpers as rows { cabin_crew }
+import ../rules/helpers as rows { cabin_crew, swap_roster }
 
 with test_tabs
 
@@ -63,6 +64,20 @@ fn listed(tab: BrowserTab, part: Str) -> List<Text> {
 }
 
 fn names_listed(tab: BrowserTab) -> Text { listed(tab, "b").map(text => text.cut(',').0).join(" ") }
+
+test "a day's breaches leave the list within a minute of midnight, with no reload" {
+  tab = open_with(swap_roster())
+  enter(tab, "Ann", 0, "0800-2130 6 RC1")
+  enter(tab, "Hal", 1, "0800-2130 4 RC8")
+  saved = saved_in(tab)
+  expect listed(tab, "small") == List.filled(2, Text("Length of duty: 0:30 over"))
+
+  // The test's clock starts just after 09:00.
+  wait(14h + 59m)
+  expect names_listed(tab) == "Ann Hal"
+  wait(2m)
+  expect names_listed(tab) == "Hal" and saved_in(tab) == saved
+}
 
 test "a crew's breaches are listed by row, each time that its file is opened" {
   tab = open_as_file(cabin_crew())

@@ -1,6 +1,8 @@
 import json
 import test_tabs { BrowserTab, css, open_tab }
-import ../helpers { cell, contents, enter, open_with, saved_in, times_on, try_delay, verdict }
+import ../helpers {
+  cell, contents, enter, open_with, remove_person, saved_in, times_on, try_delay, verdict,
+}
 import ../rules/helpers as rows { add_row, blanks, swap_roster, usual_roster, with_typed }
 import ../rules/roster { Roster }
 import ../rules/sample { usual_limits }
@@ -60,6 +62,14 @@ test "a colleague isn't offered once a much later duty of theirs would break a l
   enter(tab, "Jonas", 11, "0700-1900 5")
   tab.click(cell("Amara", 0))
   expect tab.texts(css(".offer b")) == ["Jonas Lindqvist"]
+}
+
+test "when nobody else has the role, the list says so and rules nobody out" {
+  tab = open_with(swap_roster())
+  remove_person(tab, "Hal")
+  tab.click(cell("Ann", 0))
+  expect tab.texts(css("{selected} .cover")) == ["Nobody else has this role."]
+  expect tab.count(css(".cover details")) == 0
 }
 
 test "a double click hands over one duty, though another button moves under it" {
@@ -171,6 +181,26 @@ test "a swap is saved at once and undone whole, and the delay is still being tri
   tab.click("Undo")
   expect saved_in(tab) == swap_roster() and tab.is_disabled("Undo")
   expect tab.texts(css(".delay small")) == ["+1:30 ground for Ann and Ben"]
+}
+
+test "a swap and then a hand-over of the delayed duty are undone one at a time" {
+  tab = open_late(swap_roster())
+  tab.click("Swap Tue 2 Mar with Flo")
+  tab.click(cell("Ann", 0))
+  expect tab.texts(css("{selected} .offer > span")) == ["Hal could absorb +1:30 (length)"]
+  tab.click("Hand over Mon 1 Mar to Hal")
+
+  var swapped = with_typed(swap_roster(), "Ben", [(1, "1400-2200 4 RC8")])
+  swapped = with_typed(swapped, "Flo", [(1, "0700-1500 5 RC7")])
+  var handed = with_typed(swapped, "Ann", [(0, "off")])
+  for name in ["Ben", "Hal"] { handed = with_typed(handed, name, [(0, "0800-1930 6 RC1")]) }
+  expect saved_in(tab) == handed and tab.count(css(".delay")) == 0
+
+  tab.click("Undo")
+  expect saved_in(tab) == swapped and tab.count(css(".delay")) == 0
+  expect times_on(tab, 0)[..2] == ["0800–1800", "0800–1800"]
+  tab.click("Undo")
+  expect saved_in(tab) == swap_roster() and tab.is_disabled("Undo")
 }
 
 test "swaps are ordered as offers are, and say whose week isn't planned" {

@@ -201,6 +201,25 @@ test "minutes that are typed for just one person stay theirs when their other du
   expect tab.texts(css(".facts b")) == ["Sim 2200–2300"]
 }
 
+test "typed minutes are tried in the air when Air delay is clicked before Enter" {
+  tab = open_with(swap_roster())
+  tab.type("Delay in minutes", "30")
+  tab.click("Air delay")
+  expect tab.texts(css(".delay small")) == ["+0:30 air for Ann and Ben"] and notices(tab) == []
+  for name in ["Ann", "Ben"] {
+    expect contents(tab, name, 0) == "0800–1830"
+    expect tab.texts(cell(name, 0, part: ".flight > :last-child")) == ["flying 6:30"]
+  }
+}
+
+test "typed minutes are tried for one person when Just Ann is clicked before Enter" {
+  tab = open_with(swap_roster())
+  tab.type("Delay in minutes", "30")
+  tab.click("Just Ann")
+  expect tab.texts(css(".delay small")) == ["+0:30 ground for Ann"] and notices(tab) == []
+  expect times_on(tab, 0)[..2] == ["0800–1830", "0800–1800"]
+}
+
 test "minutes that are typed and then erased aren't tried" {
   tab = open_with(swap_roster())
   for text in ["90", "9", ""] { tab.type("Delay in minutes", text) }

@@ -1,5 +1,7 @@
-import test_tabs { css, open_tab }
-import ../helpers { cell, contents, enter }
+import test_tabs { BrowserTab, css, open_tab }
+import ../helpers { cell, contents, enter, open_with, saved_in, try_delay }
+import ../rules/helpers as rows { swap_roster, with_typed }
+import ../rules/roster { Roster }
 
 with test_tabs
 
@@ -66,6 +68,38 @@ test "marking a block's blanks as off leaves its other cells alone" {
   tab.click("Mark the blanks as off")
   expect [contents(tab, "Mei", -3), contents(tab, "Mei", -2), contents(tab, "Mei", 0)]
     == ["off", "off", "0920–1520"]
+}
+
+fn ruled_out(tab: BrowserTab) -> List<Text> {
+  if tab.count(css(".harm details[open]")) == 0 { tab.click(css(".harm summary")) }
+  tab.texts(css(".harm .refusal"))
+}
+
+fn with_block_as(text: Str) -> Roster {
+  cells = [1, 2].map(day => (day, Text(text)))
+  with_typed(with_typed(swap_roster(), "Flo", cells), "Gus", cells)
+}
+
+test "marking a block as leave or clearing it rules its people out, and the delay goes on" {
+  tab = open_with(swap_roster())
+  try_delay(tab, "Ann", 0, 90)
+  tab.click(cell("Flo", 1))
+  for key in ["shift+right", "shift+down"] { tab.press(key) }
+  steps: List<(Text, Roster, Text?)> = [
+    ("Mark all as leave", with_block_as("leave"), "On leave"),
+    ("Clear all", with_block_as(""), "Tue 2 Mar is blank"),
+    ("Undo", with_block_as("leave"), "On leave"),
+    ("Undo", swap_roster(), none),
+  ]
+  for (button, roster, reason) in steps {
+    tab.click(button)
+    expect saved_in(tab) == roster
+    expect tab.texts(css(".delay small")) == ["+1:30 ground for Ann and Ben"]
+    if reason is some(text) {
+      expect tab.texts(css(".harm .nobody")) == ["Nobody can take it."]
+      expect ruled_out(tab) == ["Flo {text}", "Gus {text}"]
+    }
+  }
 }
 
 test "a meter fills as its limit comes nearer" {

@@ -1,5 +1,6 @@
 import test_tabs { css, open_tab, role }
-import ../helpers { verdict }
+import ../helpers { open_with, saved_in, verdict }
+import ../rules/helpers as rows { swap_roster }
 
 with test_tabs
 
@@ -25,6 +26,15 @@ test "a limit can be added for any stretch of days, and others removed" {
   expect verdict(tab, "Amara", 0) == "+2:10 rest"
   tab.click("Air delay")
   expect verdict(tab, "Amara", 0) == "+0:20 3d flying"
+}
+
+test "a double click removes one limit, though the next one's button moves under it" {
+  tab = open_with(swap_roster())
+  tab.click("Limits")
+  tab.double_click("Remove limit 1")
+  expect tab.count(css(".limits li")) == 6
+  tab.click("Save limits")
+  expect saved_in(tab).limits == swap_roster().limits[1..]
 }
 
 test "a mistake stops the save, and Cancel forgets the draft" {

@@ -54,6 +54,19 @@ test "two delays harm together what neither would alone, and each keeps its own 
     and [contents(tab, "Ann", 0), contents(tab, "Ann", 1)] == ["0800–1800", "0800–1830"]
 }
 
+test "a double click removes one delay, though the next one's button moves under it" {
+  tab = open_with(swap_roster())
+  tab.resize(1440, 900)
+  try_delay(tab, "Ann", 0, 10)
+  try_delay(tab, "Gus", 0, 20)
+  tab.click(cell("Hal", 3))
+  button = css(".delay:first-child > button")
+  before = tab.bounding_box(button)
+  tab.double_click(button)
+  expect tab.texts(css(".delay small")) == ["+0:20 ground for Gus"]
+  expect tab.bounding_box(button) == before
+}
+
 test "the switch changes the selected duty's delay, and any other once it's adjusted" {
   tab = open_with(usual_roster())
   try_delay(tab, "Ed", 0, 20)
