@@ -5,15 +5,16 @@ import ./cover { with_cover }
 import ./crew { Member, crew_of, flight_figure }
 import ./delay { harms, with_delay }
 import ./drawn { Case, Draw, Length, PlannedDay, Shift, duty_of, longest_window, planned_days }
+import ./hand_overs { handed_over }
 import ./helpers { day_zero }
 import ./limits { Limit }
 import ./margin { DelayKind }
-import ./offers { colleagues_for }
+import ./offers { options_for }
 import ./outlook { outlook, readings }
 import ./roster { Roster }
 import ./schedule { Duty, Entry, Schedule }
-import ./swaps { options_for, swapped }
-import ./trials { Delay, Delays, all_harms }
+import ./swaps { swapped }
+import ./trials { Delay, Delays, Trial }
 
 // Minutes that aren't rest.
 data Busy { from: Int, to: Int, flying: Int, is_duty: Bool }
@@ -428,7 +429,7 @@ test "several delays move and harm just what they do in the model" (draw: Draw) 
   (rows, shown) = (rows_of(saved), delays.applied_to(saved))
   for member in members_in(rows) { expect crew_of(saved, member) == plain_crew(rows, member) }
   expect delays.standing(saved) == delays and rows_of(shown) == late_rows(rows, tried)
-  listed = all_harms(saved, shown).flat_map(it => {
+  listed = Trial(saved, delays).harms().flat_map(it => {
     it.harm.readings.map(reading => (Int(it.harm.duty.report), it.person_id, reading.limit))
   })
 
@@ -465,8 +466,8 @@ test "a hand-over is offered as in the model, and is safe whether delays are kep
   at = each(0, 2, 5)
   planned = members_in(rows).get(at) else return
   given = members_in(rows_of(shown))[at]
-  bare = delays.saved_with(saved, given)
-  offers = colleagues_for(shown, bare, given.person(shown), given.duty, :ground).offers
+  trial = Trial(saved, delays)
+  offers = options_for(trial, given, :ground).offers
   for row in 0..rows.size {
     if row + 1 == given.person_id { continue }
     is_able = [rows[row], rows_of(shown)[row]].all(entries => {
@@ -474,7 +475,7 @@ test "a hand-over is offered as in the model, and is safe whether delays are kep
     })
 
     expect offers.any(offer => offer.person.id == row + 1) == is_able
-    handed = delays.hand_over(saved, given, row + 1)
+    handed = handed_over(trial, given, row + 1)
     expect (handed is not none) == is_able
     after = handed else continue
     expect after.delays.standing(after.saved).all.size == apart_from(tried, [planned]).size
@@ -529,12 +530,12 @@ test "a swap is listed as in the model, and is safe whether delays are kept or d
   day = bad_day(draw, each(0..3))
   BadDay { saved, delays, tried } = day
   (rows, shown) = (rows_of(saved), delays.applied_to(saved))
-  members = members_in(rows)
+  (trial, members) = (Trial(saved, delays), members_in(rows))
   for at, given in members_in(rows_of(shown)) {
-    listed = options_for(delays, saved, shown, given, :ground).swaps.map(swap => swap.theirs)
+    listed = options_for(trial, given, :ground).swaps.map(swap => swap.theirs)
     for other_at, theirs in members {
       is_possible = can_swap(day, members[at], theirs)
-      made = swapped(delays, saved, given, theirs)
+      made = swapped(trial, given, theirs)
       expect listed.has(theirs) == is_possible and (made is not none) == is_possible
       after = made else continue
       expect after.delays.standing(after.saved).all.size == tried.size

@@ -1,56 +1,55 @@
-// Which colleagues could take a duty, and handing it over to one.
-import unicode
-import ./cover {
-  Obstacle, could_take, has_given, has_taken, is_workable, keeps_doubts, with_cover, without,
-}
+// What's listed under a duty: who could take it, who could swap it, and why the others couldn't.
+import ./cover { Obstacle, has_taken, has_traded, is_workable }
+import ./crew { Member }
 import ./limits { Limit }
 import ./margin { DelayKind }
+import ./moves { could_take_on, is_colleague, is_eligible, row_after_taking, row_of }
 import ./outlook { Slack, outlook }
-import ./roster { Person, Roster }
+import ./roster { Person }
 import ./schedule { Duty, Entry, Schedule, has_day }
+import ./swaps { only_duty, plan_swap }
+import ./trials { Trial }
 
 // `person` already has the duty in their schedule, and `slack` is what it would have there.
 // `unplanned` is the first blank day of theirs in the week after it.
 pub data Offer { person: Person, slack: Slack, unplanned: Int? }
+
+// The colleague who has `theirs` is offered the other duty in its place.
+pub data SwapOffer { theirs: Member, offer: Offer }
+
 pub data Refusal { person: Person, obstacle: Obstacle }
-pub data Colleagues { offers: List<Offer> = [], refusals: List<Refusal> = [] }
 
-pub fn is_colleague(person: Person, owner: Person) -> Bool {
-  person.id != owner.id and unicode.name_key(person.role) == unicode.name_key(owner.role)
+pub data Options {
+  offers: List<Offer> = [],
+  swaps: List<SwapOffer> = [],
+  refusals: List<Refusal> = [],
 }
 
-spec fn is_sound(offer: Offer, roster: Roster, duty: Duty) -> Bool {
-  offer.person.schedule.entries.has(:duty(duty))
-    and is_workable(offer.person.schedule.timeline(), duty.report, roster.limits)
-}
+// `given` is the duty as it's shown, with any delay.
+pub fn options_for(trial: Trial, given: Member, kind: DelayKind) -> Options {
+  spec outright = without_swaps(trial, given, kind)
+  claim result.offers == outright.offers
+  claim result.swaps == swaps_for(trial, given, kind)
 
-// Someone else in the same role, however it's capitalized or spaced, who could take the duty.
-spec fn is_eligible(person: Person, owner: Person, duty: Duty, limits: [Limit]) -> Bool {
-  person.id != owner.id
-    and unicode.name_key(person.role) == unicode.name_key(owner.role)
-    and could_take(person.schedule, duty, limits)
-}
-
-// Whoever has this id could take the duty, going by their row on this roster.
-pub spec fn could_take_on(roster: Roster, id: Int, duty: Duty, limits: [Limit]) -> Bool {
-  roster.person(id) is some(person) and could_take(person.schedule, duty, limits)
-}
-
-// Covers the duty, so long as their row on the other roster could too.
-pub fn with_sure_cover(person: Person, other: Roster, duty: Duty, limits: [Limit]) -> Schedule
-    fails Obstacle {
-  claim succeeds
-    == (could_take(person.schedule, duty, limits) and could_take_on(other, person.id, duty, limits))
-  claim if succeeds {
-    is_workable(result.timeline(), duty.report, limits)
-      and has_taken(result.entries, person.schedule.entries, duty)
-      and keeps_doubts(result.entries, person.schedule.entries)
+  // Whoever isn't offered the duty is still ruled out, unless they're a swap.
+  claim every refusal: Refusal {
+    result.refusals.has(refusal)
+      == (outright.refusals.has(refusal)
+        and every swap in result.swaps { swap.offer.person.id != refusal.person.id })
   }
 
-  twin = other.person(person.id) else panic("both rosters have the same people")
-  covered = with_cover(person.schedule, duty, limits)
-  if twin.schedule != person.schedule { _ = with_cover(twin.schedule, duty, limits) }
-  covered
+  found = without_swaps(trial, given, kind)
+  swaps = swaps_for(trial, given, kind)
+  refusals = found.refusals.filter(refusal => {
+    not swaps.any(swap => swap.theirs.person_id == refusal.person.id)
+  })
+
+  Options { offers: found.offers, swaps, refusals }
+}
+
+spec fn is_sound(offer: Offer, duty: Duty, limits: [Limit]) -> Bool {
+  offer.person.schedule.entries.has(:duty(duty))
+    and is_workable(offer.person.schedule.timeline(), duty.report, limits)
 }
 
 spec fn is_offer_to(offer: Offer, person: Person, duty: Duty) -> Bool {
@@ -59,7 +58,7 @@ spec fn is_offer_to(offer: Offer, person: Person, duty: Duty) -> Bool {
 }
 
 // This is the first blank among the seven days after the duty's, or none if none of them is.
-pub spec fn is_first_blank(found: Int?, entries: [Entry], duty: Duty) -> Bool {
+spec fn is_first_blank(found: Int?, entries: [Entry], duty: Duty) -> Bool {
   day = found else return every after in 1..=7 { has_day(entries, duty.day() + after) }
   duty.day() < day <= duty.day() + 7
     and not has_day(entries, day)
@@ -77,14 +76,14 @@ fn first_unplanned(schedule: Schedule, duty: Duty) -> Int? {
 }
 
 // `person` already has the duty, and is within their limits with it.
-pub fn offer_to(person: Person, duty: Duty, kind: DelayKind, limits: [Limit]) -> Offer {
+fn offer_to(person: Person, duty: Duty, kind: DelayKind, limits: [Limit]) -> Offer {
   :within(slack, _) = outlook(person.schedule.timeline(), duty, kind, limits)
     else panic("a duty that can be covered is within limits")
   Offer { person, slack, unplanned: first_unplanned(person.schedule, duty) }
 }
 
 // Those whose week is planned come first, and in each group whoever would have the most slack.
-pub spec fn may_be_above(above: Offer, below: Offer) -> Bool {
+spec fn may_be_above(above: Offer, below: Offer) -> Bool {
   if (above.unplanned is none) == (below.unplanned is none) {
     above.slack.minutes >= below.slack.minutes
   } else {
@@ -93,127 +92,105 @@ pub spec fn may_be_above(above: Offer, below: Offer) -> Bool {
 }
 
 // Offers are listed from the least of these.
-pub fn Offer.rank(self) -> (Bool, Int) { (@unplanned is not none, -@slack.minutes) }
+fn Offer.rank(self) -> (Bool, Int) { (@unplanned is not none, -@slack.minutes) }
 
-// `roster` has all the delays that are being tried, and `bare` is what's left if they're discarded.
-pub fn colleagues_for(
-  roster: Roster,
-  bare: Roster,
-  owner: Person,
-  duty: Duty,
-  kind: DelayKind,
-) -> Colleagues {
-  claim every offer in result.offers { is_sound(offer, roster, duty) }
+// Each colleague is either offered the duty outright or ruled out.
+fn without_swaps(trial: Trial, given: Member, kind: DelayKind) -> Options {
+  claim every offer in result.offers { is_sound(offer, given.duty, trial.saved.limits) }
 
-  // The slack beside their name is what the duty's cell would then show.
+  // The slack beside their name is what the given.duty's cell would then show.
   claim every offer in result.offers {
-    outlook(offer.person.schedule.timeline(), duty, kind, roster.limits) is :within(slack, _)
+    outlook(offer.person.schedule.timeline(), given.duty, kind, trial.saved.limits)
+        is :within(slack, _)
       and slack == offer.slack
   }
 
   claim every offer in result.offers {
-    is_first_blank(offer.unplanned, offer.person.schedule.entries, duty)
+    is_first_blank(offer.unplanned, offer.person.schedule.entries, given.duty)
   }
 
   claim every at in 1..result.offers.size { may_be_above(result.offers[at - 1], result.offers[at]) }
 
   // Everyone who's eligible both with the delays and without them is offered it, and nobody else
   // is.
-  claim every person in roster.people {
-    if is_eligible(person, owner, duty, roster.limits)
-        and could_take_on(bare, person.id, duty, roster.limits) {
-      any offer in result.offers { is_offer_to(offer, person, duty) }
+  claim every person in trial.shown.people {
+    if is_eligible(person, given.person(trial.shown), given.duty, trial.saved.limits)
+        and could_take_on(trial.base_for(given), person.id, given.duty, trial.saved.limits) {
+      any offer in result.offers { is_offer_to(offer, person, given.duty) }
     }
   }
 
   claim every offer in result.offers {
-    any person in roster.people {
-      is_eligible(person, owner, duty, roster.limits)
-        and could_take_on(bare, person.id, duty, roster.limits)
-        and is_offer_to(offer, person, duty)
+    any person in trial.shown.people {
+      is_eligible(person, given.person(trial.shown), given.duty, trial.saved.limits)
+        and could_take_on(trial.base_for(given), person.id, given.duty, trial.saved.limits)
+        and is_offer_to(offer, person, given.duty)
     }
   }
 
-  var found = Colleagues {}
-  for row, person in roster.people {
-    invariant every earlier in roster.people[..row] {
-      if is_eligible(earlier, owner, duty, roster.limits)
-          and could_take_on(bare, earlier.id, duty, roster.limits) {
+  (owner, base) = (given.person(trial.shown), trial.base_for(given))
+  (duty, limits) = (given.duty, trial.saved.limits)
+  var found = Options {}
+  for row, person in trial.shown.people {
+    invariant every earlier in trial.shown.people[..row] {
+      if is_eligible(earlier, owner, duty, limits)
+          and could_take_on(base, earlier.id, duty, limits) {
         any offer in found.offers { is_offer_to(offer, earlier, duty) }
       }
     }
 
     if not is_colleague(person, owner) { continue }
-    schedule = with_sure_cover(person, bare, duty, roster.limits) catch obstacle {
+    new_row = row_after_taking(person, base, duty, limits) catch obstacle {
       found.refusals.push(Refusal { person, obstacle })
       continue
     }
 
-    found.offers.push(offer_to(Person { ..person, schedule }, duty, kind, roster.limits))
+    found.offers.push(offer_to(Person { ..person, schedule: new_row.shown }, duty, kind, limits))
   }
 
   found.offers.sort_by(offer => offer.rank())
   found
 }
 
-// The entries of whoever has this id.
-pub spec fn row_of(roster: Roster, id: Int) -> [Entry] {
-  roster.person(id)?.schedule.entries else []
+// The slack beside their name is what the duty's cell would then show.
+spec fn SwapOffer.reads_true(self, trial: Trial, duty: Duty, kind: DelayKind) -> Bool {
+  row = @offer.person.schedule
+  @offer.person.id == @theirs.person_id
+    and has_traded(row.entries, row_of(trial.shown, @theirs.person_id), @theirs.duty, duty)
+    and outlook(row.timeline(), duty, kind, trial.saved.limits) is :within(slack, _)
+    and slack == @offer.slack
+    and is_first_blank(@offer.unplanned, row.entries, duty)
 }
 
-// The colleague is checked afresh, so this is none if an offer has gone stale. `shown` is the
-// roster with the delays that are being tried.
-pub fn handed_over(roster: Roster, shown: Roster, duty: Duty, from: Int, to: Int) -> Roster? {
-  claim if result is some(after) {
-    every person in after.people {
-      if person.id == to {
-        is_workable(person.schedule.timeline(), duty.report, roster.limits)
-      }
+fn swap_with(person: Person, trial: Trial, given: Member, kind: DelayKind) -> SwapOffer? {
+  claim if result is some(swap) { plan_swap(trial, given, swap.theirs) is not none }
+  claim if result is some(swap) { swap.reads_true(trial, given.duty, kind) }
+  claim every theirs: Member {
+    if trial.saved.person(theirs.person_id) == person
+        and plan_swap(trial, given, theirs) is not none {
+      result?.theirs == theirs
     }
   }
 
-  // It goes through just when the owner has the duty and the taker is eligible on both.
-  claim (result is not none)
-    == (roster.person(from) is some(owner)
-      and roster.person(to) is some(taker)
-      and owner.schedule.entries.has(:duty(duty))
-      and is_eligible(taker, owner, duty, roster.limits)
-      and could_take_on(shown, to, duty, roster.limits))
+  theirs = try only_duty(person, given.duty.day())
+  plan = try plan_swap(trial, given, theirs)
+  taker = Person { ..person, schedule: plan.colleague.shown }
+  SwapOffer { theirs, offer: offer_to(taker, given.duty, kind, trial.saved.limits) }
+}
 
-  // The taker has gained the duty, the owner has lost it, and the rest of both rows is as it was.
-  claim if result is some(after) {
-    has_taken(row_of(after, to), row_of(roster, to), duty)
-      and has_given(row_of(after, from), row_of(roster, from), duty)
+// These are just the swaps that `plan_swap` allows.
+fn swaps_for(trial: Trial, given: Member, kind: DelayKind) -> List<SwapOffer> {
+  claim every swap in result { plan_swap(trial, given, swap.theirs) is not none }
+  claim every theirs: Member {
+    if plan_swap(trial, given, theirs) is not none {
+      any swap in result { swap.theirs == theirs }
+    }
   }
 
-  // Nor has anything else on the roster changed.
-  claim if result is some(after) {
-    after.limits == roster.limits
-      and after.people.size == roster.people.size
-      and every at, person in roster.people {
-        schedule = if person.id == from or person.id == to {
-          after.people[at].schedule
-        } else {
-          person.schedule
-        }
+  claim every swap in result { swap.reads_true(trial, given.duty, kind) }
+  claim every at in 1..result.size { may_be_above(result[at - 1].offer, result[at].offer) }
 
-        after.people[at] == Person { ..person, schedule }
-      }
-  }
-
-  // No unknown hour of anyone's has become rest.
-  claim if result is some(after) {
-    every id: Int { keeps_doubts(row_of(after, id), row_of(roster, id)) }
-  }
-
-  (owner, taker) = (try roster.person(from), try roster.person(to))
-  if not is_colleague(taker, owner) or not owner.schedule.entries.has(Entry.duty(duty)) {
-    return none
-  }
-
-  covered = with_sure_cover(taker, shown, duty, roster.limits) catch _ { return none }
-  var changed = roster
-  changed.set_schedule(to, covered)
-  changed.set_schedule(from, without(owner.schedule, duty))
-  changed
+  var swaps = trial.saved.people.filter_map(person => swap_with(person, trial, given, kind))
+  swaps.sort_by(swap => swap.offer.rank())
+  swaps
 }

@@ -1,13 +1,16 @@
 import ./helpers { day_zero, duty_between, off, works }
-import ./schedule { Schedule }
+import ./roster { Roster }
+import ./trials { Delays }
 
-const wanted = duty_between(6, 16)
+pub const wanted = Member { person_id: 1, duty: duty_between(6, 16) }
+
+pub fn undelayed(saved: Roster) -> Trial { Trial(saved, Delays()) }
 
 fn member(id: Int, role: Str, entries: List<Entry>) -> Person {
   Person { id, name: "Number {id}", role, schedule: Schedule.of(entries + [off(-2), off(-1)]) }
 }
 
-fn crew() -> Roster {
+pub fn five_rows() -> Roster {
   people = [
     member(1, "Captain", [works(6, 16)]),
     member(2, "Captain", [off(0), works(29, 35)]),
@@ -19,21 +22,9 @@ fn crew() -> Roster {
 }
 
 test "colleagues in the same role are offered, with the most slack first" {
-  found = colleagues_for(crew(), crew(), crew().people[0], wanted, :ground)
+  found = options_for(undelayed(five_rows()), wanted, :ground)
   expect found.offers.map(offer => (offer.person.id, offer.slack.minutes)) == [(3, 240), (2, 60)]
   expect found.refusals.map(refusal => refusal.person.id) == [4]
-}
-
-test "handing over moves the duty, and changes nobody else" {
-  after = handed_over(crew(), crew(), wanted, 1, 2) else panic("2 is offered")
-  expect after.people[0].schedule.entries == [off(-2), off(-1), off(0)]
-  expect after.people[1].schedule.entries == [off(-2), off(-1), works(6, 16), works(29, 35)]
-  expect after.people[2..] == crew().people[2..]
-  expect handed_over(after, after, wanted, 1, 3) is none
-}
-
-test "a duty can't be handed to anyone who isn't offered" {
-  for id in [1, 4, 5, 6] { expect handed_over(crew(), crew(), wanted, 1, id) is none }
 }
 
 test "an offer names the first blank of the next seven days, and then goes after the others" {
@@ -46,8 +37,8 @@ test "an offer names the first blank of the next seven days, and then goes after
     member(5, "Captain", [off(0), works(29, 35)] + week[2..]),
     member(6, "Captain", week[..7] + [:leave(day_zero + 7)]),
   ]
-  roster = Roster { ..crew(), people }
-  found = colleagues_for(roster, roster, people[0], wanted, :ground)
+  roster = Roster { ..five_rows(), people }
+  found = options_for(undelayed(roster), wanted, :ground)
   expect found.offers.map(offer => (offer.person.id, offer.unplanned.map(day => day - day_zero)))
     == [(6, none), (5, none), (3, some(7)), (4, some(3)), (2, some(2))]
 }

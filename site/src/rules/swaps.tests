@@ -1,16 +1,17 @@
 import ./crew { crew_of }
 import ./helpers { member_on, swap_roster, try_on, with_typed }
+import ./offers { options_for }
+import ./trials { Delays }
 
 // Whom Ben can swap his first duty on day 1 with, which has to be just those it goes through with.
 fn partners(saved: Roster, delays: Delays = Delays()) -> List<Text> {
-  shown = delays.applied_to(saved)
-  given = member_on(shown, "Ben", day: 1)
-  swaps = options_for(delays, saved, shown, given, :ground).swaps
+  trial = Trial(saved, delays)
+  given = member_on(trial.shown, "Ben", day: 1)
+  swaps = options_for(trial, given, :ground).swaps
   for person in saved.people {
     for duty in person.schedule.duties() {
       theirs = Member { person_id: person.id, duty }
-      expect (swapped(delays, saved, given, theirs) is not none)
-        == swaps.any(swap => swap.theirs == theirs)
+      expect (swapped(trial, given, theirs) is not none) == swaps.any(swap => swap.theirs == theirs)
     }
   }
 
@@ -20,11 +21,11 @@ fn partners(saved: Roster, delays: Delays = Delays()) -> List<Text> {
 test "a swap trades the two duties, and its colleague isn't ruled out" {
   saved = swap_roster()
   (given, theirs) = (member_on(saved, "Ben", day: 1), member_on(saved, "Flo", day: 1))
-  found = options_for(Delays(), saved, saved, given, :ground)
+  found = options_for(Trial(saved, Delays()), given, :ground)
   expect partners(saved) == ["Flo"] and found.refusals.map(it => it.person.name) == ["Gus"]
   expected =
     with_typed(with_typed(saved, "Ben", [(1, "1400-2200 4 RC8")]), "Flo", [(1, "0700-1500 5 RC7")])
-  expect swapped(Delays(), saved, given, theirs)?.saved == expected
+  expect swapped(Trial(saved, Delays()), given, theirs)?.saved == expected
 }
 
 test "there's no swap unless the owner could work the duty that they'd get, and all after it" {
@@ -76,7 +77,7 @@ test "in a swap, the owner keeps their other duty that day" {
   var saved = with_typed(swap_roster(), "Ben", [(1, "0700-1500 5 RC7; 2200-2300 0 Sim")])
   saved.limits = []
   (given, theirs) = (member_on(saved, "Ben", day: 1), member_on(saved, "Flo", day: 1))
-  after = swapped(Delays(), saved, given, theirs) else panic("they're free")
+  after = swapped(Trial(saved, Delays()), given, theirs) else panic("they're free")
   expect after.saved.people[1]
     == with_typed(saved, "Ben", [(1, "1400-2200 4 RC8; 2200-2300 0 Sim")]).people[1]
 }
@@ -89,7 +90,7 @@ test "a swap leaves a delay as it was, though it brings someone into its crew" {
   var delays = Delays()
   try_on(edit delays, saved, "Ann", 30, day: 1)
   (given, theirs) = (member_on(saved, "Ben", day: 1), member_on(saved, "Flo", day: 1))
-  after = swapped(delays, saved, given, theirs) else panic("they're free")
+  after = swapped(Trial(saved, delays), given, theirs) else panic("they're free")
   expect crew_of(after.saved, delays.all[0].lead).size == 3
   expect after.delays.all.map(delay => delay.members) == [delays.all[0].members]
   for roster in [after.saved, saved] { expect after.delays.standing(roster) == after.delays }

@@ -1,17 +1,13 @@
 // The delays that are being tried, and the roster as it would be with them all.
 import ./clock { Minutes }
-import ./cover { could_take, has_taken, has_traded, is_workable }
 import ./crew { Figure, Member, crew_of, figures_of }
 import ./delay {
   Harm, harms, has_room, have_same_reports, lists_the_hurt, longest_delay, with_delay,
 }
 import ./limits { Limit }
 import ./margin { DelayKind }
-import ./offers { could_take_on, handed_over, row_of }
 import ./roster { Person, Roster }
-import ./schedule {
-  Duty, Entry, Schedule, every_pair_is_in_order, go_together, has_no_clash, same_entries_same_order,
-}
+import ./schedule { Entry, Schedule, every_pair_is_in_order }
 
 part proofs/trials
 
@@ -218,14 +214,6 @@ pub fn Delays.figures_before(
   figures_of(@without(members).applied_to(saved), members, kind)
 }
 
-// What's saved if this duty is handed over, before it moves. That has its own delay, and no other.
-pub fn Delays.saved_with(self, saved: Roster, member: Member) -> Roster {
-  claim is_roster_moved(result, saved, @all.filter(delay => delay.has(member)))
-
-  own = @all.filter(delay => delay.has(member))
-  if own.is_empty() { saved } else { Delays { all: own }.applied_to(saved) }
-}
-
 // Every delay but this duty's is left, with the same duties, minutes and kind, and there's no
 // other.
 pub spec fn are_left(left: [Delay], all: [Delay], given: Member) -> Bool {
@@ -254,85 +242,52 @@ pub fn Delays.left_by(self, given: Member, after: Roster) -> Delays {
   Delays { all: left }
 }
 
-// A hand-over or a swap is saved at once, and the delays that it leaves are still being tried.
-pub data HandOver { saved: Roster, delays: Delays }
-
-// `given` is the duty as it's shown, with any delay. This is none if it isn't offered to the taker.
-pub fn Delays.hand_over(self, saved: Roster, given: Member, to: Int) -> HandOver? {
-  require @all.all(delay => delay.members.all(member => member.is_on(saved)))
-
-  claim result?.saved
-    == handed_over(@saved_with(saved, given), @applied_to(saved), given.duty, given.person_id, to)
-
-  // The taker is within their limits from that duty on if the other delays are discarded.
-  claim if result is some(after) {
-    every person in after.saved.people {
-      if person.id == to {
-        is_workable(person.schedule.timeline(), given.duty.report, saved.limits)
-      }
-    }
+// The roster as it's saved, the delays that stand on it, and the roster as it's shown with them
+// all. They're passed around together, so that one roster can't be taken for the other.
+pub type Trial {
+  pub readonly saved: Roster,
+  pub readonly delays: Delays,
+  pub readonly shown: Roster,
+}
+  claim is_roster_moved(@shown, @saved, @delays.all)
+  claim every delay in @delays.all {
+    every member in delay.members { can_run_late(@saved, member, delay.minutes) }
   }
 
-  // They are if those are kept, too.
-  claim if result is some(after) {
-    every kept: Roster {
-      if is_roster_moved(kept, after.saved, after.delays.all)
-          and kept.person(to) is some(taker)
-          and taker.schedule.timeline() returns line {
-        is_workable(line, given.duty.report, saved.limits)
-      }
-    }
-  }
+// Leaves out any of the delays that has lapsed.
+pub fn Trial.new(saved: Roster, wishes: Delays) -> Trial {
+  claim result.saved == saved and result.delays == wishes.standing(saved)
 
-  // Everyone else is saved with the duty's own delay, and no other.
-  claim if result is some(after) {
-    after.saved.people.size == saved.people.size and every row, person in saved.people {
-      if person.id != to and person.id != given.person_id {
-        is_row_moved(after.saved.people[row], person, @all.filter(delay => delay.has(given)))
-      }
-    }
-  }
+  delays = wishes.standing(saved)
+  Trial { saved, delays, shown: delays.applied_to(saved) }
+}
 
-  claim if result is some(after) { are_left(after.delays.all, @all, given) }
+// The roster that a move of this duty is based on. It has the duty's own delay, and no other.
+pub fn Trial.base_for(self, given: Member) -> Roster {
+  claim is_roster_moved(result, @saved, @delays.all.filter(delay => delay.has(given)))
 
-  (bare, shown) = (@saved_with(saved, given), @applied_to(saved))
-  after = try handed_over(bare, shown, given.duty, given.person_id, to)
-  delays = @left_by(given, after)
-  prove bare.limits == saved.limits and could_take_on(shown, to, given.duty, saved.limits)
-  prove every kept: Roster {
-    if is_roster_moved(kept, after, delays.all)
-        and kept.person(to) is some(taker)
-        and taker.schedule.timeline() returns line {
-      is_workable(line, given.duty.report, saved.limits)
-    }
-  } by {
-    keeping_is_safe(self, delays, given, to, saved, bare, shown, after, kept)
-  }
-
-  HandOver { saved: after, delays }
+  own = @delays.all.filter(delay => delay.has(given))
+  if own.is_empty() { @saved } else { Delays { all: own }.applied_to(@saved) }
 }
 
 // A harmed duty, with its owner and the position of their row.
 pub data RowHarm { row: Size, person_id: Int, harm: Harm }
 
-// `shown` is the saved roster with the delays.
-pub fn all_harms(saved: Roster, shown: Roster) -> List<RowHarm> {
-  require shown.people.size == saved.people.size
-
+pub fn Trial.harms(self) -> List<RowHarm> {
   // It has each changed row's harm, and nothing else.
-  claim every row, person in saved.people {
-    late = shown.people[row].schedule
+  claim every row, person in @saved.people {
+    late = @shown.people[row].schedule
     if late != person.schedule {
-      every harm in harms(person.schedule, late, saved.limits) {
+      every harm in harms(person.schedule, late, @saved.limits) {
         result.has(RowHarm { row, person_id: person.id, harm })
       }
     }
   }
 
   claim every it in result {
-    it.row < saved.people.size
-      and it.person_id == saved.people[it.row].id
-      and harms(saved.people[it.row].schedule, shown.people[it.row].schedule, saved.limits)
+    it.row < @saved.people.size
+      and it.person_id == @saved.people[it.row].id
+      and harms(@saved.people[it.row].schedule, @shown.people[it.row].schedule, @saved.limits)
         .has(it.harm)
   }
 
@@ -343,10 +298,10 @@ pub fn all_harms(saved: Roster, shown: Roster) -> List<RowHarm> {
   }
 
   var found = List<RowHarm>()
-  for row, person in saved.people {
-    late = shown.people[row].schedule
+  for row, person in @saved.people {
+    late = @shown.people[row].schedule
     if late == person.schedule { continue }
-    for harm in harms(person.schedule, late, saved.limits) {
+    for harm in harms(person.schedule, late, @saved.limits) {
       found.push(RowHarm { row, person_id: person.id, harm })
     }
   }

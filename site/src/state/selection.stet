@@ -9,7 +9,7 @@ import ./trial
 var picked_report: Int? = none
 
 pub live person: Person? = if cursor.place is some(place) {
-  trial.roster.person(place.person_id)
+  trial.shown.person(place.person_id)
 } else {
   none
 }
@@ -17,7 +17,7 @@ pub live person: Person? = if cursor.place is some(place) {
 pub live line: Timeline = @person?.schedule.timeline() else Timeline()
 
 pub live entries: List<Entry> = if cursor.place is some(place) {
-  trial.roster.entries_at(place)
+  trial.shown.entries_at(place)
 } else {
   []
 }

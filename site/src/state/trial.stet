@@ -2,10 +2,12 @@
 // until the planner keeps them.
 import ../rules/clock { day_text, hours_text }
 import ../rules/crew { Figure, Member }
+import ../rules/hand_overs { handed_over }
 import ../rules/margin { DelayKind }
+import ../rules/moves { Moved }
 import ../rules/roster { Roster }
 import ../rules/swaps { swapped }
-import ../rules/trials { Delay, Delays, HandOver, Lapse, RowHarm, all_harms }
+import ../rules/trials { Delay, Delays, Lapse, RowHarm, Trial }
 import ./dropped
 import ./store
 
@@ -15,10 +17,11 @@ pub var kind = DelayKind.ground
 // Some of these may have lapsed, for a moment after the roster changes.
 var wishes = Delays()
 
-pub live delays: Delays = @wishes.standing(store.roster)
+pub live current = Trial(store.roster, @wishes)
+pub live delays: Delays = @current.delays
 pub live is_trying = not @delays.all.is_empty()
-pub live roster: Roster = @delays.applied_to(store.roster)
-pub live harmed: List<RowHarm> = all_harms(store.roster, @roster)
+pub live shown: Roster = @current.shown
+pub live harmed: List<RowHarm> = @current.harms()
 
 // Once a delay has lapsed, it's over, and mustn't come back with an Undo.
 task forget_when_lapsed {
@@ -70,7 +73,7 @@ pub fn remove(member: Member) { @wishes = @wishes.without([member]) }
 
 pub fn keep() {
   catch_up()
-  store.change(saved => saved = @roster)
+  store.change(saved => saved = @shown)
   discard()
 }
 
@@ -85,18 +88,18 @@ pub fn drop_for_new_roster() {
 // Returns false if the colleague can't take the duty.
 pub fn hand_over(given: Member, to: Int) -> Bool {
   catch_up()
-  save(@delays.hand_over(store.roster, given, to) else return false)
+  save(handed_over(@current, given, to) else return false)
   true
 }
 
 // Returns false if the swap is no longer possible.
 pub fn swap(given: Member, theirs: Member) -> Bool {
   catch_up()
-  save(swapped(@delays, store.roster, given, theirs) else return false)
+  save(swapped(@current, given, theirs) else return false)
   true
 }
 
-fn save(after: HandOver) {
+fn save(after: Moved) {
   store.change(saved => saved = after.saved)
   @wishes = after.delays
 }

@@ -14,7 +14,7 @@ pub view BreachMenu() {
   live late_ids = trial.delays.all.flat_map(delay => delay.members.map(it => it.person_id)).sorted()
   live other_ids = store.roster.people.map(it => it.id).filter(id => not @late_ids.has(id))
   live on_time = survey(store.roster, store.today, @other_ids)
-  live found = @on_time.joined(survey(trial.roster, store.today, @late_ids))
+  live found = @on_time.joined(survey(trial.shown, store.today, @late_ids))
 
   <div class="survey">
     if @found.unknown > 0 {

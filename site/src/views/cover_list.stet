@@ -3,11 +3,9 @@ import widgets/toasts
 import ../rules/clock { day_text, minutes_a_day }
 import ../rules/cover { Obstacle }
 import ../rules/crew { Member }
-import ../rules/offers { Offer }
+import ../rules/offers { Offer, Options, SwapOffer, options_for }
 import ../rules/roster { Person }
 import ../rules/schedule { Duty }
-import ../rules/swaps { Options, Swap, options_for }
-import ../state/store
 import ../state/trial
 import ./wording
 
@@ -18,7 +16,7 @@ pub view CoverList(owner: Person, duty: Duty, is_short: Bool = false) {
   var is_open = false
 
   live given = Member { person_id: owner.id, duty }
-  live found = options_for(trial.delays, store.roster, trial.roster, @given, trial.kind)
+  live found = options_for(trial.current, @given, trial.kind)
   live is_folded = is_short and not @is_open
 
   <div class="cover">
@@ -115,7 +113,7 @@ fn hand_over(owner: Person, duty: Duty, taker: Person) {
   Window.focus("grid")
 }
 
-view SwapRow(owner: Person, duty: Duty, swap: Swap) {
+view SwapRow(owner: Person, duty: Duty, swap: SwapOffer) {
   <li class="swap">
     <OfferText offer={swap.offer} in_exchange={swap.theirs.duty}/>
     <button
@@ -128,7 +126,7 @@ view SwapRow(owner: Person, duty: Duty, swap: Swap) {
   </li>
 }
 
-fn make_swap(owner: Person, duty: Duty, swap: Swap) {
+fn make_swap(owner: Person, duty: Duty, swap: SwapOffer) {
   colleague = swap.offer.person
   if trial.swap(Member { person_id: owner.id, duty }, swap.theirs) {
     toasts.show(

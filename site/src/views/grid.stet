@@ -39,7 +39,7 @@ pub view Grid() {
       </tr>
     </thead>
     <tbody>
-      for row, person in trial.roster.people { <Row row={row} person={person}/> }
+      for row, person in trial.shown.people { <Row row={row} person={person}/> }
     </tbody>
   </table>
 }

@@ -22,7 +22,7 @@ pub view TriedList() {
     </ul>
     <ul class="harms" aria-label="Harmed duties">
       for it in trial.harmed key (it.row, it.harm.duty.report) {
-        <HarmCard owner={trial.roster.people[it.row]} harm={it.harm}/>
+        <HarmCard owner={trial.shown.people[it.row]} harm={it.harm}/>
       }
     </ul>
   </section>
