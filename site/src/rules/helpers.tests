@@ -1,7 +1,7 @@
 // Short ways to write timelines and rosters in tests. Days and hours count from the start of day 0.
 import ./clock { Minute }
 import ./crew { Member }
-import ./roster { Place, Roster, Typed }
+import ./roster { Person, Place, Roster, Typed }
 import ./sample { usual_limits }
 import ./schedule { Duty, Entry }
 import ./timeline { Span, Timeline }
@@ -61,9 +61,10 @@ pub fn without_history(roster: Roster, name: Str) -> Roster {
   with_typed(roster, name, blanks(-30, -4))
 }
 
-// Adds someone who has these cells, and is otherwise off from day −30 to day 14.
+// Adds someone who has these cells, and is otherwise off from day −30 to day 14. Ids count from 1,
+// as on a roster that an older page saved, so a test can build the same roster twice.
 pub fn add_row(edit roster: Roster, name: Str, role: Str, cells: List<(Int, Text)>) {
-  _ = roster.add_person(name, role)
+  roster.people.push(Person { id: roster.people.size + 1, name, role })
   days_off = List.filled_by(45, at => (at - 30, Text("off")))
   roster = with_typed(with_typed(roster, name, days_off), name, cells)
 }

@@ -1,4 +1,5 @@
 // Everything that's saved: the people, their days and the limits.
+import clock as system_clock
 import json { Json }
 import ./clock { Day, day_text }
 import ./limits { Limit }
@@ -8,6 +9,13 @@ import ./schedule { Clash, Entry, Schedule }
 // Only people with the same role can cover for each other.
 pub data Person { key id: Int, name: Text, role: Text, schedule: Schedule = Schedule() }
 pub Person is Json
+
+// Someone who isn't on a roster yet, and so has no id.
+pub data Newcomer { name: Text, role: Text, schedule: Schedule = Schedule() }
+
+pub fn Newcomer.with_id(self, id: Int) -> Person {
+  Person { id, name: @name, role: @role, schedule: @schedule }
+}
 
 pub data Roster { people: List<Person> = [], limits: List<Limit> = [] }
 pub Roster is Json
@@ -27,14 +35,25 @@ pub fn Roster.entries_at(self, place: Place) -> List<Entry> {
   @person(place.person_id)?.schedule.on(place.day) else []
 }
 
-// Returns the new person's id, which is only unique among the people who are here now.
-pub fn Roster.add_person(edit self, name: Str, role: Str) -> Int {
+// Everyone who's added gets their id here, and it's returned.
+//
+// A delay, a draft and the cursor all know their person by id, so none may ever pass to someone
+// else. It's random, since Undo would take a count back, and two tabs could share a number.
+pub fn Roster.add_person(edit self, newcomer: Newcomer) -> Int {
   claim every person in old @people { person.id != result }
-  claim @people == old @people + [Person { id: result, name, role }]
+  claim @people == old @people + [newcomer.with_id(result)]
 
-  id = (@people.map(person => person.id).max() else 0) + 1
-  @people.push(Person { id, name, role })
-  id
+  loop {
+    id = system_clock.random_id(1 << 48)
+    if @person(id) is not none { continue }
+    @people.push(newcomer.with_id(id))
+    return id
+  }
+}
+
+pub fn Roster.replace_people(edit self, newcomers: [Newcomer]) {
+  @people.clear()
+  for newcomer in newcomers { _ = @add_person(newcomer) }
 }
 
 pub fn Roster.set_schedule(edit self, id: Int, schedule: Schedule) {
@@ -69,26 +88,31 @@ pub fn Roster.with_cells(self, cells: [Typed], says_where: Bool = true) -> Roste
   var changed = copy self
   for edit person in changed.people {
     own = cells.filter(cell => cell.place.person_id == person.id)
-    if not own.is_empty() { person.schedule = schedule_with(person, own, says_where) }
+    if own.is_empty() { continue }
+    days = own.map(cell => (cell.place.day, cell.text))
+    person.schedule = schedule_with(person.schedule, days, person.name, says_where: says_where)
   }
 
   changed
 }
 
-fn schedule_with(person: Person, cells: [Typed], says_where: Bool) -> Schedule fails Mistake {
+// Puts each text on its day. `name` is whose schedule it is, for a mistake to say.
+pub fn schedule_with(
+  schedule: Schedule,
+  cells: [(Day, Text)],
+  name: Str,
+  says_where: Bool = true,
+) -> Schedule fails Mistake {
   var entries = List<Entry>()
-  for cell in cells {
-    day = cell.place.day
-    entries.append(read_cell(day, cell.text) catch mistake {
+  for (day, text) in cells {
+    entries.append(read_cell(day, text) catch mistake {
       if not says_where { fail mistake }
-      fail Mistake { message: "{person.name}, {day_text(day)}: {mistake.message}" }
+      fail Mistake { message: "{name}, {day_text(day)}: {mistake.message}" }
     })
   }
 
-  person.schedule.with_days(cells.map(cell => cell.place.day), entries) catch Clash(clash) {
-    fail Mistake {
-      message: "{person.name} would be on two duties at once on {day_text(clash.day)}.",
-    }
+  schedule.with_days(cells.map(((day, _)) => day), entries) catch Clash(clash) {
+    fail Mistake { message: "{name} would be on two duties at once on {day_text(clash.day)}." }
   }
 }
 

@@ -6,9 +6,7 @@ fn cell(day: Int, text: Str) -> Typed {
 }
 
 fn with_ada(cells: [Typed]) -> Roster {
-  var roster = Roster {}
-  _ = roster.add_person("Ada", "Captain")
-  roster.with_cells(cells)
+  Roster { people: [Person { id: 1, name: "Ada", role: "Captain" }] }.with_cells(cells)
 }
 
 test "a paste is judged by how it leaves the row, and not cell by cell" {
@@ -33,4 +31,18 @@ test "cells are all refused if one is for someone who has gone" {
   expect with_ada([cell(0, "off"), stray]) fails Mistake {
     message: "That row has been removed or replaced.",
   }
+}
+
+test "nobody gets an id that was used before, even on a copy of the roster" {
+  twins = List.filled(2, Newcomer { name: "Ada", role: "Captain" })
+  var roster = with_ada([]), ids = Set.of([1])
+  for _ in 0..3 {
+    var other_tab = copy roster
+    ids.add(other_tab.add_person(twins[0]))
+    roster.replace_people(twins)
+    expect roster.people == roster.people.map(person => twins[0].with_id(person.id))
+    for person in roster.people { ids.add(person.id) }
+  }
+
+  expect ids.size == 1 + 3 * 3
 }

@@ -1,7 +1,7 @@
 // An invented roster for the first visit, laid out around whatever day that is.
 import ./clock { Day, midnight, nearest_day }
 import ./limits { Limit }
-import ./roster { Person, Roster }
+import ./roster { Newcomer, Roster }
 import ./schedule { Duty, Entry, Schedule }
 
 // These resemble Europe's rules for airline crews, but they're only a starting point.
@@ -80,18 +80,24 @@ const lines = [
   },
 ]
 
-pub fn sample_roster(today: Day) -> Roster {
-  var people = List<Person>()
+pub fn sample_people(today: Day) -> List<Newcomer> {
+  var people = List<Newcomer>()
   for row, line in lines {
-    people.push(Person {
-      id: row + 1,
-      name: line.name,
-      role: line.role,
-      schedule: schedule_of(line, row, today),
-    })
+    schedule = schedule_of(line, row, today)
+    people.push(Newcomer { name: line.name, role: line.role, schedule })
   }
 
-  Roster { people, limits: usual_limits }
+  people
+}
+
+// What's shown until something is saved. These are the only ids that don't come from `add_person`,
+// since every tab makes this roster for itself, and they all have to agree on who is who.
+pub fn sample_roster(today: Day) -> Roster {
+  people = sample_people(today)
+  Roster {
+    people: List.filled_by(people.size, row => people[row].with_id(row + 1)),
+    limits: usual_limits,
+  }
 }
 
 fn schedule_of(line: Line, row: Int, today: Day) -> Schedule {

@@ -4,7 +4,8 @@ import time
 import unicode
 import ./clock { Day, date_of }
 import ./notation { Mistake, write_cell }
-import ./roster { Person, Place, Roster, Typed }
+import ./roster { Newcomer, Person, schedule_with }
+import ./schedule { Schedule }
 
 // There's a column for each day that anyone has an entry on, and for each of `also`.
 pub fn write_sheet(people: [Person], also: [Day]) -> Text {
@@ -27,28 +28,35 @@ pub fn write_sheet(people: [Person], also: [Day]) -> Text {
   "\u{feff}{out.take_text()}"
 }
 
-pub fn read_sheet(text: Str) -> List<Person> fails Mistake {
+// A person's row of the file, whose cells haven't been read yet.
+data Line { name: Text, role: Text, cells: List<(Day, Text)> = [] }
+
+pub fn read_sheet(text: Str) -> List<Newcomer> fails Mistake {
   rows = csv.rows(text, csv.guess_separator(text)) catch error {
     fail Mistake { message: "It isn't CSV: {error}." }
   }
 
   days = read_header(rows.first() else [])
-  var roster = Roster {}
-  var typed = List<Typed>()
+  var lines = List<Line>()
   for at, row in rows {
     if at == 0 or row.all(cell => cell.is_blank()) { continue }
     (name, role) = (plain(row[0]), plain(row.get(1) else ""))
     if name.is_empty() { fail Mistake { message: "Row {at + 1} has no name." } }
-    person_id = roster.add_person(name, role)
+    var line = Line { name, role }
     for column in 2..row.size {
       if row[column].is_blank() { continue }
       day = days.get(column - 2)
         else fail Mistake { message: "{name} has a cell with no date above it." }
-      typed.push(Typed { place: Place { person_id, day }, text: row[column] })
+      line.cells.push((day, row[column]))
     }
+
+    lines.push(line)
   }
 
-  roster.with_cells(typed).people
+  lines.map(line => {
+    schedule = schedule_with(Schedule(), line.cells, line.name)
+    Newcomer { name: line.name, role: line.role, schedule }
+  })
 }
 
 fn plain(cell: Str) -> Text { unicode.trim(csv.unescape_formula(cell)) }

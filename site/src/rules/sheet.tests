@@ -1,20 +1,27 @@
 import ./helpers { day_zero }
-import ./sample { sample_roster }
+import ./roster { Roster }
+import ./sample { sample_people }
 
 fn mistake_in(text: Str) -> Text {
   _ = read_sheet(text) catch e { return e.message }
   "none"
 }
 
+fn with_ids(people: [Newcomer]) -> List<Person> {
+  var roster = Roster {}
+  roster.replace_people(people)
+  roster.people
+}
+
 test "a roster reads back as it was written" {
-  var people = sample_roster(day_zero).people
+  var people = sample_people(day_zero)
   people[0].name = "=Okafor, \"Amara\""
-  expect read_sheet(write_sheet(people, [day_zero + 90])) == people
+  expect read_sheet(write_sheet(with_ids(people), [day_zero + 90])) == people
 }
 
 test "semicolons, short rows and empty rows are all right" {
   people = read_sheet("name;role;2027-03-02;2027-03-01\nAda;Captain;off;0600-1400 5\n;;;\nBo\n")
-  expect write_sheet(people, [])
+  expect write_sheet(with_ids(people), [])
     == "\u{feff}Name,Role,2027-03-01,2027-03-02\r\nAda,Captain,0600-1400 5:00,off\r\nBo,,,\r\n"
 }
 

@@ -1,5 +1,4 @@
 // The roster, which is saved in the browser, and its earlier versions for Undo.
-import clock as system_clock
 import json
 import storage
 import time
@@ -109,11 +108,6 @@ fn save(version: Roster) {
   @seen_text = if @has_save_failed { Storage.get(:local, backup.roster_key) } else { none }
   if not @has_save_failed { backup.renew() }
 }
-
-// A delay, a draft and the cursor all know their person by id, so none may ever pass to someone
-// else. Counting can't promise that, since Undo would take the count back, and tabs could share a
-// number.
-pub fn new_person_id() -> Int { system_clock.random_id(1 << 48) }
 
 // A tab that was frozen may not have heard of another's save.
 pub fn catch_up() {

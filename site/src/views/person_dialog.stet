@@ -4,7 +4,7 @@ import unicode
 import widgets/combobox
 import widgets/dialog
 import widgets/toasts
-import ../rules/roster { Person, Place }
+import ../rules/roster { Newcomer, Person, Place }
 import ../state/cursor
 import ../state/dropped
 import ../state/store
@@ -91,8 +91,7 @@ pub view PersonDialog(id: Int?, on.close) {
 }
 
 fn add(name: Str, role: Str) {
-  person_id = store.new_person_id()
-  store.change(roster => roster.people.push(Person { id: person_id, name, role }))
+  person_id = store.change(roster => roster.add_person(Newcomer { name, role }))
   cursor.go_to(Place { person_id, day: cursor.place?.day else store.today })
 }
 

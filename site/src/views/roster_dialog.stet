@@ -5,8 +5,8 @@ import uploads
 import widgets/dialog
 import widgets/toasts
 import ../rules/clock { date_of }
-import ../rules/roster { Person }
-import ../rules/sample { sample_roster }
+import ../rules/roster { Newcomer }
+import ../rules/sample { sample_people }
 import ../rules/sheet { read_sheet, write_sheet }
 import ../state/calendar
 import ../state/cursor
@@ -16,13 +16,12 @@ import ../state/trial
 pub view RosterDialog(on.close) {
   var problem: Text? = none
 
-  action replace_people(people: List<Person>, news: Text) {
+  action replace_people(people: List<Newcomer>, news: Text) {
     skip if running
 
     if not await may_replace() { return }
     trial.drop_for_new_roster()
-    newcomers = people.map(person => Person { ..person, id: store.new_person_id() })
-    store.change(roster => roster.people = newcomers)
+    store.change(roster => roster.replace_people(people))
     cursor.jump_to(store.today)
     toasts.show("{news} Undo brings the last one back.")
     await on.close()
@@ -64,9 +63,7 @@ pub view RosterDialog(on.close) {
       <p>"Opening a file or starting again replaces everyone, and keeps your limits."</p>
       <div class="row">
         <button on.click={replace_people([], "Started an empty roster.")}>"Start empty"</button>
-        <button
-          on.click={replace_people(sample_roster(store.today).people, "Loaded the sample roster.")}
-        >
+        <button on.click={replace_people(sample_people(store.today), "Loaded the sample roster.")}>
           "Load the sample"
         </button>
         <button class="ghost end" on.click={on.close()}>"Close"</button>

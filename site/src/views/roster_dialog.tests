@@ -3,7 +3,7 @@ import ../helpers {
   choose_file, contents, enter, open_file, open_with, row_names, saved_in, verdict,
 }
 import ../rules/helpers as rows { add_row, swap_roster }
-import ../rules/roster { Roster }
+import ../rules/roster { Person, Roster }
 
 with test_tabs
 
