@@ -9,6 +9,7 @@ import ./state/commands
 import ./state/dialogs
 import ./state/editor
 import ./state/pointer
+import ./state/recovery
 import ./state/store
 import ./views/board { Board, Welcome }
 import ./views/help_dialog { HelpDialog }
@@ -23,7 +24,7 @@ import ./views/top_bar { TopBar }
 const config = site.Config { base: "./" }
 
 view Page() {
-  if store.stage is not :opening { <App/> }
+  if recovery.stage is not :opening { <App/> }
 }
 
 view App() {
@@ -116,7 +117,7 @@ view StorageTrouble() {
     <p class="alert warning trouble" role="alert">
       "The roster that's saved in this browser couldn't be read, so this is the sample."
     </p>
-  } else if store.stage is :unchecked {
+  } else if recovery.stage is :unchecked {
     <p class="alert warning trouble" role="alert">
       "The roster's backup couldn't be read. If the browser crashed, your last changes may be missing, so try a reload before you make more."
     </p>

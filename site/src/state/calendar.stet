@@ -1,14 +1,15 @@
-// Which days the grid shows.
-import ../rules/clock { Day, Minute, first_day, last_day, midnight, minutes_a_day }
+// Today's date, and which days the grid shows.
+import time
+import ../rules/clock { Day, Minute, first_day, last_day, midnight, minutes_a_day, nearest_day }
 import ../rules/rest { Stretch }
-import ./store
 
 pub const days_shown = 14
 
 // A little of the past is shown before a day that's jumped to.
 const days_before = 2
 
-pub var first_shown: Day = start_near(store.today - days_before)
+pub var today: Day = current_day()
+pub var first_shown: Day = start_near(@today - days_before)
 pub live last_shown: Day = @first_shown + days_shown - 1
 pub live days = List.filled_by(days_shown, offset => Day(@first_shown + offset))
 
@@ -16,6 +17,15 @@ pub live stretch = Stretch {
   from: midnight(@first_shown),
   to: midnight(@last_shown) + minutes_a_day,
 }
+
+task follow_the_date {
+  loop {
+    await sleep(1m)
+    @today = current_day()
+  }
+}
+
+fn current_day() -> Day { nearest_day(time.date(Clock.now()).day_number()) }
 
 fn start_near(day: Int) -> Day { day.clamp(first_day, last_day - days_shown + 1) }
 

@@ -8,7 +8,7 @@ import ./store
 const rows_a_page = 8
 
 // Rows move as people come and go, so the selection is kept by person.
-var wanted = Place { person_id: store.roster.people.first()?.id else 0, day: store.today }
+var wanted = Place { person_id: store.roster.people.first()?.id else 0, day: calendar.today }
 var anchor: Place? = none
 
 // Who was on the roster when the selection was made, and the line that the cursor was last on.

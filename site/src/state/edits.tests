@@ -1,6 +1,10 @@
 // Every way to change a part of the sample roster, for the tests of saving it.
+import json
 import test_tabs { BrowserTab, css }
 import ../helpers { begin_typing, cell }
+import ../rules/helpers as rows { day_zero, with_typed }
+import ../rules/roster { Roster }
+import ../rules/sample { sample_roster }
 
 pub type Edit = typed | opened | pasted | delay | hand_over | added | renamed | removed | limit
 
@@ -31,4 +35,20 @@ pub fn finish(tab: BrowserTab, kind: Edit) {
     :removed => tab.click("Remove")
     :limit => tab.click("Save limits")
   }
+}
+
+// Another tab changes the cell that's opened, the person who's renamed, and a different limit.
+pub fn save_other_changes(tab: BrowserTab, is_heard: Bool = true) {
+  var changed = with_typed(sample_roster(day_zero), "Priya Raman", [(1, "leave")])
+  changed.people[2].role = "Trainer"
+  changed.limits[3] = :total(:duty, 14, 109 * 60 + 30)
+  tab.store(:local, "roster", json.encode(changed), is_heard: is_heard)
+}
+
+// Leaves out the order of the limits, and the random id of anyone who's added to the sample's nine.
+pub fn comparable(roster: Roster) -> Roster {
+  var saved = roster
+  if saved.people.size == 10 { saved.people[9].id = 10 }
+  saved.limits.sort_by(limit => json.encode(limit))
+  saved
 }

@@ -3,6 +3,7 @@ import icons { Icon }
 import widgets/menus
 import ../rules/breaches { Breach, survey }
 import ../rules/clock { day_text }
+import ../state/calendar
 import ../state/selection
 import ../state/store
 import ../state/trial
@@ -13,8 +14,8 @@ pub view BreachMenu() {
   // work.
   live late_ids = trial.delays.all.flat_map(delay => delay.members.map(it => it.person_id)).sorted()
   live other_ids = store.roster.people.map(it => it.id).filter(id => not @late_ids.has(id))
-  live on_time = survey(store.roster, store.today, @other_ids)
-  live found = @on_time.joined(survey(trial.shown, store.today, @late_ids))
+  live on_time = survey(store.roster, calendar.today, @other_ids)
+  live found = @on_time.joined(survey(trial.shown, calendar.today, @late_ids))
 
   <div class="survey">
     if @found.unknown > 0 {

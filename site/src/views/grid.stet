@@ -8,7 +8,6 @@ import ../state/dialogs
 import ../state/editor
 import ../state/pointer
 import ../state/sliding
-import ../state/store
 import ../state/trial
 import ./cell { DayContents }
 import ./cell_editor { CellEditor }
@@ -72,7 +71,7 @@ view DayHeading(day: Day) {
     scope="col"
     class="day"
     class.weekend={date_of(day).weekday() > 5}
-    aria-current={if day == store.today { "date" } else { none }}
+    aria-current={if day == calendar.today { "date" } else { none }}
   >
     <small>{format_day(day, "%a")}</small>
     " "

@@ -5,6 +5,7 @@ import widgets/combobox
 import widgets/dialog
 import widgets/toasts
 import ../rules/roster { Newcomer, Person, Place }
+import ../state/calendar
 import ../state/cursor
 import ../state/dropped
 import ../state/store
@@ -92,7 +93,7 @@ pub view PersonDialog(id: Int?, on.close) {
 
 fn add(name: Str, role: Str) {
   person_id = store.change(roster => roster.add_person(Newcomer { name, role }))
-  cursor.go_to(Place { person_id, day: cursor.place?.day else store.today })
+  cursor.go_to(Place { person_id, day: cursor.place?.day else calendar.today })
 }
 
 fn remove(id: Int) {

@@ -22,7 +22,7 @@ pub view RosterDialog(on.close) {
     if not await may_replace() { return }
     trial.drop_for_new_roster()
     store.change(roster => roster.replace_people(people))
-    cursor.jump_to(store.today)
+    cursor.jump_to(calendar.today)
     toasts.show("{news} Undo brings the last one back.")
     await on.close()
   }
@@ -63,7 +63,9 @@ pub view RosterDialog(on.close) {
       <p>"Opening a file or starting again replaces everyone, and keeps your limits."</p>
       <div class="row">
         <button on.click={replace_people([], "Started an empty roster.")}>"Start empty"</button>
-        <button on.click={replace_people(sample_people(store.today), "Loaded the sample roster.")}>
+        <button
+          on.click={replace_people(sample_people(calendar.today), "Loaded the sample roster.")}
+        >
           "Load the sample"
         </button>
         <button class="ghost end" on.click={on.close()}>"Close"</button>
@@ -86,5 +88,5 @@ fn may_replace() -> Bool {
 
 fn download() {
   text = write_sheet(store.roster.people, calendar.days)
-  Files.download(File([text], "crew-roster-{date_of(store.today)}.csv"))
+  Files.download(File([text], "crew-roster-{date_of(calendar.today)}.csv"))
 }

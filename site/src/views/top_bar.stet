@@ -86,7 +86,7 @@ view Dates() {
     <button class="ghost icon" aria-label="Later week" on.click={cursor.turn_page(7)}>
       <Icon name={icons.chevron_right}/>
     </button>
-    <button class="ghost" on.click={cursor.jump_to(store.today)}>"Today"</button>
+    <button class="ghost" on.click={cursor.jump_to(calendar.today)}>"Today"</button>
   </div>
 }
 
