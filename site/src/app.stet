@@ -8,6 +8,7 @@ import ./state/backup
 import ./state/commands
 import ./state/dialogs
 import ./state/editor
+import ./state/focus
 import ./state/pointer
 import ./state/recovery
 import ./state/store
@@ -74,9 +75,7 @@ view Workspace() {
 
       // A width that was dragged makes no sense as a height.
       @sizes = []
-      for (field, is_active) in Window.find(".workspace input[id]", "id") {
-        if is_active { Window.scroll_into_view(field) }
-      }
+      if focus.among(".workspace input[id]") is some(field) { Window.scroll_into_view(field) }
     }
   }
 

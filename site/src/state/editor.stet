@@ -7,6 +7,7 @@ import ../rules/notation { write_cell }
 import ../rules/roster { Place, Typed }
 import ./cursor
 import ./dropped
+import ./focus
 import ./store
 
 // A draft knows its own cell, so it's saved there wherever the cursor has gone.
@@ -71,9 +72,9 @@ pub fn keep() -> Bool {
 pub fn cancel() { @draft = none }
 
 // The focus has gone elsewhere, so a draft that can't be kept is dropped, and the planner is told.
-// If it has only gone to another window, the field is still the page's active one, and waits.
+// If it has only gone to another window, the draft waits.
 pub fn leave() {
-  if Window.find("#cell-editor", "").any(((_, is_active)) => is_active) { return }
+  if focus.is_in("cell-editor") { return }
   if keep() or @has_no_row { return }
   toasts.show(
     "“{@draft?.text else ""}” wasn't saved. {@refusal else ""}",

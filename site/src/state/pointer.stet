@@ -3,9 +3,11 @@
 // A press can end some typing, and so move the rows while the pointer is still. So what's under the
 // pointer only counts at a click's first press, and once it has really been dragged.
 import ../rules/roster { Place }
+import ../rules/schedule { Duty }
 import ./cursor
 import ./editor
-import ./flight
+import ./selection
+import ./typed_minutes
 
 // A hand moves this many pixels in a click, without meaning to.
 const wobble = 4.0
@@ -24,18 +26,29 @@ task end_drags {
   }
 }
 
+// After the first click of a double click, something else may have moved under the pointer. So a
+// button that takes its own row out of a list ignores the second, which would act on the next row.
+pub fn is_first_click(press: PointerEvent) -> Bool { press.click_count < 2 }
+
 pub fn press_cell(place: Place, press: PointerEvent) {
   if press.button != 0 { return }
   press.stop_propagation()
   @held_at = (press.client_x, press.client_y)
-  if press.click_count > 1 and @pressed is not none { return }
+  if not is_first_click(press) and @pressed is not none { return }
   @pressed = place
-  await flight.enter_typed_minutes()
+  await typed_minutes.try_now()
   cursor.point_at(place, extend: press.shift)
 }
 
+// This chooses among a day's duties, and the same press then goes on to their cell.
+pub fn press_duty(duty: Duty, press: PointerEvent) {
+  if not is_first_click(press) { return }
+  await typed_minutes.try_now()
+  selection.pick(duty)
+}
+
 pub fn press_elsewhere(press: PointerEvent) {
-  if press.click_count < 2 { @pressed = none }
+  if is_first_click(press) { @pressed = none }
 }
 
 // Its second press may have landed anywhere on the page.

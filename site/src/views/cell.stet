@@ -5,7 +5,7 @@ import ../rules/outlook { outlook }
 import ../rules/schedule { Duty, Entry }
 import ../rules/timeline { Timeline }
 import ../state/flight
-import ../state/selection
+import ../state/pointer
 import ../state/store
 import ../state/trial
 import ./wording
@@ -53,11 +53,7 @@ view DutyTile(person_id: Int, duty: Duty, line: Timeline) {
     class="duty is-{wording.tone_of(@found).name}"
     class.late={trial.delays.of(Member { person_id, duty }) is not none}
     class.harmed={@is_harmed}
-    on.mousedown={
-      if event.click_count > 1 { return }
-      await flight.enter_typed_minutes()
-      selection.pick(duty)
-    }
+    on.mousedown={await pointer.press_duty(duty, event)}
   >
     <span class="times">{wording.times_text(duty)}</span>
     <span class="flight">

@@ -6,6 +6,7 @@ import ../rules/crew { Member }
 import ../rules/offers { Offer, Options, SwapOffer, options_for }
 import ../rules/roster { Person }
 import ../rules/schedule { Duty }
+import ../state/pointer
 import ../state/trial
 import ./wording
 
@@ -93,7 +94,7 @@ view OfferRow(owner: Person, duty: Duty, offer: Offer) {
     <button
       class="small"
       aria-label="Hand over {day_text(duty.day())} to {offer.person.name}"
-      on.click={if event.click_count < 2 { hand_over(owner, duty, offer.person) }}
+      on.click={if pointer.is_first_click(event) { hand_over(owner, duty, offer.person) }}
     >
       "Hand over"
     </button>
@@ -119,7 +120,7 @@ view SwapRow(owner: Person, duty: Duty, swap: SwapOffer) {
     <button
       class="small"
       aria-label="Swap {day_text(duty.day())} with {swap.offer.person.name}"
-      on.click={if event.click_count < 2 { make_swap(owner, duty, swap) }}
+      on.click={if pointer.is_first_click(event) { make_swap(owner, duty, swap) }}
     >
       "Swap"
     </button>

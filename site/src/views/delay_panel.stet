@@ -5,6 +5,7 @@ import ../rules/trials { Delay, least_room, room_of }
 import ../state/flight
 import ../state/store
 import ../state/trial
+import ../state/typed_minutes
 import ./wording
 
 // The slider covers the usual delays, and a longer one can be typed.
@@ -22,19 +23,7 @@ pub view DelayPanel(member: Member) {
   <section aria-labelledby="delay-title">
     <div class="title">
       <h3 id="delay-title">"Try a delay"</h3>
-      <label class="input" on.input={flight.begin_typing()}>
-        <input
-          key={member}
-          id="delay-minutes"
-          type="number"
-          aria-label="Delay in minutes"
-          min="0"
-          value={Int(@delay.minutes)}
-          on.change={flight.set_minutes(member, value)}
-          on.blur={flight.leave_field()}
-        />
-        <span>"min"</span>
-      </label>
+      <MinutesField member={member} minutes={@delay.minutes}/>
     </div>
     if flight.crew.size > 1 or @members.size > 1 { <WhoIsLate member={member} delay={@delay}/> }
     <input
@@ -75,6 +64,23 @@ pub view DelayPanel(member: Member) {
       </p>
     }
   </section>
+}
+
+// Its key replaces the field whenever its duty changes at all, so typing can't pass to another.
+view MinutesField(member: Member, minutes: Int) {
+  <label class="input" on.input={typed_minutes.begin()}>
+    <input
+      key={member}
+      id={typed_minutes.field_id}
+      type="number"
+      aria-label="Delay in minutes"
+      min="0"
+      value={minutes}
+      on.change={flight.set_minutes(member, value)}
+      on.blur={typed_minutes.leave()}
+    />
+    <span>"min"</span>
+  </label>
 }
 
 view WhoIsLate(member: Member, delay: Delay) {

@@ -45,6 +45,9 @@ view CurrentCell(person: Person, place: Place) {
   } else if flight.member is some(member) {
     <DutySummary member={member}/>
     if flight.crew.size > 1 { <CrewList name={member.duty.flight}/> }
+
+    // A drag of the slider, or its focus, outlasts a change to its duty but never passes to
+    // another.
     <DelayPanel key="{member.person_id} {member.duty.report}" member={member}/>
   } else {
     <FreeDay place={place} entry={selection.entries.first()}/>

@@ -3,6 +3,7 @@ import icons { Icon }
 import widgets/dialog
 import widgets/menus
 import ../rules/limit_draft { Kind, LimitDraft, draft_of, merged }
+import ../state/pointer
 import ../state/store
 import ./leaving { AskBeforeLeaving }
 
@@ -87,7 +88,7 @@ view LimitRow(number: Int, edit draft: LimitDraft, shows_mistake: Bool, on.remov
       type="button"
       class="ghost icon"
       aria-label="Remove limit {number}"
-      on.click={if event.click_count < 2 { on.remove() }}
+      on.click={if pointer.is_first_click(event) { on.remove() }}
     >
       <Icon name={icons.x}/>
     </button>

@@ -4,6 +4,7 @@ import ../rules/clock { day_text, hours_text }
 import ../rules/delay { Harm }
 import ../rules/roster { Person }
 import ../rules/trials { Delay }
+import ../state/pointer
 import ../state/selection
 import ../state/store
 import ../state/trial
@@ -52,7 +53,7 @@ view DelayRow(delay: Delay) {
       class="ghost icon small"
       aria-label="Remove the delay for {@names}, {@title}"
       data-tip="Remove this delay"
-      on.click={if event.click_count < 2 { remove(delay) }}
+      on.click={if pointer.is_first_click(event) { remove(delay) }}
     >
       <Icon name={icons.x}/>
     </button>
