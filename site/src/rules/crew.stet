@@ -1,8 +1,7 @@
 // Who is on a flight, and how much delay they can all absorb.
 import unicode
-import ./limits { Reading }
 import ./margin { DelayKind }
-import ./outlook { Outlook, Slack, outlook }
+import ./outlook { Gist, Outlook, outlook }
 import ./roster { Person, Roster }
 import ./schedule { Duty }
 
@@ -87,11 +86,8 @@ pub fn figures_of(roster: Roster, crew: [Member], kind: DelayKind) -> List<Figur
   })
 }
 
-// These are written −, ≤, and + or ≥, as a cell's are.
-pub type FlightOutlook = breach(Reading) | unknown(hope: Slack) | within(Slack)
-
 // `setter` is the member whose breach or slack it is.
-pub data FlightFigure { setter: Member, outlook: FlightOutlook }
+pub data FlightFigure { setter: Member, outlook: Gist }
 
 spec fn is_plus(figure: Figure) -> Bool { figure.outlook is :within(slack, _) and slack.is_certain }
 
@@ -104,7 +100,7 @@ spec fn wins(figures: [Figure], at: Size, minutes: Int, other_at: Size, others: 
   at <= other_at
 }
 
-spec fn is_set_at(figures: [Figure], at: Size, flight: FlightOutlook) -> Bool {
+spec fn is_set_at(figures: [Figure], at: Size, flight: Gist) -> Bool {
   require at < figures.size
 
   match flight {
@@ -142,7 +138,7 @@ pub fn flight_figure(figures: [Figure]) -> FlightFigure {
 
   is_in_doubt = figures.any(figure => figure.outlook is :unknown(_, _))
   setter = figures.min_by(figure => rank(figure.outlook, is_in_doubt)) else panic("there is one")
-  flight: FlightOutlook = match setter.outlook {
+  flight: Gist = match setter.outlook {
     :breach(reading) => :breach(reading)
     :within(slack, _) if not is_in_doubt => :within(slack)
     :unknown(_, hope) | :within(_, hope) => :unknown(hope)

@@ -24,6 +24,17 @@ pub type Outlook =
   | unknown(reading: Reading, hope: Slack)
   | within(slack: Slack, hope: Slack)
 
+// What a figure says, for one duty or for a whole flight. These are written −, ≤, and + or ≥.
+pub type Gist = breach(Reading) | unknown(hope: Slack) | within(Slack)
+
+pub fn Outlook.gist(self) -> Gist {
+  match self {
+    :breach(reading) => :breach(reading)
+    :unknown(_, hope) => :unknown(hope)
+    :within(slack, _) => :within(slack)
+  }
+}
+
 pub fn Outlook.verdict(self) -> Verdict {
   match self {
     :breach(_) => :breach

@@ -50,7 +50,7 @@ view DutyTile(person_id: Int, duty: Duty, line: Timeline) {
   live is_harmed = trial.harmed.any(it => it.harm.duty == duty and it.person_id == person_id)
 
   <div
-    class="duty is-{wording.tone_of(@found).name}"
+    class="duty is-{wording.tone_of(@found.gist()).name}"
     class.late={trial.delays.of(Member { person_id, duty }) is not none}
     class.harmed={@is_harmed}
     on.mousedown={await pointer.press_duty(duty, event)}
@@ -60,7 +60,7 @@ view DutyTile(person_id: Int, duty: Duty, line: Timeline) {
       <span>{duty.flight}</span>
       <span><span class="sr-only">"flying "</span>{hours_text(duty.flying)}</span>
     </span>
-    <strong class="figure">{wording.outlook_figure(@found)}</strong>
+    <strong class="figure">{wording.figure_text(@found.gist())}</strong>
     <span class="tag">{wording.outlook_tag(@found)}</span>
     if wording.second_figure(@found) is some(figure) { <span class="hope">{figure}</span> }
     if @is_in_crew {

@@ -7,7 +7,7 @@ import ../state/flight
 import ../state/selection
 import ../state/store
 import ../state/trial
-import ./wording { Tone }
+import ./wording
 
 // The figures leave out the flight's own delay, so that they hold still above the slider.
 pub view CrewList(name: Str) {
@@ -20,8 +20,8 @@ pub view CrewList(name: Str) {
       <h3 id="crew-title">"{name}'s crew of {flight.crew.size}"</h3>
       if trial.delays.has_any(flight.crew) { <small>"before its delay"</small> }
     </div>
-    <div class="flight-figure is-{tone_of(@found).name}">
-      <strong>{figure_text(@found)}</strong>
+    <div class="flight-figure is-{wording.tone_of(@found.outlook).name}">
+      <strong>{wording.figure_text(@found.outlook)}</strong>
       <p>
         "Set by {@found.setter.person(store.roster).name}: {cause_text(@found)}."
         if @found.outlook is :unknown(_) {
@@ -38,14 +38,14 @@ pub view CrewList(name: Str) {
 view MemberRow(figure: Figure) {
   live person = figure.member.person(store.roster)
 
-  <li class="is-{wording.tone_of(figure.outlook).name}">
+  <li class="is-{wording.tone_of(figure.outlook.gist()).name}">
     <button class="link" on.click={selection.go_to_duty(@person.id, figure.member.duty)}>
       {@person.name}
     </button>
     " "
     <small class="role">{@person.role}</small>
     " "
-    <b>{wording.outlook_figure(figure.outlook)}</b>
+    <b>{wording.figure_text(figure.outlook.gist())}</b>
     " "
     <small class="cause">{wording.outlook_tag(figure.outlook)}</small>
   </li>
@@ -54,22 +54,6 @@ view MemberRow(figure: Figure) {
 fn duties_of(members: [Member]) -> Text {
   names = wording.names_text(members, store.roster)
   if members.size == 1 { "{names}'s duty" } else { "The duties of {names}" }
-}
-
-fn figure_text(found: FlightFigure) -> Text {
-  match found.outlook {
-    :breach(reading) => wording.breach_figure(reading)
-    :unknown(hope) => wording.hope_figure(hope)
-    :within(slack) => wording.slack_figure(slack)
-  }
-}
-
-fn tone_of(found: FlightFigure) -> Tone {
-  match found.outlook {
-    :breach(_) => :breach
-    :unknown(_) => :unknown
-    :within(slack) => wording.slack_tone(slack)
-  }
 }
 
 fn cause_text(found: FlightFigure) -> Text {

@@ -1,6 +1,7 @@
 // Trying a delay on the current duty.
 import ../rules/clock { Minutes, hours_text, time_text }
-import ../rules/crew { Figure, FlightOutlook, Member, flight_figure }
+import ../rules/crew { Figure, Member, flight_figure }
+import ../rules/outlook { Gist }
 import ../rules/trials { Delay, least_room, room_of }
 import ../state/flight
 import ../state/store
@@ -107,7 +108,7 @@ fn is_past_lower_bound(figure: Figure, minutes: Minutes) -> Bool {
 }
 
 // How much of the slider's track comes before the first limit.
-fn absorbed_share(found: FlightOutlook, reach: Minutes) -> F64 {
+fn absorbed_share(found: Gist, reach: Minutes) -> F64 {
   (:within(slack) | :unknown(slack)) = found else return 0.0
   if slack.minutes >= reach { 1.0 } else { F64(slack.minutes) / F64(reach) }
 }

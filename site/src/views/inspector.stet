@@ -85,7 +85,7 @@ view DutySummary(member: Member) {
       <b>{wording.duty_name(duty)}</b>
       " · {hours_text(duty.release - duty.report)} duty · {hours_text(duty.flying)} flying"
     </p>
-    <div class="outlook is-{wording.tone_of(@found).name}">
+    <div class="outlook is-{wording.tone_of(@found.gist()).name}">
       <strong>{wording.outlook_headline(@found)}</strong>
       <p>{wording.outlook_detail(@found)}</p>
     </div>

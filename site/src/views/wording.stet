@@ -3,7 +3,7 @@ import ../rules/clock { day_text, hours_text, minutes_a_day, time_text }
 import ../rules/crew { Member }
 import ../rules/curve { Point, Rolling }
 import ../rules/limits { Limit, Reading }
-import ../rules/outlook { Outlook, Slack, Stop }
+import ../rules/outlook { Gist, Outlook, Slack, Stop }
 import ../rules/roster { Roster }
 import ../rules/schedule { Duty }
 import ../rules/trials { RowHarm }
@@ -36,15 +36,11 @@ pub fn slack_figure(slack: Slack) -> Text {
   "{if slack.is_certain { "+" } else { "≥" }}{hours_text(slack.minutes)}"
 }
 
-pub fn breach_figure(reading: Reading) -> Text { "−{hours_text(-reading.best.spare)}" }
-
-pub fn hope_figure(hope: Slack) -> Text { "≤{hours_text(hope.minutes)}" }
-
-pub fn outlook_figure(outlook: Outlook) -> Text {
-  match outlook {
-    :breach(reading) => breach_figure(reading)
-    :unknown(_, hope) => hope_figure(hope)
-    :within(slack, _) => slack_figure(slack)
+pub fn figure_text(gist: Gist) -> Text {
+  match gist {
+    :breach(reading) => "−{hours_text(-reading.best.spare)}"
+    :unknown(hope) => "≤{hours_text(hope.minutes)}"
+    :within(slack) => slack_figure(slack)
   }
 }
 
@@ -123,15 +119,11 @@ const tight_minutes = 60
 
 pub type Tone = easy | tight | unknown | breach
 
-pub fn slack_tone(slack: Slack) -> Tone {
-  if slack.minutes < tight_minutes { :tight } else { :easy }
-}
-
-pub fn tone_of(outlook: Outlook) -> Tone {
-  match outlook {
+pub fn tone_of(gist: Gist) -> Tone {
+  match gist {
     :breach(_) => :breach
-    :unknown(_, _) => :unknown
-    :within(slack, _) => slack_tone(slack)
+    :unknown(_) => :unknown
+    :within(slack) => if slack.minutes < tight_minutes { :tight } else { :easy }
   }
 }
 
