@@ -9,7 +9,7 @@ import ./delay {
 import ./filling { accounts_for, fills_in, is_no_worse }
 import ./harmless { is_harmless, is_worse }
 import ./limits { Limit, is_duty }
-import ./margin { DelayKind, can_be_late, delayed, is_late }
+import ./margin { DelayKind, delayed, is_late }
 import ./outlook { Slack, is_stopped, outlook, position }
 import ./roster { Roster }
 import ./schedule {

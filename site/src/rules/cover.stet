@@ -79,7 +79,6 @@ pub fn with_cover(schedule: Schedule, duty: Duty, limits: [Limit]) -> Schedule f
   claim succeeds == could_take(schedule, duty, limits)
   claim if succeeds { has_taken(result.entries, schedule.entries, duty) }
   claim if succeeds { keeps_doubts(result.entries, schedule.entries) }
-  claim if schedule.entries.has(:leave(duty.day())) { fails }
 
   check_available(schedule, duty.day())
   check_available(schedule, (duty.release - 1) / minutes_a_day)

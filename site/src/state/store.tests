@@ -1,5 +1,5 @@
 import json
-import test_tabs { BrowserTab, css, open_tab }
+import test_tabs { BrowserTab, open_tab }
 import ../helpers { cell, contents, enter, saved_in, verdict }
 import ../rules/helpers as rows { day_zero }
 import ./edits { Edit, begin, comparable, finish, save_other_changes }

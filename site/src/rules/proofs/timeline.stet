@@ -22,7 +22,7 @@ proof fn counts_each_minute(spans: [Span], from: Minute, to: Minute) {
 }
 
 // Cutting a window in two loses nothing.
-pub proof fn splits(spans: [Span], work: Work, from: Minute, cut: Minute, to: Minute) {
+proof fn splits(spans: [Span], work: Work, from: Minute, cut: Minute, to: Minute) {
   claim work_in(spans, work, from, to)
     <= work_in(spans, work, from, cut) + work_in(spans, work, cut, to)
 
