@@ -55,10 +55,6 @@ proof fn keeping_is_safe(
   last = kept.person(to)?.schedule else return
 
   // The taker is free then, so none of their own duties or delays can pass for this one.
-  prove every entry in later.entries {
-    entry is not :duty(other) or other.report != given.duty.report
-  }
-
   prove every at, entry in first.entries {
     entry is not :duty(other) or other.report != given.duty.report
   } by {

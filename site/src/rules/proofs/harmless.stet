@@ -31,22 +31,6 @@ proof fn stays_within(inner: Change, outer: Change) {
   claim lies_within(inner.after.spans, outer.after.spans)
 }
 
-// A delay can't harm a window that begins after it's over.
-proof fn is_out_of_reach(change: Change, later: Size, limit: Limit) {
-  require is_delay(change) and change.at < later < change.before.spans.size
-
-  spec release = change.after.spans[change.at].end
-
-  require match limit {
-    :total(_, days, _) | :long_rest(days, _) =>
-      release <= days_up_to(change.before.spans[later].start, days).from
-    :rest_between(_, _) => change.at + 1 < later
-    :longest_duty(_) => true
-  }
-
-  claim not is_worse(change.before, change.after, later, limit)
-}
-
 // A delay adds as much to a later duty's total on both lines. It takes as much from its long rest,
 // too, if the rest after the delayed duty ends at the same minute on both.
 proof fn harm_carries_out(
@@ -116,14 +100,13 @@ proof fn limit_is_safe(
   inner = Change { before: real, after: late, at: real_at, delay, kind }
   outer = Change { before: line, after: delayed(line, at, delay, kind), at, delay, kind }
   stays_within(inner, outer)
-  next_is_no_sooner(real, real_at, line, at)
   if delay == 0 { return }
   if later == real_at {
     prove absorbs(line, at, delay, kind, Check { at, limit })
-    if limit is not :rest_between(_, _) { is_no_worse(late, later, outer.after, at, limit) }
   } else if limit is :total(_, _, _) | :long_rest(_, _) {
     // The later duty is on the line, or hidden in a stretch of it, and that span's check absorbed
-    // the delay in one of three ways.
+    // the delay in one of three ways. It's still within the limit, or its window begins after the
+    // delay is over, which needs no step, or it's no further over than it was.
     prove every cover_at in at + 1..line.spans.size {
       if accounts_for(line.spans[cover_at], real.spans[later]) {
         not is_worse(real, late, later, limit)
@@ -132,9 +115,7 @@ proof fn limit_is_safe(
       check = Check { at: cover_at, limit }
       if limit.gauge(outer.after, cover_at).spare >= 0 {
         is_no_worse(late, later, outer.after, cover_at, limit)
-      } else if hidden_reach(line, at, check) is not none {
-        is_out_of_reach(inner, later, limit)
-      } else if is_worse(real, late, later, limit) {
+      } else if hidden_reach(line, at, check) is none and is_worse(real, late, later, limit) {
         harm_carries_out(inner, later, outer, cover_at, limit)
       }
     }

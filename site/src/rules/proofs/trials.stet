@@ -25,9 +25,6 @@ pub proof fn row_is_shifted(after: Roster, before: Roster, delays: [Delay], id: 
   claim if after.person(id) is some(late) and before.person(id) is some(person) {
     are_shifted(late.schedule.entries, person.schedule.entries, id, delays)
   }
-
-  prove after.people.find_where(person => person.id == id)
-    == before.people.find_where(person => person.id == id)
 }
 
 proof fn reports_stay(after: [Entry], before: [Entry], id: Int, delays: [Delay]) {
