@@ -1,5 +1,7 @@
 import test_tabs { css, open_blank_tab, open_tab }
-import ./helpers { begin_typing, cell, contents, enter, open_with, press_keys, saved_in, verdict }
+import ./helpers {
+  begin_typing, cell, contents, enter, is_current, open_with, press_keys, saved_in, verdict,
+}
 import ./rules/helpers as rows { swap_roster, with_typed }
 
 with test_tabs
@@ -10,6 +12,22 @@ test "the first visit shows a fortnight of the sample" {
   expect headings.size == 14 and headings[0] == "Sat 27 Feb" and headings[13] == "Fri 12 Mar"
   expect tab.texts(css("th[aria-current]")) == ["Mon 1 Mar"]
   expect tab.texts(cell("Amara", 0, part: ".times")) == ["0815–1805"]
+}
+
+test "the example in README.md goes as shown" {
+  tab = open_tab("/")
+  expect is_current(tab, "Amara", 0) and verdict(tab, "Amara", 0) == "+0:45 14d duty"
+  tab.type("Delay in minutes", "60")
+  tab.press("enter")
+  expect tab.texts(cell("Amara", 9, part: ".is-breach .flight > :first-child")) == ["RC550"]
+  expect tab.texts(css("#tried .broken")) == ["Duty in 14 days: 0:15 over"]
+  expect tab.texts(css("#tried .offer > span")) == ["Jonas Lindqvist could absorb +1:05 (length)"]
+  tab.click(css("#tried button", text: "Hand over"))
+  expect tab.has_text(css(".status-bar"), "No duty is put over a limit.")
+  tab.click("Keep delay")
+  tab.reload()
+  expect tab.texts(cell("Jonas", 9, part: ".flight > :first-child")) == ["RC550"]
+  expect [contents(tab, "Amara", 0), contents(tab, "Amara", 9)] == ["0815–1905", "off"]
 }
 
 test "each cell has its slack and the limit that comes first" {
