@@ -41,7 +41,10 @@ pub fn Roster.entries_at(self, place: Place) -> List<Entry> {
 // else. It's random, since Undo would take a count back, and two tabs could share a number.
 pub fn Roster.add_person(edit self, newcomer: Newcomer) -> Int {
   claim every person in old @people { person.id != result }
-  claim @people == old @people + [newcomer.with_id(result)]
+  claim @people
+    == old @people + [
+      Person { id: result, name: newcomer.name, role: newcomer.role, schedule: newcomer.schedule },
+    ]
 
   loop {
     id = system_clock.random_id(1 << 48)
