@@ -98,7 +98,7 @@ fn Offer.rank(self) -> (Bool, Int) { (@unplanned is not none, -@slack.minutes) }
 fn without_swaps(trial: Trial, given: Member, kind: DelayKind) -> Options {
   claim every offer in result.offers { is_sound(offer, given.duty, trial.saved.limits) }
 
-  // The slack beside their name is what the given.duty's cell would then show.
+  // The slack beside their name is what the duty's cell would then show.
   claim every offer in result.offers {
     outlook(offer.person.schedule.timeline(), given.duty, kind, trial.saved.limits)
         is :within(slack, _)

@@ -142,7 +142,7 @@ pub fn swapped(trial: Trial, given: Member, theirs: Member) -> Moved? {
       and is_safe_trade(colleague.schedule, trial.saved, theirs, given.duty, limits)
   }
 
-  // Nothing else on the roster has changed, so no delay is trial.saved.
+  // Nothing else on the roster has changed, so no delay is saved.
   claim if result is some(after) {
     after.saved.limits == limits
       and after.saved.people.size == trial.saved.people.size

@@ -30,8 +30,7 @@ fn take_in_change() {
 // A tab that was frozen may not have heard of another's save.
 pub fn catch_up() { @saved.read_again() }
 
-// This replaces whatever is saved, with no step for Undo. The planner's changes go through
-// `change`.
+// This makes no step for Undo, so the planner's own changes go through `change`.
 pub fn save(version: Roster) {
   @was_changed_elsewhere = false
   @saved.set(version)

@@ -46,8 +46,7 @@ view CurrentCell(person: Person, place: Place) {
     <DutySummary member={member}/>
     if flight.crew.size > 1 { <CrewList name={member.duty.flight}/> }
 
-    // A drag of the slider, or its focus, outlasts a change to its duty but never passes to
-    // another.
+    // With this key, the slider keeps its focus as its duty changes, but not for another duty.
     <DelayPanel key="{member.person_id} {member.duty.report}" member={member}/>
   } else {
     <FreeDay place={place} entry={selection.entries.first()}/>
