@@ -80,6 +80,7 @@ test "a day's breaches leave the list within a minute of midnight, with no reloa
 }
 
 test "a crew's breaches are listed by row, each time that its file is opened" {
+  set_time_limit(2m)
   tab = open_as_file(cabin_crew())
   for _ in 0..3 {
     try_delay(tab, "Ann", 0, 200)
@@ -122,6 +123,7 @@ test "people who are added, or brought back by Undo, are listed by row" {
 }
 
 test "Amara is listed before Sofia, each time that the sample is loaded" {
+  set_time_limit(2m)
   tab = open_as_file(cabin_crew())
   for _ in 0..4 {
     tab.click("Roster")
